@@ -20,5 +20,29 @@ pub Migrations is db.Schema {
           value_cents bigint not null check (value_cents >= 0))
         """,
     ),
+    db.step(
+      "create_place",
+      """
+        create table place (
+          id bigserial primary key,
+          kind text not null check (kind in ('depot', 'lost', 'truck', 'customer')),
+          name text not null,
+          unique (kind, name));
+        insert into place (kind, name) values ('depot', 'Depot'), ('lost', 'Lost')
+        """,
+    ),
+    db.step(
+      "create_account",
+      """
+        create table account (
+          id bigserial primary key,
+          name text not null,
+          role text not null check (role in ('customer', 'driver', 'office')),
+          customer_id bigint references place,
+          token_hash bytea unique,
+          check ((role = 'customer') = (customer_id is not null)));
+        insert into account (name, role) values ('admin', 'office')
+        """,
+    ),
   ]
 }

@@ -9,11 +9,15 @@ import server/config
 import server/db { Db }
 import server/http
 import ./access { Role }
+import ./accounts
 import ./crate_types
 import ./database
+import ./places
 
 fn add_routes(edit router: http.Router<Text>) {
   crate_types.add_routes(edit router)
+  places.add_routes(edit router)
+  accounts.add_routes(edit router)
   router.health("/healthz", () => true)
 }
 

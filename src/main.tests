@@ -1,24 +1,17 @@
 // These tests run the real server beside an empty database, on a simulated network and clock.
 import keys { FakeKeys }
 import server/db { Schema }
-import server/scenarios { TestClient, anonymous, as_user }
+import server/scenarios { anonymous }
 import server/test_db
+import ./scenes { add_driver, add_named, add_shop, admin_token, office }
 
 with scenarios
-
-const admin_token: Str = "the admin's token for tests"
 
 // The test database accepts any client, so its password is empty.
 with Keys, KeyChecks =
   FakeKeys.with_keys([("DATABASE_URL", "".bytes), ("ADMIN_TOKEN", admin_token.bytes)])
 
 fn with_server(scene: fn()) { test_db.run(main, database.Migrations.steps, scene) }
-
-fn with_token(name: Str, token: Str) -> TestClient {
-  as_user(name).with_header("authorization", "Bearer {token}")
-}
-
-fn office() -> TestClient { with_token("office", admin_token) }
 
 test "the office adds crate types, each under its own name" {
   with_server(() => {
@@ -29,5 +22,39 @@ test "the office adds crate types, each under its own name" {
     expect office().post("/crate-types", `{"name":"Tray","value_cents":-1}`).status() == 400
     expect office().get("/crate-types").json_at("items")
       == `[{"id":1,"name":"Pallet","value_cents":1500}]`
+  })
+}
+
+test "drivers see the trucks and the customers, and only the office adds them" {
+  with_server(() => {
+    (driver, ann) = (add_driver("dan"), add_shop("ann"))
+    _ = add_named("/trucks", "Van")
+    expect driver.get("/trucks").json_at("items") == `[{"id":4,"name":"Van"}]`
+    expect driver.get("/customers").json_at("items") == `[{"id":3,"name":"ann"}]`
+    expect ann.client.get("/customers").status() == 403
+    expect driver.post("/trucks", `{"name":"Lorry"}`).status() == 403
+    expect office().post("/trucks", `{"name":"Van"}`).status() == 409
+  })
+}
+
+test "a customer's account belongs to a customer, and no other does" {
+  with_server(() => {
+    expect office().post("/accounts", `{"name":"x","role":"customer"}`).status() == 400
+    tied_driver = `{"name":"x","role":"driver","customer_id":3}`
+    expect office().post("/accounts", tied_driver).status() == 400
+    at_depot = `{"name":"x","role":"customer","customer_id":1}`
+    expect office().post("/accounts", at_depot).status() == 404
+    expect office().get("/accounts").int_at("items.size") == 1
+  })
+}
+
+test "only the office hands out tokens, and one ends when it's replaced or revoked" {
+  with_server(() => {
+    (dan, eve) = (add_driver("dan"), add_driver("eve"))
+    expect dan.post("/accounts/3/token", "").status() == 403
+    expect office().post("/accounts/2/token", "").status() == 201
+    expect dan.get("/trucks").status() == 401 and eve.get("/trucks").status() == 200
+    expect office().delete("/accounts/3/token").status() == 204
+    expect eve.get("/trucks").status() == 401
   })
 }
