@@ -5,7 +5,9 @@ import json { Json }
 import keys
 import sql { Row }
 import server/auth
-import server/http { Staff }
+import server/db { Tx }
+import server/http { SignedIn }
+import server/row
 import server/row_ids
 import server/tables
 import server/verbs
@@ -16,10 +18,29 @@ import server/verbs
 pub type Role = customer | driver | office
 pub Role is Json, Row
 
-pub type Office = Staff<Text>
+pub type Office = verbs.HasRole<Text, 2>
 
 // A driver, or the office.
 pub type Crew = verbs.HasRole<Text, 1>
+
+// Anyone who is signed in. Only a customer's account has a `customer_id`.
+pub check User { pub readonly by: SignedIn<Text>, role: Role, customer_id: Int? }
+
+data Standing is Row { id: Int, role: Role, customer_id: Int? }
+
+pub User is verbs.Caller<Text> {
+  checks = ["account"]
+  fn admit(take by: SignedIn<Text>, _given: (), edit tx: Tx) -> User { user_of(by, edit tx) }
+}
+
+fn user_of(take by: SignedIn<Text>, edit tx: Tx) -> User {
+  found = row.required(tx.find<Standing>(Accounts.rows(), account_id(by)))
+  User { by, role: found.role, customer_id: found.customer_id }
+}
+
+pub fn account_id(by: SignedIn<Text>) -> Int {
+  by.id.to_int() else panic("sign_in names an account by its number")
+}
 
 // The first account, which a migration adds.
 const admin_id: Str = "1"
@@ -90,3 +111,43 @@ pub Accounts is row_ids.Table {
 }
 
 pub fn accounts_for(_: Office) -> sql.Writable<Accounts, sql.Everyone> { Accounts.rows() }
+
+pub type Stock {}
+Stock is tables.Shared { name = "stock" }
+
+pub fn stock_for(_: Office) -> sql.Rows<Stock> { Stock.rows().read_only() }
+
+pub fn stock_seen_by(_: Crew) -> sql.Rows<Stock> { Stock.rows().read_only() }
+
+pub type Movements {}
+
+Movements is tables.Shared {
+  name = "movement"
+  fixed = ["kind", "crate_type_id", "day", "from_id", "to_id"]
+}
+
+pub Movements is row_ids.Table {
+  Key = Int
+  fn column() -> row_ids.Column { Movements.whole().ids_in("id") }
+}
+
+// A customer sees those to or from them, and a driver sees those that they recorded.
+pub fn movements_seen_by(user: User) -> sql.Rows<Movements> {
+  rows = match user.role {
+    :office => Movements.rows()
+    :driver => Movements.rows().where("recorded_by = {account_id(user.by)}")
+    :customer =>
+      Movements.rows().where_any(["from_id = {user.customer_id}", "to_id = {user.customer_id}"])
+  }
+
+  rows.read_only()
+}
+
+// ## The ledger's own tables
+// These have everyone's rows, and need no caller. package.stet lets only ledger.stet call them.
+
+pub fn ledger_crate_types() -> sql.Writable<CrateTypes, sql.Everyone> { CrateTypes.rows() }
+
+pub fn ledger_stock() -> sql.Writable<Stock, sql.Everyone> { Stock.rows() }
+
+pub fn ledger_movements() -> sql.Writable<Movements, sql.Everyone> { Movements.rows() }

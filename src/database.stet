@@ -1,5 +1,6 @@
 // The tables, and the rules that the database itself enforces.
 import server/db
+import server/db_rules
 import server/idempotency_sql
 
 pub type Migrations {}
@@ -43,6 +44,38 @@ pub Migrations is db.Schema {
           check ((role = 'customer') = (customer_id is not null)));
         insert into account (name, role) values ('admin', 'office')
         """,
+    ),
+    db.step(
+      "create_movement",
+      """
+        alter table crate_type add owned bigint not null default 0;
+        create table stock (
+          place_id bigint not null references place,
+          crate_type_id bigint not null references crate_type,
+          quantity bigint not null check (quantity >= 0),
+          primary key (place_id, crate_type_id));
+        create index on stock (crate_type_id);
+        create table movement (
+          id bigserial primary key,
+          kind text not null,
+          crate_type_id bigint not null references crate_type,
+          day date not null,
+          from_id bigint references place,
+          to_id bigint not null references place,
+          quantity bigint not null check (quantity >= 0),
+          recorded_by bigint not null references account,
+          recorded_at timestamptz not null default now(),
+          check (from_id <> to_id),
+          check ((from_id is null) = (kind = 'purchase')));
+        create index on movement (from_id, crate_type_id, day);
+        create index on movement (to_id, crate_type_id, day);
+        create index on movement (recorded_by, id)
+        """,
+    ),
+    db_rules.always(
+      "crates_are_conserved",
+      "crate_type",
+      "owned = (select coalesce(sum(quantity), 0) from stock where crate_type_id = crate_type.id)",
     ),
   ]
 }

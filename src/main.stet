@@ -5,19 +5,24 @@ import cores
 import keys
 import settings
 import system
+import tzdata
 import server/config
 import server/db { Db }
 import server/http
-import ./access { Role }
+import ./access
 import ./accounts
 import ./crate_types
 import ./database
+import ./movements
 import ./places
+import ./stock
 
 fn add_routes(edit router: http.Router<Text>) {
   crate_types.add_routes(edit router)
   places.add_routes(edit router)
   accounts.add_routes(edit router)
+  movements.add_routes(edit router)
+  stock.add_routes(edit router)
   router.health("/healthz", () => true)
 }
 
@@ -31,20 +36,22 @@ fn main() {
     fail config.invalid("ADMIN_TOKEN", "it's under 16 bytes, so it could be guessed")
   }
 
-  http_config = http.Config { max_body: 65_536, staff_role: Int(Role.office) }
+  zone_name = Env.get("TIME_ZONE") else "UTC"
+  time_zone = tzdata.load(zone_name) else fail config.invalid("TIME_ZONE", "it isn't a zone's name")
+  http_config = http.Config { max_body: 65_536 }
 
   // Check the settings first, since a migration can't be undone.
   http_config.validate(host)
 
-  // Transactions behave as if they ran one at a time, across all copies of the server. So what a
-  // handler has checked is still true when it commits.
-  var opened = db.open_from_settings(db.all_serializable())
+  // Most writes meet at the depot's or a truck's count, so they queue for a lock (`ledger.lock`),
+  // where serializable transactions would keep conflicting.
+  var opened = db.open_from_settings(db.all_read_committed())
   opened.migrate<database.Migrations>()
 
   // Up to four cores serve requests. They share what's created above, and the database's
   // connections.
   cores.each(config.core_count(port), _ => {
-    with Db = opened {
+    with Db = opened, settings.Given = settings.give(time_zone) {
       http.serve(
         host,
         port,

@@ -1,9 +1,11 @@
 // These tests run the real server beside an empty database, on a simulated network and clock.
 import keys { FakeKeys }
 import server/db { Schema }
-import server/scenarios { anonymous }
+import server/scenarios { anonymous, wait }
 import server/test_db
-import ./scenes { add_driver, add_named, add_shop, admin_token, office }
+import ./scenes {
+  add_crate_type, add_driver, add_named, add_shop, admin_token, crates, office, whereabouts,
+}
 
 with scenarios
 
@@ -56,5 +58,70 @@ test "only the office hands out tokens, and one ends when it's replaced or revok
     expect dan.get("/trucks").status() == 401 and eve.get("/trucks").status() == 200
     expect office().delete("/accounts/3/token").status() == 204
     expect eve.get("/trucks").status() == 401
+  })
+}
+
+test "crates are bought, loaded, lost and found, and always add up" {
+  with_server(() => {
+    (_, van, driver) = (add_crate_type("Tray"), add_named("/trucks", "Van"), add_driver("dan"))
+    expect office().post("/depot/purchases", crates(100, "2027-01-01")).status() == 201
+    expect driver.post("/trucks/{van}/loads", crates(40, "2027-01-02")).status() == 201
+    expect driver.post("/trucks/{van}/unloads", crates(10, "2027-01-02")).status() == 201
+    expect office().post("/trucks/{van}/losses", crates(3, "2027-01-03")).status() == 201
+    expect office().post("/depot/losses", crates(2, "2027-01-03")).status() == 201
+    expect office().post("/depot/finds", crates(6, "2027-01-04")).status() == 409
+    expect office().post("/depot/finds", crates(1, "2027-01-04")).status() == 201
+    expect whereabouts() == [69, 27, 0, 4]
+    expect office().get("/stock").int_at("items.0.owned") == 100
+    expect driver.get("/trucks/{van}/crates").json_at("items")
+      == `[{"crate_type_id":1,"quantity":27}]`
+    expect driver.get("/movements").int_at("items.size") == 2
+    expect office().get("/movements?place_id={van}").int_at("items.size") == 3
+  })
+}
+
+test "a late entry can't leave a place short on any day since" {
+  with_server(() => {
+    (_, van) = (add_crate_type("Tray"), add_named("/trucks", "Van"))
+    _ = office().post("/depot/purchases", crates(10, "2027-01-05"))
+    _ = office().post("/trucks/{van}/loads", crates(8, "2027-01-10"))
+    _ = office().post("/trucks/{van}/unloads", crates(8, "2027-01-11"))
+    expect office().post("/depot/losses", crates(1, "2027-01-04")).status() == 409
+    expect office().post("/depot/losses", crates(3, "2027-01-05")).status() == 409
+    expect office().post("/depot/losses", crates(2, "2027-01-05")).status() == 201
+    expect whereabouts() == [8, 0, 0, 2]
+  })
+}
+
+test "a movement needs a real type, truck, day and quantity" {
+  with_server(() => {
+    _ = add_crate_type("Tray")
+    expect office().post("/depot/purchases", crates(1, "2027-01-01", 9)).status() == 404
+    expect office().post("/trucks/2/loads", crates(1, "2027-01-01")).status() == 404
+    for body in [crates(0, "2027-01-01"), crates(1, "2027-03-02"), crates(1, "0027-01-01")] {
+      expect office().post("/depot/purchases", body).status() == 400
+    }
+  })
+}
+
+test "a movement is dated today in the distributor's time zone" {
+  test_db.run(main, database.Migrations.steps, settings: ["TIME_ZONE=Pacific/Auckland"], () => {
+    _ = add_crate_type("Tray")
+    wait(3h)  // It's now noon in UTC, and one in the morning in Auckland.
+    bought = office().post("/depot/purchases", `{"crate_type_id":1,"quantity":5}`)
+    expect bought.text_at("day") == "2027-03-02"
+  })
+}
+
+test "the database refuses a write that makes a crate appear or vanish" {
+  with_server(() => {
+    _ = add_crate_type("Tray")
+    _ = office().post("/depot/purchases", crates(10, "2027-01-05"))
+    with db.Pool = db.new_pool(), db.Db = test_db.of_scene() {
+      expect db.transaction(tx => tx.execute("update stock set quantity = 11")) fails _
+      expect db.transaction(tx => tx.execute("delete from stock")) fails _
+    }
+
+    expect whereabouts() == [10, 0, 0, 0]
   })
 }

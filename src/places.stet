@@ -19,6 +19,10 @@ pub fn add_routes(edit router: http.Router<Text>) {
 pub type PlaceKind = depot | lost | truck | customer
 pub PlaceKind is Row
 
+// A migration adds these two.
+pub const depot_id = 1
+pub const lost_id = 2
+
 // Fails with 404 unless `id` is a place of this kind.
 pub fn check_exists(edit tx: Tx, kind: PlaceKind, id: Int) {
   if tx.one<Int>("select id from {access.place_kinds()} where id = {id} and kind = {kind}")

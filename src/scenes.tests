@@ -32,3 +32,24 @@ pub fn add_shop(name: Str) -> Shop {
   body = json.object().text("name", name).text("role", "customer").int("customer_id", id)
   Shop { id, client: add_account(name, body.finish()) }
 }
+
+pub fn add_crate_type(name: Str, value_cents: Int = 500) -> Int {
+  body = json.object().text("name", name).int("value_cents", value_cents).finish()
+  office().post("/crate-types", body).int_at("id")
+}
+
+// A movement's body, for the first crate type unless another is named. A scene's today is
+// 2027-03-01.
+pub fn crates(quantity: Int, day: Str, crate_type_id: Int = 1) -> Text {
+  json.object()
+    .int("crate_type_id", crate_type_id)
+    .int("quantity", quantity)
+    .text("day", day)
+    .finish()
+}
+
+// The first crate type's count at the depot, on trucks, with customers and lost.
+pub fn whereabouts() -> List<Int> {
+  stock = office().get("/stock")
+  ["depot", "trucks", "customers", "lost"].map(place => stock.int_at("items.0.{place}"))
+}

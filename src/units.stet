@@ -1,10 +1,17 @@
 // The values that requests hold, with their limits.
+import time { Date }
 import server/owned
 
 pub type Name = Text where 1 <= it.char_count() <= 100
 
 // A price for one crate, in the currency's smallest unit.
 pub type Cents = Int where 0 <= it <= 1_000_000
+
+// The crates in one movement. A count that's corrected may be zero, but a new one may not.
+pub type Count = Int where 0 <= it <= 100_000
+pub type Quantity = Count where it >= 1
+
+pub type Day = Date where it.year >= 2000, "must be in 2000 or later"
 
 // Reads a list's `after` and `limit` from the query string.
 pub type Paging = owned.Wanted<100>

@@ -1,0 +1,127 @@
+// The one place where crates move. Each movement takes from one place exactly what it gives to
+// another, and only a purchase comes from nowhere.
+import error
+import json { Json }
+import sql { Row }
+import time { Date }
+import server/db { Tx }
+import server/row
+import server/row_ids { Id }
+import ./access { Movements }
+import ./units { Count }
+
+pub type Kind = purchase | load | unload | drop | collection | transfer | loss | find
+pub Kind is Json, Row
+
+pub data NewMovement is Row {
+  kind: Kind,
+  crate_type_id: Int,
+  day: Date,
+  from_id: Int?,
+  to_id: Int,
+  quantity: Count,
+  recorded_by: Int,
+}
+
+pub data Movement is Json, Row {
+  id: Id<Movements>,
+  kind: Kind,
+  crate_type_id: Int,
+  day: Date,
+  from_id: Int?,
+  to_id: Int,
+  quantity: Count,
+  recorded_by: Int,
+  recorded_at: Moment,
+}
+
+// Shows that this transaction has locked a crate type. All writes about one type take turns, so
+// what's read after the lock is still true at the commit.
+pub check TypeLock { pub readonly crate_type_id: Int }
+
+pub fn lock(edit tx: Tx, crate_type_id: Int) -> TypeLock {
+  locked = tx.one<Int>("""
+    select id from {access.ledger_crate_types()} where id = {crate_type_id} for no key update
+    """)
+    else fail error.not_found("There's no such crate type.")
+  TypeLock { crate_type_id: locked }
+}
+
+pub fn record(edit tx: Tx, new: NewMovement) -> Movement {
+  held = lock(edit tx, new.crate_type_id)
+  take_from(edit tx, held, new.from_id, new.day, new.quantity)
+  give_to(edit tx, held, new.to_id, new.quantity)
+  row.required(tx.execute_one<Movement>("""
+    insert into {access.ledger_movements()}
+      (kind, crate_type_id, day, from_id, to_id, quantity, recorded_by)
+    values ({new.kind}, {new.crate_type_id}, {new.day}, {new.from_id}, {new.to_id},
+      {new.quantity}, {new.recorded_by})
+    returning *
+    """))
+}
+
+// Takes crates out of a place as of `day`. Those from no place are newly bought.
+fn take_from(edit tx: Tx, held: TypeLock, place_id: Int?, day: Date, quantity: Int) {
+  id = place_id else return change_owned(edit tx, held, quantity)
+  if quantity > spare_since(edit tx, held, id, day) {
+    fail error.conflict(
+      "That would leave a place with fewer than no crates, on that day or a later one.",
+      code: "not_enough_crates",
+    )
+  }
+
+  tx.execute("""
+    update {access.ledger_stock()} set quantity = quantity - {quantity}
+    where place_id = {id} and crate_type_id = {held.crate_type_id}
+    """)
+}
+
+fn give_to(edit tx: Tx, held: TypeLock, place_id: Int?, quantity: Int) {
+  id = place_id else return change_owned(edit tx, held, -quantity)
+  tx.execute("""
+    insert into {access.ledger_stock()} (place_id, crate_type_id, quantity)
+    values ({id}, {held.crate_type_id}, {quantity})
+    on conflict (place_id, crate_type_id) do update set quantity = stock.quantity + {quantity}
+    """)
+}
+
+fn change_owned(edit tx: Tx, held: TypeLock, by: Int) {
+  tx.must_change("""
+    update {access.ledger_crate_types()} set owned = owned + {by} where id = {held.crate_type_id}
+    """)
+}
+
+// The most that could have left a place on `day`, given all that has moved since.
+fn spare_since(edit tx: Tx, held: TypeLock, place_id: Int, day: Date) -> Int {
+  now = tx.one<Int>("""
+    select quantity from {access.ledger_stock()}
+    where place_id = {place_id} and crate_type_id = {held.crate_type_id}
+    """)
+    else return 0
+
+  lowest_balance(now, tx.all<Int>("""
+    select sum(case when to_id = {place_id} then quantity else -quantity end)::bigint
+    from {access.ledger_movements()}
+    where (from_id = {place_id} or to_id = {place_id})
+      and crate_type_id = {held.crate_type_id} and day > {day}
+    group by day order by day desc
+    """))
+}
+
+// Works back from the present balance through each day's net gain, newest first, and returns the
+// lowest balance on the way.
+fn lowest_balance(now: Int, gains: [Int]) -> Int {
+  claim every days in 0..=gains.size { result <= now - gains[..days].sum() }
+  claim any days in 0..=gains.size { result == now - gains[..days].sum() }
+
+  var balance = now, lowest = now
+  for gain in gains {
+    balance -= gain
+    lowest = min(lowest, balance)
+  }
+
+  lowest
+}
+
+expect lowest_balance(5, []) == 5
+expect lowest_balance(5, [4, -9]) == 1
