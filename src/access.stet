@@ -1,6 +1,7 @@
 // Who is calling, and which rows they may reach. A statement takes each table from one of these
 // functions, so a handler can't forget whose rows they are.
 
+import error
 import json { Json }
 import keys
 import sql { Row }
@@ -36,6 +37,27 @@ pub User is verbs.Caller<Text> {
 fn user_of(take by: SignedIn<Text>, edit tx: Tx) -> User {
   found = row.required(tx.find<Standing>(Accounts.rows(), account_id(by)))
   User { by, role: found.role, customer_id: found.customer_id }
+}
+
+// The office, or the customer that the path names.
+pub check ForCustomer { pub readonly user: User, pub readonly id: Int }
+
+data InPath { customer_id: Int }
+
+pub ForCustomer is verbs.Caller<Text> {
+  checks = ["office or that customer"]
+
+  fn admit(take by: SignedIn<Text>, given: InPath, edit tx: Tx) -> ForCustomer {
+    user = user_of(by, edit tx)
+    if user.role == :driver { fail error.forbidden() }
+    if user.role == :customer and user.customer_id != given.customer_id { fail error.not_found() }
+    id = error.found(
+      tx.one<Int>(
+        "select id from {Places.rows()} where id = {given.customer_id} and kind = 'customer'"
+      )
+    )
+    ForCustomer { user, id }
+  }
 }
 
 pub fn account_id(by: SignedIn<Text>) -> Int {
@@ -118,6 +140,19 @@ Stock is tables.Shared { name = "stock" }
 pub fn stock_for(_: Office) -> sql.Rows<Stock> { Stock.rows().read_only() }
 
 pub fn stock_seen_by(_: Crew) -> sql.Rows<Stock> { Stock.rows().read_only() }
+
+pub fn stock_of(customer: ForCustomer) -> sql.Rows<Stock> {
+  Stock.rows().where("place_id = {customer.id}").read_only()
+}
+
+pub type AgreedTerms {}
+AgreedTerms is tables.Shared { name = "terms" }
+
+pub fn terms_for(_: Office) -> sql.Writable<AgreedTerms, sql.Everyone> { AgreedTerms.rows() }
+
+pub fn terms_of(customer: ForCustomer) -> sql.Rows<AgreedTerms> {
+  AgreedTerms.rows().where("customer_id = {customer.id}").read_only()
+}
 
 pub type Movements {}
 

@@ -77,5 +77,29 @@ pub Migrations is db.Schema {
       "crate_type",
       "owned = (select coalesce(sum(quantity), 0) from stock where crate_type_id = crate_type.id)",
     ),
+    db.step(
+      "create_terms",
+      """
+        create table terms (
+          customer_id bigint not null references place,
+          crate_type_id bigint not null references crate_type,
+          starts_on date not null,
+          free_days bigint not null check (free_days >= 0),
+          daily_rent_cents bigint not null check (daily_rent_cents >= 0),
+          deposit_cents bigint not null check (deposit_cents >= 0),
+          primary key (customer_id, crate_type_id, starts_on))
+        """,
+    ),
+    db_rules.on_insert(
+      "arrival_has_terms",
+      "movement",
+      """
+        new.kind not in ('drop', 'transfer') or exists (
+          select 1 from terms
+          where customer_id = new.to_id and crate_type_id = new.crate_type_id
+            and starts_on <= new.day)
+        """,
+      message: "The receiver has no terms for that crate type on that day.",
+    ),
   ]
 }

@@ -1,10 +1,12 @@
 // These tests run the real server beside an empty database, on a simulated network and clock.
 import keys { FakeKeys }
+import tasks
 import server/db { Schema }
 import server/scenarios { anonymous, wait }
 import server/test_db
 import ./scenes {
-  add_crate_type, add_driver, add_named, add_shop, admin_token, crates, office, whereabouts,
+  add_crate_type, add_driver, add_named, add_shop, admin_token, crates, office, set_terms,
+  start_round, whereabouts, with_field,
 }
 
 with scenarios
@@ -123,5 +125,77 @@ test "the database refuses a write that makes a crate appear or vanish" {
     }
 
     expect whereabouts() == [10, 0, 0, 0]
+  })
+}
+
+test "crates are dropped off, passed on, collected and written off" {
+  with_server(() => {
+    round = start_round()
+    (ann, bo) = (round.ann, round.bo)
+    expect round.drop(ann, 501, "2027-01-04").status() == 409
+    expect round.drop(ann, 20, "2027-01-04").status() == 201
+    expect ann.pass_to(bo, 21, "2027-01-05").status() == 409
+    expect ann.pass_to(ann, 1, "2027-01-05").status() == 400
+    expect ann.pass_to(bo, 8, "2027-01-05").status() == 201
+    expect round.collect(bo, 1, "2027-01-04").status() == 409
+    expect round.collect(bo, 5, "2027-01-06").status() == 201
+    expect office().post("/customers/{bo.id}/losses", crates(1, "2027-01-07")).status() == 201
+    expect whereabouts() == [500, 485, 14, 1]
+    expect ann.client.get("/customers/{ann.id}/crates").int_at("items.0.quantity") == 12
+    expect bo.client.get("/customers/{bo.id}/crates").int_at("items.0.quantity") == 2
+    expect ann.client.get("/movements").int_at("items.size") == 2
+    expect bo.client.get("/movements").int_at("items.size") == 3
+  })
+}
+
+test "nobody receives crates without terms for that day" {
+  with_server(() => {
+    (round, cy) = (start_round(), add_shop("cy"))
+    _ = round.drop(round.ann, 5, "2027-01-04")
+    expect round.drop(cy, 5, "2027-01-04").status() == 409
+    set_terms(cy, "2027-01-05")
+    expect round.ann.pass_to(cy, 5, "2027-01-04").status() == 409
+    expect round.ann.pass_to(cy, 5, "2027-01-05").status() == 201
+    expect whereabouts() == [500, 495, 5, 0]
+
+    set_terms(cy, "2027-01-05", free_days: 3)
+    terms = cy.client.get("/customers/{cy.id}/terms")
+    expect terms.int_at("items.size") == 1 and terms.int_at("items.0.free_days") == 3
+  })
+}
+
+test "only the customer or the office reports a transfer" {
+  with_server(() => {
+    round = start_round()
+    _ = round.drop(round.ann, 5, "2027-01-04")
+    path = "/customers/{round.ann.id}/transfers"
+    body = with_field(crates(1, "2027-01-05"), "to_customer_id", round.bo.id)
+    expect round.bo.client.post(path, body).status() == 404
+    expect round.driver.post(path, body).status() == 403
+    expect office().post(path, body).status() == 201
+  })
+}
+
+test "crates that are collected and passed on at once only leave once" {
+  with_server(() => {
+    round = start_round()
+    _ = round.drop(round.ann, 10, "2027-01-04")
+    _ = round.drop(round.ann, 50, "2027-02-01")  // So only January is short, and not today.
+    statuses = tasks.map_index(4, i => {
+      if i % 2 == 0 { return round.collect(round.ann, 6, "2027-01-05").status() }
+      round.ann.pass_to(round.bo, 6, "2027-01-05").status()
+    })
+
+    expect statuses.sorted() == [201, 409, 409, 409]
+  })
+}
+
+test "a driver's retry doesn't drop twice, even if a reply is lost" {
+  with_server(() => {
+    var round = start_round()
+    round.driver = round.driver.with_header("idempotency-key", "stop 1")
+    _ = simulate(only: [:lost_reply], () => round.drop(round.ann, 10, "2027-01-04"))
+    expect round.drop(round.ann, 10, "2027-01-04").status() == 201
+    expect whereabouts() == [500, 490, 10, 0]
   })
 }

@@ -1,9 +1,11 @@
 // The routes that record a movement of crates, and those that list them.
+import error
+import format { Flat }
 import json { Json }
 import server/db { Page, Tx }
 import server/http { Created }
 import server/verbs { Verbs }
-import ./access { Crew, Office, User }
+import ./access { Crew, ForCustomer, Office, User }
 import ./calendar
 import ./ledger { Kind, Movement, NewMovement }
 import ./places { depot_id, lost_id }
@@ -16,6 +18,10 @@ pub fn add_routes(edit router: http.Router<Text>) {
   router.change("POST /trucks/:truck_id/loads", load)
   router.change("POST /trucks/:truck_id/unloads", unload)
   router.change("POST /trucks/:truck_id/losses", lose_from_truck)
+  router.change("POST /customers/:customer_id/drops", drop_off)
+  router.change("POST /customers/:customer_id/collections", collect)
+  router.change("POST /customers/:customer_id/transfers", transfer)
+  router.change("POST /customers/:customer_id/losses", lose_at_customer)
   router.query("GET /movements", list_movements)
 }
 
@@ -71,6 +77,41 @@ fn lose_from_truck(
 ) -> Created<Movement> {
   places.check_exists(edit tx, :truck, truck_id)
   record(edit tx, office.caller, :loss, truck_id, lost_id, crates)
+}
+
+data Visit is Json { truck_id: Int, crates: Flat<Crates> }
+
+fn drop_off(crew: Crew, edit tx: Tx, customer_id: Int, visit: Visit) -> Created<Movement> {
+  places.check_exists(edit tx, :customer, customer_id)
+  places.check_exists(edit tx, :truck, visit.truck_id)
+  record(edit tx, crew.caller, :drop, visit.truck_id, customer_id, visit.crates.value)
+}
+
+fn collect(crew: Crew, edit tx: Tx, customer_id: Int, visit: Visit) -> Created<Movement> {
+  places.check_exists(edit tx, :customer, customer_id)
+  places.check_exists(edit tx, :truck, visit.truck_id)
+  record(edit tx, crew.caller, :collection, customer_id, visit.truck_id, visit.crates.value)
+}
+
+data Transfer is Json { to_customer_id: Int, crates: Flat<Crates> }
+
+fn transfer(giver: ForCustomer, edit tx: Tx, new: Transfer) -> Created<Movement> {
+  if new.to_customer_id == giver.id {
+    fail error.bad_request("A transfer has to be to another customer.")
+  }
+
+  places.check_exists(edit tx, :customer, new.to_customer_id)
+  record(edit tx, giver.user.by, :transfer, giver.id, new.to_customer_id, new.crates.value)
+}
+
+fn lose_at_customer(
+  office: Office,
+  edit tx: Tx,
+  customer_id: Int,
+  crates: Crates,
+) -> Created<Movement> {
+  places.check_exists(edit tx, :customer, customer_id)
+  record(edit tx, office.caller, :loss, customer_id, lost_id, crates)
 }
 
 data Filter is http.Query { place_id: Int?, crate_type_id: Int? }

@@ -1,6 +1,6 @@
 // The steps that the server's tests share.
 import json
-import server/scenarios { TestClient, as_user }
+import server/scenarios { Reply, TestClient, as_user }
 
 pub const admin_token: Str = "the admin's token for tests"
 
@@ -52,4 +52,54 @@ pub fn crates(quantity: Int, day: Str, crate_type_id: Int = 1) -> Text {
 pub fn whereabouts() -> List<Int> {
   stock = office().get("/stock")
   ["depot", "trucks", "customers", "lost"].map(place => stock.int_at("items.0.{place}"))
+}
+
+pub fn set_terms(
+  shop: Shop,
+  starts_on: Str = "2027-01-01",
+  free_days: Int = 7,
+  rent: Int = 10,
+  deposit: Int = 300,
+  crate_type_id: Int = 1,
+) {
+  body = json.object()
+    .int("crate_type_id", crate_type_id)
+    .text("starts_on", starts_on)
+    .int("free_days", free_days)
+    .int("daily_rent_cents", rent)
+    .int("deposit_cents", deposit)
+  expect office().post("/customers/{shop.id}/terms", body.finish()).status() == 200
+}
+
+pub data Round { van: Int, driver: TestClient, ann: Shop, bo: Shop }
+
+// Buys 1,000 trays and loads 500 on a van. Both customers get 7 free days, then pay 10 cents a day,
+// and leave a deposit of 300 cents.
+pub fn start_round() -> Round {
+  (_, van, driver) = (add_crate_type("Tray"), add_named("/trucks", "Van"), add_driver("dan"))
+  (ann, bo) = (add_shop("ann"), add_shop("bo"))
+  set_terms(ann)
+  set_terms(bo)
+  expect office().post("/depot/purchases", crates(1000, "2026-12-01")).status() == 201
+  expect driver.post("/trucks/{van}/loads", crates(500, "2026-12-01")).status() == 201
+  Round { van, driver, ann, bo }
+}
+
+pub fn with_field(body: Str, name: Str, value: Int) -> Text {
+  "\{\"{name}\":{value},{body.trim_prefix("\{")}"
+}
+
+pub fn Round.drop(self, shop: Shop, quantity: Int, day: Str) -> Reply {
+  body = with_field(crates(quantity, day), "truck_id", @van)
+  @driver.post("/customers/{shop.id}/drops", body)
+}
+
+pub fn Round.collect(self, shop: Shop, quantity: Int, day: Str) -> Reply {
+  body = with_field(crates(quantity, day), "truck_id", @van)
+  @driver.post("/customers/{shop.id}/collections", body)
+}
+
+pub fn Shop.pass_to(self, other: Shop, quantity: Int, day: Str) -> Reply {
+  body = with_field(crates(quantity, day), "to_customer_id", other.id)
+  @client.post("/customers/{@id}/transfers", body)
 }

@@ -4,13 +4,14 @@ import sql { Row }
 import server/db { Page, Tx }
 import server/http
 import server/verbs { Verbs }
-import ./access { Crew, Office }
+import ./access { Crew, ForCustomer, Office }
 import ./places
 import ./units { Paging }
 
 pub fn add_routes(edit router: http.Router<Text>) {
   router.read("GET /stock", list_stock)
   router.query("GET /trucks/:truck_id/crates", list_on_truck)
+  router.query("GET /customers/:customer_id/crates", list_with_customer)
 }
 
 data Whereabouts is Json, Row {
@@ -43,4 +44,8 @@ fn list_on_truck(crew: Crew, edit tx: Tx, truck_id: Int, paging: Paging) -> Page
   places.check_exists(edit tx, :truck, truck_id)
   rows = access.stock_seen_by(crew).where("place_id = {truck_id} and quantity > 0")
   tx.page<Held>(rows, "crate_type_id", paging.page())
+}
+
+fn list_with_customer(customer: ForCustomer, edit tx: Tx, paging: Paging) -> Page<Held> {
+  tx.page<Held>(access.stock_of(customer).where("quantity > 0"), "crate_type_id", paging.page())
 }

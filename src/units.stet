@@ -11,6 +11,8 @@ pub type Cents = Int where 0 <= it <= 1_000_000
 pub type Count = Int where 0 <= it <= 100_000
 pub type Quantity = Count where it >= 1
 
+pub type FreeDays = Int where 0 <= it <= 3650
+
 pub type Day = Date where it.year >= 2000, "must be in 2000 or later"
 
 // Reads a list's `after` and `limit` from the query string.

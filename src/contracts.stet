@@ -1,0 +1,44 @@
+// A customer's contract is a set of terms for each crate type, each with the day that it starts.
+// Crates keep the terms of the day that they arrived.
+import json { Json }
+import sql { Row }
+import server/db { Page, Tx }
+import server/http
+import server/verbs { Verbs }
+import ./access { ForCustomer, Office }
+import ./ledger
+import ./places
+import ./units { Cents, Day, FreeDays, Paging }
+
+pub fn add_routes(edit router: http.Router<Text>) {
+  router.query("GET /customers/:customer_id/terms", list_terms)
+  router.change("POST /customers/:customer_id/terms", set_terms)
+}
+
+data AgreedTerms is Json, Row {
+  crate_type_id: Int,
+  starts_on: Day,
+  free_days: FreeDays,
+  daily_rent_cents: Cents,
+  deposit_cents: Cents,
+}
+
+fn list_terms(customer: ForCustomer, edit tx: Tx, paging: Paging) -> Page<AgreedTerms> {
+  tx.page<AgreedTerms>(access.terms_of(customer), "crate_type_id, starts_on", paging.page())
+}
+
+// This replaces any terms that start on the same day, which is how to mend a mistake.
+fn set_terms(office: Office, edit tx: Tx, customer_id: Int, new: AgreedTerms) -> AgreedTerms {
+  places.check_exists(edit tx, :customer, customer_id)
+  _ = ledger.lock(edit tx, new.crate_type_id)
+  tx.execute("""
+    insert into {access.terms_for(office)}
+      (customer_id, crate_type_id, starts_on, free_days, daily_rent_cents, deposit_cents)
+    values ({customer_id}, {new.crate_type_id}, {new.starts_on}, {new.free_days},
+      {new.daily_rent_cents}, {new.deposit_cents})
+    on conflict (customer_id, crate_type_id, starts_on) do update
+    set free_days = excluded.free_days, daily_rent_cents = excluded.daily_rent_cents,
+      deposit_cents = excluded.deposit_cents
+    """)
+  new
+}
