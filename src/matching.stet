@@ -1,0 +1,176 @@
+// Matches one customer's returns of one crate type to their oldest drops. Crates have no serial
+// numbers, so this is what decides how long each one stayed.
+import time { DayNumber }
+import ./units { Cents, Count, FreeDays }
+
+pub data Terms { free_days: FreeDays, daily_rent_cents: Cents, deposit_cents: Cents }
+
+// Crates that are passed on count as returned by the giver, and as arrived for the receiver.
+pub type Way = arrived(Terms) | returned | lost
+pub data Event { movement_id: Int, day: DayNumber, way: Way, quantity: Count }
+
+pub data Arrival { movement_id: Int, day: DayNumber, terms: Terms }
+pub data Departure { movement_id: Int, day: DayNumber, is_lost: Bool }
+
+// Crates that came together, and either left together or are still there.
+pub data Stay { quantity: Count, arrival: Arrival, departure: Departure? }
+
+// A day belongs to whoever has the crate when that day ends.
+pub fn Stay.covers(self, day: Int) -> Bool {
+  @arrival.day <= day and not (@departure is some(left) and left.day <= day)
+}
+
+pub spec fn crates_on(stays: [Stay], day: Int) -> Int {
+  stays.sum(stay => if stay.covers(day) { stay.quantity } else { 0 })
+}
+
+// A plain running count of what the customer has when `day` ends, which stops at zero.
+pub spec fn on_hand(events: [Event], day: Int) -> Int {
+  claim result >= 0
+
+  last = events.last() else return 0
+  count_after(last, day, on_hand(events[..events.size - 1], day))
+}
+
+spec fn count_after(event: Event, day: Int, before: Int) -> Int {
+  if event.day > day { return before }
+  if event.way is :arrived(_) { before + event.quantity } else { max(before - event.quantity, 0) }
+}
+
+// Says that `older` came no later than `newer`, and left no later.
+spec fn is_ahead(older: Stay, newer: Stay) -> Bool {
+  older.arrival.day <= newer.arrival.day
+    and if newer.departure is some(second) {
+      older.departure is some(first) and first.day <= second.day
+    } else {
+      true
+    }
+}
+
+pub fn is_in_order(events: [Event]) -> Bool {
+  every i in 1..events.size { events[i - 1].day <= events[i].day }
+}
+
+// If more crates leave than are there, the excess matches nothing. The ledger refuses that of the
+// recorded counts, but it can happen once disputed crates are left out.
+pub fn match_returns(events: [Event]) -> List<Stay> {
+  require is_in_order(events)
+
+  // Each crate that the customer has on a day is in exactly one stay.
+  claim every day: Int { crates_on(result, day) == on_hand(events, day) }
+
+  // No crate leaves while an older one stays.
+  claim is_first_in_first_out(result)
+
+  var ended = List<Stay>(), present = Deque<Stay>()
+  for at, event in events {
+    invariant is_matched_to(ended, present.items(), if at == 0 { 0 } else { events[at - 1].day })
+    invariant at > 0 or (ended.size == 0 and present.size == 0)
+    invariant every day: Int {
+      crates_on(ended, day) + crates_on(present.items(), day) == on_hand(events[..at], day)
+    }
+
+    apply(edit ended, edit present, event)
+  }
+
+  ended + present.into_list()
+}
+
+spec fn is_first_in_first_out(stays: [Stay]) -> Bool {
+  every j in 0..stays.size {
+    every i in 0..j { is_ahead(stays[i], stays[j]) }
+  }
+}
+
+// What holds of the stays after the events up to `day`.
+spec fn is_matched_to(ended: [Stay], present: [Stay], day: Int) -> Bool {
+  every stay in ended {
+    stay.departure is some(left) and stay.arrival.day <= left.day <= day
+  }
+    and every stay in present { stay.departure is none and stay.arrival.day <= day }
+    and is_first_in_first_out(ended)
+    and is_first_in_first_out(present)
+    and every older in ended {
+      every newer in present { older.arrival.day <= newer.arrival.day }
+    }
+}
+
+fn apply(edit ended: List<Stay>, edit present: Deque<Stay>, event: Event) {
+  proved require is_matched_to(ended, present.items(), event.day)
+  claim is_matched_to(ended, present.items(), event.day)
+  claim every day: Int {
+    crates_on(ended, day) + crates_on(present.items(), day)
+      == count_after(event, day, crates_on(old ended, day) + crates_on((old present).items(), day))
+  }
+
+  Event { movement_id, day: today, way, quantity } = event
+  if quantity == 0 { return }
+  if way is :arrived(terms) {
+    arrival = Arrival { movement_id, day: today, terms }
+    present.push_back(Stay { quantity, arrival, departure: none })
+  } else {
+    departure = Departure { movement_id, day: today, is_lost: way is :lost }
+    end_oldest(edit ended, edit present, quantity, departure)
+  }
+}
+
+fn end_oldest(
+  edit ended: List<Stay>,
+  edit present: Deque<Stay>,
+  quantity: Count,
+  departure: Departure,
+) {
+  proved require is_matched_to(ended, present.items(), departure.day)
+  claim is_matched_to(ended, present.items(), departure.day)
+  claim every day: Int {
+    before = crates_on(old ended, day) + crates_on((old present).items(), day)
+    crates_on(ended, day) + crates_on(present.items(), day)
+      == if day < departure.day { before } else { max(before - quantity, 0) }
+  }
+
+  var left = quantity
+  while left > 0 and not present.is_empty() {
+    invariant is_matched_to(ended, present.items(), departure.day)
+    invariant 0 <= left <= quantity
+    invariant every day: Int {
+      crates_on(ended, day)
+          + crates_on(present.items(), day)
+          + (if day < departure.day { 0 } else { quantity - left })
+        == crates_on(old ended, day) + crates_on((old present).items(), day)
+    }
+
+    left -= end_first(edit ended, edit present, left, departure)
+  }
+
+  prove every day: Int {
+    if day >= departure.day { crates_on(ended, day) == 0 }
+  }
+
+  prove every day: Int { crates_on(present.items(), day) >= 0 }
+}
+
+// Ends the stay of at most `most` crates from the oldest arrival, and returns how many.
+fn end_first(
+  edit ended: List<Stay>,
+  edit present: Deque<Stay>,
+  most: Count,
+  departure: Departure,
+) -> Count {
+  proved require present.size > 0, is_matched_to(ended, present.items(), departure.day)
+  claim result <= most, is_matched_to(ended, present.items(), departure.day)
+  claim every day: Int {
+    crates_on(ended, day)
+        + crates_on(present.items(), day)
+        + (if day < departure.day { 0 } else { result })
+      == crates_on(old ended, day) + crates_on((old present).items(), day)
+  }
+
+  oldest = present.pop_front() else panic("there's a stay to end")
+  taken = min(most, oldest.quantity)
+  ended.push(Stay { ..oldest, quantity: taken, departure })
+  if taken < oldest.quantity {
+    present.push_front(Stay { ..oldest, quantity: oldest.quantity - taken })
+  }
+
+  taken
+}
