@@ -16,7 +16,7 @@ pub data Departure { movement_id: Int, day: DayNumber, is_lost: Bool }
 pub data Stay { quantity: Count, arrival: Arrival, departure: Departure? }
 
 // A day belongs to whoever has the crate when that day ends.
-pub fn Stay.covers(self, day: Int) -> Bool {
+pub spec fn Stay.covers(self, day: Int) -> Bool {
   @arrival.day <= day and not (@departure is some(left) and left.day <= day)
 }
 

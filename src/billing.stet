@@ -1,0 +1,145 @@
+// Works out rent and deposits from one customer's stays of one crate type. Amounts are in cents.
+import json { Json }
+import sql { Row }
+import time { DayNumber }
+import ./matching { Event, Stay, crates_on, match_returns, on_hand }
+
+// Both days are included. It's empty if `last` is before `first`.
+pub data Period { first: DayNumber, last: DayNumber }
+
+fn Period.has(self, day: Int) -> Bool { @first <= day <= @last }
+
+// The day of arrival is the first free day.
+pub fn first_rent_day(stay: Stay) -> Int { stay.arrival.day + stay.arrival.terms.free_days }
+
+spec fn earns_rent(stay: Stay, day: Int) -> Bool {
+  stay.covers(day) and day - stay.arrival.day >= stay.arrival.terms.free_days
+}
+
+// Counts the days that earn rent, one by one.
+spec fn counted_days(stay: Stay, first: Int, last: Int) -> Int {
+  claim result == max(
+    (if stay.departure is some(left) { min(left.day, last + 1) } else { last + 1 })
+      - max(stay.arrival.day + stay.arrival.terms.free_days, first),
+    0,
+  )
+  decreases max(last - first + 1, 0)
+
+  if last < first { return 0 }
+  counted_days(stay, first, last - 1) + if earns_rent(stay, last) { 1 } else { 0 }
+}
+
+pub fn rent_days(stay: Stay, period: Period) -> Int {
+  claim result == counted_days(stay, period.first, period.last)
+
+  start = max(first_rent_day(stay), period.first)
+  end = if stay.departure is some(left) { min(left.day, period.last + 1) } else { period.last + 1 }
+  max(end - start, 0)
+}
+
+pub fn rent(stay: Stay, period: Period) -> Int {
+  rent_days(stay, period) * stay.quantity * stay.arrival.terms.daily_rent_cents
+}
+
+// Nobody pays a day's rent on more crates than they have when it ends.
+pub proof fn rent_is_only_for_crates_on_hand(events: [Event], day: Int) {
+  require matching.is_in_order(events)
+  claim match_returns(events).sum(stay => if earns_rent(stay, day) { stay.quantity } else { 0 })
+      <= on_hand(events, day) by {
+    sum_le(
+      match_returns(events),
+      stay => if earns_rent(stay, day) { stay.quantity } else { 0 },
+      stay => if stay.covers(day) { stay.quantity } else { 0 },
+    )
+    prove crates_on(match_returns(events), day) == on_hand(events, day)
+  }
+}
+
+fn deposit(stay: Stay) -> Int { stay.quantity * stay.arrival.terms.deposit_cents }
+
+fn deposit_charged(stay: Stay, period: Period) -> Int {
+  if period.has(stay.arrival.day) { deposit(stay) } else { 0 }
+}
+
+// A refund is of the deposit that was paid on those crates, whatever the terms are by then.
+fn deposit_refunded(stay: Stay, period: Period) -> Int {
+  if stay.departure is some(left) and not left.is_lost and period.has(left.day) {
+    deposit(stay)
+  } else {
+    0
+  }
+}
+
+fn deposit_forfeited(stay: Stay, period: Period) -> Int {
+  if stay.departure is some(left) and left.is_lost and period.has(left.day) {
+    deposit(stay)
+  } else {
+    0
+  }
+}
+
+// A forfeited deposit was paid when its crates arrived, so it's only shown, and adds nothing.
+pub data Charges is Json, Row {
+  crate_days: Int,
+  rent_cents: Int,
+  deposits_cents: Int,
+  refunds_cents: Int,
+  forfeited_cents: Int,
+  correction_cents: Int,
+  total_cents: Int,
+}
+
+// What a stay has cost by the end of `day`: its rent so far, and any deposit that hasn't come back.
+spec fn owed_on(stay: Stay, day: Int) -> Int {
+  terms = stay.arrival.terms
+  is_paid = 0 <= stay.arrival.day <= day
+  is_refunded = stay.departure is some(left) and not left.is_lost and 0 <= left.day <= day
+  counted_days(stay, 0, day) * stay.quantity * terms.daily_rent_cents
+    + (if is_paid { stay.quantity * terms.deposit_cents } else { 0 })
+    - (if is_refunded { stay.quantity * terms.deposit_cents } else { 0 })
+}
+
+fn cost(stay: Stay, period: Period) -> Int {
+  rent(stay, period) + deposit_charged(stay, period) - deposit_refunded(stay, period)
+}
+
+proof fn periods_add_up(stay: Stay, period: Period) {
+  require 0 <= period.first <= period.last
+  claim cost(stay, Period { first: 0, last: period.first - 1 }) + cost(stay, period)
+    == owed_on(stay, period.last)
+
+  prove rent_days(stay, Period { first: 0, last: period.first - 1 }) + rent_days(stay, period)
+    == rent_days(stay, Period { first: 0, last: period.last })
+}
+
+// `billed` is the total of the statements before this period. If what's known about their days has
+// changed since, the difference is this one's correction.
+pub fn charges(stays: [Stay], period: Period, billed: Int) -> Charges {
+  require 0 <= period.first <= period.last
+
+  // Together with the earlier statements, this bills each day exactly once.
+  claim billed + result.total_cents == stays.sum(stay => owed_on(stay, period.last))
+  claim result.total_cents
+    == result.rent_cents + result.deposits_cents - result.refunds_cents + result.correction_cents
+
+  rent_cents = stays.sum(stay => rent(stay, period))
+  deposits_cents = stays.sum(stay => deposit_charged(stay, period))
+  refunds_cents = stays.sum(stay => deposit_refunded(stay, period))
+  earlier = Period { first: 0, last: period.first - 1 }
+  correction_cents = stays.sum(stay => cost(stay, earlier)) - billed
+  prove every stay in stays {
+    cost(stay, earlier) + cost(stay, period) == owed_on(stay, period.last)
+  } by {
+    periods_add_up(stay, period)
+  }
+
+  Charges {
+    crate_days: stays.sum(stay => rent_days(stay, period) * stay.quantity),
+    rent_cents,
+    deposits_cents,
+    refunds_cents,
+    forfeited_cents: stays.sum(stay => deposit_forfeited(stay, period)),
+    correction_cents,
+    total_cents: rent_cents + deposits_cents - refunds_cents + correction_cents,
+  }
+}
