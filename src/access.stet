@@ -60,6 +60,14 @@ pub ForCustomer is verbs.Caller<Text> {
   }
 }
 
+// Waits for any other transaction that has locked this customer.
+pub fn lock_customer(office: Office, edit tx: Tx, customer_id: Int) -> ForCustomer {
+  id = error.found(tx.one<Int>("""
+    select id from {Places.rows()} where id = {customer_id} and kind = 'customer' for no key update
+    """))
+  ForCustomer { user: User { by: office.caller, role: :office, customer_id: none }, id }
+}
+
 pub fn account_id(by: SignedIn<Text>) -> Int {
   by.id.to_int() else panic("sign_in names an account by its number")
 }
@@ -178,11 +186,40 @@ pub fn movements_seen_by(user: User) -> sql.Rows<Movements> {
   rows.read_only()
 }
 
+pub type Statements {}
+Statements is tables.Shared { name = "statement" }
+
+pub Statements is row_ids.Table {
+  Key = Int
+  fn column() -> row_ids.Column { Statements.whole().ids_in("id") }
+}
+
+pub fn statements_for(_: Office) -> sql.Writable<Statements, sql.Everyone> { Statements.rows() }
+
+pub fn statements_of(customer: ForCustomer) -> sql.Rows<Statements> {
+  Statements.rows().where("customer_id = {customer.id}").read_only()
+}
+
+pub type Lines {}
+Lines is tables.Shared { name = "statement_line" }
+
+pub fn lines_for(_: Office) -> sql.Writable<Lines, sql.Everyone> { Lines.rows() }
+
+pub fn lines_of(customer: ForCustomer) -> sql.Rows<Lines> {
+  Lines.rows()
+    .where("statement_id in (select statement.id from {statements_of(customer)})")
+    .read_only()
+}
+
 // ## The ledger's own tables
-// These have everyone's rows, and need no caller. package.stet lets only ledger.stet call them.
+// These have everyone's rows, and need no caller. package.stet says which modules may call them.
 
 pub fn ledger_crate_types() -> sql.Writable<CrateTypes, sql.Everyone> { CrateTypes.rows() }
 
 pub fn ledger_stock() -> sql.Writable<Stock, sql.Everyone> { Stock.rows() }
 
 pub fn ledger_movements() -> sql.Writable<Movements, sql.Everyone> { Movements.rows() }
+
+pub fn all_movements() -> sql.Rows<Movements> { Movements.rows().read_only() }
+
+pub fn all_terms() -> sql.Rows<AgreedTerms> { AgreedTerms.rows().read_only() }

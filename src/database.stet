@@ -101,5 +101,34 @@ pub Migrations is db.Schema {
         """,
       message: "The receiver has no terms for that crate type on that day.",
     ),
+    db.step(
+      "create_statement",
+      """
+        create table statement (
+          id bigserial primary key,
+          customer_id bigint not null references place,
+          first_day date not null,
+          last_day date not null check (last_day >= first_day),
+          total_cents bigint not null,
+          issued_at timestamptz not null default now(),
+          unique (customer_id, first_day));
+        create table statement_line (
+          statement_id bigint not null references statement,
+          crate_type_id bigint not null references crate_type,
+          held bigint not null,
+          crate_days bigint not null,
+          rent_cents bigint not null,
+          deposits_cents bigint not null,
+          refunds_cents bigint not null,
+          forfeited_cents bigint not null,
+          correction_cents bigint not null,
+          total_cents bigint not null,
+          primary key (statement_id, crate_type_id))
+        """,
+    ),
+    db_rules.on_update("statement_is_final", "statement", "false"),
+    db_rules.on_delete("statement_is_kept", "statement", "false"),
+    db_rules.on_update("line_is_final", "statement_line", "false"),
+    db_rules.on_delete("line_is_kept", "statement_line", "false"),
   ]
 }

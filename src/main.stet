@@ -16,6 +16,7 @@ import ./crate_types
 import ./database
 import ./movements
 import ./places
+import ./statements
 import ./stock
 
 fn add_routes(edit router: http.Router<Text>) {
@@ -25,6 +26,7 @@ fn add_routes(edit router: http.Router<Text>) {
   movements.add_routes(edit router)
   stock.add_routes(edit router)
   contracts.add_routes(edit router)
+  statements.add_routes(edit router)
   router.health("/healthz", () => true)
 }
 

@@ -2,7 +2,7 @@
 import keys { FakeKeys }
 import tasks
 import server/db { Schema }
-import server/scenarios { anonymous, wait }
+import server/scenarios { anonymous, kill, start, wait }
 import server/test_db
 import ./scenes {
   add_crate_type, add_driver, add_named, add_shop, admin_token, crates, office, set_terms,
@@ -197,5 +197,78 @@ test "a driver's retry doesn't drop twice, even if a reply is lost" {
     _ = simulate(only: [:lost_reply], () => round.drop(round.ann, 10, "2027-01-04"))
     expect round.drop(round.ann, 10, "2027-01-04").status() == 201
     expect whereabouts() == [500, 490, 10, 0]
+  })
+}
+
+test "a statement has rent past the free days, deposits and refunds" {
+  with_server(() => {
+    round = start_round()
+    ann = round.ann
+    _ = round.drop(ann, 10, "2027-01-01")
+    set_terms(ann, "2027-01-10", free_days: 2, rent: 25, deposit: 400)
+    _ = round.drop(ann, 5, "2027-01-20")
+    _ = round.collect(ann, 12, "2027-01-25")
+    _ = office().post("/customers/{ann.id}/losses", crates(1, "2027-01-30"))
+
+    // The first 10 pay for the 8th to the 24th. The next pay from the 22nd: two of them for 3 days,
+    // one for 8 and two for 10.
+    issued = ann.bill("2027-01-31")
+    expect issued.text_at("first_day") == "2027-01-01"
+    expect issued.int_at("lines.0.held") == 2
+    expect issued.int_at("lines.0.crate_days") == 170 + 34
+    expect issued.int_at("lines.0.rent_cents") == 170 * 10 + 34 * 25
+    expect issued.int_at("lines.0.deposits_cents") == 10 * 300 + 5 * 400
+    expect issued.int_at("lines.0.refunds_cents") == 10 * 300 + 2 * 400
+    expect issued.int_at("lines.0.forfeited_cents") == 400
+    expect issued.int_at("total_cents") == 2550 + 5000 - 3800
+
+    kill()
+    start([])
+    expect ann.client.get("/customers/{ann.id}/statements/1").body == issued.body
+    expect round.bo.client.get("/customers/{round.bo.id}/statements/1").status() == 404
+    expect ann.bill("2027-01-31").status() == 409 and ann.bill("2027-03-01").status() == 400
+    expect ann.bill("2027-02-28").int_at("total_cents") == 2 * 28 * 25
+  })
+}
+
+test "only the receiver pays for the day of a transfer, even one that's reported late" {
+  with_server(() => {
+    round = start_round()
+    (ann, bo) = (round.ann, round.bo)
+    for shop in [ann, bo] { set_terms(shop, free_days: 0, deposit: 0) }
+    _ = round.drop(ann, 1, "2027-01-01")
+    january = ann.bill("2027-01-31")
+    expect january.int_at("total_cents") == 310
+
+    _ = ann.pass_to(bo, 1, "2027-01-11")
+    expect bo.bill("2027-01-31").int_at("total_cents") == 210
+    expect ann.bill("2027-02-28").int_at("lines.0.correction_cents") == -210
+    expect office().get("/customers/{ann.id}/statements/1").body == january.body
+  })
+}
+
+test "statements that are issued at once don't bill a day twice" {
+  with_server(() => {
+    round = start_round()
+    _ = round.drop(round.ann, 1, "2027-01-01")
+    days = ["2027-01-31", "2027-01-31", "2027-01-15"]
+    _ = simulate(only: [], () => tasks.map_index(3, i => round.ann.bill(days[i]).status()))
+    issued = office().get("/customers/{round.ann.id}/statements")
+    totals =
+      List.filled_by(issued.int_at("items.size"), i => issued.int_at("items.{i}.total_cents"))
+    expect totals.sum() == 300 + 24 * 10
+  })
+}
+
+test "the database refuses to change an issued statement" {
+  with_server(() => {
+    round = start_round()
+    _ = round.drop(round.ann, 1, "2027-01-01")
+    _ = round.ann.bill("2027-01-31")
+    with db.Pool = db.new_pool(), db.Db = test_db.of_scene() {
+      expect db.transaction(tx => tx.execute("update statement set total_cents = 0")) fails _
+      expect db.transaction(tx => tx.execute("update statement_line set held = 0")) fails _
+      expect db.transaction(tx => tx.execute("delete from statement_line")) fails _
+    }
   })
 }

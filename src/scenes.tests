@@ -103,3 +103,11 @@ pub fn Shop.pass_to(self, other: Shop, quantity: Int, day: Str) -> Reply {
   body = with_field(crates(quantity, day), "to_customer_id", other.id)
   @client.post("/customers/{@id}/transfers", body)
 }
+
+pub fn Shop.bill(self, through: Str) -> Reply {
+  office().post("/customers/{@id}/statements", json.object().text("through", through).finish())
+}
+
+pub fn Shop.preview(self, through: Str) -> Reply {
+  @client.get("/customers/{@id}/next-statement?through={through}")
+}

@@ -1,0 +1,67 @@
+// Reads a customer's movements in the form that billing needs.
+import sql { Row }
+import time { Date }
+import server/db { Tx }
+import ./access
+import ./ledger { Kind }
+import ./matching { Event, Terms, Way }
+import ./units { Cents, Count, FreeDays }
+
+// One crate type's movements to and from a customer. They're in order of day, and each day's
+// arrivals come before its departures.
+pub data History { crate_type_id: Int, events: List<Event> }
+
+// The terms are null unless the crates arrived.
+data Moved is Row {
+  id: Int,
+  kind: Kind,
+  crate_type_id: Int,
+  day: Date,
+  quantity: Count,
+  is_arrival: Bool,
+  free_days: FreeDays?,
+  daily_rent_cents: Cents?,
+  deposit_cents: Cents?,
+}
+
+fn Moved.terms(self) -> Terms? {
+  Terms {
+    free_days: try @free_days,
+    daily_rent_cents: try @daily_rent_cents,
+    deposit_cents: try @deposit_cents,
+  }
+}
+
+fn Moved.way(self) -> Way {
+  if @is_arrival {
+    return :arrived(@terms() else panic("the database requires an arrival's terms"))
+  }
+
+  if @kind == :loss { :lost } else { :returned }
+}
+
+// This is one statement, so it sees a single moment even while others write.
+pub fn load(edit tx: Tx, customer_id: Int, through: Date) -> List<History> {
+  rows = tx.all<Moved>("""
+    select movement.id, kind, movement.crate_type_id, day, quantity,
+      to_id = {customer_id} as is_arrival, free_days, daily_rent_cents, deposit_cents
+    from {access.all_movements()}
+    left join lateral (
+      select free_days, daily_rent_cents, deposit_cents from {access.all_terms()}
+      where customer_id = movement.to_id and movement.to_id = {customer_id}
+        and terms.crate_type_id = movement.crate_type_id and starts_on <= movement.day
+      order by starts_on desc limit 1) agreed on true
+    where (from_id = {customer_id} or to_id = {customer_id}) and day <= {through}
+    order by movement.crate_type_id, day, is_arrival desc, movement.id
+    """)
+
+  rows.chunks_by(moved => moved.crate_type_id).map(of_type => History {
+    crate_type_id: of_type[0].crate_type_id,
+    events: of_type.map(moved => Event {
+      movement_id: moved.id,
+      day: moved.day.day_number(),
+      way: moved.way(),
+      quantity: moved.quantity,
+    }),
+  })
+}
