@@ -65,7 +65,11 @@ pub fn lock_customer(office: Office, edit tx: Tx, customer_id: Int) -> ForCustom
   id = error.found(tx.one<Int>("""
     select id from {Places.rows()} where id = {customer_id} and kind = 'customer' for no key update
     """))
-  ForCustomer { user: User { by: office.caller, role: :office, customer_id: none }, id }
+  ForCustomer { user: as_user(office), id }
+}
+
+pub fn as_user(office: Office) -> User {
+  User { by: office.caller, role: :office, customer_id: none }
 }
 
 pub fn account_id(by: SignedIn<Text>) -> Int {
@@ -184,6 +188,18 @@ pub fn movements_seen_by(user: User) -> sql.Rows<Movements> {
   }
 
   rows.read_only()
+}
+
+pub type Corrections {}
+Corrections is tables.Shared { name = "correction" }
+
+pub fn corrections_for(_: Office) -> sql.Writable<Corrections, sql.Everyone> { Corrections.rows() }
+
+// Whoever sees a movement sees how its count has changed.
+pub fn corrections_seen_by(user: User) -> sql.Rows<Corrections> {
+  Corrections.rows()
+    .where("movement_id in (select movement.id from {movements_seen_by(user)})")
+    .read_only()
 }
 
 pub type Statements {}

@@ -130,5 +130,19 @@ pub Migrations is db.Schema {
     db_rules.on_delete("statement_is_kept", "statement", "false"),
     db_rules.on_update("line_is_final", "statement_line", "false"),
     db_rules.on_delete("line_is_kept", "statement_line", "false"),
+    db.step(
+      "create_correction",
+      """
+        create table correction (
+          id bigserial primary key,
+          movement_id bigint not null references movement,
+          old_quantity bigint not null,
+          new_quantity bigint not null,
+          note text not null,
+          corrected_by bigint not null references account,
+          corrected_at timestamptz not null default now());
+        create index on correction (movement_id, id)
+        """,
+    ),
   ]
 }

@@ -7,7 +7,7 @@ import time { Date }
 import server/db { Tx }
 import server/row
 import server/row_ids { Id }
-import ./access { Movements }
+import ./access { Movements, Office, User }
 import ./units { Count }
 
 pub type Kind = purchase | load | unload | drop | collection | transfer | loss | find
@@ -58,6 +58,48 @@ pub fn record(edit tx: Tx, new: NewMovement) -> Movement {
       {new.quantity}, {new.recorded_by})
     returning *
     """))
+}
+
+// A movement as it stands once its crate type is locked.
+pub check LockedMovement { held: TypeLock, pub readonly movement: Movement }
+
+// Fails with 404 unless this user may see the movement.
+pub fn lock_movement(edit tx: Tx, user: User, id: Int) -> LockedMovement {
+  seen = error.found(tx.find<Movement>(access.movements_seen_by(user), id))
+  held = lock(edit tx, seen.crate_type_id)
+  LockedMovement { held, movement: row.required(tx.find<Movement>(access.ledger_movements(), id)) }
+}
+
+// Changes a movement's count as of its own day. The difference goes between the same two places.
+pub fn correct(
+  edit tx: Tx,
+  office: Office,
+  take locked: LockedMovement,
+  quantity: Count,
+  note: Str,
+) -> Movement {
+  LockedMovement { held, movement } = take locked
+  if quantity == movement.quantity { return movement }
+
+  (giver, receiver) = if quantity > movement.quantity {
+    (movement.from_id, some(movement.to_id))
+  } else {
+    (some(movement.to_id), movement.from_id)
+  }
+
+  difference = (quantity - movement.quantity).abs()
+  take_from(edit tx, held, giver, movement.day, difference)
+  give_to(edit tx, held, receiver, difference)
+  tx.must_change(
+    "update {access.ledger_movements()} set quantity = {quantity} where id = {movement.id}"
+  )
+  tx.execute("""
+    insert into {access.corrections_for(office)}
+      (movement_id, old_quantity, new_quantity, note, corrected_by)
+    values ({movement.id}, {movement.quantity}, {quantity}, {note},
+      {access.account_id(office.caller)})
+    """)
+  Movement { ..movement, quantity }
 }
 
 // Takes crates out of a place as of `day`. Those from no place are newly bought.

@@ -5,8 +5,8 @@ import server/db { Schema }
 import server/scenarios { anonymous, kill, start, wait }
 import server/test_db
 import ./scenes {
-  add_crate_type, add_driver, add_named, add_shop, admin_token, crates, office, set_terms,
-  start_round, whereabouts, with_field,
+  add_crate_type, add_driver, add_named, add_shop, admin_token, correct, count, crates, office,
+  set_terms, start_round, whereabouts, with_field,
 }
 
 with scenarios
@@ -270,5 +270,30 @@ test "the database refuses to change an issued statement" {
       expect db.transaction(tx => tx.execute("update statement_line set held = 0")) fails _
       expect db.transaction(tx => tx.execute("delete from statement_line")) fails _
     }
+  })
+}
+
+test "a correction moves the difference between the same two places, and is kept on record" {
+  with_server(() => {
+    round = start_round()
+    id = round.drop(round.ann, 10, "2027-01-04").int_at("id")
+    _ = round.collect(round.ann, 6, "2027-01-05")
+    expect round.driver.post("/movements/{id}/corrections", count(12)).status() == 403
+    expect correct(id, 12).int_at("quantity") == 12 and whereabouts() == [500, 494, 6, 0]
+    expect correct(id, 5).status() == 409 and correct(id, 501).status() == 409
+    expect correct(id, 6).status() == 200 and whereabouts() == [500, 500, 0, 0]
+
+    changes = round.ann.client.get("/movements/{id}/corrections")
+    expect changes.int_at("items.size") == 2 and changes.int_at("items.0.old_quantity") == 10
+    expect round.bo.client.get("/movements/{id}/corrections").status() == 404
+  })
+}
+
+test "correcting a purchase changes how many crates are owned" {
+  with_server(() => {
+    _ = start_round()
+    expect correct(1, 499).status() == 409
+    expect correct(1, each(500, 1200)).int_at("quantity")
+      == office().get("/stock").int_at("items.0.owned")
   })
 }

@@ -1,7 +1,8 @@
-// The routes that record a movement of crates, and those that list them.
+// The routes that record or correct a movement of crates, and those that list them.
 import error
 import format { Flat }
 import json { Json }
+import sql { Row }
 import server/db { Page, Tx }
 import server/http { Created }
 import server/verbs { Verbs }
@@ -9,7 +10,7 @@ import ./access { Crew, ForCustomer, Office, User }
 import ./calendar
 import ./ledger { Kind, Movement, NewMovement }
 import ./places { depot_id, lost_id }
-import ./units { Day, Paging, Quantity }
+import ./units { Count, Day, Note, Paging, Quantity }
 
 pub fn add_routes(edit router: http.Router<Text>) {
   router.change("POST /depot/purchases", purchase)
@@ -23,6 +24,9 @@ pub fn add_routes(edit router: http.Router<Text>) {
   router.change("POST /customers/:customer_id/transfers", transfer)
   router.change("POST /customers/:customer_id/losses", lose_at_customer)
   router.query("GET /movements", list_movements)
+  router.query("GET /movements/:id", show_movement)
+  router.change("POST /movements/:id/corrections", correct)
+  router.query("GET /movements/:id/corrections", list_corrections)
 }
 
 data Crates is Json { crate_type_id: Int, quantity: Quantity, day: Day? }
@@ -122,4 +126,31 @@ fn list_movements(user: User, edit tx: Tx, filter: Filter, paging: Paging) -> Pa
   if filter.place_id is some(id) { rows = rows.where("(from_id = {id} or to_id = {id})") }
   if filter.crate_type_id is some(id) { rows = rows.where("crate_type_id = {id}") }
   tx.page<Movement>(rows, "id desc", paging.page())
+}
+
+fn show_movement(user: User, edit tx: Tx, id: Int) -> Movement {
+  error.found(tx.find<Movement>(access.movements_seen_by(user), id))
+}
+
+data NewCorrection is Json { quantity: Count, note: Note = "" }
+
+// A movement is never deleted. One that didn't happen is corrected to zero.
+fn correct(office: Office, edit tx: Tx, id: Int, new: NewCorrection) -> Movement {
+  locked = ledger.lock_movement(edit tx, access.as_user(office), id)
+  ledger.correct(edit tx, office, locked, new.quantity, new.note)
+}
+
+data Correction is Json, Row {
+  id: Int,
+  old_quantity: Int,
+  new_quantity: Int,
+  note: Text,
+  corrected_by: Int,
+  corrected_at: Moment,
+}
+
+fn list_corrections(user: User, edit tx: Tx, id: Int, paging: Paging) -> Page<Correction> {
+  movement = show_movement(user, edit tx, id)
+  rows = access.corrections_seen_by(user).where("movement_id = {movement.id}")
+  tx.page<Correction>(rows, "id", paging.page())
 }

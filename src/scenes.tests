@@ -111,3 +111,9 @@ pub fn Shop.bill(self, through: Str) -> Reply {
 pub fn Shop.preview(self, through: Str) -> Reply {
   @client.get("/customers/{@id}/next-statement?through={through}")
 }
+
+pub fn count(quantity: Int) -> Text { json.object().int("quantity", quantity).finish() }
+
+pub fn correct(movement_id: Int, quantity: Int) -> Reply {
+  office().post("/movements/{movement_id}/corrections", count(quantity))
+}

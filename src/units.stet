@@ -4,6 +4,8 @@ import server/owned
 
 pub type Name = Text where 1 <= it.char_count() <= 100
 
+pub type Note = Text where it.char_count() <= 1000
+
 // A price for one crate, in the currency's smallest unit.
 pub type Cents = Int where 0 <= it <= 1_000_000
 
