@@ -202,6 +202,32 @@ pub fn corrections_seen_by(user: User) -> sql.Rows<Corrections> {
     .read_only()
 }
 
+pub type Disputes {}
+
+Disputes is tables.Shared {
+  name = "dispute"
+  fixed = ["movement_id", "customer_id"]
+}
+
+pub Disputes is row_ids.Table {
+  Key = Int
+  fn column() -> row_ids.Column { Disputes.whole().ids_in("id") }
+}
+
+pub fn disputes_for(_: Office) -> sql.Writable<Disputes, sql.Everyone> { Disputes.rows() }
+
+pub fn disputes_of(customer: ForCustomer) -> sql.Writable<Disputes, sql.Everyone> {
+  Disputes.rows().restrict_to("customer_id = {customer.id}")
+}
+
+pub fn disputes_seen_by(user: User) -> sql.Rows<Disputes> {
+  match user.role {
+    :office => Disputes.rows().read_only()
+    :driver => fail error.forbidden()
+    :customer => Disputes.rows().where("customer_id = {user.customer_id}").read_only()
+  }
+}
+
 pub type Statements {}
 Statements is tables.Shared { name = "statement" }
 

@@ -144,5 +144,28 @@ pub Migrations is db.Schema {
         create index on correction (movement_id, id)
         """,
     ),
+    db.step(
+      "create_dispute",
+      """
+        create table dispute (
+          id bigserial primary key,
+          movement_id bigint not null references movement,
+          customer_id bigint not null references place,
+          status text not null default 'open' check (status in ('open', 'settled')),
+          recorded_quantity bigint not null,
+          claimed_quantity bigint not null check (claimed_quantity >= 0),
+          note text not null,
+          opened_at timestamptz not null default now(),
+          settled_quantity bigint,
+          settlement_note text,
+          settled_by bigint references account,
+          settled_at timestamptz,
+          check ((status = 'settled') = (settled_quantity is not null)));
+        create unique index one_open_dispute on dispute (movement_id, customer_id)
+          where status = 'open';
+        create index on dispute (customer_id, movement_id)
+        """,
+    ),
+    db_rules.on_update("settlement_is_final", "dispute", "old.status = 'open'"),
   ]
 }

@@ -14,6 +14,7 @@ import ./accounts
 import ./contracts
 import ./crate_types
 import ./database
+import ./disputes
 import ./movements
 import ./places
 import ./statements
@@ -27,6 +28,7 @@ fn add_routes(edit router: http.Router<Text>) {
   stock.add_routes(edit router)
   contracts.add_routes(edit router)
   statements.add_routes(edit router)
+  disputes.add_routes(edit router)
   router.health("/healthz", () => true)
 }
 

@@ -6,7 +6,7 @@ import server/scenarios { anonymous, kill, start, wait }
 import server/test_db
 import ./scenes {
   add_crate_type, add_driver, add_named, add_shop, admin_token, correct, count, crates, office,
-  set_terms, start_round, whereabouts, with_field,
+  set_terms, settle, start_round, whereabouts, with_field,
 }
 
 with scenarios
@@ -295,5 +295,52 @@ test "correcting a purchase changes how many crates are owned" {
     expect correct(1, 499).status() == 409
     expect correct(1, each(500, 1200)).int_at("quantity")
       == office().get("/stock").int_at("items.0.owned")
+  })
+}
+
+test "a customer disputes their own count once, and only the office settles it" {
+  with_server(() => {
+    round = start_round()
+    (ann, bo) = (round.ann, round.bo)
+    drop = round.drop(ann, 10, "2027-01-04").int_at("id")
+    expect bo.dispute(drop, 7).status() == 404 and ann.dispute(drop, 10).status() == 409
+    for_bo = with_field(count(7), "movement_id", drop)
+    expect office().post("/customers/{bo.id}/disputes", for_bo).status() == 404
+
+    id = ann.dispute(drop, 7).int_at("id")
+    expect ann.dispute(drop, 6).status() == 409 and whereabouts() == [500, 490, 10, 0]
+    expect office().get("/disputes?status=open").int_at("items.size") == 1
+    expect bo.client.get("/disputes").int_at("items.size") == 0
+    expect ann.client.post("/disputes/{id}/settlement", count(7)).status() == 403
+
+    expect settle(id, 8).text_at("status") == "settled" and whereabouts() == [500, 492, 8, 0]
+    expect settle(id, 7).status() == 409 and ann.dispute(drop, 7).status() == 409
+
+    // A new count is a new question.
+    _ = correct(drop, 9)
+    expect ann.dispute(drop, 7).status() == 201
+  })
+}
+
+test "a settlement that would leave the customer short is refused, and the dispute stays open" {
+  with_server(() => {
+    round = start_round()
+    drop = round.drop(round.ann, 10, "2027-01-04").int_at("id")
+    id = round.ann.dispute(drop, 7).int_at("id")
+    collection = round.collect(round.ann, 10, "2027-01-20").int_at("id")
+    expect settle(id, 7).status() == 409
+    expect correct(collection, 7).status() == 200 and settle(id, 7).status() == 200
+  })
+}
+
+test "when two clerks settle a dispute at once, one count stands" {
+  with_server(() => {
+    round = start_round()
+    drop = round.drop(round.ann, 10, "2027-01-04").int_at("id")
+    id = round.ann.dispute(drop, 7).int_at("id")
+    statuses = tasks.map_index(2, i => settle(id, 7 + i).status())
+    expect statuses.sorted() == [200, 409]
+    held = if statuses[0] == 200 { 7 } else { 8 }
+    expect whereabouts() == [500, 500 - held, held, 0]
   })
 }

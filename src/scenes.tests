@@ -117,3 +117,12 @@ pub fn count(quantity: Int) -> Text { json.object().int("quantity", quantity).fi
 pub fn correct(movement_id: Int, quantity: Int) -> Reply {
   office().post("/movements/{movement_id}/corrections", count(quantity))
 }
+
+pub fn Shop.dispute(self, movement_id: Int, quantity: Int) -> Reply {
+  body = with_field(count(quantity), "movement_id", movement_id)
+  @client.post("/customers/{@id}/disputes", body)
+}
+
+pub fn settle(dispute_id: Int, quantity: Int) -> Reply {
+  office().post("/disputes/{dispute_id}/settlement", count(quantity))
+}
