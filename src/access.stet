@@ -265,3 +265,5 @@ pub fn ledger_movements() -> sql.Writable<Movements, sql.Everyone> { Movements.r
 pub fn all_movements() -> sql.Rows<Movements> { Movements.rows().read_only() }
 
 pub fn all_terms() -> sql.Rows<AgreedTerms> { AgreedTerms.rows().read_only() }
+
+pub fn all_disputes() -> sql.Rows<Disputes> { Disputes.rows().read_only() }

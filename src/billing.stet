@@ -2,7 +2,8 @@
 import json { Json }
 import sql { Row }
 import time { DayNumber }
-import ./matching { Event, Stay, crates_on, match_returns, on_hand }
+import ./matching { Stay, crates_on }
+import ./undisputed { Stays }
 
 // Both days are included. It's empty if `last` is before `first`.
 pub data Period { first: DayNumber, last: DayNumber }
@@ -41,18 +42,10 @@ pub fn rent(stay: Stay, period: Period) -> Int {
   rent_days(stay, period) * stay.quantity * stay.arrival.terms.daily_rent_cents
 }
 
-// Nobody pays a day's rent on more crates than they have when it ends.
-pub proof fn rent_is_only_for_crates_on_hand(events: [Event], day: Int) {
-  require matching.is_in_order(events)
-  claim match_returns(events).sum(stay => if earns_rent(stay, day) { stay.quantity } else { 0 })
-      <= on_hand(events, day) by {
-    sum_le(
-      match_returns(events),
-      stay => if earns_rent(stay, day) { stay.quantity } else { 0 },
-      stay => if stay.covers(day) { stay.quantity } else { 0 },
-    )
-    prove crates_on(match_returns(events), day) == on_hand(events, day)
-  }
+// Nobody pays a day's rent on more crates than their stays hold when it ends.
+pub proof fn rent_is_only_for_crates_held(stays: [Stay], day: Int) {
+  claim stays.sum(stay => if earns_rent(stay, day) { stay.quantity } else { 0 })
+    <= crates_on(stays, day)
 }
 
 fn deposit(stay: Stay) -> Int { stay.quantity * stay.arrival.terms.deposit_cents }
@@ -89,56 +82,59 @@ pub data Charges is Json, Row {
   total_cents: Int,
 }
 
-// What a stay has cost by the end of `day`: its rent so far, and any deposit that hasn't come back.
-spec fn owed_on(stay: Stay, day: Int) -> Int {
-  terms = stay.arrival.terms
-  is_paid = 0 <= stay.arrival.day <= day
+// A stay's rent from the beginning through `day`.
+spec fn rent_owed(stay: Stay, day: Int) -> Int {
+  counted_days(stay, 0, day) * stay.quantity * stay.arrival.terms.daily_rent_cents
+}
+
+// A stay's deposit, if by the end of `day` it has been charged and not refunded.
+spec fn deposit_owed(stay: Stay, day: Int) -> Int {
+  amount = stay.quantity * stay.arrival.terms.deposit_cents
+  is_charged = 0 <= stay.arrival.day <= day
   is_refunded = stay.departure is some(left) and not left.is_lost and 0 <= left.day <= day
-  counted_days(stay, 0, day) * stay.quantity * terms.daily_rent_cents
-    + (if is_paid { stay.quantity * terms.deposit_cents } else { 0 })
-    - (if is_refunded { stay.quantity * terms.deposit_cents } else { 0 })
+  (if is_charged { amount } else { 0 }) - (if is_refunded { amount } else { 0 })
 }
 
-fn cost(stay: Stay, period: Period) -> Int {
-  rent(stay, period) + deposit_charged(stay, period) - deposit_refunded(stay, period)
-}
+proof fn rents_add_up(stay: Stay, earlier: Period, period: Period) {
+  require earlier.first == 0, earlier.last + 1 == period.first, 0 <= period.first <= period.last
+  claim rent(stay, earlier) + rent(stay, period) == rent_owed(stay, period.last)
 
-proof fn periods_add_up(stay: Stay, period: Period) {
-  require 0 <= period.first <= period.last
-  claim cost(stay, Period { first: 0, last: period.first - 1 }) + cost(stay, period)
-    == owed_on(stay, period.last)
-
-  prove rent_days(stay, Period { first: 0, last: period.first - 1 }) + rent_days(stay, period)
-    == rent_days(stay, Period { first: 0, last: period.last })
+  prove rent_days(stay, earlier) + rent_days(stay, period) == counted_days(stay, 0, period.last)
 }
 
 // `billed` is the total of the statements before this period. If what's known about their days has
 // changed since, the difference is this one's correction.
-pub fn charges(stays: [Stay], period: Period, billed: Int) -> Charges {
+pub fn charges(stays: Stays, period: Period, billed: Int) -> Charges {
   require 0 <= period.first <= period.last
 
   // Together with the earlier statements, this bills each day exactly once.
-  claim billed + result.total_cents == stays.sum(stay => owed_on(stay, period.last))
+  claim billed + result.total_cents
+    == stays.for_rent.sum(stay => rent_owed(stay, period.last))
+      + stays.for_deposits.sum(stay => deposit_owed(stay, period.last))
   claim result.total_cents
     == result.rent_cents + result.deposits_cents - result.refunds_cents + result.correction_cents
 
-  rent_cents = stays.sum(stay => rent(stay, period))
-  deposits_cents = stays.sum(stay => deposit_charged(stay, period))
-  refunds_cents = stays.sum(stay => deposit_refunded(stay, period))
+  rent_cents = stays.for_rent.sum(stay => rent(stay, period))
+  deposits_cents = stays.for_deposits.sum(stay => deposit_charged(stay, period))
+  refunds_cents = stays.for_deposits.sum(stay => deposit_refunded(stay, period))
+
   earlier = Period { first: 0, last: period.first - 1 }
-  correction_cents = stays.sum(stay => cost(stay, earlier)) - billed
-  prove every stay in stays {
-    cost(stay, earlier) + cost(stay, period) == owed_on(stay, period.last)
+  earlier_cents = stays.for_rent.sum(stay => rent(stay, earlier)) + stays.for_deposits.sum(
+    stay => deposit_charged(stay, earlier) - deposit_refunded(stay, earlier)
+  )
+  correction_cents = earlier_cents - billed
+  prove every stay in stays.for_rent {
+    rent(stay, earlier) + rent(stay, period) == rent_owed(stay, period.last)
   } by {
-    periods_add_up(stay, period)
+    rents_add_up(stay, earlier, period)
   }
 
   Charges {
-    crate_days: stays.sum(stay => rent_days(stay, period) * stay.quantity),
+    crate_days: stays.for_rent.sum(stay => rent_days(stay, period) * stay.quantity),
     rent_cents,
     deposits_cents,
     refunds_cents,
-    forfeited_cents: stays.sum(stay => deposit_forfeited(stay, period)),
+    forfeited_cents: stays.for_deposits.sum(stay => deposit_forfeited(stay, period)),
     correction_cents,
     total_cents: rent_cents + deposits_cents - refunds_cents + correction_cents,
   }

@@ -11,6 +11,8 @@ fn stay_until(day: DayNumber?, is_lost: Bool = false) -> Stay {
   }
 }
 
+fn agreed(stays: List<Stay>) -> Stays { Stays { for_rent: stays, for_deposits: stays } }
+
 const month = Period { first: 101, last: 130 }
 
 test "rent starts after the free days, and isn't charged for the day of return" {
@@ -23,7 +25,7 @@ test "rent starts after the free days, and isn't charged for the day of return" 
 }
 
 test "a return gets its deposit back, and a loss doesn't" {
-  expect charges([stay_until(111), stay_until(112, is_lost: true)], month, 0) == Charges {
+  expect charges(agreed([stay_until(111), stay_until(112, is_lost: true)]), month, 0) == Charges {
     crate_days: 14,
     rent_cents: 140,
     deposits_cents: 1200,
@@ -35,8 +37,8 @@ test "a return gets its deposit back, and a loss doesn't" {
 }
 
 test "a return that's recorded late is credited on the next statement" {
-  billed = charges([stay_until(none)], month, 0).total_cents
+  billed = charges(agreed([stay_until(none)]), month, 0).total_cents
   expect billed == 600 + 460
-  next = charges([stay_until(111)], Period { first: 131, last: 160 }, billed)
+  next = charges(agreed([stay_until(111)]), Period { first: 131, last: 160 }, billed)
   expect next.correction_cents == -1000 and next.total_cents == -1000
 }

@@ -167,5 +167,9 @@ pub Migrations is db.Schema {
         """,
     ),
     db_rules.on_update("settlement_is_final", "dispute", "old.status = 'open'"),
+    db.step(
+      "add_disputed_to_line",
+      "alter table statement_line add disputed bigint not null default 0",
+    ),
   ]
 }

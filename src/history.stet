@@ -5,11 +5,12 @@ import server/db { Tx }
 import ./access
 import ./ledger { Kind }
 import ./matching { Event, Terms, Way }
+import ./undisputed { Entry }
 import ./units { Cents, Count, FreeDays }
 
 // One crate type's movements to and from a customer. They're in order of day, and each day's
 // arrivals come before its departures.
-pub data History { crate_type_id: Int, events: List<Event> }
+pub data History { crate_type_id: Int, entries: List<Entry> }
 
 // The terms are null unless the crates arrived.
 data Moved is Row {
@@ -18,6 +19,7 @@ data Moved is Row {
   crate_type_id: Int,
   day: Date,
   quantity: Count,
+  claimed: List<Count>,
   is_arrival: Bool,
   free_days: FreeDays?,
   daily_rent_cents: Cents?,
@@ -40,10 +42,18 @@ fn Moved.way(self) -> Way {
   if @kind == :loss { :lost } else { :returned }
 }
 
+fn Moved.entry(self) -> Entry {
+  recorded = Event { movement_id: @id, day: @day.day_number(), way: @way(), quantity: @quantity }
+  Entry { recorded, claimed: @claimed }
+}
+
 // This is one statement, so it sees a single moment even while others write.
 pub fn load(edit tx: Tx, customer_id: Int, through: Date) -> List<History> {
   rows = tx.all<Moved>("""
     select movement.id, kind, movement.crate_type_id, day, quantity,
+      array(
+        select claimed_quantity from {access.all_disputes()}
+        where movement_id = movement.id and status = 'open') as claimed,
       to_id = {customer_id} as is_arrival, free_days, daily_rent_cents, deposit_cents
     from {access.all_movements()}
     left join lateral (
@@ -57,11 +67,6 @@ pub fn load(edit tx: Tx, customer_id: Int, through: Date) -> List<History> {
 
   rows.chunks_by(moved => moved.crate_type_id).map(of_type => History {
     crate_type_id: of_type[0].crate_type_id,
-    events: of_type.map(moved => Event {
-      movement_id: moved.id,
-      day: moved.day.day_number(),
-      way: moved.way(),
-      quantity: moved.quantity,
-    }),
+    entries: of_type.map(moved => moved.entry()),
   })
 }

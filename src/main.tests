@@ -344,3 +344,65 @@ test "when two clerks settle a dispute at once, one count stands" {
     expect whereabouts() == [500, 500 - held, held, 0]
   })
 }
+
+test "a disputed drop is left off the bill until it's settled, and the rest is billed" {
+  with_server(() => {
+    round = start_round()
+    ann = round.ann
+    id = ann.dispute(round.drop(ann, 10, "2027-01-01").int_at("id"), 7).int_at("id")
+    january = ann.bill("2027-01-31")
+    expect january.int_at("lines.0.held") == 7 and january.int_at("lines.0.disputed") == 3
+    expect january.int_at("total_cents") == 7 * (300 + 24 * 10)
+
+    _ = settle(id, 9)
+    february = ann.bill("2027-02-28")
+    expect february.int_at("lines.0.disputed") == 0
+    expect february.int_at("lines.0.correction_cents") == 2 * (300 + 24 * 10)
+    expect february.int_at("lines.0.rent_cents") == 9 * 28 * 10
+  })
+}
+
+test "crates that a customer says were collected earn no rent, and get no refund yet" {
+  with_server(() => {
+    round = start_round()
+    ann = round.ann
+    _ = round.drop(ann, 10, "2027-01-01")
+    _ = ann.dispute(round.collect(ann, 5, "2027-01-08").int_at("id"), 8)
+    draft = ann.preview("2027-01-31")
+    expect draft.int_at("lines.0.rent_cents") == 2 * 24 * 10
+    expect draft.int_at("lines.0.refunds_cents") == 5 * 300
+
+    // All ten are back now, whoever was right.
+    _ = round.collect(ann, 5, "2027-02-01")
+    expect ann.preview("2027-02-28").int_at("total_cents") == 2 * 24 * 10
+  })
+}
+
+test "the disputed part of a transfer is on neither customer's bill" {
+  with_server(() => {
+    round = start_round()
+    (ann, bo) = (round.ann, round.bo)
+    for shop in [ann, bo] { set_terms(shop, free_days: 0, deposit: 0) }
+    _ = round.drop(ann, 10, "2027-01-01")
+    transfer = ann.pass_to(bo, 6, "2027-01-01").int_at("id")
+    daily_rents = [ann, bo].map(shop => shop.preview("2027-01-01").int_at("total_cents"))
+    expect daily_rents == [40, 60]
+
+    (by_bo, by_ann) = (bo.dispute(transfer, 4).int_at("id"), ann.dispute(transfer, 7).int_at("id"))
+    expect [ann, bo].map(shop => shop.preview("2027-01-01").int_at("total_cents")) == [30, 40]
+    _ = settle(by_bo, 5)
+    expect [ann, bo].map(shop => shop.preview("2027-01-01").int_at("total_cents")) == [30, 50]
+    _ = settle(by_ann, 5)
+    expect [ann, bo].map(shop => shop.preview("2027-01-01").int_at("total_cents")) == [50, 50]
+  })
+}
+
+test "a dispute over days that were billed is credited on the next statement" {
+  with_server(() => {
+    round = start_round()
+    drop = round.drop(round.ann, 10, "2027-01-01").int_at("id")
+    billed = round.ann.bill("2027-01-31").int_at("total_cents")
+    _ = round.ann.dispute(drop, 0)
+    expect round.ann.bill("2027-02-28").int_at("total_cents") == -billed
+  })
+}

@@ -13,7 +13,7 @@ import ./access { ForCustomer, Office, Statements }
 import ./billing { Charges, Period }
 import ./calendar
 import ./history { History }
-import ./matching
+import ./undisputed
 import ./units { Day, Paging }
 
 pub fn add_routes(edit router: http.Router<Text>) {
@@ -23,8 +23,9 @@ pub fn add_routes(edit router: http.Router<Text>) {
   router.query("GET /customers/:customer_id/statements/:id", show_statement)
 }
 
-// `held` is the crates that the customer had when the period ended.
-data Line is Json { crate_type_id: Int, held: Int, charges: Flat<Charges> }
+// `held` is the undisputed crates that the customer had when the period ended. `disputed` is how
+// many crates were in open disputes, and so were left off.
+data Line is Json { crate_type_id: Int, held: Int, disputed: Int, charges: Flat<Charges> }
 data Draft is Json { first_day: Date, last_day: Date, total_cents: Int, lines: List<Line> }
 
 data Billed is Row { crate_type_id: Int, total_cents: Int }
@@ -51,14 +52,15 @@ fn draft(edit tx: Tx, customer: ForCustomer, last_day: Date) -> Draft {
 }
 
 fn first_movement_day(histories: [History]) -> Date? {
-  Date.from_day_number(try histories.map(past => past.events[0].day).min())
+  Date.from_day_number(try histories.map(past => past.entries[0].recorded.day).min())
 }
 
 fn line_for(past: History, period: Period, billed: Int) -> Line {
-  stays = matching.match_returns(past.events)
+  stays = undisputed.stays(past.entries)
   Line {
     crate_type_id: past.crate_type_id,
-    held: stays.sum(stay => if stay.departure is none { stay.quantity } else { 0 }),
+    held: stays.for_rent.sum(stay => if stay.departure is none { stay.quantity } else { 0 }),
+    disputed: past.entries.sum(entry => entry.disputed()),
     charges: Flat(billing.charges(stays, period, billed)),
   }
 }
@@ -79,7 +81,15 @@ data Heading is Json, Row {
 }
 
 data Statement is Json { heading: Flat<Heading>, lines: List<Line> }
-data StoredLine is Row { statement_id: Int, crate_type_id: Int, held: Int, charges: Charges }
+
+data StoredLine is Row {
+  statement_id: Int,
+  crate_type_id: Int,
+  held: Int,
+  disputed: Int,
+  charges: Charges,
+}
+
 data Issue is Json { through: Day }
 
 fn issue(office: Office, edit tx: Tx, customer_id: Int, wanted: Issue) -> Created<Statement> {
@@ -100,6 +110,7 @@ fn issue(office: Office, edit tx: Tx, customer_id: Int, wanted: Issue) -> Create
       statement_id: heading.id.value,
       crate_type_id: line.crate_type_id,
       held: line.held,
+      disputed: line.disputed,
       charges: line.charges.value,
     }),
   )
@@ -118,6 +129,7 @@ fn show_statement(customer: ForCustomer, edit tx: Tx, id: Int) -> Statement {
   lines = stored.map(line => Line {
     crate_type_id: line.crate_type_id,
     held: line.held,
+    disputed: line.disputed,
     charges: Flat(line.charges),
   })
 

@@ -1,0 +1,130 @@
+// Leaves disputed crates out of a customer's movements, so that they're billed for just the part
+// that nobody questions.
+import ./matching { Event, Stay, on_hand }
+import ./units { Count }
+
+// A movement with its recorded count, and the counts that open disputes give for it. A transfer can
+// have one from each of its customers, and both apply to both.
+pub data Entry { recorded: Event, claimed: List<Count> }
+
+spec fn is_someones_count(entry: Entry, quantity: Int) -> Bool {
+  quantity == entry.recorded.quantity or any claimed in entry.claimed { claimed == quantity }
+}
+
+// Everyone agrees that at least this many moved.
+fn Entry.fewest(self) -> Count {
+  claim is_someones_count(self, result)
+  claim result <= @recorded.quantity, every claimed in @claimed { result <= claimed }
+
+  min(@recorded.quantity, @claimed.min() else @recorded.quantity)
+}
+
+// Everyone agrees that no more than this many moved.
+fn Entry.most(self) -> Count {
+  claim is_someones_count(self, result)
+  claim result >= @recorded.quantity, every claimed in @claimed { result >= claimed }
+
+  max(@recorded.quantity, @claimed.max() else @recorded.quantity)
+}
+
+pub fn Entry.disputed(self) -> Count { @most() - @fewest() }
+
+// Rent is only due on crates that are there whoever is right.
+fn Entry.for_rent(self) -> Event {
+  Event { ..@recorded, quantity: if @recorded.way is :arrived(_) { @fewest() } else { @most() } }
+}
+
+// A deposit is only charged or refunded on crates that moved whoever is right.
+fn Entry.for_deposits(self) -> Event { Event { ..@recorded, quantity: @fewest() } }
+
+// The two are the same while no dispute is open.
+pub data Stays { for_rent: List<Stay>, for_deposits: List<Stay> }
+
+pub fn stays(entries: [Entry]) -> Stays {
+  // On each day, the crates that can earn rent are the undisputed ones.
+  claim every day: Int {
+    matching.crates_on(result.for_rent, day) == undisputed_on(entries, day)
+  }
+
+  // They're no more than the ledger has with this customer. The ledger has each crate in one place,
+  // so none can earn rent from two customers.
+  claim every day: Int {
+    if is_never_short(entries, day) {
+      matching.crates_on(result.for_rent, day) <= recorded_balance(entries, day)
+    }
+  }
+
+  prove every day: Int {
+    if is_never_short(entries, day) {
+      undisputed_on(entries, day) <= recorded_balance(entries, day)
+    }
+  } by {
+    is_within_balance(entries, day)
+  }
+
+  Stays {
+    for_rent: matching.match_returns(entries.map(entry => entry.for_rent())),
+    for_deposits: matching.match_returns(entries.map(entry => entry.for_deposits())),
+  }
+}
+
+spec fn undisputed_on(entries: [Entry], day: Int) -> Int {
+  on_hand(entries.map(entry => entry.for_rent()), day)
+}
+
+// Says that `event` is this movement, with a count somewhere between the parties' own.
+spec fn could_settle_as(entry: Entry, event: Event) -> Bool {
+  event.day == entry.recorded.day
+    and event.way == entry.recorded.way
+    and entry.fewest() <= event.quantity <= entry.most()
+}
+
+// However the disputes end, the customer did have every crate that was treated as undisputed. And
+// no more crates were left out than are in dispute.
+pub proof fn only_disputed_crates_are_left_out(entries: [Entry], settled: [Event], day: Int) {
+  require settled.size == entries.size
+  require every i in 0..entries.size { could_settle_as(entries[i], settled[i]) }
+  claim undisputed_on(entries, day) <= on_hand(settled, day)
+  claim undisputed_on(entries, day)
+    >= on_hand(settled, day) - entries.sum(entry => entry.disputed())
+
+  if entries.size > 0 {
+    last = entries.size - 1
+    only_disputed_crates_are_left_out(entries[..last], settled[..last], day)
+    prove entries.map(entry => entry.for_rent())[..last]
+      == entries[..last].map(entry => entry.for_rent())
+  }
+}
+
+// What the ledger has with the customer when `day` ends.
+spec fn recorded_balance(entries: [Entry], day: Int) -> Int {
+  entries.sum(entry => {
+    event = entry.recorded
+    if event.day > day {
+      0
+    } else if event.way is :arrived(_) {
+      event.quantity
+    } else {
+      -event.quantity
+    }
+  })
+}
+
+// The ledger refuses any movement that would make this false.
+spec fn is_never_short(entries: [Entry], day: Int) -> Bool {
+  every done in 0..=entries.size { recorded_balance(entries[..done], day) >= 0 }
+}
+
+proof fn is_within_balance(entries: [Entry], day: Int) {
+  require is_never_short(entries, day)
+  claim undisputed_on(entries, day) <= recorded_balance(entries, day)
+
+  if entries.size > 0 {
+    last = entries.size - 1
+    prove every done in 0..=last { entries[..last][..done] == entries[..done] }
+    is_within_balance(entries[..last], day)
+    prove entries[..entries.size] == entries
+    prove entries.map(entry => entry.for_rent())[..last]
+      == entries[..last].map(entry => entry.for_rent())
+  }
+}
