@@ -8,5 +8,7 @@ limits src/main.stet
   // One file says which rows a statement can reach. Plain SQL can reach any.
   only src/access may use server/tables
   only src/ledger may use src/access.ledger_crate_types, src/access.ledger_stock, src/access.ledger_movements
-  only src/history may use src/access.all_movements, src/access.all_terms, src/access.all_disputes
+  only src/history may use src/access.all_movements, src/access.all_disputes
+  only src/history, src/ledger may use src/access.all_terms
+  only src/lots may use src/access.all_lots
   nobody may use db.unchecked

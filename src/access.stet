@@ -228,6 +228,11 @@ pub fn disputes_seen_by(user: User) -> sql.Rows<Disputes> {
   }
 }
 
+pub type Lots {}
+Lots is tables.Shared { name = "lot" }
+
+pub fn lots_for(_: Office) -> sql.Rows<Lots> { Lots.rows().read_only() }
+
 pub type Statements {}
 Statements is tables.Shared { name = "statement" }
 
@@ -253,7 +258,7 @@ pub fn lines_of(customer: ForCustomer) -> sql.Rows<Lines> {
     .read_only()
 }
 
-// ## The ledger's own tables
+// ## Tables for the bookkeeping
 // These have everyone's rows, and need no caller. package.stet says which modules may call them.
 
 pub fn ledger_crate_types() -> sql.Writable<CrateTypes, sql.Everyone> { CrateTypes.rows() }
@@ -267,3 +272,5 @@ pub fn all_movements() -> sql.Rows<Movements> { Movements.rows().read_only() }
 pub fn all_terms() -> sql.Rows<AgreedTerms> { AgreedTerms.rows().read_only() }
 
 pub fn all_disputes() -> sql.Rows<Disputes> { Disputes.rows().read_only() }
+
+pub fn all_lots() -> sql.Writable<Lots, sql.Everyone> { Lots.rows() }

@@ -7,6 +7,7 @@ import server/http
 import server/verbs { Verbs }
 import ./access { ForCustomer, Office }
 import ./ledger
+import ./lots
 import ./places
 import ./units { Cents, Day, FreeDays, Paging }
 
@@ -30,7 +31,7 @@ fn list_terms(customer: ForCustomer, edit tx: Tx, paging: Paging) -> Page<Agreed
 // This replaces any terms that start on the same day, which is how to mend a mistake.
 fn set_terms(office: Office, edit tx: Tx, customer_id: Int, new: AgreedTerms) -> AgreedTerms {
   places.check_exists(edit tx, :customer, customer_id)
-  _ = ledger.lock(edit tx, new.crate_type_id)
+  held = ledger.lock(edit tx, new.crate_type_id)
   tx.execute("""
     insert into {access.terms_for(office)}
       (customer_id, crate_type_id, starts_on, free_days, daily_rent_cents, deposit_cents)
@@ -40,5 +41,6 @@ fn set_terms(office: Office, edit tx: Tx, customer_id: Int, new: AgreedTerms) ->
     set free_days = excluded.free_days, daily_rent_cents = excluded.daily_rent_cents,
       deposit_cents = excluded.deposit_cents
     """)
+  lots.refresh(edit tx, held, customer_id)
   new
 }

@@ -171,5 +171,16 @@ pub Migrations is db.Schema {
       "add_disputed_to_line",
       "alter table statement_line add disputed bigint not null default 0",
     ),
+    db.step(
+      "create_lot",
+      """
+        create table lot (
+          customer_id bigint not null references place,
+          crate_type_id bigint not null references crate_type,
+          rent_starts_on date not null,
+          quantity bigint not null check (quantity > 0));
+        create index on lot (customer_id, crate_type_id)
+        """,
+    ),
   ]
 }

@@ -10,6 +10,7 @@ import server/row_ids { Id }
 import server/verbs { Verbs }
 import ./access { Disputes, ForCustomer, Office, User }
 import ./ledger
+import ./lots
 import ./units { Count, Note, Paging }
 
 pub fn add_routes(edit router: http.Router<Text>) {
@@ -40,7 +41,8 @@ data Dispute is Json, Row {
 data NewDispute is Json { movement_id: Int, quantity: Count, note: Note = "" }
 
 fn open_dispute(customer: ForCustomer, edit tx: Tx, new: NewDispute) -> Created<Dispute> {
-  movement = ledger.lock_movement(edit tx, customer.user, new.movement_id).movement
+  locked = ledger.lock_movement(edit tx, customer.user, new.movement_id)
+  movement = locked.movement
   if movement.from_id != customer.id and movement.to_id != customer.id { fail error.not_found() }
   if new.quantity == movement.quantity {
     fail error.conflict("That's the count that is recorded.", code: "same_count")
@@ -57,11 +59,13 @@ fn open_dispute(customer: ForCustomer, edit tx: Tx, new: NewDispute) -> Created<
     fail error.conflict("A dispute was settled at that count.", code: "already_settled")
   }
 
-  Created(row.required(tx.execute_one<Dispute>("""
+  opened = row.required(tx.execute_one<Dispute>("""
     insert into {disputes} (movement_id, customer_id, recorded_quantity, claimed_quantity, note)
     values ({movement.id}, {customer.id}, {movement.quantity}, {new.quantity}, {new.note})
     returning *
-    """)))
+    """))
+  lots.refresh_ends(edit tx, locked.held, movement)
+  Created(opened)
 }
 
 data Filter is http.Query { status: Status?, customer_id: Int? }

@@ -2,7 +2,7 @@
 import sql { Row }
 import time { Date }
 import server/db { Tx }
-import ./access
+import ./access { Movements }
 import ./ledger { Kind }
 import ./matching { Event, Terms, Way }
 import ./undisputed { Entry }
@@ -47,26 +47,34 @@ fn Moved.entry(self) -> Entry {
   Entry { recorded, claimed: @claimed }
 }
 
+pub fn through(edit tx: Tx, customer_id: Int, last_day: Date) -> List<History> {
+  rows = load(edit tx, customer_id, access.all_movements().where("day <= {last_day}"))
+  rows.chunks_by(moved => moved.crate_type_id).map(chunk => History {
+    crate_type_id: chunk[0].crate_type_id,
+    entries: chunk.map(moved => moved.entry()),
+  })
+}
+
+pub fn of_type(edit tx: Tx, customer_id: Int, crate_type_id: Int) -> List<Entry> {
+  movements = access.all_movements().where("crate_type_id = {crate_type_id}")
+  load(edit tx, customer_id, movements).map(moved => moved.entry())
+}
+
 // This is one statement, so it sees a single moment even while others write.
-pub fn load(edit tx: Tx, customer_id: Int, through: Date) -> List<History> {
-  rows = tx.all<Moved>("""
+fn load(edit tx: Tx, customer_id: Int, movements: sql.Rows<Movements>) -> List<Moved> {
+  tx.all<Moved>("""
     select movement.id, kind, movement.crate_type_id, day, quantity,
       array(
         select claimed_quantity from {access.all_disputes()}
         where movement_id = movement.id and status = 'open') as claimed,
       to_id = {customer_id} as is_arrival, free_days, daily_rent_cents, deposit_cents
-    from {access.all_movements()}
+    from {movements}
     left join lateral (
       select free_days, daily_rent_cents, deposit_cents from {access.all_terms()}
       where customer_id = movement.to_id and movement.to_id = {customer_id}
         and terms.crate_type_id = movement.crate_type_id and starts_on <= movement.day
       order by starts_on desc limit 1) agreed on true
-    where (from_id = {customer_id} or to_id = {customer_id}) and day <= {through}
+    where from_id = {customer_id} or to_id = {customer_id}
     order by movement.crate_type_id, day, is_arrival desc, movement.id
     """)
-
-  rows.chunks_by(moved => moved.crate_type_id).map(of_type => History {
-    crate_type_id: of_type[0].crate_type_id,
-    entries: of_type.map(moved => moved.entry()),
-  })
 }

@@ -8,6 +8,7 @@ import server/db { Tx }
 import server/row
 import server/row_ids { Id }
 import ./access { Movements, Office, User }
+import ./lots
 import ./units { Count }
 
 pub type Kind = purchase | load | unload | drop | collection | transfer | loss | find
@@ -49,19 +50,34 @@ pub fn lock(edit tx: Tx, crate_type_id: Int) -> TypeLock {
 
 pub fn record(edit tx: Tx, new: NewMovement) -> Movement {
   held = lock(edit tx, new.crate_type_id)
+  if new.kind is :drop | :transfer { check_terms(edit tx, new) }
   take_from(edit tx, held, new.from_id, new.day, new.quantity)
   give_to(edit tx, held, new.to_id, new.quantity)
-  row.required(tx.execute_one<Movement>("""
+  movement = row.required(tx.execute_one<Movement>("""
     insert into {access.ledger_movements()}
       (kind, crate_type_id, day, from_id, to_id, quantity, recorded_by)
     values ({new.kind}, {new.crate_type_id}, {new.day}, {new.from_id}, {new.to_id},
       {new.quantity}, {new.recorded_by})
     returning *
     """))
+  lots.refresh_ends(edit tx, held, movement)
+  movement
+}
+
+fn check_terms(edit tx: Tx, new: NewMovement) {
+  _ = tx.one<Date>("""
+    select starts_on from {access.all_terms()}
+    where customer_id = {new.to_id} and crate_type_id = {new.crate_type_id}
+      and starts_on <= {new.day} limit 1
+    """)
+    else fail error.conflict(
+      "The receiver has no terms for that crate type on that day.",
+      code: "no_terms",
+    )
 }
 
 // A movement as it stands once its crate type is locked.
-pub check LockedMovement { held: TypeLock, pub readonly movement: Movement }
+pub check LockedMovement { pub readonly held: TypeLock, pub readonly movement: Movement }
 
 // Fails with 404 unless this user may see the movement.
 pub fn lock_movement(edit tx: Tx, user: User, id: Int) -> LockedMovement {
@@ -79,8 +95,21 @@ pub fn correct(
   note: Str,
 ) -> Movement {
   LockedMovement { held, movement } = take locked
-  if quantity == movement.quantity { return movement }
+  if quantity != movement.quantity { recount(edit tx, office, held, movement, quantity, note) }
 
+  // Even if the count stands, a dispute over it may just have been settled.
+  lots.refresh_ends(edit tx, held, movement)
+  Movement { ..movement, quantity }
+}
+
+fn recount(
+  edit tx: Tx,
+  office: Office,
+  held: TypeLock,
+  movement: Movement,
+  quantity: Count,
+  note: Str,
+) {
   (giver, receiver) = if quantity > movement.quantity {
     (movement.from_id, some(movement.to_id))
   } else {
@@ -99,7 +128,6 @@ pub fn correct(
     values ({movement.id}, {movement.quantity}, {quantity}, {note},
       {access.account_id(office.caller)})
     """)
-  Movement { ..movement, quantity }
 }
 
 // Takes crates out of a place as of `day`. Those from no place are newly bought.

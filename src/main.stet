@@ -11,6 +11,7 @@ import server/db { Db }
 import server/http
 import ./access
 import ./accounts
+import ./collection_list
 import ./contracts
 import ./crate_types
 import ./database
@@ -18,6 +19,7 @@ import ./disputes
 import ./movements
 import ./places
 import ./statements
+import ./stays
 import ./stock
 
 fn add_routes(edit router: http.Router<Text>) {
@@ -29,6 +31,8 @@ fn add_routes(edit router: http.Router<Text>) {
   contracts.add_routes(edit router)
   statements.add_routes(edit router)
   disputes.add_routes(edit router)
+  collection_list.add_routes(edit router)
+  stays.add_routes(edit router)
   router.health("/healthz", () => true)
 }
 

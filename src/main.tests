@@ -406,3 +406,76 @@ test "a dispute over days that were billed is credited on the next statement" {
     expect round.ann.bill("2027-02-28").int_at("total_cents") == -billed
   })
 }
+
+// Each customer on the collection list, with the value of their overdue crates.
+fn trips() -> List<(Text, Int)> {
+  list = office().get("/collection-list")
+  List.filled_by(list.int_at("items.size"), i => {
+    (list.text_at("items.{i}.name"), list.int_at("items.{i}.value_cents"))
+  })
+}
+
+test "the collection list ranks customers by the value of their overdue crates" {
+  with_server(() => {
+    round = start_round()
+    (ann, bo) = (round.ann, round.bo)
+    _ = round.drop(ann, 10, "2027-02-22")  // Today is the first day of rent for these.
+    _ = round.drop(ann, 90, "2027-02-23")  // It's the last free day for these.
+    drop = round.drop(bo, 12, "2027-01-01").int_at("id")
+    expect trips() == [("bo", 6000), ("ann", 5000)]
+
+    id = bo.dispute(drop, 9).int_at("id")
+    expect trips() == [("ann", 5000), ("bo", 4500)]
+    _ = settle(id, 12)
+    expect trips() == [("bo", 6000), ("ann", 5000)]
+
+    // In a tie, whoever has been overdue longer comes first.
+    _ = round.collect(bo, 2, "2027-03-01")
+    expect trips() == [("bo", 5000), ("ann", 5000)]
+    expect office().get("/collection-list").int_at("items.1.days_overdue") == 1
+    next = office().get("/collection-list?limit=1").text_at("next")
+    expect office().get("/collection-list?after={next}").text_at("items.0.name") == "ann"
+
+    _ = ann.pass_to(bo, 10, "2027-03-01")
+    expect trips() == [("bo", 5000)]
+    set_terms(ann, free_days: 6)
+    expect trips() == [("ann", 45_000), ("bo", 5000)]
+  })
+}
+
+test "a few pallets can be worth a trip more than many trays" {
+  with_server(() => {
+    (round, pallet) = (start_round(), add_crate_type("Pallet", value_cents: 4000))
+    set_terms(round.bo, crate_type_id: pallet)
+    pallets = crates(3, "2027-01-01", pallet)
+    _ = office().post("/depot/purchases", pallets)
+    _ = office().post("/trucks/{round.van}/loads", pallets)
+    _ = office().post("/customers/{round.bo.id}/drops", with_field(pallets, "truck_id", round.van))
+    _ = round.drop(round.bo, 1, "2027-01-01")
+    _ = round.drop(round.ann, 20, "2027-01-01")
+    expect trips() == [("bo", 12_500), ("ann", 10_000)]
+
+    // Each type has its own line, and its own earlier total.
+    expect round.bo.bill("2027-01-31").int_at("total_cents") == 4 * (300 + 24 * 10)
+    february = round.bo.bill("2027-02-28")
+    expect [0, 1].map(i => february.int_at("lines.{i}.total_cents")) == [280, 3 * 280]
+  })
+}
+
+test "a customer sees which drop each return was matched to" {
+  with_server(() => {
+    round = start_round()
+    ann = round.ann
+    first = round.drop(ann, 10, "2027-01-01").int_at("id")
+    second = round.drop(ann, 5, "2027-01-20").int_at("id")
+    _ = round.collect(ann, 1, "2027-01-21")
+    collection = round.collect(ann, 11, "2027-02-03").int_at("id")
+
+    stays = ann.client.get("/customers/{ann.id}/stays?from=2027-02-01&through=2027-02-28")
+    expect stays.int_at("items.size") == 3
+    expect [0, 1, 2].map(i => stays.int_at("items.{i}.arrival_id")) == [first, second, second]
+    expect [0, 1].all(i => stays.int_at("items.{i}.departure_id") == collection)
+    expect [0, 1, 2].map(i => stays.int_at("items.{i}.rent_cents")) == [9 * 20, 2 * 20, 3 * 280]
+    expect ann.client.get("/customers/{ann.id}/stays?from=2027-03-02").status() == 400
+  })
+}
