@@ -1,12 +1,14 @@
 // These tests run the real server beside an empty database, on a simulated network and clock.
 import keys { FakeKeys }
+import random
 import tasks
 import server/db { Schema }
 import server/scenarios { anonymous, kill, start, wait }
 import server/test_db
+import ./model { Move, Place }
 import ./scenes {
-  add_crate_type, add_driver, add_named, add_shop, admin_token, correct, count, crates, office,
-  set_terms, settle, start_round, whereabouts, with_field,
+  Round, Shop, add_crate_type, add_driver, add_named, add_shop, admin_token, correct, count, crates,
+  office, set_terms, settle, start_round, whereabouts, with_field,
 }
 
 with scenarios
@@ -477,5 +479,149 @@ test "a customer sees which drop each return was matched to" {
     expect [0, 1].all(i => stays.int_at("items.{i}.departure_id") == collection)
     expect [0, 1, 2].map(i => stays.int_at("items.{i}.rent_cents")) == [9 * 20, 2 * 20, 3 * 280]
     expect ann.client.get("/customers/{ann.id}/stays?from=2027-03-02").status() == 400
+  })
+}
+
+// ## The server against a model
+
+data ModelDispute { move: Int, by: Place, claimed: Int, settled_at: Int? = none }
+
+// What the server should hold. A move's id is in `ids`, and so is a dispute's in `dispute_ids`.
+type Books {
+  round: Round,
+  moves: List<Move> = [],
+  ids: List<Int> = [],
+  disputes: List<ModelDispute> = [],
+  dispute_ids: List<Int> = [],
+  billed_through: Map<Place, Int> = Map(),
+  billed: Map<Place, Int> = Map(),
+}
+
+fn february(day: Int) -> Text { "2027-02-{day.zero_pad(2)}" }
+
+fn Books.shop(self, place: Place) -> Shop {
+  if place == :ann { @round.ann } else { @round.bo }
+}
+
+fn Books.record(edit self, move: Move) {
+  day = february(move.day)
+  reply = match (move.from, move.to) {
+    (:van, _) => @round.drop(@shop(move.to), move.quantity, day)
+    (_, :van) => @round.collect(@shop(move.from), move.quantity, day)
+    (_, :lost) =>
+      office().post("/customers/{@shop(move.from).id}/losses", crates(move.quantity, day))
+    else => @shop(move.from).pass_to(@shop(move.to), move.quantity, day)
+  }
+
+  is_allowed = model.is_possible(@moves + [move])
+  expect reply.status() == if is_allowed { 201 } else { 409 }
+  if is_allowed {
+    @moves.push(move)
+    @ids.push(reply.int_at("id"))
+  }
+}
+
+// Changes a move's count, if that leaves nobody short.
+fn Books.recount(edit self, at: Int, quantity: Int) -> Bool {
+  var changed = copy @moves
+  changed[at].quantity = quantity
+  if not model.is_possible(changed) { return false }
+  @moves = changed
+  true
+}
+
+fn Books.dispute(edit self, at: Int, by: Place, claimed: Int) {
+  move = @moves[at]
+  is_barred = claimed == move.quantity or @disputes.any(earlier => {
+    earlier.move == at
+      and earlier.by == by
+      and (earlier.settled_at else move.quantity) == move.quantity
+  })
+
+  status = if move.from != by and move.to != by { 404 } else if is_barred { 409 } else { 201 }
+  reply = @shop(by).dispute(@ids[at], claimed)
+  expect reply.status() == status
+  if status == 201 {
+    @disputes.push(ModelDispute { move: at, by, claimed })
+    @dispute_ids.push(reply.int_at("id"))
+  }
+}
+
+fn Books.settle(edit self, at: Int, quantity: Int) {
+  is_allowed = @disputes[at].settled_at is none and @recount(@disputes[at].move, quantity)
+  expect settle(@dispute_ids[at], quantity).status() == if is_allowed { 200 } else { 409 }
+  if is_allowed { @disputes[at].settled_at = quantity }
+}
+
+fn Books.outcome(self, customer: Place, last_day: Int) -> model.Outcome {
+  var moves = copy @moves
+  for dispute in @disputes {
+    if dispute.settled_at is none { moves[dispute.move].claims.push(dispute.claimed) }
+  }
+
+  model.outcome(moves, customer, last_day)
+}
+
+fn Books.bill(edit self, customer: Place, days: Int) {
+  last_day = (@billed_through.get(customer) else 0) + days
+  if last_day > 28 { return }
+  @billed_through[customer] = last_day
+  total = @shop(customer).bill(february(last_day)).int_at("total_cents")
+  @billed.get_or_insert(customer, 0) += total
+  expect @billed[customer] == @outcome(customer, last_day).owed
+}
+
+fn Books.take_step(edit self, edit rng: random.Rng) {
+  (customer, other) = if rng.below(2) == 0 { (Place.ann, Place.bo) } else { (Place.bo, Place.ann) }
+  (day, quantity) = (1 + rng.below(9), rng.below(6))
+  match rng.below(13) {
+    0..=2 => @record(Move { from: :van, to: customer, day, quantity: quantity + 3 })
+    3 | 4 => @record(Move { from: customer, to: :van, day, quantity: quantity + 1 })
+    5 => @record(Move { from: customer, to: other, day, quantity: quantity + 1 })
+    6 => @record(Move { from: customer, to: :lost, day, quantity: 1 })
+    7..=9 => if not @moves.is_empty() { @dispute(rng.below(@moves.size), customer, quantity) }
+    10 => if not @disputes.is_empty() { @settle(rng.below(@disputes.size), quantity) }
+    11 => if not @moves.is_empty() {
+      at = rng.below(@moves.size)
+      status = if @recount(at, quantity) { 200 } else { 409 }
+      expect correct(@ids[at], quantity).status() == status
+    }
+    else => @bill(customer, 1 + quantity)
+  }
+}
+
+fn Books.compare(self) {
+  today = 29  // The 1st of March.
+  held = Place.all.map(place => model.balance(@moves, place, today))
+  expect whereabouts() == [500, held[0], held[1] + held[2], held[3]]
+
+  listed = Map.of_pairs(trips())
+  for customer in [Place.ann, :bo] {
+    expected = @outcome(customer, today)
+    unbilled = @shop(customer).preview("2027-03-01").int_at("total_cents")
+    expect (@billed.get(customer) else 0) + unbilled == expected.owed
+    expect (listed.get(customer.name) else 0) == expected.overdue * 500
+  }
+}
+
+test "counts, bills and the collection list agree with a model that follows each crate" {
+  set_time_limit(5m)
+  with_server(() => {
+    var books = Books { round: start_round() }, rng = random.new(each(0..12))
+    for (customer, day) in [(Place.ann, 1), (Place.ann, 5), (Place.bo, 1)] {
+      crate = model.crate_for(customer, day)
+      set_terms(
+        books.shop(customer),
+        february(day),
+        crate.free_days_left,
+        crate.rent,
+        crate.deposit,
+      )
+    }
+
+    for step in 1..=60 {
+      books.take_step(edit rng)
+      if step % 4 == 0 { books.compare() }
+    }
   })
 }
