@@ -2,7 +2,9 @@
 import keys { FakeKeys }
 import random
 import tasks
+import server/access_test { Customer }
 import server/db { Schema }
+import server/request_search
 import server/scenarios { anonymous, kill, start, wait }
 import server/test_db
 import ./model { Move, Place }
@@ -624,4 +626,94 @@ test "counts, bills and the collection list agree with a model that follows each
       if step % 4 == 0 { books.compare() }
     }
   })
+}
+
+// ## Every route
+
+fn with_depot(scene: fn()) {
+  with_server(() => {
+    van = add_named("/trucks", "Van")
+    for crate_type in [add_crate_type("Tray"), add_crate_type("Pallet")] {
+      _ = office().post("/depot/purchases", crates(1000, "2026-12-01", crate_type))
+      _ = office().post("/trucks/{van}/loads", crates(500, "2026-12-01", crate_type))
+    }
+
+    _ = office().post("/accounts", `{"name":"clerk","role":"office"}`)
+    scene()
+  })
+}
+
+const office_only: List<Text> = [
+  "/accounts/*",
+  "/depot/*",
+  "/stock",
+  "/collection-list",
+  "POST /crate-types",
+  "POST /trucks",
+  "POST /customers",
+  "/trucks/:truck_id/losses",
+  "/customers/:customer_id/losses",
+  "POST /customers/:customer_id/terms",
+  "POST /customers/:customer_id/statements",
+  "POST /movements/:id/corrections",
+  "/disputes/:id/settlement",
+]
+
+const crew_only: List<Text> = [
+  "/trucks/*",
+  "GET /customers",
+  "/customers/:customer_id/drops",
+  "/customers/:customer_id/collections",
+]
+
+const not_for_drivers: List<Text> = [
+  "/disputes",
+  "/customers/:customer_id/* except /customers/:customer_id/drops /customers/:customer_id/collections",
+]
+
+fn set_up_customer(name: Str) -> Customer {
+  (shop, neighbor) = (add_shop(name), add_shop("{name} next door"))
+  round = Round { van: 3, driver: add_driver("{name} driver"), ann: shop, bo: neighbor }
+  for each_shop in [shop, neighbor] { set_terms(each_shop) }
+  drops =
+    ["2027-01-04", "2027-01-05", "2027-01-06"].map(day => round.drop(shop, 20, day).int_at("id"))
+  _ = round.collect(shop, 2, "2027-01-20")
+  _ = shop.pass_to(neighbor, 1, "2027-01-21")
+  _ = settle(shop.dispute(drops[0], 18).int_at("id"), 19)
+  _ = shop.dispute(drops[1], 18)
+  for day in ["2027-01-15", "2027-01-31"] { _ = shop.bill(day) }
+
+  base = "/customers/{shop.id}"
+  set_terms(shop, crate_type_id: 2)
+  _ = round.driver.post(
+    "{base}/drops",
+    with_field(crates(5, "2027-02-01", 2), "truck_id", round.van),
+  )
+  _ = office().post("{base}/losses", crates(1, "2027-02-02"))
+  _ = shop.client.get("{base}/stays?from=2027-01-01")
+  for path in ["{base}/crates", "{base}/statements", "{base}/terms", "/disputes"] {
+    next = shop.client.get("{path}?limit=1").text_at("next")
+    expect shop.client.get("{path}?after={next}").int_at("items.size") == 1
+  }
+
+  Customer {
+    people: [shop.client],
+    staff: [office(), round.driver],
+    staff_only: office_only + crew_only,
+    refused: (office_only + not_for_drivers).map(routes => (round.driver, routes)),
+  }
+}
+
+// This finds each route by itself, and fails if one customer can see or change another's data.
+test "each route keeps customers apart" {
+  set_time_limit(10m)
+  access_test.run(with_depot, set_up_customer, [
+    :shared("/crate-types"),
+    :shared_input("POST /customers/:customer_id/transfers", "to_customer_id"),  // as the spec asks
+  ])
+}
+
+test "no request gets a 500" (seed: request_search.Seed) {
+  set_time_limit(10m)
+  request_search.run(with_depot, seed, set_up_customer)
 }
