@@ -1,4 +1,5 @@
 // These tests run the real server beside an empty database, on a simulated network and clock.
+import json
 import keys { FakeKeys }
 import random
 import tasks
@@ -231,6 +232,8 @@ test "a statement has rent past the free days, deposits and refunds" {
     expect ann.client.get("/customers/{ann.id}/statements/1").body == issued.body
     expect round.bo.client.get("/customers/{round.bo.id}/statements/1").status() == 404
     expect ann.bill("2027-01-31").status() == 409 and ann.bill("2027-03-01").status() == 400
+    by_driver = round.driver.post("/customers/{ann.id}/statements", `{"through":"2027-02-28"}`)
+    expect by_driver.status() == 403
     expect ann.bill("2027-02-28").int_at("total_cents") == 2 * 28 * 25
   })
 }
@@ -315,7 +318,9 @@ test "a customer disputes their own count once, and only the office settles it" 
     expect ann.dispute(drop, 6).status() == 409 and whereabouts() == [500, 490, 10, 0]
     expect office().get("/disputes?status=open").int_at("items.size") == 1
     expect bo.client.get("/disputes").int_at("items.size") == 0
-    expect ann.client.post("/disputes/{id}/settlement", count(7)).status() == 403
+    for client in [ann.client, round.driver] {
+      expect client.post("/disputes/{id}/settlement", count(7)).status() == 403
+    }
 
     expect settle(id, 8).text_at("status") == "settled" and whereabouts() == [500, 492, 8, 0]
     expect settle(id, 7).status() == 409 and ann.dispute(drop, 7).status() == 409
@@ -638,7 +643,6 @@ fn with_depot(scene: fn()) {
       _ = office().post("/trucks/{van}/loads", crates(500, "2026-12-01", crate_type))
     }
 
-    _ = office().post("/accounts", `{"name":"clerk","role":"office"}`)
     scene()
   })
 }
@@ -680,7 +684,9 @@ fn set_up_customer(name: Str) -> Customer {
   _ = round.collect(shop, 2, "2027-01-20")
   _ = shop.pass_to(neighbor, 1, "2027-01-21")
   _ = settle(shop.dispute(drops[0], 18).int_at("id"), 19)
-  _ = shop.dispute(drops[1], 18)
+  noted = json.object().int("movement_id", drops[1]).int("quantity", 18).text("note", name)
+  _ = shop.client.post("/customers/{shop.id}/disputes", noted.finish())
+  _ = office().post("/accounts", `{"name":"clerk","role":"office"}`)
   for day in ["2027-01-15", "2027-01-31"] { _ = shop.bill(day) }
 
   base = "/customers/{shop.id}"
