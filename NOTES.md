@@ -22,3 +22,34 @@
    never changes.
 6. No other customer can see my statements or give away my crates, and only the office settles a
    dispute.
+
+## Other rules
+- A day belongs to whoever has the crate when it ends. The day of arrival is the first free day, and
+  the day of leaving isn't charged. Within a day, arrivals count before departures.
+- Crates keep the terms in force on the day they arrived. A drop or a transfer to a customer who has
+  no terms for that type and day is refused. Terms sent again for the same start day replace the old.
+- A deposit is charged on arrival. It's refunded at the price paid when the crates are collected or
+  passed on, and forfeited when they're written off, which also ends their rent. Crates that are
+  found go to the depot, and refund nothing.
+- A movement may be dated from 2000 through today. One that would leave any place short, then or on
+  a later day, gets 409, and so does such a correction or settlement. The office first records or
+  corrects whatever explains the difference.
+- Any driver may use any truck. Only the office records purchases, losses and finds.
+- A movement is never deleted, and only its count changes. A correction or a settlement applies from
+  the movement's own day, between the same two places. Crates that this puts back on a truck stay
+  there until they're unloaded or written off.
+- A customer may dispute any movement to or from them, in either direction, and can't withdraw or
+  amend that. They can dispute it again only if its count changes to one that none of their disputes
+  was settled at.
+- The disputed quantity is the gap between the lowest and highest counts given. It earns no rent,
+  and no deposit on it is charged, refunded or forfeited. On a transfer that applies to both
+  customers, and each one's dispute is settled separately. A correction closes no dispute.
+- Stock and `/crates` show the recorded counts. Statements, stays and the collection list leave out
+  what's disputed.
+- A first statement starts at the customer's first movement, and each later one on the day after the
+  last. A negative total is a credit. Payments aren't tracked.
+- On the collection list, crates are overdue from their first day of rent. In a tie, the customer
+  who has been overdue longest comes first.
+- A movement has at most 100,000 crates, a price at most 1,000,000 cents, and terms at most 3,650
+  free days.
+- `ADMIN_TOKEN` can only be revoked by changing that setting.
