@@ -684,7 +684,7 @@ fn set_up_customer(name: Str) -> Customer {
   _ = round.collect(shop, 2, "2027-01-20")
   _ = shop.pass_to(neighbor, 1, "2027-01-21")
   _ = settle(shop.dispute(drops[0], 18).int_at("id"), 19)
-  noted = json.object().int("movement_id", drops[1]).int("quantity", 18).text("note", name)
+  noted = json.object().int("movement_id", drops[1]).int("quantity", 18).text("note", "Short")
   _ = shop.client.post("/customers/{shop.id}/disputes", noted.finish())
   _ = office().post("/accounts", `{"name":"clerk","role":"office"}`)
   for day in ["2027-01-15", "2027-01-31"] { _ = shop.bill(day) }
