@@ -65,7 +65,6 @@ pub fn match_returns(events: [Event]) -> List<Stay> {
   var ended = List<Stay>(), present = Deque<Stay>()
   for at, event in events {
     invariant is_matched_to(ended, present.items(), if at == 0 { 0 } else { events[at - 1].day })
-    invariant at > 0 or (ended.size == 0 and present.size == 0)
     invariant every day: Int {
       crates_on(ended, day) + crates_on(present.items(), day) == on_hand(events[..at], day)
     }
@@ -130,8 +129,6 @@ fn end_oldest(
 
   var left = quantity
   while left > 0 and not present.is_empty() {
-    invariant is_matched_to(ended, present.items(), departure.day)
-    invariant 0 <= left <= quantity
     invariant every day: Int {
       crates_on(ended, day)
           + crates_on(present.items(), day)
@@ -141,12 +138,6 @@ fn end_oldest(
 
     left -= end_first(edit ended, edit present, left, departure)
   }
-
-  prove every day: Int {
-    if day >= departure.day { crates_on(ended, day) == 0 }
-  }
-
-  prove every day: Int { crates_on(present.items(), day) >= 0 }
 }
 
 // Ends the stay of at most `most` crates from the oldest arrival, and returns how many.

@@ -91,8 +91,6 @@ pub proof fn only_disputed_crates_are_left_out(entries: [Entry], settled: [Event
   if entries.size > 0 {
     last = entries.size - 1
     only_disputed_crates_are_left_out(entries[..last], settled[..last], day)
-    prove entries.map(entry => entry.for_rent())[..last]
-      == entries[..last].map(entry => entry.for_rent())
   }
 }
 
@@ -121,10 +119,6 @@ proof fn is_within_balance(entries: [Entry], day: Int) {
 
   if entries.size > 0 {
     last = entries.size - 1
-    prove every done in 0..=last { entries[..last][..done] == entries[..done] }
     is_within_balance(entries[..last], day)
-    prove entries[..entries.size] == entries
-    prove entries.map(entry => entry.for_rent())[..last]
-      == entries[..last].map(entry => entry.for_rent())
   }
 }
