@@ -6,6 +6,10 @@
   The office sees every transfer, and can correct one to zero.
 - **Should a transfer wait for the receiver to confirm it?** It doesn't here. It counts at once, and
   the receiver can dispute it.
+- **May a customer who has crates learn that another has no terms yet?** They may here, since their
+  transfer is refused for that reason. By trying earlier days on which they had crates, they can find
+  the day that those terms begin, though not the prices. The first try that isn't refused is a real
+  transfer, which the receiver and the office see.
 - **May a late count or a settlement reach into days that were already billed?** It may here. An
   issued statement never changes, so the difference goes on each customer's next one. Until then,
   one customer can have been billed for a day that's still to be credited to another.
@@ -22,12 +26,14 @@
    never changes.
 6. No other customer can see my statements or give away my crates, and only the office settles a
    dispute.
+7. A customer learns nothing of my terms by trying to pass me crates that they don't have.
 
 ## Other rules
 - A day belongs to whoever has the crate when it ends. The day of arrival is the first free day, and
   the day of leaving isn't charged. Within a day, arrivals count before departures.
 - Crates keep the terms in force on the day they arrived. A drop or a transfer to a customer who has
-  no terms for that type and day is refused. Terms sent again for the same start day replace the old.
+  no terms for that type and day is refused, as `no_terms` if the giver has the crates, and otherwise
+  as `not_enough_crates`. Terms sent again for the same start day replace the old.
 - A deposit is charged on arrival. It's refunded at the price paid when the crates are collected or
   passed on, and forfeited when they're written off, which also ends their rent. Crates that are
   found go to the depot, and refund nothing.

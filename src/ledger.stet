@@ -49,9 +49,12 @@ pub fn lock(edit tx: Tx, crate_type_id: Int) -> TypeLock {
 }
 
 pub fn record(edit tx: Tx, new: NewMovement) -> Movement {
+  // The receiver's terms are private, so only a giver who has the crates hears that there are none.
+  claim before check_terms(_, _) { take_from returned _ }
+
   held = lock(edit tx, new.crate_type_id)
-  if new.kind is :drop | :transfer { check_terms(edit tx, new) }
   take_from(edit tx, held, new.from_id, new.day, new.quantity)
+  if new.kind is :drop | :transfer { check_terms(edit tx, new) }
   give_to(edit tx, held, new.to_id, new.quantity)
   movement = row.required(tx.execute_one<Movement>("""
     insert into {access.ledger_movements()}

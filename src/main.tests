@@ -6,8 +6,9 @@ import tasks
 import server/access_test { Customer }
 import server/db { Schema }
 import server/request_search
-import server/scenarios { anonymous, kill, start, wait }
+import server/scenarios { Reply, anonymous, kill, start, wait }
 import server/test_db
+import server/two_worlds
 import ./model { Move, Place }
 import ./scenes {
   Round, Shop, add_crate_type, add_driver, add_named, add_shop, admin_token, correct, count, crates,
@@ -159,7 +160,9 @@ test "nobody receives crates without terms for that day" {
     _ = round.drop(round.ann, 5, "2027-01-04")
     expect round.drop(cy, 5, "2027-01-04").status() == 409
     set_terms(cy, "2027-01-05")
-    expect round.ann.pass_to(cy, 5, "2027-01-04").status() == 409
+    expect round.ann.pass_to(cy, 6, "2027-01-04").text_at("code") == "not_enough_crates"
+    refused = round.ann.pass_to(cy, 5, "2027-01-04")
+    expect refused.status() == 409 and refused.text_at("code") == "no_terms"
     expect round.ann.pass_to(cy, 5, "2027-01-05").status() == 201
     expect whereabouts() == [500, 495, 5, 0]
 
@@ -487,6 +490,57 @@ test "a customer sees which drop each return was matched to" {
     expect [0, 1, 2].map(i => stays.int_at("items.{i}.rent_cents")) == [9 * 20, 2 * 20, 3 * 280]
     expect ann.client.get("/customers/{ann.id}/stays?from=2027-03-02").status() == 400
   })
+}
+
+// ## What customers can learn of each other
+
+test "a customer can't find when another's terms begin by passing on crates that they lack" {
+  two_worlds.run(with_server, worlds => {
+    (round, cy) = (start_round(), add_shop("cy"))
+    _ = worlds.secretly_either(
+      owner: cy.client,
+      outsiders: [round.ann.client],
+      () => begin_terms(cy, "2027-01-10"),
+      () => begin_terms(cy, "2027-01-20"),
+    )
+
+    for day in ["2027-01-05", "2027-01-15", "2027-01-25"] {
+      expect round.ann.pass_to(cy, 1, day).status() == 409
+    }
+  })
+}
+
+fn begin_terms(shop: Shop, day: Str) -> Reply {
+  set_terms(shop, day)
+  shop.client.get("/customers/{shop.id}/terms")
+}
+
+test "a customer can't tell another's prices, counts, disputes or bills" {
+  set_time_limit(10m)
+  two_worlds.run(with_server, worlds => {
+    round = start_round()
+    (ann, bo) = (round.ann, round.bo)
+    for shop in [ann, bo] { _ = round.drop(shop, 10, "2027-01-04") }
+    _ = ann.pass_to(bo, 2, "2027-01-05")
+    _ = worlds.secretly_either(
+      owner: ann.client,
+      outsiders: [bo.client, anonymous()],
+      () => do_business(round, 3, "2027-01-15"),
+      () => do_business(round, 6, "2027-01-25"),
+    )
+
+    worlds.also_get([ann, bo].map(shop => "/customers/{shop.id}/stays?from=2027-01-01"))
+  })
+}
+
+// Ids come from counters, which everyone can see. So this adds the same rows whatever it's given.
+fn do_business(round: Round, size: Int, day: Str) -> Reply {
+  set_terms(round.ann, day, free_days: size, rent: size, deposit: size)
+  drop = round.drop(round.ann, 10 * size, day).int_at("id")
+  collection = round.collect(round.ann, size, day).int_at("id")
+  expect settle(round.ann.dispute(drop, 9 * size).int_at("id"), 9 * size).status() == 200
+  expect round.ann.dispute(collection, 2 * size).status() == 201
+  round.ann.bill(day)
 }
 
 // ## The server against a model
