@@ -182,5 +182,79 @@ pub Migrations is db.Schema {
         create index on lot (customer_id, crate_type_id)
         """,
     ),
+    db_rules.on_delete("movement_is_kept", "movement", "false"),
+    db_rules.on_update(
+      "only_a_count_changes",
+      "movement",
+      """
+        (new.kind, new.crate_type_id, new.day, new.from_id, new.to_id)
+          is not distinct from (old.kind, old.crate_type_id, old.day, old.from_id, old.to_id)
+        """,
+    ),
+
+    // Bills are worked out from `movement`, and a busy place has too many of those to add up at
+    // each write. So the database keeps what they leave at each place when each day ends, and works
+    // that out again from the first day that a statement changed. This table is only for checking:
+    // its constraint refuses a day that ends short, and the rule after it ties it to `stock`.
+    db.step(
+      "create_day_end",
+      """
+        create table day_end (
+          place_id bigint not null,
+          crate_type_id bigint not null,
+          day date not null,
+          quantity bigint not null constraint no_day_is_short check (quantity >= 0),
+          primary key (place_id, crate_type_id, day),
+          foreign key (place_id, crate_type_id) references stock deferrable initially deferred);
+
+        create function update_day_ends() returns trigger language plpgsql as $$
+        declare
+          changed record;
+        begin
+          for changed in
+            select place_id, crate_type_id, min(day) as since
+            from written, lateral (values (from_id), (to_id)) ends (place_id)
+            where place_id is not null group by crate_type_id, place_id order by crate_type_id
+          loop
+            perform from crate_type where id = changed.crate_type_id for no key update;
+            insert into day_end
+            select changed.place_id, changed.crate_type_id, day,
+              coalesce((
+                select quantity from day_end
+                where place_id = changed.place_id and crate_type_id = changed.crate_type_id
+                  and day < changed.since
+                order by day desc limit 1), 0)
+              + sum(sum(case when to_id = changed.place_id then quantity else -quantity end))
+                over (order by day)
+            from movement
+            where (from_id = changed.place_id or to_id = changed.place_id)
+              and crate_type_id = changed.crate_type_id and day >= changed.since
+            group by day
+            on conflict (place_id, crate_type_id, day) do update set quantity = excluded.quantity;
+          end loop;
+          return null;
+        end $$;
+        create trigger after_insert after insert on movement referencing new table as written
+          for each statement execute function update_day_ends();
+        create trigger after_update after update on movement referencing new table as written
+          for each statement execute function update_day_ends();
+
+        insert into day_end
+        select place_id, crate_type_id, day,
+          sum(sum(gain)) over (partition by place_id, crate_type_id order by day)
+        from movement, lateral (values (to_id, quantity), (from_id, -quantity)) leg (place_id, gain)
+        where place_id is not null group by place_id, crate_type_id, day
+        """,
+    ),
+    db_rules.always(
+      "stock_is_what_moved",
+      "stock",
+      """
+        quantity = coalesce((
+          select quantity from day_end
+          where place_id = stock.place_id and crate_type_id = stock.crate_type_id
+          order by day desc limit 1), 0)
+        """,
+    ),
   ]
 }

@@ -2,6 +2,7 @@
 import json
 import keys { FakeKeys }
 import random
+import sql
 import tasks
 import server/access_test { Customer }
 import server/db { Schema }
@@ -489,6 +490,103 @@ test "a customer sees which drop each return was matched to" {
     expect [0, 1].all(i => stays.int_at("items.{i}.departure_id") == collection)
     expect [0, 1, 2].map(i => stays.int_at("items.{i}.rent_cents")) == [9 * 20, 2 * 20, 3 * 280]
     expect ann.client.get("/customers/{ann.id}/stays?from=2027-03-02").status() == 400
+  })
+}
+
+// ## What the database refuses, whoever writes to it
+
+// A refusal names a rule, but for a constraint it only gives the kind.
+const a_check: Str = "a value is invalid"
+const a_foreign_key: Str = "a link to another record"
+
+// Writes in one transaction, as another program might, and expects this rule to refuse it.
+fn breaks(rule: Str, write: fn(edit db.Tx)) {
+  db.transaction(tx => write(edit tx)) catch e {
+    expect "{e}".contains(rule)
+    return
+  }
+
+  panic("the database accepted a write that breaks {rule}")
+}
+
+// Records a collection from Ann, who is place 4, onto the van, which is place 3.
+fn insert_collection(edit tx: db.Tx, quantity: Int, day: Str) {
+  tx.execute("""
+    insert into movement (kind, crate_type_id, day, from_id, to_id, quantity, recorded_by)
+    values ('collection', 1, {day}::text::date, 4, 3, {quantity}, 1)
+    """)
+}
+
+fn shift_to_van(edit tx: db.Tx, quantity: Int) {
+  tx.execute("update stock set quantity = quantity - {quantity} where place_id = 4")
+  tx.execute("update stock set quantity = quantity + {quantity} where place_id = 3")
+}
+
+test "the database refuses counts that disagree with the movements" {
+  with_server(() => {
+    round = start_round()
+    _ = round.drop(round.ann, 10, "2027-01-04")
+    with db.Pool = db.new_pool(), db.Db = test_db.of_scene() {
+      breaks("stock_is_what_moved", tx => shift_to_van(edit tx, 1))
+      breaks("stock_is_what_moved", tx => insert_collection(edit tx, 1, "2027-01-05"))
+      breaks(
+        "stock_is_what_moved",
+        tx => tx.execute("update movement set quantity = 9 where id = 3"),
+      )
+      breaks(a_foreign_key, tx => tx.execute("""
+        insert into movement (kind, crate_type_id, day, to_id, quantity, recorded_by)
+        values ('purchase', 1, '2027-01-05', 2, 1, 1)
+        """))
+      breaks("movement_is_kept", tx => tx.execute("delete from movement where id = 3"))
+      breaks("only_a_count_changes", tx => tx.execute("update movement set day = day + 1"))
+
+      db.transaction(tx => {
+        insert_collection(edit tx, 1, "2027-01-05")
+        shift_to_van(edit tx, 1)
+      })
+    }
+
+    expect whereabouts() == [500, 491, 9, 0]
+  })
+}
+
+test "the database refuses to leave a past day short, even if today isn't" {
+  with_server(() => {
+    round = start_round()
+    _ = round.drop(round.ann, 10, "2027-01-04")
+    _ = round.collect(round.ann, 6, "2027-01-10")
+    _ = round.drop(round.ann, 50, "2027-02-01")
+    with db.Pool = db.new_pool(), db.Db = test_db.of_scene() {
+      for (quantity, day) in [(1, "2027-01-03"), (5, "2027-01-04"), (5, "2027-01-31")] {
+        breaks(a_check, tx => {
+          insert_collection(edit tx, quantity, day)
+          shift_to_van(edit tx, quantity)
+        })
+      }
+
+      breaks(a_check, tx => {
+        tx.execute("update movement set quantity = 5 where id = 3")
+        shift_to_van(edit tx, 5)
+      })
+    }
+
+    expect round.collect(round.ann, 4, "2027-01-04").status() == 201
+  })
+}
+
+test "movements from before the database kept each day's end still count" {
+  old_rows: Sql = """
+    with tray as (insert into crate_type (name, value_cents, owned) values ('Tray', 500, 15))
+    insert into stock values (1, 1, 7), (2, 1, 8);
+    insert into movement (kind, crate_type_id, day, from_id, to_id, quantity, recorded_by)
+    values ('loss', 1, '2027-01-10', 1, 2, 8, 1), ('purchase', 1, '2027-01-10', null, 1, 5, 1),
+      ('purchase', 1, '2027-01-05', null, 1, 10, 1)
+    """
+  first_release = database.Migrations.steps[..19]
+  test_db.run(main, first_release, inserts: [old_rows], () => {
+    expect office().post("/depot/finds", crates(3, "2027-01-11")).status() == 201
+    expect test_db.rows("select quantity from day_end order by place_id, day").flat_map(row => row)
+      == ["10", "7", "10", "8", "5"]
   })
 }
 

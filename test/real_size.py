@@ -123,6 +123,7 @@ def long_history(van):
     pallet = stock_van(van, "Pallet", price, most)
     market = add_customer("Supermarket", pallet, price, price)
     sql(f"""
+        insert into stock values ({market}, {pallet}, 0);
         insert into movement (kind, crate_type_id, day, from_id, to_id, quantity, recorded_by)
         select kind, {pallet}, date '2000-01-01' + day + late, from_id, to_id, {most}, 1
         from generate_series(0, {days - 1}) day, generate_series(1, 3) trip,
