@@ -256,5 +256,60 @@ pub Migrations is db.Schema {
           order by day desc limit 1), 0)
         """,
     ),
+    db_rules.always(
+      "statement_is_its_lines",
+      "statement",
+      """
+        total_cents = (
+          select coalesce(sum(total_cents), 0) from statement_line where statement_id = statement.id)
+        """,
+    ),
+    db_rules.on_insert(
+      "statement_follows_the_last",
+      "statement",
+      """
+        new.first_day = coalesce((
+          select max(last_day) + 1 from statement
+          where customer_id = new.customer_id and id <> new.id), new.first_day)
+        """,
+    ),
+
+    // An arrival's terms are only looked for when it's recorded, so they have to stay.
+    db_rules.on_delete("terms_are_kept", "terms", "false"),
+    db_rules.on_update(
+      "terms_keep_their_start",
+      "terms",
+      """
+        (new.customer_id, new.crate_type_id, new.starts_on)
+          = (old.customer_id, old.crate_type_id, old.starts_on)
+        """,
+    ),
+    db_rules.on_insert(
+      "only_a_party_disputes",
+      "dispute",
+      """
+        exists (
+          select 1 from movement where id = new.movement_id and new.customer_id in (from_id, to_id))
+        """,
+    ),
+    db_rules.on_delete("dispute_is_kept", "dispute", "false"),
+    db_rules.on_update(
+      "dispute_is_not_amended",
+      "dispute",
+      """
+        (new.movement_id, new.customer_id, new.claimed_quantity)
+          = (old.movement_id, old.customer_id, old.claimed_quantity)
+        """,
+    ),
+    db_rules.on_update(
+      "office_settles_and_ledger_follows",
+      "dispute",
+      """
+        new.status = 'open' or (
+          exists (select 1 from account where id = new.settled_by and role = 'office')
+          and exists (
+            select 1 from movement where id = new.movement_id and quantity = new.settled_quantity))
+        """,
+    ),
   ]
 }

@@ -129,6 +129,7 @@ test "the database refuses a write that makes a crate appear or vanish" {
     with db.Pool = db.new_pool(), db.Db = test_db.of_scene() {
       expect db.transaction(tx => tx.execute("update stock set quantity = 11")) fails _
       expect db.transaction(tx => tx.execute("delete from stock")) fails _
+      breaks("crates_are_conserved", tx => tx.execute("update crate_type set owned = 11"))
     }
 
     expect whereabouts() == [10, 0, 0, 0]
@@ -279,7 +280,8 @@ test "the database refuses to change an issued statement" {
     with db.Pool = db.new_pool(), db.Db = test_db.of_scene() {
       expect db.transaction(tx => tx.execute("update statement set total_cents = 0")) fails _
       expect db.transaction(tx => tx.execute("update statement_line set held = 0")) fails _
-      expect db.transaction(tx => tx.execute("delete from statement_line")) fails _
+      breaks("statement_is_final", tx => tx.execute("update statement set last_day = last_day + 1"))
+      breaks("line_is_kept", tx => tx.execute("delete from statement_line"))
     }
   })
 }
@@ -571,6 +573,78 @@ test "the database refuses to leave a past day short, even if today isn't" {
     }
 
     expect round.collect(round.ann, 4, "2027-01-04").status() == 201
+  })
+}
+
+// Adds a statement for Ann that has no lines.
+fn insert_statement(edit tx: db.Tx, first_day: Str, total_cents: Int = 0) {
+  tx.execute("""
+    insert into statement (customer_id, first_day, last_day, total_cents)
+    values (4, {first_day}::text::date, '2027-02-28', {total_cents})
+    """)
+}
+
+test "the database refuses a statement that repeats a day, skips one or doesn't add up" {
+  with_server(() => {
+    round = start_round()
+    _ = round.drop(round.ann, 1, "2027-01-01")
+    _ = round.ann.bill("2027-01-31")
+    with db.Pool = db.new_pool(), db.Db = test_db.of_scene() {
+      for first_day in ["2026-12-31", "2027-01-31", "2027-02-02"] {
+        breaks("statement_follows_the_last", tx => insert_statement(edit tx, first_day))
+      }
+
+      breaks("statement_is_its_lines", tx => insert_statement(edit tx, "2027-02-01", 1))
+      db.transaction(tx => insert_statement(edit tx, "2027-02-01"))
+      breaks("statement_is_kept", tx => tx.execute("delete from statement where id > 1"))
+    }
+  })
+}
+
+fn mark_settled(edit tx: db.Tx, account_id: Int, quantity: Int) {
+  tx.execute("""
+    update dispute set status = 'settled', settled_by = {account_id}, settled_quantity = {quantity}
+    """)
+}
+
+test "the database only lets a party open a dispute, and the office end it" {
+  with_server(() => {
+    round = start_round()
+    _ = round.ann.dispute(round.drop(round.ann, 10, "2027-01-04").int_at("id"), 7)
+    (admin, driver) = (1, 2)
+    with db.Pool = db.new_pool(), db.Db = test_db.of_scene() {
+      breaks("only_a_party_disputes", tx => tx.execute("""
+        insert into dispute (movement_id, customer_id, recorded_quantity, claimed_quantity, note)
+        values (3, {round.bo.id}, 10, 0, '')
+        """))
+      breaks("dispute_is_kept", tx => tx.execute("delete from dispute"))
+      breaks("dispute_is_not_amended", tx => tx.execute("update dispute set claimed_quantity = 0"))
+      breaks("office_settles_and_ledger_follows", tx => mark_settled(edit tx, driver, 10))
+      breaks("office_settles_and_ledger_follows", tx => mark_settled(edit tx, admin, 7))
+      db.transaction(tx => mark_settled(edit tx, admin, 10))
+      breaks("settlement_is_final", tx => tx.execute("update dispute set note = 'Later'"))
+    }
+  })
+}
+
+test "the database refuses to leave an arrival without terms" {
+  with_server(() => {
+    round = start_round()
+    _ = round.drop(round.ann, 10, "2027-01-04")
+    with db.Pool = db.new_pool(), db.Db = test_db.of_scene() {
+      breaks("terms_are_kept", tx => tx.execute("delete from terms"))
+      breaks(
+        "terms_keep_their_start",
+        tx => tx.execute("update terms set starts_on = '2027-02-01'"),
+      )
+      breaks("The receiver has no terms", tx => {
+        tx.execute("""
+          insert into movement (kind, crate_type_id, day, from_id, to_id, quantity, recorded_by)
+          values ('drop', 1, '2026-12-31', 3, 4, 1, 1)
+          """)
+        shift_to_van(edit tx, -1)
+      })
+    }
   })
 }
 
