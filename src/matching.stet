@@ -37,6 +37,56 @@ spec fn count_after(event: Event, day: Int, before: Int) -> Int {
   if event.way is :arrived(_) { before + event.quantity } else { max(before - event.quantity, 0) }
 }
 
+spec fn repeated<T: Exact>(item: T, times: Int) -> [T] {
+  claim result.size == max(times, 0), every each in result { each == item }
+  decreases max(times, 0)
+
+  if times <= 0 { [] } else { repeated(item, times - 1) + [item] }
+}
+
+// How the crates came, in order, with an item for each crate.
+pub spec fn arrivals(events: [Event]) -> [Arrival] {
+  last = events.last() else return []
+  arrivals(events[..events.size - 1]) + arrivals_by(last)
+}
+
+spec fn arrivals_by(event: Event) -> [Arrival] {
+  :arrived(terms) = event.way else return []
+  repeated(Arrival { movement_id: event.movement_id, day: event.day, terms }, event.quantity)
+}
+
+// How the crates left, in the same form. Only a crate that's there can leave.
+pub spec fn departures(events: [Event]) -> [Departure] {
+  last = events.last() else return []
+  earlier = events[..events.size - 1]
+  departures(earlier) + departures_by(last, arrivals(earlier).size - departures(earlier).size)
+}
+
+spec fn departures_by(event: Event, there: Int) -> [Departure] {
+  Event { movement_id, day, way, quantity } = event
+  if way is :arrived(_) { return [] }
+  repeated(Departure { movement_id, day, is_lost: way is :lost }, min(quantity, there))
+}
+
+pub spec fn arrivals_in(stays: [Stay]) -> [Arrival] {
+  stays.flat_map(stay => repeated(stay.arrival, stay.quantity))
+}
+
+pub spec fn departures_in(stays: [Stay]) -> [Departure] {
+  stays.flat_map(stay => {
+    if stay.departure is some(left) { repeated(left, stay.quantity) } else { [] }
+  })
+}
+
+// The whole rule, crate by crate. The stays' nth crate has the nth arrival, with its movement, day
+// and terms, and the nth departure if there is one. That covers a stay that ends on the day it
+// began.
+pub spec fn is_matching_of(stays: [Stay], events: [Event]) -> Bool {
+  arrivals_in(stays) == arrivals(events)
+    and departures_in(stays) == departures(events)
+    and is_first_in_first_out(stays)
+}
+
 // Says that `older` came no later than `newer`, and left no later.
 spec fn is_ahead(older: Stay, newer: Stay) -> Bool {
   older.arrival.day <= newer.arrival.day
@@ -62,12 +112,22 @@ pub fn match_returns(events: [Event]) -> List<Stay> {
   // No crate leaves while an older one stays.
   claim is_first_in_first_out(result)
 
+  claim is_matching_of(result, events)
+
+  // No crate leaves before it came.
+  claim every stay in result {
+    if stay.departure is some(left) { stay.arrival.day <= left.day }
+  }
+
   var ended = List<Stay>(), present = Deque<Stay>()
   for at, event in events {
     invariant is_matched_to(ended, present.items(), if at == 0 { 0 } else { events[at - 1].day })
     invariant every day: Int {
       crates_on(ended, day) + crates_on(present.items(), day) == on_hand(events[..at], day)
     }
+
+    invariant arrivals_in(ended) + arrivals_in(present.items()) == arrivals(events[..at])
+    invariant departures_in(ended) == departures(events[..at])
 
     apply(edit ended, edit present, event)
   }
@@ -86,6 +146,7 @@ spec fn is_matched_to(ended: [Stay], present: [Stay], day: Int) -> Bool {
   every stay in ended {
     stay.departure is some(left) and stay.arrival.day <= left.day <= day
   }
+    and departures_in(ended).size == arrivals_in(ended).size
     and every stay in present { stay.departure is none and stay.arrival.day <= day }
     and is_first_in_first_out(ended)
     and is_first_in_first_out(present)
@@ -102,6 +163,11 @@ fn apply(edit ended: List<Stay>, edit present: Deque<Stay>, event: Event) {
       == count_after(event, day, crates_on(old ended, day) + crates_on((old present).items(), day))
   }
 
+  claim arrivals_in(ended) + arrivals_in(present.items())
+    == arrivals_in(old ended) + arrivals_in((old present).items()) + arrivals_by(event)
+  claim departures_in(ended)
+    == departures_in(old ended) + departures_by(event, arrivals_in((old present).items()).size)
+
   Event { movement_id, day: today, way, quantity } = event
   if quantity == 0 { return }
   if way is :arrived(terms) {
@@ -111,6 +177,19 @@ fn apply(edit ended: List<Stay>, edit present: Deque<Stay>, event: Event) {
     departure = Departure { movement_id, day: today, is_lost: way is :lost }
     end_oldest(edit ended, edit present, quantity, departure)
   }
+}
+
+// Says that this many more crates have left by `departure`, and each still has its own arrival.
+spec fn has_sent_off(
+  was_ended: [Stay],
+  was_present: [Stay],
+  ended: [Stay],
+  present: [Stay],
+  departure: Departure,
+  crates: Int,
+) -> Bool {
+  arrivals_in(ended) + arrivals_in(present) == arrivals_in(was_ended) + arrivals_in(was_present)
+    and departures_in(ended) == departures_in(was_ended) + repeated(departure, crates)
 }
 
 fn end_oldest(
@@ -127,6 +206,15 @@ fn end_oldest(
       == if day < departure.day { before } else { max(before - quantity, 0) }
   }
 
+  claim has_sent_off(
+    old ended,
+    (old present).items(),
+    ended,
+    present.items(),
+    departure,
+    min(quantity, arrivals_in((old present).items()).size),
+  )
+
   var left = quantity
   while left > 0 and not present.is_empty() {
     invariant every day: Int {
@@ -135,6 +223,15 @@ fn end_oldest(
           + (if day < departure.day { 0 } else { quantity - left })
         == crates_on(old ended, day) + crates_on((old present).items(), day)
     }
+
+    invariant has_sent_off(
+      old ended,
+      (old present).items(),
+      ended,
+      present.items(),
+      departure,
+      quantity - left,
+    )
 
     left -= end_first(edit ended, edit present, left, departure)
   }
@@ -155,6 +252,8 @@ fn end_first(
         + (if day < departure.day { 0 } else { result })
       == crates_on(old ended, day) + crates_on((old present).items(), day)
   }
+
+  claim has_sent_off(old ended, (old present).items(), ended, present.items(), departure, result)
 
   oldest = present.pop_front() else panic("there's a stay to end")
   taken = min(most, oldest.quantity)

@@ -27,3 +27,16 @@ test "a return of more than is there doesn't count against a later drop" {
 test "a drop that was corrected to zero leaves no stay" {
   expect spans([arrive(1, 0), arrive(2, 3), leave(5, 0)]) == [(3, 2, none)]
 }
+
+test "crates that come and go on one day keep their own terms and their own way of leaving" {
+  dearer = Terms { ..terms, deposit_cents: 400 }
+  stays = match_returns([
+    arrive(1, 2),
+    Event { ..arrive(5, 3), way: :arrived(dearer) },
+    Event { ..leave(5, 3), way: :lost },
+    leave(5, 2),
+  ])
+
+  expect stays.map(stay => (stay.quantity, stay.arrival.terms, stay.departure?.is_lost))
+    == [(2, terms, some(true)), (1, dearer, some(true)), (2, dearer, some(false))]
+}
