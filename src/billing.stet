@@ -42,10 +42,37 @@ pub fn rent(stay: Stay, period: Period) -> Int {
   rent_days(stay, period) * stay.quantity * stay.arrival.terms.daily_rent_cents
 }
 
+// The crates that earn rent on `day`, and what they earn.
+pub spec fn rented_on(stays: [Stay], day: Int) -> Int {
+  stays.sum(stay => if earns_rent(stay, day) { stay.quantity } else { 0 })
+}
+
+spec fn rent_on(stays: [Stay], day: Int) -> Int {
+  stays.sum(stay => if earns_rent(stay, day) {
+    stay.quantity * stay.arrival.terms.daily_rent_cents
+  } else {
+    0
+  })
+}
+
+pub spec fn Period.days(self) -> [Int] { range_list(@first, @last + 1) }
+
+// Adding up stay by stay comes to the same as adding up day by day.
+proof fn days_add_up(stays: [Stay], first: Int, last: Int) {
+  require first <= last + 1
+  claim stays.sum(stay => counted_days(stay, first, last) * stay.quantity)
+    == range_list(first, last + 1).sum(day => rented_on(stays, day))
+  claim stays.sum(
+    stay => counted_days(stay, first, last) * stay.quantity * stay.arrival.terms.daily_rent_cents
+  ) == range_list(first, last + 1).sum(day => rent_on(stays, day))
+  decreases last + 1 - first
+
+  if first <= last { days_add_up(stays, first, last - 1) }
+}
+
 // Nobody pays a day's rent on more crates than their stays hold when it ends.
 pub proof fn rent_is_only_for_crates_held(stays: [Stay], day: Int) {
-  claim stays.sum(stay => if earns_rent(stay, day) { stay.quantity } else { 0 })
-    <= crates_on(stays, day)
+  claim rented_on(stays, day) <= crates_on(stays, day)
 }
 
 fn deposit(stay: Stay) -> Int { stay.quantity * stay.arrival.terms.deposit_cents }
@@ -95,6 +122,46 @@ spec fn deposit_owed(stay: Stay, day: Int) -> Int {
   (if is_charged { amount } else { 0 }) - (if is_refunded { amount } else { 0 })
 }
 
+spec fn owed(stays: Stays, day: Int) -> Int {
+  stays.for_rent.sum(stay => rent_owed(stay, day))
+    + stays.for_deposits.sum(stay => deposit_owed(stay, day))
+}
+
+// The deposits that were paid on the crates that came in the period.
+pub spec fn deposits_in(stays: [Stay], period: Period) -> Int {
+  stays.sum(stay => {
+    if period.first <= stay.arrival.day <= period.last {
+      stay.quantity * stay.arrival.terms.deposit_cents
+    } else {
+      0
+    }
+  })
+}
+
+// The deposits that were paid on the crates that left in the period, in one of the two ways.
+spec fn deposits_out(stays: [Stay], period: Period, is_lost: Bool) -> Int {
+  stays.sum(stay => {
+    if stay.departure is some(left)
+        and left.is_lost == is_lost
+        and period.first <= left.day <= period.last {
+      stay.quantity * stay.arrival.terms.deposit_cents
+    } else {
+      0
+    }
+  })
+}
+
+// What each amount on a statement's line has to be.
+pub spec fn Charges.are_right(self, stays: Stays, period: Period, billed: Int) -> Bool {
+  @crate_days == period.days().sum(day => rented_on(stays.for_rent, day))
+    and @rent_cents == period.days().sum(day => rent_on(stays.for_rent, day))
+    and @deposits_cents == deposits_in(stays.for_deposits, period)
+    and @refunds_cents == deposits_out(stays.for_deposits, period, is_lost: false)
+    and @forfeited_cents == deposits_out(stays.for_deposits, period, is_lost: true)
+    and @correction_cents == owed(stays, period.first - 1) - billed
+    and @total_cents == owed(stays, period.last) - billed
+}
+
 proof fn rents_add_up(stay: Stay, earlier: Period, period: Period) {
   require earlier.first == 0, earlier.last + 1 == period.first, 0 <= period.first <= period.last
   claim rent(stay, earlier) + rent(stay, period) == rent_owed(stay, period.last)
@@ -108,11 +175,10 @@ pub fn charges(stays: Stays, period: Period, billed: Int) -> Charges {
   require 0 <= period.first <= period.last
 
   // Together with the earlier statements, this bills each day exactly once.
-  claim billed + result.total_cents
-    == stays.for_rent.sum(stay => rent_owed(stay, period.last))
-      + stays.for_deposits.sum(stay => deposit_owed(stay, period.last))
+  claim billed + result.total_cents == owed(stays, period.last)
   claim result.total_cents
     == result.rent_cents + result.deposits_cents - result.refunds_cents + result.correction_cents
+  claim result.are_right(stays, period, billed)
 
   rent_cents = stays.for_rent.sum(stay => rent(stay, period))
   deposits_cents = stays.for_deposits.sum(stay => deposit_charged(stay, period))
@@ -128,6 +194,11 @@ pub fn charges(stays: Stays, period: Period, billed: Int) -> Charges {
   } by {
     rents_add_up(stay, earlier, period)
   }
+
+  // These two steps keep the proof short.
+  prove earlier_cents == owed(stays, period.first - 1)
+  prove earlier_cents + rent_cents + deposits_cents - refunds_cents == owed(stays, period.last)
+  proof days_add_up(stays.for_rent, period.first, period.last)
 
   Charges {
     crate_days: stays.for_rent.sum(stay => rent_days(stay, period) * stay.quantity),
