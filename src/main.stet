@@ -15,6 +15,7 @@ import ./collection_list
 import ./contracts
 import ./crate_types
 import ./database
+import ./deposits
 import ./disputes
 import ./movements
 import ./places

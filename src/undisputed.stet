@@ -12,7 +12,7 @@ spec fn is_someones_count(entry: Entry, quantity: Int) -> Bool {
 }
 
 // Everyone agrees that at least this many moved.
-fn Entry.fewest(self) -> Count {
+pub fn Entry.fewest(self) -> Count {
   claim is_someones_count(self, result)
   claim result <= @recorded.quantity, every claimed in @claimed { result <= claimed }
 
@@ -40,7 +40,30 @@ fn Entry.for_deposits(self) -> Event { Event { ..@recorded, quantity: @fewest() 
 // The two are the same while no dispute is open.
 pub data Stays { for_rent: List<Stay>, for_deposits: List<Stay> }
 
+// The movements as if no disputed crate had moved, and all the others had.
+pub spec fn agreed(entries: [Entry]) -> [Event] {
+  entries.map(entry => Event { ..entry.recorded, quantity: entry.fewest() })
+}
+
+// The movements as if no disputed crate had come, or else it had left.
+pub spec fn least_kept(entries: [Entry]) -> [Event] {
+  entries.map(entry => Event {
+    ..entry.recorded,
+    quantity: match entry.recorded.way {
+      :arrived(_) => entry.fewest()
+      :returned | :lost => entry.most()
+    },
+  })
+}
+
+pub spec fn Stays.are_for(self, entries: [Entry]) -> Bool {
+  matching.is_matching_of(@for_deposits, agreed(entries))
+    and matching.is_matching_of(@for_rent, least_kept(entries))
+}
+
 pub fn stays(entries: [Entry]) -> Stays {
+  claim result.are_for(entries)
+
   // On each day, the crates that can earn rent are the undisputed ones.
   claim every day: Int {
     matching.crates_on(result.for_rent, day) == undisputed_on(entries, day)
@@ -62,6 +85,8 @@ pub fn stays(entries: [Entry]) -> Stays {
     is_within_balance(entries, day)
   }
 
+  prove entries.map(entry => entry.for_deposits()) == agreed(entries)
+  prove entries.map(entry => entry.for_rent()) == least_kept(entries)
   Stays {
     for_rent: matching.match_returns(entries.map(entry => entry.for_rent())),
     for_deposits: matching.match_returns(entries.map(entry => entry.for_deposits())),
