@@ -19,6 +19,7 @@ import ./deposits
 import ./disputes
 import ./movements
 import ./places
+import ./rent_once
 import ./statements
 import ./stays
 import ./stock

@@ -61,7 +61,23 @@ pub spec fn Stays.are_for(self, entries: [Entry]) -> Bool {
     and matching.is_matching_of(@for_rent, least_kept(entries))
 }
 
+pub spec fn Stays.are_within(self, entries: [Entry]) -> Bool {
+  not no_day_ends_short(entries) or every day: Int {
+    matching.crates_on(@for_rent, day) <= recorded_balance(entries, day)
+  }
+}
+
+// Movements go in order of day, and each day's arrivals come before its departures.
+fn Entry.rank(self) -> Int {
+  2 * @recorded.day + if @recorded.way is :arrived(_) { 0 } else { 1 }
+}
+
+pub fn is_in_order(entries: [Entry]) -> Bool {
+  every i in 1..entries.size { entries[i - 1].rank() <= entries[i].rank() }
+}
+
 pub fn stays(entries: [Entry]) -> Stays {
+  require is_in_order(entries)
   claim result.are_for(entries)
 
   // On each day, the crates that can earn rent are the undisputed ones.
@@ -69,20 +85,20 @@ pub fn stays(entries: [Entry]) -> Stays {
     matching.crates_on(result.for_rent, day) == undisputed_on(entries, day)
   }
 
-  // They're no more than the ledger has with this customer. The ledger has each crate in one place,
-  // so none can earn rent from two customers.
-  claim every day: Int {
-    if is_never_short(entries, day) {
-      matching.crates_on(result.for_rent, day) <= recorded_balance(entries, day)
-    }
-  }
+  // They're no more than the ledger has with this customer. rent_once.stet goes on from here.
+  claim result.are_within(entries)
 
-  prove every day: Int {
-    if is_never_short(entries, day) {
+  prove if no_day_ends_short(entries) {
+    every day: Int {
       undisputed_on(entries, day) <= recorded_balance(entries, day)
     }
   } by {
-    is_within_balance(entries, day)
+    prove every day: Int {
+      undisputed_on(entries, day) <= recorded_balance(entries, day)
+    } by {
+      is_never_short_within_a_day(entries, day)
+      is_within_balance(entries, day)
+    }
   }
 
   prove entries.map(entry => entry.for_deposits()) == agreed(entries)
@@ -120,7 +136,7 @@ pub proof fn only_disputed_crates_are_left_out(entries: [Entry], settled: [Event
 }
 
 // What the ledger has with the customer when `day` ends.
-spec fn recorded_balance(entries: [Entry], day: Int) -> Int {
+pub spec fn recorded_balance(entries: [Entry], day: Int) -> Int {
   entries.sum(entry => {
     event = entry.recorded
     if event.day > day {
@@ -133,9 +149,44 @@ spec fn recorded_balance(entries: [Entry], day: Int) -> Int {
   })
 }
 
-// The ledger refuses any movement that would make this false.
+// The database refuses any write that would make this false.
+pub spec fn no_day_ends_short(entries: [Entry]) -> Bool {
+  every day: Int { recorded_balance(entries, day) >= 0 }
+}
+
+// The same, after each movement.
 spec fn is_never_short(entries: [Entry], day: Int) -> Bool {
   every done in 0..=entries.size { recorded_balance(entries[..done], day) >= 0 }
+}
+
+proof fn is_never_short_within_a_day(entries: [Entry], day: Int) {
+  require is_in_order(entries), no_day_ends_short(entries)
+  claim is_never_short(entries, day)
+
+  prove every done in 0..=entries.size { recorded_balance(entries[..done], day) >= 0 } by {
+    is_not_short_after(entries, done, day)
+  }
+}
+
+proof fn is_not_short_after(entries: [Entry], done: Int, day: Int) {
+  require is_in_order(entries), no_day_ends_short(entries)
+  require 0 <= done <= entries.size
+  claim recorded_balance(entries[..done], day) >= 0
+  decreases done
+
+  if done > 0 {
+    last = entries[done - 1].recorded
+    is_not_short_after(entries, done - 1, day)
+
+    // After a departure, the rest of its day can only take crates away.
+    if not last.way is :arrived(_) and last.day <= day {
+      prove every i in 0..done { entries[i].rank() <= entries[done - 1].rank() }
+      prove every i in done..entries.size { entries[i].rank() >= entries[done - 1].rank() }
+      prove recorded_balance(entries[..done], day) == recorded_balance(entries[..done], last.day)
+      prove recorded_balance(entries[done..], last.day) <= 0
+      prove recorded_balance(entries, last.day) >= 0
+    }
+  }
 }
 
 proof fn is_within_balance(entries: [Entry], day: Int) {
