@@ -24,6 +24,15 @@ pub spec fn crates_on(stays: [Stay], day: Int) -> Int {
   stays.sum(stay => if stay.covers(day) { stay.quantity } else { 0 })
 }
 
+pub fn held(stays: [Stay], day: Int) -> Int {
+  claim result == crates_on(stays, day)
+
+  stays.sum(stay => {
+    has_left = stay.departure is some(left) and left.day <= day
+    if has_left or stay.arrival.day > day { 0 } else { stay.quantity }
+  })
+}
+
 // A plain running count of what the customer has when `day` ends, which stops at zero.
 pub spec fn on_hand(events: [Event], day: Int) -> Int {
   claim result >= 0

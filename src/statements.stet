@@ -15,6 +15,7 @@ import ./calendar
 import ./history { History }
 import ./undisputed
 import ./units { Day, Paging }
+import ./matching
 
 pub fn add_routes(edit router: http.Router<Text>) {
   router.query("GET /customers/:customer_id/next-statement", preview)
@@ -56,10 +57,15 @@ fn first_movement_day(histories: [History]) -> Date? {
 }
 
 fn line_for(past: History, period: Period, billed: Int) -> Line {
+  claim result.crate_type_id == past.crate_type_id
+  claim result.charges.value.are_right(undisputed.stays(past.entries), period, billed)
+  claim result.disputed == past.entries.sum(entry => entry.most() - entry.fewest())
+  claim result.held == undisputed.undisputed_on(past.entries, period.last)
+
   stays = undisputed.stays(past.entries)
   Line {
     crate_type_id: past.crate_type_id,
-    held: stays.for_rent.sum(stay => if stay.departure is none { stay.quantity } else { 0 }),
+    held: matching.held(stays.for_rent, period.last),
     disputed: past.entries.sum(entry => entry.disputed()),
     charges: Flat(billing.charges(stays, period, billed)),
   }

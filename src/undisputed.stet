@@ -20,7 +20,7 @@ pub fn Entry.fewest(self) -> Count {
 }
 
 // Everyone agrees that no more than this many moved.
-fn Entry.most(self) -> Count {
+pub fn Entry.most(self) -> Count {
   claim is_someones_count(self, result)
   claim result >= @recorded.quantity, every claimed in @claimed { result >= claimed }
 
@@ -109,9 +109,7 @@ pub fn stays(entries: [Entry]) -> Stays {
   }
 }
 
-spec fn undisputed_on(entries: [Entry], day: Int) -> Int {
-  on_hand(entries.map(entry => entry.for_rent()), day)
-}
+pub spec fn undisputed_on(entries: [Entry], day: Int) -> Int { on_hand(least_kept(entries), day) }
 
 // Says that `event` is this movement, with a count somewhere between the parties' own.
 spec fn could_settle_as(entry: Entry, event: Event) -> Bool {
