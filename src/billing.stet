@@ -47,7 +47,7 @@ pub spec fn rented_on(stays: [Stay], day: Int) -> Int {
   stays.sum(stay => if earns_rent(stay, day) { stay.quantity } else { 0 })
 }
 
-spec fn rent_on(stays: [Stay], day: Int) -> Int {
+pub spec fn rent_on(stays: [Stay], day: Int) -> Int {
   stays.sum(stay => if earns_rent(stay, day) {
     stay.quantity * stay.arrival.terms.daily_rent_cents
   } else {

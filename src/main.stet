@@ -16,6 +16,7 @@ import ./contracts
 import ./crate_types
 import ./database
 import ./deposits
+import ./disputed_rent
 import ./disputes
 import ./movements
 import ./places

@@ -59,7 +59,7 @@ pub spec fn arrivals(events: [Event]) -> [Arrival] {
   arrivals(events[..events.size - 1]) + arrivals_by(last)
 }
 
-spec fn arrivals_by(event: Event) -> [Arrival] {
+pub spec fn arrivals_by(event: Event) -> [Arrival] {
   :arrived(terms) = event.way else return []
   repeated(Arrival { movement_id: event.movement_id, day: event.day, terms }, event.quantity)
 }
@@ -144,7 +144,7 @@ pub fn match_returns(events: [Event]) -> List<Stay> {
   ended + present.into_list()
 }
 
-spec fn is_first_in_first_out(stays: [Stay]) -> Bool {
+pub spec fn is_first_in_first_out(stays: [Stay]) -> Bool {
   every j in 0..stays.size {
     every i in 0..j { is_ahead(stays[i], stays[j]) }
   }

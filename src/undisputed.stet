@@ -112,7 +112,7 @@ pub fn stays(entries: [Entry]) -> Stays {
 pub spec fn undisputed_on(entries: [Entry], day: Int) -> Int { on_hand(least_kept(entries), day) }
 
 // Says that `event` is this movement, with a count somewhere between the parties' own.
-spec fn could_settle_as(entry: Entry, event: Event) -> Bool {
+pub spec fn could_settle_as(entry: Entry, event: Event) -> Bool {
   event.day == entry.recorded.day
     and event.way == entry.recorded.way
     and entry.fewest() <= event.quantity <= entry.most()
