@@ -10,7 +10,7 @@ import server/request_search
 import server/scenarios { Reply, anonymous, kill, start, wait }
 import server/test_db
 import server/two_worlds
-import ./model { Move, Place }
+import ./model { Crate, Move, Offer, Place }
 import ./scenes {
   Round, Shop, add_crate_type, add_driver, add_named, add_shop, admin_token, correct, count, crates,
   office, set_terms, settle, start_round, whereabouts, with_field,
@@ -722,33 +722,69 @@ data ModelDispute { move: Int, by: Place, claimed: Int, settled_at: Int? = none 
 // What the server should hold. A move's id is in `ids`, and so is a dispute's in `dispute_ids`.
 type Books {
   round: Round,
+  lorry: Int,
+  offers: List<Offer> = [],
   moves: List<Move> = [],
   ids: List<Int> = [],
   disputes: List<ModelDispute> = [],
   dispute_ids: List<Int> = [],
   billed_through: Map<Place, Int> = Map(),
-  billed: Map<Place, Int> = Map(),
+  billed: Map<(Place, Int), Int> = Map(),  // by customer and crate type
 }
 
-fn february(day: Int) -> Text { "2027-02-{day.zero_pad(2)}" }
+// The 1st of March, counted from February.
+const today = 29
+
+fn date(day: Int) -> Text {
+  if day == today { "2027-03-01" } else { "2027-02-{day.zero_pad(2)}" }
+}
 
 fn Books.shop(self, place: Place) -> Shop {
   if place == :ann { @round.ann } else { @round.bo }
 }
 
-fn Books.record(edit self, move: Move) {
-  day = february(move.day)
-  reply = match (move.from, move.to) {
-    (:van, _) => @round.drop(@shop(move.to), move.quantity, day)
-    (_, :van) => @round.collect(@shop(move.from), move.quantity, day)
-    (_, :lost) =>
-      office().post("/customers/{@shop(move.from).id}/losses", crates(move.quantity, day))
-    else => @shop(move.from).pass_to(@shop(move.to), move.quantity, day)
-  }
+fn Books.truck(self, place: Place) -> Int {
+  if place == :van { @round.van } else { @lorry }
+}
 
-  is_allowed = model.is_possible(@moves + [move])
-  expect reply.status() == if is_allowed { 201 } else { 409 }
-  if is_allowed {
+fn Books.offer(edit self, customer: Place, crate_type: Int, starts_on: Int, crate: Crate) {
+  Crate { free_days_left, rent, deposit } = crate
+  set_terms(@shop(customer), date(starts_on), free_days_left, rent, deposit, crate_type)
+  @offers.push(Offer { customer, crate_type, starts_on, crate })
+}
+
+fn Books.send(self, move: Move) -> Reply {
+  body = crates(move.quantity, date(move.day), move.crate_type)
+  (giver, receiver, driver) = (@shop(move.from), @shop(move.to), @round.driver)
+  match (move.from, move.to) {
+    (:supplier, _) => office().post("/depot/purchases", body)
+    (:lost, _) => office().post("/depot/finds", body)
+    (:depot, :lost) => office().post("/depot/losses", body)
+    (:depot, _) => driver.post("/trucks/{@truck(move.to)}/loads", body)
+    (_, :depot) => driver.post("/trucks/{@truck(move.from)}/unloads", body)
+    (:van | :lorry, :lost) => office().post("/trucks/{@truck(move.from)}/losses", body)
+    (:van | :lorry, _) =>
+      driver.post("/customers/{receiver.id}/drops", with_field(body, "truck_id", @truck(move.from)))
+    (_, :van | :lorry) => driver.post(
+      "/customers/{giver.id}/collections",
+      with_field(body, "truck_id", @truck(move.to)),
+    )
+    (_, :lost) => office().post("/customers/{giver.id}/losses", body)
+    else => giver.client.post(
+      "/customers/{giver.id}/transfers",
+      with_field(body, "to_customer_id", receiver.id),
+    )
+  }
+}
+
+fn Books.record(edit self, move: Move) {
+  reply = @send(move)
+  if not model.is_possible(@moves + [move]) {
+    expect reply.status() == 409 and reply.text_at("code") == "not_enough_crates"
+  } else if move.to is :ann | :bo and model.crate_for(@offers, move) is none {
+    expect reply.status() == 409 and reply.text_at("code") == "no_terms"
+  } else {
+    expect reply.status() == 201
     @moves.push(move)
     @ids.push(reply.int_at("id"))
   }
@@ -786,75 +822,177 @@ fn Books.settle(edit self, at: Int, quantity: Int) {
   if is_allowed { @disputes[at].settled_at = quantity }
 }
 
-fn Books.outcome(self, customer: Place, last_day: Int) -> model.Outcome {
+// The first day of the customer's next statement.
+fn Books.first_day(self, customer: Place, last_day: Int) -> Int {
+  if @billed_through.get(customer) is some(day) { return day + 1 }
+  own = @moves.filter(move => move.from == customer or move.to == customer)
+  min(own.map(move => move.day).min() else last_day, last_day)
+}
+
+// Each crate type that the customer has had by `last_day`, and what its next line should be.
+fn Books.outcomes(self, customer: Place, last_day: Int) -> List<(Int, model.Outcome)> {
   var moves = copy @moves
   for dispute in @disputes {
     if dispute.settled_at is none { moves[dispute.move].claims.push(dispute.claimed) }
   }
 
-  model.outcome(moves, customer, last_day)
+  moves.retain(move => (move.from == customer or move.to == customer) and move.day <= last_day)
+  [1, 2].filter_map(crate_type => {
+    own = moves.filter(move => move.crate_type == crate_type)
+    if own.is_empty() { return none }
+    (crate_type, model.outcome(own, @offers, customer, @first_day(customer, last_day), last_day))
+  })
+}
+
+// Compares all of a statement, or of its draft.
+fn Books.check_statement(self, reply: Reply, customer: Place, last_day: Int) {
+  expect reply.text_at("first_day") == date(@first_day(customer, last_day))
+  expect reply.text_at("last_day") == date(last_day)
+
+  outcomes = @outcomes(customer, last_day)
+  expect reply.int_at("lines.size") == outcomes.size
+  var total = 0
+  for at, (crate_type, due) in outcomes {
+    billed = @billed.get((customer, crate_type)) else 0
+    total += due.owed() - billed
+    line = json.object()
+      .int("crate_type_id", crate_type)
+      .int("held", due.held)
+      .int("disputed", due.disputed)
+      .int("crate_days", due.crate_days)
+      .int("rent_cents", due.rent)
+      .int("deposits_cents", due.deposits)
+      .int("refunds_cents", due.refunds)
+      .int("forfeited_cents", due.forfeited)
+      .int("correction_cents", due.owed_before - billed)
+      .int("total_cents", due.owed() - billed)
+    expect reply.json_at("lines.{at}") == line.finish()
+  }
+
+  expect reply.int_at("total_cents") == total
 }
 
 fn Books.bill(edit self, customer: Place, days: Int) {
   last_day = (@billed_through.get(customer) else 0) + days
-  if last_day > 28 { return }
+  if last_day >= today { return }
+  shop = @shop(customer)
+  issued = shop.bill(date(last_day))
+  @check_statement(issued, customer, last_day)
+  saved = shop.client.get("/customers/{shop.id}/statements/{issued.int_at("id")}")
+  expect saved.body == issued.body
+
+  for (crate_type, due) in @outcomes(customer, last_day) {
+    @billed[(customer, crate_type)] = due.owed()
+  }
+
   @billed_through[customer] = last_day
-  total = @shop(customer).bill(february(last_day)).int_at("total_cents")
-  @billed.get_or_insert(customer, 0) += total
-  expect @billed[customer] == @outcome(customer, last_day).owed
 }
 
 fn Books.take_step(edit self, edit rng: random.Rng) {
   (customer, other) = if rng.below(2) == 0 { (Place.ann, Place.bo) } else { (Place.bo, Place.ann) }
+  truck = if rng.below(3) == 0 { Place.lorry } else { Place.van }
+  crate_type = if rng.below(3) == 0 { 2 } else { 1 }
   (day, quantity) = (1 + rng.below(9), rng.below(6))
-  match rng.below(13) {
-    0..=2 => @record(Move { from: :van, to: customer, day, quantity: quantity + 3 })
-    3 | 4 => @record(Move { from: customer, to: :van, day, quantity: quantity + 1 })
-    5 => @record(Move { from: customer, to: other, day, quantity: quantity + 1 })
-    6 => @record(Move { from: customer, to: :lost, day, quantity: 1 })
-    7..=9 => if not @moves.is_empty() { @dispute(rng.below(@moves.size), customer, quantity) }
+  given = Move { crate_type, from: customer, to: truck, day, quantity: quantity + 1 }
+  match rng.below(16) {
+    0..=2 => @record(Move { ..given, from: truck, to: customer, quantity: quantity + 3 })
+    3 | 4 => @record(given)
+    5 => @record(Move { ..given, to: other })
+    6 => @record(Move { ..given, to: :lost, quantity: 1 + quantity % 2 })
+    7..=9 => @dispute(rng.below(@moves.size), customer, quantity)
     10 => if not @disputes.is_empty() { @settle(rng.below(@disputes.size), quantity) }
-    11 => if not @moves.is_empty() {
+    11 => {
       at = rng.below(@moves.size)
       status = if @recount(at, quantity) { 200 } else { 409 }
       expect correct(@ids[at], quantity).status() == status
+    }
+    12 => {
+      crate = Crate { free_days_left: rng.below(4), rent: rng.below(20), deposit: rng.below(500) }
+      @offer(customer, crate_type, day, crate)
+    }
+    13 | 14 => {
+      ends: List<(Place, Place)> = [
+        (:supplier, :depot),
+        (:depot, truck),
+        (truck, :depot),
+        (:depot, :lost),
+        (truck, :lost),
+        (:lost, :depot),
+      ]
+      (from, to) = ends[rng.below(ends.size)]
+      @record(Move { ..given, from, to })
     }
     else => @bill(customer, 1 + quantity)
   }
 }
 
-fn Books.compare(self) {
-  today = 29  // The 1st of March.
-  held = Place.all.map(place => model.balance(@moves, place, today))
-  expect whereabouts() == [500, held[0], held[1] + held[2], held[3]]
+fn Books.compare_counts(self) {
+  stock = office().get("/stock")
+  for at, crate_type in [1, 2] {
+    held = Map.of(Place.all, place => (place, model.balance(@moves, crate_type, place, today)))
+    expect ["depot", "trucks", "customers", "lost"].map(place => stock.int_at("items.{at}.{place}"))
+      == [held[:depot], held[:van] + held[:lorry], held[:ann] + held[:bo], held[:lost]]
+  }
 
-  listed = Map.of_pairs(trips())
-  for customer in [Place.ann, :bo] {
-    expected = @outcome(customer, today)
-    unbilled = @shop(customer).preview("2027-03-01").int_at("total_cents")
-    expect (@billed.get(customer) else 0) + unbilled == expected.owed
-    expect (listed.get(customer.name) else 0) == expected.overdue * 500
+  for place in [Place.van, :lorry, :ann, :bo] {
+    path = if place is :ann | :bo {
+      "/customers/{@shop(place).id}"
+    } else {
+      "/trucks/{@truck(place)}"
+    }
+
+    items = [1, 2].filter_map(crate_type => {
+      quantity = model.balance(@moves, crate_type, place, today)
+      if quantity == 0 { return none }
+      json.object().int("crate_type_id", crate_type).int("quantity", quantity).finish()
+    })
+
+    expect office().get("{path}/crates").json_at("items") == "[{items.join(",")}]"
   }
 }
 
-test "counts, bills and the collection list agree with a model that follows each crate" {
-  set_time_limit(5m)
-  with_server(() => {
-    var books = Books { round: start_round() }, rng = random.new(each(0..12))
-    for (customer, day) in [(Place.ann, 1), (Place.ann, 5), (Place.bo, 1)] {
-      crate = model.crate_for(customer, day)
-      set_terms(
-        books.shop(customer),
-        february(day),
-        crate.free_days_left,
-        crate.rent,
-        crate.deposit,
-      )
-    }
+fn Books.compare_bills(self) {
+  listed = Map.of_pairs(trips())
+  for customer in [Place.ann, :bo] {
+    (shop, outcomes) = (@shop(customer), @outcomes(customer, today))
+    @check_statement(shop.preview(date(today)), customer, today)
+    expect (listed.get(customer.name) else 0)
+      == outcomes.sum(((crate_type, due)) => due.overdue * if crate_type == 1 { 500 } else { 4000 })
 
-    for step in 1..=60 {
+    stays = shop.client.get("/customers/{shop.id}/stays?from={date(@first_day(customer, today))}")
+    rents = List.filled_by(stays.int_at("items.size"), i => stays.int_at("items.{i}.rent_cents"))
+    expect rents.sum() == outcomes.sum(((_, due)) => due.rent)
+  }
+}
+
+fn open_books() -> Books {
+  var books = Books { round: start_round(), lorry: add_named("/trucks", "Lorry") }
+  _ = add_crate_type("Pallet", value_cents: 4000)
+  books.offer(:ann, 1, 1, Crate { free_days_left: 2, rent: 10, deposit: 300 })
+  books.offer(:ann, 1, 5, Crate { free_days_left: 22, rent: 7, deposit: 100 })
+  books.offer(:bo, 1, 1, Crate { free_days_left: 1, rent: 3, deposit: 50 })
+  books.offer(:ann, 2, 1, Crate { free_days_left: 0, rent: 41, deposit: 900 })
+  books.offer(:bo, 2, 4, Crate { free_days_left: 3, rent: 29, deposit: 700 })
+
+  // There are few enough pallets, and trays on the lorry, to run out.
+  pallets = Move { crate_type: 2, from: :depot, to: :van, day: 1, quantity: 25 }
+  books.record(Move { ..pallets, from: :supplier, to: :depot, quantity: 40 })
+  books.record(pallets)
+  books.record(Move { ..pallets, to: :lorry, quantity: 12 })
+  books.record(Move { ..pallets, crate_type: 1, to: :lorry })
+  books
+}
+
+test "counts, bills and the collection list agree with a model that follows each crate" {
+  set_time_limit(10m)
+  with_server(() => {
+    var books = open_books(), rng = random.new(each(0..12))
+    for step in 1..=120 {
       books.take_step(edit rng)
-      if step % 4 == 0 { books.compare() }
+      if step % 4 == 0 {
+        books.compare_counts()
+        books.compare_bills()
+      }
     }
   })
 }

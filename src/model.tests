@@ -1,49 +1,94 @@
 // A slow, plain version of the rules, which follows each crate through each day of February 2027.
 // It shares no code with the server.
 
-pub type Place = van | ann | bo | lost
+pub type Place = supplier | depot | van | lorry | ann | bo | lost
 
 // `claims` are the counts that open disputes give.
-pub data Move { from: Place, to: Place, day: Int, quantity: Int, claims: List<Int> = [] }
+pub data Move {
+  crate_type: Int,
+  from: Place,
+  to: Place,
+  day: Int,
+  quantity: Int,
+  claims: List<Int> = [],
+}
 
 pub data Crate { free_days_left: Int, rent: Int, deposit: Int }
 
-// Ann's terms change on the 5th.
-pub fn crate_for(customer: Place, day: Int) -> Crate {
-  if customer == :bo { return Crate { free_days_left: 1, rent: 3, deposit: 50 } }
-  if day < 5 { return Crate { free_days_left: 2, rent: 10, deposit: 300 } }
-  Crate { free_days_left: 22, rent: 7, deposit: 100 }
+// What a crate is like if it reaches this customer on `starts_on` or later.
+pub data Offer { customer: Place, crate_type: Int, starts_on: Int, crate: Crate }
+
+// Of two offers that start on one day, the later in the list counts.
+pub fn crate_for(offers: [Offer], move: Move) -> Crate? {
+  for day in reverse 1..move.day + 1 {
+    found = offers.last_where(offer => {
+      offer.customer == move.to and offer.crate_type == move.crate_type and offer.starts_on == day
+    })
+
+    if found is some(offer) { return offer.crate }
+  }
+
+  none
 }
 
-pub fn balance(moves: [Move], place: Place, day: Int) -> Int {
-  var count = if place == :van { 500 } else { 0 }
-  for move in moves {
-    if move.day <= day and move.to == place { count += move.quantity }
-    if move.day <= day and move.from == place { count -= move.quantity }
+// February begins with 500 of the first type at the depot, and 500 on the van.
+pub fn balance(moves: [Move], crate_type: Int, place: Place, day: Int) -> Int {
+  var count = if crate_type == 1 and place is :depot | :van { 500 } else { 0 }
+  for move in moves.filter(move => move.crate_type == crate_type and move.day <= day) {
+    if move.to == place { count += move.quantity }
+    if move.from == place { count -= move.quantity }
   }
 
   count
 }
 
 pub fn is_possible(moves: [Move]) -> Bool {
-  moves.all(move => Place.all.all(place => balance(moves, place, move.day) >= 0))
+  moves.all(move => Place.all.all(place => {
+    place == :supplier or balance(moves, move.crate_type, place, move.day) >= 0
+  }))
 }
 
-pub data Outcome { owed: Int, overdue: Int }
+// One customer's crates of one type. The amounts are for the days from `first_day` on, and
+// `owed_before` is for all the days before that.
+pub data Outcome {
+  held: Int = 0,
+  overdue: Int = 0,
+  disputed: Int = 0,
+  crate_days: Int = 0,
+  rent: Int = 0,
+  deposits: Int = 0,
+  refunds: Int = 0,
+  forfeited: Int = 0,
+  owed_before: Int = 0,
+}
 
-pub fn outcome(moves: [Move], customer: Place, last_day: Int) -> Outcome {
-  var rented = List<Crate>(), deposits = List<Int>(), owed = 0, overdue = 0
+pub fn Outcome.owed(self) -> Int { @owed_before + @rent + @deposits - @refunds }
+
+pub fn outcome(
+  moves: [Move],
+  offers: [Offer],
+  customer: Place,
+  first_day: Int,
+  last_day: Int,
+) -> Outcome {
+  var rented = List<Crate>(), deposits = List<Int>(), sums = Outcome {}
   for day in 1..=last_day {
+    if day == first_day {
+      sums = Outcome { disputed: sums.disputed, owed_before: sums.owed() }
+    }
+
     for move in moves.filter(move => move.day == day and move.to == customer) {
+      sums.disputed += counts(move)[move.claims.size] - counts(move)[0]
       for _ in 0..counts(move)[0] {
-        crate = crate_for(customer, day)
+        crate = crate_for(offers, move) else panic("a move without terms was refused")
         rented.push(crate)
         deposits.push(crate.deposit)
-        owed += crate.deposit
+        sums.deposits += crate.deposit
       }
     }
 
     for move in moves.filter(move => move.day == day and move.from == customer) {
+      sums.disputed += counts(move)[move.claims.size] - counts(move)[0]
       for _ in 0..counts(move)[move.claims.size] {
         if not rented.is_empty() { rented.remove(0) }
       }
@@ -51,17 +96,19 @@ pub fn outcome(moves: [Move], customer: Place, last_day: Int) -> Outcome {
       for _ in 0..counts(move)[0] {
         if deposits.is_empty() { break }
         deposit = deposits.remove(0)
-        if move.to != :lost { owed -= deposit }
+        if move.to == :lost { sums.forfeited += deposit } else { sums.refunds += deposit }
       }
     }
 
-    overdue = rented.count(crate => crate.free_days_left == 0)
+    sums.held = rented.size
+    sums.overdue = rented.count(crate => crate.free_days_left == 0)
+    sums.crate_days += sums.overdue
     for edit crate in rented {
-      if crate.free_days_left > 0 { crate.free_days_left -= 1 } else { owed += crate.rent }
+      if crate.free_days_left > 0 { crate.free_days_left -= 1 } else { sums.rent += crate.rent }
     }
   }
 
-  Outcome { owed, overdue }
+  sums
 }
 
 // Everyone's counts, from the lowest to the highest.
