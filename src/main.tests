@@ -1046,12 +1046,6 @@ fn set_up_customer(name: Str) -> Customer {
   drops =
     ["2027-01-04", "2027-01-05", "2027-01-06"].map(day => round.drop(shop, 20, day).int_at("id"))
   _ = round.collect(shop, 2, "2027-01-20")
-  _ = shop.pass_to(neighbor, 1, "2027-01-21")
-  _ = settle(shop.dispute(drops[0], 18).int_at("id"), 19)
-  noted = json.object().int("movement_id", drops[1]).int("quantity", 18).text("note", "Short")
-  _ = shop.client.post("/customers/{shop.id}/disputes", noted.finish())
-  _ = office().post("/accounts", `{"name":"clerk","role":"office"}`)
-  for day in ["2027-01-15", "2027-01-31"] { _ = shop.bill(day) }
 
   base = "/customers/{shop.id}"
   set_terms(shop, crate_type_id: 2)
@@ -1059,6 +1053,15 @@ fn set_up_customer(name: Str) -> Customer {
     "{base}/drops",
     with_field(crates(5, "2027-02-01", 2), "truck_id", round.van),
   )
+
+  // These come after the driver's last request, so that the access test tries them as the driver.
+  _ = shop.pass_to(neighbor, 1, "2027-01-21")
+  _ = settle(shop.dispute(drops[0], 18).int_at("id"), 19)
+  noted = json.object().int("movement_id", drops[1]).int("quantity", 18).text("note", "Short")
+  _ = shop.client.post("/customers/{shop.id}/disputes", noted.finish())
+  _ = office().post("/accounts", `{"name":"clerk","role":"office"}`)
+  for day in ["2027-01-15", "2027-01-31"] { _ = shop.bill(day) }
+
   _ = office().post("{base}/losses", crates(1, "2027-02-02"))
   _ = shop.client.get("{base}/stays?from=2027-01-01")
   for path in ["{base}/crates", "{base}/statements", "{base}/terms", "/disputes"] {
