@@ -576,6 +576,32 @@ test "the database refuses to leave a past day short, even if today isn't" {
   })
 }
 
+test "writers that skip the ledger's lock can't leave a past day short between them" {
+  with_server(() => {
+    round = start_round()
+    _ = round.drop(round.ann, 10, "2027-01-04")
+    _ = round.drop(round.ann, 50, "2027-02-01")
+    days = ["2027-01-05", "2027-01-06", "2027-01-07"]
+    with db.Pool = db.new_pool(), db.Db = test_db.of_scene() {
+      were_saved = tasks.map_index(3, i => {
+        db.transaction(tx => {
+          insert_collection(edit tx, 6, days[i])
+          shift_to_van(edit tx, 6)
+        }) catch e {
+          expect "{e}".contains(a_check)
+          return false
+        }
+
+        true
+      })
+
+      expect were_saved.count(was_saved => was_saved) == 1
+    }
+
+    expect whereabouts() == [500, 446, 54, 0]
+  })
+}
+
 // Adds a statement for Ann that has no lines.
 fn insert_statement(edit tx: db.Tx, first_day: Str, total_cents: Int = 0) {
   tx.execute("""

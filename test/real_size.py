@@ -106,6 +106,11 @@ def race(van):
     assert stock["trucks"] == balance(van, TODAY)
     assert all(balance(van, days_ago(n)) >= 0 for n in range(1, 11))
 
+    # The day's ends that the database checks are what the movements add up to.
+    for row in sql("select place_id, day, quantity from day_end").splitlines():
+        place, day, quantity = row.split("|")
+        assert int(quantity) == balance(place, day), row
+
     # Rent is a cent a day, so a customer's statements add up to their balances, day by day.
     listed = {trip["customer_id"]: trip["overdue_crates"]
               for trip in must("/collection-list")["items"]}
