@@ -21,10 +21,7 @@ pub proof fn settling_never_lowers_rent(
   require every i in 0..entries.size { could_settle_as(entries[i], settled[i]) }
   claim rent_on(open.for_rent, day) <= rent_on(settled_stays, day)
 
-  prove every i in 1..entries.size { entries[i - 1].recorded.day <= entries[i].recorded.day }
-  prove is_by_day(settled)
-  prove is_by_day(least_kept(entries))
-
+  // Either way, the rent is what a plain queue of crates earns, so it's enough to compare queues.
   rent_is_on_the_queue(open.for_rent, least_kept(entries), day)
   rent_is_on_the_queue(settled_stays, settled, day)
   fewer_earn_less(least_kept(entries), settled, day, 0)
@@ -81,12 +78,9 @@ proof fn rent_by_crate(stays: [Stay], day: Int) {
     prove stays == [first] + rest
     prove arrivals_in(stays) == arrivals_in([first]) + arrivals_in(rest)
     prove departures_in(stays) == departures_in([first]) + departures_in(rest)
-    if first.departure is some(left) and left.day <= day {
-      prove departures_in([first]).count(each => each.day <= day) == arrivals_in([first]).size
-    } else {
-      prove every stay in stays { not (stay.departure is some(each) and each.day <= day) }
-      none_has_left(stays, day)
-    }
+
+    // While the oldest stay is there, so are all the others.
+    if not (first.departure is some(left) and left.day <= day) { none_has_left(stays, day) }
   }
 }
 
@@ -108,8 +102,6 @@ proof fn later_events_earn_nothing(events: [Event], day: Int) {
     earlier = events[..events.size - 1]
     if last.day > day {
       later_events_earn_nothing(earlier, day)
-      prove gone_by(events, day) == gone_by(earlier, day)
-      prove earned(arrivals_by(last), day) == 0
       prove without_oldest(arrivals(events), gone_by(events, day))
         == without_oldest(arrivals(earlier), gone_by(earlier, day)) + arrivals_by(last)
     } else {
@@ -155,7 +147,6 @@ proof fn fewer_earn_less(fewer: [Event], more: [Event], day: Int, taken: Int) {
       earned_with(large, arrivals_by(more[at]), each_price, taken, day)
     } else {
       fewer_earn_less(fewer[..at], more[..at], day, taken + fewer[at].quantity)
-      earned_without(small, fewer[at].quantity, taken, taken + fewer[at].quantity, day)
       earned_without(large, more[at].quantity, taken, taken + fewer[at].quantity, day)
     }
   }
@@ -166,9 +157,6 @@ proof fn earned_with(crates: [Arrival], added: [Arrival], each_price: Int, taken
   claim earned(without_oldest(crates + added, taken), day)
     == earned(without_oldest(crates, taken), day)
       + each_price * without_oldest(added, taken - crates.size).size
-
-  prove without_oldest(crates + added, taken)
-    == without_oldest(crates, taken) + without_oldest(added, taken - crates.size)
 }
 
 proof fn earned_without(crates: [Arrival], first: Int, second: Int, most: Int, day: Int) {

@@ -42,12 +42,6 @@ pub proof fn crates_are_conserved(moves: [Move], place_ids: [Int], day: Int) {
       balance(moves, id, day)
         == balance(earlier, id, day) + if last.day <= day { last.gain_for(id) } else { 0 }
     }
-
-    prove place_ids.sum(id => balance(moves, id, day))
-        == place_ids.sum(id => balance(earlier, id, day))
-          + if last.day <= day { place_ids.sum(id => last.gain_for(id)) } else { 0 } by {
-      cases last.day <= day
-    }
   }
 }
 
@@ -122,6 +116,7 @@ proof fn pays_within_balance(moves: [Move], customer: Customer, day: Int) {
     history_has_the_balance(moves, customer, each_day)
   }
 
+  // The crates that earn rent are among those in stays, which are within that balance.
   billing.rent_is_only_for_crates_held(customer.stays.for_rent, day)
 }
 

@@ -101,6 +101,7 @@ pub fn stays(entries: [Entry]) -> Stays {
     }
   }
 
+  // The code leaves out the same crates as the claims do.
   prove entries.map(entry => entry.for_deposits()) == agreed(entries)
   prove entries.map(entry => entry.for_rent()) == least_kept(entries)
   Stays {
