@@ -16,6 +16,9 @@ of copies can share a database.
 It listens on `HOST` and `PORT` (127.0.0.1:8080), and answers to the names in `HOSTS`. Days begin
 and end in `TIME_ZONE`, such as Europe/Berlin (UTC by default). `ADMIN_TOKEN` signs in as the office.
 
+The first start on a database that has no `day_end` table yet reads every movement, which takes about
+6 seconds for a million and holds up writes. With that many, stop the older build first.
+
     api() { curl -s "127.0.0.1:8080$1" -H "Authorization: Bearer $ADMIN_TOKEN" \
       ${2:+-H} ${2:+content-type:application/json} ${2:+-d} ${2:+"$2"}; echo; }
     api /crate-types '{"name":"Bread tray","value_cents":600}'
@@ -67,24 +70,51 @@ and `next`. Send an `Idempotency-Key` header to make a write safe to retry.
 
 ## How sure it is
 
-**Proved,** for any history of one customer and one crate type. A *stay* is some crates that came
-together, and left together or are still there.
-- Each crate on hand is in exactly one stay, and none leaves while an older one stays.
-- A stay earns rent on exactly the days after its free days and before the day that it leaves.
-- A customer pays a day's rent on no more crates than their recorded balance when that day ends,
-  provided that balance is never negative. With the conservation below, that's why no crate earns
-  rent from two customers on one day.
-- Wherever between the parties' counts the disputes are settled, the customer did have as many crates
-  as could earn rent on each day, and no more were left out than are in dispute.
-- A statement's line, added to the total billed before it, comes to all the rent and deposits owed
-  through its last day.
+**Proved,** for any history of one customer and one crate type:
+- Crates leave in the order that they came. Each keeps its own arrival's day and terms, and is lost
+  only if its own departure was a loss. That includes a crate that comes and goes on one day.
+- A crate earns rent on exactly the days after its free days and before the day that it leaves.
+- Each amount on a statement's line is what those crates give for its days: held, disputed,
+  crate-days, rent, deposits, refunds, forfeits, the correction and the total. With the total billed
+  before it, the line comes to all the rent and deposits owed through its last day.
+- Wherever between the parties' counts the disputes are settled, no day's rent comes out lower than
+  it was while they were open. And no more crates were left out of rent than are in dispute.
+- A deposit is charged on exactly the lowest count given for an arrival. A departure refunds or
+  forfeits no more deposits than its lowest count, and exactly that many unless, by the lowest counts,
+  more crates have left than came. Settling can change which crates those were, and so their price.
 
-**Checked by the database on every write:** each type's counts add up to the crates bought, no
-present count is negative, every arrival has terms, and an issued statement or a settled dispute
-can't be edited.
+**Proved, for all customers at once:** on any day, the crates that earn rent and those at the depot,
+on trucks or lost are together no more than had been bought. So no crate earns rent from two
+customers, whatever is in dispute. This assumes that no customer ends a day short, which the database
+checks, and that each one's history is read as their own rows of the ledger, which is tested. It's
+about the ledger at one moment: after a late entry, a statement that was already issued stands until
+the next one corrects it.
 
-**Only tested:** all the SQL, including reading a history and the earlier total; which terms a stay
-gets; deposits during a dispute; that the counts agree with the movements and no past day is left
-short; the collection list; who may do what; and races and retries. The tests compare the server with
-a model that follows each crate, try the routes as each kind of caller, and race two real servers.
-An amount too large for 64 bits fails its request.
+**Also proved:** the ledger only looks for the receiver's terms once it has taken the crates from the
+giver.
+
+No proof sees what a SQL statement does, or the JSON that's sent. They cover the calls that return:
+an amount too large for 64 bits fails its request, and so does a history that's read out of order.
+
+**Checked by the database on every write,** whichever route or program makes it:
+- Each type's counts add up to the crates owned, each place's count is what its movements add up to,
+  and no place ends any day with fewer than zero. That relies on a trigger, which keeps each day's
+  closing count in the table `day_end`. Nothing else may write to that table.
+- A movement is never deleted, and its kind, type, day and places never change.
+- Each drop and transfer has terms, which can't be deleted or given another start.
+- A statement begins on the day after the customer's last, and its total is that of its lines. It and
+  its lines can't be edited or deleted.
+- A dispute is opened for a party to the movement, and its count can't be amended. It's settled once,
+  by an office account, at the count that the movement then has.
+
+**Only tested:**
+- The SQL, including reading a history, finding the terms in force for an arrival, and reading the
+  earlier total; saving and showing a statement; `/stays`; and the collection list. A model that
+  follows each crate is compared with every amount on every statement, and with every place's counts,
+  over two crate types, two trucks and changing terms.
+- Who may do what, by trying each route as each kind of caller.
+- That replies to a customer don't depend on another's prices, counts, disputes or bills, or on when
+  their terms begin if the caller has no crates to pass on. Timing isn't tested. Ids come from
+  counters, so they show how many records there are, and a transfer shows whether an id is a
+  customer's. NOTES.md says what a customer who has crates can learn.
+- Races and retries, in simulation and with two real servers.
