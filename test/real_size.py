@@ -123,17 +123,18 @@ def race(van):
 
 
 def long_history(van):
-    """Three drops and three collections a day, of 100,000 crates each, for 9,000 days."""
-    most, price, days = 100_000, 1_000_000, 9_000
+    """Eighteen drops and collections a day, of 100,000 crates each, for 9,000 days."""
+    most, price, days, trips = 100_000, 1_000_000, 9_000, 18
     pallet = stock_van(van, "Pallet", price, most)
     market = add_customer("Supermarket", pallet, price, price)
     sql(f"""
         insert into stock values ({market}, {pallet}, 0);
         insert into movement (kind, crate_type_id, day, from_id, to_id, quantity, recorded_by)
         select kind, {pallet}, date '2000-01-01' + day + late, from_id, to_id, {most}, 1
-        from generate_series(0, {days - 1}) day, generate_series(1, 3) trip,
+        from generate_series(0, {days - 1}) day, generate_series(1, {trips}) trip,
           lateral (values ('drop', {van}, {market}, 0),
-            ('collection', {market}, {van}, (trip = 3)::int)) leg (kind, from_id, to_id, late);
+            ('collection', {market}, {van}, (trip = {trips})::int))
+            leg (kind, from_id, to_id, late);
         analyze movement""")
 
     base = f"/customers/{market}"
