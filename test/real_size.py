@@ -1,7 +1,7 @@
 #!/usr/bin/env python3
 """Runs two copies of the built server on one database. Drivers, customers and clerks race each
 other through both, and then one customer gets a very long history of the largest amounts."""
-import datetime, json, os, random, subprocess, time, urllib.error, urllib.request
+import datetime, json, math, os, random, subprocess, time, urllib.error, urllib.request
 from concurrent.futures import ThreadPoolExecutor
 
 TOKEN = "a token for this test only"
@@ -122,29 +122,93 @@ def race(van):
         assert sum(each["total_cents"] for each in statements) == sum(balances)
 
 
-def long_history(van):
+MOST, PRICE, DAYS, TRIPS = 100_000, 1_000_000, 9_000, 18
+
+
+def add_long_history(van, pallet, market):
     """Eighteen drops and collections a day, of 100,000 crates each, for 9,000 days."""
-    most, price, days, trips = 100_000, 1_000_000, 9_000, 18
-    pallet = stock_van(van, "Pallet", price, most)
-    market = add_customer("Supermarket", pallet, price, price)
     sql(f"""
         insert into stock values ({market}, {pallet}, 0);
         insert into movement (kind, crate_type_id, day, from_id, to_id, quantity, recorded_by)
-        select kind, {pallet}, date '2000-01-01' + day + late, from_id, to_id, {most}, 1
-        from generate_series(0, {days - 1}) day, generate_series(1, {trips}) trip,
+        select kind, {pallet}, date '2000-01-01' + day + late, from_id, to_id, {MOST}, 1
+        from generate_series(0, {DAYS - 1}) day, generate_series(1, {TRIPS}) trip,
           lateral (values ('drop', {van}, {market}, 0),
-            ('collection', {market}, {van}, (trip = {trips})::int))
+            ('collection', {market}, {van}, (trip = {TRIPS})::int))
             leg (kind, from_id, to_id, late);
         analyze movement""")
 
-    base = f"/customers/{market}"
-    crates = {"crate_type_id": pallet, "quantity": most, "day": days_ago(1), "truck_id": van}
-    for path, body in [(f"{base}/drops", crates), (f"{base}/stays?from=2000-01-01", None),
-                       ("/collection-list", None), (f"{base}/statements", {"through": days_ago(1)})]:
-        began = time.time()
+
+def time_writes(van, pallet, customer, neighbor):
+    """Makes each kind of write about a customer three times, and returns each kind's best time."""
+    best = {}
+
+    def write(kind, path, body):
+        began = time.monotonic()
         reply = must(path, body)
-        print(f"{path}: {time.time() - began:.2f} s")
-    assert reply["total_cents"] == (days + 1) * most * price + most * price, reply
+        best[kind] = min(best.get(kind, math.inf), time.monotonic() - began)
+        return reply
+
+    base, one = f"/customers/{customer}", {"crate_type_id": pallet, "quantity": 1}
+    for _ in range(3):
+        drop = write("drop", f"{base}/drops", one | {"truck_id": van})["id"]
+        write("correction", f"/movements/{drop}/corrections", {"quantity": 3})
+        dispute = write("dispute", f"{base}/disputes", {"movement_id": drop, "quantity": 2})["id"]
+        write("settlement", f"/disputes/{dispute}/settlement", {"quantity": 2})
+        write("transfer out", f"{base}/transfers", one | {"to_customer_id": neighbor})
+        write("transfer in", f"/customers/{neighbor}/transfers", one | {"to_customer_id": customer})
+        write("collection", f"{base}/collections", one | {"truck_id": van})
+        write("loss", f"{base}/losses", one)
+        write("terms", f"{base}/terms", {
+            "crate_type_id": pallet, "starts_on": str(TODAY), "free_days": 1,
+            "daily_rent_cents": 1, "deposit_cents": 1,
+        })
+    return best
+
+
+def writes_keep_pace(van, pallet, market):
+    """A write holds up all others of its crate type, so a long history mustn't make it slow. That
+    includes one whose very first movement is in dispute."""
+    spares = {"crate_type_id": pallet, "quantity": 100}
+    must("/depot/purchases", spares)
+    must(f"/trucks/{van}/loads", spares)
+    kiosk, neighbor = (add_customer(name, pallet, 1, 1) for name in ["Kiosk", "Neighbor"])
+    usual = time_writes(van, pallet, kiosk, neighbor)
+
+    def compare():
+        for kind, seconds in time_writes(van, pallet, market, neighbor).items():
+            assert seconds < 5 * usual[kind] + 0.1, (kind, seconds, usual[kind])
+
+    compare()
+    first = int(sql(f"select min(id) from movement where to_id = {market} and day = '2000-01-01'"))
+    dispute = must(f"/customers/{market}/disputes", {"movement_id": first, "quantity": 1})["id"]
+    compare()
+    must(f"/disputes/{dispute}/settlement", {"quantity": MOST})
+
+
+def all_is_billed_and_shown(market):
+    """A customer's history can't be shortened, so all that reads it has to cope with a long one."""
+    base = f"/customers/{market}"
+    owed = (DAYS + 1) * MOST * PRICE + MOST * PRICE
+    assert must(f"{base}/next-statement?through={days_ago(1)}")["total_cents"] == owed
+    stays = must(f"{base}/stays?from=2000-01-01&through={days_ago(1)}")["items"]
+    assert sum(stay["rent_cents"] for stay in stays) == owed - MOST * PRICE
+    issued = must(f"{base}/statements", {"through": days_ago(1)})
+    assert issued["total_cents"] == owed, issued
+
+    for path in [f"{base}/statements/{issued['id']}", f"{base}/statements", f"{base}/crates",
+                 f"{base}/terms", f"/movements?place_id={market}", f"/disputes?customer_id={market}",
+                 "/collection-list", "/stock"]:
+        must(path)
+
+
+def long_history(van):
+    pallet = stock_van(van, "Pallet", PRICE, MOST)
+    market = add_customer("Supermarket", pallet, PRICE, PRICE)
+    add_long_history(van, pallet, market)
+    must(f"/customers/{market}/drops",
+         {"crate_type_id": pallet, "quantity": MOST, "day": days_ago(1), "truck_id": van})
+    writes_keep_pace(van, pallet, market)
+    all_is_billed_and_shown(market)
 
 
 servers = [
