@@ -157,6 +157,9 @@ pub fn stock_of(customer: ForCustomer) -> sql.Rows<Stock> {
   Stock.rows().where("place_id = {customer.id}").read_only()
 }
 
+pub type DayEnds {}
+DayEnds is tables.Shared { name = "day_end" }
+
 pub type AgreedTerms {}
 AgreedTerms is tables.Shared { name = "terms" }
 
@@ -268,6 +271,8 @@ pub fn ledger_stock() -> sql.Writable<Stock, sql.Everyone> { Stock.rows() }
 pub fn ledger_movements() -> sql.Writable<Movements, sql.Everyone> { Movements.rows() }
 
 pub fn all_movements() -> sql.Rows<Movements> { Movements.rows().read_only() }
+
+pub fn all_day_ends() -> sql.Rows<DayEnds> { DayEnds.rows().read_only() }
 
 pub fn all_terms() -> sql.Rows<AgreedTerms> { AgreedTerms.rows().read_only() }
 

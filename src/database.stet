@@ -194,8 +194,8 @@ pub Migrations is db.Schema {
 
     // Bills are worked out from `movement`, and a busy place has too many of those to add up at
     // each write. So the database keeps what they leave at each place when each day ends, and works
-    // that out again from the first day that a statement changed. This table is only for checking:
-    // its constraint refuses a day that ends short, and the rule after it ties it to `stock`.
+    // that out again from the first day that a statement changed. The table's constraint refuses a
+    // day that ends short, and the rule after it ties it to `stock`.
     db.step(
       "create_day_end",
       """

@@ -55,8 +55,23 @@ pub fn through(edit tx: Tx, customer_id: Int, last_day: Date) -> List<History> {
   })
 }
 
-pub fn of_type(edit tx: Tx, customer_id: Int, crate_type_id: Int) -> List<Entry> {
-  movements = access.all_movements().where("crate_type_id = {crate_type_id}")
+// The movements of one type that have an open dispute.
+pub fn in_dispute(edit tx: Tx, customer_id: Int, crate_type_id: Int) -> List<Entry> {
+  movements = access.all_movements().where("""
+    crate_type_id = {crate_type_id}
+      and id in (select dispute.movement_id from {access.all_disputes()} where status = 'open')
+    """)
+  load(edit tx, customer_id, movements).map(moved => moved.entry())
+}
+
+// The last `most` arrivals of one type, oldest first.
+pub fn last_arrivals(edit tx: Tx, customer_id: Int, crate_type_id: Int, most: Int) -> List<Entry> {
+  movements = access.all_movements().where("""
+    id in (
+      select movement.id from {access.all_movements()}
+      where movement.to_id = {customer_id} and movement.crate_type_id = {crate_type_id}
+      order by movement.day desc, movement.id desc limit {most})
+    """)
   load(edit tx, customer_id, movements).map(moved => moved.entry())
 }
 

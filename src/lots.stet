@@ -1,5 +1,8 @@
 // Keeps a table of the undisputed crates that each customer still has, by the day they arrived, so
 // that the collection list needn't go through everyone's history. Bills don't read it.
+//
+// This runs while other writes wait, so it doesn't go through one customer's history either. Crates
+// leave oldest first, so it counts those that are left, and finds them among the last to arrive.
 import sql { Row }
 import time { Date }
 import server/db { Tx }
@@ -7,15 +10,15 @@ import ./access
 import ./billing
 import ./history
 import ./ledger { Movement, TypeLock }
-import ./undisputed
+import ./matching { Arrival, Stay }
+import ./undisputed { Entry }
 
 data Lot is Row { customer_id: Int, crate_type_id: Int, rent_starts_on: Date, quantity: Int }
 
 // Call this after any change to a customer's movements, disputes or terms.
 pub fn refresh(edit tx: Tx, held: TypeLock, customer_id: Int) {
   crate_type_id = held.crate_type_id
-  stays = undisputed.stays(history.of_type(edit tx, customer_id, crate_type_id)).for_rent
-  lots = stays.filter(stay => stay.departure is none).map(stay => Lot {
+  lots = open_stays(edit tx, customer_id, crate_type_id).map(stay => Lot {
     customer_id,
     crate_type_id,
     rent_starts_on: Date.from_day_number(billing.first_rent_day(stay)),
@@ -36,4 +39,64 @@ pub fn refresh_ends(edit tx: Tx, held: TypeLock, movement: Movement) {
     where (id = {movement.from_id} or id = {movement.to_id}) and kind = 'customer' order by id
     """)
   for id in customer_ids { refresh(edit tx, held, id) }
+}
+
+fn open_stays(edit tx: Tx, customer_id: Int, crate_type_id: Int) -> List<Stay> {
+  disputed = history.in_dispute(edit tx, customer_id, crate_type_id)
+  since = disputed.first().map(entry => Date.from_day_number(entry.recorded.day))
+  crates = undisputed_count(day_ends(edit tx, customer_id, crate_type_id, since), disputed)
+
+  var most = 16
+  loop {
+    arrivals = history.last_arrivals(edit tx, customer_id, crate_type_id, most)
+    if newest(arrivals, crates) is some(stays) { return stays }
+    if arrivals.size < most { panic("a customer has no more crates than arrived") }
+    most *= 4
+  }
+}
+
+// What the ledger has with a customer at the end of a day on which crates moved.
+data DayEnd is Row { day: Date, quantity: Int }
+
+// Returns them in order from `since` on, or if that's none, just the last.
+fn day_ends(edit tx: Tx, customer_id: Int, crate_type_id: Int, since: Date?) -> List<DayEnd> {
+  own = access.all_day_ends().where("place_id = {customer_id} and crate_type_id = {crate_type_id}")
+  tx.all<DayEnd>("""
+    select day, quantity from {own}
+    where day >= coalesce({since}, (select max(day) from {own})) order by day
+    """)
+}
+
+// How many of the crates at the last day's end are there whoever is right. Each dispute puts some
+// in doubt, but no more can stay in doubt than the customer has.
+fn undisputed_count(ends: [DayEnd], disputed: [Entry]) -> Int {
+  var doubts = Map<Int, Int>()
+  for entry in disputed {
+    off_rent = (entry.recorded.quantity - entry.for_rent().quantity).abs()
+    doubts.get_or_insert(entry.recorded.day, 0) += off_rent
+  }
+
+  var in_doubt = 0, count = 0
+  for end in ends {
+    in_doubt = min(in_doubt + (doubts.get(end.day.day_number()) else 0), end.quantity)
+    count = end.quantity - in_doubt
+  }
+
+  count
+}
+
+// The stays of the last undisputed crates to arrive, newest first. It's none if too few did.
+fn newest(entries: [Entry], crates: Int) -> List<Stay>? {
+  var stays = List<Stay>(), left = crates
+  for entry in reverse entries {
+    event = entry.for_rent()
+    quantity = min(event.quantity, left)
+    if event.way is :arrived(terms) and quantity > 0 {
+      arrival = Arrival { movement_id: event.movement_id, day: event.day, terms }
+      stays.push(Stay { quantity, arrival, departure: none })
+      left -= quantity
+    }
+  }
+
+  if left == 0 { stays } else { none }
 }

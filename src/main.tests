@@ -477,6 +477,18 @@ test "a few pallets can be worth a trip more than many trays" {
   })
 }
 
+test "the collection list finds old crates behind many later drops" {
+  with_server(() => {
+    round = start_round()
+    ann = round.ann
+    _ = round.drop(ann, 5, "2027-01-01")
+    for _ in 0..70 { _ = round.drop(ann, 1, "2027-03-01") }
+    _ = round.collect(ann, 2, "2027-03-01")
+    expect trips() == [("ann", 3 * 500)]
+    expect office().get("/collection-list").int_at("items.0.days_overdue") == 53
+  })
+}
+
 test "a customer sees which drop each return was matched to" {
   with_server(() => {
     round = start_round()

@@ -30,7 +30,7 @@ pub fn Entry.most(self) -> Count {
 pub fn Entry.disputed(self) -> Count { @most() - @fewest() }
 
 // Rent is only due on crates that are there whoever is right.
-fn Entry.for_rent(self) -> Event {
+pub fn Entry.for_rent(self) -> Event {
   Event { ..@recorded, quantity: if @recorded.way is :arrived(_) { @fewest() } else { @most() } }
 }
 
