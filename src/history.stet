@@ -2,6 +2,7 @@
 import sql { Row }
 import time { Date }
 import server/db { Tx }
+import server/http
 import ./access { Movements }
 import ./ledger { Kind }
 import ./matching { Event, Terms, Way }
@@ -46,6 +47,10 @@ fn Moved.entry(self) -> Entry {
   recorded = Event { movement_id: @id, day: @day.day_number(), way: @way(), quantity: @quantity }
   Entry { recorded, claimed: @claimed }
 }
+
+// The limits for a route that calls `through`. A history only grows, and the usual limits would
+// stop a customer from being billed after about 200,000 movements.
+pub fn route_limits() -> http.Options { http.Options { cpu: 10s, memory: 1 << 30 } }
 
 pub fn through(edit tx: Tx, customer_id: Int, last_day: Date) -> List<History> {
   rows = load(edit tx, customer_id, access.all_movements().where("day <= {last_day}"))

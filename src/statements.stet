@@ -18,8 +18,11 @@ import ./units { Day, Paging }
 import ./matching
 
 pub fn add_routes(edit router: http.Router<Text>) {
-  router.query("GET /customers/:customer_id/next-statement", preview)
-  router.change("POST /customers/:customer_id/statements", issue)
+  router.with(history.route_limits(), group => {
+    group.query("GET /customers/:customer_id/next-statement", preview)
+    group.change("POST /customers/:customer_id/statements", issue)
+  })
+
   router.query("GET /customers/:customer_id/statements", list_statements)
   router.query("GET /customers/:customer_id/statements/:id", show_statement)
 }

@@ -14,7 +14,9 @@ import ./undisputed
 import ./units { Day }
 
 pub fn add_routes(edit router: http.Router<Text>) {
-  router.query("GET /customers/:customer_id/stays", list_stays)
+  router.with(history.route_limits(), group => {
+    group.query("GET /customers/:customer_id/stays", list_stays)
+  })
 }
 
 data Wanted is http.Query { from: Day, through: Day? }
