@@ -1,7 +1,8 @@
 #!/usr/bin/env python3
 """Runs two copies of the built server on one database. Drivers, customers and clerks race each
-other through both, and then one customer gets a very long history of the largest amounts."""
-import datetime, json, math, os, random, subprocess, time, urllib.error, urllib.request
+other through both, one customer sends too much at once, and then one gets a very long history of
+the largest amounts."""
+import contextlib, datetime, json, math, os, random, subprocess, time, urllib.error, urllib.request
 from concurrent.futures import ThreadPoolExecutor
 
 TOKEN = "a token for this test only"
@@ -13,14 +14,14 @@ def days_ago(days):
     return str(TODAY - datetime.timedelta(days))
 
 
-def call(path, body=None, port=None):
+def call(path, body=None, port=None, token=TOKEN, timeout=60):
     request = urllib.request.Request(
         f"http://127.0.0.1:{port or random.choice(PORTS)}{path}",
         None if body is None else json.dumps(body).encode(),
-        {"authorization": f"Bearer {TOKEN}", "content-type": "application/json"},
+        {"authorization": f"Bearer {token}", "content-type": "application/json"},
     )
     try:
-        with urllib.request.urlopen(request, timeout=60) as reply:
+        with urllib.request.urlopen(request, timeout=timeout) as reply:
             return reply.status, reply.read()
     except urllib.error.HTTPError as refusal:
         return refusal.code, refusal.read()
@@ -122,6 +123,42 @@ def race(van):
         assert sum(each["total_cents"] for each in statements) == sum(balances)
 
 
+def add_token(role, customer=None):
+    account = must("/accounts", {"name": role, "role": role, "customer_id": customer})["id"]
+    return must(f"/accounts/{account}/token", {})["token"]
+
+
+@contextlib.contextmanager
+def slow_tables():
+    """Until this ends, any request about a place or a movement is stuck in the database."""
+    with subprocess.Popen(["psql", os.environ["DATABASE_URL"], "-qAt"], text=True,
+                          stdin=subprocess.PIPE, stdout=subprocess.PIPE) as psql:
+        print("begin; lock place, movement, dispute; select 1;", file=psql.stdin, flush=True)
+        assert psql.stdout.readline() == "1\n"
+        yield
+
+
+def flood(tokens, path, body=None):
+    """Sends one server more slow requests than it has connections to the database, and checks that
+    it still serves someone else. Returns the statuses."""
+    stuck = """select count(*) from pg_stat_activity
+               where datname = current_database() and wait_event_type = 'Lock'"""
+    with ThreadPoolExecutor(20) as pool, slow_tables():
+        sent = [pool.submit(call, path, body, PORTS[0], tokens[n % len(tokens)]) for n in range(20)]
+        deadline = time.monotonic() + 5
+        while int(sql(stuck)) + sum(c.done() for c in sent) < 20 and time.monotonic() < deadline:
+            time.sleep(0.01)
+        other = {"name": f"Crate {random.random()}", "value_cents": 1}
+        assert call("/crate-types", other, PORTS[0], timeout=10)[0] == 201
+    return [each.result()[0] for each in sent]
+
+
+def nobody_crowds_others_out(van):
+    keg = stock_van(van, "Keg", 1, 1000)
+    pub = add_customer("Pub", keg, 1, 1)
+    flood([add_token("customer", pub)], f"/customers/{pub}/next-statement")
+
+
 MOST, PRICE, DAYS, TRIPS = 100_000, 1_000_000, 9_000, 18
 
 
@@ -221,6 +258,7 @@ try:
         wait_until_up(port)
     van = must("/trucks", {"name": "Van"})["id"]
     race(van)
+    nobody_crowds_others_out(van)
     long_history(van)
 finally:
     for server in servers:
