@@ -154,9 +154,32 @@ def flood(tokens, path, body=None):
 
 
 def nobody_crowds_others_out(van):
+    """Whatever a customer or a driver asks for, they get some of the server and never all of it."""
     keg = stock_van(van, "Keg", 1, 1000)
-    pub = add_customer("Pub", keg, 1, 1)
-    flood([add_token("customer", pub)], f"/customers/{pub}/next-statement")
+    pub, inn = (add_customer(name, keg, 1, 1) for name in ["Pub", "Inn"])
+    base, one = f"/customers/{pub}", {"crate_type_id": keg, "quantity": 1}
+    drop = must(f"{base}/drops", one | {"quantity": 100, "truck_id": van})["id"]
+    landlords, driver = [add_token("customer", pub) for _ in range(4)], [add_token("driver")]
+
+    for tokens, path, body, status in [
+        (landlords, f"{base}/next-statement", None, 200),
+        (landlords, f"{base}/stays?from=2000-01-01", None, 200),
+        (landlords, "/movements", None, 200),
+        (landlords, f"{base}/transfers", one | {"to_customer_id": inn}, 201),
+        (landlords, f"{base}/disputes", {"movement_id": drop, "quantity": 100}, 409),
+        (driver, "/movements", None, 200),
+        (driver, f"{base}/drops", one | {"truck_id": van}, 201),
+    ]:
+        assert set(flood(tokens, path, body)) == {status, 429}, path
+
+    # A browser sends six requests at once. One that's turned away changes nothing.
+    tavern = add_customer("Tavern", keg, 1, 1)
+    for path, tokens, body, status in [
+        (f"/customers/{tavern}/drops", [add_token("driver")], one | {"truck_id": van}, 201),
+        (f"/customers/{tavern}/crates", [add_token("customer", tavern)], None, 200),
+    ]:
+        assert sorted(flood(tokens, path, body)) == [status] * 6 + [429] * 14, path
+    assert must(f"/customers/{tavern}/crates")["items"] == [one | {"quantity": 6}]
 
 
 MOST, PRICE, DAYS, TRIPS = 100_000, 1_000_000, 9_000, 18
