@@ -58,4 +58,6 @@
   who has been overdue longest comes first.
 - A movement has at most 100,000 crates, a price at most 1,000,000 cents, and terms at most 3,650
   free days.
+- A driver, or a customer with all their accounts, may have six requests open on each copy of the
+  server. Any more get 429 and change nothing.
 - `ADMIN_TOKEN` can only be revoked by changing that setting.

@@ -79,7 +79,12 @@ pub fn account_id(by: SignedIn<Text>) -> Int {
 // The first account, which a migration adds.
 const admin_id: Str = "1"
 
-data TokenOwner is Row { id: Int, role: Role }
+// A request holds one of the database's 16 connections until it ends. So a driver, or a customer
+// with all their accounts, may only have this many requests open. A browser opens no more.
+pub const calls_at_once = 6
+
+// The office may have this many times as many, which is more than a server runs at once.
+const office_size = 100
 
 // The admin's token is a setting. Every other is stored, as its hash.
 pub fn sign_in(request: http.SignInRequest, admin_token: keys.Key) -> auth.SignIn<Text> {
@@ -88,13 +93,20 @@ pub fn sign_in(request: http.SignInRequest, admin_token: keys.Key) -> auth.SignI
   }
 
   if proof is not none {
-    return auth.by_proof_lookup(proof, _ => :found(copy admin_id, Int(Role.office)))
+    return auth
+      .by_proof_lookup(proof, _ => :found(copy admin_id, Int(Role.office)))
+      .with_tenant_size(_ => office_size)
   }
 
-  auth.by_hash(request.bearer(), hash => {
-    owner = Accounts.whole().find_by_token<TokenOwner>("token_hash", hash) else return :unknown
+  var found: Standing? = none
+  signed_in = auth.by_hash(request.bearer(), hash => {
+    owner = Accounts.whole().find_by_token<Standing>("token_hash", hash) else return :unknown
+    found = owner
     :found("{owner.id}", Int(owner.role))
   })
+
+  if found?.customer_id is some(id) { return signed_in.limit_by_tenant(_ => "customer {id}") }
+  if found?.role == :office { signed_in.with_tenant_size(_ => office_size) } else { signed_in }
 }
 
 // ## Tables

@@ -51,7 +51,7 @@ fn main() {
 
   zone_name = Env.get("TIME_ZONE") else "UTC"
   time_zone = tzdata.load(zone_name) else fail config.invalid("TIME_ZONE", "it isn't a zone's name")
-  http_config = http.Config { max_body: 65_536 }
+  http_config = http.Config { max_body: 65_536, calls_per_tenant: access.calls_at_once }
 
   // Check the settings first, since a migration can't be undone.
   http_config.validate(host)

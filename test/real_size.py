@@ -138,15 +138,16 @@ def slow_tables():
         yield
 
 
-def flood(tokens, path, body=None):
-    """Sends one server more slow requests than it has connections to the database, and checks that
-    it still serves someone else. Returns the statuses."""
+def flood(tokens, path, body=None, size=20):
+    """Sends one server slow requests, by default more than it has connections to the database, and
+    checks that it still serves someone else. Returns the statuses."""
     stuck = """select count(*) from pg_stat_activity
                where datname = current_database() and wait_event_type = 'Lock'"""
-    with ThreadPoolExecutor(20) as pool, slow_tables():
-        sent = [pool.submit(call, path, body, PORTS[0], tokens[n % len(tokens)]) for n in range(20)]
+    with ThreadPoolExecutor(size) as pool, slow_tables():
+        sent = [pool.submit(call, path, body, PORTS[0], tokens[n % len(tokens)])
+                for n in range(size)]
         deadline = time.monotonic() + 5
-        while int(sql(stuck)) + sum(c.done() for c in sent) < 20 and time.monotonic() < deadline:
+        while int(sql(stuck)) + sum(c.done() for c in sent) < size and time.monotonic() < deadline:
             time.sleep(0.01)
         other = {"name": f"Crate {random.random()}", "value_cents": 1}
         assert call("/crate-types", other, PORTS[0], timeout=10)[0] == 201
@@ -180,6 +181,9 @@ def nobody_crowds_others_out(van):
     ]:
         assert sorted(flood(tokens, path, body)) == [status] * 6 + [429] * 14, path
     assert must(f"/customers/{tavern}/crates")["items"] == [one | {"quantity": 6}]
+
+    for clerk in [TOKEN, add_token("office")]:
+        assert flood([clerk], f"{base}/next-statement", size=12) == [200] * 12
 
 
 MOST, PRICE, DAYS, TRIPS = 100_000, 1_000_000, 9_000, 18
