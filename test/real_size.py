@@ -202,6 +202,24 @@ def add_long_history(van, pallet, market):
         analyze movement""")
 
 
+KEPT = 15_000
+
+
+def add_kept_drops(van, pallet, customer):
+    """Drops one crate at a time over the last 300 days, and collects none."""
+    crates = {"crate_type_id": pallet, "quantity": KEPT, "day": days_ago(300)}
+    must("/depot/purchases", crates)
+    must(f"/trucks/{van}/loads", crates)
+    sql(f"""
+        update stock set quantity = quantity - {KEPT}
+        where place_id = {van} and crate_type_id = {pallet};
+        insert into stock values ({customer}, {pallet}, {KEPT});
+        insert into movement (kind, crate_type_id, day, from_id, to_id, quantity, recorded_by)
+        select 'drop', {pallet}, date '{TODAY}' - 1 - n % 300, {van}, {customer}, 1, 1
+        from generate_series(1, {KEPT}) n;
+        analyze movement""")
+
+
 def time_writes(van, pallet, customer, neighbor):
     """Makes each kind of write about a customer three times, and returns each kind's best time."""
     best = {}
@@ -238,15 +256,19 @@ def writes_keep_pace(van, pallet, market):
     kiosk, neighbor = (add_customer(name, pallet, 1, 1) for name in ["Kiosk", "Neighbor"])
     usual = time_writes(van, pallet, kiosk, neighbor)
 
-    def compare():
-        for kind, seconds in time_writes(van, pallet, market, neighbor).items():
+    def compare(customer):
+        for kind, seconds in time_writes(van, pallet, customer, neighbor).items():
             assert seconds < 5 * usual[kind] + 0.1, (kind, seconds, usual[kind])
 
-    compare()
+    compare(market)
     first = int(sql(f"select min(id) from movement where to_id = {market} and day = '2000-01-01'"))
     dispute = must(f"/customers/{market}/disputes", {"movement_id": first, "quantity": 1})["id"]
-    compare()
+    compare(market)
     must(f"/disputes/{dispute}/settlement", {"quantity": MOST})
+
+    chain = add_customer("Chain", pallet, 1, 1)
+    add_kept_drops(van, pallet, chain)
+    compare(chain)
 
 
 def all_is_billed_and_shown(market):
