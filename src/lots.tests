@@ -30,3 +30,10 @@ test "the lots are the stays that matching the whole history leaves open" (steps
   open = undisputed.stays(entries).for_rent.filter(stay => stay.departure is none)
   expect newest(entries, crates) == some(open.reversed())
 }
+
+// Each write saves all of the customer's lots again, and nothing limits the movements in a day.
+test "there's at most one lot for each day on which crates moved" (steps: List<Step>) {
+  (entries, ends) = ledger_of(steps)
+  crates = undisputed_count(ends, entries.filter(entry => not entry.claimed.is_empty()))
+  expect newest(entries, crates) is some(lots) and lots.size <= ends.size
+}
