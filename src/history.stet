@@ -69,15 +69,22 @@ pub fn in_dispute(edit tx: Tx, customer_id: Int, crate_type_id: Int) -> List<Ent
   load(edit tx, customer_id, movements).map(moved => moved.entry())
 }
 
-// The last `most` arrivals of one type, oldest first.
-pub fn last_arrivals(edit tx: Tx, customer_id: Int, crate_type_id: Int, most: Int) -> List<Entry> {
-  movements = access.all_movements().where("""
-    id in (
-      select movement.id from {access.all_movements()}
-      where movement.to_id = {customer_id} and movement.crate_type_id = {crate_type_id}
-      order by movement.day desc, movement.id desc limit {most})
+// All the crates of one type that are recorded as reaching a customer on one day. They have the
+// same terms.
+pub data Intake is Row { day: Date, quantity: Int, free_days: FreeDays }
+
+// The last `most` days on which crates arrived, newest first.
+pub fn last_intakes(edit tx: Tx, customer_id: Int, crate_type_id: Int, most: Int) -> List<Intake> {
+  tx.all<Intake>("""
+    select day, sum(quantity)::bigint as quantity, (
+      select free_days from {access.all_terms()}
+      where customer_id = {customer_id} and terms.crate_type_id = {crate_type_id}
+        and starts_on <= movement.day
+      order by starts_on desc limit 1) as free_days
+    from {access.all_movements()}
+    where to_id = {customer_id} and crate_type_id = {crate_type_id}
+    group by day order by day desc limit {most}
     """)
-  load(edit tx, customer_id, movements).map(moved => moved.entry())
 }
 
 // This is one statement, so it sees a single moment even while others write.

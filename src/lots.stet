@@ -7,23 +7,18 @@ import sql { Row }
 import time { Date }
 import server/db { Tx }
 import ./access
-import ./billing
-import ./history
+import ./history { Intake }
 import ./ledger { Movement, TypeLock }
-import ./matching { Arrival, Stay }
 import ./undisputed { Entry }
 
-data Lot is Row { customer_id: Int, crate_type_id: Int, rent_starts_on: Date, quantity: Int }
+data Lot is Row { rent_starts_on: Date, quantity: Int }
+data StoredLot is Row { customer_id: Int, crate_type_id: Int, lot: Lot }
 
 // Call this after any change to a customer's movements, disputes or terms.
 pub fn refresh(edit tx: Tx, held: TypeLock, customer_id: Int) {
   crate_type_id = held.crate_type_id
-  lots = open_stays(edit tx, customer_id, crate_type_id).map(stay => Lot {
-    customer_id,
-    crate_type_id,
-    rent_starts_on: Date.from_day_number(billing.first_rent_day(stay)),
-    quantity: stay.quantity,
-  })
+  lots = find_lots(edit tx, customer_id, crate_type_id)
+    .map(lot => StoredLot { customer_id, crate_type_id, lot })
 
   tx.execute("""
     delete from {access.all_lots()}
@@ -41,16 +36,16 @@ pub fn refresh_ends(edit tx: Tx, held: TypeLock, movement: Movement) {
   for id in customer_ids { refresh(edit tx, held, id) }
 }
 
-fn open_stays(edit tx: Tx, customer_id: Int, crate_type_id: Int) -> List<Stay> {
+fn find_lots(edit tx: Tx, customer_id: Int, crate_type_id: Int) -> List<Lot> {
   disputed = history.in_dispute(edit tx, customer_id, crate_type_id)
   since = disputed.first().map(entry => Date.from_day_number(entry.recorded.day))
   crates = undisputed_count(day_ends(edit tx, customer_id, crate_type_id, since), disputed)
 
   var most = 16
   loop {
-    arrivals = history.last_arrivals(edit tx, customer_id, crate_type_id, most)
-    if newest(arrivals, crates) is some(stays) { return stays }
-    if arrivals.size < most { panic("a customer has no more crates than arrived") }
+    intakes = history.last_intakes(edit tx, customer_id, crate_type_id, most)
+    if newest(intakes, disputed, crates) is some(lots) { return lots }
+    if intakes.size < most { panic("a customer has no more crates than arrived") }
     most *= 4
   }
 }
@@ -67,15 +62,21 @@ fn day_ends(edit tx: Tx, customer_id: Int, crate_type_id: Int, since: Date?) -> 
     """)
 }
 
-// How many of the crates at the last day's end are there whoever is right. Each dispute puts some
-// in doubt, but no more can stay in doubt than the customer has.
-fn undisputed_count(ends: [DayEnd], disputed: [Entry]) -> Int {
+// How many crates these disputes keep off the rent, by the number of the day that they moved.
+fn doubts_by_day(disputed: [Entry]) -> Map<Int, Int> {
   var doubts = Map<Int, Int>()
   for entry in disputed {
     off_rent = (entry.recorded.quantity - entry.for_rent().quantity).abs()
     doubts.get_or_insert(entry.recorded.day, 0) += off_rent
   }
 
+  doubts
+}
+
+// How many of the crates at the last day's end are there whoever is right. Each dispute puts some
+// in doubt, but no more can stay in doubt than the customer has.
+fn undisputed_count(ends: [DayEnd], disputed: [Entry]) -> Int {
+  doubts = doubts_by_day(disputed)
   var in_doubt = 0, count = 0
   for end in ends {
     in_doubt = min(in_doubt + (doubts.get(end.day.day_number()) else 0), end.quantity)
@@ -85,18 +86,18 @@ fn undisputed_count(ends: [DayEnd], disputed: [Entry]) -> Int {
   count
 }
 
-// The stays of the last undisputed crates to arrive, newest first. It's none if too few did.
-fn newest(entries: [Entry], crates: Int) -> List<Stay>? {
-  var stays = List<Stay>(), left = crates
-  for entry in reverse entries {
-    event = entry.for_rent()
-    quantity = min(event.quantity, left)
-    if event.way is :arrived(terms) and quantity > 0 {
-      arrival = Arrival { movement_id: event.movement_id, day: event.day, terms }
-      stays.push(Stay { quantity, arrival, departure: none })
+// The lots of the last undisputed crates to arrive, newest first. It's none if too few did.
+fn newest(intakes: [Intake], disputed: [Entry], crates: Int) -> List<Lot>? {
+  doubts = doubts_by_day(disputed.filter(entry => entry.recorded.way is :arrived(_)))
+  var lots = List<Lot>(), left = crates
+  for intake in intakes {
+    day = intake.day.day_number()
+    quantity = min(intake.quantity - (doubts.get(day) else 0), left)
+    if quantity > 0 {
+      lots.push(Lot { rent_starts_on: Date.from_day_number(day + intake.free_days), quantity })
       left -= quantity
     }
   }
 
-  if left == 0 { stays } else { none }
+  if left == 0 { lots } else { none }
 }

@@ -482,7 +482,8 @@ test "the collection list finds old crates behind many later drops" {
     round = start_round()
     ann = round.ann
     _ = round.drop(ann, 5, "2027-01-01")
-    for _ in 0..70 { _ = round.drop(ann, 1, "2027-03-01") }
+    set_terms(ann, "2027-01-02", free_days: 90)
+    for n in 0..70 { _ = round.drop(ann, 1, date(1 + n % today)) }
     _ = round.collect(ann, 2, "2027-03-01")
     expect trips() == [("ann", 3 * 500)]
     expect office().get("/collection-list").int_at("items.0.days_overdue") == 53

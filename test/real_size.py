@@ -270,6 +270,10 @@ def writes_keep_pace(van, pallet, market):
     add_kept_drops(van, pallet, chain)
     compare(chain)
 
+    # Each of the nine crates that left was the oldest, and those that came today are still free.
+    listed = {trip["customer_id"]: trip for trip in must("/collection-list")["items"]}
+    assert (listed[chain]["overdue_crates"], listed[chain]["days_overdue"]) == (KEPT - 9, 301)
+
 
 def all_is_billed_and_shown(market):
     """A customer's history can't be shortened, so all that reads it has to cope with a long one."""
