@@ -97,10 +97,11 @@ def race(van):
     with ThreadPoolExecutor(16) as pool:
         list(pool.map(act, range(800)))
 
+    moves = json.loads(sql("select json_agg(movement) from movement"))
+
     def balance(place, day):
-        return int(sql(f"""
-            select coalesce(sum(case when to_id = {place} then quantity else -quantity end), 0)
-            from movement where {place} in (from_id, to_id) and day <= '{day}'"""))
+        return sum(move["quantity"] * ((move["to_id"] == place) - (move["from_id"] == place))
+                   for move in moves if move["day"] <= str(day))
 
     stock = must("/stock")["items"][0]
     assert stock["trucks"] + stock["customers"] == stock["owned"] == 60, stock
@@ -110,7 +111,7 @@ def race(van):
     # The day's ends that the database checks are what the movements add up to.
     for row in sql("select place_id, day, quantity from day_end").splitlines():
         place, day, quantity = row.split("|")
-        assert int(quantity) == balance(place, day), row
+        assert int(quantity) == balance(int(place), day), row
 
     # Rent is a cent a day, so a customer's statements add up to their balances, day by day.
     listed = {trip["customer_id"]: trip["overdue_crates"]
