@@ -666,6 +666,43 @@ test "the database only lets a party open a dispute, and the office end it" {
   })
 }
 
+test "the database refuses a dispute that's settled from the start" {
+  with_server(() => {
+    round = start_round()
+    drop = round.drop(round.ann, 10, "2027-01-04").int_at("id")
+    (admin, driver) = (1, 2)
+    with db.Pool = db.new_pool(), db.Db = test_db.of_scene() {
+      for (account_id, quantity) in [(driver, 10), (admin, 7), (admin, 10)] {
+        breaks("dispute_begins_open", tx => tx.execute("""
+          insert into dispute (movement_id, customer_id, recorded_quantity, claimed_quantity, note,
+            status, settled_by, settled_quantity)
+          values ({drop}, {round.ann.id}, 10, 7, '', 'settled', {account_id}, {quantity})
+          """))
+      }
+    }
+
+    expect round.ann.dispute(drop, 7).status() == 201
+  })
+}
+
+test "the database refuses to add a line to an issued statement" {
+  with_server(() => {
+    (round, pallet) = (start_round(), add_crate_type("Pallet"))
+    _ = round.drop(round.ann, 1, "2027-01-01")
+    issued = round.ann.bill("2027-01-31")
+    wait(1s)
+    with db.Pool = db.new_pool(), db.Db = test_db.of_scene() {
+      breaks("line_comes_with_its_statement", tx => tx.execute("""
+        insert into statement_line (statement_id, crate_type_id, held, crate_days, rent_cents,
+          deposits_cents, refunds_cents, forfeited_cents, correction_cents, total_cents)
+        values (1, {pallet}, 5, 50, 500, 0, 0, 0, -500, 0)
+        """))
+    }
+
+    expect office().get("/customers/{round.ann.id}/statements/1").body == issued.body
+  })
+}
+
 test "the database refuses to leave an arrival without terms" {
   with_server(() => {
     round = start_round()
