@@ -103,9 +103,9 @@ an amount too large for 64 bits fails its request, and so does a history that's 
 - A movement is never deleted, and its kind, type, day and places never change.
 - Each drop and transfer has terms, which can't be deleted or given another start.
 - A statement begins on the day after the customer's last, and its total is that of its lines. It and
-  its lines can't be edited or deleted.
-- A dispute is opened for a party to the movement, and its count can't be amended. It's settled once,
-  by an office account, at the count that the movement then has.
+  its lines can't be edited or deleted, and no line can be added later.
+- A dispute begins open, for a party to the movement, and its count can't be amended. It's settled
+  once, by an office account, at the count that the movement then has.
 
 **Only tested:**
 - The SQL, including reading a history, finding the terms in force for an arrival, and reading the

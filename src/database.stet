@@ -311,5 +311,13 @@ pub Migrations is db.Schema {
             select 1 from movement where id = new.movement_id and quantity = new.settled_quantity))
         """,
     ),
+    db_rules.on_insert("dispute_begins_open", "dispute", "new.status = 'open'"),
+
+    // `now()` is when the transaction began, so it's only the same in the one that issued it.
+    db_rules.on_insert(
+      "line_comes_with_its_statement",
+      "statement_line",
+      "exists (select 1 from statement where id = new.statement_id and issued_at = now())",
+    ),
   ]
 }
