@@ -2,17 +2,31 @@
 
 ## Open questions for the owner
 - **Do free days start again when crates pass to another customer?** They do here, under the
-  receiver's contract. Two customers could therefore avoid rent by passing crates back and forth.
-  The office sees every transfer, and can correct one to zero.
+  receiver's contract. Two customers can therefore avoid rent by passing crates back and forth, and
+  by backdating that, be credited for rent that was already billed. The alternative is for crates to
+  keep the day that they were dropped, or for the office to approve a backdated transfer.
+- **Should the office be able to correct several movements at once?** It can't here. Once crates that
+  went back and forth have been collected, neither transfer can be corrected or settled to zero, since
+  each alone leaves a customer short. The way round is to record a drop that covers the gap, correct
+  both transfers, and then correct that drop to zero.
 - **Should a transfer wait for the receiver to confirm it?** It doesn't here. It counts at once, and
   the receiver can dispute it.
+- **Should a dispute be refused if its count is impossible?** It isn't here. A customer who says that
+  100,000 crates left, where one is recorded, takes all that they had then off the rent and the
+  collection list until it's settled. The receiver of a transfer can do that to the giver, who sees it
+  on their bill but can't see the dispute. The alternative is to refuse more than the giver had, which
+  would tell the receiver how many that was.
+- **Should there be a limit on how many transfers and disputes a customer reports?** There's none
+  here. With enough of them a customer can slow everyone's writes, and two together can make their
+  histories too long to bill. README.md has the sizes. The office can revoke their tokens.
 - **May a customer who has crates learn that another has no terms yet?** They may here, since their
   transfer is refused for that reason. By trying earlier days on which they had crates, they can find
   the day that those terms begin, though not the prices. The first try that isn't refused is a real
   transfer, which the receiver and the office see.
 - **May a late count or a settlement reach into days that were already billed?** It may here. An
   issued statement never changes, so the difference goes on each customer's next one. Until then,
-  one customer can have been billed for a day that's still to be credited to another.
+  two issued statements can charge two customers for the same crate and day. The alternative is to
+  hold back the new charge until the credit has been issued.
 - **What makes a customer worth a collection trip?** Here it's the replacement value of the
   undisputed crates that they've kept past their free days. Distance isn't known.
 
@@ -27,6 +41,7 @@
 6. No other customer can see my statements or give away my crates, and only the office settles a
    dispute.
 7. A customer learns nothing of my terms by trying to pass me crates that they don't have.
+8. No one customer or driver can shut me out by sending many requests at once.
 
 ## Other rules
 - A day belongs to whoever has the crate when it ends. The day of arrival is the first free day, and

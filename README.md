@@ -68,6 +68,16 @@ and `next`. Send an `Idempotency-Key` header to make a write safe to retry.
 | `GET /collection-list` | | |
 | `GET /healthz` | | Anyone |
 
+## How large it can get
+
+These times are from a machine with four cores.
+- A statement, a draft and `/stays` read all of the customer's movements. That takes about 2 s for
+  324,000, and 7 s and 500 MB for 1.3 million. At 2.6 million a statement can't be issued.
+- Writes about one crate type take turns. One takes 5 to 60 ms, even for a customer with 324,000
+  movements, or with crates from 15,000 drops.
+- A write takes longer the further back it's dated, and the more open disputes the customer has:
+  0.3 s with 40,000 of them.
+
 ## How sure it is
 
 **Proved,** for any history of one customer and one crate type:
@@ -112,9 +122,14 @@ an amount too large for 64 bits fails its request, and so does a history that's 
   earlier total; saving and showing a statement; `/stays`; and the collection list. A model that
   follows each crate is compared with every amount on every statement, and with every place's counts,
   over two crate types, two trucks and changing terms.
+- The lots behind the collection list. Writes work them out without the proved matching, so generated
+  histories compare the two.
 - Who may do what, by trying each route as each kind of caller.
 - That replies to a customer don't depend on another's prices, counts, disputes or bills, or on when
-  their terms begin if the caller has no crates to pass on. Timing isn't tested. Ids come from
-  counters, so they show how many records there are, and a transfer shows whether an id is a
-  customer's. NOTES.md says what a customer who has crates can learn.
+  their terms begin if the caller has no crates to pass on. The exception is a dispute over a transfer
+  between the two, which shows on both bills. Timing isn't tested. Ids come from counters, so they
+  show how many records there are, and a transfer shows whether an id is a customer's. NOTES.md says
+  what a customer who has crates can learn.
 - Races and retries, in simulation and with two real servers.
+- That one customer or driver can't take all of a server's connections to the database. Three of them
+  together can, and so can the office.
