@@ -1,0 +1,135 @@
+#!/usr/bin/env python3
+"""Drivers, customers and clerks race each other through two servers, and then one of them sends too
+much at once."""
+import contextlib, json, os, random, subprocess, time
+from concurrent.futures import ThreadPoolExecutor
+from servers import (
+    PORTS, TODAY, TOKEN, add_customer, call, days_ago, must, sql, stock_van, two_servers,
+)
+
+
+def may(path, body):
+    """Returns none if the request lost a race, or was impossible."""
+    status, reply = call(path, body)
+    assert status in (200, 201, 409), (path, status, reply)
+    return None if status == 409 else json.loads(reply)
+
+
+def race(van):
+    tray = stock_van(van, "Tray", 1, 60)
+    shops = [add_customer(f"Shop {n}", tray, 1, 0) for n in range(4)]
+
+    def act(seed):
+        rng = random.Random(seed)
+        shop, other = rng.sample(shops, 2)
+        crates = {"crate_type_id": tray, "quantity": rng.randint(1, 9),
+                  "day": days_ago(rng.randint(1, 10))}
+        route, extra = rng.choice([("drops", {"truck_id": van}), ("collections", {"truck_id": van}),
+                                   ("transfers", {"to_customer_id": other})])
+        moved = may(f"/customers/{shop}/{route}", crates | extra)
+        if moved and rng.random() < 0.3:
+            claim = {"movement_id": moved["id"], "quantity": moved["quantity"] - 1}
+            dispute = must(f"/customers/{shop}/disputes", claim)
+            settlement = f"/disputes/{dispute['id']}/settlement"
+            if not may(settlement, {"quantity": claim["quantity"]}):
+                must(settlement, {"quantity": moved["quantity"]})
+        if rng.random() < 0.1:
+            may(f"/customers/{shop}/statements", {"through": days_ago(rng.randint(2, 10))})
+
+    with ThreadPoolExecutor(16) as pool:
+        list(pool.map(act, range(800)))
+
+    moves = json.loads(sql("select json_agg(movement) from movement"))
+
+    def balance(place, day):
+        return sum(move["quantity"] * ((move["to_id"] == place) - (move["from_id"] == place))
+                   for move in moves if move["day"] <= str(day))
+
+    stock = must("/stock")["items"][0]
+    assert stock["trucks"] + stock["customers"] == stock["owned"] == 60, stock
+    assert stock["trucks"] == balance(van, TODAY)
+    assert all(balance(van, days_ago(n)) >= 0 for n in range(1, 11))
+
+    # The day's ends that the database checks are what the movements add up to.
+    for row in sql("select place_id, day, quantity from day_end").splitlines():
+        place, day, quantity = row.split("|")
+        assert int(quantity) == balance(int(place), day), row
+
+    # Rent is a cent a day, so a customer's statements add up to their balances, day by day.
+    listed = {trip["customer_id"]: trip["overdue_crates"]
+              for trip in must("/collection-list")["items"]}
+    for shop in shops:
+        balances = [balance(shop, days_ago(n)) for n in range(1, 11)]
+        assert min(balances) >= 0 and listed.get(shop, 0) == balances[0]
+        must(f"/customers/{shop}/statements", {"through": days_ago(1)})
+        statements = must(f"/customers/{shop}/statements")["items"]
+        assert sum(each["total_cents"] for each in statements) == sum(balances)
+
+
+def add_token(role, customer=None):
+    account = must("/accounts", {"name": role, "role": role, "customer_id": customer})["id"]
+    return must(f"/accounts/{account}/token", {})["token"]
+
+
+@contextlib.contextmanager
+def slow_tables():
+    """Until this ends, any request about a place or a movement is stuck in the database."""
+    with subprocess.Popen(["psql", os.environ["DATABASE_URL"], "-qAt"], text=True,
+                          stdin=subprocess.PIPE, stdout=subprocess.PIPE) as psql:
+        print("begin; lock place, movement, dispute; select 1;", file=psql.stdin, flush=True)
+        assert psql.stdout.readline() == "1\n"
+        yield
+
+
+def flood(tokens, path, body=None, size=20):
+    """Sends one server slow requests, by default more than it has connections to the database, and
+    checks that it still serves someone else. Returns the statuses."""
+    stuck = """select count(*) from pg_stat_activity
+               where datname = current_database() and wait_event_type = 'Lock'"""
+    with ThreadPoolExecutor(size) as pool, slow_tables():
+        sent = [pool.submit(call, path, body, PORTS[0], tokens[n % len(tokens)])
+                for n in range(size)]
+        deadline = time.monotonic() + 5
+        while int(sql(stuck)) + sum(c.done() for c in sent) < size and time.monotonic() < deadline:
+            time.sleep(0.01)
+        other = {"name": f"Crate {random.random()}", "value_cents": 1}
+        assert call("/crate-types", other, PORTS[0], timeout=10)[0] == 201
+    return [each.result()[0] for each in sent]
+
+
+def nobody_crowds_others_out(van):
+    """Whatever a customer or a driver asks for, they get some of the server and never all of it."""
+    keg = stock_van(van, "Keg", 1, 1000)
+    pub, inn = (add_customer(name, keg, 1, 1) for name in ["Pub", "Inn"])
+    base, one = f"/customers/{pub}", {"crate_type_id": keg, "quantity": 1}
+    drop = must(f"{base}/drops", one | {"quantity": 100, "truck_id": van})["id"]
+    landlords, driver = [add_token("customer", pub) for _ in range(4)], [add_token("driver")]
+
+    for tokens, path, body, status in [
+        (landlords, f"{base}/next-statement", None, 200),
+        (landlords, f"{base}/stays?from=2000-01-01", None, 200),
+        (landlords, "/movements", None, 200),
+        (landlords, f"{base}/transfers", one | {"to_customer_id": inn}, 201),
+        (landlords, f"{base}/disputes", {"movement_id": drop, "quantity": 100}, 409),
+        (driver, "/movements", None, 200),
+        (driver, f"{base}/drops", one | {"truck_id": van}, 201),
+    ]:
+        assert set(flood(tokens, path, body)) == {status, 429}, path
+
+    # A browser sends six requests at once. One that's turned away changes nothing.
+    tavern = add_customer("Tavern", keg, 1, 1)
+    for path, tokens, body, status in [
+        (f"/customers/{tavern}/drops", [add_token("driver")], one | {"truck_id": van}, 201),
+        (f"/customers/{tavern}/crates", [add_token("customer", tavern)], None, 200),
+    ]:
+        assert sorted(flood(tokens, path, body)) == [status] * 6 + [429] * 14, path
+    assert must(f"/customers/{tavern}/crates")["items"] == [one | {"quantity": 6}]
+
+    for clerk in [TOKEN, add_token("office")]:
+        assert flood([clerk], f"{base}/next-statement", size=12) == [200] * 12
+
+
+with two_servers():
+    van = must("/trucks", {"name": "Van"})["id"]
+    race(van)
+    nobody_crowds_others_out(van)

@@ -1,0 +1,79 @@
+"""What the scripts share: two copies of the built server on one database, and calls to them."""
+import contextlib, datetime, json, os, random, subprocess, time, urllib.error, urllib.request
+
+TOKEN = "a token for this test only"
+PORTS = [int(os.environ["PORT"]), int(os.environ["PORT"]) + 1]
+TODAY = datetime.datetime.now(datetime.timezone.utc).date()
+
+
+def days_ago(days):
+    return str(TODAY - datetime.timedelta(days))
+
+
+def call(path, body=None, port=None, token=TOKEN, timeout=60):
+    request = urllib.request.Request(
+        f"http://127.0.0.1:{port or random.choice(PORTS)}{path}",
+        None if body is None else json.dumps(body).encode(),
+        {"authorization": f"Bearer {token}", "content-type": "application/json"},
+    )
+    try:
+        with urllib.request.urlopen(request, timeout=timeout) as reply:
+            return reply.status, reply.read()
+    except urllib.error.HTTPError as refusal:
+        return refusal.code, refusal.read()
+
+
+def must(path, body=None):
+    status, reply = call(path, body)
+    assert status in (200, 201), (path, status, reply)
+    return json.loads(reply)
+
+
+def sql(statement):
+    command = ["psql", os.environ["DATABASE_URL"], "-qAt", "-v", "ON_ERROR_STOP=1", "-c", statement]
+    return subprocess.check_output(command, text=True).strip()
+
+
+def wait_until_up(port):
+    for _ in range(300):
+        try:
+            if call("/healthz", port=port)[0] == 200:
+                return
+        except OSError:
+            pass
+        time.sleep(0.1)
+    raise SystemExit("the server didn't start")
+
+
+def add_customer(name, crate_type, rent, deposit):
+    customer = must("/customers", {"name": name})["id"]
+    must(f"/customers/{customer}/terms", {
+        "crate_type_id": crate_type, "starts_on": "2000-01-01", "free_days": 0,
+        "daily_rent_cents": rent, "deposit_cents": deposit,
+    })
+    return customer
+
+
+def stock_van(van, name, value, quantity):
+    crate_type = must("/crate-types", {"name": name, "value_cents": value})["id"]
+    crates = {"crate_type_id": crate_type, "quantity": quantity, "day": "2000-01-01"}
+    must("/depot/purchases", crates)
+    must(f"/trucks/{van}/loads", crates)
+    return crate_type
+
+
+@contextlib.contextmanager
+def two_servers():
+    servers = [
+        subprocess.Popen([os.environ["PROGRAM"]], stderr=open(f"{port}.log", "w"),
+                         env=os.environ | {"PORT": str(port), "ADMIN_TOKEN": TOKEN})
+        for port in PORTS
+    ]
+    try:
+        for port in PORTS:
+            wait_until_up(port)
+        yield
+    finally:
+        for server in servers:
+            server.terminate()
+            server.wait()
