@@ -12,8 +12,8 @@ import server/test_db
 import server/two_worlds
 import ./model { Crate, Move, Offer, Place }
 import ./scenes {
-  Round, Shop, add_crate_type, add_driver, add_named, add_shop, admin_token, correct, count, crates,
-  office, set_terms, settle, start_round, whereabouts, with_field,
+  Round, Shop, add_crate_type, add_driver, add_named, add_shop, admin_token, conflict, correct,
+  count, crates, office, set_terms, settle, start_round, whereabouts, with_field,
 }
 
 with scenarios
@@ -256,6 +256,47 @@ test "only the receiver pays for the day of a transfer, even one that's reported
     expect bo.bill("2027-01-31").int_at("total_cents") == 210
     expect ann.bill("2027-02-28").int_at("lines.0.correction_cents") == -210
     expect office().get("/customers/{ann.id}/statements/1").body == january.body
+  })
+}
+
+test "a customer can't report a transfer on a day that they were billed for" {
+  with_server(() => {
+    (round, cy) = (start_round(), add_shop("cy"))
+    (ann, bo) = (round.ann, round.bo)
+    _ = round.drop(ann, 10, "2027-01-01")
+    expect ann.bill("2027-01-31").int_at("lines.0.rent_cents") == 2400
+    for day in ["2026-12-31", "2027-01-02", "2027-01-31"] {
+      // Ann doesn't have eleven, and Cy has no terms.
+      for reply in [ann.pass_to(bo, 10, day), ann.pass_to(bo, 11, day), ann.pass_to(cy, 10, day)] {
+        expect conflict(reply) == "already_billed"
+      }
+    }
+
+    no_such_type = with_field(crates(1, "2027-01-02", 9), "to_customer_id", bo.id)
+    expect ann.client.post("/customers/{ann.id}/transfers", no_such_type).status() == 404
+    expect ann.client.get("/movements").int_at("items.size") == 1
+    expect ann.pass_to(bo, 10, "2027-02-01").status() == 201
+  })
+}
+
+test "the office may record a transfer on a billed day" {
+  with_server(() => {
+    round = start_round()
+    (ann, bo) = (round.ann, round.bo)
+    _ = round.drop(ann, 10, "2027-01-01")
+    _ = ann.bill("2027-01-31")
+    expect ann.pass_by_office(bo, 10, "2027-01-02").status() == 201
+    expect bo.preview("2027-01-31").int_at("lines.0.rent_cents") == 2300
+    expect ann.preview("2027-02-01").int_at("lines.0.correction_cents") == -5400
+  })
+}
+
+test "the receiver's statements don't stop a transfer" {
+  with_server(() => {
+    round = start_round()
+    _ = round.drop(round.ann, 10, "2027-01-01")
+    expect round.bo.bill("2027-01-31").status() == 201
+    expect round.ann.pass_to(round.bo, 10, "2027-01-02").status() == 201
   })
 }
 

@@ -104,12 +104,23 @@ pub fn Shop.pass_to(self, other: Shop, quantity: Int, day: Str) -> Reply {
   @client.post("/customers/{@id}/transfers", body)
 }
 
+// Has the office record the transfer, in place of the customer.
+pub fn Shop.pass_by_office(self, other: Shop, quantity: Int, day: Str) -> Reply {
+  Shop { id: @id, client: office() }.pass_to(other, quantity, day)
+}
+
 pub fn Shop.bill(self, through: Str) -> Reply {
   office().post("/customers/{@id}/statements", json.object().text("through", through).finish())
 }
 
 pub fn Shop.preview(self, through: Str) -> Reply {
   @client.get("/customers/{@id}/next-statement?through={through}")
+}
+
+// The code that a 409 gives.
+pub fn conflict(reply: Reply) -> Text {
+  expect reply.status() == 409
+  reply.text_at("code")
 }
 
 pub fn count(quantity: Int) -> Text { json.object().int("quantity", quantity).finish() }
