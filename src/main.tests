@@ -300,6 +300,26 @@ test "the receiver's statements don't stop a transfer" {
   })
 }
 
+test "a transfer that's sent while a statement is being issued is either on it or refused" {
+  with_server(() => {
+    round = start_round()
+    _ = round.drop(round.ann, 10, "2027-01-01")
+    (issued, passed) = simulate(
+      only: [],
+      () => tasks.all(
+        () => round.ann.bill("2027-01-31"),
+        () => round.ann.pass_to(round.bo, 10, "2027-01-02"),
+      ),
+    )
+
+    if passed.status() == 201 {
+      expect issued.int_at("lines.0.rent_cents") == 0
+    } else {
+      expect conflict(passed) == "already_billed" and issued.int_at("lines.0.rent_cents") == 2400
+    }
+  })
+}
+
 test "statements that are issued at once don't bill a day twice" {
   with_server(() => {
     round = start_round()
@@ -870,7 +890,8 @@ fn Books.offer(edit self, customer: Place, crate_type: Int, starts_on: Int, crat
   @offers.push(Offer { customer, crate_type, starts_on, crate })
 }
 
-fn Books.send(self, move: Move) -> Reply {
+// `is_by_office` only matters for a transfer.
+fn Books.send(self, move: Move, is_by_office: Bool) -> Reply {
   body = crates(move.quantity, date(move.day), move.crate_type)
   (giver, receiver, driver) = (@shop(move.from), @shop(move.to), @round.driver)
   match (move.from, move.to) {
@@ -887,16 +908,19 @@ fn Books.send(self, move: Move) -> Reply {
       with_field(body, "truck_id", @truck(move.to)),
     )
     (_, :lost) => office().post("/customers/{giver.id}/losses", body)
-    else => giver.client.post(
+    else => (if is_by_office { office() } else { giver.client }).post(
       "/customers/{giver.id}/transfers",
       with_field(body, "to_customer_id", receiver.id),
     )
   }
 }
 
-fn Books.record(edit self, move: Move) {
-  reply = @send(move)
-  if not model.is_possible(@moves + [move]) {
+fn Books.record(edit self, move: Move, is_by_office: Bool = false) {
+  reply = @send(move, is_by_office)
+  is_by_customer = move.from is :ann | :bo and move.to is :ann | :bo and not is_by_office
+  if is_by_customer and move.day <= (@billed_through.get(move.from) else 0) {
+    expect conflict(reply) == "already_billed"
+  } else if not model.is_possible(@moves + [move]) {
     expect reply.status() == 409 and reply.text_at("code") == "not_enough_crates"
   } else if move.to is :ann | :bo and model.crate_for(@offers, move) is none {
     expect reply.status() == 409 and reply.text_at("code") == "no_terms"
@@ -1011,23 +1035,23 @@ fn Books.take_step(edit self, edit rng: random.Rng) {
   crate_type = if rng.below(3) == 0 { 2 } else { 1 }
   (day, quantity) = (1 + rng.below(9), rng.below(6))
   given = Move { crate_type, from: customer, to: truck, day, quantity: quantity + 1 }
-  match rng.below(16) {
+  match rng.below(18) {
     0..=2 => @record(Move { ..given, from: truck, to: customer, quantity: quantity + 3 })
     3 | 4 => @record(given)
-    5 => @record(Move { ..given, to: other })
-    6 => @record(Move { ..given, to: :lost, quantity: 1 + quantity % 2 })
-    7..=9 => @dispute(rng.below(@moves.size), customer, quantity)
-    10 => if not @disputes.is_empty() { @settle(rng.below(@disputes.size), quantity) }
-    11 => {
+    5..=7 => @record(Move { ..given, to: other }, is_by_office: rng.below(2) == 0)
+    8 => @record(Move { ..given, to: :lost, quantity: 1 + quantity % 2 })
+    9..=11 => @dispute(rng.below(@moves.size), customer, quantity)
+    12 => if not @disputes.is_empty() { @settle(rng.below(@disputes.size), quantity) }
+    13 => {
       at = rng.below(@moves.size)
       status = if @recount(at, quantity) { 200 } else { 409 }
       expect correct(@ids[at], quantity).status() == status
     }
-    12 => {
+    14 => {
       crate = Crate { free_days_left: rng.below(4), rent: rng.below(20), deposit: rng.below(500) }
       @offer(customer, crate_type, day, crate)
     }
-    13 | 14 => {
+    15 | 16 => {
       ends: List<(Place, Place)> = [
         (:supplier, :depot),
         (:depot, truck),

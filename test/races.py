@@ -72,26 +72,30 @@ def add_token(role, customer=None):
 
 
 @contextlib.contextmanager
-def slow_tables():
-    """Until this ends, any request about a place or a movement is stuck in the database."""
+def locked(tables):
+    """Until this ends, any request that needs these tables is stuck in the database."""
     with subprocess.Popen(["psql", os.environ["DATABASE_URL"], "-qAt"], text=True,
                           stdin=subprocess.PIPE, stdout=subprocess.PIPE) as psql:
-        print("begin; lock place, movement, dispute; select 1;", file=psql.stdin, flush=True)
+        print(f"begin; lock {tables}; select 1;", file=psql.stdin, flush=True)
         assert psql.stdout.readline() == "1\n"
         yield
+
+
+def wait_until_stuck_or_done(sent):
+    stuck = """select count(*) from pg_stat_activity
+               where datname = current_database() and wait_event_type = 'Lock'"""
+    deadline = time.monotonic() + 5
+    while int(sql(stuck)) + sum(c.done() for c in sent) < len(sent) and time.monotonic() < deadline:
+        time.sleep(0.01)
 
 
 def flood(tokens, path, body=None, size=20):
     """Sends one server slow requests, by default more than it has connections to the database, and
     checks that it still serves someone else. Returns the statuses."""
-    stuck = """select count(*) from pg_stat_activity
-               where datname = current_database() and wait_event_type = 'Lock'"""
-    with ThreadPoolExecutor(size) as pool, slow_tables():
+    with ThreadPoolExecutor(size) as pool, locked("place, movement, dispute"):
         sent = [pool.submit(call, path, body, PORTS[0], tokens[n % len(tokens)])
                 for n in range(size)]
-        deadline = time.monotonic() + 5
-        while int(sql(stuck)) + sum(c.done() for c in sent) < size and time.monotonic() < deadline:
-            time.sleep(0.01)
+        wait_until_stuck_or_done(sent)
         other = {"name": f"Crate {random.random()}", "value_cents": 1}
         assert call("/crate-types", other, PORTS[0], timeout=10)[0] == 201
     return [each.result()[0] for each in sent]
@@ -129,7 +133,36 @@ def nobody_crowds_others_out(van):
         assert flood([clerk], f"{base}/next-statement", size=12) == [200] * 12
 
 
+def transfers_race_statements(van):
+    """Stops a statement or a transfer at each table that it writes, and then sends the other."""
+    box = stock_van(van, "Box", 1, 1000)
+    receiver = add_customer("Receiver", box, 1, 0)
+    ten = {"crate_type_id": box, "quantity": 10, "day": days_ago(1)}
+    for table in ["statement", "statement_line", "stock", "movement"]:
+        giver = add_customer(f"Giver at {table}", box, 1, 0)
+        base, token = f"/customers/{giver}", add_token("customer", giver)
+        must(f"{base}/drops", ten | {"truck_id": van})
+        requests = {
+            "bill": (f"{base}/statements", {"through": days_ago(1)}, PORTS[0]),
+            "pass": (f"{base}/transfers", ten | {"to_customer_id": receiver}, PORTS[1], token),
+        }
+        is_bill_first, sent = table.startswith("statement"), {}
+        with ThreadPoolExecutor(2) as pool, locked(f"{table} in share mode"):
+            for name in ["bill", "pass"] if is_bill_first else ["pass", "bill"]:
+                sent[name] = pool.submit(call, *requests[name])
+                wait_until_stuck_or_done(sent.values())
+
+            # A transfer that waits for a statement doesn't hold up others' crates.
+            if is_bill_first:
+                assert call("/depot/purchases", ten, timeout=10)[0] == 201
+
+        issued, passed = (json.loads(sent[name].result()[1]) for name in ["bill", "pass"])
+        outcome = (issued["total_cents"], passed.get("code"))
+        assert outcome == ((10, "already_billed") if is_bill_first else (0, None)), (table, outcome)
+
+
 with two_servers():
     van = must("/trucks", {"name": "Van"})["id"]
     race(van)
+    transfers_race_statements(van)
     nobody_crowds_others_out(van)
