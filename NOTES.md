@@ -42,6 +42,8 @@
    dispute.
 7. A customer learns nothing of my terms by trying to pass me crates that they don't have.
 8. No one customer or driver can shut me out by sending many requests at once.
+9. No transfer that I report lands on a day already billed to me, even if I send it while my
+   statement is being issued.
 
 ## Other rules
 - A day belongs to whoever has the crate when it ends. The day of arrival is the first free day, and
@@ -55,6 +57,9 @@
 - A movement may be dated from 2000 through today. One that would leave any place short, then or on
   a later day, gets 409, and so does such a correction or settlement. The office first records or
   corrects whatever explains the difference.
+- A transfer that a customer dates on or before the last day of their own latest statement gets 409
+  `already_billed`, ahead of `not_enough_crates` and `no_terms`. The receiver's statements play no
+  part, and the office may record it. A customer's transfer waits while their statement is issued.
 - Any driver may use any truck. Only the office records purchases, losses and finds.
 - A movement is never deleted, and only its count changes. A correction or a settlement applies from
   the movement's own day, between the same two places. Crates that this puts back on a truck stay

@@ -5,6 +5,7 @@ import error
 import json { Json }
 import keys
 import sql { Row }
+import time { Date }
 import server/auth
 import server/db { Tx }
 import server/http { SignedIn }
@@ -60,12 +61,25 @@ pub ForCustomer is verbs.Caller<Text> {
   }
 }
 
-// Waits for any other transaction that has locked this customer.
-pub fn lock_customer(office: Office, edit tx: Tx, customer_id: Int) -> ForCustomer {
-  id = error.found(tx.one<Int>("""
+// A customer's statements and their own transfers take turns. A statement can take seconds, so this
+// lock comes before the ledger's, which everyone waits for.
+fn take_turn(edit tx: Tx, customer_id: Int) -> Int {
+  error.found(tx.one<Int>("""
     select id from {Places.rows()} where id = {customer_id} and kind = 'customer' for no key update
     """))
-  ForCustomer { user: as_user(office), id }
+}
+
+// Waits for any other transaction that has locked this customer.
+pub fn lock_customer(office: Office, edit tx: Tx, customer_id: Int) -> ForCustomer {
+  ForCustomer { user: as_user(office), id: take_turn(edit tx, customer_id) }
+}
+
+// The last of the days on which this caller may not date a transfer, if there are any. It stays so
+// until the commit. A customer's billed days are closed to them, and none are to the office.
+pub fn lock_closed_days(giver: ForCustomer, edit tx: Tx) -> Date? {
+  if giver.user.role == :office { return none }
+  _ = take_turn(edit tx, giver.id)
+  tx.one<Date>("select last_day from {statements_of(giver)} order by first_day desc limit 1")
 }
 
 pub fn as_user(office: Office) -> User {

@@ -319,5 +319,17 @@ pub Migrations is db.Schema {
       "statement_line",
       "exists (select 1 from statement where id = new.statement_id and issued_at = now())",
     ),
+
+    // This can't see a statement that's still being issued, so `access.lock_closed_days` waits.
+    db_rules.on_insert(
+      "billed_days_are_closed",
+      "movement",
+      """
+        new.kind <> 'transfer'
+          or exists (select 1 from account where id = new.recorded_by and role = 'office')
+          or not exists (
+            select 1 from statement where customer_id = new.from_id and last_day >= new.day)
+        """,
+    ),
   ]
 }

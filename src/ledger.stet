@@ -48,11 +48,16 @@ pub fn lock(edit tx: Tx, crate_type_id: Int) -> TypeLock {
   TypeLock { crate_type_id: locked }
 }
 
-pub fn record(edit tx: Tx, new: NewMovement) -> Movement {
+// `closed_through` comes from `access.lock_closed_days`.
+pub fn record(edit tx: Tx, new: NewMovement, closed_through: Date?) -> Movement {
   // The receiver's terms are private, so only a giver who has the crates hears that there are none.
   claim before check_terms(_, _) { take_from returned _ }
 
   held = lock(edit tx, new.crate_type_id)
+  if closed_through is some(last_day) and new.day <= last_day {
+    fail error.conflict("That day is on a statement already.", code: "already_billed")
+  }
+
   take_from(edit tx, held, new.from_id, new.day, new.quantity)
   if new.kind is :drop | :transfer { check_terms(edit tx, new) }
   give_to(edit tx, held, new.to_id, new.quantity)

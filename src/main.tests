@@ -252,7 +252,7 @@ test "only the receiver pays for the day of a transfer, even one that's reported
     january = ann.bill("2027-01-31")
     expect january.int_at("total_cents") == 310
 
-    _ = ann.pass_to(bo, 1, "2027-01-11")
+    _ = ann.pass_by_office(bo, 1, "2027-01-11")
     expect bo.bill("2027-01-31").int_at("total_cents") == 210
     expect ann.bill("2027-02-28").int_at("lines.0.correction_cents") == -210
     expect office().get("/customers/{ann.id}/statements/1").body == january.body
@@ -697,6 +697,26 @@ test "the database refuses a statement that repeats a day, skips one or doesn't 
       breaks("statement_is_its_lines", tx => insert_statement(edit tx, "2027-02-01", 1))
       db.transaction(tx => insert_statement(edit tx, "2027-02-01"))
       breaks("statement_is_kept", tx => tx.execute("delete from statement where id > 1"))
+    }
+  })
+}
+
+test "the database refuses a customer's transfer on a day that they were billed for" {
+  with_server(() => {
+    round = start_round()
+    _ = round.drop(round.ann, 10, "2027-01-01")
+    _ = round.ann.pass_to(round.bo, 1, "2027-01-02")
+    _ = round.ann.bill("2027-01-31")
+    with db.Pool = db.new_pool(), db.Db = test_db.of_scene() {
+      breaks("billed_days_are_closed", tx => {
+        tx.execute("update stock set quantity = quantity - 1 where place_id = {round.ann.id}")
+        tx.execute("update stock set quantity = quantity + 1 where place_id = {round.bo.id}")
+        tx.execute("""
+          insert into movement (kind, crate_type_id, day, from_id, to_id, quantity, recorded_by)
+          select kind, crate_type_id, '2027-01-31', from_id, to_id, quantity, recorded_by
+          from movement where kind = 'transfer'
+          """)
+      })
     }
   })
 }

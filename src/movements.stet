@@ -3,6 +3,7 @@ import error
 import format { Flat }
 import json { Json }
 import sql { Row }
+import time { Date }
 import server/db { Page, Tx }
 import server/http { Created }
 import server/verbs { Verbs }
@@ -38,8 +39,9 @@ fn record(
   from_id: Int?,
   to_id: Int,
   crates: Crates,
+  closed_through: Date? = none,
 ) -> Created<Movement> {
-  Created(ledger.record(edit tx, NewMovement {
+  new = NewMovement {
     kind,
     crate_type_id: crates.crate_type_id,
     day: calendar.day_or_today(crates.day),
@@ -47,7 +49,9 @@ fn record(
     to_id,
     quantity: crates.quantity,
     recorded_by: access.account_id(by),
-  }))
+  }
+
+  Created(ledger.record(edit tx, new, closed_through))
 }
 
 fn purchase(office: Office, edit tx: Tx, crates: Crates) -> Created<Movement> {
@@ -105,7 +109,8 @@ fn transfer(giver: ForCustomer, edit tx: Tx, new: Transfer) -> Created<Movement>
   }
 
   places.check_exists(edit tx, :customer, new.to_customer_id)
-  record(edit tx, giver.user.by, :transfer, giver.id, new.to_customer_id, new.crates.value)
+  closed = access.lock_closed_days(giver, edit tx)
+  record(edit tx, giver.user.by, :transfer, giver.id, new.to_customer_id, new.crates.value, closed)
 }
 
 fn lose_at_customer(
