@@ -569,6 +569,86 @@ test "a customer sees which drop each return was matched to" {
   })
 }
 
+// ## The free days of crates that are passed on
+
+fn Round.january_rents(self) -> List<Int> {
+  [@ann, @bo].map(shop => shop.preview("2027-01-31").int_at("lines.0.rent_cents"))
+}
+
+test "passing crates back and forth avoids no rent once transfers get no free days" {
+  with_server(() => {
+    round = start_round()
+    (ann, bo) = (round.ann, round.bo)
+    _ = round.drop(ann, 10, "2027-01-01")
+    for (there, back) in [("2027-01-08", "2027-01-15"), ("2027-01-22", "2027-01-29")] {
+      expect ann.pass_to(bo, 10, there).status() == 201
+      expect bo.pass_to(ann, 10, back).status() == 201
+    }
+
+    expect round.january_rents() == [0, 0]
+    for shop in [ann, bo] { set_terms(shop, transfer_free_days: 0) }
+    expect round.january_rents() == [1000, 1400]
+  })
+}
+
+test "a transfer's free days run from none to a drop's, which they are if they're left out" {
+  with_server(() => {
+    path = "/customers/{start_round().ann.id}/terms"
+    expect office().get(path).int_at("items.0.transfer_free_days") == 7
+
+    terms = `{"crate_type_id":1,"starts_on":"2027-01-01","free_days":5,"daily_rent_cents":1,"deposit_cents":1}`
+    for days in [5, 0, 2] {
+      saved = office().post(path, with_field(terms, "transfer_free_days", days))
+      expect saved.int_at("transfer_free_days") == days
+      expect office().get(path).json_at("items") == "[{saved.body}]"
+    }
+
+    for wrong in ["6", "-1", "1.5", `"2"`, "null"] {
+      body = terms.replace(`"free_days"`, "\"transfer_free_days\":{wrong},\"free_days\"")
+      expect office().post(path, body).status() == 400
+    }
+
+    expect office().get(path).int_at("items.0.transfer_free_days") == 2
+    expect office().post(path, terms).int_at("transfer_free_days") == 5
+    expect office().get(path).int_at("items.0.transfer_free_days") == 5
+  })
+}
+
+test "a day's transfers count as older than its drops" {
+  with_server(() => {
+    round = start_round()
+    (ann, bo) = (round.ann, round.bo)
+    set_terms(bo, transfer_free_days: 0)
+    _ = round.drop(ann, 10, "2027-01-01")
+    _ = round.drop(bo, 5, "2027-01-10")
+    transfer = ann.pass_to(bo, 4, "2027-01-10").int_at("id")
+    collection = round.collect(bo, 4, "2027-01-12").int_at("id")
+
+    stays = bo.client.get("/customers/{bo.id}/stays?from=2027-01-01")
+    fields = ["arrival_id", "departure_id", "quantity", "rent_days", "rent_cents"]
+    expect fields.map(field => stays.int_at("items.0.{field}")) == [transfer, collection, 4, 2, 80]
+    expect bo.preview("2027-01-31").int_at("lines.0.rent_cents") == 830
+  })
+}
+
+test "the collection list has a transfer's crates while the same day's drop is still free" {
+  with_server(() => {
+    round = start_round(value_cents: 600)
+    (ann, bo) = (round.ann, round.bo)
+    set_terms(bo, transfer_free_days: 0)
+    _ = round.drop(ann, 4, "2027-03-01")
+    drop = round.drop(bo, 5, "2027-03-01").int_at("id")
+    transfer = ann.pass_to(bo, 4, "2027-03-01").int_at("id")
+    expect trips() == [("bo", 2400)]
+    expect office().get("/collection-list").int_at("items.0.overdue_crates") == 4
+
+    // Each dispute is about its own movement's crates, and a collection takes the transfer's.
+    expect bo.dispute(drop, 3).status() == 201 and trips() == [("bo", 2400)]
+    expect bo.dispute(transfer, 3).status() == 201 and trips() == [("bo", 1800)]
+    expect round.collect(bo, 2, "2027-03-01").status() == 201 and trips() == [("bo", 600)]
+  })
+}
+
 // ## What the database refuses, whoever writes to it
 
 // A refusal names a rule, but for a constraint it only gives the kind.

@@ -61,13 +61,15 @@ pub fn set_terms(
   rent: Int = 10,
   deposit: Int = 300,
   crate_type_id: Int = 1,
+  transfer_free_days: Int? = none,
 ) {
-  body = json.object()
+  var body = json.object()
     .int("crate_type_id", crate_type_id)
     .text("starts_on", starts_on)
     .int("free_days", free_days)
     .int("daily_rent_cents", rent)
     .int("deposit_cents", deposit)
+  if transfer_free_days is some(days) { body = body.int("transfer_free_days", days) }
   expect office().post("/customers/{shop.id}/terms", body.finish()).status() == 200
 }
 
@@ -75,8 +77,9 @@ pub data Round { van: Int, driver: TestClient, ann: Shop, bo: Shop }
 
 // Buys 1,000 trays and loads 500 on a van. Both customers get 7 free days, then pay 10 cents a day,
 // and leave a deposit of 300 cents.
-pub fn start_round() -> Round {
-  (_, van, driver) = (add_crate_type("Tray"), add_named("/trucks", "Van"), add_driver("dan"))
+pub fn start_round(value_cents: Int = 500) -> Round {
+  _ = add_crate_type("Tray", value_cents)
+  (van, driver) = (add_named("/trucks", "Van"), add_driver("dan"))
   (ann, bo) = (add_shop("ann"), add_shop("bo"))
   set_terms(ann)
   set_terms(bo)
