@@ -591,6 +591,32 @@ test "passing crates back and forth avoids no rent once transfers get no free da
   })
 }
 
+test "where transfers get no free days, no way of passing crates around lowers the rent" {
+  with_server(() => {
+    round = start_round()
+    shops = [round.ann, round.bo]
+    for shop in shops { set_terms(shop, transfer_free_days: 0) }
+
+    var rng = random.new(each(0..4))
+    for at in 0..6 {
+      _ = round.drop(shops[at % 2], 5, "2027-01-{(1 + rng.below(12)).zero_pad(2)}")
+    }
+
+    unmoved = round.january_rents().sum()
+    var passed = 0
+    for _ in 0..20 {
+      (giver, day) = (rng.below(2), "2027-01-{(1 + rng.below(31)).zero_pad(2)}")
+      if shops[giver].pass_to(shops[1 - giver], 1 + rng.below(8), day).status() == 201 {
+        passed += 1
+      }
+
+      expect round.january_rents().sum() >= unmoved
+    }
+
+    expect passed >= 5
+  })
+}
+
 test "a transfer's free days run from none to a drop's, which they are if they're left out" {
   with_server(() => {
     path = "/customers/{start_round().ann.id}/terms"
@@ -984,10 +1010,25 @@ fn Books.truck(self, place: Place) -> Int {
   if place == :van { @round.van } else { @lorry }
 }
 
-fn Books.offer(edit self, customer: Place, crate_type: Int, starts_on: Int, crate: Crate) {
+fn Books.offer(
+  edit self,
+  customer: Place,
+  crate_type: Int,
+  starts_on: Int,
+  crate: Crate,
+  transfer_free_days: Int? = none,
+) {
   Crate { free_days_left, rent, deposit } = crate
-  set_terms(@shop(customer), date(starts_on), free_days_left, rent, deposit, crate_type)
-  @offers.push(Offer { customer, crate_type, starts_on, crate })
+  set_terms(
+    @shop(customer),
+    date(starts_on),
+    free_days_left,
+    rent,
+    deposit,
+    crate_type,
+    transfer_free_days,
+  )
+  @offers.push(Offer { customer, crate_type, starts_on, crate, transfer_free_days })
 }
 
 // `is_by_office` only matters for a transfer.
@@ -1017,8 +1058,9 @@ fn Books.send(self, move: Move, is_by_office: Bool) -> Reply {
 
 fn Books.record(edit self, move: Move, is_by_office: Bool = false) {
   reply = @send(move, is_by_office)
-  is_by_customer = move.from is :ann | :bo and move.to is :ann | :bo and not is_by_office
-  if is_by_customer and move.day <= (@billed_through.get(move.from) else 0) {
+  if move.is_transfer()
+      and not is_by_office
+      and move.day <= (@billed_through.get(move.from) else 0) {
     expect conflict(reply) == "already_billed"
   } else if not model.is_possible(@moves + [move]) {
     expect reply.status() == 409 and reply.text_at("code") == "not_enough_crates"
@@ -1149,7 +1191,14 @@ fn Books.take_step(edit self, edit rng: random.Rng) {
     }
     14 => {
       crate = Crate { free_days_left: rng.below(4), rent: rng.below(20), deposit: rng.below(500) }
-      @offer(customer, crate_type, day, crate)
+      days = rng.below(crate.free_days_left + 2)
+      @offer(
+        customer,
+        crate_type,
+        day,
+        crate,
+        if days > crate.free_days_left { none } else { days },
+      )
     }
     15 | 16 => {
       ends: List<(Place, Place)> = [
@@ -1210,8 +1259,8 @@ fn open_books() -> Books {
   var books = Books { round: start_round(), lorry: add_named("/trucks", "Lorry") }
   _ = add_crate_type("Pallet", value_cents: 4000)
   books.offer(:ann, 1, 1, Crate { free_days_left: 2, rent: 10, deposit: 300 })
-  books.offer(:ann, 1, 5, Crate { free_days_left: 22, rent: 7, deposit: 100 })
-  books.offer(:bo, 1, 1, Crate { free_days_left: 1, rent: 3, deposit: 50 })
+  books.offer(:ann, 1, 5, Crate { free_days_left: 22, rent: 7, deposit: 100 }, 3)
+  books.offer(:bo, 1, 1, Crate { free_days_left: 1, rent: 3, deposit: 50 }, 0)
   books.offer(:ann, 2, 1, Crate { free_days_left: 0, rent: 41, deposit: 900 })
   books.offer(:bo, 2, 4, Crate { free_days_left: 3, rent: 29, deposit: 700 })
 

@@ -13,10 +13,18 @@ pub data Move {
   claims: List<Int> = [],
 }
 
+pub fn Move.is_transfer(self) -> Bool { @from is :ann | :bo and @to is :ann | :bo }
+
 pub data Crate { free_days_left: Int, rent: Int, deposit: Int }
 
 // What a crate is like if it reaches this customer on `starts_on` or later.
-pub data Offer { customer: Place, crate_type: Int, starts_on: Int, crate: Crate }
+pub data Offer {
+  customer: Place,
+  crate_type: Int,
+  starts_on: Int,
+  crate: Crate,
+  transfer_free_days: Int?,
+}
 
 // Of two offers that start on one day, the later in the list counts.
 pub fn crate_for(offers: [Offer], move: Move) -> Crate? {
@@ -25,7 +33,12 @@ pub fn crate_for(offers: [Offer], move: Move) -> Crate? {
       offer.customer == move.to and offer.crate_type == move.crate_type and offer.starts_on == day
     })
 
-    if found is some(offer) { return offer.crate }
+    offer = found else continue
+    if move.is_transfer() and offer.transfer_free_days is some(free_days_left) {
+      return Crate { ..offer.crate, free_days_left }
+    }
+
+    return offer.crate
   }
 
   none
@@ -77,7 +90,9 @@ pub fn outcome(
       sums = Outcome { disputed: sums.disputed, owed_before: sums.owed() }
     }
 
-    for move in moves.filter(move => move.day == day and move.to == customer) {
+    came = moves.filter(move => move.day == day and move.to == customer)
+    for move in came.filter(move => move.is_transfer())
+        + came.filter(move => not move.is_transfer()) {
       sums.disputed += counts(move)[move.claims.size] - counts(move)[0]
       for _ in 0..counts(move)[0] {
         crate = crate_for(offers, move) else panic("a move without terms was refused")
