@@ -1,10 +1,6 @@
 # Notes
 
 ## Open questions for the owner
-- **Do free days start again when crates pass to another customer?** They do here, under the
-  receiver's contract. Two customers can therefore avoid rent by passing crates back and forth, and
-  by backdating that, be credited for rent that was already billed. The alternative is for crates to
-  keep the day that they were dropped, or for the office to approve a backdated transfer.
 - **Should the office be able to correct several movements at once?** It can't here. Once crates that
   went back and forth have been collected, neither transfer can be corrected or settled to zero, since
   each alone leaves a customer short. The way round is to record a drop that covers the gap, correct
@@ -47,7 +43,11 @@
 
 ## Other rules
 - A day belongs to whoever has the crate when it ends. The day of arrival is the first free day, and
-  the day of leaving isn't charged. Within a day, arrivals count before departures.
+  the day of leaving isn't charged. Within a day, arrivals count before departures. Of its arrivals,
+  transfers count as older than drops, and otherwise the first recorded is older.
+- Crates that arrive by transfer begin their free days again, and get the receiver's
+  `transfer_free_days`. That runs from 0 to the same terms' `free_days`, which it equals if it's left
+  out. Anything else gets 400, including null.
 - Crates keep the terms in force on the day they arrived. A drop or a transfer to a customer who has
   no terms for that type and day is refused, as `no_terms` if the giver has the crates, and otherwise
   as `not_enough_crates`. Terms sent again for the same start day replace the old.

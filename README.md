@@ -47,7 +47,7 @@ and `next`. Send an `Idempotency-Key` header to make a write safe to retry.
 | `POST`, `DELETE /accounts/:id/token` | Nothing. Replaces or revokes the bearer token | |
 | `GET`, `POST /crate-types` | `name`, `value_cents` (the cost to replace one) | Everyone reads |
 | `GET`, `POST /trucks`, `/customers` | `name` | Drivers read |
-| `GET`, `POST /customers/:id/terms` | `crate_type_id`, `starts_on`, `free_days`, `daily_rent_cents`, `deposit_cents` | Customer reads |
+| `GET`, `POST /customers/:id/terms` | `crate_type_id`, `starts_on`, `free_days`, `daily_rent_cents`, `deposit_cents`, optional `transfer_free_days` | Customer reads |
 | `POST /depot/purchases`, `/depot/finds` | Crates | |
 | `POST /depot/losses`, `/trucks/:id/losses`, `/customers/:id/losses` | Crates | |
 | `POST /trucks/:id/loads`, `/trucks/:id/unloads` | Crates | Drivers |
@@ -67,6 +67,10 @@ and `next`. Send an `Idempotency-Key` header to make a write safe to retry.
 | `GET /customers/:id/statements/:id` | | Customer |
 | `GET /collection-list` | | |
 | `GET /healthz` | | Anyone |
+
+`transfer_free_days` is the free days of crates that another customer passes on, and is `free_days`
+unless you set it. Two customers can avoid rent by swapping crates before those days run out.
+**Setting it to 0 in both customers' terms stops such swapping.**
 
 ## How large it can get
 

@@ -331,5 +331,11 @@ pub Migrations is db.Schema {
             select 1 from statement where customer_id = new.from_id and last_day >= new.day)
         """,
     ),
+
+    // Null stands for `free_days`.
+    db.step(
+      "add_transfer_free_days",
+      "alter table terms add transfer_free_days bigint check (transfer_free_days between 0 and free_days)",
+    ),
   ]
 }

@@ -9,11 +9,11 @@ import ./matching { Event, Terms, Way }
 import ./undisputed { Entry }
 import ./units { Cents, Count, FreeDays }
 
-// One crate type's movements to and from a customer. They're in order of day, and each day's
-// arrivals come before its departures.
+// One crate type's movements to and from a customer. They're in order of day. Each day has the
+// transfers that arrived, then the drops and then the departures, each as they were recorded.
 pub data History { crate_type_id: Int, entries: List<Entry> }
 
-// The terms are null unless the crates arrived.
+// The terms are null unless the crates arrived. `free_days` are those for this kind of arrival.
 data Moved is Row {
   id: Int,
   kind: Kind,
@@ -69,21 +69,31 @@ pub fn in_dispute(edit tx: Tx, customer_id: Int, crate_type_id: Int) -> List<Ent
   load(edit tx, customer_id, movements).map(moved => moved.entry())
 }
 
-// All the crates of one type that are recorded as reaching a customer on one day. They have the
-// same terms.
+// All the crates of one type that are recorded as reaching a customer on one day, with the same
+// free days. So a day has two if its transfers get fewer than its drops.
 pub data Intake is Row { day: Date, quantity: Int, free_days: FreeDays }
 
-// The last `most` days on which crates arrived, newest first.
+// Those of the last `most` days on which crates arrived, newest first. A day's drops are newer than
+// its transfers, and never have fewer free days.
 pub fn last_intakes(edit tx: Tx, customer_id: Int, crate_type_id: Int, most: Int) -> List<Intake> {
   tx.all<Intake>("""
-    select day, sum(quantity)::bigint as quantity, (
-      select free_days from {access.all_terms()}
-      where customer_id = {customer_id} and terms.crate_type_id = {crate_type_id}
-        and starts_on <= movement.day
-      order by starts_on desc limit 1) as free_days
-    from {access.all_movements()}
-    where to_id = {customer_id} and crate_type_id = {crate_type_id}
-    group by day order by day desc limit {most}
+    select day, sum(part.quantity)::bigint as quantity, part.free_days
+    from (
+      select day, sum(quantity) filter (where kind = 'drop') as dropped,
+        sum(quantity) filter (where kind = 'transfer') as passed_on
+      from {access.all_movements()}
+      where to_id = {customer_id} and crate_type_id = {crate_type_id}
+      group by day order by day desc limit {most}) came,
+    lateral (
+      select free_days, coalesce(transfer_free_days, free_days) as transfer_free_days
+      from {access.all_terms()}
+      where customer_id = {customer_id} and crate_type_id = {crate_type_id}
+        and starts_on <= came.day
+      order by starts_on desc limit 1) agreed,
+    lateral (values (came.dropped, agreed.free_days), (came.passed_on, agreed.transfer_free_days))
+      part (quantity, free_days)
+    where part.quantity is not null
+    group by day, part.free_days order by day desc, part.free_days desc
     """)
 }
 
@@ -94,14 +104,17 @@ fn load(edit tx: Tx, customer_id: Int, movements: sql.Rows<Movements>) -> List<M
       array(
         select claimed_quantity from {access.all_disputes()}
         where movement_id = movement.id and status = 'open') as claimed,
-      to_id = {customer_id} as is_arrival, free_days, daily_rent_cents, deposit_cents
+      to_id = {customer_id} as is_arrival, daily_rent_cents, deposit_cents,
+      case when kind = 'transfer' then coalesce(transfer_free_days, free_days) else free_days end
+        as free_days
     from {movements}
     left join lateral (
-      select free_days, daily_rent_cents, deposit_cents from {access.all_terms()}
+      select free_days, transfer_free_days, daily_rent_cents, deposit_cents from {access.all_terms()}
       where customer_id = movement.to_id and movement.to_id = {customer_id}
         and terms.crate_type_id = movement.crate_type_id and starts_on <= movement.day
       order by starts_on desc limit 1) agreed on true
     where from_id = {customer_id} or to_id = {customer_id}
-    order by movement.crate_type_id, day, is_arrival desc, movement.id
+    order by movement.crate_type_id, day, is_arrival desc,
+      (to_id = {customer_id} and kind = 'transfer') desc, movement.id
     """)
 }

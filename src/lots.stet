@@ -1,5 +1,6 @@
-// Keeps a table of the undisputed crates that each customer still has, by the day they arrived, so
-// that the collection list needn't go through everyone's history. Bills don't read it.
+// Keeps a table of the undisputed crates that each customer still has, by the day they arrived and
+// their free days, so that the collection list needn't go through everyone's history. Bills don't
+// read it.
 //
 // This runs while other writes wait, so it doesn't go through one customer's history either. Crates
 // leave oldest first, so it counts those that are left, and finds them among the last to arrive.
@@ -62,21 +63,17 @@ fn day_ends(edit tx: Tx, customer_id: Int, crate_type_id: Int, since: Date?) -> 
     """)
 }
 
-// How many crates these disputes keep off the rent, by the number of the day that they moved.
-fn doubts_by_day(disputed: [Entry]) -> Map<Int, Int> {
-  var doubts = Map<Int, Int>()
-  for entry in disputed {
-    off_rent = (entry.recorded.quantity - entry.for_rent().quantity).abs()
-    doubts.get_or_insert(entry.recorded.day, 0) += off_rent
-  }
-
-  doubts
-}
+// How many crates the disputes over this movement keep off the rent.
+fn off_rent(entry: Entry) -> Int { (entry.recorded.quantity - entry.for_rent().quantity).abs() }
 
 // How many of the crates at the last day's end are there whoever is right. Each dispute puts some
 // in doubt, but no more can stay in doubt than the customer has.
 fn undisputed_count(ends: [DayEnd], disputed: [Entry]) -> Int {
-  doubts = doubts_by_day(disputed)
+  var doubts = Map<Int, Int>()  // by the number of the day
+  for entry in disputed {
+    doubts.get_or_insert(entry.recorded.day, 0) += off_rent(entry)
+  }
+
   var in_doubt = 0, count = 0
   for end in ends {
     in_doubt = min(in_doubt + (doubts.get(end.day.day_number()) else 0), end.quantity)
@@ -88,11 +85,16 @@ fn undisputed_count(ends: [DayEnd], disputed: [Entry]) -> Int {
 
 // The lots of the last undisputed crates to arrive, newest first. It's none if too few did.
 fn newest(intakes: [Intake], disputed: [Entry], crates: Int) -> List<Lot>? {
-  doubts = doubts_by_day(disputed.filter(entry => entry.recorded.way is :arrived(_)))
+  var doubts = Map<(Int, Int), Int>()  // by the intake's day and free days
+  for entry in disputed {
+    :arrived(terms) = entry.recorded.way else continue
+    doubts.get_or_insert((entry.recorded.day, terms.free_days), 0) += off_rent(entry)
+  }
+
   var lots = List<Lot>(), left = crates
   for intake in intakes {
     day = intake.day.day_number()
-    quantity = min(intake.quantity - (doubts.get(day) else 0), left)
+    quantity = min(intake.quantity - (doubts.get((day, intake.free_days)) else 0), left)
     if quantity > 0 {
       lots.push(Lot { rent_starts_on: Date.from_day_number(day + intake.free_days), quantity })
       left -= quantity

@@ -1,36 +1,43 @@
 import ./billing
 import ./matching { Event, Terms, Way }
 import ./undisputed
+import ./units { FreeDays }
 
 type Few = Int where 0 <= it <= 6
-data Step { day: Few, way: Way, quantity: Few, claimed: List<Few> }
+data Step { day: Few, way: Way, is_transfer: Bool, quantity: Few, claimed: List<Few> }
 
 // What the database would hold for one customer.
 data Ledger { entries: List<Entry> = [], ends: List<DayEnd> = [], intakes: List<Intake> = [] }
 
-// Makes a history that the ledger would accept. A day's arrivals all get the first one's terms.
-fn ledger_of(steps: [Step]) -> Ledger {
+// Makes a history that the ledger would accept. A day's arrivals all get the first one's terms, but
+// its transfers may get fewer free days.
+fn ledger_of(steps: [Step], days_fewer: Few) -> Ledger {
   var books = Ledger {}, balance = 0
-  in_order = steps.sorted_by(step => (step.day, step.way is not :arrived(_)))
+  in_order = steps.sorted_by(step => (step.day, step.way is not :arrived(_), not step.is_transfer))
   for same_day in in_order.chunks_by(step => step.day) {
     (first, day) = (same_day[0], same_day[0].day + 1)
-    var came = 0
+    date = Date.from_day_number(day)
+    var came = Map<FreeDays, Int>()
     for step in same_day {
       is_arrival = step.way is :arrived(_)
       quantity = if is_arrival { step.quantity } else { min(step.quantity, balance) }
       balance += if is_arrival { quantity } else { -quantity }
-      if is_arrival { came += quantity }
-      way = if is_arrival { first.way } else { step.way }
+      var way = step.way
+      if is_arrival and first.way is :arrived(terms) {
+        free_days = max(terms.free_days - (if step.is_transfer { days_fewer } else { 0 }), 0)
+        way = :arrived(Terms { ..terms, free_days })
+        came.get_or_insert(free_days, 0) += quantity
+      }
+
       books.entries.push(Entry {
         recorded: Event { movement_id: books.entries.size, day, way, quantity },
         claimed: step.claimed.first_items(2).map(count => count),
       })
     }
 
-    date = Date.from_day_number(day)
     books.ends.push(DayEnd { day: date, quantity: balance })
-    if first.way is :arrived(terms) {
-      books.intakes.insert(0, Intake { day: date, quantity: came, free_days: terms.free_days })
+    for free_days, quantity in came {
+      books.intakes.insert(0, Intake { day: date, quantity, free_days })
     }
   }
 
@@ -42,19 +49,28 @@ fn Ledger.lots(self) -> List<Lot>? {
   newest(@intakes, disputed, undisputed_count(@ends, disputed))
 }
 
-test "the lots are the stays that matching the whole history leaves open" (steps: List<Step>) {
-  books = ledger_of(steps)
+test "the lots are the stays that matching the whole history leaves open" (
+  steps: List<Step>,
+  days_fewer: Few,
+) {
+  books = ledger_of(steps, days_fewer)
   open = undisputed.stays(books.entries).for_rent.filter(stay => stay.departure is none)
-  by_day = open.chunks_by(stay => stay.arrival.day).map(same_day => Lot {
-    rent_starts_on: Date.from_day_number(billing.first_rent_day(same_day[0])),
-    quantity: same_day.sum(stay => stay.quantity),
-  })
+  expected = open
+    .chunks_by(stay => (stay.arrival.day, billing.first_rent_day(stay)))
+    .map(alike => Lot {
+      rent_starts_on: Date.from_day_number(billing.first_rent_day(alike[0])),
+      quantity: alike.sum(stay => stay.quantity),
+    })
 
-  expect books.lots() == some(by_day.reversed())
+  expect books.lots() == some(expected.reversed())
 }
 
 // Each write saves all of the customer's lots again, and nothing limits the movements in a day.
-test "there's at most one lot for each day on which crates moved" (steps: List<Step>) {
-  books = ledger_of(steps)
-  expect books.lots() is some(lots) and lots.size <= books.ends.size
+test "each day has at most one lot, or two if transfers get fewer free days" (
+  steps: List<Step>,
+  days_fewer: Few,
+) {
+  books = ledger_of(steps, days_fewer)
+  expect books.lots() is some(lots)
+    and lots.size <= books.ends.size * if days_fewer == 0 { 1 } else { 2 }
 }

@@ -657,6 +657,35 @@ test "a day's transfers count as older than its drops" {
   })
 }
 
+test "a day's departures stay in the order that they were recorded" {
+  with_server(() => {
+    round = start_round()
+    ann = round.ann
+    _ = round.drop(ann, 3, "2027-01-01")
+    left = [
+      round.collect(ann, 1, "2027-01-10"),
+      ann.pass_to(round.bo, 1, "2027-01-10"),
+      round.collect(ann, 1, "2027-01-10"),
+    ]
+
+    stays = ann.client.get("/customers/{ann.id}/stays?from=2027-01-01")
+    for at, reply in left {
+      expect stays.int_at("items.{at}.departure_id") == reply.int_at("id")
+    }
+  })
+}
+
+test "terms from before transfers had their own free days give them a drop's" {
+  old_rows: Sql = """
+    insert into crate_type (name, value_cents) values ('Tray', 500);
+    insert into place (kind, name) values ('customer', 'Cafe');
+    insert into terms values (3, 1, '2027-01-01', 7, 10, 300)
+    """
+  test_db.run(main, database.Migrations.steps[..33], inserts: [old_rows], () => {
+    expect office().get("/customers/3/terms").int_at("items.0.transfer_free_days") == 7
+  })
+}
+
 test "the collection list has a transfer's crates while the same day's drop is still free" {
   with_server(() => {
     round = start_round(value_cents: 600)
