@@ -704,6 +704,67 @@ test "the collection list has a transfer's crates while the same day's drop is s
   })
 }
 
+// ## How much may be claimed
+
+// Drops fifty at Ann's, who passes one to Bo. Returns that transfer's id.
+fn Round.pass_one_of_fifty(self) -> Int {
+  _ = @drop(@ann, 50, "2027-01-01")
+  @ann.pass_to(@bo, 1, "2027-01-02").int_at("id")
+}
+
+test "the receiver of a transfer may only claim fewer than are recorded" {
+  with_server(() => {
+    round = start_round()
+    transfer = round.pass_one_of_fifty()
+    for client in [round.bo.client, office()] {
+      bo = Shop { id: round.bo.id, client }
+      expect conflict(bo.dispute(transfer, 100_000)) == "more_than_recorded"
+      expect conflict(bo.dispute(transfer, 2)) == "more_than_recorded"
+      expect conflict(bo.dispute(transfer, 1)) == "same_count"
+    }
+
+    draft = round.ann.preview("2027-01-31")
+    expect draft.int_at("lines.0.rent_cents") == 11_760 and draft.int_at("lines.0.disputed") == 0
+
+    // The older refusals come first, and the office may settle at more.
+    id = round.bo.dispute(transfer, 0).int_at("id")
+    expect conflict(round.bo.dispute(transfer, 2)) == "already_disputed"
+    expect settle(id, 3).status() == 200
+    expect conflict(round.bo.dispute(transfer, 4)) == "already_settled"
+  })
+}
+
+test "a customer can't claim that more crates left than they had that day" {
+  with_server(() => {
+    round = start_round()
+    ann = round.ann
+    _ = round.drop(ann, 50, "2027-01-01")
+    collection = round.collect(ann, 1, "2027-01-02").int_at("id")
+    drop = round.drop(ann, 20, "2027-01-03").int_at("id")
+    for client in [ann.client, office()] {
+      expect conflict(Shop { id: ann.id, client }.dispute(collection, 51)) == "not_enough_crates"
+    }
+
+    expect ann.dispute(collection, 50).status() == 201
+    draft = ann.preview("2027-01-31")
+    expect ["held", "disputed", "rent_cents"].map(field => draft.int_at("lines.0.{field}"))
+      == [20, 49, 4400]
+    expect conflict(ann.dispute(collection, 51)) == "already_disputed"
+    expect ann.dispute(drop, 500).status() == 201
+  })
+}
+
+test "what left on later days doesn't lower what the giver of a transfer may claim" {
+  with_server(() => {
+    round = start_round()
+    transfer = round.pass_one_of_fifty()
+    _ = round.collect(round.ann, 9, "2027-01-02")
+    _ = round.collect(round.ann, 40, "2027-01-03")
+    expect conflict(round.ann.dispute(transfer, 42)) == "not_enough_crates"
+    expect round.ann.dispute(transfer, 41).status() == 201
+  })
+}
+
 // ## What the database refuses, whoever writes to it
 
 // A refusal names a rule, but for a constraint it only gives the kind.
