@@ -765,6 +765,45 @@ test "what left on later days doesn't lower what the giver of a transfer may cla
   })
 }
 
+// How many of a customer's crates earn rent on the last day of January.
+fn Shop.on_rent(self) -> Int {
+  stays = @client.get("/customers/{@id}/stays?from=2027-01-31&through=2027-01-31")
+  List
+    .filled_by(stays.int_at("items.size"), i => {
+      stays.int_at("items.{i}.quantity") * stays.int_at("items.{i}.rent_days")
+    })
+    .sum()
+}
+
+test "no claim takes more of another's crates off rent than were ever recorded as passing" {
+  with_server(() => {
+    round = start_round()
+    shops = [round.ann, round.bo]
+    for shop in shops { _ = round.drop(shop, 200, "2027-01-01") }
+
+    var rng = random.new(each(0..4))
+    for _ in 0..10 {
+      (giver, by) = (rng.below(2), rng.below(2))
+      (recorded, corrected) = (1 + rng.below(5), rng.below(6))
+      day = "2027-01-{(1 + rng.below(31)).zero_pad(2)}"
+      transfer = shops[giver].pass_to(shops[1 - giver], recorded, day).int_at("id")
+
+      other = shops[1 - by]
+      before = other.on_rent()
+      claimed = [rng.below(7), rng.below(30), 100_000][rng.below(3)]
+      opened = shops[by].dispute(transfer, claimed)
+      expect before - other.on_rent() <= recorded
+      if opened.status() != 201 { continue }
+
+      // That still holds if the count is corrected while the dispute is open.
+      expect correct(transfer, corrected).status() == 200
+      in_dispute = other.on_rent()
+      expect settle(opened.int_at("id"), corrected).status() == 200
+      expect other.on_rent() - in_dispute <= max(recorded, corrected)
+    }
+  })
+}
+
 // ## What the database refuses, whoever writes to it
 
 // A refusal names a rule, but for a constraint it only gives the kind.
@@ -1174,19 +1213,32 @@ fn Books.recount(edit self, at: Int, quantity: Int) -> Bool {
 
 fn Books.dispute(edit self, at: Int, by: Place, claimed: Int) {
   move = @moves[at]
-  is_barred = claimed == move.quantity or @disputes.any(earlier => {
-    earlier.move == at
-      and earlier.by == by
-      and (earlier.settled_at else move.quantity) == move.quantity
-  })
-
-  status = if move.from != by and move.to != by { 404 } else if is_barred { 409 } else { 201 }
   reply = @shop(by).dispute(@ids[at], claimed)
-  expect reply.status() == status
-  if status == 201 {
+  if move.from != by and move.to != by {
+    expect reply.status() == 404
+  } else if @refusal(at, by, claimed) is some(code) {
+    expect conflict(reply) == code
+  } else {
+    expect reply.status() == 201
     @disputes.push(ModelDispute { move: at, by, claimed })
     @dispute_ids.push(reply.int_at("id"))
   }
+}
+
+// Why a party to the move may not claim this count.
+fn Books.refusal(self, at: Int, by: Place, claimed: Int) -> Text? {
+  move = @moves[at]
+  earlier = @disputes.filter(dispute => dispute.move == at and dispute.by == by)
+  kept = model.balance(@moves, move.crate_type, by, move.day)
+  if claimed == move.quantity { return "same_count" }
+  if earlier.any(dispute => dispute.settled_at is none) { return "already_disputed" }
+  if earlier.any(dispute => dispute.settled_at == move.quantity) { return "already_settled" }
+  if move.is_transfer() and move.to == by and claimed > move.quantity {
+    return "more_than_recorded"
+  }
+
+  if move.from == by and claimed > move.quantity + kept { return "not_enough_crates" }
+  none
 }
 
 fn Books.settle(edit self, at: Int, quantity: Int) {
@@ -1267,7 +1319,7 @@ fn Books.take_step(edit self, edit rng: random.Rng) {
   crate_type = if rng.below(3) == 0 { 2 } else { 1 }
   (day, quantity) = (1 + rng.below(9), rng.below(6))
   given = Move { crate_type, from: customer, to: truck, day, quantity: quantity + 1 }
-  match rng.below(18) {
+  match rng.below(19) {
     0..=2 => @record(Move { ..given, from: truck, to: customer, quantity: quantity + 3 })
     3 | 4 => @record(given)
     5..=7 => @record(Move { ..given, to: other }, is_by_office: rng.below(2) == 0)
@@ -1301,6 +1353,13 @@ fn Books.take_step(edit self, edit rng: random.Rng) {
       ]
       (from, to) = ends[rng.below(ends.size)]
       @record(Move { ..given, from, to })
+    }
+    17 => {
+      // This claims the most that could have left the giver, or one more.
+      at = @moves.find_last_where(move => move.from is :ann | :bo) else return
+      move = @moves[at]
+      most = move.quantity + model.balance(@moves, move.crate_type, move.from, move.day)
+      @dispute(at, if move.to == customer { customer } else { move.from }, most + quantity % 2)
     }
     else => @bill(customer, 1 + quantity)
   }
