@@ -7,11 +7,6 @@
   both transfers, and then correct that drop to zero.
 - **Should a transfer wait for the receiver to confirm it?** It doesn't here. It counts at once, and
   the receiver can dispute it.
-- **Should a dispute be refused if its count is impossible?** It isn't here. A customer who says that
-  100,000 crates left, where one is recorded, takes all that they had then off the rent and the
-  collection list until it's settled. The receiver of a transfer can do that to the giver, who sees it
-  on their bill but can't see the dispute. The alternative is to refuse more than the giver had, which
-  would tell the receiver how many that was.
 - **Should there be a limit on how many transfers and disputes a customer reports?** There's none
   here. With enough of them a customer can slow everyone's writes, and two together can make their
   histories too long to bill. README.md has the sizes. The office can revoke their tokens.
@@ -40,6 +35,8 @@
 8. No one customer or driver can shut me out by sending many requests at once.
 9. No transfer that I report lands on a day already billed to me, even if I send it while my
    statement is being issued.
+10. No claim that another customer opens takes more of my crates off rent than were ever recorded as
+    passing between us.
 
 ## Other rules
 - A day belongs to whoever has the crate when it ends. The day of arrival is the first free day, and
@@ -64,9 +61,13 @@
 - A movement is never deleted, and only its count changes. A correction or a settlement applies from
   the movement's own day, between the same two places. Crates that this puts back on a truck stay
   there until they're unloaded or written off.
-- A customer may dispute any movement to or from them, in either direction, and can't withdraw or
-  amend that. They can dispute it again only if its count changes to one that none of their disputes
-  was settled at.
+- A customer may dispute any movement to or from them, and can't withdraw or amend that. They can
+  dispute it again only if its count changes to one that none of their disputes was settled at.
+- A drop may be disputed in either direction. The receiver of a transfer may only claim fewer than
+  are recorded, or gets 409 `more_than_recorded`. For crates that left them, a customer may claim at
+  most the recorded count plus what they had of that type when that day ended, by the recorded counts,
+  or gets 409 `not_enough_crates`. These limits come after the other refusals, and also apply to the
+  office. They're only checked when a dispute is opened, and not on a settlement or a correction.
 - The disputed quantity is the gap between the lowest and highest counts given. It earns no rent,
   and no deposit on it is charged, refunded or forfeited. On a transfer that applies to both
   customers, and each one's dispute is settled separately. A correction closes no dispute.

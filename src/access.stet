@@ -186,6 +186,10 @@ pub fn stock_of(customer: ForCustomer) -> sql.Rows<Stock> {
 pub type DayEnds {}
 DayEnds is tables.Shared { name = "day_end" }
 
+pub fn day_ends_of(customer: ForCustomer) -> sql.Rows<DayEnds> {
+  DayEnds.rows().where("place_id = {customer.id}").read_only()
+}
+
 pub type AgreedTerms {}
 AgreedTerms is tables.Shared { name = "terms" }
 

@@ -337,5 +337,15 @@ pub Migrations is db.Schema {
       "add_transfer_free_days",
       "alter table terms add transfer_free_days bigint check (transfer_free_days between 0 and free_days)",
     ),
+    db_rules.on_insert(
+      "receiver_claims_no_more",
+      "dispute",
+      """
+        not exists (
+          select 1 from movement
+          where id = new.movement_id and kind = 'transfer' and to_id = new.customer_id
+            and quantity < new.claimed_quantity)
+        """,
+    ),
   ]
 }

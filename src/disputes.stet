@@ -9,7 +9,7 @@ import server/row
 import server/row_ids { Id }
 import server/verbs { Verbs }
 import ./access { Disputes, ForCustomer, Office, User }
-import ./ledger
+import ./ledger { Movement }
 import ./lots
 import ./units { Count, Note, Paging }
 
@@ -59,6 +59,10 @@ fn open_dispute(customer: ForCustomer, edit tx: Tx, new: NewDispute) -> Created<
     fail error.conflict("A dispute was settled at that count.", code: "already_settled")
   }
 
+  if new.quantity > movement.quantity {
+    check_higher_count(edit tx, customer, movement, new.quantity)
+  }
+
   opened = row.required(tx.execute_one<Dispute>("""
     insert into {disputes} (movement_id, customer_id, recorded_quantity, claimed_quantity, note)
     values ({movement.id}, {customer.id}, {movement.quantity}, {new.quantity}, {new.note})
@@ -66,6 +70,25 @@ fn open_dispute(customer: ForCustomer, edit tx: Tx, new: NewDispute) -> Created<
     """))
   lots.refresh_ends(edit tx, locked.held, movement)
   Created(opened)
+}
+
+// A higher count takes the extra crates off the giver's rent. So another customer may not claim
+// one, and the giver can't claim more than they had. A drop's giver is a truck, which pays no rent.
+fn check_higher_count(edit tx: Tx, customer: ForCustomer, movement: Movement, claimed: Count) {
+  if movement.from_id == customer.id {
+    kept = row.required(tx.one<Int>("""
+      select quantity from {access.day_ends_of(customer)}
+      where crate_type_id = {movement.crate_type_id} and day = {movement.day}
+      """))
+    if claimed > movement.quantity + kept {
+      fail error.conflict("That's more than the customer had that day.", code: "not_enough_crates")
+    }
+  } else if movement.kind == :transfer {
+    fail error.conflict(
+      "The receiver of a transfer may only claim fewer than are recorded.",
+      code: "more_than_recorded",
+    )
+  }
 }
 
 data Filter is http.Query { status: Status?, customer_id: Int? }

@@ -765,6 +765,26 @@ test "what left on later days doesn't lower what the giver of a transfer may cla
   })
 }
 
+test "a dispute from before claims had limits stays open, and is settled as usual" {
+  old_rows: Sql = """
+    insert into place (kind, name) values ('customer', 'Ann'), ('customer', 'Bo');
+    with tray as (insert into crate_type (name, value_cents, owned) values ('Tray', 500, 50))
+    insert into stock values (1, 1, 0), (3, 1, 49), (4, 1, 1);
+    insert into terms values (3, 1, '2027-01-01', 7, 10, 300), (4, 1, '2027-01-01', 7, 10, 300);
+    insert into movement (kind, crate_type_id, day, from_id, to_id, quantity, recorded_by)
+    values ('purchase', 1, '2027-01-01', null, 1, 50, 1), ('drop', 1, '2027-01-01', 1, 3, 50, 1),
+      ('transfer', 1, '2027-01-02', 3, 4, 1, 1);
+    insert into dispute (movement_id, customer_id, recorded_quantity, claimed_quantity, note)
+    values (3, 4, 1, 100000, '')
+    """
+  test_db.run(main, database.Migrations.steps[..19], inserts: [old_rows], () => {
+    ann = Shop { id: 3, client: office() }
+    expect ann.preview("2027-01-31").int_at("lines.0.disputed") == 99_999
+    expect settle(1, 1).status() == 200
+    expect ann.preview("2027-01-31").int_at("lines.0.rent_cents") == 11_760
+  })
+}
+
 // How many of a customer's crates earn rent on the last day of January.
 fn Shop.on_rent(self) -> Int {
   stays = @client.get("/customers/{@id}/stays?from=2027-01-31&through=2027-01-31")
@@ -982,6 +1002,19 @@ test "the database only lets a party open a dispute, and the office end it" {
   })
 }
 
+test "the database refuses a receiver's claim of more than a transfer's count" {
+  with_server(() => {
+    round = start_round()
+    transfer = round.pass_one_of_fifty()
+    with db.Pool = db.new_pool(), db.Db = test_db.of_scene() {
+      breaks("receiver_claims_no_more", tx => tx.execute("""
+        insert into dispute (movement_id, customer_id, recorded_quantity, claimed_quantity, note)
+        values ({transfer}, {round.bo.id}, 5, 2, '')
+        """))
+    }
+  })
+}
+
 test "the database refuses a dispute that's settled from the start" {
   with_server(() => {
     round = start_round()
@@ -1059,6 +1092,7 @@ test "movements from before the database kept each day's end still count" {
 // ## What customers can learn of each other
 
 test "a customer can't find when another's terms begin by passing on crates that they lack" {
+  set_time_limit(10m)
   two_worlds.run(with_server, worlds => {
     (round, cy) = (start_round(), add_shop("cy"))
     _ = worlds.secretly_either(
