@@ -1091,6 +1091,41 @@ test "movements from before the database kept each day's end still count" {
 
 // ## What customers can learn of each other
 
+test "each party to a transfer sees the other's disputes of it, without their notes" {
+  with_server(() => {
+    (round, cy) = (start_round(), add_shop("cy"))
+    (ann, bo) = (round.ann, round.bo)
+    transfer = round.pass_one_of_fifty()
+    id = bo.dispute(transfer, 0, "Never came").int_at("id")
+    open = ann.client.get("/disputes")
+    fields = ["id", "customer_id", "recorded_quantity", "claimed_quantity"]
+    expect open.int_at("items.size") == 1 and not open.body.contains("note")
+    expect fields.map(field => open.int_at("items.0.{field}")) == [id, bo.id, 1, 0]
+    for client in [bo.client, office()] {
+      expect client.get("/disputes").text_at("items.0.note") == "Never came"
+    }
+
+    _ = settle(id, 0, "Bo is right")
+    expect bo.dispute(round.drop(bo, 5, "2027-01-03").int_at("id"), 4).status() == 201
+    settled = ann.client.get("/disputes")
+    expect settled.int_at("items.size") == 1 and not settled.body.contains("note")
+    expect settled.text_at("items.0.status") == "settled"
+    for client in [bo.client, office()] {
+      expect client.get("/disputes").text_at("items.0.settlement_note") == "Bo is right"
+    }
+
+    // The filter says whose dispute it is, and shows no others.
+    _ = ann.dispute(transfer, 1, "It went")
+    by_ann = bo.client.get("/disputes?customer_id={ann.id}")
+    expect by_ann.int_at("items.size") == 1 and not by_ann.body.contains("note")
+    expect ann.client.get("/disputes?customer_id={bo.id}").body == settled.body
+    expect ann.client.get("/disputes?status=open").text_at("items.0.note") == "It went"
+    for query in ["", "?customer_id={bo.id}"] {
+      expect cy.client.get("/disputes{query}").int_at("items.size") == 0
+    }
+  })
+}
+
 test "a customer can't find when another's terms begin by passing on crates that they lack" {
   set_time_limit(10m)
   two_worlds.run(with_server, worlds => {

@@ -132,11 +132,16 @@ pub fn correct(movement_id: Int, quantity: Int) -> Reply {
   office().post("/movements/{movement_id}/corrections", count(quantity))
 }
 
-pub fn Shop.dispute(self, movement_id: Int, quantity: Int) -> Reply {
-  body = with_field(count(quantity), "movement_id", movement_id)
+fn noted(quantity: Int, note: Str) -> Text {
+  if note.is_empty() { return count(quantity) }
+  json.object().int("quantity", quantity).text("note", note).finish()
+}
+
+pub fn Shop.dispute(self, movement_id: Int, quantity: Int, note: Str = "") -> Reply {
+  body = with_field(noted(quantity, note), "movement_id", movement_id)
   @client.post("/customers/{@id}/disputes", body)
 }
 
-pub fn settle(dispute_id: Int, quantity: Int) -> Reply {
-  office().post("/disputes/{dispute_id}/settlement", count(quantity))
+pub fn settle(dispute_id: Int, quantity: Int, note: Str = "") -> Reply {
+  office().post("/disputes/{dispute_id}/settlement", noted(quantity, note))
 }
