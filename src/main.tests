@@ -1148,18 +1148,18 @@ fn begin_terms(shop: Shop, day: Str) -> Reply {
   shop.client.get("/customers/{shop.id}/terms")
 }
 
-test "a customer can't tell another's prices, counts, disputes or bills" {
+test "a customer can't tell another's prices, counts, disputes, notes or bills" {
   set_time_limit(10m)
   two_worlds.run(with_server, worlds => {
     round = start_round()
     (ann, bo) = (round.ann, round.bo)
     for shop in [ann, bo] { _ = round.drop(shop, 10, "2027-01-04") }
-    _ = ann.pass_to(bo, 2, "2027-01-05")
+    transfer = ann.pass_to(bo, 2, "2027-01-05").int_at("id")
     _ = worlds.secretly_either(
       owner: ann.client,
       outsiders: [bo.client, anonymous()],
-      () => do_business(round, 3, "2027-01-15"),
-      () => do_business(round, 6, "2027-01-25"),
+      () => do_business(round, transfer, 3, "2027-01-15"),
+      () => do_business(round, transfer, 6, "2027-01-25"),
     )
 
     worlds.also_get([ann, bo].map(shop => "/customers/{shop.id}/stays?from=2027-01-01"))
@@ -1167,12 +1167,16 @@ test "a customer can't tell another's prices, counts, disputes or bills" {
 }
 
 // Ids come from counters, which everyone can see. So this adds the same rows whatever it's given.
-fn do_business(round: Round, size: Int, day: Str) -> Reply {
+fn do_business(round: Round, transfer: Int, size: Int, day: Str) -> Reply {
   set_terms(round.ann, day, free_days: size, rent: size, deposit: size)
   drop = round.drop(round.ann, 10 * size, day).int_at("id")
   collection = round.collect(round.ann, size, day).int_at("id")
   expect settle(round.ann.dispute(drop, 9 * size).int_at("id"), 9 * size).status() == 200
   expect round.ann.dispute(collection, 2 * size).status() == 201
+
+  // Bo sees this dispute, so only its notes differ.
+  of_transfer = round.ann.dispute(transfer, 3, "Ask about {day}").int_at("id")
+  expect settle(of_transfer, 3, "Asked about {day}").status() == 200
   round.ann.bill(day)
 }
 
@@ -1473,6 +1477,23 @@ fn Books.compare_bills(self) {
   }
 }
 
+// A customer sees every dispute over a movement of theirs, and the notes on just their own.
+fn Books.compare_disputes(self) {
+  for customer in [Place.ann, :bo] {
+    list = @shop(customer).client.get("/disputes")
+    var seen = 0
+    for at, dispute in @disputes {
+      move = @moves[dispute.move]
+      if move.from != customer and move.to != customer { continue }
+      expect list.int_at("items.{seen}.id") == @dispute_ids[at]
+      expect list.json_at("items.{seen}").contains("note") == (dispute.by == customer)
+      seen += 1
+    }
+
+    expect list.int_at("items.size") == seen
+  }
+}
+
 fn open_books() -> Books {
   var books = Books { round: start_round(), lorry: add_named("/trucks", "Lorry") }
   _ = add_crate_type("Pallet", value_cents: 4000)
@@ -1500,6 +1521,7 @@ test "counts, bills and the collection list agree with a model that follows each
       if step % 4 == 0 {
         books.compare_counts()
         books.compare_bills()
+        books.compare_disputes()
       }
     }
   })
