@@ -37,6 +37,7 @@
    statement is being issued.
 10. No claim that another customer opens takes more of my crates off rent than were ever recorded as
     passing between us.
+11. Another customer never reads the notes on my disputes.
 
 ## Other rules
 - A day belongs to whoever has the crate when it ends. The day of arrival is the first free day, and
@@ -71,6 +72,8 @@
 - The disputed quantity is the gap between the lowest and highest counts given. It earns no rent,
   and no deposit on it is charged, refunded or forfeited. On a transfer that applies to both
   customers, and each one's dispute is settled separately. A correction closes no dispute.
+- Each party to a transfer finds the other's disputes of it in `GET /disputes`, open or settled,
+  without `note` and `settlement_note`. The `customer_id` filter means whose dispute it is.
 - Stock and `/crates` show the recorded counts. Statements, stays and the collection list leave out
   what's disputed.
 - A first statement starts at the customer's first movement, and each later one on the day after the

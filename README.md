@@ -56,7 +56,7 @@ and `next`. Send an `Idempotency-Key` header to make a write safe to retry.
 | `GET /movements`, `/movements/:id` | `?place_id=&crate_type_id=` | Its customers, its driver |
 | `GET`, `POST /movements/:id/corrections` | `quantity`, optional `note` | They read |
 | `POST /customers/:id/disputes` | `movement_id`, `quantity`, optional `note` | Customer |
-| `GET /disputes` | `?status=open&customer_id=` | Customer |
+| `GET /disputes` | `?status=open&customer_id=` | Customer, who also sees the other party's to a transfer, without notes |
 | `POST /disputes/:id/settlement` | `quantity`, optional `note` | |
 | `GET /stock` | Each type at the depot, on trucks, with customers and lost | |
 | `GET /trucks/:id/crates` | | Drivers |

@@ -13,6 +13,7 @@ import server/row
 import server/row_ids
 import server/tables
 import server/verbs
+import ./disputes { Dispute }
 
 // ## Callers
 
@@ -253,12 +254,23 @@ pub fn disputes_of(customer: ForCustomer) -> sql.Writable<Disputes, sql.Everyone
   Disputes.rows().restrict_to("customer_id = {customer.id}")
 }
 
-pub fn disputes_seen_by(user: User) -> sql.Rows<Disputes> {
-  match user.role {
-    :office => Disputes.rows().read_only()
-    :driver => fail error.forbidden()
-    :customer => Disputes.rows().where("customer_id = {user.customer_id}").read_only()
-  }
+// A customer sees their own, and the other party's to a transfer, but not the notes on those.
+pub fn disputes_seen_by(user: User) -> sql.Rows<Dispute> {
+  if user.role == :driver { fail error.forbidden() }
+  if user.role == :office { return "select * from {Disputes.rows()}" }
+
+  me = user.customer_id
+  seen = Disputes.rows().where_any([
+    "customer_id = {me}",
+    "movement_id in (select movement.id from {movements_seen_by(user)} where kind = 'transfer')",
+  ])
+  """
+    select id, movement_id, customer_id, status, recorded_quantity, claimed_quantity, opened_at,
+      settled_quantity, settled_by, settled_at,
+      case when customer_id = {me} then note end as note,
+      case when customer_id = {me} then settlement_note end as settlement_note
+    from {seen}
+    """
 }
 
 pub type Lots {}

@@ -19,18 +19,19 @@ pub fn add_routes(edit router: http.Router<Text>) {
   router.change("POST /disputes/:id/settlement", settle)
 }
 
-type Status = open | settled
-Status is Json, Row
+pub type Status = open | settled
+pub Status is Json, Row
 
-// `recorded_quantity` is the count that stood when the dispute was opened.
-data Dispute is Json, Row {
+// `recorded_quantity` is the count that stood when the dispute was opened. The notes are none
+// for another customer.
+pub data Dispute is Json, Row {
   id: Id<Disputes>,
   movement_id: Int,
   customer_id: Int,
   status: Status,
   recorded_quantity: Int,
   claimed_quantity: Int,
-  note: Text,
+  note: Text?,
   opened_at: Moment,
   settled_quantity: Int?,
   settlement_note: Text?,
