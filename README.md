@@ -2,7 +2,7 @@
 
 An HTTP service on Postgres that tracks interchangeable returnable crates. It matches returns to the
 oldest drops, charges rent after each contract's free days, refunds deposits, and leaves disputed
-crates off the bill until the office settles them. NOTES.md has the finer rules and open questions.
+crates off the bill until the office settles them. NOTES.md has the finer rules.
 
 ## Running it
 
@@ -93,6 +93,9 @@ These times are from a machine with four cores.
   before it, the line comes to all the rent and deposits owed through its last day.
 - Wherever between the parties' counts the disputes are settled, no day's rent comes out lower than
   it was while they were open. And no more crates were left out of rent than are in dispute.
+- The other party's claim about a transfer lowers no day's count of undisputed crates, which are the
+  only ones that earn rent, by more than the highest count that the transfer has had. This assumes that
+  a receiver claims no more than is recorded, which the database checks when a dispute is opened.
 - A deposit is charged on exactly the lowest count given for an arrival. A departure refunds or
   forfeits no more deposits than its lowest count, and exactly that many unless, by the lowest counts,
   more crates have left than came. Settling can change which crates those were, and so their price.

@@ -134,6 +134,51 @@ pub proof fn only_disputed_crates_are_left_out(entries: [Entry], settled: [Event
   }
 }
 
+// Says that `after` is `before` with one more claim about the movement at `at`.
+pub spec fn adds_claim(before: [Entry], after: [Entry], at: Int, claimed: Count) -> Bool {
+  after.size == before.size and every i in 0..before.size {
+    after[i].recorded == before[i].recorded
+      and after[i].claimed
+        == if i == at { before[i].claimed + [claimed] } else { before[i].claimed }
+  }
+}
+
+// The other party's claim about a transfer takes no more of this customer's crates off the rent
+// than the highest count that it has had, on any day and whatever else is in dispute.
+pub proof fn claim_takes_no_more_than_passed(
+  before: [Entry],
+  after: [Entry],
+  at: Int,
+  claimed: Count,
+  highest: Int,
+  day: Int,
+) {
+  require 0 <= at < before.size, adds_claim(before, after, at, claimed)
+  require before[at].recorded.quantity <= highest
+
+  // A giver may claim any count. The database checks a receiver's, as `receiver_claims_no_more`.
+  require before[at].recorded.way is :arrived(_) or claimed <= highest
+  claim undisputed_on(after, day) >= undisputed_on(before, day) - highest
+
+  one_count_differs(least_kept(before), least_kept(after), at, highest, day)
+}
+
+proof fn one_count_differs(before: [Event], after: [Event], at: Int, most: Int, day: Int) {
+  require after.size == before.size, at >= 0, most >= 0
+  require every i in 0..before.size {
+    after[i].day == before[i].day
+      and after[i].way == before[i].way
+      and (after[i].quantity - before[i].quantity).abs() <= if i == at { most } else { 0 }
+  }
+
+  claim on_hand(after, day) >= on_hand(before, day) - if at < before.size { most } else { 0 }
+
+  if before.size > 0 {
+    last = before.size - 1
+    one_count_differs(before[..last], after[..last], at, most, day)
+  }
+}
+
 // What the ledger has with the customer when `day` ends.
 pub spec fn recorded_balance(entries: [Entry], day: Int) -> Int {
   entries.sum(entry => {
