@@ -1,25 +1,7 @@
 # Notes
 
 ## Open questions for the owner
-- **Should the office be able to correct several movements at once?** It can't here. Once crates that
-  went back and forth have been collected, neither transfer can be corrected or settled to zero, since
-  each alone leaves a customer short. The way round is to record a drop that covers the gap, correct
-  both transfers, and then correct that drop to zero.
-- **Should a transfer wait for the receiver to confirm it?** It doesn't here. It counts at once, and
-  the receiver can dispute it.
-- **Should there be a limit on how many transfers and disputes a customer reports?** There's none
-  here. With enough of them a customer can slow everyone's writes, and two together can make their
-  histories too long to bill. README.md has the sizes. The office can revoke their tokens.
-- **May a customer who has crates learn that another has no terms yet?** They may here, since their
-  transfer is refused for that reason. By trying earlier days on which they had crates, they can find
-  the day that those terms begin, though not the prices. The first try that isn't refused is a real
-  transfer, which the receiver and the office see.
-- **May a late count or a settlement reach into days that were already billed?** It may here. An
-  issued statement never changes, so the difference goes on each customer's next one. Until then,
-  two issued statements can charge two customers for the same crate and day. The alternative is to
-  hold back the new charge until the credit has been issued.
-- **What makes a customer worth a collection trip?** Here it's the replacement value of the
-  undisputed crates that they've kept past their free days. Distance isn't known.
+None.
 
 ## What must always hold
 1. No crate appears or vanishes. For each type, the depot, the trucks, the customers and the
@@ -55,13 +37,20 @@
 - A movement may be dated from 2000 through today. One that would leave any place short, then or on
   a later day, gets 409, and so does such a correction or settlement. The office first records or
   corrects whatever explains the difference.
+- A transfer counts at once, and needs no confirmation. Transfers and disputes aren't limited in
+  number. A customer who has crates may learn from `no_terms` that another has none yet, and so when
+  they begin.
+- Drivers' and the office's late entries, corrections and settlements may reach days that were billed.
+  The difference goes on each customer's next statement.
 - A transfer that a customer dates on or before the last day of their own latest statement gets 409
   `already_billed`, ahead of `not_enough_crates` and `no_terms`. The receiver's statements play no
   part, and the office may record it. A customer's transfer waits while their statement is issued.
 - Any driver may use any truck. Only the office records purchases, losses and finds.
 - A movement is never deleted, and only its count changes. A correction or a settlement applies from
   the movement's own day, between the same two places. Crates that this puts back on a truck stay
-  there until they're unloaded or written off.
+  there until they're unloaded or written off. The office corrects one movement at a time, so to undo
+  a round trip whose crates were collected, it records a drop that covers the gap, and corrects that
+  to zero last.
 - A customer may dispute any movement to or from them, and can't withdraw or amend that. They can
   dispute it again only if its count changes to one that none of their disputes was settled at.
 - A drop may be disputed in either direction. The receiver of a transfer may only claim fewer than
@@ -78,8 +67,8 @@
   what's disputed.
 - A first statement starts at the customer's first movement, and each later one on the day after the
   last. A negative total is a credit. Payments aren't tracked.
-- On the collection list, crates are overdue from their first day of rent. In a tie, the customer
-  who has been overdue longest comes first.
+- The collection list ranks customers by the replacement value of their overdue crates, which are
+  overdue from their first day of rent. In a tie, whoever has been overdue longest comes first.
 - A movement has at most 100,000 crates, a price at most 1,000,000 cents, and terms at most 3,650
   free days.
 - A driver, or a customer with all their accounts, may have six requests open on each copy of the

@@ -104,8 +104,8 @@ These times are from a machine with four cores.
 on trucks or lost are together no more than had been bought. So no crate earns rent from two
 customers, whatever is in dispute. This assumes that no customer ends a day short, which the database
 checks, and that each one's history is read as their own rows of the ledger, which is tested. It's
-about the ledger at one moment: after a late entry, a statement that was already issued stands until
-the next one corrects it.
+about the ledger at one moment: after a late entry by a driver or the office, a correction or a
+settlement, a statement that was already issued stands until the next one corrects it.
 
 **Also proved:** the ledger only looks for the receiver's terms once it has taken the crates from the
 giver.
@@ -121,22 +121,29 @@ an amount too large for 64 bits fails its request, and so does a history that's 
 - Each drop and transfer has terms, which can't be deleted or given another start.
 - A statement begins on the day after the customer's last, and its total is that of its lines. It and
   its lines can't be edited or deleted, and no line can be added later.
+- Only the office records a transfer on a day that the giver's issued statements cover.
+- `transfer_free_days` is from 0 to the same terms' `free_days`.
 - A dispute begins open, for a party to the movement, and its count can't be amended. It's settled
-  once, by an office account, at the count that the movement then has.
+  once, by an office account, at the count that the movement then has. A transfer's receiver can't
+  open one for more than is recorded.
 
 **Only tested:**
 - The SQL, including reading a history, finding the terms in force for an arrival, and reading the
   earlier total; saving and showing a statement; `/stays`; and the collection list. A model that
   follows each crate is compared with every amount on every statement, and with every place's counts,
   over two crate types, two trucks and changing terms.
+- Which free days an arrival gets, and that a day's transfers come before its drops, by that model.
+  Drawn transfers test that with `transfer_free_days` 0, passing crates around lowers no rent.
+- The limit on a claim about crates that left, and which disputes a customer sees, by that model.
+- That a transfer which is sent while its giver's statement is being issued is on it or is refused.
 - The lots behind the collection list. Writes work them out without the proved matching, so generated
   histories compare the two.
 - Who may do what, by trying each route as each kind of caller.
-- That replies to a customer don't depend on another's prices, counts, disputes or bills, or on when
-  their terms begin if the caller has no crates to pass on. The exception is a dispute over a transfer
-  between the two, which shows on both bills. Timing isn't tested. Ids come from counters, so they
-  show how many records there are, and a transfer shows whether an id is a customer's. NOTES.md says
-  what a customer who has crates can learn.
+- That replies to a customer don't depend on another's prices, counts, disputes, notes or bills, or on
+  when their terms begin if the caller has no crates to pass on. The exception is a dispute over a
+  transfer between the two, which both see, though not each other's notes. Timing isn't tested. Ids
+  come from counters, so they show how many records there are, and a transfer shows whether an id is a
+  customer's. NOTES.md says what a customer who has crates can learn.
 - Races and retries, in simulation and with two real servers.
 - That one customer or driver can't take all of a server's connections to the database. Three of them
   together can, and so can the office.
