@@ -81,6 +81,7 @@ These times are from a machine with four cores.
   movements, or with crates from 15,000 drops.
 - A write takes longer the further back it's dated, and the more open disputes the customer has:
   0.3 s with 40,000 of them.
+- A customer's list of disputes looks for their transfers, which takes 80 ms among 324,000 movements.
 
 ## How sure it is
 
