@@ -159,24 +159,6 @@ pub proof fn claim_takes_no_more_than_passed(
   // A giver may claim any count. The database checks a receiver's, as `receiver_claims_no_more`.
   require before[at].recorded.way is :arrived(_) or claimed <= highest
   claim undisputed_on(after, day) >= undisputed_on(before, day) - highest
-
-  one_count_differs(least_kept(before), least_kept(after), at, highest, day)
-}
-
-proof fn one_count_differs(before: [Event], after: [Event], at: Int, most: Int, day: Int) {
-  require after.size == before.size, at >= 0, most >= 0
-  require every i in 0..before.size {
-    after[i].day == before[i].day
-      and after[i].way == before[i].way
-      and (after[i].quantity - before[i].quantity).abs() <= if i == at { most } else { 0 }
-  }
-
-  claim on_hand(after, day) >= on_hand(before, day) - if at < before.size { most } else { 0 }
-
-  if before.size > 0 {
-    last = before.size - 1
-    one_count_differs(before[..last], after[..last], at, most, day)
-  }
 }
 
 // What the ledger has with the customer when `day` ends.
