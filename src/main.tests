@@ -301,13 +301,17 @@ test "the receiver's statements don't stop a transfer" {
 }
 
 test "a transfer that's sent while a statement is being issued is either on it or refused" {
+  has_head_start = each(false, true)  // Without one, the transfer loses the race.
   with_server(() => {
     round = start_round()
     _ = round.drop(round.ann, 10, "2027-01-01")
     (issued, passed) = simulate(
       only: [],
       () => tasks.all(
-        () => round.ann.bill("2027-01-31"),
+        () => {
+          if has_head_start { _ = tasks.sleep(1s) }
+          round.ann.bill("2027-01-31")
+        },
         () => round.ann.pass_to(round.bo, 10, "2027-01-02"),
       ),
     )
