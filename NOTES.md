@@ -20,11 +20,16 @@ None.
 10. No claim that another customer opens takes more of my crates off rent than were ever recorded as
     passing between us.
 11. Another customer never reads the notes on my disputes.
+12. I'm never credited more for recovered crates than I was charged for losing them, in fees and
+    forfeited deposits, whatever is disputed or corrected.
+13. A count of my crates changes no stock and no bill until the office accepts it.
+14. At the moment a count is accepted, the books for its day equal it. It's booked once, even if
+    requests race.
 
 ## Other rules
 - A day belongs to whoever has the crate when it ends. The day of arrival is the first free day, and
   the day of leaving isn't charged. Within a day, arrivals count before departures. Of its arrivals,
-  transfers count as older than drops, and otherwise the first recorded is older.
+  recoveries count as oldest, then transfers, then drops, and otherwise the first recorded is older.
 - Crates that arrive by transfer begin their free days again, and get the receiver's
   `transfer_free_days`. That runs from 0 to the same terms' `free_days`, which it equals if it's left
   out. Anything else gets 400, including null.
@@ -33,10 +38,29 @@ None.
   as `not_enough_crates`. Terms sent again for the same start day replace the old.
 - A deposit is charged on arrival. It's refunded at the price paid when the crates are collected or
   passed on, and forfeited when they're written off, which also ends their rent. Crates that are
-  found go to the depot, and refund nothing.
-- A movement may be dated from 2000 through today. One that would leave any place short, then or on
-  a later day, gets 409, and so does such a correction or settlement. The office first records or
-  corrects whatever explains the difference.
+  found at the depot refund nothing.
+- A loss fee is charged on exactly the crates whose deposits are forfeited, on the day of the loss,
+  at the terms they arrived under. `loss_fee_cents` is 0 if it's left out, even where the terms replace
+  ones that had a fee. Null gets 400.
+- A recovery takes crates from the losses to a customer. Through any day, by the recorded counts, a
+  customer's recoveries of a type can't exceed their own losses of it. A recovery, correction or
+  settlement that would break this gets 409 `more_than_lost`, ahead of `not_enough_crates`.
+- Recovered crates arrive anew, with that day's terms and a new deposit, but no free days. Each earns,
+  on its day, a credit of the fee and deposit of the earliest lost crate of that type not yet
+  credited, among those that the customer has forfeited by that day's end. If there's none, it earns
+  no credit, even from a later loss.
+- A count of a customer's crates says what was there when its day ended. Its `recorded` is their
+  balance then, by the recorded counts. That follows the books while it's open, and then stays as it
+  was just before the office accepted or rejected it. Counts are listed in the order they were sent.
+- Accepting a count records the difference on the count's day, as the office's own loss or recovery,
+  which `movement_id` names. That field is left out if there's none. The movement may be disputed or
+  corrected like any other, and later entries don't change it.
+- Closing a count again gets 409 `already_closed`. Otherwise, accepting gets 409 `later_count` if one
+  of a later day was accepted for that customer and type, and then any refusal that its movement
+  would, including 400 for over 100,000 crates. A refused count stays open.
+- A movement or a count may be dated from 2000 through today. A movement that would leave any place
+  short, then or on a later day, gets 409, and so does such a correction or settlement. The office
+  first records or corrects whatever explains the difference.
 - A transfer counts at once, and needs no confirmation. Transfers and disputes aren't limited in
   number. A customer who has crates may learn from `no_terms` that another has none yet, and so when
   they begin.
@@ -53,13 +77,13 @@ None.
   to zero last.
 - A customer may dispute any movement to or from them, and can't withdraw or amend that. They can
   dispute it again only if its count changes to one that none of their disputes was settled at.
-- A drop may be disputed in either direction. The receiver of a transfer may only claim fewer than
-  are recorded, or gets 409 `more_than_recorded`. For crates that left them, a customer may claim at
-  most the recorded count plus what they had of that type when that day ended, by the recorded counts,
-  or gets 409 `not_enough_crates`. These limits come after the other refusals, and also apply to the
-  office. They're only checked when a dispute is opened, and not on a settlement or a correction.
-- The disputed quantity is the gap between the lowest and highest counts given. It earns no rent,
-  and no deposit on it is charged, refunded or forfeited. On a transfer that applies to both
+- A drop or a recovery may be disputed in either direction. The receiver of a transfer may only claim
+  fewer than are recorded, or gets 409 `more_than_recorded`. For crates that left them, a customer may
+  claim at most the recorded count plus what they had of that type when that day ended, by the recorded
+  counts, or gets 409 `not_enough_crates`. These limits come after the other refusals, and also apply to
+  the office. They're only checked when a dispute is opened, and not on a settlement or a correction.
+- The disputed quantity is the gap between the lowest and highest counts given. It brings no rent, fee
+  or credit, and no deposit on it is charged, refunded or forfeited. On a transfer that applies to both
   customers, and each one's dispute is settled separately. A correction closes no dispute.
 - Each party to a transfer finds the other's disputes of it in `GET /disputes`, open or settled,
   without `note` and `settlement_note`. The `customer_id` filter means whose dispute it is.
@@ -69,8 +93,8 @@ None.
   last. A negative total is a credit. Payments aren't tracked.
 - The collection list ranks customers by the replacement value of their overdue crates, which are
   overdue from their first day of rent. In a tie, whoever has been overdue longest comes first.
-- A movement has at most 100,000 crates, a price at most 1,000,000 cents, and terms at most 3,650
-  free days.
+- A movement or a count has at most 100,000 crates, a price or a fee at most 1,000,000 cents, and
+  terms at most 3,650 free days.
 - A driver, or a customer with all their accounts, may have six requests open on each copy of the
   server. Any more get 429 and change nothing.
 - `ADMIN_TOKEN` can only be revoked by changing that setting.
