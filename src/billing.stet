@@ -1,4 +1,5 @@
-// Works out rent and deposits from one customer's stays of one crate type. Amounts are in cents.
+// Works out rent, deposits and fees from one customer's stays of one crate type. Amounts are in
+// cents.
 import json { Json }
 import sql { Row }
 import time { DayNumber }
@@ -98,6 +99,14 @@ fn deposit_forfeited(stay: Stay, period: Period) -> Int {
   }
 }
 
+fn loss_fee(stay: Stay, period: Period) -> Int {
+  if stay.departure is some(left) and left.is_lost and period.has(left.day) {
+    stay.quantity * stay.arrival.terms.loss_fee_cents
+  } else {
+    0
+  }
+}
+
 // A forfeited deposit was paid when its crates arrived, so it's only shown, and adds nothing.
 pub data Charges is Json, Row {
   crate_days: Int,
@@ -105,6 +114,7 @@ pub data Charges is Json, Row {
   deposits_cents: Int,
   refunds_cents: Int,
   forfeited_cents: Int,
+  loss_fees_cents: Int,
   correction_cents: Int,
   total_cents: Int,
 }
@@ -125,6 +135,7 @@ spec fn deposit_owed(stay: Stay, day: Int) -> Int {
 spec fn owed(stays: Stays, day: Int) -> Int {
   stays.for_rent.sum(stay => rent_owed(stay, day))
     + stays.for_deposits.sum(stay => deposit_owed(stay, day))
+    + loss_fees(stays.for_deposits, 0, day)
 }
 
 // The deposits that were paid on the crates that came in the period.
@@ -151,6 +162,17 @@ spec fn deposits_out(stays: [Stay], period: Period, is_lost: Bool) -> Int {
   })
 }
 
+// The fees on the crates that were lost from the first day through the last.
+spec fn loss_fees(stays: [Stay], first: Int, last: Int) -> Int {
+  stays.sum(stay => {
+    if stay.departure is some(left) and left.is_lost and first <= left.day <= last {
+      stay.quantity * stay.arrival.terms.loss_fee_cents
+    } else {
+      0
+    }
+  })
+}
+
 // What each amount on a statement's line has to be.
 pub spec fn Charges.are_right(self, stays: Stays, period: Period, billed: Int) -> Bool {
   @crate_days == period.days().sum(day => rented_on(stays.for_rent, day))
@@ -158,6 +180,7 @@ pub spec fn Charges.are_right(self, stays: Stays, period: Period, billed: Int) -
     and @deposits_cents == deposits_in(stays.for_deposits, period)
     and @refunds_cents == deposits_out(stays.for_deposits, period, is_lost: false)
     and @forfeited_cents == deposits_out(stays.for_deposits, period, is_lost: true)
+    and @loss_fees_cents == loss_fees(stays.for_deposits, period.first, period.last)
     and @correction_cents == owed(stays, period.first - 1) - billed
     and @total_cents == owed(stays, period.last) - billed
 }
@@ -177,16 +200,24 @@ pub fn charges(stays: Stays, period: Period, billed: Int) -> Charges {
   // Together with the earlier statements, this bills each day exactly once.
   claim billed + result.total_cents == owed(stays, period.last)
   claim result.total_cents
-    == result.rent_cents + result.deposits_cents - result.refunds_cents + result.correction_cents
+    == result.rent_cents
+      + result.deposits_cents
+      - result.refunds_cents
+      + result.loss_fees_cents
+      + result.correction_cents
   claim result.are_right(stays, period, billed)
 
   rent_cents = stays.for_rent.sum(stay => rent(stay, period))
   deposits_cents = stays.for_deposits.sum(stay => deposit_charged(stay, period))
   refunds_cents = stays.for_deposits.sum(stay => deposit_refunded(stay, period))
+  loss_fees_cents = stays.for_deposits.sum(stay => loss_fee(stay, period))
+  period_cents = rent_cents + deposits_cents - refunds_cents + loss_fees_cents
 
   earlier = Period { first: 0, last: period.first - 1 }
   earlier_cents = stays.for_rent.sum(stay => rent(stay, earlier)) + stays.for_deposits.sum(
-    stay => deposit_charged(stay, earlier) - deposit_refunded(stay, earlier)
+    stay => deposit_charged(stay, earlier)
+      - deposit_refunded(stay, earlier)
+      + loss_fee(stay, earlier)
   )
   correction_cents = earlier_cents - billed
   prove every stay in stays.for_rent {
@@ -197,7 +228,7 @@ pub fn charges(stays: Stays, period: Period, billed: Int) -> Charges {
 
   // These two steps keep the proof short.
   prove earlier_cents == owed(stays, period.first - 1)
-  prove earlier_cents + rent_cents + deposits_cents - refunds_cents == owed(stays, period.last)
+  prove earlier_cents + period_cents == owed(stays, period.last)
   proof days_add_up(stays.for_rent, period.first, period.last)
 
   Charges {
@@ -206,7 +237,8 @@ pub fn charges(stays: Stays, period: Period, billed: Int) -> Charges {
     deposits_cents,
     refunds_cents,
     forfeited_cents: stays.for_deposits.sum(stay => deposit_forfeited(stay, period)),
+    loss_fees_cents,
     correction_cents,
-    total_cents: rent_cents + deposits_cents - refunds_cents + correction_cents,
+    total_cents: period_cents + correction_cents,
   }
 }

@@ -1,6 +1,6 @@
 import ./matching { Arrival, Departure, Terms }
 
-const terms = Terms { free_days: 7, daily_rent_cents: 10, deposit_cents: 300 }
+const terms = Terms { free_days: 7, daily_rent_cents: 10, deposit_cents: 300, loss_fee_cents: 400 }
 
 // Two crates that arrive on day 101.
 fn stay_until(day: DayNumber?, is_lost: Bool = false) -> Stay {
@@ -24,15 +24,16 @@ test "rent starts after the free days, and isn't charged for the day of return" 
   expect rent_days(stay_until(none), Period { first: 131, last: 131 }) == 1
 }
 
-test "a return gets its deposit back, and a loss doesn't" {
+test "a return gets its deposit back, and a loss pays a fee instead" {
   expect charges(agreed([stay_until(111), stay_until(112, is_lost: true)]), month, 0) == Charges {
     crate_days: 14,
     rent_cents: 140,
     deposits_cents: 1200,
     refunds_cents: 600,
     forfeited_cents: 600,
+    loss_fees_cents: 800,
     correction_cents: 0,
-    total_cents: 740,
+    total_cents: 1540,
   }
 }
 

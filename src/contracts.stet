@@ -25,6 +25,7 @@ data AgreedTerms is Row {
   transfer_free_days: FreeDays?,
   daily_rent_cents: Cents,
   deposit_cents: Cents,
+  loss_fee_cents: Cents = 0,
 }
 
 AgreedTerms is Json { null_is_none = false }
@@ -49,12 +50,13 @@ fn set_terms(office: Office, edit tx: Tx, customer_id: Int, new: AgreedTerms) ->
   tx.execute("""
     insert into {access.terms_for(office)}
       (customer_id, crate_type_id, starts_on, free_days, transfer_free_days, daily_rent_cents,
-        deposit_cents)
+        deposit_cents, loss_fee_cents)
     values ({customer_id}, {new.crate_type_id}, {new.starts_on}, {new.free_days},
-      {new.transfer_free_days}, {new.daily_rent_cents}, {new.deposit_cents})
+      {new.transfer_free_days}, {new.daily_rent_cents}, {new.deposit_cents}, {new.loss_fee_cents})
     on conflict (customer_id, crate_type_id, starts_on) do update
     set free_days = excluded.free_days, transfer_free_days = excluded.transfer_free_days,
-      daily_rent_cents = excluded.daily_rent_cents, deposit_cents = excluded.deposit_cents
+      daily_rent_cents = excluded.daily_rent_cents, deposit_cents = excluded.deposit_cents,
+      loss_fee_cents = excluded.loss_fee_cents
     """)
   lots.refresh(edit tx, held, customer_id)
   new.in_full()

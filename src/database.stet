@@ -347,5 +347,12 @@ pub Migrations is db.Schema {
             and quantity < new.claimed_quantity)
         """,
     ),
+    db.step(
+      "add_loss_fees",
+      """
+        alter table terms add loss_fee_cents bigint not null default 0 check (loss_fee_cents >= 0);
+        alter table statement_line add loss_fees_cents bigint not null default 0
+        """,
+    ),
   ]
 }

@@ -25,6 +25,7 @@ data Moved is Row {
   free_days: FreeDays?,
   daily_rent_cents: Cents?,
   deposit_cents: Cents?,
+  loss_fee_cents: Cents?,
 }
 
 fn Moved.terms(self) -> Terms? {
@@ -32,6 +33,7 @@ fn Moved.terms(self) -> Terms? {
     free_days: try @free_days,
     daily_rent_cents: try @daily_rent_cents,
     deposit_cents: try @deposit_cents,
+    loss_fee_cents: try @loss_fee_cents,
   }
 }
 
@@ -104,12 +106,13 @@ fn load(edit tx: Tx, customer_id: Int, movements: sql.Rows<Movements>) -> List<M
       array(
         select claimed_quantity from {access.all_disputes()}
         where movement_id = movement.id and status = 'open') as claimed,
-      to_id = {customer_id} as is_arrival, daily_rent_cents, deposit_cents,
+      to_id = {customer_id} as is_arrival, daily_rent_cents, deposit_cents, loss_fee_cents,
       case when kind = 'transfer' then coalesce(transfer_free_days, free_days) else free_days end
         as free_days
     from {movements}
     left join lateral (
-      select free_days, transfer_free_days, daily_rent_cents, deposit_cents from {access.all_terms()}
+      select free_days, transfer_free_days, daily_rent_cents, deposit_cents, loss_fee_cents
+      from {access.all_terms()}
       where customer_id = movement.to_id and movement.to_id = {customer_id}
         and terms.crate_type_id = movement.crate_type_id and starts_on <= movement.day
       order by starts_on desc limit 1) agreed on true

@@ -12,8 +12,9 @@ import server/test_db
 import server/two_worlds
 import ./model { Crate, Move, Offer, Place }
 import ./scenes {
-  Round, Shop, add_crate_type, add_driver, add_named, add_shop, admin_token, conflict, correct,
-  count, crates, office, set_terms, settle, start_round, whereabouts, with_field,
+  Round, Shop, add_crate_type, add_driver, add_named, add_shop, admin_token, amounts, conflict,
+  correct, count, crates, office, set_terms, settle, start_round, start_round_with_fees,
+  whereabouts, with_field,
 }
 
 with scenarios
@@ -828,6 +829,69 @@ test "no claim takes more of another's crates off rent than were ever recorded a
   })
 }
 
+// ## Loss fees
+
+test "a loss fee runs from 0 to 1,000,000, and is 0 if it's left out" {
+  with_server(() => {
+    path = "/customers/{start_round().ann.id}/terms"
+    terms = `{"crate_type_id":1,"starts_on":"2027-01-01","free_days":5,"daily_rent_cents":1,"deposit_cents":1}`
+    for cents in [0, 1_000_000] {
+      saved = office().post(path, with_field(terms, "loss_fee_cents", cents))
+      expect saved.int_at("loss_fee_cents") == cents
+      expect office().get(path).json_at("items") == "[{saved.body}]"
+    }
+
+    for wrong in ["-1", "1000001", "1.5", `"2"`, "null"] {
+      body = terms.replace(`"free_days"`, "\"loss_fee_cents\":{wrong},\"free_days\"")
+      expect office().post(path, body).status() == 400
+    }
+
+    expect office().get(path).int_at("items.0.loss_fee_cents") == 1_000_000
+    expect office().post(path, terms).int_at("loss_fee_cents") == 0
+    expect office().get(path).int_at("items.0.loss_fee_cents") == 0
+  })
+}
+
+test "a lost crate's fee is that of the terms it arrived under, and waits while it's disputed" {
+  with_server(() => {
+    round = start_round_with_fees()
+    ann = round.ann
+    set_terms(ann, "2026-01-10", rent: 20, deposit: 100, loss_fee: 900)
+    for day in ["2026-01-01", "2026-01-10"] { _ = round.drop(ann, 5, day) }
+    loss = ann.write_off(7, "2026-01-20").int_at("id")
+    fields = ["forfeited_cents", "loss_fees_cents", "correction_cents"]
+    expect amounts(ann.preview("2026-01-19"), fields) == [0, 0, 0]
+    expect amounts(ann.preview("2026-01-20"), fields) == [1700, 3800, 0]
+
+    id = ann.dispute(loss, 4).int_at("id")
+    expect amounts(ann.bill("2026-01-31"), fields) == [1200, 1600, 0]
+    _ = settle(id, 7)
+    expect amounts(ann.preview("2026-02-01"), fields) == [0, 0, 400 + 2 * 900]
+  })
+}
+
+test "terms and statements from before loss fees show none, and keep their amounts" {
+  old_rows: Sql = """
+    insert into place (kind, name) values ('customer', 'Ann');
+    with tray as (insert into crate_type (name, value_cents, owned) values ('Tray', 700, 10))
+    insert into stock values (1, 1, 0), (2, 1, 3), (3, 1, 7);
+    insert into terms values (3, 1, '2026-01-01', 7, 10, 300);
+    insert into movement (kind, crate_type_id, day, from_id, to_id, quantity, recorded_by)
+    values ('purchase', 1, '2026-01-01', null, 1, 10, 1), ('drop', 1, '2026-01-01', 1, 3, 10, 1),
+      ('loss', 1, '2026-01-20', 3, 2, 3, 1);
+    insert into statement (customer_id, first_day, last_day, total_cents)
+    values (3, '2026-01-01', '2026-01-31', 5040);
+    insert into statement_line values (1, 1, 7, 204, 2040, 3000, 0, 900, 0, 5040)
+    """
+  test_db.run(main, database.Migrations.steps[..19], inserts: [old_rows], () => {
+    ann = Shop { id: 3, client: office() }
+    expect office().get("/customers/3/terms").int_at("items.0.loss_fee_cents") == 0
+    fields = ["forfeited_cents", "loss_fees_cents", "correction_cents", "total_cents"]
+    expect amounts(office().get("/customers/3/statements/1"), fields) == [900, 0, 0, 5040]
+    expect amounts(ann.preview("2026-02-01"), fields) == [0, 0, 0, 70]
+  })
+}
+
 // ## What the database refuses, whoever writes to it
 
 // A refusal names a rule, but for a constraint it only gives the kind.
@@ -1172,7 +1236,7 @@ test "a customer can't tell another's prices, counts, disputes, notes or bills" 
 
 // Ids come from counters, which everyone can see. So this adds the same rows whatever it's given.
 fn do_business(round: Round, transfer: Int, size: Int, day: Str) -> Reply {
-  set_terms(round.ann, day, free_days: size, rent: size, deposit: size)
+  set_terms(round.ann, day, free_days: size, rent: size, deposit: size, loss_fee: size)
   drop = round.drop(round.ann, 10 * size, day).int_at("id")
   collection = round.collect(round.ann, size, day).int_at("id")
   expect settle(round.ann.dispute(drop, 9 * size).int_at("id"), 9 * size).status() == 200
@@ -1224,7 +1288,7 @@ fn Books.offer(
   crate: Crate,
   transfer_free_days: Int? = none,
 ) {
-  Crate { free_days_left, rent, deposit } = crate
+  Crate { free_days_left, rent, deposit, loss_fee } = crate
   set_terms(
     @shop(customer),
     date(starts_on),
@@ -1233,6 +1297,7 @@ fn Books.offer(
     deposit,
     crate_type,
     transfer_free_days,
+    loss_fee,
   )
   @offers.push(Offer { customer, crate_type, starts_on, crate, transfer_free_days })
 }
@@ -1366,6 +1431,7 @@ fn Books.check_statement(self, reply: Reply, customer: Place, last_day: Int) {
       .int("deposits_cents", due.deposits)
       .int("refunds_cents", due.refunds)
       .int("forfeited_cents", due.forfeited)
+      .int("loss_fees_cents", due.loss_fees)
       .int("correction_cents", due.owed_before - billed)
       .int("total_cents", due.owed() - billed)
     expect reply.json_at("lines.{at}") == line.finish()
@@ -1409,7 +1475,13 @@ fn Books.take_step(edit self, edit rng: random.Rng) {
       expect correct(@ids[at], quantity).status() == status
     }
     14 => {
-      crate = Crate { free_days_left: rng.below(4), rent: rng.below(20), deposit: rng.below(500) }
+      crate = Crate {
+        free_days_left: rng.below(4),
+        rent: rng.below(20),
+        deposit: rng.below(500),
+        loss_fee: rng.below(900),
+      }
+
       days = rng.below(crate.free_days_left + 2)
       @offer(
         customer,
@@ -1501,11 +1573,11 @@ fn Books.compare_disputes(self) {
 fn open_books() -> Books {
   var books = Books { round: start_round(), lorry: add_named("/trucks", "Lorry") }
   _ = add_crate_type("Pallet", value_cents: 4000)
-  books.offer(:ann, 1, 1, Crate { free_days_left: 2, rent: 10, deposit: 300 })
-  books.offer(:ann, 1, 5, Crate { free_days_left: 22, rent: 7, deposit: 100 }, 3)
-  books.offer(:bo, 1, 1, Crate { free_days_left: 1, rent: 3, deposit: 50 }, 0)
-  books.offer(:ann, 2, 1, Crate { free_days_left: 0, rent: 41, deposit: 900 })
-  books.offer(:bo, 2, 4, Crate { free_days_left: 3, rent: 29, deposit: 700 })
+  books.offer(:ann, 1, 1, Crate { free_days_left: 2, rent: 10, deposit: 300, loss_fee: 410 })
+  books.offer(:ann, 1, 5, Crate { free_days_left: 22, rent: 7, deposit: 100, loss_fee: 930 }, 3)
+  books.offer(:bo, 1, 1, Crate { free_days_left: 1, rent: 3, deposit: 50, loss_fee: 0 }, 0)
+  books.offer(:ann, 2, 1, Crate { free_days_left: 0, rent: 41, deposit: 900, loss_fee: 3100 })
+  books.offer(:bo, 2, 4, Crate { free_days_left: 3, rent: 29, deposit: 700, loss_fee: 2300 })
 
   // There are few enough pallets, and trays on the lorry, to run out.
   pallets = Move { crate_type: 2, from: :depot, to: :van, day: 1, quantity: 25 }
@@ -1576,7 +1648,7 @@ const not_for_drivers: List<Text> = [
 fn set_up_customer(name: Str) -> Customer {
   (shop, neighbor) = (add_shop(name), add_shop("{name} next door"))
   round = Round { van: 3, driver: add_driver("{name} driver"), ann: shop, bo: neighbor }
-  for each_shop in [shop, neighbor] { set_terms(each_shop) }
+  for each_shop in [shop, neighbor] { set_terms(each_shop, loss_fee: 987_000 + each_shop.id) }
   drops =
     ["2027-01-04", "2027-01-05", "2027-01-06"].map(day => round.drop(shop, 20, day).int_at("id"))
   _ = round.collect(shop, 2, "2027-01-20")

@@ -3,7 +3,12 @@
 import time { DayNumber }
 import ./units { Cents, Count, FreeDays }
 
-pub data Terms { free_days: FreeDays, daily_rent_cents: Cents, deposit_cents: Cents }
+pub data Terms {
+  free_days: FreeDays,
+  daily_rent_cents: Cents,
+  deposit_cents: Cents,
+  loss_fee_cents: Cents,
+}
 
 // Crates that are passed on count as returned by the giver, and as arrived for the receiver.
 pub type Way = arrived(Terms) | returned | lost

@@ -1,4 +1,4 @@
-const terms = Terms { free_days: 7, daily_rent_cents: 10, deposit_cents: 300 }
+const terms = Terms { free_days: 7, daily_rent_cents: 10, deposit_cents: 300, loss_fee_cents: 400 }
 
 fn arrive(day: DayNumber, quantity: Count) -> Event {
   Event { movement_id: day, day, way: :arrived(terms), quantity }

@@ -15,7 +15,7 @@ pub data Move {
 
 pub fn Move.is_transfer(self) -> Bool { @from is :ann | :bo and @to is :ann | :bo }
 
-pub data Crate { free_days_left: Int, rent: Int, deposit: Int }
+pub data Crate { free_days_left: Int, rent: Int, deposit: Int, loss_fee: Int }
 
 // What a crate is like if it reaches this customer on `starts_on` or later.
 pub data Offer {
@@ -72,10 +72,11 @@ pub data Outcome {
   deposits: Int = 0,
   refunds: Int = 0,
   forfeited: Int = 0,
+  loss_fees: Int = 0,
   owed_before: Int = 0,
 }
 
-pub fn Outcome.owed(self) -> Int { @owed_before + @rent + @deposits - @refunds }
+pub fn Outcome.owed(self) -> Int { @owed_before + @rent + @deposits - @refunds + @loss_fees }
 
 pub fn outcome(
   moves: [Move],
@@ -84,7 +85,7 @@ pub fn outcome(
   first_day: Int,
   last_day: Int,
 ) -> Outcome {
-  var rented = List<Crate>(), deposits = List<Int>(), sums = Outcome {}
+  var rented = List<Crate>(), paid_for = List<Crate>(), sums = Outcome {}
   for day in 1..=last_day {
     if day == first_day {
       sums = Outcome { disputed: sums.disputed, owed_before: sums.owed() }
@@ -97,7 +98,7 @@ pub fn outcome(
       for _ in 0..counts(move)[0] {
         crate = crate_for(offers, move) else panic("a move without terms was refused")
         rented.push(crate)
-        deposits.push(crate.deposit)
+        paid_for.push(crate)
         sums.deposits += crate.deposit
       }
     }
@@ -109,9 +110,14 @@ pub fn outcome(
       }
 
       for _ in 0..counts(move)[0] {
-        if deposits.is_empty() { break }
-        deposit = deposits.remove(0)
-        if move.to == :lost { sums.forfeited += deposit } else { sums.refunds += deposit }
+        if paid_for.is_empty() { break }
+        crate = paid_for.remove(0)
+        if move.to == :lost {
+          sums.forfeited += crate.deposit
+          sums.loss_fees += crate.loss_fee
+        } else {
+          sums.refunds += crate.deposit
+        }
       }
     }
 

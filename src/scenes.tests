@@ -62,6 +62,7 @@ pub fn set_terms(
   deposit: Int = 300,
   crate_type_id: Int = 1,
   transfer_free_days: Int? = none,
+  loss_fee: Int? = none,
 ) {
   var body = json.object()
     .int("crate_type_id", crate_type_id)
@@ -70,6 +71,7 @@ pub fn set_terms(
     .int("daily_rent_cents", rent)
     .int("deposit_cents", deposit)
   if transfer_free_days is some(days) { body = body.int("transfer_free_days", days) }
+  if loss_fee is some(cents) { body = body.int("loss_fee_cents", cents) }
   expect office().post("/customers/{shop.id}/terms", body.finish()).status() == 200
 }
 
@@ -88,6 +90,17 @@ pub fn start_round(value_cents: Int = 500) -> Round {
   Round { van, driver, ann, bo }
 }
 
+// The same from the start of 2026, with trays that are worth 700 cents and a loss fee of 400.
+pub fn start_round_with_fees() -> Round {
+  _ = add_crate_type("Tray", 700)
+  (van, driver) = (add_named("/trucks", "Van"), add_driver("dan"))
+  (ann, bo) = (add_shop("ann"), add_shop("bo"))
+  for shop in [ann, bo] { set_terms(shop, "2026-01-01", loss_fee: 400) }
+  expect office().post("/depot/purchases", crates(1000, "2026-01-01")).status() == 201
+  expect driver.post("/trucks/{van}/loads", crates(500, "2026-01-01")).status() == 201
+  Round { van, driver, ann, bo }
+}
+
 pub fn with_field(body: Str, name: Str, value: Int) -> Text {
   "\{\"{name}\":{value},{body.trim_prefix("\{")}"
 }
@@ -100,6 +113,10 @@ pub fn Round.drop(self, shop: Shop, quantity: Int, day: Str) -> Reply {
 pub fn Round.collect(self, shop: Shop, quantity: Int, day: Str) -> Reply {
   body = with_field(crates(quantity, day), "truck_id", @van)
   @driver.post("/customers/{shop.id}/collections", body)
+}
+
+pub fn Shop.write_off(self, quantity: Int, day: Str) -> Reply {
+  office().post("/customers/{@id}/losses", crates(quantity, day))
 }
 
 pub fn Shop.pass_to(self, other: Shop, quantity: Int, day: Str) -> Reply {
@@ -118,6 +135,11 @@ pub fn Shop.bill(self, through: Str) -> Reply {
 
 pub fn Shop.preview(self, through: Str) -> Reply {
   @client.get("/customers/{@id}/next-statement?through={through}")
+}
+
+// These fields of a statement's first line.
+pub fn amounts(statement: Reply, fields: [Str]) -> List<Int> {
+  fields.map(field => statement.int_at("lines.0.{field}"))
 }
 
 // The code that a 409 gives.

@@ -1,7 +1,7 @@
 import time { DayNumber }
 import ./matching { Terms, Way }
 
-const terms = Terms { free_days: 7, daily_rent_cents: 10, deposit_cents: 300 }
+const terms = Terms { free_days: 7, daily_rent_cents: 10, deposit_cents: 300, loss_fee_cents: 400 }
 
 fn entry(day: DayNumber, way: Way, quantity: Count, claimed: List<Count> = []) -> Entry {
   Entry { recorded: Event { movement_id: day, day, way, quantity }, claimed }
