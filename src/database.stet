@@ -354,5 +354,27 @@ pub Migrations is db.Schema {
         alter table statement_line add loss_fees_cents bigint not null default 0
         """,
     ),
+
+    // These find a customer's losses and recoveries without reading the rest of their history.
+    db.step(
+      "index_losses_and_recoveries",
+      """
+        create index loss_by_giver on movement (from_id, crate_type_id, day) where kind = 'loss';
+        create index recovery_by_receiver on movement (to_id, crate_type_id, day)
+          where kind = 'recovery'
+        """,
+    ),
+    db_rules.on_insert(
+      "each_arrival_has_terms",
+      "movement",
+      """
+        new.kind not in ('drop', 'transfer', 'recovery') or exists (
+          select 1 from terms
+          where customer_id = new.to_id and crate_type_id = new.crate_type_id
+            and starts_on <= new.day)
+        """,
+      message: "The receiver has no terms for that crate type on that day.",
+    ),
+    db_rules.drop("arrival_has_terms"),
   ]
 }

@@ -74,7 +74,8 @@ fn open_dispute(customer: ForCustomer, edit tx: Tx, new: NewDispute) -> Created<
 }
 
 // A higher count takes the extra crates off the giver's rent. So another customer may not claim
-// one, and the giver can't claim more than they had. A drop's giver is a truck, which pays no rent.
+// one, and the giver can't claim more than they had. A drop comes from a truck and a recovery from
+// the losses, which pay no rent.
 fn check_higher_count(edit tx: Tx, customer: ForCustomer, movement: Movement, claimed: Count) {
   if movement.from_id == customer.id {
     kept = row.required(tx.one<Int>("""

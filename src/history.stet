@@ -10,7 +10,8 @@ import ./undisputed { Entry }
 import ./units { Cents, Count, FreeDays }
 
 // One crate type's movements to and from a customer. They're in order of day. Each day has the
-// transfers that arrived, then the drops and then the departures, each as they were recorded.
+// recoveries, the transfers that arrived, the drops and then the departures, each as they were
+// recorded.
 pub data History { crate_type_id: Int, entries: List<Entry> }
 
 // The terms are null unless the crates arrived. `free_days` are those for this kind of arrival.
@@ -72,17 +73,18 @@ pub fn in_dispute(edit tx: Tx, customer_id: Int, crate_type_id: Int) -> List<Ent
 }
 
 // All the crates of one type that are recorded as reaching a customer on one day, with the same
-// free days. So a day has two if its transfers get fewer than its drops.
+// free days. So a day has at most one for each kind of arrival.
 pub data Intake is Row { day: Date, quantity: Int, free_days: FreeDays }
 
 // Those of the last `most` days on which crates arrived, newest first. A day's drops are newer than
-// its transfers, and never have fewer free days.
+// its transfers, and those than its recoveries. The newer never have fewer free days.
 pub fn last_intakes(edit tx: Tx, customer_id: Int, crate_type_id: Int, most: Int) -> List<Intake> {
   tx.all<Intake>("""
     select day, sum(part.quantity)::bigint as quantity, part.free_days
     from (
       select day, sum(quantity) filter (where kind = 'drop') as dropped,
-        sum(quantity) filter (where kind = 'transfer') as passed_on
+        sum(quantity) filter (where kind = 'transfer') as passed_on,
+        sum(quantity) filter (where kind = 'recovery') as recovered
       from {access.all_movements()}
       where to_id = {customer_id} and crate_type_id = {crate_type_id}
       group by day order by day desc limit {most}) came,
@@ -92,8 +94,9 @@ pub fn last_intakes(edit tx: Tx, customer_id: Int, crate_type_id: Int, most: Int
       where customer_id = {customer_id} and crate_type_id = {crate_type_id}
         and starts_on <= came.day
       order by starts_on desc limit 1) agreed,
-    lateral (values (came.dropped, agreed.free_days), (came.passed_on, agreed.transfer_free_days))
-      part (quantity, free_days)
+    lateral (
+      values (came.dropped, agreed.free_days), (came.passed_on, agreed.transfer_free_days),
+        (came.recovered, 0)) part (quantity, free_days)
     where part.quantity is not null
     group by day, part.free_days order by day desc, part.free_days desc
     """)
@@ -107,8 +110,10 @@ fn load(edit tx: Tx, customer_id: Int, movements: sql.Rows<Movements>) -> List<M
         select claimed_quantity from {access.all_disputes()}
         where movement_id = movement.id and status = 'open') as claimed,
       to_id = {customer_id} as is_arrival, daily_rent_cents, deposit_cents, loss_fee_cents,
-      case when kind = 'transfer' then coalesce(transfer_free_days, free_days) else free_days end
-        as free_days
+      case kind
+        when 'recovery' then 0
+        when 'transfer' then coalesce(transfer_free_days, free_days)
+        else free_days end as free_days
     from {movements}
     left join lateral (
       select free_days, transfer_free_days, daily_rent_cents, deposit_cents, loss_fee_cents
@@ -117,7 +122,7 @@ fn load(edit tx: Tx, customer_id: Int, movements: sql.Rows<Movements>) -> List<M
         and terms.crate_type_id = movement.crate_type_id and starts_on <= movement.day
       order by starts_on desc limit 1) agreed on true
     where from_id = {customer_id} or to_id = {customer_id}
-    order by movement.crate_type_id, day, is_arrival desc,
+    order by movement.crate_type_id, day, is_arrival desc, kind = 'recovery' desc,
       (to_id = {customer_id} and kind = 'transfer') desc, movement.id
     """)
 }

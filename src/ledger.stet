@@ -9,9 +9,10 @@ import server/row
 import server/row_ids { Id }
 import ./access { Movements, Office, User }
 import ./lots
+import ./places { lost_id }
 import ./units { Count }
 
-pub type Kind = purchase | load | unload | drop | collection | transfer | loss | find
+pub type Kind = purchase | load | unload | drop | collection | transfer | loss | find | recovery
 pub Kind is Json, Row
 
 pub data NewMovement is Row {
@@ -58,6 +59,8 @@ pub fn record(edit tx: Tx, new: NewMovement, closed_through: Date?) -> Movement 
     fail error.conflict("That day is on a statement already.", code: "already_billed")
   }
 
+  // A recovery follows an earlier arrival's loss, so it's sure to have terms.
+  if new.kind == :recovery { check_lost(edit tx, held, new.to_id, new.day, new.quantity) }
   take_from(edit tx, held, new.from_id, new.day, new.quantity)
   if new.kind is :drop | :transfer { check_terms(edit tx, new) }
   give_to(edit tx, held, new.to_id, new.quantity)
@@ -125,6 +128,10 @@ fn recount(
   }
 
   difference = (quantity - movement.quantity).abs()
+  if movement.kind is :loss | :recovery and giver == lost_id and receiver is some(place_id) {
+    check_lost(edit tx, held, place_id, movement.day, difference)
+  }
+
   take_from(edit tx, held, giver, movement.day, difference)
   give_to(edit tx, held, receiver, difference)
   tx.must_change(
@@ -137,6 +144,27 @@ fn recount(
       {access.account_id(office.caller)})
     """)
 }
+
+// Fails unless a place can have this many back from its own losses as of `day`, given all that it
+// has recovered before and since.
+fn check_lost(edit tx: Tx, held: TypeLock, place_id: Int, day: Date, quantity: Int) {
+  own = access.ledger_movements().where("""
+    crate_type_id = {held.crate_type_id}
+      and (kind = 'loss' and from_id = {place_id} or kind = 'recovery' and to_id = {place_id})
+    """)
+  now = row.required(tx.one<Int>("select {net_loss} from {own}"))
+  gains =
+    tx.all<Int>("select {net_loss} from {own} where day > {day} group by day order by day desc")
+  if quantity > lowest_balance(now, gains) {
+    fail error.conflict(
+      "That would have the customer recover more than they lost, by that day or a later one.",
+      code: "more_than_lost",
+    )
+  }
+}
+
+const net_loss: Sql =
+  "coalesce(sum(case when kind = 'loss' then quantity else -quantity end), 0)::bigint"
 
 // Takes crates out of a place as of `day`. Those from no place are newly bought.
 fn take_from(edit tx: Tx, held: TypeLock, place_id: Int?, day: Date, quantity: Int) {

@@ -4,16 +4,17 @@ import ./undisputed
 import ./units { FreeDays }
 
 type Few = Int where 0 <= it <= 6
-data Step { day: Few, way: Way, is_transfer: Bool, quantity: Few, claimed: List<Few> }
+type Source = recovery | transfer | drop  // in the order that they count within a day
+data Step { day: Few, way: Way, source: Source, quantity: Few, claimed: List<Few> }
 
 // What the database would hold for one customer.
 data Ledger { entries: List<Entry> = [], ends: List<DayEnd> = [], intakes: List<Intake> = [] }
 
 // Makes a history that the ledger would accept. A day's arrivals all get the first one's terms, but
-// its transfers may get fewer free days.
+// its transfers may get fewer free days, and its recoveries get none.
 fn ledger_of(steps: [Step], days_fewer: Few) -> Ledger {
   var books = Ledger {}, balance = 0
-  in_order = steps.sorted_by(step => (step.day, step.way is not :arrived(_), not step.is_transfer))
+  in_order = steps.sorted_by(step => (step.day, step.way is not :arrived(_), Int(step.source)))
   for same_day in in_order.chunks_by(step => step.day) {
     (first, day) = (same_day[0], same_day[0].day + 1)
     date = Date.from_day_number(day)
@@ -24,7 +25,12 @@ fn ledger_of(steps: [Step], days_fewer: Few) -> Ledger {
       balance += if is_arrival { quantity } else { -quantity }
       var way = step.way
       if is_arrival and first.way is :arrived(terms) {
-        free_days = max(terms.free_days - (if step.is_transfer { days_fewer } else { 0 }), 0)
+        free_days: FreeDays = match step.source {
+          :recovery => 0
+          :transfer => max(terms.free_days - days_fewer, 0)
+          :drop => terms.free_days
+        }
+
         way = :arrived(Terms { ..terms, free_days })
         came.get_or_insert(free_days, 0) += quantity
       }
@@ -66,11 +72,13 @@ test "the lots are the stays that matching the whole history leaves open" (
 }
 
 // Each write saves all of the customer's lots again, and nothing limits the movements in a day.
-test "each day has at most one lot, or two if transfers get fewer free days" (
+test "a day has at most one lot, and another for recoveries or for transfers with fewer free days" (
   steps: List<Step>,
   days_fewer: Few,
 ) {
   books = ledger_of(steps, days_fewer)
+  recoveries = steps.filter(step => step.way is :arrived(_) and step.source == :recovery)
+  recovery_days = Set.of(recoveries.map(step => step.day)).size
   expect books.lots() is some(lots)
-    and lots.size <= books.ends.size * if days_fewer == 0 { 1 } else { 2 }
+    and lots.size <= recovery_days + books.ends.size * if days_fewer == 0 { 1 } else { 2 }
 }

@@ -892,6 +892,73 @@ test "terms and statements from before loss fees show none, and keep their amoun
   })
 }
 
+// ## Recoveries
+
+// Drops ten at Ann's on 1 January, and loses three of them on the 20th. Returns that loss's id.
+fn Round.lose_three_of_ten(self) -> Int {
+  _ = @drop(@ann, 10, "2026-01-01")
+  @ann.write_off(3, "2026-01-20").int_at("id")
+}
+
+test "crates that turn up can be collected, up to the customer's own losses" {
+  with_server(() => {
+    round = start_round_with_fees()
+    (ann, loss) = (round.ann, round.lose_three_of_ten())
+    expect ann.bill("2026-01-31").int_at("total_cents") == 6240
+    expect conflict(round.recover(ann, 1, "2026-01-19")) == "more_than_lost"
+    for (shop, quantity) in [(ann, 4), (round.bo, 1), (add_shop("cy"), 1)] {
+      expect conflict(round.recover(shop, quantity, "2026-02-10")) == "more_than_lost"
+    }
+
+    path = "/customers/{ann.id}/recoveries"
+    expect ann.client.post(path, crates(2, "2026-02-10")).status() == 403
+    expect office().post(path, crates(2, "2026-02-10", 9)).status() == 404
+
+    recovery = round.recover(ann, 2, "2026-02-10")
+    expect recovery.status() == 201 and recovery.text_at("kind") == "recovery"
+    expect round.collect(ann, 9, "2026-02-10").status() == 201
+    fields = ["rent_cents", "deposits_cents", "refunds_cents"]
+    expect amounts(ann.preview("2026-02-28"), fields) == [630, 600, 2700]
+    expect whereabouts() == [500, 499, 0, 1]
+    expect conflict(correct(loss, 1)) == "more_than_lost"
+  })
+}
+
+test "recoveries can't exceed losses on any day since, even if today they don't" {
+  with_server(() => {
+    round = start_round_with_fees()
+    (ann, loss) = (round.ann, round.lose_three_of_ten())
+    _ = office().post("/depot/losses", crates(50, "2026-01-01"))
+    recovery = round.recover(ann, 2, "2026-01-25").int_at("id")
+    _ = ann.write_off(5, "2026-01-26")
+    expect conflict(round.recover(ann, 2, "2026-01-20")) == "more_than_lost"
+    expect conflict(correct(recovery, 4)) == "more_than_lost"
+    expect conflict(correct(loss, 1)) == "more_than_lost"
+
+    // As for a drop, a claim has no limit.
+    id = ann.dispute(recovery, 100_000).int_at("id")
+    expect conflict(settle(id, 4)) == "more_than_lost" and settle(id, 3).status() == 200
+  })
+}
+
+test "recovered crates are their day's oldest, and have no free days" {
+  with_server(() => {
+    round = start_round_with_fees()
+    ann = round.ann
+    _ = round.lose_three_of_ten()
+    _ = round.collect(ann, 7, "2026-01-21")
+    _ = round.drop(ann, 5, "2027-03-01")
+    recovery = round.recover(ann, 2, "2027-03-01").int_at("id")
+    collection = round.collect(ann, 1, "2027-03-01").int_at("id")
+
+    stays = ann.client.get("/customers/{ann.id}/stays?from=2027-03-01")
+    expect stays.int_at("items.0.arrival_id") == recovery
+    expect stays.int_at("items.0.departure_id") == collection
+    expect trips() == [("ann", 700)]
+    expect office().get("/collection-list").int_at("items.0.overdue_crates") == 1
+  })
+}
+
 // ## What the database refuses, whoever writes to it
 
 // A refusal names a rule, but for a constraint it only gives the kind.
@@ -1130,13 +1197,15 @@ test "the database refuses to leave an arrival without terms" {
         "terms_keep_their_start",
         tx => tx.execute("update terms set starts_on = '2027-02-01'"),
       )
-      breaks("The receiver has no terms", tx => {
-        tx.execute("""
-          insert into movement (kind, crate_type_id, day, from_id, to_id, quantity, recorded_by)
-          values ('drop', 1, '2026-12-31', 3, 4, 1, 1)
-          """)
-        shift_to_van(edit tx, -1)
-      })
+      for kind in ["drop", "transfer", "recovery"] {
+        breaks("The receiver has no terms", tx => {
+          tx.execute("""
+            insert into movement (kind, crate_type_id, day, from_id, to_id, quantity, recorded_by)
+            values ({kind}, 1, '2026-12-31', 3, 4, 1, 1)
+            """)
+          shift_to_van(edit tx, -1)
+        })
+      }
     }
   })
 }
@@ -1308,7 +1377,8 @@ fn Books.send(self, move: Move, is_by_office: Bool) -> Reply {
   (giver, receiver, driver) = (@shop(move.from), @shop(move.to), @round.driver)
   match (move.from, move.to) {
     (:supplier, _) => office().post("/depot/purchases", body)
-    (:lost, _) => office().post("/depot/finds", body)
+    (:lost, :depot) => office().post("/depot/finds", body)
+    (:lost, _) => driver.post("/customers/{receiver.id}/recoveries", body)
     (:depot, :lost) => office().post("/depot/losses", body)
     (:depot, _) => driver.post("/trucks/{@truck(move.to)}/loads", body)
     (_, :depot) => driver.post("/trucks/{@truck(move.from)}/unloads", body)
@@ -1333,8 +1403,8 @@ fn Books.record(edit self, move: Move, is_by_office: Bool = false) {
       and not is_by_office
       and move.day <= (@billed_through.get(move.from) else 0) {
     expect conflict(reply) == "already_billed"
-  } else if not model.is_possible(@moves + [move]) {
-    expect reply.status() == 409 and reply.text_at("code") == "not_enough_crates"
+  } else if model.refusal(@moves + [move]) is some(code) {
+    expect conflict(reply) == code
   } else if move.to is :ann | :bo and model.crate_for(@offers, move) is none {
     expect reply.status() == 409 and reply.text_at("code") == "no_terms"
   } else {
@@ -1344,13 +1414,16 @@ fn Books.record(edit self, move: Move, is_by_office: Bool = false) {
   }
 }
 
-// Changes a move's count, if that leaves nobody short.
-fn Books.recount(edit self, at: Int, quantity: Int) -> Bool {
+// Changes a move's count if the books allow it, and checks the reply to a request for that.
+fn Books.recount(edit self, at: Int, quantity: Int, reply: Reply) {
   var changed = copy @moves
   changed[at].quantity = quantity
-  if not model.is_possible(changed) { return false }
-  @moves = changed
-  true
+  if model.refusal(changed) is some(code) {
+    expect conflict(reply) == code
+  } else {
+    expect reply.status() == 200
+    @moves = changed
+  }
 }
 
 fn Books.dispute(edit self, at: Int, by: Place, claimed: Int) {
@@ -1384,9 +1457,14 @@ fn Books.refusal(self, at: Int, by: Place, claimed: Int) -> Text? {
 }
 
 fn Books.settle(edit self, at: Int, quantity: Int) {
-  is_allowed = @disputes[at].settled_at is none and @recount(@disputes[at].move, quantity)
-  expect settle(@dispute_ids[at], quantity).status() == if is_allowed { 200 } else { 409 }
-  if is_allowed { @disputes[at].settled_at = quantity }
+  reply = settle(@dispute_ids[at], quantity)
+  if @disputes[at].settled_at is none {
+    @recount(@disputes[at].move, quantity, reply)
+  } else {
+    expect conflict(reply) == "already_settled"
+  }
+
+  if reply.status() == 200 { @disputes[at].settled_at = quantity }
 }
 
 // The first day of the customer's next statement.
@@ -1471,8 +1549,7 @@ fn Books.take_step(edit self, edit rng: random.Rng) {
     12 => if not @disputes.is_empty() { @settle(rng.below(@disputes.size), quantity) }
     13 => {
       at = rng.below(@moves.size)
-      status = if @recount(at, quantity) { 200 } else { 409 }
-      expect correct(@ids[at], quantity).status() == status
+      @recount(at, quantity, correct(@ids[at], quantity))
     }
     14 => {
       crate = Crate {
@@ -1511,6 +1588,22 @@ fn Books.take_step(edit self, edit rng: random.Rng) {
       @dispute(at, if move.to == customer { customer } else { move.from }, most + quantity % 2)
     }
     else => @bill(customer, 1 + quantity)
+  }
+}
+
+// A step about lost crates, which `take_step` seldom gets to.
+fn Books.take_loss_step(edit self, edit rng: random.Rng) {
+  customer = if rng.below(3) == 0 { Place.bo } else { Place.ann }
+  crate_type = if rng.below(4) == 0 { 2 } else { 1 }
+  (day, quantity) = (1 + rng.below(9), rng.below(4))
+  loss = Move { crate_type, from: customer, to: :lost, day, quantity: quantity + 1 }
+  last = @moves.find_last_where(move => move.from == :lost or move.to == :lost) else 0
+  match rng.below(10) {
+    0 => @record(Move { ..loss, from: :van, to: customer, day: 1 + day / 2, quantity: 6 })
+    1..=3 => @record(loss)
+    4..=6 => @record(Move { ..loss, from: :lost, to: customer })
+    7 | 8 => @dispute(last, customer, quantity)
+    else => @recount(last, quantity, correct(@ids[last], quantity))
   }
 }
 
@@ -1603,6 +1696,21 @@ test "counts, bills and the collection list agree with a model that follows each
   })
 }
 
+test "they agree with the model when many crates are lost and turn up again" {
+  set_time_limit(10m)
+  with_server(() => {
+    var books = open_books(), rng = random.new(each(0..12))
+    for _ in 0..40 {
+      books.take_step(edit rng)
+      for _ in 0..3 { books.take_loss_step(edit rng) }
+      books.compare_counts()
+      books.compare_bills()
+    }
+
+    expect books.moves.count(move => move.is_recovery()) >= 5
+  })
+}
+
 // ## Every route
 
 fn with_depot(scene: fn()) {
@@ -1638,11 +1746,12 @@ const crew_only: List<Text> = [
   "GET /customers",
   "/customers/:customer_id/drops",
   "/customers/:customer_id/collections",
+  "/customers/:customer_id/recoveries",
 ]
 
 const not_for_drivers: List<Text> = [
   "/disputes",
-  "/customers/:customer_id/* except /customers/:customer_id/drops /customers/:customer_id/collections",
+  "/customers/:customer_id/* except /customers/:customer_id/drops /customers/:customer_id/collections /customers/:customer_id/recoveries",
 ]
 
 fn set_up_customer(name: Str) -> Customer {
@@ -1659,6 +1768,9 @@ fn set_up_customer(name: Str) -> Customer {
     "{base}/drops",
     with_field(crates(5, "2027-02-01", 2), "truck_id", round.van),
   )
+
+  _ = shop.write_off(5, "2027-02-01")
+  _ = round.recover(shop, 1, "2027-02-01")
 
   // These come after the driver's last request, so that the access test tries them as the driver.
   _ = shop.pass_to(neighbor, 1, "2027-01-21")

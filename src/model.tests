@@ -15,6 +15,8 @@ pub data Move {
 
 pub fn Move.is_transfer(self) -> Bool { @from is :ann | :bo and @to is :ann | :bo }
 
+pub fn Move.is_recovery(self) -> Bool { @from == :lost and @to is :ann | :bo }
+
 pub data Crate { free_days_left: Int, rent: Int, deposit: Int, loss_fee: Int }
 
 // What a crate is like if it reaches this customer on `starts_on` or later.
@@ -34,6 +36,7 @@ pub fn crate_for(offers: [Offer], move: Move) -> Crate? {
     })
 
     offer = found else continue
+    if move.is_recovery() { return Crate { ..offer.crate, free_days_left: 0 } }
     if move.is_transfer() and offer.transfer_free_days is some(free_days_left) {
       return Crate { ..offer.crate, free_days_left }
     }
@@ -55,10 +58,28 @@ pub fn balance(moves: [Move], crate_type: Int, place: Place, day: Int) -> Int {
   count
 }
 
-pub fn is_possible(moves: [Move]) -> Bool {
+fn is_possible(moves: [Move]) -> Bool {
   moves.all(move => Place.all.all(place => {
     place == :supplier or balance(moves, move.crate_type, place, move.day) >= 0
   }))
+}
+
+fn recovers_more_than_lost(moves: [Move]) -> Bool {
+  moves.any(last => [Place.ann, :bo].any(customer => {
+    so_far = moves.filter(move => move.crate_type == last.crate_type and move.day <= last.day)
+    moved(so_far, :lost, customer) > moved(so_far, customer, :lost)
+  }))
+}
+
+fn moved(moves: [Move], from: Place, to: Place) -> Int {
+  moves.filter(move => move.from == from and move.to == to).sum(move => move.quantity)
+}
+
+// Why the books can't hold these moves.
+pub fn refusal(moves: [Move]) -> Text? {
+  if recovers_more_than_lost(moves) { return "more_than_lost" }
+  if not is_possible(moves) { return "not_enough_crates" }
+  none
 }
 
 // One customer's crates of one type. The amounts are for the days from `first_day` on, and
@@ -92,8 +113,9 @@ pub fn outcome(
     }
 
     came = moves.filter(move => move.day == day and move.to == customer)
-    for move in came.filter(move => move.is_transfer())
-        + came.filter(move => not move.is_transfer()) {
+    for move in came.filter(move => move.is_recovery())
+        + came.filter(move => move.is_transfer())
+        + came.filter(move => move.from is :van | :lorry) {
       sums.disputed += counts(move)[move.claims.size] - counts(move)[0]
       for _ in 0..counts(move)[0] {
         crate = crate_for(offers, move) else panic("a move without terms was refused")

@@ -24,6 +24,7 @@ pub fn add_routes(edit router: http.Router<Text>) {
   router.change("POST /customers/:customer_id/collections", collect)
   router.change("POST /customers/:customer_id/transfers", transfer)
   router.change("POST /customers/:customer_id/losses", lose_at_customer)
+  router.change("POST /customers/:customer_id/recoveries", recover)
   router.query("GET /movements", list_movements)
   router.query("GET /movements/:id", show_movement)
   router.change("POST /movements/:id/corrections", correct)
@@ -121,6 +122,12 @@ fn lose_at_customer(
 ) -> Created<Movement> {
   places.check_exists(edit tx, :customer, customer_id)
   record(edit tx, office.caller, :loss, customer_id, lost_id, crates)
+}
+
+// Crates that were written off have turned up with the customer.
+fn recover(crew: Crew, edit tx: Tx, customer_id: Int, crates: Crates) -> Created<Movement> {
+  places.check_exists(edit tx, :customer, customer_id)
+  record(edit tx, crew.caller, :recovery, lost_id, customer_id, crates)
 }
 
 data Filter is http.Query { place_id: Int?, crate_type_id: Int? }

@@ -115,6 +115,10 @@ pub fn Round.collect(self, shop: Shop, quantity: Int, day: Str) -> Reply {
   @driver.post("/customers/{shop.id}/collections", body)
 }
 
+pub fn Round.recover(self, shop: Shop, quantity: Int, day: Str) -> Reply {
+  @driver.post("/customers/{shop.id}/recoveries", crates(quantity, day))
+}
+
 pub fn Shop.write_off(self, quantity: Int, day: Str) -> Reply {
   office().post("/customers/{@id}/losses", crates(quantity, day))
 }
