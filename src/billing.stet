@@ -3,6 +3,7 @@
 import json { Json }
 import sql { Row }
 import time { DayNumber }
+import ./credits
 import ./matching { Stay, crates_on }
 import ./undisputed { Stays }
 
@@ -115,6 +116,7 @@ pub data Charges is Json, Row {
   refunds_cents: Int,
   forfeited_cents: Int,
   loss_fees_cents: Int,
+  recovered_cents: Int,
   correction_cents: Int,
   total_cents: Int,
 }
@@ -136,6 +138,7 @@ spec fn owed(stays: Stays, day: Int) -> Int {
   stays.for_rent.sum(stay => rent_owed(stay, day))
     + stays.for_deposits.sum(stay => deposit_owed(stay, day))
     + loss_fees(stays.for_deposits, 0, day)
+    - credits.due(stays.for_deposits, day)
 }
 
 // The deposits that were paid on the crates that came in the period.
@@ -181,6 +184,9 @@ pub spec fn Charges.are_right(self, stays: Stays, period: Period, billed: Int) -
     and @refunds_cents == deposits_out(stays.for_deposits, period, is_lost: false)
     and @forfeited_cents == deposits_out(stays.for_deposits, period, is_lost: true)
     and @loss_fees_cents == loss_fees(stays.for_deposits, period.first, period.last)
+    and @recovered_cents
+      == credits.due(stays.for_deposits, period.last)
+        - credits.due(stays.for_deposits, period.first - 1)
     and @correction_cents == owed(stays, period.first - 1) - billed
     and @total_cents == owed(stays, period.last) - billed
 }
@@ -196,6 +202,7 @@ proof fn rents_add_up(stay: Stay, earlier: Period, period: Period) {
 // changed since, the difference is this one's correction.
 pub fn charges(stays: Stays, period: Period, billed: Int) -> Charges {
   require 0 <= period.first <= period.last
+  proved require matching.is_first_in_first_out(stays.for_deposits)
 
   // Together with the earlier statements, this bills each day exactly once.
   claim billed + result.total_cents == owed(stays, period.last)
@@ -204,6 +211,7 @@ pub fn charges(stays: Stays, period: Period, billed: Int) -> Charges {
       + result.deposits_cents
       - result.refunds_cents
       + result.loss_fees_cents
+      - result.recovered_cents
       + result.correction_cents
   claim result.are_right(stays, period, billed)
 
@@ -211,14 +219,18 @@ pub fn charges(stays: Stays, period: Period, billed: Int) -> Charges {
   deposits_cents = stays.for_deposits.sum(stay => deposit_charged(stay, period))
   refunds_cents = stays.for_deposits.sum(stay => deposit_refunded(stay, period))
   loss_fees_cents = stays.for_deposits.sum(stay => loss_fee(stay, period))
-  period_cents = rent_cents + deposits_cents - refunds_cents + loss_fees_cents
+  credited_before = credits.through(stays.for_deposits, period.first - 1)
+  recovered_cents = credits.through(stays.for_deposits, period.last) - credited_before
+  period_cents = rent_cents + deposits_cents - refunds_cents + loss_fees_cents - recovered_cents
 
   earlier = Period { first: 0, last: period.first - 1 }
-  earlier_cents = stays.for_rent.sum(stay => rent(stay, earlier)) + stays.for_deposits.sum(
-    stay => deposit_charged(stay, earlier)
-      - deposit_refunded(stay, earlier)
-      + loss_fee(stay, earlier)
-  )
+  earlier_cents = stays.for_rent.sum(stay => rent(stay, earlier))
+    - credited_before
+    + stays.for_deposits.sum(
+      stay => deposit_charged(stay, earlier)
+        - deposit_refunded(stay, earlier)
+        + loss_fee(stay, earlier)
+    )
   correction_cents = earlier_cents - billed
   prove every stay in stays.for_rent {
     rent(stay, earlier) + rent(stay, period) == rent_owed(stay, period.last)
@@ -238,6 +250,7 @@ pub fn charges(stays: Stays, period: Period, billed: Int) -> Charges {
     refunds_cents,
     forfeited_cents: stays.for_deposits.sum(stay => deposit_forfeited(stay, period)),
     loss_fees_cents,
+    recovered_cents,
     correction_cents,
     total_cents: period_cents + correction_cents,
   }

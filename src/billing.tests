@@ -32,6 +32,7 @@ test "a return gets its deposit back, and a loss pays a fee instead" {
     refunds_cents: 600,
     forfeited_cents: 600,
     loss_fees_cents: 800,
+    recovered_cents: 0,
     correction_cents: 0,
     total_cents: 1540,
   }

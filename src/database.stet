@@ -376,5 +376,9 @@ pub Migrations is db.Schema {
       message: "The receiver has no terms for that crate type on that day.",
     ),
     db_rules.drop("arrival_has_terms"),
+    db.step(
+      "add_recovered_to_line",
+      "alter table statement_line add recovered_cents bigint not null default 0",
+    ),
   ]
 }

@@ -35,6 +35,7 @@ fn Moved.terms(self) -> Terms? {
     daily_rent_cents: try @daily_rent_cents,
     deposit_cents: try @deposit_cents,
     loss_fee_cents: try @loss_fee_cents,
+    earns_credit: @kind == :recovery,
   }
 }
 

@@ -870,7 +870,7 @@ test "a lost crate's fee is that of the terms it arrived under, and waits while 
   })
 }
 
-test "terms and statements from before loss fees show none, and keep their amounts" {
+test "terms and statements from before fees and credits show none, and keep their amounts" {
   old_rows: Sql = """
     insert into place (kind, name) values ('customer', 'Ann');
     with tray as (insert into crate_type (name, value_cents, owned) values ('Tray', 700, 10))
@@ -886,9 +886,11 @@ test "terms and statements from before loss fees show none, and keep their amoun
   test_db.run(main, database.Migrations.steps[..19], inserts: [old_rows], () => {
     ann = Shop { id: 3, client: office() }
     expect office().get("/customers/3/terms").int_at("items.0.loss_fee_cents") == 0
-    fields = ["forfeited_cents", "loss_fees_cents", "correction_cents", "total_cents"]
-    expect amounts(office().get("/customers/3/statements/1"), fields) == [900, 0, 0, 5040]
-    expect amounts(ann.preview("2026-02-01"), fields) == [0, 0, 0, 70]
+    fields = [
+      "forfeited_cents", "loss_fees_cents", "recovered_cents", "correction_cents", "total_cents",
+    ]
+    expect amounts(office().get("/customers/3/statements/1"), fields) == [900, 0, 0, 0, 5040]
+    expect amounts(ann.preview("2026-02-01"), fields) == [0, 0, 0, 0, 70]
   })
 }
 
@@ -917,8 +919,8 @@ test "crates that turn up can be collected, up to the customer's own losses" {
     recovery = round.recover(ann, 2, "2026-02-10")
     expect recovery.status() == 201 and recovery.text_at("kind") == "recovery"
     expect round.collect(ann, 9, "2026-02-10").status() == 201
-    fields = ["rent_cents", "deposits_cents", "refunds_cents"]
-    expect amounts(ann.preview("2026-02-28"), fields) == [630, 600, 2700]
+    fields = ["rent_cents", "deposits_cents", "refunds_cents", "recovered_cents", "total_cents"]
+    expect amounts(ann.preview("2026-02-28"), fields) == [630, 600, 2700, 1400, -2870]
     expect whereabouts() == [500, 499, 0, 1]
     expect conflict(correct(loss, 1)) == "more_than_lost"
   })
@@ -956,6 +958,47 @@ test "recovered crates are their day's oldest, and have no free days" {
     expect stays.int_at("items.0.departure_id") == collection
     expect trips() == [("ann", 700)]
     expect office().get("/collection-list").int_at("items.0.overdue_crates") == 1
+  })
+}
+
+test "recovered crates earn back what the earliest lost ones cost" {
+  with_server(() => {
+    round = start_round_with_fees()
+    ann = round.ann
+    _ = round.drop(ann, 5, "2026-01-01")
+    set_terms(ann, "2026-01-10", rent: 20, deposit: 100, loss_fee: 900)
+    _ = round.drop(ann, 5, "2026-01-10")
+    _ = ann.write_off(7, "2026-01-20")
+    recovery = round.recover(ann, 6, "2026-01-25").int_at("id")
+    draft = ann.preview("2026-01-31")
+    expect amounts(draft, ["held", "rent_cents", "deposits_cents", "forfeited_cents"])
+      == [9, 2460, 2600, 1700]
+    expect amounts(draft, ["loss_fees_cents", "recovered_cents", "total_cents"])
+      == [3800, 4500, 4360]
+
+    _ = ann.dispute(recovery, 2)
+    expect amounts(ann.preview("2026-01-31"), ["held", "disputed", "recovered_cents"])
+      == [5, 4, 1400]
+  })
+}
+
+test "the disputed part of a loss brings no fee, and no credit if it's recovered" {
+  with_server(() => {
+    round = start_round_with_fees()
+    ann = round.ann
+    id = ann.dispute(round.lose_three_of_ten(), 1).int_at("id")
+    fields = ["disputed", "rent_cents", "forfeited_cents", "loss_fees_cents", "total_cents"]
+    expect amounts(ann.preview("2026-01-31"), fields) == [2, 2040, 300, 400, 5440]
+
+    _ = round.recover(ann, 3, "2026-01-25")
+    issued = ann.bill("2026-01-31")
+    expect amounts(issued, fields) == [2, 2250, 300, 400, 5850]
+    expect amounts(issued, ["deposits_cents", "recovered_cents"]) == [3900, 700]
+
+    expect conflict(settle(id, 1)) == "more_than_lost"
+    expect office().get("/disputes").text_at("items.0.status") == "open"
+    expect settle(id, 3).status() == 200
+    expect ann.preview("2026-02-01").int_at("lines.0.correction_cents") == -600
   })
 }
 
@@ -1510,6 +1553,7 @@ fn Books.check_statement(self, reply: Reply, customer: Place, last_day: Int) {
       .int("refunds_cents", due.refunds)
       .int("forfeited_cents", due.forfeited)
       .int("loss_fees_cents", due.loss_fees)
+      .int("recovered_cents", due.recovered)
       .int("correction_cents", due.owed_before - billed)
       .int("total_cents", due.owed() - billed)
     expect reply.json_at("lines.{at}") == line.finish()

@@ -3,11 +3,13 @@
 import time { DayNumber }
 import ./units { Cents, Count, FreeDays }
 
+// What the contract gives one kind of arrival.
 pub data Terms {
   free_days: FreeDays,
   daily_rent_cents: Cents,
   deposit_cents: Cents,
   loss_fee_cents: Cents,
+  earns_credit: Bool = false,  // Only a recovery does.
 }
 
 // Crates that are passed on count as returned by the giver, and as arrived for the receiver.
@@ -51,7 +53,7 @@ spec fn count_after(event: Event, day: Int, before: Int) -> Int {
   if event.way is :arrived(_) { before + event.quantity } else { max(before - event.quantity, 0) }
 }
 
-spec fn repeated<T: Exact>(item: T, times: Int) -> [T] {
+pub spec fn repeated<T: Exact>(item: T, times: Int) -> [T] {
   claim result.size == max(times, 0), every each in result { each == item }
   decreases max(times, 0)
 

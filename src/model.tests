@@ -94,10 +94,13 @@ pub data Outcome {
   refunds: Int = 0,
   forfeited: Int = 0,
   loss_fees: Int = 0,
+  recovered: Int = 0,
   owed_before: Int = 0,
 }
 
-pub fn Outcome.owed(self) -> Int { @owed_before + @rent + @deposits - @refunds + @loss_fees }
+pub fn Outcome.owed(self) -> Int {
+  @owed_before + @rent + @deposits - @refunds + @loss_fees - @recovered
+}
 
 pub fn outcome(
   moves: [Move],
@@ -107,6 +110,7 @@ pub fn outcome(
   last_day: Int,
 ) -> Outcome {
   var rented = List<Crate>(), paid_for = List<Crate>(), sums = Outcome {}
+  var not_credited = List<Crate>()
   for day in 1..=last_day {
     if day == first_day {
       sums = Outcome { disputed: sums.disputed, owed_before: sums.owed() }
@@ -137,9 +141,18 @@ pub fn outcome(
         if move.to == :lost {
           sums.forfeited += crate.deposit
           sums.loss_fees += crate.loss_fee
+          not_credited.push(crate)
         } else {
           sums.refunds += crate.deposit
         }
+      }
+    }
+
+    for move in came.filter(move => move.is_recovery()) {
+      for _ in 0..counts(move)[0] {
+        if not_credited.is_empty() { break }
+        crate = not_credited.remove(0)
+        sums.recovered += crate.loss_fee + crate.deposit
       }
     }
 
