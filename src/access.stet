@@ -13,6 +13,7 @@ import server/row
 import server/row_ids
 import server/tables
 import server/verbs
+import ./counts { CrateCount }
 import ./disputes { Dispute }
 
 // ## Callers
@@ -52,14 +53,28 @@ pub ForCustomer is verbs.Caller<Text> {
   fn admit(take by: SignedIn<Text>, given: InPath, edit tx: Tx) -> ForCustomer {
     user = user_of(by, edit tx)
     if user.role == :driver { fail error.forbidden() }
-    if user.role == :customer and user.customer_id != given.customer_id { fail error.not_found() }
-    id = error.found(
-      tx.one<Int>(
-        "select id from {Places.rows()} where id = {given.customer_id} and kind = 'customer'"
-      )
-    )
+    id = reach_customer(edit tx, user, given.customer_id)
     ForCustomer { user, id }
   }
+}
+
+// The same, or any driver.
+pub check AtCustomer { pub readonly user: User, pub readonly id: Int }
+
+pub AtCustomer is verbs.Caller<Text> {
+  checks = ["office, driver or that customer"]
+
+  fn admit(take by: SignedIn<Text>, given: InPath, edit tx: Tx) -> AtCustomer {
+    user = user_of(by, edit tx)
+    id = reach_customer(edit tx, user, given.customer_id)
+    AtCustomer { user, id }
+  }
+}
+
+// Fails with 404 if there's no such customer, or if the user is another.
+fn reach_customer(edit tx: Tx, user: User, id: Int) -> Int {
+  if user.role == :customer and user.customer_id != id { fail error.not_found() }
+  error.found(tx.one<Int>("select id from {Places.rows()} where id = {id} and kind = 'customer'"))
 }
 
 // A customer's statements and their own transfers take turns. A statement can take seconds, so this
@@ -269,6 +284,42 @@ pub fn disputes_seen_by(user: User) -> sql.Rows<Dispute> {
       settled_quantity, settled_by, settled_at,
       case when customer_id = {me} then note end as note,
       case when customer_id = {me} then settlement_note end as settlement_note
+    from {seen}
+    """
+}
+
+pub type Counts {}
+
+Counts is tables.Shared {
+  name = "crate_count"
+  fixed = ["customer_id", "crate_type_id", "day", "quantity", "counted_by"]
+}
+
+pub Counts is row_ids.Table {
+  Key = Int
+  fn column() -> row_ids.Column { Counts.whole().ids_in("id") }
+}
+
+pub fn counts_at(customer: AtCustomer) -> sql.Writable<Counts, sql.Everyone> {
+  Counts.rows()
+    .restrict_to("customer_id = {customer.id} and counted_by = {account_id(customer.user.by)}")
+}
+
+// A customer sees those of their crates, and a driver sees those that they sent. An open one shows
+// the customer's balance for its day.
+pub fn counts_seen_by(user: User) -> sql.Rows<CrateCount> {
+  seen = match user.role {
+    :office => Counts.rows()
+    :driver => Counts.rows().where("counted_by = {account_id(user.by)}")
+    :customer => Counts.rows().where("customer_id = {user.customer_id}")
+  }
+
+  """
+    select crate_count.*, coalesce(recorded_at_closing, (
+      select day_end.quantity from {DayEnds.rows()}
+      where place_id = crate_count.customer_id and day_end.crate_type_id = crate_count.crate_type_id
+        and day_end.day <= crate_count.day
+      order by day_end.day desc limit 1), 0) as recorded
     from {seen}
     """
 }

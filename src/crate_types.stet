@@ -14,6 +14,11 @@ pub fn add_routes(edit router: http.Router<Text>) {
   router.change("POST /crate-types", add_crate_type)
 }
 
+pub fn check_exists(edit tx: Tx, id: Int) {
+  _ = tx.one<Int>("select id from {access.crate_types()} where id = {id}")
+    else fail error.not_found("There's no such crate type.")
+}
+
 // `value_cents` is what it costs to replace one.
 data NewCrateType is Json { name: Name, value_cents: Cents }
 data CrateType is Json, Row { id: Id<CrateTypes>, name: Text, value_cents: Int }

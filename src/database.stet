@@ -380,5 +380,29 @@ pub Migrations is db.Schema {
       "add_recovered_to_line",
       "alter table statement_line add recovered_cents bigint not null default 0",
     ),
+    db.step(
+      "create_crate_count",
+      """
+        create table crate_count (
+          id bigserial primary key,
+          customer_id bigint not null references place,
+          crate_type_id bigint not null references crate_type,
+          day date not null,
+          quantity bigint not null check (quantity >= 0),
+          status text not null default 'open' check (status in ('open', 'accepted', 'rejected')),
+          counted_by bigint not null references account,
+          counted_at timestamptz not null default now(),
+          recorded_at_closing bigint,
+          movement_id bigint unique references movement,
+          closed_by bigint references account,
+          closed_at timestamptz,
+          check ((status = 'open') = (recorded_at_closing is null)),
+          check ((movement_id is not null) = (status = 'accepted' and quantity <> recorded_at_closing)));
+        create index on crate_count (customer_id, id);
+        create index on crate_count (counted_by, id);
+        create index on crate_count (status, id);
+        create index on crate_count (customer_id, crate_type_id, day) where status = 'accepted'
+        """,
+    ),
   ]
 }

@@ -13,6 +13,7 @@ import ./access
 import ./accounts
 import ./collection_list
 import ./contracts
+import ./counts
 import ./crate_types
 import ./database
 import ./deposits
@@ -34,6 +35,7 @@ fn add_routes(edit router: http.Router<Text>) {
   contracts.add_routes(edit router)
   statements.add_routes(edit router)
   disputes.add_routes(edit router)
+  counts.add_routes(edit router)
   collection_list.add_routes(edit router)
   stays.add_routes(edit router)
   router.health("/healthz", () => true)

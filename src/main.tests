@@ -7,7 +7,7 @@ import tasks
 import server/access_test { Customer }
 import server/db { Schema }
 import server/request_search
-import server/scenarios { Reply, anonymous, kill, start, wait }
+import server/scenarios { Reply, TestClient, anonymous, kill, start, wait }
 import server/test_db
 import server/two_worlds
 import ./model { Crate, Move, Offer, Place }
@@ -1002,6 +1002,76 @@ test "the disputed part of a loss brings no fee, and no credit if it's recovered
   })
 }
 
+// ## Counts
+
+fn count_ids(client: TestClient, query: Str = "") -> List<Int> {
+  list = client.get("/counts{query}")
+  List.filled_by(list.int_at("items.size"), i => list.int_at("items.{i}.id"))
+}
+
+test "an open count follows the books, and changes no stock and no bill" {
+  with_server(() => {
+    round = start_round_with_fees()
+    ann = round.ann
+    _ = round.drop(ann, 10, "2026-01-01")
+    draft = ann.preview("2026-01-31")
+    sent = round.count_at(ann, 7, "2026-01-20")
+    expect sent.status() == 201 and sent.text_at("status") == "open"
+    expect sent.int_at("recorded") == 10 and whereabouts() == [500, 490, 10, 0]
+    expect ann.preview("2026-01-31").body == draft.body and trips() == [("ann", 7000)]
+    expect amounts(draft, ["rent_cents", "total_cents"]) == [2400, 5400]
+
+    for day in ["2026-01-19", "2026-01-20", "2026-01-21"] { _ = round.collect(ann, 1, day) }
+    _ = ann.dispute(3, 5)
+    expect office().get("/counts").int_at("items.0.recorded") == 8
+  })
+}
+
+test "a count needs a real customer, type, day and quantity, but no crates or terms" {
+  with_server(() => {
+    (round, cy) = (start_round_with_fees(), add_shop("cy"))
+    path = "/customers/{cy.id}/counts"
+    expect office().post(path, crates(1, "2026-01-01", 9)).status() == 404
+    expect round.driver.post("/customers/{round.van}/counts", crates(1, "2026-01-01")).status()
+      == 404
+    for (quantity, day) in [
+      (-1, "2026-01-01"),
+      (100_001, "2026-01-01"),
+      (1, "2027-03-02"),
+      (1, "1999-12-31"),
+    ] {
+      expect cy.count_own(quantity, day).status() == 400
+    }
+
+    sent = office().post(path, `{"crate_type_id":1,"quantity":0}`)
+    expect sent.text_at("day") == "2027-03-01" and sent.int_at("recorded") == 0
+  })
+}
+
+test "the office sees all counts, a customer those of their crates, and a driver those they sent" {
+  with_server(() => {
+    (round, eve) = (start_round_with_fees(), add_driver("eve"))
+    (ann, bo) = (round.ann, round.bo)
+    expect Shop { id: ann.id, client: bo.client }.count_own(7, "2026-01-20").status() == 404
+    by_driver = round.count_at(ann, 7, "2026-01-20").int_at("id")
+    for query in ["", "?customer_id={ann.id}", "?status=open"] {
+      for client in [round.driver, ann.client, office()] {
+        expect count_ids(client, query) == [by_driver]
+      }
+
+      for client in [bo.client, eve] { expect count_ids(client, query) == [] }
+    }
+
+    (by_ann, by_bo) =
+      (ann.count_own(6, "2026-01-20").int_at("id"), bo.count_own(0, "2026-01-20").int_at("id"))
+    expect count_ids(round.driver) == [by_driver] and count_ids(ann.client) == [by_driver, by_ann]
+    expect count_ids(office(), "?customer_id={bo.id}") == [by_bo]
+    expect count_ids(office(), "?status=accepted") == []
+    expect count_ids(office(), "?after={office().get("/counts?limit=2").text_at("next")}")
+      == [by_bo]
+  })
+}
+
 // ## What the database refuses, whoever writes to it
 
 // A refusal names a rule, but for a constraint it only gives the kind.
@@ -1795,7 +1865,7 @@ const crew_only: List<Text> = [
 
 const not_for_drivers: List<Text> = [
   "/disputes",
-  "/customers/:customer_id/* except /customers/:customer_id/drops /customers/:customer_id/collections /customers/:customer_id/recoveries",
+  "/customers/:customer_id/* except /customers/:customer_id/drops /customers/:customer_id/collections /customers/:customer_id/recoveries /customers/:customer_id/counts",
 ]
 
 fn set_up_customer(name: Str) -> Customer {
@@ -1815,6 +1885,7 @@ fn set_up_customer(name: Str) -> Customer {
 
   _ = shop.write_off(5, "2027-02-01")
   _ = round.recover(shop, 1, "2027-02-01")
+  _ = round.count_at(shop, 50, "2027-02-03")
 
   // These come after the driver's last request, so that the access test tries them as the driver.
   _ = shop.pass_to(neighbor, 1, "2027-01-21")
@@ -1825,8 +1896,9 @@ fn set_up_customer(name: Str) -> Customer {
   for day in ["2027-01-15", "2027-01-31"] { _ = shop.bill(day) }
 
   _ = office().post("{base}/losses", crates(1, "2027-02-02"))
+  _ = shop.count_own(49, "2027-02-04")
   _ = shop.client.get("{base}/stays?from=2027-01-01")
-  for path in ["{base}/crates", "{base}/statements", "{base}/terms", "/disputes"] {
+  for path in ["{base}/crates", "{base}/statements", "{base}/terms", "/disputes", "/counts"] {
     next = shop.client.get("{path}?limit=1").text_at("next")
     expect shop.client.get("{path}?after={next}").int_at("items.size") == 1
   }

@@ -171,3 +171,12 @@ pub fn Shop.dispute(self, movement_id: Int, quantity: Int, note: Str = "") -> Re
 pub fn settle(dispute_id: Int, quantity: Int, note: Str = "") -> Reply {
   office().post("/disputes/{dispute_id}/settlement", noted(quantity, note))
 }
+
+// Has the driver count a customer's crates.
+pub fn Round.count_at(self, shop: Shop, quantity: Int, day: Str) -> Reply {
+  @driver.post("/customers/{shop.id}/counts", crates(quantity, day))
+}
+
+pub fn Shop.count_own(self, quantity: Int, day: Str) -> Reply {
+  @client.post("/customers/{@id}/counts", crates(quantity, day))
+}
