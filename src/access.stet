@@ -300,6 +300,8 @@ pub Counts is row_ids.Table {
   fn column() -> row_ids.Column { Counts.whole().ids_in("id") }
 }
 
+pub fn counts_for(_: Office) -> sql.Writable<Counts, sql.Everyone> { Counts.rows() }
+
 pub fn counts_at(customer: AtCustomer) -> sql.Writable<Counts, sql.Everyone> {
   Counts.rows()
     .restrict_to("customer_id = {customer.id} and counted_by = {account_id(customer.user.by)}")

@@ -1,5 +1,6 @@
 // A count says how many crates a customer really had when a day ended. It changes nothing until the
 // office accepts it.
+import error
 import json { Json }
 import sql { Row }
 import time { Date }
@@ -8,14 +9,18 @@ import server/http { Created }
 import server/row
 import server/row_ids { Id }
 import server/verbs { Verbs }
-import ./access { AtCustomer, Counts, User }
+import ./access { AtCustomer, Counts, Office, User }
 import ./calendar
 import ./crate_types
+import ./ledger { Movement, NewMovement }
+import ./places { lost_id }
 import ./units { Count, Day, Paging }
 
 pub fn add_routes(edit router: http.Router<Text>) {
   router.change("POST /customers/:customer_id/counts", add_count)
   router.query("GET /counts", list_counts)
+  router.change("POST /counts/:id/acceptance", accept)
+  router.change("POST /counts/:id/rejection", reject)
 }
 
 pub type Status = open | accepted | rejected
@@ -59,4 +64,77 @@ fn list_counts(user: User, edit tx: Tx, filter: Filter, paging: Paging) -> Page<
   if filter.status is some(status) { rows = rows.where("status = {status}") }
   if filter.customer_id is some(id) { rows = rows.where("customer_id = {id}") }
   tx.page<CrateCount>(rows, "id", paging.page())
+}
+
+fn accept(office: Office, edit tx: Tx, id: Int) -> CrateCount {
+  count = lock_open(office, edit tx, id)
+  later = tx.one<Date>("""
+    select day from {access.counts_for(office)}
+    where customer_id = {count.customer_id} and crate_type_id = {count.crate_type_id}
+      and day > {count.day} and status = 'accepted'
+    order by day limit 1
+    """)
+  if later is not none {
+    fail error.conflict("A count of a later day has been accepted.", code: "later_count")
+  }
+
+  movement = record_difference(office, edit tx, count)
+  close(office, edit tx, count, :accepted, movement?.id.value)
+}
+
+fn reject(office: Office, edit tx: Tx, id: Int) -> CrateCount {
+  count = lock_open(office, edit tx, id)
+  close(office, edit tx, count, :rejected, none)
+}
+
+// Takes the ledger's lock, so that until the commit nobody else closes the count or changes the
+// books.
+fn lock_open(office: Office, edit tx: Tx, id: Int) -> CrateCount {
+  _ = ledger.lock(edit tx, find(office, edit tx, id).crate_type_id)
+  count = find(office, edit tx, id)
+  if count.status != :open {
+    fail error.conflict("That count is closed already.", code: "already_closed")
+  }
+
+  count
+}
+
+fn find(office: Office, edit tx: Tx, id: Int) -> CrateCount {
+  error.found(tx.find<CrateCount>(access.counts_seen_by(access.as_user(office)), id))
+}
+
+// Returns none if the books agree with the count.
+fn record_difference(office: Office, edit tx: Tx, count: CrateCount) -> Movement? {
+  if count.quantity == count.recorded { return none }
+  quantity = Count.of((count.quantity - count.recorded).abs())
+    else fail error.bad_request("The difference is more than one movement may have.")
+
+  is_short = count.quantity < count.recorded
+  new = NewMovement {
+    kind: if is_short { :loss } else { :recovery },
+    crate_type_id: count.crate_type_id,
+    day: count.day,
+    from_id: if is_short { count.customer_id } else { lost_id },
+    to_id: if is_short { lost_id } else { count.customer_id },
+    quantity,
+    recorded_by: access.account_id(office.caller),
+  }
+
+  ledger.record(edit tx, new, closed_through: none)
+}
+
+fn close(
+  office: Office,
+  edit tx: Tx,
+  count: CrateCount,
+  status: Status,
+  movement_id: Int?,
+) -> CrateCount {
+  tx.must_change("""
+    update {access.counts_for(office)}
+    set status = {status}, recorded_at_closing = {count.recorded}, movement_id = {movement_id},
+      closed_by = {access.account_id(office.caller)}, closed_at = now()
+    where id = {count.id}
+    """)
+  find(office, edit tx, count.id.value)
 }

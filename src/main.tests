@@ -12,9 +12,9 @@ import server/test_db
 import server/two_worlds
 import ./model { Crate, Move, Offer, Place }
 import ./scenes {
-  Round, Shop, add_crate_type, add_driver, add_named, add_shop, admin_token, amounts, conflict,
-  correct, count, crates, office, set_terms, settle, start_round, start_round_with_fees,
-  whereabouts, with_field,
+  Round, Shop, accept, add_crate_type, add_driver, add_named, add_shop, admin_token, amounts,
+  conflict, correct, count, crates, office, reject, set_terms, settle, start_round,
+  start_round_with_fees, whereabouts, with_field,
 }
 
 with scenarios
@@ -896,10 +896,11 @@ test "terms and statements from before fees and credits show none, and keep thei
 
 // ## Recoveries
 
-// Drops ten at Ann's on 1 January, and loses three of them on the 20th. Returns that loss's id.
+// Drops ten at Ann's on 1 January, and accepts a count of seven for the 20th. Returns the loss's
+// id.
 fn Round.lose_three_of_ten(self) -> Int {
   _ = @drop(@ann, 10, "2026-01-01")
-  @ann.write_off(3, "2026-01-20").int_at("id")
+  accept(@count_at(@ann, 7, "2026-01-20")).int_at("movement_id")
 }
 
 test "crates that turn up can be collected, up to the customer's own losses" {
@@ -1069,6 +1070,121 @@ test "the office sees all counts, a customer those of their crates, and a driver
     expect count_ids(office(), "?status=accepted") == []
     expect count_ids(office(), "?after={office().get("/counts?limit=2").text_at("next")}")
       == [by_bo]
+  })
+}
+
+// The kind, quantity and day of the movement that an accepted count names.
+fn booked(accepted: Reply) -> Text {
+  movement = office().get("/movements/{accepted.int_at("movement_id")}")
+  "{movement.text_at("kind")} of {movement.int_at("quantity")} on {movement.text_at("day")}"
+}
+
+test "only the office closes a count, once, and accepting it bills the missing crates" {
+  with_server(() => {
+    round = start_round_with_fees()
+    ann = round.ann
+    _ = round.drop(ann, 10, "2026-01-01")
+    sent = round.count_at(ann, 7, "2026-01-20")
+    for action in ["acceptance", "rejection"] {
+      expect office().post("/counts/9/{action}", "").status() == 404
+      for client in [ann.client, round.driver] {
+        expect client.post("/counts/1/{action}", "").status() == 403
+      }
+    }
+
+    accepted = accept(sent)
+    expect accepted.status() == 200 and accepted.text_at("status") == "accepted"
+    expect booked(accepted) == "loss of 3 on 2026-01-20" and accepted.int_at("recorded") == 10
+    draft = ann.preview("2026-01-31")
+    expect amounts(draft, ["held", "rent_cents", "deposits_cents"]) == [7, 2040, 3000]
+    expect amounts(draft, ["forfeited_cents", "loss_fees_cents", "total_cents"])
+      == [900, 1200, 6240]
+    for again in [accept(sent), reject(sent)] { expect conflict(again) == "already_closed" }
+
+    // Later entries change neither the count nor its movement.
+    expect round.collect(ann, 3, "2026-01-15").status() == 201
+    expect office().get("/counts?status=accepted").json_at("items") == "[{accepted.body}]"
+    expect booked(accepted) == "loss of 3 on 2026-01-20"
+  })
+}
+
+test "a count is accepted against the books as they stand, unless a later day's was" {
+  with_server(() => {
+    round = start_round_with_fees()
+    ann = round.ann
+    _ = round.drop(ann, 10, "2026-01-01")
+    sent = ann.count_own(7, "2026-01-20")
+    _ = round.collect(ann, 3, "2026-01-15")
+    expect ann.client.get("/counts").int_at("items.0.recorded") == 7
+    agreed = accept(sent)
+    expect agreed.status() == 200 and not agreed.body.contains("movement_id")
+
+    earlier = ann.count_own(5, "2026-01-19")
+    expect conflict(accept(earlier)) == "later_count"
+    expect conflict(accept(ann.count_own(50, "2026-01-19"))) == "later_count"
+    rejected = reject(earlier)
+    expect rejected.status() == 200 and rejected.text_at("status") == "rejected"
+    expect conflict(accept(earlier)) == "already_closed" and whereabouts() == [500, 493, 7, 0]
+    expect booked(accept(ann.count_own(0, "2026-01-20"))) == "loss of 7 on 2026-01-20"
+
+    _ = round.drop(ann, 4, "2026-01-02")
+    expect office().get("/counts?status=rejected").int_at("items.0.recorded") == 7
+  })
+}
+
+test "a surplus is a recovery, and its count stays open if that's refused" {
+  with_server(() => {
+    round = start_round_with_fees()
+    _ = round.lose_three_of_ten()
+    expect conflict(accept(round.count_at(round.ann, 11, "2026-01-25"))) == "more_than_lost"
+    expect booked(accept(round.count_at(round.ann, 9, "2026-01-25")))
+      == "recovery of 2 on 2026-01-25"
+    expect count_ids(office(), "?status=open") == [2]
+  })
+}
+
+test "crates that were found at the depot refund nothing, and can't be recovered too" {
+  with_server(() => {
+    round = start_round_with_fees()
+    _ = round.lose_three_of_ten()
+    expect office().post("/depot/finds", crates(3, "2026-01-22")).status() == 201
+    expect conflict(accept(round.count_at(round.ann, 9, "2026-01-25"))) == "not_enough_crates"
+    expect count_ids(office(), "?status=open") == [2]
+    expect round.ann.preview("2026-01-31").int_at("total_cents") == 6240
+  })
+}
+
+test "a shortfall that's too large for one movement is refused as that would be" {
+  with_server(() => {
+    round = start_round_with_fees()
+    ann = round.ann
+    for path in ["/depot/purchases", "/trucks/3/loads"] {
+      _ = office().post(path, crates(100_000, "2026-01-01"))
+    }
+
+    for quantity in [100_000, 1] { _ = round.drop(ann, quantity, "2026-01-01") }
+    sent = ann.count_own(0, "2026-01-20")
+    expect sent.int_at("recorded") == 100_001
+    expect accept(sent).status() == 400 and ann.write_off(100_001, "2026-01-20").status() == 400
+    _ = ann.write_off(1, "2026-01-20")
+    expect booked(accept(sent)) == "loss of 100000 on 2026-01-20"
+  })
+}
+
+test "when clerks close counts at once, each closes once and the shortfall is booked once" {
+  with_server(() => {
+    round = start_round_with_fees()
+    _ = round.drop(round.ann, 10, "2026-01-01")
+    sent = [0, 1].map(_ => round.count_at(round.ann, 7, "2026-01-20"))
+    statuses = simulate(only: [], () => tasks.map_index(4, i => match i {
+      0 | 1 => accept(sent[0]).status()
+      2 => reject(sent[0]).status()
+      else => accept(sent[1]).status()
+    }))
+
+    expect statuses[..3].sorted() == [200, 409, 409] and statuses[3] == 200
+    expect whereabouts() == [500, 490, 7, 3]
+    expect round.ann.client.get("/movements").int_at("items.size") == 2
   })
 }
 
@@ -1423,6 +1539,8 @@ fn do_business(round: Round, transfer: Int, size: Int, day: Str) -> Reply {
   collection = round.collect(round.ann, size, day).int_at("id")
   expect settle(round.ann.dispute(drop, 9 * size).int_at("id"), 9 * size).status() == 200
   expect round.ann.dispute(collection, 2 * size).status() == 201
+  expect accept(round.count_at(round.ann, 5 * size, day)).status() == 200
+  expect round.recover(round.ann, size, day).status() == 201
 
   // Bo sees this dispute, so only its notes differ.
   of_transfer = round.ann.dispute(transfer, 3, "Ask about {day}").int_at("id")
@@ -1853,6 +1971,7 @@ const office_only: List<Text> = [
   "POST /customers/:customer_id/statements",
   "POST /movements/:id/corrections",
   "/disputes/:id/settlement",
+  "/counts/:id/*",
 ]
 
 const crew_only: List<Text> = [
@@ -1896,12 +2015,17 @@ fn set_up_customer(name: Str) -> Customer {
   for day in ["2027-01-15", "2027-01-31"] { _ = shop.bill(day) }
 
   _ = office().post("{base}/losses", crates(1, "2027-02-02"))
+  _ = accept(shop.count_own(49, "2027-02-02"))
+  _ = reject(shop.count_own(48, "2027-02-04"))
   _ = shop.count_own(49, "2027-02-04")
   _ = shop.client.get("{base}/stays?from=2027-01-01")
-  for path in ["{base}/crates", "{base}/statements", "{base}/terms", "/disputes", "/counts"] {
+  for path in ["{base}/crates", "{base}/statements", "{base}/terms", "/disputes"] {
     next = shop.client.get("{path}?limit=1").text_at("next")
     expect shop.client.get("{path}?after={next}").int_at("items.size") == 1
   }
+
+  second_count = shop.client.get("/counts?limit=1").text_at("next")
+  expect count_ids(shop.client, "?after={second_count}").size == 3
 
   Customer {
     people: [shop.client],

@@ -180,3 +180,8 @@ pub fn Round.count_at(self, shop: Shop, quantity: Int, day: Str) -> Reply {
 pub fn Shop.count_own(self, quantity: Int, day: Str) -> Reply {
   @client.post("/customers/{@id}/counts", crates(quantity, day))
 }
+
+// These take the reply to the count.
+pub fn accept(sent: Reply) -> Reply { office().post("/counts/{sent.int_at("id")}/acceptance", "") }
+
+pub fn reject(sent: Reply) -> Reply { office().post("/counts/{sent.int_at("id")}/rejection", "") }
