@@ -404,5 +404,27 @@ pub Migrations is db.Schema {
         create index on crate_count (customer_id, crate_type_id, day) where status = 'accepted'
         """,
     ),
+    db_rules.on_insert("count_begins_open", "crate_count", "new.status = 'open'"),
+    db_rules.on_delete("count_is_kept", "crate_count", "false"),
+    db_rules.on_update(
+      "office_closes_a_count_once",
+      "crate_count",
+      """
+        old.status = 'open' and new.status <> 'open'
+          and (new.customer_id, new.crate_type_id, new.day, new.quantity)
+            = (old.customer_id, old.crate_type_id, old.day, old.quantity)
+          and exists (select 1 from account where id = new.closed_by and role = 'office')
+        """,
+    ),
+    db_rules.on_update(
+      "books_equal_an_accepted_count",
+      "crate_count",
+      """
+        new.status <> 'accepted' or new.quantity = coalesce((
+          select quantity from day_end
+          where place_id = new.customer_id and crate_type_id = new.crate_type_id and day <= new.day
+          order by day desc limit 1), 0)
+        """,
+    ),
   ]
 }

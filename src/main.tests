@@ -1398,6 +1398,36 @@ test "the database refuses a dispute that's settled from the start" {
   })
 }
 
+fn mark_closed(edit tx: db.Tx, status: Str, account_id: Int) {
+  tx.execute("""
+    update crate_count set status = {status}, closed_by = {account_id}, recorded_at_closing = quantity
+    """)
+}
+
+test "the database only lets the office close a count, once, and accept it if the books agree" {
+  with_server(() => {
+    round = start_round()
+    _ = round.drop(round.ann, 10, "2027-01-04")
+    _ = round.count_at(round.ann, 7, "2027-01-20")
+    (admin, driver) = (1, 2)
+    with db.Pool = db.new_pool(), db.Db = test_db.of_scene() {
+      breaks("count_begins_open", tx => tx.execute("""
+        insert into crate_count
+          (customer_id, crate_type_id, day, quantity, counted_by, status, recorded_at_closing)
+        values (4, 1, '2027-01-20', 7, 1, 'accepted', 7)
+        """))
+      breaks("count_is_kept", tx => tx.execute("delete from crate_count"))
+      breaks("office_closes_a_count_once", tx => tx.execute("update crate_count set quantity = 10"))
+      breaks("office_closes_a_count_once", tx => mark_closed(edit tx, "rejected", driver))
+      breaks("books_equal_an_accepted_count", tx => mark_closed(edit tx, "accepted", admin))
+
+      _ = round.collect(round.ann, 3, "2027-01-20")
+      db.transaction(tx => mark_closed(edit tx, "accepted", admin))
+      breaks("office_closes_a_count_once", tx => mark_closed(edit tx, "rejected", admin))
+    }
+  })
+}
+
 test "the database refuses to add a line to an issued statement" {
   with_server(() => {
     (round, pallet) = (start_round(), add_crate_type("Pallet"))
