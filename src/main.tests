@@ -1582,6 +1582,15 @@ fn do_business(round: Round, transfer: Int, size: Int, day: Str) -> Reply {
 
 data ModelDispute { move: Int, by: Place, claimed: Int, settled_at: Int? = none }
 
+data ModelCount {
+  customer: Place,
+  crate_type: Int,
+  day: Int,
+  quantity: Int,
+  status: Text = "open",
+  recorded_at_closing: Int? = none,
+}
+
 // What the server should hold. A move's id is in `ids`, and so is a dispute's in `dispute_ids`.
 type Books {
   round: Round,
@@ -1591,6 +1600,7 @@ type Books {
   ids: List<Int> = [],
   disputes: List<ModelDispute> = [],
   dispute_ids: List<Int> = [],
+  counts: List<ModelCount> = [],  // Their ids count up from 1.
   billed_through: Map<Place, Int> = Map(),
   billed: Map<(Place, Int), Int> = Map(),  // by customer and crate type
 }
@@ -1726,6 +1736,54 @@ fn Books.settle(edit self, at: Int, quantity: Int) {
   }
 
   if reply.status() == 200 { @disputes[at].settled_at = quantity }
+}
+
+fn Books.recorded(self, counted: ModelCount) -> Int {
+  counted.recorded_at_closing
+    else model.balance(@moves, counted.crate_type, counted.customer, counted.day)
+}
+
+fn Books.send_count(edit self, counted: ModelCount) {
+  body = crates(counted.quantity, date(counted.day), counted.crate_type)
+  reply = @round.driver.post("/customers/{@shop(counted.customer).id}/counts", body)
+  expect reply.int_at("recorded") == @recorded(counted)
+  @counts.push(counted)
+}
+
+fn Books.close_count(edit self, at: Int, accepts: Bool) {
+  counted = @counts[at]
+  ModelCount { customer, crate_type, day, quantity, .. } = counted
+  recorded = @recorded(counted)
+  loss = Move { crate_type, from: customer, to: :lost, day, quantity: recorded - quantity }
+  var difference = List<Move>()
+  if accepts and quantity < recorded { difference.push(loss) }
+  if accepts and quantity > recorded {
+    difference.push(Move { ..loss, from: :lost, to: customer, quantity: quantity - recorded })
+  }
+
+  has_later = @counts.any(other => {
+    other.status == "accepted"
+      and other.customer == customer
+      and other.crate_type == crate_type
+      and other.day > day
+  })
+
+  reply = office().post("/counts/{at + 1}/{if accepts { "acceptance" } else { "rejection" }}", "")
+  if counted.status != "open" {
+    expect conflict(reply) == "already_closed"
+  } else if accepts and has_later {
+    expect conflict(reply) == "later_count"
+  } else if model.refusal(@moves + difference) is some(code) {
+    expect conflict(reply) == code
+  } else {
+    expect reply.status() == 200 and reply.body.contains("movement_id") != difference.is_empty()
+    @counts[at].status = if accepts { "accepted" } else { "rejected" }
+    @counts[at].recorded_at_closing = recorded
+    for move in difference {
+      @moves.push(move)
+      @ids.push(reply.int_at("movement_id"))
+    }
+  }
 }
 
 // The first day of the customer's next statement.
@@ -1869,6 +1927,28 @@ fn Books.take_loss_step(edit self, edit rng: random.Rng) {
   }
 }
 
+// Sends a count that's near the books, or closes one of the last three.
+fn Books.take_count_step(edit self, edit rng: random.Rng) {
+  if not @counts.is_empty() and rng.below(5) < 3 {
+    at = max(@counts.size - 1 - rng.below(3), 0)
+    return @close_count(at, accepts: rng.below(5) > 0)
+  }
+
+  customer = if rng.below(2) == 0 { Place.bo } else { Place.ann }
+  (crate_type, day) = (1 + rng.below(2), 1 + @counts.size / 2 + rng.below(5))
+  quantity = max(model.balance(@moves, crate_type, customer, day) - 2 + rng.below(5), 0)
+  @send_count(ModelCount { customer, crate_type, day, quantity })
+}
+
+fn Books.compare_sent_counts(self) {
+  list = office().get("/counts?limit=100")
+  expect list.int_at("items.size") == @counts.size
+  for at, counted in @counts {
+    expect list.text_at("items.{at}.status") == counted.status
+    expect list.int_at("items.{at}.recorded") == @recorded(counted)
+  }
+}
+
 fn Books.compare_counts(self) {
   stock = office().get("/stock")
   for at, crate_type in [1, 2] {
@@ -1958,13 +2038,15 @@ test "counts, bills and the collection list agree with a model that follows each
   })
 }
 
-test "they agree with the model when many crates are lost and turn up again" {
+test "they agree with the model when many crates are counted, lost and recovered" {
   set_time_limit(10m)
   with_server(() => {
     var books = open_books(), rng = random.new(each(0..12))
     for _ in 0..40 {
       books.take_step(edit rng)
       for _ in 0..3 { books.take_loss_step(edit rng) }
+      books.take_count_step(edit rng)
+      books.compare_sent_counts()
       books.compare_counts()
       books.compare_bills()
     }

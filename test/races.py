@@ -115,6 +115,7 @@ def nobody_crowds_others_out(van):
         (landlords, "/movements", None, 200),
         (landlords, f"{base}/transfers", one | {"to_customer_id": inn}, 201),
         (landlords, f"{base}/disputes", {"movement_id": drop, "quantity": 100}, 409),
+        (landlords, f"{base}/counts", one, 201),
         (driver, "/movements", None, 200),
         (driver, f"{base}/drops", one | {"truck_id": van}, 201),
     ]:
@@ -161,8 +162,40 @@ def transfers_race_statements(van):
         assert outcome == ((10, "already_billed") if is_bill_first else (0, None)), (table, outcome)
 
 
+def acceptances_race_the_books(van):
+    """Stops a collection or an acceptance as it writes, and then sends the others."""
+    tub = stock_van(van, "Tub", 1, 1000)
+    crates = {"crate_type_id": tub, "day": days_ago(1)}
+    for order, recorded, held in [(["collect", "accept", "again"], 8, 7),
+                                  (["accept", "again", "reject", "collect"], 10, 5)]:
+        shop = add_customer(f"Counted at {order[0]}", tub, 1, 0)
+        base = f"/customers/{shop}"
+        must(f"{base}/drops", crates | {"quantity": 10, "truck_id": van})
+        count = must(f"{base}/counts", crates | {"quantity": 7})["id"]
+        requests = {
+            "accept": (f"/counts/{count}/acceptance", {}, PORTS[0]),
+            "again": (f"/counts/{count}/acceptance", {}, PORTS[1]),
+            "reject": (f"/counts/{count}/rejection", {}, PORTS[1]),
+            "collect": (f"{base}/collections", crates | {"quantity": 2, "truck_id": van}, PORTS[1]),
+        }
+        sent = {}
+        with ThreadPoolExecutor(4) as pool, locked("movement in share mode"):
+            for name in order:
+                sent[name] = pool.submit(call, *requests[name])
+                wait_until_stuck_or_done(sent.values())
+
+        assert sent.pop("collect").result()[0] == 201
+        statuses = sorted(each.result()[0] for each in sent.values())
+        assert statuses == [200] + [409] * (len(sent) - 1), (order, statuses)
+        [closed] = must(f"/counts?customer_id={shop}")["items"]
+        assert (closed["status"], closed["recorded"]) == ("accepted", recorded), closed
+        assert must(f"/movements/{closed['movement_id']}")["quantity"] == recorded - 7
+        assert must(f"{base}/crates")["items"][0]["quantity"] == held
+
+
 with two_servers():
     van = must("/trucks", {"name": "Van"})["id"]
     race(van)
     transfers_race_statements(van)
+    acceptances_race_the_books(van)
     nobody_crowds_others_out(van)
