@@ -8,6 +8,8 @@ MOST, PRICE, DAYS, TRIPS = 100_000, 1_000_000, 9_000, 18
 
 def add_long_history(van, pallet, market):
     """Eighteen drops and collections a day, of 100,000 crates each, for 9,000 days."""
+    # Checking each row against the rules would take most of a minute. `day_end` is still kept.
+    sql("alter table movement disable trigger user, enable trigger after_insert")
     sql(f"""
         insert into stock values ({market}, {pallet}, 0);
         insert into movement (kind, crate_type_id, day, from_id, to_id, quantity, recorded_by)
@@ -17,6 +19,7 @@ def add_long_history(van, pallet, market):
             ('collection', {market}, {van}, (trip = {TRIPS})::int))
             leg (kind, from_id, to_id, late);
         analyze movement""")
+    sql("alter table movement enable trigger user")
 
 
 KEPT = 15_000
@@ -57,6 +60,10 @@ def time_writes(van, pallet, customer, neighbor):
         write("transfer in", f"/customers/{neighbor}/transfers", one | {"to_customer_id": customer})
         write("collection", f"{base}/collections", one | {"truck_id": van})
         write("loss", f"{base}/losses", one)
+        write("recovery", f"{base}/recoveries", one)
+        held = must(f"{base}/crates")["items"][0]["quantity"]
+        count = write("count", f"{base}/counts", one | {"quantity": held - 1})["id"]
+        write("acceptance", f"/counts/{count}/acceptance", {})
         write("terms", f"{base}/terms", {
             "crate_type_id": pallet, "starts_on": str(TODAY), "free_days": 1,
             "daily_rent_cents": 1, "deposit_cents": 1,
@@ -87,7 +94,8 @@ def writes_keep_pace(van, pallet, market):
     add_kept_drops(van, pallet, chain)
     compare(chain)
 
-    # Each of the nine crates that left was the oldest, and those that came today are still free.
+    # Each of the twelve crates that left was the oldest. Those that came today are still free,
+    # apart from the three that were recovered.
     listed = {trip["customer_id"]: trip for trip in must("/collection-list")["items"]}
     assert (listed[chain]["overdue_crates"], listed[chain]["days_overdue"]) == (KEPT - 9, 301)
 
@@ -104,7 +112,7 @@ def all_is_billed_and_shown(market):
 
     for path in [f"{base}/statements/{issued['id']}", f"{base}/statements", f"{base}/crates",
                  f"{base}/terms", f"/movements?place_id={market}", f"/disputes?customer_id={market}",
-                 "/collection-list", "/stock"]:
+                 f"/counts?customer_id={market}", "/collection-list", "/stock"]:
         must(path)
 
 

@@ -45,11 +45,11 @@ def wait_until_up(port):
     raise SystemExit("the server didn't start")
 
 
-def add_customer(name, crate_type, rent, deposit):
+def add_customer(name, crate_type, rent, deposit, loss_fee=0):
     customer = must("/customers", {"name": name})["id"]
     must(f"/customers/{customer}/terms", {
         "crate_type_id": crate_type, "starts_on": "2000-01-01", "free_days": 0,
-        "daily_rent_cents": rent, "deposit_cents": deposit,
+        "daily_rent_cents": rent, "deposit_cents": deposit, "loss_fee_cents": loss_fee,
     })
     return customer
 
