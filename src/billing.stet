@@ -100,12 +100,13 @@ fn deposit_forfeited(stay: Stay, period: Period) -> Int {
   }
 }
 
-fn loss_fee(stay: Stay, period: Period) -> Int {
-  if stay.departure is some(left) and left.is_lost and period.has(left.day) {
-    stay.quantity * stay.arrival.terms.loss_fee_cents
-  } else {
-    0
-  }
+fn fees_charged(stays: [Stay], period: Period) -> Int {
+  claim result == loss_fees(stays, period.first, period.last)
+
+  stays.sum(stay => {
+    is_lost = stay.departure is some(left) and left.is_lost and period.has(left.day)
+    if is_lost { stay.quantity * stay.arrival.terms.loss_fee_cents } else { 0 }
+  })
 }
 
 // A forfeited deposit was paid when its crates arrived, so it's only shown, and adds nothing.
@@ -216,21 +217,24 @@ pub fn charges(stays: Stays, period: Period, billed: Int) -> Charges {
   claim result.are_right(stays, period, billed)
 
   rent_cents = stays.for_rent.sum(stay => rent(stay, period))
+  prove rent_cents == stays.for_rent.sum(
+    stay => counted_days(stay, period.first, period.last) * stay.quantity
+      * stay.arrival.terms.daily_rent_cents
+  )
   deposits_cents = stays.for_deposits.sum(stay => deposit_charged(stay, period))
   refunds_cents = stays.for_deposits.sum(stay => deposit_refunded(stay, period))
-  loss_fees_cents = stays.for_deposits.sum(stay => loss_fee(stay, period))
+  loss_fees_cents = fees_charged(stays.for_deposits, period)
   credited_before = credits.through(stays.for_deposits, period.first - 1)
   recovered_cents = credits.through(stays.for_deposits, period.last) - credited_before
   period_cents = rent_cents + deposits_cents - refunds_cents + loss_fees_cents - recovered_cents
 
   earlier = Period { first: 0, last: period.first - 1 }
   earlier_cents = stays.for_rent.sum(stay => rent(stay, earlier))
-    - credited_before
     + stays.for_deposits.sum(
-      stay => deposit_charged(stay, earlier)
-        - deposit_refunded(stay, earlier)
-        + loss_fee(stay, earlier)
+      stay => deposit_charged(stay, earlier) - deposit_refunded(stay, earlier)
     )
+    + fees_charged(stays.for_deposits, earlier)
+    - credited_before
   correction_cents = earlier_cents - billed
   prove every stay in stays.for_rent {
     rent(stay, earlier) + rent(stay, period) == rent_owed(stay, period.last)
@@ -238,10 +242,18 @@ pub fn charges(stays: Stays, period: Period, billed: Int) -> Charges {
     rents_add_up(stay, earlier, period)
   }
 
-  // These two steps keep the proof short.
+  // These steps keep the proof short.
+  prove loss_fees(stays.for_deposits, 0, period.first - 1) + loss_fees_cents
+    == loss_fees(stays.for_deposits, 0, period.last)
+  prove stays.for_deposits.sum(stay => deposit_owed(stay, period.first - 1))
+      + deposits_cents
+      - refunds_cents
+    == stays.for_deposits.sum(stay => deposit_owed(stay, period.last))
   prove earlier_cents == owed(stays, period.first - 1)
   prove earlier_cents + period_cents == owed(stays, period.last)
   proof days_add_up(stays.for_rent, period.first, period.last)
+  prove rent_cents == period.days().sum(day => rent_on(stays.for_rent, day))
+  prove refunds_cents == deposits_out(stays.for_deposits, period, is_lost: false)
 
   Charges {
     crate_days: stays.for_rent.sum(stay => rent_days(stay, period) * stay.quantity),
