@@ -154,7 +154,7 @@ pub spec fn deposits_in(stays: [Stay], period: Period) -> Int {
 }
 
 // The deposits that were paid on the crates that left in the period, in one of the two ways.
-spec fn deposits_out(stays: [Stay], period: Period, is_lost: Bool) -> Int {
+pub spec fn deposits_out(stays: [Stay], period: Period, is_lost: Bool) -> Int {
   stays.sum(stay => {
     if stay.departure is some(left)
         and left.is_lost == is_lost
@@ -167,7 +167,7 @@ spec fn deposits_out(stays: [Stay], period: Period, is_lost: Bool) -> Int {
 }
 
 // The fees on the crates that were lost from the first day through the last.
-spec fn loss_fees(stays: [Stay], first: Int, last: Int) -> Int {
+pub spec fn loss_fees(stays: [Stay], first: Int, last: Int) -> Int {
   stays.sum(stay => {
     if stay.departure is some(left) and left.is_lost and first <= left.day <= last {
       stay.quantity * stay.arrival.terms.loss_fee_cents

@@ -15,6 +15,7 @@ import ./collection_list
 import ./contracts
 import ./counts
 import ./crate_types
+import ./credit_limit
 import ./database
 import ./deposits
 import ./disputed_rent

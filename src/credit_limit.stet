@@ -1,0 +1,67 @@
+// Proves that nobody is credited more for recovered crates than they were charged for losing them.
+// Nothing here runs.
+import ./billing { Period, deposits_out, loss_fees }
+import ./credits { LostCrate, cost, credited, lost_crates, recovered_crates }
+import ./matching { Arrival, Stay }
+
+// `so_far` runs from the start of the history through any day. This holds for any stays at all, so
+// it holds whatever is disputed or corrected.
+pub proof fn never_more_than_was_charged(stays: [Stay], so_far: Period) {
+  require every stay in stays {
+    if stay.departure is some(left) { so_far.first <= left.day }
+  }
+
+  claim credits.due(stays, so_far.last)
+    <= loss_fees(stays, so_far.first, so_far.last) + deposits_out(stays, so_far, is_lost: true)
+
+  (lost, recovered) = (lost_crates(stays), recovered_crates(stays, so_far.last))
+  were_recovered_by(stays, so_far.last)
+  credited_were_lost_by(lost, recovered, so_far.last)
+  earliest_cost_no_more(lost, credited(lost, recovered), so_far.last)
+  charged_by_crate(stays, so_far)
+}
+
+spec fn cost_through(lost: [LostCrate], day: Int) -> Int {
+  lost.sum(crate => if crate.day <= day { crate.fee_cents + crate.deposit_cents } else { 0 })
+}
+
+proof fn were_recovered_by(stays: [Stay], day: Int) {
+  claim every crate in recovered_crates(stays, day) { crate.day <= day }
+
+  if stays.size > 0 { were_recovered_by(stays[..stays.size - 1], day) }
+}
+
+proof fn credited_were_lost_by(lost: [LostCrate], recovered: [Arrival], day: Int) {
+  require every crate in recovered { crate.day <= day }
+  claim every i in 0..credited(lost, recovered) { lost[i].day <= day }
+
+  if recovered.size > 0 {
+    credited_were_lost_by(lost, recovered[..recovered.size - 1], day)
+  }
+}
+
+proof fn earliest_cost_no_more(lost: [LostCrate], count: Int, day: Int) {
+  require 0 <= count <= lost.size, every i in 0..count { lost[i].day <= day }
+  claim cost(lost[..count]) <= cost_through(lost, day)
+
+  if lost.size > 0 {
+    earliest_cost_no_more(lost[..lost.size - 1], min(count, lost.size - 1), day)
+  }
+}
+
+proof fn charged_by_crate(stays: [Stay], so_far: Period) {
+  require every stay in stays {
+    if stay.departure is some(left) { so_far.first <= left.day }
+  }
+
+  claim cost_through(lost_crates(stays), so_far.last)
+    == loss_fees(stays, so_far.first, so_far.last) + deposits_out(stays, so_far, is_lost: true)
+
+  if stays.last() is some(last) {
+    earlier = stays[..stays.size - 1]
+    charged_by_crate(earlier, so_far)
+    prove lost_crates(stays) == lost_crates(earlier) + lost_crates([last])
+    prove cost_through(lost_crates([last]), so_far.last)
+      == loss_fees([last], so_far.first, so_far.last) + deposits_out([last], so_far, is_lost: true)
+  }
+}
