@@ -15,7 +15,6 @@ pub proof fn never_more_than_was_charged(stays: [Stay], so_far: Period) {
     <= loss_fees(stays, so_far.first, so_far.last) + deposits_out(stays, so_far, is_lost: true)
 
   (lost, recovered) = (lost_crates(stays), recovered_crates(stays, so_far.last))
-  were_recovered_by(stays, so_far.last)
   credited_were_lost_by(lost, recovered, so_far.last)
   earliest_cost_no_more(lost, credited(lost, recovered), so_far.last)
   charged_by_crate(stays, so_far)
@@ -23,12 +22,6 @@ pub proof fn never_more_than_was_charged(stays: [Stay], so_far: Period) {
 
 spec fn cost_through(lost: [LostCrate], day: Int) -> Int {
   lost.sum(crate => if crate.day <= day { crate.fee_cents + crate.deposit_cents } else { 0 })
-}
-
-proof fn were_recovered_by(stays: [Stay], day: Int) {
-  claim every crate in recovered_crates(stays, day) { crate.day <= day }
-
-  if stays.size > 0 { were_recovered_by(stays[..stays.size - 1], day) }
 }
 
 proof fn credited_were_lost_by(lost: [LostCrate], recovered: [Arrival], day: Int) {
@@ -60,7 +53,6 @@ proof fn charged_by_crate(stays: [Stay], so_far: Period) {
   if stays.last() is some(last) {
     earlier = stays[..stays.size - 1]
     charged_by_crate(earlier, so_far)
-    prove lost_crates(stays) == lost_crates(earlier) + lost_crates([last])
     prove cost_through(lost_crates([last]), so_far.last)
       == loss_fees([last], so_far.first, so_far.last) + deposits_out([last], so_far, is_lost: true)
   }

@@ -74,9 +74,6 @@ fn count_credited(stays: [Stay], last_day: Int) -> Int {
   // lost.
   var count = 0, ended = 0, lost = 0
   for at, stay in stays {
-    invariant 0 <= ended <= stays.size
-      and count <= lost
-      and lost == lost_crates(stays[..ended]).size
     invariant if at < stays.size { are_over(stays[..ended], stays[at].arrival.day) }
     invariant count == credited(lost_crates(stays), recovered_crates(stays[..at], last_day))
 
@@ -87,7 +84,6 @@ fn count_credited(stays: [Stay], last_day: Int) -> Int {
       invariant 0 <= ended <= stays.size
         and count <= lost
         and lost == lost_crates(stays[..ended]).size
-      invariant are_over(stays[..ended], stay.arrival.day)
 
       if left.is_lost { lost += stays[ended].quantity }
       ended += 1
@@ -146,9 +142,6 @@ proof fn earliest_were_lost_by(stays: [Stay], ended: Int, day: Int) {
   require ended == stays.size or not is_over(stays[ended], day)
   claim were_lost_by(lost_crates(stays), lost_crates(stays[..ended]).size, day)
 
-  prove stays == stays[..ended] + stays[ended..]
-  prove lost_crates(stays) == lost_crates(stays[..ended]) + lost_crates(stays[ended..])
-
   lost_as_they_end(stays[..ended], day, true)
   lost_as_they_end(stays[ended..], day, false)
 }
@@ -184,14 +177,4 @@ proof fn cost_with(earlier: [Stay], stay: Stay, done: Int, taken: Int) {
 
   prove lost_crates(earlier + [stay])[..done + taken]
     == lost_crates(earlier)[..done] + lost_crates([stay])[..taken]
-
-  cost_of_alike(
-    lost_crates([stay])[..taken],
-    stay.arrival.terms.loss_fee_cents + stay.arrival.terms.deposit_cents,
-  )
-}
-
-proof fn cost_of_alike(lost: [LostCrate], price: Int) {
-  require every crate in lost { crate.fee_cents + crate.deposit_cents == price }
-  claim cost(lost) == lost.size * price
 }
