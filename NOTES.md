@@ -1,7 +1,10 @@
 # Notes
 
 ## Open questions for the owner
-None.
+- Should a count wait for the customer's open disputes? It's compared with the recorded counts, as
+  asked. So if ten were dropped, the customer claims seven and a count of seven is accepted, three are
+  written off and billed, and settling the drop at seven then leaves four on the books. For now the
+  office should settle first, or else correct the loss afterward.
 
 ## What must always hold
 1. No crate appears or vanishes. For each type, the depot, the trucks, the customers and the
@@ -51,7 +54,8 @@ None.
   no credit, even from a later loss.
 - A count of a customer's crates says what was there when its day ended. Its `recorded` is their
   balance then, by the recorded counts. That follows the books while it's open, and then stays as it
-  was just before the office accepted or rejected it. Counts are listed in the order they were sent.
+  was just before the office accepted or rejected it. Counts are listed in the order they were sent,
+  and aren't limited in number. Any driver may count at any customer, and so learns their balance.
 - Accepting a count records the difference on the count's day, as the office's own loss or recovery,
   which `movement_id` names. That field is left out if there's none. The movement may be disputed or
   corrected like any other, and later entries don't change it.

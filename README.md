@@ -2,7 +2,8 @@
 
 An HTTP service on Postgres that tracks interchangeable returnable crates. It matches returns to the
 oldest drops, charges rent after each contract's free days, refunds deposits, and leaves disputed
-crates off the bill until the office settles them. NOTES.md has the finer rules.
+crates off the bill until the office settles them. It takes counts of customers' crates, bills the
+missing ones and credits those that turn up. NOTES.md has the finer rules.
 
 ## Running it
 
@@ -18,6 +19,7 @@ and end in `TIME_ZONE`, such as Europe/Berlin (UTC by default). `ADMIN_TOKEN` si
 
 The first start on a database that has no `day_end` table yet reads every movement, which takes about
 6 seconds for a million and holds up writes. With that many, stop the older build first.
+A build from before loss fees and recoveries can't bill them, so stop those before you use either.
 
     api() { curl -s "127.0.0.1:8080$1" -H "Authorization: Bearer $ADMIN_TOKEN" \
       ${2:+-H} ${2:+content-type:application/json} ${2:+-d} ${2:+"$2"}; echo; }
@@ -47,12 +49,16 @@ and `next`. Send an `Idempotency-Key` header to make a write safe to retry.
 | `POST`, `DELETE /accounts/:id/token` | Nothing. Replaces or revokes the bearer token | |
 | `GET`, `POST /crate-types` | `name`, `value_cents` (the cost to replace one) | Everyone reads |
 | `GET`, `POST /trucks`, `/customers` | `name` | Drivers read |
-| `GET`, `POST /customers/:id/terms` | `crate_type_id`, `starts_on`, `free_days`, `daily_rent_cents`, `deposit_cents`, optional `transfer_free_days` | Customer reads |
+| `GET`, `POST /customers/:id/terms` | `crate_type_id`, `starts_on`, `free_days`, `daily_rent_cents`, `deposit_cents`, optional `transfer_free_days` and `loss_fee_cents` | Customer reads |
 | `POST /depot/purchases`, `/depot/finds` | Crates | |
 | `POST /depot/losses`, `/trucks/:id/losses`, `/customers/:id/losses` | Crates | |
 | `POST /trucks/:id/loads`, `/trucks/:id/unloads` | Crates | Drivers |
 | `POST /customers/:id/drops`, `/customers/:id/collections` | Crates, `truck_id` | Drivers |
 | `POST /customers/:id/transfers` | Crates, `to_customer_id` | Customer |
+| `POST /customers/:id/recoveries` | Crates that the customer lost, and that have turned up | Drivers |
+| `POST /customers/:id/counts` | Crates that were there when the day ended, which may be 0 | Drivers, customer |
+| `GET /counts` | `?status=open&customer_id=`. Each has the books' balance as `recorded` | Its customer, its driver |
+| `POST /counts/:id/acceptance`, `/counts/:id/rejection` | Nothing. Accepting records the difference as a loss or a recovery | |
 | `GET /movements`, `/movements/:id` | `?place_id=&crate_type_id=` | Its customers, its driver |
 | `GET`, `POST /movements/:id/corrections` | `quantity`, optional `note` | They read |
 | `POST /customers/:id/disputes` | `movement_id`, `quantity`, optional `note` | Customer |
@@ -72,15 +78,22 @@ and `next`. Send an `Idempotency-Key` header to make a write safe to retry.
 unless you set it. Two customers can avoid rent by swapping crates before those days run out.
 **Setting it to 0 in both customers' terms stops such swapping.**
 
+A statement's line adds `loss_fees_cents` to its total, and subtracts `recovered_cents`. A crate's fee
+is that of the terms it arrived under, so new terms put none on crates that are already out. Sending
+their old terms again with a fee does, and also bills their past losses.
+
 ## How large it can get
 
 These times are from a machine with four cores.
 - A statement, a draft and `/stays` read all of the customer's movements. That takes about 2 s for
-  324,000, and 7 s and 500 MB for 1.3 million. At 2.6 million a statement can't be issued.
+  324,000, and 7 s and 600 MB for 1.3 million. At 2.6 million a statement can't be issued.
 - Writes about one crate type take turns. One takes 5 to 60 ms, even for a customer with 324,000
   movements, or with crates from 15,000 drops.
 - A write takes longer the further back it's dated, and the more open disputes the customer has:
   0.3 s with 40,000 of them.
+- A recovery, or a correction that returns lost crates, adds up that place's losses and recoveries,
+  which takes 80 ms for 324,000. slow/many_losses.py checks that, and the gate doesn't run it:
+  `DATA=$(mktemp -d) PORT=8090 PROGRAM=tmp/main kit/bin/with-database slow/many_losses.py`.
 - A customer's list of disputes looks for their transfers, which takes 80 ms among 324,000 movements.
 
 ## How sure it is
@@ -90,8 +103,14 @@ These times are from a machine with four cores.
   only if its own departure was a loss. That includes a crate that comes and goes on one day.
 - A crate earns rent on exactly the days after its free days and before the day that it leaves.
 - Each amount on a statement's line is what those crates give for its days: held, disputed,
-  crate-days, rent, deposits, refunds, forfeits, the correction and the total. With the total billed
-  before it, the line comes to all the rent and deposits owed through its last day.
+  crate-days, rent, deposits, refunds, forfeits, loss fees, credits, the correction and the total.
+  With the total billed before it, the line comes to all that's owed through its last day.
+- A loss fee is charged on exactly the crates whose deposits are forfeited. Each undisputed recovered
+  crate is credited with the fee and deposit of the earliest forfeited one that's left, if that was
+  lost by the end of its day, and otherwise with nothing.
+- Through any day, the credits are no more than the fees and forfeited deposits, whatever is disputed
+  or corrected. That's by the books as they stand, which the next statement's correction catches up
+  with. It assumes that no loss is dated before billing begins, and the routes refuse days before 2000.
 - Wherever between the parties' counts the disputes are settled, no day's rent comes out lower than
   it was while they were open. And no more crates were left out of rent than are in dispute.
 - The other party's claim about a transfer lowers no day's count of undisputed crates, which are the
@@ -119,7 +138,7 @@ an amount too large for 64 bits fails its request, and so does a history that's 
   and no place ends any day with fewer than zero. That relies on a trigger, which keeps each day's
   closing count in the table `day_end`. Nothing else may write to that table.
 - A movement is never deleted, and its kind, type, day and places never change.
-- Each drop and transfer has terms, which can't be deleted or given another start.
+- Each drop, transfer and recovery has terms, which can't be deleted or given another start.
 - A statement begins on the day after the customer's last, and its total is that of its lines. It and
   its lines can't be edited or deleted, and no line can be added later.
 - Only the office records a transfer on a day that the giver's issued statements cover.
@@ -127,15 +146,21 @@ an amount too large for 64 bits fails its request, and so does a history that's 
 - A dispute begins open, for a party to the movement, and its count can't be amended. It's settled
   once, by an office account, at the count that the movement then has. A transfer's receiver can't
   open one for more than is recorded.
+- A count begins open, and can't be amended or deleted. It's closed once, by an office account, and is
+  only accepted if the books for its day then equal it.
 
 **Only tested:**
 - The SQL, including reading a history, finding the terms in force for an arrival, and reading the
   earlier total; saving and showing a statement; `/stays`; and the collection list. A model that
   follows each crate is compared with every amount on every statement, and with every place's counts,
   over two crate types, two trucks and changing terms.
-- Which free days an arrival gets, and that a day's transfers come before its drops, by that model.
+- Which free days an arrival gets, and the order of a day's recoveries, transfers and drops, and that
+  only a recovery earns a credit, by that model.
   Drawn transfers test that with `transfer_free_days` 0, passing crates around lowers no rent.
 - The limit on a claim about crates that left, and which disputes a customer sees, by that model.
+- That recoveries stay within the customer's own losses, by that model.
+- What a count shows as `recorded`, which movement or refusal accepting it gives, and that an open or
+  rejected one changes no stock and no bill, by that model.
 - That a transfer which is sent while its giver's statement is being issued is on it or is refused.
 - The lots behind the collection list. Writes work them out without the proved matching, so generated
   histories compare the two.
