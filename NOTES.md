@@ -1,10 +1,10 @@
 # Notes
 
 ## Open questions for the owner
-- Should a count wait for the customer's open disputes? It's compared with the recorded counts, as
-  asked. So if ten were dropped, the customer claims seven and a count of seven is accepted, three are
-  written off and billed, and settling the drop at seven then leaves four on the books. For now the
-  office should settle first, or else correct the loss afterward.
+- Is it right that a recovered crate whose fee was waived is credited only its deposit? The ticket
+  on waivers says that a line's other amounts are worked out as before, which would credit the fee
+  too. A customer who lost three crates, was let off 1,200 and then found them would be paid 1,200
+  that they never paid. That breaks rule 12, so the rule was kept, and only these credits differ.
 
 ## What must always hold
 1. No crate appears or vanishes. For each type, the depot, the trucks, the customers and the
@@ -24,10 +24,13 @@
     passing between us.
 11. Another customer never reads the notes on my disputes.
 12. I'm never credited more for recovered crates than I was charged for losing them, in fees and
-    forfeited deposits, whatever is disputed or corrected.
+    forfeited deposits, whatever is disputed or corrected. A waived fee doesn't count as charged.
 13. A count of my crates changes no stock and no bill until the office accepts it.
 14. At the moment a count is accepted, the books for its day equal it. It's booked once, even if
     requests race.
+15. I'm let off exactly the fee of the loss that was waived, once, even if requests race.
+16. Only the office waives a fee, and a waiver moves no crates.
+17. No count writes off or recovers my crates while an open dispute leaves that day's balance in doubt.
 
 ## Other rules
 - A day belongs to whoever has the crate when it ends. The day of arrival is the first free day, and
@@ -45,13 +48,20 @@
 - A loss fee is charged on exactly the crates whose deposits are forfeited, on the day of the loss,
   at the terms they arrived under. `loss_fee_cents` is 0 if it's left out, even where the terms replace
   ones that had a fee. Null gets 400.
+- The office may waive the fee of a loss at a customer, even a fee of 0, and can't undo that. Any other
+  movement gets 409 `not_customer_loss`, and waiving again gets 409 `already_waived`. Every movement
+  shows `fee_waived`.
+- A waived fee stays in `loss_fees_cents`, and is also in `waived_cents`, on the day of the loss. That's
+  the loss's whole fee as it now stands, after any dispute, correction or change of terms. The crates
+  stay lost, and their deposits forfeited. Statements from before waivers show 0.
 - A recovery takes crates from the losses to a customer. Through any day, by the recorded counts, a
   customer's recoveries of a type can't exceed their own losses of it. A recovery, correction or
   settlement that would break this gets 409 `more_than_lost`, ahead of `not_enough_crates`.
 - Recovered crates arrive anew, with that day's terms and a new deposit, but no free days. Each earns,
   on its day, a credit of the fee and deposit of the earliest lost crate of that type not yet
   credited, among those that the customer has forfeited by that day's end. If there's none, it earns
-  no credit, even from a later loss.
+  no credit, even from a later loss. If that crate's fee is waived, before the recovery or after it,
+  the credit is only its deposit.
 - A count of a customer's crates says what was there when its day ended. Its `recorded` is their
   balance then, by the recorded counts. That follows the books while it's open, and then stays as it
   was just before the office accepted or rejected it. Counts are listed in the order they were sent,
@@ -60,16 +70,19 @@
   which `movement_id` names. That field is left out if there's none. The movement may be disputed or
   corrected like any other, and later entries don't change it.
 - Closing a count again gets 409 `already_closed`. Otherwise, accepting gets 409 `later_count` if one
-  of a later day was accepted for that customer and type, and then any refusal that its movement
-  would, including 400 for over 100,000 crates. A refused count stays open.
+  of a later day was accepted for that customer and type, then 409 `open_dispute`, and then any refusal
+  that its movement would, including 400 for over 100,000 crates. A refused count stays open.
+- A count gets `open_dispute` if it differs from the books while anyone has an open dispute over a
+  movement of its type, to or from its customer, dated on or before its day. One that agrees with the
+  books may be accepted, and any may be rejected.
 - A movement or a count may be dated from 2000 through today. A movement that would leave any place
   short, then or on a later day, gets 409, and so does such a correction or settlement. The office
   first records or corrects whatever explains the difference.
 - A transfer counts at once, and needs no confirmation. Transfers and disputes aren't limited in
   number. A customer who has crates may learn from `no_terms` that another has none yet, and so when
   they begin.
-- Drivers' and the office's late entries, corrections and settlements may reach days that were billed.
-  The difference goes on each customer's next statement.
+- Drivers' and the office's late entries, corrections, settlements and waivers may reach days that were
+  billed. The difference goes on each customer's next statement.
 - A transfer that a customer dates on or before the last day of their own latest statement gets 409
   `already_billed`, ahead of `not_enough_crates` and `no_terms`. The receiver's statements play no
   part, and the office may record it. A customer's transfer waits while their statement is issued.
