@@ -78,6 +78,10 @@ fn accept(office: Office, edit tx: Tx, id: Int) -> CrateCount {
     fail error.conflict("A count of a later day has been accepted.", code: "later_count")
   }
 
+  if count.quantity != count.recorded and is_in_doubt(office, edit tx, count) {
+    fail error.conflict("An open dispute leaves that day's balance in doubt.", code: "open_dispute")
+  }
+
   movement = record_difference(office, edit tx, count)
   close(office, edit tx, count, :accepted, movement?.id.value)
 }
@@ -87,8 +91,8 @@ fn reject(office: Office, edit tx: Tx, id: Int) -> CrateCount {
   close(office, edit tx, count, :rejected, none)
 }
 
-// Takes the ledger's lock, so that until the commit nobody else closes the count or changes the
-// books.
+// Takes the ledger's lock, so that until the commit nobody else closes the count, changes the books
+// or disputes them.
 fn lock_open(office: Office, edit tx: Tx, id: Int) -> CrateCount {
   _ = ledger.lock(edit tx, find(office, edit tx, id).crate_type_id)
   count = find(office, edit tx, id)
@@ -101,6 +105,18 @@ fn lock_open(office: Office, edit tx: Tx, id: Int) -> CrateCount {
 
 fn find(office: Office, edit tx: Tx, id: Int) -> CrateCount {
   error.found(tx.find<CrateCount>(access.counts_seen_by(access.as_user(office)), id))
+}
+
+// Says whether anyone disputes a movement that's part of the balance that the count is compared
+// with.
+fn is_in_doubt(office: Office, edit tx: Tx, count: CrateCount) -> Bool {
+  disputed = row.required(tx.one<Int>("""
+    select count(*) from {access.movements_seen_by(access.as_user(office))}
+    where (from_id = {count.customer_id} or to_id = {count.customer_id})
+      and crate_type_id = {count.crate_type_id} and day <= {count.day}
+      and id in (select movement_id from {access.disputes_for(office)} where status = 'open')
+    """))
+  disputed > 0
 }
 
 // Returns none if the books agree with the count.

@@ -1162,12 +1162,61 @@ test "a shortfall that's too large for one movement is refused as that would be"
       _ = office().post(path, crates(100_000, "2026-01-01"))
     }
 
-    for quantity in [100_000, 1] { _ = round.drop(ann, quantity, "2026-01-01") }
+    drops = [100_000, 1].map(quantity => round.drop(ann, quantity, "2026-01-01").int_at("id"))
     sent = ann.count_own(0, "2026-01-20")
     expect sent.int_at("recorded") == 100_001
+    id = ann.dispute(drops[1], 0).int_at("id")
+    expect conflict(accept(sent)) == "open_dispute" and settle(id, 1).status() == 200
     expect accept(sent).status() == 400 and ann.write_off(100_001, "2026-01-20").status() == 400
     _ = ann.write_off(1, "2026-01-20")
     expect booked(accept(sent)) == "loss of 100000 on 2026-01-20"
+  })
+}
+
+test "a count waits until the dispute over an earlier drop is settled" {
+  with_server(() => {
+    round = start_round_with_fees()
+    ann = round.ann
+    id = ann.dispute(round.drop(ann, 10, "2026-01-01").int_at("id"), 7).int_at("id")
+    sent = round.count_at(ann, 7, "2026-01-20")
+    expect conflict(accept(sent)) == "open_dispute" and count_ids(office(), "?status=open") == [1]
+    expect whereabouts() == [500, 490, 10, 0]
+
+    _ = settle(id, 7)
+    accepted = accept(sent)
+    expect accepted.status() == 200 and not accepted.body.contains("movement_id")
+    expect amounts(ann.preview("2026-01-31"), ["held", "loss_fees_cents", "total_cents"])
+      == [7, 0, 3780]
+  })
+}
+
+test "a disputed transfer holds up both customers' counts from its day on, unless they agree" {
+  with_server(() => {
+    round = start_round_with_fees()
+    (ann, bo) = (round.ann, round.bo)
+    _ = round.drop(ann, 10, "2026-01-01")
+    _ = bo.dispute(ann.pass_to(bo, 4, "2026-01-20").int_at("id"), 2)
+    for quantity in [5, 7] {
+      expect conflict(accept(round.count_at(ann, quantity, "2026-01-20"))) == "open_dispute"
+    }
+
+    expect booked(accept(round.count_at(ann, 9, "2026-01-19"))) == "loss of 1 on 2026-01-19"
+    agreed = accept(round.count_at(ann, 5, "2026-01-20"))
+    expect agreed.status() == 200 and not agreed.body.contains("movement_id")
+    at_bo = round.count_at(bo, 8, "2026-01-20")
+    expect conflict(accept(at_bo)) == "open_dispute" and reject(at_bo).status() == 200
+  })
+}
+
+test "a count hears of a later count before an open dispute, even one that a correction has met" {
+  with_server(() => {
+    round = start_round_with_fees()
+    ann = round.ann
+    drop = round.drop(ann, 10, "2026-01-01").int_at("id")
+    expect ann.dispute(drop, 7).status() == 201 and correct(drop, 7).status() == 200
+    expect accept(round.count_at(ann, 7, "2026-01-20")).status() == 200
+    expect conflict(accept(round.count_at(ann, 5, "2026-01-19"))) == "later_count"
+    expect conflict(accept(round.count_at(ann, 5, "2026-01-20"))) == "open_dispute"
   })
 }
 
@@ -1568,8 +1617,9 @@ fn do_business(round: Round, transfer: Int, size: Int, day: Str) -> Reply {
   drop = round.drop(round.ann, 10 * size, day).int_at("id")
   collection = round.collect(round.ann, size, day).int_at("id")
   expect settle(round.ann.dispute(drop, 9 * size).int_at("id"), 9 * size).status() == 200
-  expect round.ann.dispute(collection, 2 * size).status() == 201
   expect accept(round.count_at(round.ann, 5 * size, day)).status() == 200
+  expect round.ann.dispute(collection, 2 * size).status() == 201
+  expect conflict(accept(round.count_at(round.ann, size, day))) == "open_dispute"
   expect round.recover(round.ann, size, day).status() == 201
 
   // Bo sees this dispute, so only its notes differ.
@@ -1750,6 +1800,13 @@ fn Books.send_count(edit self, counted: ModelCount) {
   @counts.push(counted)
 }
 
+fn Books.bears_on(self, dispute: ModelDispute, counted: ModelCount) -> Bool {
+  move = @moves[dispute.move]
+  move.crate_type == counted.crate_type
+    and [move.from, move.to].has(counted.customer)
+    and move.day <= counted.day
+}
+
 fn Books.close_count(edit self, at: Int, accepts: Bool) {
   counted = @counts[at]
   ModelCount { customer, crate_type, day, quantity, .. } = counted
@@ -1768,11 +1825,14 @@ fn Books.close_count(edit self, at: Int, accepts: Bool) {
       and other.day > day
   })
 
+  is_in_doubt = @disputes.any(dispute => dispute.settled_at is none and @bears_on(dispute, counted))
   reply = office().post("/counts/{at + 1}/{if accepts { "acceptance" } else { "rejection" }}", "")
   if counted.status != "open" {
     expect conflict(reply) == "already_closed"
   } else if accepts and has_later {
     expect conflict(reply) == "later_count"
+  } else if not difference.is_empty() and is_in_doubt {
+    expect conflict(reply) == "open_dispute"
   } else if model.refusal(@moves + difference) is some(code) {
     expect conflict(reply) == code
   } else {
@@ -1927,10 +1987,20 @@ fn Books.take_loss_step(edit self, edit rng: random.Rng) {
   }
 }
 
-// Sends a count that's near the books, or closes one of the last three.
+// Sends a count that's near the books, or closes one of the last three. Half the time, the disputes
+// that would hold that up are settled first.
 fn Books.take_count_step(edit self, edit rng: random.Rng) {
   if not @counts.is_empty() and rng.below(5) < 3 {
     at = max(@counts.size - 1 - rng.below(3), 0)
+    if rng.below(2) == 0 {
+      for index in 0..@disputes.size {
+        dispute = @disputes[index]
+        if dispute.settled_at is none and @bears_on(dispute, @counts[at]) {
+          @settle(index, @moves[dispute.move].quantity)
+        }
+      }
+    }
+
     return @close_count(at, accepts: rng.below(5) > 0)
   }
 
@@ -2121,13 +2191,13 @@ fn set_up_customer(name: Str) -> Customer {
   // These come after the driver's last request, so that the access test tries them as the driver.
   _ = shop.pass_to(neighbor, 1, "2027-01-21")
   _ = settle(shop.dispute(drops[0], 18).int_at("id"), 19)
-  noted = json.object().int("movement_id", drops[1]).int("quantity", 18).text("note", "Short")
-  _ = shop.client.post("/customers/{shop.id}/disputes", noted.finish())
   _ = office().post("/accounts", `{"name":"clerk","role":"office"}`)
   for day in ["2027-01-15", "2027-01-31"] { _ = shop.bill(day) }
 
   _ = office().post("{base}/losses", crates(1, "2027-02-02"))
-  _ = accept(shop.count_own(49, "2027-02-02"))
+  expect accept(shop.count_own(49, "2027-02-02")).status() == 200
+  noted = json.object().int("movement_id", drops[1]).int("quantity", 18).text("note", "Short")
+  _ = shop.client.post("/customers/{shop.id}/disputes", noted.finish())
   _ = reject(shop.count_own(48, "2027-02-04"))
   _ = shop.count_own(49, "2027-02-04")
   _ = shop.client.get("{base}/stays?from=2027-01-01")
