@@ -426,5 +426,17 @@ pub Migrations is db.Schema {
           order by day desc limit 1), 0)
         """,
     ),
+
+    // This can't see a dispute that's still being opened, so `counts.lock_open` waits.
+    db_rules.on_update(
+      "count_waits_for_disputes",
+      "crate_count",
+      """
+        new.movement_id is null or (
+          select count(*) from dispute join movement on movement.id = dispute.movement_id
+          where dispute.status = 'open' and new.customer_id in (movement.from_id, movement.to_id)
+            and movement.crate_type_id = new.crate_type_id and movement.day <= new.day) = 0
+        """,
+    ),
   ]
 }

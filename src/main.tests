@@ -1477,6 +1477,27 @@ test "the database only lets the office close a count, once, and accept it if th
   })
 }
 
+fn mark_booked(edit tx: db.Tx, movement_id: Int) {
+  tx.execute("""
+    update crate_count
+    set status = 'accepted', closed_by = 1, recorded_at_closing = 10, movement_id = {movement_id}
+    """)
+}
+
+test "the database refuses to book a count's difference while its day is in dispute" {
+  with_server(() => {
+    round = start_round()
+    id = round.ann.dispute(round.drop(round.ann, 10, "2027-01-20").int_at("id"), 7).int_at("id")
+    _ = round.count_at(round.ann, 7, "2027-01-20")
+    loss = round.ann.write_off(3, "2027-01-20").int_at("id")
+    with db.Pool = db.new_pool(), db.Db = test_db.of_scene() {
+      breaks("count_waits_for_disputes", tx => mark_booked(edit tx, loss))
+      _ = settle(id, 10)
+      db.transaction(tx => mark_booked(edit tx, loss))
+    }
+  })
+}
+
 test "the database refuses to add a line to an issued statement" {
   with_server(() => {
     (round, pallet) = (start_round(), add_crate_type("Pallet"))

@@ -193,9 +193,34 @@ def acceptances_race_the_books(van):
         assert must(f"{base}/crates")["items"][0]["quantity"] == held
 
 
+def acceptances_race_disputes(van):
+    """Stops a dispute or an acceptance as it writes, and then sends the other."""
+    bin_type = stock_van(van, "Bin", 1, 1000)
+    crates = {"crate_type_id": bin_type, "day": days_ago(1)}
+    for table, order, outcome in [("dispute", ["dispute", "accept"], ("open_dispute", 10)),
+                                  ("crate_count", ["accept", "dispute"], (None, 7))]:
+        base = f"/customers/{add_customer(f'Disputing at {table}', bin_type, 1, 0)}"
+        drop = must(f"{base}/drops", crates | {"quantity": 10, "truck_id": van})["id"]
+        count = must(f"{base}/counts", crates | {"quantity": 7})["id"]
+        requests = {
+            "accept": (f"/counts/{count}/acceptance", {}, PORTS[0]),
+            "dispute": (f"{base}/disputes", {"movement_id": drop, "quantity": 7}, PORTS[1]),
+        }
+        sent = {}
+        with ThreadPoolExecutor(2) as pool, locked(f"{table} in share mode"):
+            for name in order:
+                sent[name] = pool.submit(call, *requests[name])
+                wait_until_stuck_or_done(sent.values())
+
+        assert sent["dispute"].result()[0] == 201
+        code = json.loads(sent["accept"].result()[1]).get("code")
+        assert (code, must(f"{base}/crates")["items"][0]["quantity"]) == outcome, (table, code)
+
+
 with two_servers():
     van = must("/trucks", {"name": "Van"})["id"]
     race(van)
     transfers_race_statements(van)
     acceptances_race_the_books(van)
+    acceptances_race_disputes(van)
     nobody_crowds_others_out(van)

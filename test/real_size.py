@@ -1,7 +1,7 @@
 #!/usr/bin/env python3
 """One customer gets a very long history of the largest amounts, and another keeps many drops."""
-import math, time
-from servers import TODAY, add_customer, days_ago, must, sql, stock_van, two_servers
+import json, math, time
+from servers import TODAY, add_customer, call, days_ago, must, sql, stock_van, two_servers
 
 MOST, PRICE, DAYS, TRIPS = 100_000, 1_000_000, 9_000, 18
 
@@ -40,13 +40,13 @@ def add_kept_drops(van, pallet, customer):
         analyze movement""")
 
 
-def time_writes(van, pallet, customer, neighbor):
+def time_writes(van, pallet, customer, neighbor, is_in_dispute=False):
     """Makes each kind of write about a customer three times, and returns each kind's best time."""
     best = {}
 
-    def write(kind, path, body):
+    def write(kind, path, body, send=must):
         began = time.monotonic()
-        reply = must(path, body)
+        reply = send(path, body)
         best[kind] = min(best.get(kind, math.inf), time.monotonic() - began)
         return reply
 
@@ -63,7 +63,12 @@ def time_writes(van, pallet, customer, neighbor):
         write("recovery", f"{base}/recoveries", one)
         held = must(f"{base}/crates")["items"][0]["quantity"]
         count = write("count", f"{base}/counts", one | {"quantity": held - 1})["id"]
-        write("acceptance", f"/counts/{count}/acceptance", {})
+        if is_in_dispute:
+            status, refusal = write("acceptance", f"/counts/{count}/acceptance", {}, call)
+            assert (status, json.loads(refusal)["code"]) == (409, "open_dispute"), refusal
+            must(f"{base}/losses", one)
+        else:
+            write("acceptance", f"/counts/{count}/acceptance", {})
         write("terms", f"{base}/terms", {
             "crate_type_id": pallet, "starts_on": str(TODAY), "free_days": 1,
             "daily_rent_cents": 1, "deposit_cents": 1,
@@ -80,14 +85,14 @@ def writes_keep_pace(van, pallet, market):
     kiosk, neighbor = (add_customer(name, pallet, 1, 1) for name in ["Kiosk", "Neighbor"])
     usual = time_writes(van, pallet, kiosk, neighbor)
 
-    def compare(customer):
-        for kind, seconds in time_writes(van, pallet, customer, neighbor).items():
+    def compare(customer, is_in_dispute=False):
+        for kind, seconds in time_writes(van, pallet, customer, neighbor, is_in_dispute).items():
             assert seconds < 5 * usual[kind] + 0.1, (kind, seconds, usual[kind])
 
     compare(market)
     first = int(sql(f"select min(id) from movement where to_id = {market} and day = '2000-01-01'"))
     dispute = must(f"/customers/{market}/disputes", {"movement_id": first, "quantity": 1})["id"]
-    compare(market)
+    compare(market, is_in_dispute=True)
     must(f"/disputes/{dispute}/settlement", {"quantity": MOST})
 
     chain = add_customer("Chain", pallet, 1, 1)
