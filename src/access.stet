@@ -15,6 +15,7 @@ import server/tables
 import server/verbs
 import ./counts { CrateCount }
 import ./disputes { Dispute }
+import ./ledger { Movement }
 
 // ## Callers
 
@@ -237,6 +238,21 @@ pub fn movements_seen_by(user: User) -> sql.Rows<Movements> {
   }
 
   rows.read_only()
+}
+
+pub type Waivers {}
+Waivers is tables.Shared { name = "waiver" }
+
+pub fn waivers_for(_: Office) -> sql.Writable<Waivers, sql.Everyone> { Waivers.rows() }
+
+// Whoever sees a movement sees whether its fee was waived.
+pub fn with_waivers(movements: sql.Rows<Movements>) -> sql.Rows<Movement> {
+  """
+    select movement.*,
+      kind = 'loss' and exists (select 1 from {Waivers.rows()} where movement_id = movement.id)
+        as fee_waived
+    from {movements}
+    """
 }
 
 pub type Corrections {}

@@ -438,5 +438,29 @@ pub Migrations is db.Schema {
             and movement.crate_type_id = new.crate_type_id and movement.day <= new.day) = 0
         """,
     ),
+
+    // This isn't a column of `movement`, where an update works out each later day's end again.
+    db.step(
+      "create_waiver",
+      """
+        create table waiver (
+          movement_id bigint primary key references movement,
+          waived_by bigint not null references account,
+          waived_at timestamptz not null default now())
+        """,
+    ),
+    db_rules.on_insert(
+      "office_waives_a_customers_loss",
+      "waiver",
+      """
+        exists (select 1 from account where id = new.waived_by and role = 'office')
+          and exists (
+            select 1 from movement join place on place.id = movement.from_id
+            where movement.id = new.movement_id and movement.kind = 'loss'
+              and place.kind = 'customer')
+        """,
+    ),
+    db_rules.on_update("waiver_is_final", "waiver", "false"),
+    db_rules.on_delete("waiver_is_kept", "waiver", "false"),
   ]
 }

@@ -35,6 +35,7 @@ pub data Movement is Json, Row {
   quantity: Count,
   recorded_by: Int,
   recorded_at: Moment,
+  fee_waived: Bool,
 }
 
 // Shows that this transaction has locked a crate type. All writes about one type take turns, so
@@ -69,7 +70,7 @@ pub fn record(edit tx: Tx, new: NewMovement, closed_through: Date?) -> Movement 
       (kind, crate_type_id, day, from_id, to_id, quantity, recorded_by)
     values ({new.kind}, {new.crate_type_id}, {new.day}, {new.from_id}, {new.to_id},
       {new.quantity}, {new.recorded_by})
-    returning *
+    returning *, false as fee_waived
     """))
   lots.refresh_ends(edit tx, held, movement)
   movement
@@ -87,14 +88,17 @@ fn check_terms(edit tx: Tx, new: NewMovement) {
     )
 }
 
+// Fails with 404 unless this user may see the movement.
+pub fn find(edit tx: Tx, user: User, id: Int) -> Movement {
+  error.found(tx.find<Movement>(access.with_waivers(access.movements_seen_by(user)), id))
+}
+
 // A movement as it stands once its crate type is locked.
 pub check LockedMovement { pub readonly held: TypeLock, pub readonly movement: Movement }
 
-// Fails with 404 unless this user may see the movement.
 pub fn lock_movement(edit tx: Tx, user: User, id: Int) -> LockedMovement {
-  seen = error.found(tx.find<Movement>(access.movements_seen_by(user), id))
-  held = lock(edit tx, seen.crate_type_id)
-  LockedMovement { held, movement: row.required(tx.find<Movement>(access.ledger_movements(), id)) }
+  held = lock(edit tx, find(edit tx, user, id).crate_type_id)
+  LockedMovement { held, movement: find(edit tx, user, id) }
 }
 
 // Changes a movement's count as of its own day. The difference goes between the same two places.

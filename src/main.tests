@@ -14,7 +14,7 @@ import ./model { Crate, Move, Offer, Place }
 import ./scenes {
   Round, Shop, accept, add_crate_type, add_driver, add_named, add_shop, admin_token, amounts,
   conflict, correct, count, crates, office, reject, set_terms, settle, start_round,
-  start_round_with_fees, whereabouts, with_field,
+  start_round_with_fees, waive, whereabouts, with_field,
 }
 
 with scenarios
@@ -1237,6 +1237,69 @@ test "when clerks close counts at once, each closes once and the shortfall is bo
   })
 }
 
+// ## Waivers
+
+// Drops ten at Ann's on 1 January, and writes three off on the 20th. Returns the loss's id.
+fn Round.write_off_three_of_ten(self) -> Int {
+  _ = @drop(@ann, 10, "2026-01-01")
+  @ann.write_off(3, "2026-01-20").int_at("id")
+}
+
+test "a waiver shows on its own movement, stays through a correction and moves no crates" {
+  with_server(() => {
+    round = start_round_with_fees()
+    (ann, loss) = (round.ann, round.write_off_three_of_ten())
+    expect ann.write_off(1, "2026-01-20").json_at("fee_waived") == "false"
+    before = ann.client.get("/movements/{loss}")
+    expect before.json_at("fee_waived") == "false"
+
+    waived = waive(loss)
+    expect waived.status() == 200 and whereabouts() == [500, 490, 6, 4]
+    expect waived.body == before.body.replace(`"fee_waived":false`, `"fee_waived":true`)
+    expect ann.client.get("/movements/{loss}").body == waived.body
+    list = ann.client.get("/movements")
+    expect [0, 1, 2].map(i => list.json_at("items.{i}.fee_waived")) == ["false", "true", "false"]
+    expect correct(loss, 0).json_at("fee_waived") == "true"
+    expect conflict(waive(loss)) == "already_waived"
+  })
+}
+
+test "only the office waives a fee, and only that of a loss at a customer" {
+  with_server(() => {
+    round = start_round_with_fees()
+    (ann, loss) = (round.ann, round.write_off_three_of_ten())
+    for client in [ann.client, round.bo.client, round.driver] {
+      expect client.post("/movements/{loss}/waiver", "").status() == 403
+    }
+
+    one = crates(1, "2026-01-21")
+    for other in [
+      round.drop(ann, 1, "2026-01-21"),
+      round.collect(ann, 1, "2026-01-21"),
+      round.recover(ann, 1, "2026-01-21"),
+      ann.pass_to(round.bo, 1, "2026-01-21"),
+      office().post("/trucks/{round.van}/losses", one),
+      office().post("/depot/losses", one),
+      office().post("/depot/purchases", one),
+    ] {
+      expect conflict(waive(other.int_at("id"))) == "not_customer_loss"
+    }
+
+    expect waive(99).status() == 404
+    expect not office().get("/movements").contains(`"fee_waived":true`)
+  })
+}
+
+test "when clerks waive a fee at once, it's waived once" {
+  with_server(() => {
+    round = start_round_with_fees()
+    loss = round.write_off_three_of_ten()
+    replies = simulate(only: [], () => tasks.map_index(3, _ => waive(loss)))
+    refused = replies.filter(reply => reply.status() != 200)
+    expect refused.map(reply => conflict(reply)) == ["already_waived", "already_waived"]
+  })
+}
+
 // ## What the database refuses, whoever writes to it
 
 // A refusal names a rule, but for a constraint it only gives the kind.
@@ -1498,6 +1561,30 @@ test "the database refuses to book a count's difference while its day is in disp
   })
 }
 
+fn insert_waiver(edit tx: db.Tx, movement_id: Int, account_id: Int) {
+  tx.execute("insert into waiver (movement_id, waived_by) values ({movement_id}, {account_id})")
+}
+
+test "the database only lets the office waive a customer's loss, once and for good" {
+  with_server(() => {
+    round = start_round_with_fees()
+    loss = round.write_off_three_of_ten()
+    collection = round.collect(round.ann, 1, "2026-01-21").int_at("id")
+    at_depot = office().post("/depot/losses", crates(1, "2026-01-21")).int_at("id")
+    (admin, driver) = (1, 2)
+    with db.Pool = db.new_pool(), db.Db = test_db.of_scene() {
+      for (id, account_id) in [(loss, driver), (collection, admin), (at_depot, admin)] {
+        breaks("office_waives_a_customers_loss", tx => insert_waiver(edit tx, id, account_id))
+      }
+
+      db.transaction(tx => insert_waiver(edit tx, loss, admin))
+      expect db.transaction(tx => insert_waiver(edit tx, loss, admin)) fails _
+      breaks("waiver_is_final", tx => tx.execute("update waiver set movement_id = {at_depot}"))
+      breaks("waiver_is_kept", tx => tx.execute("delete from waiver"))
+    }
+  })
+}
+
 test "the database refuses to add a line to an issued statement" {
   with_server(() => {
     (round, pallet) = (start_round(), add_crate_type("Pallet"))
@@ -1614,7 +1701,7 @@ fn begin_terms(shop: Shop, day: Str) -> Reply {
   shop.client.get("/customers/{shop.id}/terms")
 }
 
-test "a customer can't tell another's prices, counts, disputes, notes or bills" {
+test "a customer can't tell another's prices, counts, disputes, notes, waivers or bills" {
   set_time_limit(10m)
   two_worlds.run(with_server, worlds => {
     round = start_round()
@@ -1638,7 +1725,9 @@ fn do_business(round: Round, transfer: Int, size: Int, day: Str) -> Reply {
   drop = round.drop(round.ann, 10 * size, day).int_at("id")
   collection = round.collect(round.ann, size, day).int_at("id")
   expect settle(round.ann.dispute(drop, 9 * size).int_at("id"), 9 * size).status() == 200
-  expect accept(round.count_at(round.ann, 5 * size, day)).status() == 200
+  loss = accept(round.count_at(round.ann, 5 * size, day)).int_at("movement_id")
+  other_loss = round.ann.write_off(1, day).int_at("id")
+  expect waive(if size % 2 == 0 { loss } else { other_loss }).status() == 200
   expect round.ann.dispute(collection, 2 * size).status() == 201
   expect conflict(accept(round.count_at(round.ann, size, day))) == "open_dispute"
   expect round.recover(round.ann, size, day).status() == 201
@@ -2173,6 +2262,7 @@ const office_only: List<Text> = [
   "POST /customers/:customer_id/terms",
   "POST /customers/:customer_id/statements",
   "POST /movements/:id/corrections",
+  "/movements/:id/waiver",
   "/disputes/:id/settlement",
   "/counts/:id/*",
 ]
@@ -2215,7 +2305,8 @@ fn set_up_customer(name: Str) -> Customer {
   _ = office().post("/accounts", `{"name":"clerk","role":"office"}`)
   for day in ["2027-01-15", "2027-01-31"] { _ = shop.bill(day) }
 
-  _ = office().post("{base}/losses", crates(1, "2027-02-02"))
+  loss = shop.write_off(2, "2027-02-02").int_at("id")
+  expect correct(loss, 1).status() == 200 and waive(loss).status() == 200
   expect accept(shop.count_own(49, "2027-02-02")).status() == 200
   noted = json.object().int("movement_id", drops[1]).int("quantity", 18).text("note", "Short")
   _ = shop.client.post("/customers/{shop.id}/disputes", noted.finish())

@@ -1,4 +1,4 @@
-// The routes that record or correct a movement of crates, and those that list them.
+// The routes that record, correct or list movements of crates, and the one that waives a fee.
 import error
 import format { Flat }
 import json { Json }
@@ -29,6 +29,7 @@ pub fn add_routes(edit router: http.Router<Text>) {
   router.query("GET /movements/:id", show_movement)
   router.change("POST /movements/:id/corrections", correct)
   router.query("GET /movements/:id/corrections", list_corrections)
+  router.change("POST /movements/:id/waiver", waive)
 }
 
 data Crates is Json { crate_type_id: Int, quantity: Quantity, day: Day? }
@@ -137,12 +138,10 @@ fn list_movements(user: User, edit tx: Tx, filter: Filter, paging: Paging) -> Pa
   var rows = access.movements_seen_by(user)
   if filter.place_id is some(id) { rows = rows.where("(from_id = {id} or to_id = {id})") }
   if filter.crate_type_id is some(id) { rows = rows.where("crate_type_id = {id}") }
-  tx.page<Movement>(rows, "id desc", paging.page())
+  tx.page<Movement>(access.with_waivers(rows), "id desc", paging.page())
 }
 
-fn show_movement(user: User, edit tx: Tx, id: Int) -> Movement {
-  error.found(tx.find<Movement>(access.movements_seen_by(user), id))
-}
+fn show_movement(user: User, edit tx: Tx, id: Int) -> Movement { ledger.find(edit tx, user, id) }
 
 data NewCorrection is Json { quantity: Count, note: Note = "" }
 
@@ -165,4 +164,25 @@ fn list_corrections(user: User, edit tx: Tx, id: Int, paging: Paging) -> Page<Co
   movement = show_movement(user, edit tx, id)
   rows = access.corrections_seen_by(user).where("movement_id = {movement.id}")
   tx.page<Correction>(rows, "id", paging.page())
+}
+
+// This moves no crates, so it doesn't wait for the ledger's lock. If requests race, the table's key
+// lets one through.
+fn waive(office: Office, edit tx: Tx, id: Int) -> Movement {
+  movement = ledger.find(edit tx, access.as_user(office), id)
+  customer_id = tx.one<Int>(
+    "select id from {access.place_kinds()} where id = {movement.from_id} and kind = 'customer'"
+  )
+  if movement.kind != :loss or customer_id is none {
+    fail error.conflict("Only a loss at a customer has a fee.", code: "not_customer_loss")
+  }
+
+  _ = tx.execute_one<Int>("""
+    insert into {access.waivers_for(office)} (movement_id, waived_by)
+    values ({id}, {access.account_id(office.caller)})
+    on conflict (movement_id) do nothing returning movement_id
+    """)
+    else fail error.conflict("That fee is waived already.", code: "already_waived")
+
+  Movement { ..movement, fee_waived: true }
 }

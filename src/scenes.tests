@@ -158,6 +158,8 @@ pub fn correct(movement_id: Int, quantity: Int) -> Reply {
   office().post("/movements/{movement_id}/corrections", count(quantity))
 }
 
+pub fn waive(movement_id: Int) -> Reply { office().post("/movements/{movement_id}/waiver", "") }
+
 fn noted(quantity: Int, note: Str) -> Text {
   if note.is_empty() { return count(quantity) }
   json.object().int("quantity", quantity).text("note", note).finish()
