@@ -109,6 +109,16 @@ fn fees_charged(stays: [Stay], period: Period) -> Int {
   })
 }
 
+fn fees_waived(stays: [Stay], period: Period) -> Int {
+  claim result == waived_fees(stays, period.first, period.last)
+
+  stays.sum(stay => {
+    is_waived =
+      stay.departure is some(left) and left.is_lost and left.is_waived and period.has(left.day)
+    if is_waived { stay.quantity * stay.arrival.terms.loss_fee_cents } else { 0 }
+  })
+}
+
 // A forfeited deposit was paid when its crates arrived, so it's only shown, and adds nothing.
 pub data Charges is Json, Row {
   crate_days: Int,
@@ -117,6 +127,7 @@ pub data Charges is Json, Row {
   refunds_cents: Int,
   forfeited_cents: Int,
   loss_fees_cents: Int,
+  waived_cents: Int,
   recovered_cents: Int,
   correction_cents: Int,
   total_cents: Int,
@@ -139,6 +150,7 @@ spec fn owed(stays: Stays, day: Int) -> Int {
   stays.for_rent.sum(stay => rent_owed(stay, day))
     + stays.for_deposits.sum(stay => deposit_owed(stay, day))
     + loss_fees(stays.for_deposits, 0, day)
+    - waived_fees(stays.for_deposits, 0, day)
     - credits.due(stays.for_deposits, day)
 }
 
@@ -177,6 +189,20 @@ pub spec fn loss_fees(stays: [Stay], first: Int, last: Int) -> Int {
   })
 }
 
+// The part of those that's for losses whose fee was waived.
+pub spec fn waived_fees(stays: [Stay], first: Int, last: Int) -> Int {
+  stays.sum(stay => {
+    if stay.departure is some(left)
+        and left.is_lost
+        and left.is_waived
+        and first <= left.day <= last {
+      stay.quantity * stay.arrival.terms.loss_fee_cents
+    } else {
+      0
+    }
+  })
+}
+
 // What each amount on a statement's line has to be.
 pub spec fn Charges.are_right(self, stays: Stays, period: Period, billed: Int) -> Bool {
   @crate_days == period.days().sum(day => rented_on(stays.for_rent, day))
@@ -185,6 +211,7 @@ pub spec fn Charges.are_right(self, stays: Stays, period: Period, billed: Int) -
     and @refunds_cents == deposits_out(stays.for_deposits, period, is_lost: false)
     and @forfeited_cents == deposits_out(stays.for_deposits, period, is_lost: true)
     and @loss_fees_cents == loss_fees(stays.for_deposits, period.first, period.last)
+    and @waived_cents == waived_fees(stays.for_deposits, period.first, period.last)
     and @recovered_cents
       == credits.due(stays.for_deposits, period.last)
         - credits.due(stays.for_deposits, period.first - 1)
@@ -212,6 +239,7 @@ pub fn charges(stays: Stays, period: Period, billed: Int) -> Charges {
       + result.deposits_cents
       - result.refunds_cents
       + result.loss_fees_cents
+      - result.waived_cents
       - result.recovered_cents
       + result.correction_cents
   claim result.are_right(stays, period, billed)
@@ -224,9 +252,11 @@ pub fn charges(stays: Stays, period: Period, billed: Int) -> Charges {
   deposits_cents = stays.for_deposits.sum(stay => deposit_charged(stay, period))
   refunds_cents = stays.for_deposits.sum(stay => deposit_refunded(stay, period))
   loss_fees_cents = fees_charged(stays.for_deposits, period)
+  waived_cents = fees_waived(stays.for_deposits, period)
   credited_before = credits.through(stays.for_deposits, period.first - 1)
   recovered_cents = credits.through(stays.for_deposits, period.last) - credited_before
-  period_cents = rent_cents + deposits_cents - refunds_cents + loss_fees_cents - recovered_cents
+  period_cents =
+    rent_cents + deposits_cents - refunds_cents + loss_fees_cents - waived_cents - recovered_cents
 
   earlier = Period { first: 0, last: period.first - 1 }
   earlier_cents = stays.for_rent.sum(stay => rent(stay, earlier))
@@ -234,6 +264,7 @@ pub fn charges(stays: Stays, period: Period, billed: Int) -> Charges {
       stay => deposit_charged(stay, earlier) - deposit_refunded(stay, earlier)
     )
     + fees_charged(stays.for_deposits, earlier)
+    - fees_waived(stays.for_deposits, earlier)
     - credited_before
   correction_cents = earlier_cents - billed
   prove every stay in stays.for_rent {
@@ -262,6 +293,7 @@ pub fn charges(stays: Stays, period: Period, billed: Int) -> Charges {
     refunds_cents,
     forfeited_cents: stays.for_deposits.sum(stay => deposit_forfeited(stay, period)),
     loss_fees_cents,
+    waived_cents,
     recovered_cents,
     correction_cents,
     total_cents: period_cents + correction_cents,

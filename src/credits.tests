@@ -20,7 +20,7 @@ fn recover(day: DayNumber, quantity: Count) -> Event {
 }
 
 fn lose(day: DayNumber, quantity: Count) -> Event {
-  Event { movement_id: day, day, way: :lost, quantity }
+  Event { movement_id: day, day, way: :lost(is_waived: false), quantity }
 }
 
 // The credits on each of the days from 1 to 5.

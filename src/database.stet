@@ -462,5 +462,9 @@ pub Migrations is db.Schema {
     ),
     db_rules.on_update("waiver_is_final", "waiver", "false"),
     db_rules.on_delete("waiver_is_kept", "waiver", "false"),
+    db.step(
+      "add_waived_to_line",
+      "alter table statement_line add waived_cents bigint not null default 0",
+    ),
   ]
 }

@@ -23,6 +23,7 @@ data Moved is Row {
   quantity: Count,
   claimed: List<Count>,
   is_arrival: Bool,
+  fee_waived: Bool,
   free_days: FreeDays?,
   daily_rent_cents: Cents?,
   deposit_cents: Cents?,
@@ -44,7 +45,7 @@ fn Moved.way(self) -> Way {
     return :arrived(@terms() else panic("the database requires an arrival's terms"))
   }
 
-  if @kind == :loss { :lost } else { :returned }
+  if @kind == :loss { :lost(is_waived: @fee_waived) } else { :returned }
 }
 
 fn Moved.entry(self) -> Entry {
@@ -110,12 +111,13 @@ fn load(edit tx: Tx, customer_id: Int, movements: sql.Rows<Movements>) -> List<M
       array(
         select claimed_quantity from {access.all_disputes()}
         where movement_id = movement.id and status = 'open') as claimed,
-      to_id = {customer_id} as is_arrival, daily_rent_cents, deposit_cents, loss_fee_cents,
+      to_id = {customer_id} as is_arrival, fee_waived, daily_rent_cents, deposit_cents,
+      loss_fee_cents,
       case kind
         when 'recovery' then 0
         when 'transfer' then coalesce(transfer_free_days, free_days)
         else free_days end as free_days
-    from {movements}
+    from {access.with_waivers(movements)}
     left join lateral (
       select free_days, transfer_free_days, daily_rent_cents, deposit_cents, loss_fee_cents
       from {access.all_terms()}

@@ -870,7 +870,7 @@ test "a lost crate's fee is that of the terms it arrived under, and waits while 
   })
 }
 
-test "terms and statements from before fees and credits show none, and keep their amounts" {
+test "terms and statements from before fees, waivers and credits show none, and keep their amounts" {
   old_rows: Sql = """
     insert into place (kind, name) values ('customer', 'Ann');
     with tray as (insert into crate_type (name, value_cents, owned) values ('Tray', 700, 10))
@@ -887,10 +887,13 @@ test "terms and statements from before fees and credits show none, and keep thei
     ann = Shop { id: 3, client: office() }
     expect office().get("/customers/3/terms").int_at("items.0.loss_fee_cents") == 0
     fields = [
-      "forfeited_cents", "loss_fees_cents", "recovered_cents", "correction_cents", "total_cents",
+      "forfeited_cents", "loss_fees_cents", "waived_cents", "recovered_cents", "correction_cents",
+      "total_cents",
     ]
-    expect amounts(office().get("/customers/3/statements/1"), fields) == [900, 0, 0, 0, 5040]
-    expect amounts(ann.preview("2026-02-01"), fields) == [0, 0, 0, 0, 70]
+    expect amounts(office().get("/customers/3/statements/1"), fields) == [900, 0, 0, 0, 0, 5040]
+    expect amounts(ann.preview("2026-02-01"), fields) == [0, 0, 0, 0, 0, 70]
+    expect office().get("/movements/3").json_at("fee_waived") == "false"
+    expect waive(3).status() == 200
   })
 }
 
@@ -1297,6 +1300,80 @@ test "when clerks waive a fee at once, it's waived once" {
     replies = simulate(only: [], () => tasks.map_index(3, _ => waive(loss)))
     refused = replies.filter(reply => reply.status() != 200)
     expect refused.map(reply => conflict(reply)) == ["already_waived", "already_waived"]
+    expect amounts(round.ann.preview("2026-01-31"), fee_fields) == [1200, 1200, 5040]
+  })
+}
+
+const fee_fields: [Str] = ["loss_fees_cents", "waived_cents", "total_cents"]
+
+test "a waived fee stays on the statement, and comes off its total on the day of the loss" {
+  with_server(() => {
+    round = start_round_with_fees()
+    (ann, loss) = (round.ann, round.write_off_three_of_ten())
+    expect amounts(ann.preview("2026-01-31"), fee_fields) == [1200, 0, 6240]
+    expect waive(loss).status() == 200
+    draft = ann.preview("2026-01-31")
+    expect amounts(draft, ["held", "rent_cents", "deposits_cents", "forfeited_cents"])
+      == [7, 2040, 3000, 900]
+    expect amounts(draft, fee_fields) == [1200, 1200, 5040] and whereabouts() == [500, 490, 7, 3]
+    expect ["2026-01-19", "2026-01-20"].map(day => ann.preview(day).int_at("lines.0.waived_cents"))
+      == [0, 1200]
+  })
+}
+
+test "a fee that's waived after it was billed is the next statement's correction, once" {
+  with_server(() => {
+    round = start_round_with_fees()
+    (ann, loss) = (round.ann, round.lose_three_of_ten())
+    january = ann.bill("2026-01-31")
+    expect amounts(january, fee_fields) == [1200, 0, 6240] and waive(loss).status() == 200
+    expect ann.client.get("/customers/{ann.id}/statements/1").body == january.body
+
+    fields = ["rent_cents", "waived_cents", "correction_cents", "total_cents"]
+    expect amounts(ann.bill("2026-02-01"), fields) == [70, 0, -1200, -1130]
+    expect amounts(ann.preview("2026-02-02"), fields) == [70, 0, 0, 70]
+  })
+}
+
+test "a waiver is of its own loss's crates, each at the terms it arrived under" {
+  with_server(() => {
+    round = start_round_with_fees()
+    ann = round.ann
+    set_terms(ann, "2026-01-10", rent: 20, deposit: 100, loss_fee: 900)
+    for day in ["2026-01-01", "2026-01-10"] { _ = round.drop(ann, 5, day) }
+    _ = ann.write_off(3, "2026-01-20")
+    _ = waive(ann.write_off(4, "2026-01-20").int_at("id"))
+    draft = ann.preview("2026-01-31")
+    expect amounts(draft, ["held", "rent_cents", "deposits_cents", "forfeited_cents"])
+      == [3, 1620, 2000, 1700]
+    expect amounts(draft, fee_fields) == [3800, 2600, 4820]
+  })
+}
+
+test "a waiver follows its fee through a dispute, a settlement and a correction" {
+  with_server(() => {
+    round = start_round_with_fees()
+    (ann, loss) = (round.ann, round.write_off_three_of_ten())
+    _ = waive(loss)
+    id = ann.dispute(loss, 1).int_at("id")
+    draft = ann.preview("2026-01-31")
+    expect draft.int_at("lines.0.disputed") == 2 and amounts(draft, fee_fields) == [400, 400, 5040]
+    _ = settle(id, 2)
+    expect amounts(ann.preview("2026-01-31"), fee_fields) == [800, 800, 5160]
+    _ = correct(loss, 5)
+    expect amounts(ann.preview("2026-01-31"), fee_fields) == [2000, 2000, 4800]
+  })
+}
+
+test "a fee of 0 may be waived, and stays waived when the terms get one" {
+  with_server(() => {
+    round = start_round_with_fees()
+    ann = round.ann
+    set_terms(ann, "2026-01-01")
+    expect waive(round.write_off_three_of_ten()).status() == 200
+    expect amounts(ann.preview("2026-01-31"), fee_fields) == [0, 0, 5040]
+    set_terms(ann, "2026-01-01", loss_fee: 400)
+    expect amounts(ann.preview("2026-01-31"), fee_fields) == [1200, 1200, 5040]
   })
 }
 
@@ -1857,6 +1934,19 @@ fn Books.recount(edit self, at: Int, quantity: Int, reply: Reply) {
   }
 }
 
+fn Books.waive(edit self, at: Int) {
+  move = @moves[at]
+  reply = waive(@ids[at])
+  if not (move.from is :ann | :bo and move.to == :lost) {
+    expect conflict(reply) == "not_customer_loss"
+  } else if move.is_waived {
+    expect conflict(reply) == "already_waived"
+  } else {
+    expect reply.status() == 200
+    @moves[at].is_waived = true
+  }
+}
+
 fn Books.dispute(edit self, at: Int, by: Place, claimed: Int) {
   move = @moves[at]
   reply = @shop(by).dispute(@ids[at], claimed)
@@ -1999,6 +2089,7 @@ fn Books.check_statement(self, reply: Reply, customer: Place, last_day: Int) {
       .int("refunds_cents", due.refunds)
       .int("forfeited_cents", due.forfeited)
       .int("loss_fees_cents", due.loss_fees)
+      .int("waived_cents", due.waived)
       .int("recovered_cents", due.recovered)
       .int("correction_cents", due.owed_before - billed)
       .int("total_cents", due.owed() - billed)
@@ -2095,6 +2186,16 @@ fn Books.take_loss_step(edit self, edit rng: random.Rng) {
     7 | 8 => @dispute(last, customer, quantity)
     else => @recount(last, quantity, correct(@ids[last], quantity))
   }
+}
+
+// Tries to waive one of the last four moves that lost crates or brought them back.
+fn Books.take_waiver_step(edit self, edit rng: random.Rng) {
+  var chosen = List<Int>()
+  for at, move in @moves {
+    if move.from == :lost or move.to == :lost { chosen.push(at) }
+  }
+
+  if not chosen.is_empty() { @waive(chosen[max(chosen.size - 1 - rng.below(4), 0)]) }
 }
 
 // Sends a count that's near the books, or closes one of the last three. Half the time, the disputes
@@ -2218,7 +2319,7 @@ test "counts, bills and the collection list agree with a model that follows each
   })
 }
 
-test "they agree with the model when many crates are counted, lost and recovered" {
+test "they agree with the model when many crates are counted, lost, waived and recovered" {
   set_time_limit(10m)
   with_server(() => {
     var books = open_books(), rng = random.new(each(0..12))
@@ -2226,12 +2327,14 @@ test "they agree with the model when many crates are counted, lost and recovered
       books.take_step(edit rng)
       for _ in 0..3 { books.take_loss_step(edit rng) }
       books.take_count_step(edit rng)
+      if rng.below(2) == 0 { books.take_waiver_step(edit rng) }
       books.compare_sent_counts()
       books.compare_counts()
       books.compare_bills()
     }
 
     expect books.moves.count(move => move.is_recovery()) >= 5
+    expect books.moves.count(move => move.is_waived) >= 3
   })
 }
 

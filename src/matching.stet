@@ -13,11 +13,11 @@ pub data Terms {
 }
 
 // Crates that are passed on count as returned by the giver, and as arrived for the receiver.
-pub type Way = arrived(Terms) | returned | lost
+pub type Way = arrived(Terms) | returned | lost(is_waived: Bool)
 pub data Event { movement_id: Int, day: DayNumber, way: Way, quantity: Count }
 
 pub data Arrival { movement_id: Int, day: DayNumber, terms: Terms }
-pub data Departure { movement_id: Int, day: DayNumber, is_lost: Bool }
+pub data Departure { movement_id: Int, day: DayNumber, is_lost: Bool, is_waived: Bool }
 
 // Crates that came together, and either left together or are still there.
 pub data Stay { quantity: Count, arrival: Arrival, departure: Departure? }
@@ -81,7 +81,14 @@ pub spec fn departures(events: [Event]) -> [Departure] {
 spec fn departures_by(event: Event, there: Int) -> [Departure] {
   Event { movement_id, day, way, quantity } = event
   if way is :arrived(_) { return [] }
-  repeated(Departure { movement_id, day, is_lost: way is :lost }, min(quantity, there))
+  left = Departure {
+    movement_id,
+    day,
+    is_lost: way is :lost(_),
+    is_waived: way is :lost(is_waived: true),
+  }
+
+  repeated(left, min(quantity, there))
 }
 
 pub spec fn arrivals_in(stays: [Stay]) -> [Arrival] {
@@ -190,7 +197,13 @@ fn apply(edit ended: List<Stay>, edit present: Deque<Stay>, event: Event) {
     arrival = Arrival { movement_id, day: today, terms }
     present.push_back(Stay { quantity, arrival, departure: none })
   } else {
-    departure = Departure { movement_id, day: today, is_lost: way is :lost }
+    departure = Departure {
+      movement_id,
+      day: today,
+      is_lost: way is :lost(_),
+      is_waived: way is :lost(is_waived: true),
+    }
+
     end_oldest(edit ended, edit present, quantity, departure)
   }
 }

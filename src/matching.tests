@@ -33,7 +33,7 @@ test "crates that come and go on one day keep their own terms and their own way 
   stays = match_returns([
     arrive(1, 2),
     Event { ..arrive(5, 3), way: :arrived(dearer) },
-    Event { ..leave(5, 3), way: :lost },
+    Event { ..leave(5, 3), way: :lost(is_waived: false) },
     leave(5, 2),
   ])
 

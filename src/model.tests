@@ -11,6 +11,7 @@ pub data Move {
   day: Int,
   quantity: Int,
   claims: List<Int> = [],
+  is_waived: Bool = false,
 }
 
 pub fn Move.is_transfer(self) -> Bool { @from is :ann | :bo and @to is :ann | :bo }
@@ -94,12 +95,13 @@ pub data Outcome {
   refunds: Int = 0,
   forfeited: Int = 0,
   loss_fees: Int = 0,
+  waived: Int = 0,
   recovered: Int = 0,
   owed_before: Int = 0,
 }
 
 pub fn Outcome.owed(self) -> Int {
-  @owed_before + @rent + @deposits - @refunds + @loss_fees - @recovered
+  @owed_before + @rent + @deposits - @refunds + @loss_fees - @waived - @recovered
 }
 
 pub fn outcome(
@@ -141,6 +143,7 @@ pub fn outcome(
         if move.to == :lost {
           sums.forfeited += crate.deposit
           sums.loss_fees += crate.loss_fee
+          if move.is_waived { sums.waived += crate.loss_fee }
           not_credited.push(crate)
         } else {
           sums.refunds += crate.deposit
