@@ -1,18 +1,24 @@
 // Proves that nobody is credited more for recovered crates than they were charged for losing them.
 // Nothing here runs.
-import ./billing { Period, deposits_out, loss_fees }
+import ./billing { Period, deposits_out, loss_fees, waived_fees }
 import ./credits { LostCrate, cost, credited, lost_crates, recovered_crates }
 import ./matching { Arrival, Stay }
 
+// What losing crates has cost the customer, by the amounts on their statements.
+pub spec fn charged(stays: [Stay], period: Period) -> Int {
+  loss_fees(stays, period.first, period.last)
+    - waived_fees(stays, period.first, period.last)
+    + deposits_out(stays, period, is_lost: true)
+}
+
 // `so_far` runs from the start of the history through any day. This holds for any stays at all, so
-// it holds whatever is disputed or corrected.
+// it holds whatever is disputed, corrected or waived.
 pub proof fn never_more_than_was_charged(stays: [Stay], so_far: Period) {
   require every stay in stays {
     if stay.departure is some(left) { so_far.first <= left.day }
   }
 
-  claim credits.due(stays, so_far.last)
-    <= loss_fees(stays, so_far.first, so_far.last) + deposits_out(stays, so_far, is_lost: true)
+  claim credits.due(stays, so_far.last) <= charged(stays, so_far)
 
   (lost, recovered) = (lost_crates(stays), recovered_crates(stays, so_far.last))
   credited_were_lost_by(lost, recovered, so_far.last)
@@ -47,13 +53,11 @@ proof fn charged_by_crate(stays: [Stay], so_far: Period) {
     if stay.departure is some(left) { so_far.first <= left.day }
   }
 
-  claim cost_through(lost_crates(stays), so_far.last)
-    == loss_fees(stays, so_far.first, so_far.last) + deposits_out(stays, so_far, is_lost: true)
+  claim cost_through(lost_crates(stays), so_far.last) == charged(stays, so_far)
 
   if stays.last() is some(last) {
     earlier = stays[..stays.size - 1]
     charged_by_crate(earlier, so_far)
-    prove cost_through(lost_crates([last]), so_far.last)
-      == loss_fees([last], so_far.first, so_far.last) + deposits_out([last], so_far, is_lost: true)
+    prove cost_through(lost_crates([last]), so_far.last) == charged([last], so_far)
   }
 }

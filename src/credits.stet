@@ -5,6 +5,7 @@ import ./units { Cents }
 
 // ## The rule, crate by crate
 
+// `fee_cents` is what the customer pays, so it's 0 if the fee was waived.
 pub data LostCrate { day: Int, fee_cents: Cents, deposit_cents: Cents }
 
 pub spec fn lost_crates(stays: [Stay]) -> [LostCrate] {
@@ -13,7 +14,7 @@ pub spec fn lost_crates(stays: [Stay]) -> [LostCrate] {
       terms = stay.arrival.terms
       crate = LostCrate {
         day: left.day,
-        fee_cents: terms.loss_fee_cents,
+        fee_cents: if left.is_waived { 0 } else { terms.loss_fee_cents },
         deposit_cents: terms.deposit_cents,
       }
 
@@ -103,7 +104,7 @@ fn count_credited(stays: [Stay], last_day: Int) -> Int {
   count
 }
 
-// The fees and deposits of the first `crates` to be lost.
+// The deposits of the first `crates` to be lost, and those of their fees that weren't waived.
 fn cost_of_earliest(stays: [Stay], crates: Int) -> Int {
   proved require 0 <= crates <= lost_crates(stays).size
   claim result == cost(lost_crates(stays)[..crates])
@@ -116,7 +117,8 @@ fn cost_of_earliest(stays: [Stay], crates: Int) -> Int {
     if stay.departure is some(left) and left.is_lost {
       taken = min(to_go, stay.quantity)
       proof cost_with(stays[..at], stay, crates - to_go, taken)
-      cents += taken * (stay.arrival.terms.loss_fee_cents + stay.arrival.terms.deposit_cents)
+      fee_cents = if left.is_waived { 0 } else { stay.arrival.terms.loss_fee_cents }
+      cents += taken * (fee_cents + stay.arrival.terms.deposit_cents)
       to_go -= taken
     }
   }
@@ -172,8 +174,10 @@ proof fn cost_with(earlier: [Stay], stay: Stay, done: Int, taken: Int) {
   require stay.departure is some(left) and left.is_lost, 0 <= taken <= stay.quantity
   require 0 <= done <= lost_crates(earlier).size, taken == 0 or done == lost_crates(earlier).size
   claim cost(lost_crates(earlier + [stay])[..done + taken])
-    == cost(lost_crates(earlier)[..done])
-      + taken * (stay.arrival.terms.loss_fee_cents + stay.arrival.terms.deposit_cents)
+    == cost(lost_crates(earlier)[..done]) + taken * (
+      (if stay.departure?.is_waived == true { 0 } else { stay.arrival.terms.loss_fee_cents })
+        + stay.arrival.terms.deposit_cents
+    )
 
   prove lost_crates(earlier + [stay])[..done + taken]
     == lost_crates(earlier)[..done] + lost_crates([stay])[..taken]

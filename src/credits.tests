@@ -37,6 +37,12 @@ test "the earliest lost crates are credited first, and a returned one never is" 
   expect by_day(lost[..] + [recover(3, 1), recover(4, 2)]) == [0, 0, 11, 11 + 101, 0]
 }
 
+test "a crate whose fee was waived keeps its turn, and earns only its deposit" {
+  waived = Event { ..lose(2, 2), way: :lost(is_waived: true) }
+  expect by_day([arrive(1, 3, 10), waived, lose(2, 1), recover(3, 1), recover(4, 2)])
+    == [0, 0, 1, 1 + 11, 0]
+}
+
 test "a crate that finds no loss earns nothing, even from a later one" {
   expect by_day([arrive(1, 9, 10), lose(1, 1), recover(2, 3), lose(3, 5), recover(4, 1)])
     == [0, 11, 0, 11, 0]

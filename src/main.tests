@@ -1377,6 +1377,32 @@ test "a fee of 0 may be waived, and stays waived when the terms get one" {
   })
 }
 
+test "a recovered crate whose fee was waived earns back only its deposit" {
+  with_server(() => {
+    round = start_round_with_fees()
+    (ann, loss) = (round.ann, round.write_off_three_of_ten())
+    _ = waive(loss)
+    _ = round.recover(ann, 3, "2026-01-25")
+    _ = round.collect(ann, 10, "2026-01-25")
+
+    // Every crate is back, so all that Ann owes is rent.
+    draft = ann.preview("2026-01-31")
+    expect amounts(draft, ["rent_cents", "recovered_cents"]) == [1550, 900]
+    expect amounts(draft, fee_fields) == [1200, 1200, 1550]
+  })
+}
+
+test "a fee that was credited on a recovery isn't given back again by a waiver" {
+  with_server(() => {
+    round = start_round_with_fees()
+    (ann, loss) = (round.ann, round.write_off_three_of_ten())
+    _ = round.recover(ann, 2, "2026-01-25")
+    expect ann.bill("2026-01-31").int_at("lines.0.recovered_cents") == 2 * (400 + 300)
+    _ = waive(loss)
+    expect ann.preview("2026-02-01").int_at("lines.0.correction_cents") == -400
+  })
+}
+
 // ## What the database refuses, whoever writes to it
 
 // A refusal names a rule, but for a constraint it only gives the kind.

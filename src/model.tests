@@ -144,7 +144,7 @@ pub fn outcome(
           sums.forfeited += crate.deposit
           sums.loss_fees += crate.loss_fee
           if move.is_waived { sums.waived += crate.loss_fee }
-          not_credited.push(crate)
+          not_credited.push(if move.is_waived { Crate { ..crate, loss_fee: 0 } } else { crate })
         } else {
           sums.refunds += crate.deposit
         }
