@@ -244,6 +244,9 @@ pub fn charges(stays: Stays, period: Period, billed: Int) -> Charges {
       + result.correction_cents
   claim result.are_right(stays, period, billed)
 
+  // A line never lets the customer off more than the fees that it charges.
+  claim 0 <= result.waived_cents <= result.loss_fees_cents
+
   rent_cents = stays.for_rent.sum(stay => rent(stay, period))
   prove rent_cents == stays.for_rent.sum(
     stay => counted_days(stay, period.first, period.last) * stay.quantity
@@ -276,6 +279,8 @@ pub fn charges(stays: Stays, period: Period, billed: Int) -> Charges {
   // These steps keep the proof short.
   prove loss_fees(stays.for_deposits, 0, period.first - 1) + loss_fees_cents
     == loss_fees(stays.for_deposits, 0, period.last)
+  prove waived_fees(stays.for_deposits, 0, period.first - 1) + waived_cents
+    == waived_fees(stays.for_deposits, 0, period.last)
   prove stays.for_deposits.sum(stay => deposit_owed(stay, period.first - 1))
       + deposits_cents
       - refunds_cents
