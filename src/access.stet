@@ -248,10 +248,8 @@ pub fn waivers_for(_: Office) -> sql.Writable<Waivers, sql.Everyone> { Waivers.r
 // Whoever sees a movement sees whether its fee was waived.
 pub fn with_waivers(movements: sql.Rows<Movements>) -> sql.Rows<Movement> {
   """
-    select movement.*,
-      kind = 'loss' and exists (select 1 from {Waivers.rows()} where movement_id = movement.id)
-        as fee_waived
-    from {movements}
+    select movement.*, waiver.movement_id is not null as fee_waived
+    from {movements} left join {Waivers.rows()} on waiver.movement_id = movement.id
     """
 }
 
