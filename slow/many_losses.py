@@ -1,6 +1,6 @@
 #!/usr/bin/env python3
 """One customer loses and recovers the largest amounts, 324,000 times in all, and sends as many
-counts. This takes too long for the gate."""
+counts. Then the fees are all waived. This takes too long for the gate."""
 import os, sys, time
 sys.path.insert(0, os.path.join(os.path.dirname(__file__), "..", "test"))
 from servers import add_customer, days_ago, must, sql, stock_van, two_servers
@@ -51,3 +51,17 @@ with two_servers():
     # These change every later day's end.
     within(5, f"{base}/losses", most | {"quantity": 1, "day": "2000-01-01"})
     within(5, f"{base}/recoveries", most | {"quantity": 1, "day": "2000-01-01"})
+
+    # A waiver changes no day's end, however old its loss is.
+    first = int(sql("select min(id) from movement where kind = 'loss' and day = '2000-01-02'"))
+    within(0.2, f"/movements/{first}/waiver", {})
+    sql(f"""
+        insert into waiver select id, 1 from movement where kind = 'loss' and id <> {first};
+        analyze waiver""")
+    assert within(1, f"/movements?place_id={market}")["items"][1]["fee_waived"]
+    within(1, f"{base}/losses", most | {"quantity": 1})
+
+    # The waived fees had all been credited on recoveries, so none is given back again.
+    line = within(10, f"{base}/next-statement")["lines"][0]
+    assert line["waived_cents"] == (MOST - 1) * PRICE, line
+    assert line["correction_cents"] == 0, line

@@ -217,10 +217,28 @@ def acceptances_race_disputes(van):
         assert (code, must(f"{base}/crates")["items"][0]["quantity"]) == outcome, (table, code)
 
 
+def waivers_race(van):
+    """Stops several waivers of one loss as they write, so that none has seen another's."""
+    cage = stock_van(van, "Cage", 1, 1000)
+    base = f"/customers/{add_customer('Robbed', cage, 0, 0, loss_fee=400)}"
+    crates = {"crate_type_id": cage, "quantity": 3, "day": days_ago(1)}
+    must(f"{base}/drops", crates | {"truck_id": van})
+    loss = must(f"{base}/losses", crates)["id"]
+    with ThreadPoolExecutor(4) as pool, locked("waiver in share mode"):
+        sent = [pool.submit(call, f"/movements/{loss}/waiver", {}, port) for port in PORTS * 2]
+        wait_until_stuck_or_done(sent)
+
+    codes = sorted(json.loads(each.result()[1]).get("code", "waived") for each in sent)
+    assert codes == ["already_waived"] * 3 + ["waived"], codes
+    [line] = must(f"{base}/next-statement")["lines"]
+    assert (line["loss_fees_cents"], line["waived_cents"], line["total_cents"]) == (1200, 1200, 0)
+
+
 with two_servers():
     van = must("/trucks", {"name": "Van"})["id"]
     race(van)
     transfers_race_statements(van)
     acceptances_race_the_books(van)
     acceptances_race_disputes(van)
+    waivers_race(van)
     nobody_crowds_others_out(van)

@@ -59,7 +59,8 @@ def time_writes(van, pallet, customer, neighbor, is_in_dispute=False):
         write("transfer out", f"{base}/transfers", one | {"to_customer_id": neighbor})
         write("transfer in", f"/customers/{neighbor}/transfers", one | {"to_customer_id": customer})
         write("collection", f"{base}/collections", one | {"truck_id": van})
-        write("loss", f"{base}/losses", one)
+        loss = write("loss", f"{base}/losses", one)["id"]
+        write("waiver", f"/movements/{loss}/waiver", {})
         write("recovery", f"{base}/recoveries", one)
         held = must(f"{base}/crates")["items"][0]["quantity"]
         count = write("count", f"{base}/counts", one | {"quantity": held - 1})["id"]
