@@ -3,7 +3,8 @@
 An HTTP service on Postgres that tracks interchangeable returnable crates. It matches returns to the
 oldest drops, charges rent after each contract's free days, refunds deposits, and leaves disputed
 crates off the bill until the office settles them. It takes counts of customers' crates, bills the
-missing ones and credits those that turn up. NOTES.md has the finer rules.
+missing ones unless the office waives their fee, and credits those that turn up. NOTES.md has the
+finer rules.
 
 ## Running it
 
@@ -20,6 +21,7 @@ and end in `TIME_ZONE`, such as Europe/Berlin (UTC by default). `ADMIN_TOKEN` si
 The first start on a database that has no `day_end` table yet reads every movement, which takes about
 6 seconds for a million and holds up writes. With that many, stop the older build first.
 A build from before loss fees and recoveries can't bill them, so stop those before you use either.
+One from before waivers ignores them, and gets 500 if it accepts a count that should wait for a dispute.
 
     api() { curl -s "127.0.0.1:8080$1" -H "Authorization: Bearer $ADMIN_TOKEN" \
       ${2:+-H} ${2:+content-type:application/json} ${2:+-d} ${2:+"$2"}; echo; }
@@ -58,9 +60,10 @@ and `next`. Send an `Idempotency-Key` header to make a write safe to retry.
 | `POST /customers/:id/recoveries` | Crates that the customer lost, and that have turned up | Drivers |
 | `POST /customers/:id/counts` | Crates that were there when the day ended, which may be 0 | Drivers, customer |
 | `GET /counts` | `?status=open&customer_id=`. Each has the books' balance as `recorded` | Its customer, its driver |
-| `POST /counts/:id/acceptance`, `/counts/:id/rejection` | Nothing. Accepting records the difference as a loss or a recovery | |
+| `POST /counts/:id/acceptance`, `/counts/:id/rejection` | Nothing. Accepting records the difference as a loss or a recovery, unless that day's balance is in dispute | |
 | `GET /movements`, `/movements/:id` | `?place_id=&crate_type_id=` | Its customers, its driver |
 | `GET`, `POST /movements/:id/corrections` | `quantity`, optional `note` | They read |
+| `POST /movements/:id/waiver` | Nothing. Waives the fee of a loss at a customer, for good | |
 | `POST /customers/:id/disputes` | `movement_id`, `quantity`, optional `note` | Customer |
 | `GET /disputes` | `?status=open&customer_id=` | Customer, who also sees the other party's to a transfer, without notes |
 | `POST /disputes/:id/settlement` | `quantity`, optional `note` | |
@@ -78,9 +81,10 @@ and `next`. Send an `Idempotency-Key` header to make a write safe to retry.
 unless you set it. Two customers can avoid rent by swapping crates before those days run out.
 **Setting it to 0 in both customers' terms stops such swapping.**
 
-A statement's line adds `loss_fees_cents` to its total, and subtracts `recovered_cents`. A crate's fee
-is that of the terms it arrived under, so new terms put none on crates that are already out. Sending
-their old terms again with a fee does, and also bills their past losses.
+A statement's line adds `loss_fees_cents` to its total, and subtracts `waived_cents` and
+`recovered_cents`. A crate's fee is that of the terms it arrived under, so new terms put none on crates
+that are already out. Sending their old terms again with a fee does, and also bills their past losses.
+If a crate whose fee was waived turns up, it's credited only its deposit.
 
 ## How large it can get
 
@@ -90,7 +94,9 @@ These times are from a machine with four cores.
 - Writes about one crate type take turns. One takes 5 to 60 ms, even for a customer with 324,000
   movements, or with crates from 15,000 drops.
 - A write takes longer the further back it's dated, and the more open disputes the customer has:
-  0.3 s with 40,000 of them.
+  0.3 s with 40,000 of them. Accepting a count also looks through everyone's open disputes, and with
+  that many it takes 1 s for a customer with 1.3 million movements.
+- A waiver takes 10 ms however old its loss is, and doesn't take turns with other writes.
 - A recovery, or a correction that returns lost crates, adds up that place's losses and recoveries,
   which takes 80 ms for 324,000. slow/many_losses.py checks that, and the gate doesn't run it:
   `DATA=$(mktemp -d) PORT=8090 PROGRAM=tmp/main kit/bin/with-database slow/many_losses.py`.
@@ -99,18 +105,21 @@ These times are from a machine with four cores.
 ## How sure it is
 
 **Proved,** for any history of one customer and one crate type:
-- Crates leave in the order that they came. Each keeps its own arrival's day and terms, and is lost
-  only if its own departure was a loss. That includes a crate that comes and goes on one day.
+- Crates leave in the order that they came. Each keeps its own arrival's day and terms, and is lost or
+  waived only if its own departure was. That includes a crate that comes and goes on one day.
 - A crate earns rent on exactly the days after its free days and before the day that it leaves.
 - Each amount on a statement's line is what those crates give for its days: held, disputed,
-  crate-days, rent, deposits, refunds, forfeits, loss fees, credits, the correction and the total.
-  With the total billed before it, the line comes to all that's owed through its last day.
-- A loss fee is charged on exactly the crates whose deposits are forfeited. Each undisputed recovered
-  crate is credited with the fee and deposit of the earliest forfeited one that's left, if that was
-  lost by the end of its day, and otherwise with nothing.
-- Through any day, the credits are no more than the fees and forfeited deposits, whatever is disputed
-  or corrected. That's by the books as they stand, which the next statement's correction catches up
-  with. It assumes that no loss is dated before billing begins, and the routes refuse days before 2000.
+  crate-days, rent, deposits, refunds, forfeits, loss fees, waived fees, credits, the correction and
+  the total. With the total billed before it, the line comes to all that's owed through its last day.
+- A loss fee is charged on exactly the crates whose deposits are forfeited. A line waives exactly the
+  fees on the crates of its days' waived losses, which is never more than the fees that it charges.
+- Each undisputed recovered crate is credited with the deposit of the earliest forfeited one that's
+  left, and with its fee unless that was waived. That's if it was lost by the end of the recovery's
+  day, and otherwise the credit is nothing.
+- Through any day, the credits are no more than the forfeited deposits and the fees that weren't
+  waived, whatever is disputed or corrected. That's by the books as they stand, which the next
+  statement's correction catches up with. It assumes that no loss is dated before billing begins, and
+  the routes refuse days before 2000.
 - Wherever between the parties' counts the disputes are settled, no day's rent comes out lower than
   it was while they were open. And no more crates were left out of rent than are in dispute.
 - The other party's claim about a transfer lowers no day's count of undisputed crates, which are the
@@ -147,7 +156,10 @@ an amount too large for 64 bits fails its request, and so does a history that's 
   once, by an office account, at the count that the movement then has. A transfer's receiver can't
   open one for more than is recorded.
 - A count begins open, and can't be amended or deleted. It's closed once, by an office account, and is
-  only accepted if the books for its day then equal it.
+  only accepted if the books for its day then equal it. It books no difference while there's an open
+  dispute over a movement of its type, to or from its customer, on or before its day.
+- A waiver is by an office account, for a loss at a customer. A loss has at most one, which can't be
+  changed or deleted.
 
 **Only tested:**
 - The SQL, including reading a history, finding the terms in force for an arrival, and reading the
@@ -161,12 +173,15 @@ an amount too large for 64 bits fails its request, and so does a history that's 
 - That recoveries stay within the customer's own losses, by that model.
 - What a count shows as `recorded`, which movement or refusal accepting it gives, and that an open or
   rejected one changes no stock and no bill, by that model.
+- That a waiver moves no crates, and that a history marks just the losses that were waived, by that
+  model.
+- That a count which is accepted while a dispute is being opened either comes first or is refused.
 - That a transfer which is sent while its giver's statement is being issued is on it or is refused.
 - The lots behind the collection list. Writes work them out without the proved matching, so generated
   histories compare the two.
 - Who may do what, by trying each route as each kind of caller.
-- That replies to a customer don't depend on another's prices, counts, disputes, notes or bills, or on
-  when their terms begin if the caller has no crates to pass on. The exception is a dispute over a
+- That replies to a customer don't depend on another's prices, counts, disputes, notes, waivers or bills,
+  or on when their terms begin if the caller has no crates to pass on. The exception is a dispute over a
   transfer between the two, which both see, though not each other's notes. Timing isn't tested. Ids
   come from counters, so they show how many records there are, and a transfer shows whether an id is a
   customer's. NOTES.md says what a customer who has crates can learn.
