@@ -104,43 +104,45 @@ These times are from a machine with four cores.
 
 ## How sure it is
 
+The proofs start from a customer's history: their movements in order, each with its terms, free days,
+open disputes and any waiver. Reading that from the database is only tested. So is reading what was
+billed before, choosing a statement's days, and saving or sending the answer.
+
 **Proved,** for any history of one customer and one crate type:
-- Crates leave in the order that they came. Each keeps its own arrival's day and terms, and is lost or
-  waived only if its own departure was. That includes a crate that comes and goes on one day.
-- A crate earns rent on exactly the days after its free days and before the day that it leaves.
-- Each amount on a statement's line is what those crates give for its days: held, disputed,
-  crate-days, rent, deposits, refunds, forfeits, loss fees, waived fees, credits, the correction and
-  the total. With the total billed before it, the line comes to all that's owed through its last day.
-- A loss fee is charged on exactly the crates whose deposits are forfeited. A line waives exactly the
-  fees on the crates of its days' waived losses, which is never more than the fees that it charges.
-- Each undisputed recovered crate is credited with the deposit of the earliest forfeited one that's
-  left, and with its fee unless that was waived. That's if it was lost by the end of the recovery's
-  day, and otherwise the credit is nothing.
-- Through any day, the credits are no more than the forfeited deposits and the fees that weren't
-  waived, whatever is disputed or corrected. That's by the books as they stand, which the next
-  statement's correction catches up with. It assumes that no loss is dated before billing begins, and
-  the routes refuse days before 2000.
-- Wherever between the parties' counts the disputes are settled, no day's rent comes out lower than
-  it was while they were open. And no more crates were left out of rent than are in dispute.
-- The other party's claim about a transfer lowers no day's count of undisputed crates, which are the
-  only ones that earn rent, by more than the highest count that the transfer has had. This assumes that
-  a receiver claims no more than is recorded, which the database checks when a dispute is opened.
-- A deposit is charged on exactly the lowest count given for an arrival. A departure refunds or
-  forfeits no more deposits than its lowest count, and exactly that many unless, by the lowest counts,
-  more crates have left than came. Settling can change which crates those were, and so their price.
+- The oldest crates leave first. Each keeps the day and terms that it arrived with, and only counts as
+  lost or waived if the movement that took it was.
+- An undisputed crate earns rent on exactly the days after its free days and before the day it leaves.
+- A loss fee is charged on exactly the crates whose deposits are forfeited. A statement's line waives
+  exactly the fees of the waived losses in its days, and never more than the fees that it charges.
+- An undisputed recovered crate is credited for the earliest forfeited one that hasn't been credited
+  yet: its deposit, and its fee unless that was waived. If there's none by that day's end, it gets nothing.
+- Through any day, these credits come to no more than the forfeited deposits and unwaived fees.
+- Each amount on a statement's line is what these crates give for its days, at their own terms. With
+  what was billed before, its total comes to all that's owed through its last day.
 
-**Proved, for all customers at once:** on any day, the crates that earn rent and those at the depot,
-on trucks or lost are together no more than had been bought. So no crate earns rent from two
-customers, whatever is in dispute. This assumes that no customer ends a day short, which the database
-checks, and that each one's history is read as their own rows of the ledger, which is tested. It's
-about the ledger at one moment: after a late entry by a driver or the office, a correction or a
-settlement, a statement that was already issued stands until the next one corrects it.
+**Proved,** for the same histories, while disputes are open:
+- No day's rent is more than it will be once they're settled, anywhere between the parties' counts.
+  This is only about rent. A dispute can change which crates count as having left, and so the price
+  of a refund or a loss fee. **The total can be higher while a dispute is open than after it.**
+- The crates counted as held fall short of the settled number by no more than are in dispute.
+- The other party's claim about a transfer lowers the crates counted as held by no more than the highest
+  count recorded for it. This assumes that a receiver claims no more than is recorded, which the
+  database checks when a dispute is opened.
+- An arrival is charged deposits on exactly the lowest count given for it. A departure refunds or
+  forfeits them on its lowest count too. It may be fewer if, by the lowest counts, more crates have at
+  some point left than came.
 
-**Also proved:** the ledger only looks for the receiver's terms once it has taken the crates from the
-giver.
+**Proved, for all customers at once:** no crate earns rent from two customers on one day, whatever is in
+dispute. That is, the crates that earn rent and those at the depot, on trucks or lost are together no
+more than had been bought. This assumes that no customer ends a day short, which the database checks.
 
-No proof sees what a SQL statement does, or the JSON that's sent. They cover the calls that return:
-an amount too large for 64 bits fails its request, and so does a history that's read out of order.
+All of these are about the books as they stand. After a late entry, a dispute, a correction, a waiver
+or a change of terms, a statement that was already issued stands until the next one corrects it.
+And they're about requests that succeed: one fails if an amount is too large for 64 bits, or if a
+history is read out of order.
+
+A customer can't learn whether another has terms by passing on crates that they don't have. It's proved
+that the giver's crates are checked before the receiver's terms. The checks themselves are only tested.
 
 **Checked by the database on every write,** whichever route or program makes it:
 - Each type's counts add up to the crates owned, each place's count is what its movements add up to,
