@@ -1240,6 +1240,50 @@ test "when clerks close counts at once, each closes once and the shortfall is bo
   })
 }
 
+// ## Counts that the books have overtaken
+
+// Drops ten at Ann's on 1 January.
+fn start_with_ten() -> Round {
+  round = start_round_with_fees()
+  expect round.drop(round.ann, 10, "2026-01-01").status() == 201
+  round
+}
+
+test "a count doesn't write off a drop that came after it, and a new count can be sent" {
+  with_server(() => {
+    round = start_with_ten()
+    ann = round.ann
+    sent = round.count_at(ann, 7, "2026-01-20")
+    _ = round.drop(ann, 20, "2026-01-20")
+    expect conflict(accept(sent)) == "stale_count" and count_ids(office(), "?status=open") == [1]
+
+    expect booked(accept(round.count_at(ann, 27, "2026-01-20"))) == "loss of 3 on 2026-01-20"
+    draft = ann.preview("2026-01-31")
+    expect amounts(draft, ["held", "rent_cents", "deposits_cents"]) == [27, 3040, 9000]
+    expect amounts(draft, ["loss_fees_cents", "total_cents"]) == [1200, 13_240]
+  })
+}
+
+test "a collection on a count's day makes it stale, unless the books then agree with it" {
+  with_server(() => {
+    round = start_with_ten()
+    sent = [10, 4].map(quantity => round.count_at(round.ann, quantity, "2026-01-20"))
+    _ = round.collect(round.ann, 6, "2026-01-20")
+    expect conflict(accept(sent[0])) == "stale_count"
+    agreed = accept(sent[1])
+    expect agreed.status() == 200 and not agreed.body.contains("movement_id")
+  })
+}
+
+test "a late entry for an earlier day doesn't make a count stale" {
+  with_server(() => {
+    round = start_with_ten()
+    sent = round.count_at(round.ann, 5, "2026-01-20")
+    _ = round.collect(round.ann, 3, "2026-01-15")
+    expect booked(accept(sent)) == "loss of 2 on 2026-01-20"
+  })
+}
+
 // ## Waivers
 
 // Drops ten at Ann's on 1 January, and writes three off on the 20th. Returns the loss's id.
