@@ -1284,6 +1284,36 @@ test "a late entry for an earlier day doesn't make a count stale" {
   })
 }
 
+// This knows none of the rules for counts. It knows which crates really went missing.
+test "honest counts never bill more crates than went missing, whenever they're accepted" {
+  with_server(() => {
+    round = start_with_ten()
+    (ann, bo) = (round.ann, round.bo)
+    _ = round.drop(bo, 200, "2026-01-01")
+    var rng = random.new(each(0..6)), sent = List<Reply>(), there = 10, missing = 0
+    for step in 0..100 {
+      (day, few) = ("2026-01-{10 + step / 10}", 1 + rng.below(3))
+      match rng.below(10) {
+        0 => if round.drop(ann, few, day).status() == 201 { there += few }
+        1 => if bo.pass_to(ann, few, day).status() == 201 { there += few }
+        2 => if few <= there and round.collect(ann, few, day).status() == 201 { there -= few }
+        3 => if there > 0 {
+          there -= 1
+          missing += 1
+        }
+        4..=6 => sent.push(round.count_at(ann, there, day))
+        else => if not sent.is_empty() {
+          _ = accept(sent[max(sent.size - few, 0)])
+          expect office().get("/stock").int_at("items.0.lost") <= missing
+        }
+      }
+    }
+
+    _ = accept(round.count_at(ann, there, "2026-01-31"))
+    expect office().get("/stock").int_at("items.0.lost") == missing
+  })
+}
+
 // ## Waivers
 
 // Drops ten at Ann's on 1 January, and writes three off on the 20th. Returns the loss's id.
@@ -1894,6 +1924,7 @@ data ModelCount {
   crate_type: Int,
   day: Int,
   quantity: Int,
+  moves_before: Int,  // how many had been recorded when it was sent
   status: Text = "open",
   recorded_at_closing: Int? = none,
 }
@@ -2063,9 +2094,12 @@ fn Books.recorded(self, counted: ModelCount) -> Int {
     else model.balance(@moves, counted.crate_type, counted.customer, counted.day)
 }
 
-fn Books.send_count(edit self, counted: ModelCount) {
-  body = crates(counted.quantity, date(counted.day), counted.crate_type)
-  reply = @round.driver.post("/customers/{@shop(counted.customer).id}/counts", body)
+// Sends a count that's near the books.
+fn Books.send_count(edit self, edit rng: random.Rng, customer: Place, crate_type: Int, day: Int) {
+  quantity = max(model.balance(@moves, crate_type, customer, day) - 2 + rng.below(5), 0)
+  counted = ModelCount { customer, crate_type, day, quantity, moves_before: @moves.size }
+  body = crates(quantity, date(day), crate_type)
+  reply = @round.driver.post("/customers/{@shop(customer).id}/counts", body)
   expect reply.int_at("recorded") == @recorded(counted)
   @counts.push(counted)
 }
@@ -2075,6 +2109,15 @@ fn Books.bears_on(self, dispute: ModelDispute, counted: ModelCount) -> Bool {
   move.crate_type == counted.crate_type
     and [move.from, move.to].has(counted.customer)
     and move.day <= counted.day
+}
+
+fn Books.is_stale(self, counted: ModelCount) -> Bool {
+  @moves[counted.moves_before..].any(move => {
+    move.crate_type == counted.crate_type
+      and move.day == counted.day
+      and [move.from, move.to].has(counted.customer)
+      and not [move.from, move.to].has(:lost)
+  })
 }
 
 fn Books.close_count(edit self, at: Int, accepts: Bool) {
@@ -2103,6 +2146,8 @@ fn Books.close_count(edit self, at: Int, accepts: Bool) {
     expect conflict(reply) == "later_count"
   } else if not difference.is_empty() and is_in_doubt {
     expect conflict(reply) == "open_dispute"
+  } else if not difference.is_empty() and @is_stale(counted) {
+    expect conflict(reply) == "stale_count"
   } else if model.refusal(@moves + difference) is some(code) {
     expect conflict(reply) == code
   } else {
@@ -2268,8 +2313,8 @@ fn Books.take_waiver_step(edit self, edit rng: random.Rng) {
   if not chosen.is_empty() { @waive(chosen[max(chosen.size - 1 - rng.below(4), 0)]) }
 }
 
-// Sends a count that's near the books, or closes one of the last three. Half the time, the disputes
-// that would hold that up are settled first.
+// Sends a count, or closes one of the last three. Half the time, the disputes that would hold that
+// up are settled first.
 fn Books.take_count_step(edit self, edit rng: random.Rng) {
   if not @counts.is_empty() and rng.below(5) < 3 {
     at = max(@counts.size - 1 - rng.below(3), 0)
@@ -2287,8 +2332,26 @@ fn Books.take_count_step(edit self, edit rng: random.Rng) {
 
   customer = if rng.below(2) == 0 { Place.bo } else { Place.ann }
   (crate_type, day) = (1 + rng.below(2), 1 + @counts.size / 2 + rng.below(5))
-  quantity = max(model.balance(@moves, crate_type, customer, day) - 2 + rng.below(5), 0)
-  @send_count(ModelCount { customer, crate_type, day, quantity })
+  @send_count(edit rng, customer, crate_type, day)
+}
+
+// Sends a count for one of the three days from `first_day` on, moves or recounts crates on one of
+// them, or accepts one of the last four counts. So counts often meet entries of their own day.
+fn Books.take_crowded_step(edit self, edit rng: random.Rng, first_day: Int) {
+  (customer, other) = if rng.below(5) == 0 { (Place.bo, Place.ann) } else { (Place.ann, Place.bo) }
+  (crate_type, day) = (if rng.below(6) == 0 { 2 } else { 1 }, first_day + rng.below(3))
+  far_end = [Place.van, other, :lost, :lost][rng.below(4)]
+  left = Move { crate_type, from: customer, to: far_end, day, quantity: 1 + rng.below(2) }
+  last = @moves.size - 1 - rng.below(3)
+  match rng.below(12) {
+    0 | 1 => @record(left)
+    2 | 3 => @record(Move { ..left, from: far_end, to: customer })
+    4 => @recount(last, 0, correct(@ids[last], 0))
+    5..=7 => @send_count(edit rng, customer, crate_type, day)
+    else => if not @counts.is_empty() {
+      @close_count(max(@counts.size - 1 - rng.below(4), 0), accepts: true)
+    }
+  }
 }
 
 fn Books.compare_sent_counts(self) {
@@ -2405,6 +2468,26 @@ test "they agree with the model when many crates are counted, lost, waived and r
 
     expect books.moves.count(move => move.is_recovery()) >= 5
     expect books.moves.count(move => move.is_waived) >= 3
+  })
+}
+
+test "counts agree with the model when they share their days with many other entries" {
+  set_time_limit(10m)
+  with_server(() => {
+    var books = open_books(), rng = random.new(each(0..12))
+    for customer in [Place.ann, :bo] {
+      for (crate_type, quantity) in [(1, 40), (2, 10)] {
+        books.record(Move { crate_type, from: :van, to: customer, day: 4, quantity })
+      }
+    }
+
+    for step in 0..150 {
+      books.take_crowded_step(edit rng, 5 + step / 8)
+      books.compare_sent_counts()
+    }
+
+    books.compare_counts()
+    books.compare_bills()
   })
 }
 
