@@ -9,7 +9,7 @@ import server/http { Created }
 import server/row
 import server/row_ids { Id }
 import server/verbs { Verbs }
-import ./access { AtCustomer, Counts, Office, User }
+import ./access { AtCustomer, Counts, Movements, Office, User }
 import ./calendar
 import ./crate_types
 import ./ledger { Movement, NewMovement }
@@ -78,12 +78,21 @@ fn accept(office: Office, edit tx: Tx, id: Int) -> CrateCount {
     fail error.conflict("A count of a later day has been accepted.", code: "later_count")
   }
 
-  if count.quantity != count.recorded and is_in_doubt(office, edit tx, count) {
+  if count.quantity == count.recorded { return close(office, edit tx, count, :accepted, none) }
+
+  if is_in_doubt(office, edit tx, count) {
     fail error.conflict("An open dispute leaves that day's balance in doubt.", code: "open_dispute")
   }
 
+  if has_new_handover(office, edit tx, count) {
+    fail error.conflict(
+      "Crates have been recorded as moving on that day since the count was sent.",
+      code: "stale_count",
+    )
+  }
+
   movement = record_difference(office, edit tx, count)
-  close(office, edit tx, count, :accepted, movement?.id.value)
+  close(office, edit tx, count, :accepted, movement.id.value)
 }
 
 fn reject(office: Office, edit tx: Tx, id: Int) -> CrateCount {
@@ -107,21 +116,39 @@ fn find(office: Office, edit tx: Tx, id: Int) -> CrateCount {
   error.found(tx.find<CrateCount>(access.counts_seen_by(access.as_user(office)), id))
 }
 
+// Those of the count's type, to or from its customer.
+fn movements_of(office: Office, count: CrateCount) -> sql.Rows<Movements> {
+  access.movements_seen_by(access.as_user(office)).where("""
+    (from_id = {count.customer_id} or to_id = {count.customer_id})
+      and crate_type_id = {count.crate_type_id}
+    """)
+}
+
 // Says whether anyone disputes a movement that's part of the balance that the count is compared
 // with.
 fn is_in_doubt(office: Office, edit tx: Tx, count: CrateCount) -> Bool {
   disputed = row.required(tx.one<Int>("""
-    select count(*) from {access.movements_seen_by(access.as_user(office))}
-    where (from_id = {count.customer_id} or to_id = {count.customer_id})
-      and crate_type_id = {count.crate_type_id} and day <= {count.day}
+    select count(*) from {movements_of(office, count)}
+    where day <= {count.day}
       and id in (select movement_id from {access.disputes_for(office)} where status = 'open')
     """))
   disputed > 0
 }
 
-// Returns none if the books agree with the count.
-fn record_difference(office: Office, edit tx: Tx, count: CrateCount) -> Movement? {
-  if count.quantity == count.recorded { return none }
+// Says whether a drop, a collection or a transfer has been recorded for the count's day since it
+// was sent. Nothing tells whether those crates were there to be counted.
+fn has_new_handover(office: Office, edit tx: Tx, count: CrateCount) -> Bool {
+  seen = row.required(
+    tx.one<Int?>("select handovers_seen from {access.counts_for(office)} where id = {count.id}")
+  )
+  handovers = row.required(tx.one<Int>("""
+    select count(*) from {movements_of(office, count)}
+    where day = {count.day} and kind in ('drop', 'collection', 'transfer')
+    """))
+  seen != handovers
+}
+
+fn record_difference(office: Office, edit tx: Tx, count: CrateCount) -> Movement {
   quantity = Count.of((count.quantity - count.recorded).abs())
     else fail error.bad_request("The difference is more than one movement may have.")
 

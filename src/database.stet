@@ -466,5 +466,49 @@ pub Migrations is db.Schema {
       "add_waived_to_line",
       "alter table statement_line add waived_cents bigint not null default 0",
     ),
+
+    // A handover is a drop, a collection or a transfer. Each count notes how many its customer had
+    // on its day when it was sent, and as none is ever deleted, any more are new. Times can't tell
+    // that, since a movement's is from before it waited for the ledger's lock. But they're all that
+    // there is for the counts that were open already.
+    db.step(
+      "add_handovers_seen",
+      """
+        alter table crate_count add handovers_seen bigint;
+
+        create function note_handovers_seen() returns trigger language plpgsql as $$
+        begin
+          select count(*) into new.handovers_seen from movement
+          where (from_id = new.customer_id or to_id = new.customer_id)
+            and crate_type_id = new.crate_type_id and day = new.day
+            and kind in ('drop', 'collection', 'transfer');
+          return new;
+        end $$;
+        create trigger before_insert before insert on crate_count
+          for each row execute function note_handovers_seen();
+
+        alter table crate_count disable trigger user;
+        update crate_count set handovers_seen = (
+          select count(*) from movement
+          where (from_id = crate_count.customer_id or to_id = crate_count.customer_id)
+            and crate_type_id = crate_count.crate_type_id and day = crate_count.day
+            and kind in ('drop', 'collection', 'transfer') and recorded_at < crate_count.counted_at)
+        where status = 'open';
+        alter table crate_count enable trigger user
+        """,
+    ),
+
+    // This can't see a handover that's still being recorded, so `counts.lock_open` waits.
+    db_rules.on_update(
+      "count_has_seen_its_days_handovers",
+      "crate_count",
+      """
+        new.movement_id is null or old.handovers_seen = (
+          select count(*) from movement
+          where (from_id = new.customer_id or to_id = new.customer_id)
+            and crate_type_id = new.crate_type_id and day = new.day
+            and kind in ('drop', 'collection', 'transfer'))
+        """,
+    ),
   ]
 }

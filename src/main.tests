@@ -1284,6 +1284,40 @@ test "a late entry for an earlier day doesn't make a count stale" {
   })
 }
 
+test "a count hears of a dispute before it's stale, and is stale before its movement is refused" {
+  with_server(() => {
+    round = start_with_ten()
+    (ann, bo) = (round.ann, round.bo)
+    sent = [ann, bo].map(shop => round.count_at(shop, 50, "2026-01-20"))
+    transfer = ann.pass_to(bo, 4, "2026-01-20").int_at("id")
+    id = bo.dispute(transfer, 0).int_at("id")
+    for each_count in sent { expect conflict(accept(each_count)) == "open_dispute" }
+    _ = settle(id, 0)
+    for each_count in sent { expect conflict(accept(each_count)) == "stale_count" }
+    expect reject(sent[0]).status() == 200
+  })
+}
+
+test "a count that was open before the upgrade is stale if its day's drop was recorded after it" {
+  old_rows: Sql = """
+    insert into place (kind, name) values ('customer', 'Ann');
+    insert into crate_type (name, value_cents) values ('Tray', 500);
+    insert into terms values (3, 1, '2027-01-01', 7, 10, 300);
+    with bought as (update crate_type set owned = 30),
+      stocked as (insert into stock values (1, 1, 0), (3, 1, 30))
+    insert into movement (kind, crate_type_id, day, from_id, to_id, quantity, recorded_by)
+    values ('purchase', 1, '2027-01-01', null, 1, 30, 1), ('drop', 1, '2027-01-01', 1, 3, 10, 1),
+      ('drop', 1, '2027-01-20', 1, 3, 20, 1);
+    insert into crate_count (customer_id, crate_type_id, day, quantity, counted_by, counted_at)
+    values (3, 1, '2027-01-20', 7, 1, now() - interval '1 minute'),
+      (3, 1, '2027-01-20', 27, 1, now() + interval '1 minute')
+    """
+  test_db.run(main, database.Migrations.steps[..52], inserts: [old_rows], () => {
+    expect conflict(office().post("/counts/1/acceptance", "")) == "stale_count"
+    expect booked(office().post("/counts/2/acceptance", "")) == "loss of 3 on 2027-01-20"
+  })
+}
+
 // This knows none of the rules for counts. It knows which crates really went missing.
 test "honest counts never bill more crates than went missing, whenever they're accepted" {
   with_server(() => {
@@ -1734,6 +1768,19 @@ test "the database refuses to book a count's difference while its day is in disp
       breaks("count_waits_for_disputes", tx => mark_booked(edit tx, loss))
       _ = settle(id, 10)
       db.transaction(tx => mark_booked(edit tx, loss))
+    }
+  })
+}
+
+test "the database refuses to book the difference of a count that missed its day's collection" {
+  with_server(() => {
+    round = start_round()
+    _ = round.drop(round.ann, 10, "2027-01-04")
+    _ = round.count_at(round.ann, 7, "2027-01-20")
+    _ = round.collect(round.ann, 1, "2027-01-20")
+    loss = round.ann.write_off(2, "2027-01-20").int_at("id")
+    with db.Pool = db.new_pool(), db.Db = test_db.of_scene() {
+      breaks("count_has_seen_its_days_handovers", tx => mark_booked(edit tx, loss))
     }
   })
 }

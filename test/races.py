@@ -163,15 +163,16 @@ def transfers_race_statements(van):
 
 
 def acceptances_race_the_books(van):
-    """Stops a collection or an acceptance as it writes, and then sends the others."""
+    """Stops a collection or an acceptance as it writes, and then sends the others. The collection
+    is of the day before the count's."""
     tub = stock_van(van, "Tub", 1, 1000)
-    crates = {"crate_type_id": tub, "day": days_ago(1)}
+    crates = {"crate_type_id": tub, "day": days_ago(2)}
     for order, recorded, held in [(["collect", "accept", "again"], 8, 7),
                                   (["accept", "again", "reject", "collect"], 10, 5)]:
         shop = add_customer(f"Counted at {order[0]}", tub, 1, 0)
         base = f"/customers/{shop}"
         must(f"{base}/drops", crates | {"quantity": 10, "truck_id": van})
-        count = must(f"{base}/counts", crates | {"quantity": 7})["id"]
+        count = must(f"{base}/counts", crates | {"quantity": 7, "day": days_ago(1)})["id"]
         requests = {
             "accept": (f"/counts/{count}/acceptance", {}, PORTS[0]),
             "again": (f"/counts/{count}/acceptance", {}, PORTS[1]),
@@ -191,6 +192,31 @@ def acceptances_race_the_books(van):
         assert (closed["status"], closed["recorded"]) == ("accepted", recorded), closed
         assert must(f"/movements/{closed['movement_id']}")["quantity"] == recorded - 7
         assert must(f"{base}/crates")["items"][0]["quantity"] == held
+
+
+def counts_race_their_days_drop(van):
+    """Stops a drop or an acceptance as it writes, and then sends the others."""
+    tote = stock_van(van, "Tote", 1, 1000)
+    crates = {"crate_type_id": tote, "day": days_ago(1)}
+    for order, outcome in [(["count", "drop", "accept"], ("stale_count", 30)),
+                           (["drop", "count", "accept"], ("stale_count", 30)),
+                           (["count", "accept", "drop"], (None, 27))]:
+        base = f"/customers/{add_customer(' '.join(order), tote, 1, 0)}"
+        must(f"{base}/drops", crates | {"quantity": 10, "truck_id": van})
+        drop, sent = crates | {"quantity": 20, "truck_id": van}, {}
+        with ThreadPoolExecutor(2) as pool, locked("lot in share mode"):
+            for name in order:
+                if name == "count":
+                    count = must(f"{base}/counts", crates | {"quantity": 7})["id"]
+                elif name == "drop":
+                    sent[name] = pool.submit(call, f"{base}/drops", drop, PORTS[0])
+                else:
+                    sent[name] = pool.submit(call, f"/counts/{count}/acceptance", {}, PORTS[1])
+                wait_until_stuck_or_done(sent.values())
+
+        assert sent["drop"].result()[0] == 201
+        code = json.loads(sent["accept"].result()[1]).get("code")
+        assert (code, must(f"{base}/crates")["items"][0]["quantity"]) == outcome, (order, code)
 
 
 def acceptances_race_disputes(van):
@@ -239,6 +265,7 @@ with two_servers():
     race(van)
     transfers_race_statements(van)
     acceptances_race_the_books(van)
+    counts_race_their_days_drop(van)
     acceptances_race_disputes(van)
     waivers_race(van)
     nobody_crowds_others_out(van)
