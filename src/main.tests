@@ -1249,6 +1249,8 @@ fn start_with_ten() -> Round {
   round
 }
 
+fn Shop.january_total(self) -> Int { @preview("2026-01-31").int_at("total_cents") }
+
 test "a count doesn't write off a drop that came after it, and a new count can be sent" {
   with_server(() => {
     round = start_with_ten()
@@ -1295,6 +1297,36 @@ test "a count hears of a dispute before it's stale, and is stale before its move
     _ = settle(id, 0)
     for each_count in sent { expect conflict(accept(each_count)) == "stale_count" }
     expect reject(sent[0]).status() == 200
+  })
+}
+
+test "a count doesn't write off crates that the office wrote off on a later day" {
+  with_server(() => {
+    round = start_with_ten()
+    ann = round.ann
+    sent = round.count_at(ann, 7, "2026-01-20")
+    loss = ann.write_off(3, "2026-01-25").int_at("id")
+    expect conflict(accept(sent)) == "stale_count" and ann.january_total() == 6390
+
+    _ = correct(loss, 0)
+    expect booked(accept(sent)) == "loss of 3 on 2026-01-20" and ann.january_total() == 6240
+  })
+}
+
+test "a count doesn't recover crates that were recovered on a later day" {
+  with_server(() => {
+    round = start_with_ten()
+    ann = round.ann
+    for (quantity, day) in [(4, "2026-01-10"), (1, "2026-01-28")] {
+      _ = ann.write_off(quantity, day)
+    }
+
+    recovery = round.recover(ann, 2, "2026-01-25").int_at("id")
+    sent = round.count_at(ann, 8, "2026-01-20")
+    expect conflict(accept(sent)) == "stale_count"
+
+    _ = correct(recovery, 0)
+    expect booked(accept(sent)) == "recovery of 2 on 2026-01-20"
   })
 }
 
