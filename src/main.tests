@@ -1350,16 +1350,18 @@ test "a count that was open before the upgrade is stale if its day's drop was re
   })
 }
 
+fn lost() -> Int { whereabouts()[3] }
+
 // This knows none of the rules for counts. It knows which crates really went missing.
 test "honest counts never bill more crates than went missing, whenever they're accepted" {
   with_server(() => {
     round = start_with_ten()
     (ann, bo) = (round.ann, round.bo)
     _ = round.drop(bo, 200, "2026-01-01")
-    var rng = random.new(each(0..6)), sent = List<Reply>(), there = 10, missing = 0
+    var rng = random.new(each(0..12)), sent = List<Reply>(), there = 10, missing = 0
     for step in 0..100 {
-      (day, few) = ("2026-01-{10 + step / 10}", 1 + rng.below(3))
-      match rng.below(10) {
+      (day, few) = ("2026-01-{10 + step / 5}", 1 + rng.below(3))
+      match rng.below(11) {
         0 => if round.drop(ann, few, day).status() == 201 { there += few }
         1 => if bo.pass_to(ann, few, day).status() == 201 { there += few }
         2 => if few <= there and round.collect(ann, few, day).status() == 201 { there -= few }
@@ -1367,16 +1369,17 @@ test "honest counts never bill more crates than went missing, whenever they're a
           there -= 1
           missing += 1
         }
-        4..=6 => sent.push(round.count_at(ann, there, day))
+        4 => if lost() < missing { _ = ann.write_off(missing - lost(), day) }
+        5..=7 => sent.push(round.count_at(ann, there, day))
         else => if not sent.is_empty() {
           _ = accept(sent[max(sent.size - few, 0)])
-          expect office().get("/stock").int_at("items.0.lost") <= missing
+          expect lost() <= missing
         }
       }
     }
 
     _ = accept(round.count_at(ann, there, "2026-01-31"))
-    expect office().get("/stock").int_at("items.0.lost") == missing
+    expect lost() == missing
   })
 }
 
@@ -2190,8 +2193,15 @@ fn Books.bears_on(self, dispute: ModelDispute, counted: ModelCount) -> Bool {
     and move.day <= counted.day
 }
 
-fn Books.is_stale(self, counted: ModelCount) -> Bool {
-  @moves[counted.moves_before..].any(move => {
+// `difference` is the loss or the recovery that accepting it would record.
+fn Books.is_stale(self, counted: ModelCount, difference: Move) -> Bool {
+  is_repeated = @moves.any(move => {
+    (move.crate_type, move.from, move.to) == (difference.crate_type, difference.from, difference.to)
+      and move.day > counted.day
+      and move.quantity > 0
+  })
+
+  is_repeated or @moves[counted.moves_before..].any(move => {
     move.crate_type == counted.crate_type
       and move.day == counted.day
       and [move.from, move.to].has(counted.customer)
@@ -2225,7 +2235,7 @@ fn Books.close_count(edit self, at: Int, accepts: Bool) {
     expect conflict(reply) == "later_count"
   } else if not difference.is_empty() and is_in_doubt {
     expect conflict(reply) == "open_dispute"
-  } else if not difference.is_empty() and @is_stale(counted) {
+  } else if not difference.is_empty() and @is_stale(counted, difference[0]) {
     expect conflict(reply) == "stale_count"
   } else if model.refusal(@moves + difference) is some(code) {
     expect conflict(reply) == code
