@@ -80,6 +80,9 @@
 - A count that differs from the books gets `stale_count` if a drop, collection or transfer of its type,
   to or from its customer and dated on its day, has been recorded since it was sent. That includes one
   that was still being recorded then, and one since corrected to 0. A correction isn't a new movement.
+- A count also gets `stale_count` if it would record a loss while its customer has a loss of that type,
+  of more than 0, on a later day, whenever that was recorded. So does one that would record a recovery
+  while they have such a recovery.
 - A movement or a count may be dated from 2000 through today. A movement that would leave any place
   short, then or on a later day, gets 409, and so does such a correction or settlement. The office
   first records or corrects whatever explains the difference.

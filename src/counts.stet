@@ -91,6 +91,13 @@ fn accept(office: Office, edit tx: Tx, id: Int) -> CrateCount {
     )
   }
 
+  if has_later_booking(office, edit tx, count) {
+    fail error.conflict(
+      "A later day's loss or recovery may be of the same crates.",
+      code: "stale_count",
+    )
+  }
+
   movement = record_difference(office, edit tx, count)
   close(office, edit tx, count, :accepted, movement.id.value)
 }
@@ -146,6 +153,20 @@ fn has_new_handover(office: Office, edit tx: Tx, count: CrateCount) -> Bool {
     where day = {count.day} and kind in ('drop', 'collection', 'transfer')
     """))
   seen != handovers
+}
+
+// Says whether a later day has a loss, if the count is short of the books, or otherwise a recovery.
+fn has_later_booking(office: Office, edit tx: Tx, count: CrateCount) -> Bool {
+  alike = movements_of(office, count).where(
+    if count.quantity < count.recorded {
+      "kind = 'loss' and from_id = {count.customer_id}"
+    } else {
+      "kind = 'recovery' and to_id = {count.customer_id}"
+    }
+  )
+
+  row.required(tx.one<Int>("select count(*) from {alike} where day > {count.day} and quantity > 0"))
+    > 0
 }
 
 fn record_difference(office: Office, edit tx: Tx, count: CrateCount) -> Movement {

@@ -510,5 +510,17 @@ pub Migrations is db.Schema {
             and kind in ('drop', 'collection', 'transfer'))
         """,
     ),
+    db_rules.on_update(
+      "count_repeats_no_later_booking",
+      "crate_count",
+      """
+        new.movement_id is null or (
+          select count(*) from movement
+          where crate_type_id = new.crate_type_id and day > new.day and quantity > 0 and (
+            new.quantity < new.recorded_at_closing and kind = 'loss' and from_id = new.customer_id
+            or new.quantity > new.recorded_at_closing and kind = 'recovery' and to_id = new.customer_id)
+          ) = 0
+        """,
+    ),
   ]
 }

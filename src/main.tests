@@ -1820,6 +1820,20 @@ test "the database refuses to book the difference of a count that missed its day
   })
 }
 
+test "the database refuses to book a count's loss ahead of a later day's" {
+  with_server(() => {
+    round = start_round()
+    _ = round.drop(round.ann, 10, "2027-01-04")
+    _ = round.count_at(round.ann, 7, "2027-01-20")
+    losses = ["2027-01-20", "2027-01-21"].map(day => round.ann.write_off(3, day).int_at("id"))
+    with db.Pool = db.new_pool(), db.Db = test_db.of_scene() {
+      breaks("count_repeats_no_later_booking", tx => mark_booked(edit tx, losses[0]))
+      _ = correct(losses[1], 0)
+      db.transaction(tx => mark_booked(edit tx, losses[0]))
+    }
+  })
+}
+
 fn insert_waiver(edit tx: db.Tx, movement_id: Int, account_id: Int) {
   tx.execute("insert into waiver (movement_id, waived_by) values ({movement_id}, {account_id})")
 }
