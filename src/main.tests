@@ -1330,6 +1330,24 @@ test "a count doesn't recover crates that were recovered on a later day" {
   })
 }
 
+test "a mistaken count can't be accepted after its recount" {
+  with_server(() => {
+    round = start_with_ten()
+    sent = [7, 10].map(quantity => round.count_at(round.ann, quantity, "2026-01-20"))
+    expect accept(sent[1]).status() == 200
+    expect conflict(accept(sent[0])) == "later_count" and round.ann.january_total() == 5400
+  })
+}
+
+test "a recount that's accepted after the mistaken count undoes it" {
+  with_server(() => {
+    round = start_with_ten()
+    sent = [7, 10].map(quantity => round.count_at(round.ann, quantity, "2026-01-20"))
+    expect sent.map(each_count => booked(accept(each_count)))
+      == ["loss of 3 on 2026-01-20", "recovery of 3 on 2026-01-20"]
+  })
+}
+
 test "a count that was open before the upgrade is stale if its day's drop was recorded after it" {
   old_rows: Sql = """
     insert into place (kind, name) values ('customer', 'Ann');
