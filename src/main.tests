@@ -1368,6 +1368,16 @@ test "a count that was open before the upgrade is stale if its day's drop was re
   })
 }
 
+test "when a day's counts are accepted at once, the books end at the last one that was sent" {
+  with_server(() => {
+    round = start_with_ten()
+    sent = [7, 10, 8].map(quantity => round.count_at(round.ann, quantity, "2026-01-20"))
+    first = each(0..3)
+    _ = simulate(only: [], () => tasks.map_index(3, i => accept(sent[(first + i) % 3])))
+    expect whereabouts() == [500, 490, 8, 2]
+  })
+}
+
 fn lost() -> Int { whereabouts()[3] }
 
 // This knows none of the rules for counts. It knows which crates really went missing.
@@ -2241,6 +2251,21 @@ fn Books.is_stale(self, counted: ModelCount, difference: Move) -> Bool {
   })
 }
 
+// Where in `counts` the latest accepted one of the same customer and type is.
+fn Books.latest_accepted(self, counted: ModelCount) -> Int? {
+  for day in reverse 1..today + 1 {
+    found = @counts.find_last_where(other => {
+      other.status == "accepted"
+        and (other.customer, other.crate_type, other.day)
+          == (counted.customer, counted.crate_type, day)
+    })
+
+    if found is not none { return found }
+  }
+
+  none
+}
+
 fn Books.close_count(edit self, at: Int, accepts: Bool) {
   counted = @counts[at]
   ModelCount { customer, crate_type, day, quantity, .. } = counted
@@ -2252,13 +2277,7 @@ fn Books.close_count(edit self, at: Int, accepts: Bool) {
     difference.push(Move { ..loss, from: :lost, to: customer, quantity: quantity - recorded })
   }
 
-  has_later = @counts.any(other => {
-    other.status == "accepted"
-      and other.customer == customer
-      and other.crate_type == crate_type
-      and other.day > day
-  })
-
+  has_later = @latest_accepted(counted) is some(other) and (@counts[other].day, other) > (day, at)
   is_in_doubt = @disputes.any(dispute => dispute.settled_at is none and @bears_on(dispute, counted))
   reply = office().post("/counts/{at + 1}/{if accepts { "acceptance" } else { "rejection" }}", "")
   if counted.status != "open" {
