@@ -31,7 +31,8 @@
 15. I'm let off exactly the fee of the loss that was waived, once, even if requests race.
 16. Only the office waives a fee, and a waiver moves no crates.
 17. No count writes off or recovers my crates while an open dispute leaves that day's balance in doubt.
-18. No count that differs from the books is accepted once it's stale, even if requests race.
+18. No count that differs from the books is accepted once it's stale, or once a later one was
+    accepted, even if requests race.
 
 ## Other rules
 - A day belongs to whoever has the crate when it ends. The day of arrival is the first free day, and
@@ -70,10 +71,11 @@
 - Accepting a count records the difference on the count's day, as the office's own loss or recovery,
   which `movement_id` names. That field is left out if there's none. The movement may be disputed or
   corrected like any other, and later entries don't change it.
-- Closing a count again gets 409 `already_closed`. Otherwise, accepting gets 409 `later_count` if one
-  of a later day was accepted for that customer and type, then 409 `open_dispute`, then 409
-  `stale_count`, and then any refusal that its movement would, including 400 for over 100,000 crates.
-  A refused count stays open.
+- Of two counts, the later is the one of the later day, or for one day, the one that was sent later.
+- Closing a count again gets 409 `already_closed`. Otherwise, accepting gets 409 `later_count` if a
+  later one was accepted for that customer and type, even if this one agrees with the books. Then come
+  409 `open_dispute`, 409 `stale_count`, and any refusal that its movement would get, including 400 for
+  over 100,000 crates. A refused count stays open.
 - A count gets `open_dispute` if it differs from the books while anyone has an open dispute over a
   movement of its type, to or from its customer, dated on or before its day. One that agrees with the
   books may be accepted, and any may be rejected.

@@ -71,11 +71,11 @@ fn accept(office: Office, edit tx: Tx, id: Int) -> CrateCount {
   later = tx.one<Date>("""
     select day from {access.counts_for(office)}
     where customer_id = {count.customer_id} and crate_type_id = {count.crate_type_id}
-      and day > {count.day} and status = 'accepted'
+      and (day, id) > ({count.day}, {count.id}) and status = 'accepted'
     order by day limit 1
     """)
   if later is not none {
-    fail error.conflict("A count of a later day has been accepted.", code: "later_count")
+    fail error.conflict("A later count has been accepted.", code: "later_count")
   }
 
   if count.quantity == count.recorded { return close(office, edit tx, count, :accepted, none) }

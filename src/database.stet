@@ -522,5 +522,15 @@ pub Migrations is db.Schema {
           ) = 0
         """,
     ),
+    db_rules.on_update(
+      "no_later_count_was_accepted",
+      "crate_count",
+      """
+        new.status <> 'accepted' or not exists (
+          select 1 from crate_count later
+          where later.customer_id = new.customer_id and later.crate_type_id = new.crate_type_id
+            and (later.day, later.id) > (new.day, new.id) and later.status = 'accepted')
+        """,
+    ),
   ]
 }

@@ -1862,6 +1862,20 @@ test "the database refuses to book a count's loss ahead of a later day's" {
   })
 }
 
+test "the database refuses to accept a count after a later one" {
+  with_server(() => {
+    round = start_round()
+    _ = round.count_at(round.ann, 0, "2027-01-20")
+    expect accept(round.count_at(round.ann, 0, each("2027-01-20", "2027-01-21"))).status() == 200
+    with db.Pool = db.new_pool(), db.Db = test_db.of_scene() {
+      breaks("no_later_count_was_accepted", tx => tx.execute("""
+        update crate_count set status = 'accepted', closed_by = 1, recorded_at_closing = 0
+        where id = 1
+        """))
+    }
+  })
+}
+
 fn insert_waiver(edit tx: db.Tx, movement_id: Int, account_id: Int) {
   tx.execute("insert into waiver (movement_id, waived_by) values ({movement_id}, {account_id})")
 }
