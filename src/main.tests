@@ -1345,6 +1345,65 @@ test "a recount that's accepted after the mistaken count undoes it" {
     sent = [7, 10].map(quantity => round.count_at(round.ann, quantity, "2026-01-20"))
     expect sent.map(each_count => booked(accept(each_count)))
       == ["loss of 3 on 2026-01-20", "recovery of 3 on 2026-01-20"]
+    expect contradicted() == []
+  })
+}
+
+// The ids of the counts that the office finds as contradicted.
+fn contradicted() -> List<Int> { count_ids(office(), "?contradicted=true") }
+
+test "a late collection contradicts an accepted count, until the office corrects its loss" {
+  with_server(() => {
+    round = start_with_ten()
+    ann = round.ann
+    accepted = accept(round.count_at(ann, 7, "2026-01-20"))
+    expect accepted.json_at("contradicted") == "false"
+
+    expect round.collect(ann, 3, "2026-01-15").status() == 201
+    shown = office().get("/counts")
+    expect shown.json_at("items.0.contradicted") == "true"
+    expect shown.int_at("items.0.recorded") == 10
+    expect contradicted() == [1] and ann.january_total() == 4830
+
+    _ = correct(accepted.int_at("movement_id"), 0)
+    expect contradicted() == [] and ann.january_total() == 3990
+  })
+}
+
+test "a settlement contradicts an accepted count, until a later count is accepted" {
+  with_server(() => {
+    round = start_with_ten()
+    ann = round.ann
+    _ = accept(round.count_at(ann, 7, "2026-01-20"))
+    id = ann.dispute(3, 7).int_at("id")
+    expect contradicted() == []
+    _ = settle(id, 7)
+    expect contradicted() == [1]
+
+    later = round.count_at(ann, 7, "2026-01-25")
+    expect later.json_at("contradicted") == "false" and contradicted() == [1]
+    expect booked(accept(later)) == "recovery of 3 on 2026-01-25" and contradicted() == []
+  })
+}
+
+test "counts are listed by whether they're contradicted, with the other filters" {
+  with_server(() => {
+    round = start_with_ten()
+    (ann, bo) = (round.ann, round.bo)
+    _ = accept(round.count_at(ann, 10, "2026-01-20"))
+    _ = accept(bo.count_own(0, "2026-01-20"))
+    _ = round.count_at(ann, 3, "2026-01-21")
+    _ = ann.pass_to(bo, 1, "2026-01-20")
+    expect contradicted() == [1, 2] and count_ids(office(), "?contradicted=false") == [3]
+    expect count_ids(office(), "?contradicted=true&customer_id={bo.id}") == [2]
+    expect count_ids(office(), "?contradicted=true&status=open") == []
+    for client in [ann.client, round.driver] {
+      expect count_ids(client, "?contradicted=true") == [1]
+    }
+
+    next = office().get("/counts?contradicted=true&limit=1").text_at("next")
+    expect count_ids(office(), "?contradicted=true&after={next}") == [2]
+    expect office().get("/counts?contradicted=maybe").status() == 400
   })
 }
 
