@@ -2570,10 +2570,18 @@ fn Books.take_crowded_step(edit self, edit rng: random.Rng, first_day: Int) {
 fn Books.compare_sent_counts(self) {
   list = office().get("/counts?limit=100")
   expect list.int_at("items.size") == @counts.size
+  var disagreeing = List<Int>()
   for at, counted in @counts {
+    is_contradicted = @latest_accepted(counted) == at
+      and counted.quantity
+        != model.balance(@moves, counted.crate_type, counted.customer, counted.day)
+    if is_contradicted { disagreeing.push(at + 1) }
+    expect list.json_at("items.{at}.contradicted") == "{is_contradicted}"
     expect list.text_at("items.{at}.status") == counted.status
     expect list.int_at("items.{at}.recorded") == @recorded(counted)
   }
+
+  expect contradicted() == disagreeing
 }
 
 fn Books.compare_counts(self) {
