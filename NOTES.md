@@ -33,6 +33,7 @@
 17. No count writes off or recovers my crates while an open dispute leaves that day's balance in doubt.
 18. No count that differs from the books is accepted once it's stale, or once a later one was
     accepted, even if requests race.
+19. Whenever the books stop agreeing with my latest accepted count, the office can find it in one list.
 
 ## Other rules
 - A day belongs to whoever has the crate when it ends. The day of arrival is the first free day, and
@@ -71,6 +72,9 @@
 - Accepting a count records the difference on the count's day, as the office's own loss or recovery,
   which `movement_id` names. That field is left out if there's none. The movement may be disputed or
   corrected like any other, and later entries don't change it.
+- Every count shows `contradicted`. It's true only for a customer's latest accepted count of a type,
+  while their balance for its day, by the recorded counts, differs from it. The entry that does that is
+  taken as usual. An open dispute contradicts nothing.
 - Of two counts, the later is the one of the later day, or for one day, the one that was sent later.
 - Closing a count again gets 409 `already_closed`. Otherwise, accepting gets 409 `later_count` if a
   later one was accepted for that customer and type, even if this one agrees with the books. Then come

@@ -321,8 +321,8 @@ pub fn counts_at(customer: AtCustomer) -> sql.Writable<Counts, sql.Everyone> {
     .restrict_to("customer_id = {customer.id} and counted_by = {account_id(customer.user.by)}")
 }
 
-// A customer sees those of their crates, and a driver sees those that they sent. An open one shows
-// the customer's balance for its day.
+// A customer sees those of their crates, and a driver sees those that they sent. Each is compared
+// with the books as it's read, so no change to them can be missed.
 pub fn counts_seen_by(user: User) -> sql.Rows<CrateCount> {
   seen = match user.role {
     :office => Counts.rows()
@@ -331,13 +331,34 @@ pub fn counts_seen_by(user: User) -> sql.Rows<CrateCount> {
   }
 
   """
-    select crate_count.*, coalesce(recorded_at_closing, (
-      select day_end.quantity from {DayEnds.rows()}
-      where place_id = crate_count.customer_id and day_end.crate_type_id = crate_count.crate_type_id
-        and day_end.day <= crate_count.day
-      order by day_end.day desc limit 1), 0) as recorded
-    from {seen}
+    select crate_count.*, coalesce(recorded_at_closing, balance) as recorded,
+      status = 'accepted' and not exists (
+        select 1 from {Counts.rows()} later
+        where later.customer_id = crate_count.customer_id
+          and later.crate_type_id = crate_count.crate_type_id and later.status = 'accepted'
+          and (later.day, later.id) > (crate_count.day, crate_count.id))
+      and quantity <> balance as contradicted
+    from {seen}, lateral (
+      select coalesce((
+        select day_end.quantity from {DayEnds.rows()}
+        where place_id = crate_count.customer_id
+          and day_end.crate_type_id = crate_count.crate_type_id and day_end.day <= crate_count.day
+        order by day_end.day desc limit 1), 0) as balance) books
     """
+}
+
+// This starts from each customer's latest accepted count of a type, so that it needn't go through
+// years of older ones. A customer with no row in `stock` has never had crates to disagree about.
+pub fn only_contradicted(counts: sql.Rows<CrateCount>) -> sql.Rows<CrateCount> {
+  counts.where("""
+    contradicted and id = any(array(
+      select (
+        select latest.id from {Counts.rows()} latest
+        where latest.customer_id = stock.place_id and latest.crate_type_id = stock.crate_type_id
+          and latest.status = 'accepted'
+        order by latest.day desc, latest.id desc limit 1)
+      from {Stock.rows()}))
+    """)
 }
 
 pub type Lots {}

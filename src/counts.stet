@@ -27,7 +27,8 @@ pub type Status = open | accepted | rejected
 pub Status is Json, Row
 
 // `recorded` is the customer's balance when `day` ended: by the books as they are while the count
-// is open, and then as they were just before it was closed.
+// is open, and then as they were just before it was closed. Only a customer's latest accepted
+// count of a type can be `contradicted`, which it is while the books for its day differ from it.
 pub data CrateCount is Json, Row {
   id: Id<Counts>,
   customer_id: Int,
@@ -35,6 +36,7 @@ pub data CrateCount is Json, Row {
   day: Date,
   quantity: Count,
   recorded: Int,
+  contradicted: Bool,
   status: Status,
   counted_by: Int,
   counted_at: Moment,
@@ -57,12 +59,16 @@ fn add_count(customer: AtCustomer, edit tx: Tx, new: NewCount) -> Created<CrateC
   Created(row.required(tx.find<CrateCount>(access.counts_seen_by(customer.user), id)))
 }
 
-data Filter is http.Query { status: Status?, customer_id: Int? }
+data Filter is http.Query { status: Status?, customer_id: Int?, contradicted: Bool? }
 
 fn list_counts(user: User, edit tx: Tx, filter: Filter, paging: Paging) -> Page<CrateCount> {
   var rows = access.counts_seen_by(user)
   if filter.status is some(status) { rows = rows.where("status = {status}") }
   if filter.customer_id is some(id) { rows = rows.where("customer_id = {id}") }
+  if filter.contradicted is some(wanted) {
+    rows = if wanted { access.only_contradicted(rows) } else { rows.where("not contradicted") }
+  }
+
   tx.page<CrateCount>(rows, "id", paging.page())
 }
 

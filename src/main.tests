@@ -1104,9 +1104,10 @@ test "only the office closes a count, once, and accepting it bills the missing c
       == [900, 1200, 6240]
     for again in [accept(sent), reject(sent)] { expect conflict(again) == "already_closed" }
 
-    // Later entries change neither the count nor its movement.
+    // Later entries change neither the count nor its movement, though they can contradict it.
     expect round.collect(ann, 3, "2026-01-15").status() == 201
-    expect office().get("/counts?status=accepted").json_at("items") == "[{accepted.body}]"
+    flagged = accepted.body.replace(`"contradicted":false`, `"contradicted":true`)
+    expect office().get("/counts?status=accepted").json_at("items") == "[{flagged}]"
     expect booked(accepted) == "loss of 3 on 2026-01-20"
   })
 }
