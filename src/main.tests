@@ -1634,6 +1634,26 @@ test "a fee that was credited on a recovery isn't given back again by a waiver" 
   })
 }
 
+// ## Writes that take nothing
+
+test "a waiver, an acceptance or a rejection that names a quantity or a note is refused" {
+  with_server(() => {
+    round = start_round_with_fees()
+    (ann, loss) = (round.ann, round.write_off_three_of_ten())
+    expect office().post("/movements/{loss}/waiver", count(1)).status() == 400
+    expect office().get("/movements/{loss}").json_at("fee_waived") == "false"
+    expect ann.january_total() == 6240
+    expect office().post("/movements/{loss}/waiver", "\{}").status() == 200
+    expect ann.january_total() == 5040
+
+    sent = round.count_at(ann, 2, "2026-01-25")
+    expect office().post("/counts/1/acceptance", count(6)).status() == 400
+    expect office().post("/counts/1/rejection", `{"note":"wrong"}`).status() == 400
+    expect count_ids(office(), "?status=open") == [1]
+    expect booked(accept(sent)) == "loss of 5 on 2026-01-25"
+  })
+}
+
 // ## What the database refuses, whoever writes to it
 
 // A refusal names a rule, but for a constraint it only gives the kind.
