@@ -1654,6 +1654,41 @@ test "a waiver, an acceptance or a rejection that names a quantity or a note is 
   })
 }
 
+// Everything that a waiver, an acceptance or a rejection could change.
+fn counts_and_movements() -> List<Text> {
+  ["/counts", "/movements"].map(path => copy office().get(path).body)
+}
+
+test "a write that takes nothing is refused with any body that says something, and only then" {
+  with_server(() => {
+    round = start_round_with_fees()
+    loss = round.write_off_three_of_ten()
+    _ = round.count_at(round.ann, 2, "2026-01-25")
+    path = each("/movements/{loss}/waiver", "/counts/1/acceptance", "/counts/1/rejection")
+    body_type: scenarios.BodyType = each(:json, :form, :text)
+
+    before = counts_and_movements()
+    for value in ["1", "null", "true", `""`, "[]", "\{}"] {
+      for body in [
+        "[{value}]",
+        with_field("\{\"note\":{value}}", "quantity", 1),
+        "\{\"\":{value}}",
+        "\{}{value}",
+        "quantity={value}",
+      ] {
+        expect office().post(path, body, body_type).status() == 400
+        expect round.driver.post(path, body, body_type).status() == 403
+      }
+
+      if value != "\{}" { expect office().post(path, value, body_type).status() == 400 }
+    }
+
+    expect counts_and_movements() == before
+    expect office().post(path, each("", "\{}", " \{ }\n"), body_type).status() == 200
+    expect counts_and_movements() != before
+  })
+}
+
 // ## What the database refuses, whoever writes to it
 
 // A refusal names a rule, but for a constraint it only gives the kind.
