@@ -89,6 +89,8 @@
 - A count also gets `stale_count` if it would record a loss while its customer has a loss of that type,
   of more than 0, on a later day, whenever that was recorded. So does one that would record a recovery
   while they have such a recovery.
+- The office's waiver, acceptance or rejection gets 400, ahead of 404 and 409, unless its body is absent,
+  empty or `{}`, whatever its content type. The routes for tokens ignore their body.
 - A movement or a count may be dated from 2000 through today. A movement that would leave any place
   short, then or on a later day, gets 409, and so does such a correction or settlement. The office
   first records or corrects whatever explains the difference.

@@ -72,7 +72,8 @@ fn list_counts(user: User, edit tx: Tx, filter: Filter, paging: Paging) -> Page<
   tx.page<CrateCount>(rows, "id", paging.page())
 }
 
-fn accept(office: Office, edit tx: Tx, id: Int) -> CrateCount {
+fn accept(office: Office, edit tx: Tx, id: Int, body: http.Body) -> CrateCount {
+  units.check_empty(body)
   count = lock_open(office, edit tx, id)
   later = tx.one<Date>("""
     select day from {access.counts_for(office)}
@@ -108,7 +109,8 @@ fn accept(office: Office, edit tx: Tx, id: Int) -> CrateCount {
   close(office, edit tx, count, :accepted, movement.id.value)
 }
 
-fn reject(office: Office, edit tx: Tx, id: Int) -> CrateCount {
+fn reject(office: Office, edit tx: Tx, id: Int, body: http.Body) -> CrateCount {
+  units.check_empty(body)
   count = lock_open(office, edit tx, id)
   close(office, edit tx, count, :rejected, none)
 }

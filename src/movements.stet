@@ -168,7 +168,8 @@ fn list_corrections(user: User, edit tx: Tx, id: Int, paging: Paging) -> Page<Co
 
 // This moves no crates, so it doesn't wait for the ledger's lock. If requests race, the table's key
 // lets one through.
-fn waive(office: Office, edit tx: Tx, id: Int) -> Movement {
+fn waive(office: Office, edit tx: Tx, id: Int, body: http.Body) -> Movement {
+  units.check_empty(body)
   movement = ledger.find(edit tx, access.as_user(office), id)
   customer_id = tx.one<Int>(
     "select id from {access.place_kinds()} where id = {movement.from_id} and kind = 'customer'"
