@@ -4,7 +4,7 @@ much at once."""
 import contextlib, json, os, random, subprocess, time
 from concurrent.futures import ThreadPoolExecutor
 from servers import (
-    PORTS, TODAY, TOKEN, add_customer, call, days_ago, must, sql, stock_van, two_servers,
+    PORTS, TODAY, TOKEN, add_customer, add_token, call, days_ago, must, sql, stock_van, two_servers,
 )
 
 
@@ -64,11 +64,6 @@ def race(van):
         must(f"/customers/{shop}/statements", {"through": days_ago(1)})
         statements = must(f"/customers/{shop}/statements")["items"]
         assert sum(each["total_cents"] for each in statements) == sum(balances)
-
-
-def add_token(role, customer=None):
-    account = must("/accounts", {"name": role, "role": role, "customer_id": customer})["id"]
-    return must(f"/accounts/{account}/token", {})["token"]
 
 
 @contextlib.contextmanager

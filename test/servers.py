@@ -62,18 +62,27 @@ def stock_van(van, name, value, quantity):
     return crate_type
 
 
+def add_token(role, customer=None):
+    account = must("/accounts", {"name": role, "role": role, "customer_id": customer})["id"]
+    return must(f"/accounts/{account}/token", {})["token"]
+
+
 @contextlib.contextmanager
-def two_servers():
+def servers_on(ports):
     servers = [
         subprocess.Popen([os.environ["PROGRAM"]], stderr=open(f"{port}.log", "w"),
                          env=os.environ | {"PORT": str(port), "ADMIN_TOKEN": TOKEN})
-        for port in PORTS
+        for port in ports
     ]
     try:
-        for port in PORTS:
+        for port in ports:
             wait_until_up(port)
         yield
     finally:
         for server in servers:
             server.terminate()
             server.wait()
+
+
+def two_servers():
+    return servers_on(PORTS)
