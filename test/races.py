@@ -129,6 +129,42 @@ def nobody_crowds_others_out(van):
         assert flood([clerk], f"{base}/next-statement", size=12) == [200] * 12
 
 
+def nobody_fills_the_queue(van):
+    """However many writes a driver or a customer has waiting, of whatever kind and on whichever
+    servers, someone else's write of that crate type only waits for one of them."""
+    sack = stock_van(van, "Sack", 1, 1000)
+    mill, farm = (add_customer(name, sack, 1, 1) for name in ["Mill", "Farm"])
+    base, one = f"/customers/{mill}", {"crate_type_id": sack, "quantity": 1}
+    visit = one | {"truck_id": van}
+    drops = [must(f"{base}/drops", visit | {"quantity": 10})["id"] for _ in range(12)]
+    must(f"{base}/losses", one | {"quantity": 12})
+    driver, other = [add_token("driver")], add_token("driver")
+    millers = [add_token("customer", mill) for _ in range(3)]
+
+    # With one counter for both, ids show the order of movements and disputes.
+    sql("alter table dispute alter id set default nextval('movement_id_seq')")
+    for tokens, path, bodies in [
+        (driver, f"/trucks/{van}/unloads", [one] * 12),
+        (driver, f"/trucks/{van}/loads", [one] * 12),
+        (driver, f"{base}/drops", [visit] * 12),
+        (driver, f"{base}/collections", [visit] * 12),
+        (driver, f"{base}/recoveries", [one] * 12),
+        (millers, f"{base}/transfers", [one | {"to_customer_id": farm}] * 12),
+        (millers, f"{base}/disputes", [{"movement_id": drop, "quantity": 9} for drop in drops]),
+    ]:
+        with ThreadPoolExecutor(13) as pool, locked("movement, dispute in share mode"):
+            sent = [pool.submit(call, path, body, PORTS[n % 2], tokens[n % len(tokens)])
+                    for n, body in enumerate(bodies)]
+            wait_until_stuck_or_done(sent)
+            sent.append(pool.submit(call, f"/customers/{farm}/drops", visit, PORTS[0], other))
+            wait_until_stuck_or_done(sent)
+
+        assert [each.result()[0] for each in sent] == [201] * 13, path
+        *floods, last = [json.loads(each.result()[1])["id"] for each in sent]
+        ahead = sum(each < last for each in floods)
+        assert ahead == 1, f"a drop waited for {ahead} of {path}"
+
+
 def transfers_race_statements(van):
     """Stops a statement or a transfer at each table that it writes, and then sends the other."""
     box = stock_van(van, "Box", 1, 1000)
@@ -264,3 +300,4 @@ with two_servers():
     acceptances_race_disputes(van)
     waivers_race(van)
     nobody_crowds_others_out(van)
+    nobody_fills_the_queue(van)
