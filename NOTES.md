@@ -17,7 +17,7 @@
 6. No other customer can see my statements or give away my crates, and only the office settles a
    dispute.
 7. A customer learns nothing of my terms by trying to pass me crates that they don't have.
-8. No one customer or driver can shut me out by sending many requests at once.
+8. No one customer or driver can shut me out by sending many requests at once, on any number of copies.
 9. No transfer that I report lands on a day already billed to me, even if I send it while my
    statement is being issued.
 10. No claim that another customer opens takes more of my crates off rent than were ever recorded as
@@ -130,4 +130,6 @@
   terms at most 3,650 free days.
 - A driver, or a customer with all their accounts, may have six requests open on each copy of the
   server. Any more get 429 and change nothing.
+- Their movements and disputes go one at a time, across all copies and crate types. So their own may
+  wait, or time out after 30 s. The office's aren't held back like that.
 - `ADMIN_TOKEN` can only be revoked by changing that setting.

@@ -78,6 +78,22 @@ fn reach_customer(edit tx: Tx, user: User, id: Int) -> Int {
   error.found(tx.one<Int>("select id from {Places.rows()} where id = {id} and kind = 'customer'"))
 }
 
+// Waits until the commit of whichever transaction last asked for this name, on any copy of the
+// server. Unlike a row's lock, this goes strictly in the order of asking, and holds up no update.
+pub fn wait_in_line(edit tx: Tx, name: Str) {
+  tx.execute("select pg_advisory_xact_lock(hashtextextended(current_schema() || {name}, 0))")
+}
+
+// A driver's writes, or a customer's from all their accounts, go one at a time. So however many
+// they send, only one is ever ahead of someone else's. This comes before any other lock.
+pub fn wait_for_own_writes(edit tx: Tx, user: User) {
+  if user.customer_id is some(id) {
+    wait_in_line(edit tx, "customer {id}")
+  } else if user.role == :driver {
+    wait_in_line(edit tx, "driver {account_id(user.by)}")
+  }
+}
+
 // A customer's statements and their own transfers take turns. A statement can take seconds, so this
 // lock comes before the ledger's, which everyone waits for.
 fn take_turn(edit tx: Tx, customer_id: Int) -> Int {
@@ -95,12 +111,18 @@ pub fn lock_customer(office: Office, edit tx: Tx, customer_id: Int) -> ForCustom
 // until the commit. A customer's billed days are closed to them, and none are to the office.
 pub fn lock_closed_days(giver: ForCustomer, edit tx: Tx) -> Date? {
   if giver.user.role == :office { return none }
+  wait_for_own_writes(edit tx, giver.user)
   _ = take_turn(edit tx, giver.id)
   tx.one<Date>("select last_day from {statements_of(giver)} order by first_day desc limit 1")
 }
 
 pub fn as_user(office: Office) -> User {
   User { by: office.caller, role: :office, customer_id: none }
+}
+
+pub fn crew_as_user(crew: Crew) -> User {
+  role: Role = if crew.caller.role == Int(Role.office) { :office } else { :driver }
+  User { by: crew.caller, role, customer_id: none }
 }
 
 pub fn account_id(by: SignedIn<Text>) -> Int {

@@ -118,7 +118,7 @@ fn reject(office: Office, edit tx: Tx, id: Int, body: http.Body) -> CrateCount {
 // Takes the ledger's lock, so that until the commit nobody else closes the count, changes the books
 // or disputes them.
 fn lock_open(office: Office, edit tx: Tx, id: Int) -> CrateCount {
-  _ = ledger.lock(edit tx, find(office, edit tx, id).crate_type_id)
+  _ = ledger.lock(edit tx, access.as_user(office), find(office, edit tx, id).crate_type_id)
   count = find(office, edit tx, id)
   if count.status != :open {
     fail error.conflict("That count is closed already.", code: "already_closed")
@@ -189,10 +189,9 @@ fn record_difference(office: Office, edit tx: Tx, count: CrateCount) -> Movement
     from_id: if is_short { count.customer_id } else { lost_id },
     to_id: if is_short { lost_id } else { count.customer_id },
     quantity,
-    recorded_by: access.account_id(office.caller),
   }
 
-  ledger.record(edit tx, new, closed_through: none)
+  ledger.record(edit tx, access.as_user(office), new, closed_through: none)
 }
 
 fn close(

@@ -22,7 +22,6 @@ pub data NewMovement is Row {
   from_id: Int?,
   to_id: Int,
   quantity: Count,
-  recorded_by: Int,
 }
 
 pub data Movement is Json, Row {
@@ -42,7 +41,11 @@ pub data Movement is Json, Row {
 // what's read after the lock is still true at the commit.
 pub check TypeLock { pub readonly crate_type_id: Int }
 
-pub fn lock(edit tx: Tx, crate_type_id: Int) -> TypeLock {
+pub fn lock(edit tx: Tx, user: User, crate_type_id: Int) -> TypeLock {
+  access.wait_for_own_writes(edit tx, user)
+
+  // A row's lock alone can go to a newcomer, ahead of those who were waiting.
+  access.wait_in_line(edit tx, "crate type {crate_type_id}")
   locked = tx.one<Int>("""
     select id from {access.ledger_crate_types()} where id = {crate_type_id} for no key update
     """)
@@ -51,11 +54,11 @@ pub fn lock(edit tx: Tx, crate_type_id: Int) -> TypeLock {
 }
 
 // `closed_through` comes from `access.lock_closed_days`.
-pub fn record(edit tx: Tx, new: NewMovement, closed_through: Date?) -> Movement {
+pub fn record(edit tx: Tx, user: User, new: NewMovement, closed_through: Date?) -> Movement {
   // The receiver's terms are private, so only a giver who has the crates hears that there are none.
   claim before check_terms(_, _) { take_from returned _ }
 
-  held = lock(edit tx, new.crate_type_id)
+  held = lock(edit tx, user, new.crate_type_id)
   if closed_through is some(last_day) and new.day <= last_day {
     fail error.conflict("That day is on a statement already.", code: "already_billed")
   }
@@ -69,7 +72,7 @@ pub fn record(edit tx: Tx, new: NewMovement, closed_through: Date?) -> Movement 
     insert into {access.ledger_movements()}
       (kind, crate_type_id, day, from_id, to_id, quantity, recorded_by)
     values ({new.kind}, {new.crate_type_id}, {new.day}, {new.from_id}, {new.to_id},
-      {new.quantity}, {new.recorded_by})
+      {new.quantity}, {access.account_id(user.by)})
     returning *, false as fee_waived
     """))
   lots.refresh_ends(edit tx, held, movement)
@@ -97,7 +100,7 @@ pub fn find(edit tx: Tx, user: User, id: Int) -> Movement {
 pub check LockedMovement { pub readonly held: TypeLock, pub readonly movement: Movement }
 
 pub fn lock_movement(edit tx: Tx, user: User, id: Int) -> LockedMovement {
-  held = lock(edit tx, find(edit tx, user, id).crate_type_id)
+  held = lock(edit tx, user, find(edit tx, user, id).crate_type_id)
   LockedMovement { held, movement: find(edit tx, user, id) }
 }
 

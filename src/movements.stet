@@ -7,7 +7,7 @@ import time { Date }
 import server/db { Page, Tx }
 import server/http { Created }
 import server/verbs { Verbs }
-import ./access { Crew, ForCustomer, Office, User }
+import ./access { Crew, ForCustomer, Office, User, as_user, crew_as_user }
 import ./calendar
 import ./ledger { Kind, Movement, NewMovement }
 import ./places { depot_id, lost_id }
@@ -36,7 +36,7 @@ data Crates is Json { crate_type_id: Int, quantity: Quantity, day: Day? }
 
 fn record(
   edit tx: Tx,
-  by: http.SignedIn<Text>,
+  user: User,
   kind: Kind,
   from_id: Int?,
   to_id: Int,
@@ -50,33 +50,32 @@ fn record(
     from_id,
     to_id,
     quantity: crates.quantity,
-    recorded_by: access.account_id(by),
   }
 
-  Created(ledger.record(edit tx, new, closed_through))
+  Created(ledger.record(edit tx, user, new, closed_through))
 }
 
 fn purchase(office: Office, edit tx: Tx, crates: Crates) -> Created<Movement> {
-  record(edit tx, office.caller, :purchase, none, depot_id, crates)
+  record(edit tx, as_user(office), :purchase, none, depot_id, crates)
 }
 
 fn lose_at_depot(office: Office, edit tx: Tx, crates: Crates) -> Created<Movement> {
-  record(edit tx, office.caller, :loss, depot_id, lost_id, crates)
+  record(edit tx, as_user(office), :loss, depot_id, lost_id, crates)
 }
 
 // Crates that were written off have turned up.
 fn find(office: Office, edit tx: Tx, crates: Crates) -> Created<Movement> {
-  record(edit tx, office.caller, :find, lost_id, depot_id, crates)
+  record(edit tx, as_user(office), :find, lost_id, depot_id, crates)
 }
 
 fn load(crew: Crew, edit tx: Tx, truck_id: Int, crates: Crates) -> Created<Movement> {
   places.check_exists(edit tx, :truck, truck_id)
-  record(edit tx, crew.caller, :load, depot_id, truck_id, crates)
+  record(edit tx, crew_as_user(crew), :load, depot_id, truck_id, crates)
 }
 
 fn unload(crew: Crew, edit tx: Tx, truck_id: Int, crates: Crates) -> Created<Movement> {
   places.check_exists(edit tx, :truck, truck_id)
-  record(edit tx, crew.caller, :unload, truck_id, depot_id, crates)
+  record(edit tx, crew_as_user(crew), :unload, truck_id, depot_id, crates)
 }
 
 fn lose_from_truck(
@@ -86,7 +85,7 @@ fn lose_from_truck(
   crates: Crates,
 ) -> Created<Movement> {
   places.check_exists(edit tx, :truck, truck_id)
-  record(edit tx, office.caller, :loss, truck_id, lost_id, crates)
+  record(edit tx, as_user(office), :loss, truck_id, lost_id, crates)
 }
 
 data Visit is Json { truck_id: Int, crates: Flat<Crates> }
@@ -94,13 +93,13 @@ data Visit is Json { truck_id: Int, crates: Flat<Crates> }
 fn drop_off(crew: Crew, edit tx: Tx, customer_id: Int, visit: Visit) -> Created<Movement> {
   places.check_exists(edit tx, :customer, customer_id)
   places.check_exists(edit tx, :truck, visit.truck_id)
-  record(edit tx, crew.caller, :drop, visit.truck_id, customer_id, visit.crates.value)
+  record(edit tx, crew_as_user(crew), :drop, visit.truck_id, customer_id, visit.crates.value)
 }
 
 fn collect(crew: Crew, edit tx: Tx, customer_id: Int, visit: Visit) -> Created<Movement> {
   places.check_exists(edit tx, :customer, customer_id)
   places.check_exists(edit tx, :truck, visit.truck_id)
-  record(edit tx, crew.caller, :collection, customer_id, visit.truck_id, visit.crates.value)
+  record(edit tx, crew_as_user(crew), :collection, customer_id, visit.truck_id, visit.crates.value)
 }
 
 data Transfer is Json { to_customer_id: Int, crates: Flat<Crates> }
@@ -112,7 +111,7 @@ fn transfer(giver: ForCustomer, edit tx: Tx, new: Transfer) -> Created<Movement>
 
   places.check_exists(edit tx, :customer, new.to_customer_id)
   closed = access.lock_closed_days(giver, edit tx)
-  record(edit tx, giver.user.by, :transfer, giver.id, new.to_customer_id, new.crates.value, closed)
+  record(edit tx, giver.user, :transfer, giver.id, new.to_customer_id, new.crates.value, closed)
 }
 
 fn lose_at_customer(
@@ -122,13 +121,13 @@ fn lose_at_customer(
   crates: Crates,
 ) -> Created<Movement> {
   places.check_exists(edit tx, :customer, customer_id)
-  record(edit tx, office.caller, :loss, customer_id, lost_id, crates)
+  record(edit tx, as_user(office), :loss, customer_id, lost_id, crates)
 }
 
 // Crates that were written off have turned up with the customer.
 fn recover(crew: Crew, edit tx: Tx, customer_id: Int, crates: Crates) -> Created<Movement> {
   places.check_exists(edit tx, :customer, customer_id)
-  record(edit tx, crew.caller, :recovery, lost_id, customer_id, crates)
+  record(edit tx, crew_as_user(crew), :recovery, lost_id, customer_id, crates)
 }
 
 data Filter is http.Query { place_id: Int?, crate_type_id: Int? }
@@ -147,7 +146,7 @@ data NewCorrection is Json { quantity: Count, note: Note = "" }
 
 // A movement is never deleted. One that didn't happen is corrected to zero.
 fn correct(office: Office, edit tx: Tx, id: Int, new: NewCorrection) -> Movement {
-  locked = ledger.lock_movement(edit tx, access.as_user(office), id)
+  locked = ledger.lock_movement(edit tx, as_user(office), id)
   ledger.correct(edit tx, office, locked, new.quantity, new.note)
 }
 
@@ -170,7 +169,7 @@ fn list_corrections(user: User, edit tx: Tx, id: Int, paging: Paging) -> Page<Co
 // lets one through.
 fn waive(office: Office, edit tx: Tx, id: Int, body: http.Body) -> Movement {
   units.check_empty(body)
-  movement = ledger.find(edit tx, access.as_user(office), id)
+  movement = ledger.find(edit tx, as_user(office), id)
   customer_id = tx.one<Int>(
     "select id from {access.place_kinds()} where id = {movement.from_id} and kind = 'customer'"
   )
