@@ -10,7 +10,8 @@ limits src/main.stet
   only src/ledger may use src/access.ledger_crate_types, src/access.ledger_stock, src/access.ledger_movements
   only src/history may use src/access.all_movements, src/access.all_disputes
   only src/history, src/ledger may use src/access.all_terms
-  only src/lots may use src/access.all_lots, src/access.all_day_ends
+  only src/ledger, src/lots may use src/access.all_day_ends
+  only src/lots may use src/access.all_lots
 
   // A whole history can be too long to read while other writes wait for the ledger's lock.
   only src/statements, src/stays may use src/history.through

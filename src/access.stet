@@ -84,6 +84,15 @@ pub fn wait_in_line(edit tx: Tx, name: Str) {
   tx.execute("select pg_advisory_xact_lock(hashtextextended(current_schema() || {name}, 0))")
 }
 
+// The same if nobody else is in that line. Otherwise it returns false at once.
+pub fn try_line(edit tx: Tx, name: Str) -> Bool {
+  row.required(
+    tx.one<Bool>(
+      "select pg_try_advisory_xact_lock(hashtextextended(current_schema() || {name}, 0))"
+    )
+  )
+}
+
 // A driver's writes, or a customer's from all their accounts, go one at a time. So however many
 // they send, only one is ever ahead of someone else's. This comes before any other lock.
 pub fn wait_for_own_writes(edit tx: Tx, user: User) {
