@@ -165,6 +165,27 @@ def nobody_fills_the_queue(van):
         assert ahead == 1, f"a drop waited for {ahead} of {path}"
 
 
+def nobody_reads_many_histories(van):
+    """However many requests for their whole history a customer sends to the servers, one reads it at
+    a time. Neither the office nor another customer waits for that."""
+    drum = stock_van(van, "Drum", 1, 1000)
+    deli, diner = (add_customer(name, drum, 1, 1) for name in ["Deli", "Diner"])
+    tokens, other = [add_token("customer", deli) for _ in range(3)], add_token("customer", diner)
+    routes = ["next-statement", "stays?from=2000-01-01"]
+    with ThreadPoolExecutor(14) as pool, locked("movement"):
+        sent = [pool.submit(call, f"/customers/{deli}/{route}", None, port, token)
+                for route in routes for port in PORTS for token in tokens]
+        sent += [pool.submit(call, f"/customers/{customer}/{routes[0]}", None, PORTS[0], token)
+                 for customer, token in [(deli, TOKEN), (diner, other)]]
+        wait_until_stuck_or_done(sent)
+        reading = sql("""select count(*) from pg_locks join pg_database on oid = database
+                         where datname = current_database() and relation = 'movement'::regclass
+                           and not granted""")
+
+    assert reading == "3", f"{reading} were reading a history"
+    assert [each.result()[0] for each in sent] == [200] * 14
+
+
 def transfers_race_statements(van):
     """Stops a statement or a transfer at each table that it writes, and then sends the other."""
     box = stock_van(van, "Box", 1, 1000)
@@ -301,3 +322,4 @@ with two_servers():
     waivers_race(van)
     nobody_crowds_others_out(van)
     nobody_fills_the_queue(van)
+    nobody_reads_many_histories(van)
