@@ -130,8 +130,9 @@
   terms at most 3,650 free days.
 - A driver, or a customer with all their accounts, may have six requests open on each copy of the
   server. Any more get 429 and change nothing.
-- Their movements and disputes go one at a time, across all copies and crate types. So their own may
-  wait, or time out after 30 s. The office's aren't held back like that.
+- Their movements and disputes go one at a time, across all copies and crate types. So, separately, do
+  a customer's drafts and `/stays`. Their own may therefore wait, or time out after 30 s. The office's
+  aren't held back like that.
 - Anyone's backdated movement gives way if others are writing about its type. It pauses for about half
   as long as it will take, which is half a second for 27 years of daily entries, and then joins them.
 - `ADMIN_TOKEN` can only be revoked by changing that setting.

@@ -81,7 +81,9 @@ fn reach_customer(edit tx: Tx, user: User, id: Int) -> Int {
 // Waits until the commit of whichever transaction last asked for this name, on any copy of the
 // server. Unlike a row's lock, this goes strictly in the order of asking, and holds up no update.
 pub fn wait_in_line(edit tx: Tx, name: Str) {
-  tx.execute("select pg_advisory_xact_lock(hashtextextended(current_schema() || {name}, 0))")
+  _ = tx.one<Int>(
+    "select 1 from pg_advisory_xact_lock(hashtextextended(current_schema() || {name}, 0))"
+  )
 }
 
 // The same if nobody else is in that line. Otherwise it returns false at once.
@@ -101,6 +103,11 @@ pub fn wait_for_own_writes(edit tx: Tx, user: User) {
   } else if user.role == :driver {
     wait_in_line(edit tx, "driver {account_id(user.by)}")
   }
+}
+
+// Reading a whole history keeps a core and the database busy, so a customer does one at a time.
+pub fn wait_for_own_histories(edit tx: Tx, customer: ForCustomer) {
+  if customer.user.role == :customer { wait_in_line(edit tx, "history {customer.id}") }
 }
 
 // A customer's statements and their own transfers take turns. A statement can take seconds, so this

@@ -3,7 +3,7 @@ import sql { Row }
 import time { Date }
 import server/db { Tx }
 import server/http
-import ./access { Movements }
+import ./access { ForCustomer, Movements }
 import ./ledger { Kind }
 import ./matching { Event, Terms, Way }
 import ./undisputed { Entry }
@@ -57,8 +57,9 @@ fn Moved.entry(self) -> Entry {
 // stop a customer from being billed after about 200,000 movements.
 pub fn route_limits() -> http.Options { http.Options { cpu: 10s, memory: 1 << 30 } }
 
-pub fn through(edit tx: Tx, customer_id: Int, last_day: Date) -> List<History> {
-  rows = load(edit tx, customer_id, access.all_movements().where("day <= {last_day}"))
+pub fn through(edit tx: Tx, customer: ForCustomer, last_day: Date) -> List<History> {
+  access.wait_for_own_histories(edit tx, customer)
+  rows = load(edit tx, customer.id, access.all_movements().where("day <= {last_day}"))
   rows.chunks_by(moved => moved.crate_type_id).map(chunk => History {
     crate_type_id: chunk[0].crate_type_id,
     entries: chunk.map(moved => moved.entry()),

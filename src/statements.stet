@@ -47,7 +47,7 @@ fn draft(edit tx: Tx, customer: ForCustomer, last_day: Date) -> Draft {
     """)
   billed = Map.of(earlier, each_type => (each_type.crate_type_id, each_type.total_cents))
 
-  histories = history.through(edit tx, customer.id, last_day)
+  histories = history.through(edit tx, customer, last_day)
   first_day = next_day else first_movement_day(histories) else last_day
   period = Period { first: first_day.day_number(), last: last_day.day_number() }
   lines = histories.map(past => line_for(past, period, billed.get(past.crate_type_id) else 0))

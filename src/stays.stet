@@ -40,7 +40,7 @@ fn list_stays(customer: ForCustomer, edit tx: Tx, wanted: Wanted) -> StayList {
   if wanted.from > last_day { fail error.bad_request("The period ends before it begins.") }
 
   period = Period { first: wanted.from.day_number(), last: last_day.day_number() }
-  items = history.through(edit tx, customer.id, last_day).flat_map(past => {
+  items = history.through(edit tx, customer, last_day).flat_map(past => {
     undisputed.stays(past.entries).for_rent
       .filter(stay => not (stay.departure is some(left) and left.day < period.first))
       .map(stay => view(past.crate_type_id, stay, period))
