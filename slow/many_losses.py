@@ -3,7 +3,7 @@
 counts. Then the fees are all waived. This takes too long for the gate."""
 import os, sys, time
 sys.path.insert(0, os.path.join(os.path.dirname(__file__), "..", "test"))
-from servers import add_customer, days_ago, must, sql, stock_van, two_servers
+from servers import add_customer, call, days_ago, must, sql, stock_van, two_servers
 
 MOST, PRICE, DAYS, TRIPS = 100_000, 1_000_000, 9_000, 18
 
@@ -40,11 +40,17 @@ with two_servers():
     assert line["total_cents"] == line["rent_cents"] + MOST * PRICE, line
     within(10, f"{base}/stays?from=2000-01-01")
 
+    # The first count is short of the books, and has every later day's losses ahead of it.
+    began = time.monotonic()
+    status, refusal = call("/counts/1/acceptance", {})
+    assert status == 409 and b"stale_count" in refusal and time.monotonic() - began < 1, refusal
+
     count = within(1, f"{base}/counts", most | {"quantity": 0})["id"]
     loss = within(1, f"/counts/{count}/acceptance", {})["movement_id"]
     within(1, f"/movements/{loss}/corrections", {"quantity": MOST - 1})
     within(1, f"{base}/recoveries", most | {"quantity": MOST - 1})
-    for query in ["", "?status=accepted", f"?status=open&customer_id={market}"]:
+    for query in ["", "?status=accepted", f"?status=open&customer_id={market}",
+                  "?contradicted=true", "?contradicted=false"]:
         within(1, f"/counts{query}")
     within(1, "/counts/1/rejection", {})
 

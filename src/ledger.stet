@@ -41,11 +41,17 @@ pub data Movement is Json, Row {
 // what's read after the lock is still true at the commit.
 pub check TypeLock { pub readonly crate_type_id: Int }
 
-pub fn lock(edit tx: Tx, user: User, crate_type_id: Int) -> TypeLock {
+// `moving` is the movement that's about to be recorded, if there is one.
+pub fn lock(edit tx: Tx, user: User, crate_type_id: Int, moving: NewMovement? = none) -> TypeLock {
   access.wait_for_own_writes(edit tx, user)
 
   // A row's lock alone can go to a newcomer, ahead of those who were waiting.
-  access.wait_in_line(edit tx, line_name(crate_type_id))
+  line = "crate type {crate_type_id}"
+  if not access.try_line(edit tx, line) {
+    if moving is some(new) { give_way(edit tx, new) }
+    access.wait_in_line(edit tx, line)
+  }
+
   locked = tx.one<Int>("""
     select id from {access.ledger_crate_types()} where id = {crate_type_id} for no key update
     """)
@@ -53,16 +59,12 @@ pub fn lock(edit tx: Tx, user: User, crate_type_id: Int) -> TypeLock {
   TypeLock { crate_type_id: locked }
 }
 
-fn line_name(crate_type_id: Int) -> Text { "crate type {crate_type_id}" }
-
 // A movement takes about twice this long for each later day's end that it changes.
 const pause_per_day_end = 25us
 
-// If others are writing, a backdated movement pauses before it joins their line. More of them may
-// be waiting for a connection, and would otherwise find one such write ahead of every few.
-fn give_way(edit tx: Tx, user: User, new: NewMovement) {
-  access.wait_for_own_writes(edit tx, user)
-  if access.try_line(edit tx, line_name(new.crate_type_id)) { return }
+// A backdated movement pauses before it joins others in line. More of them may be waiting for a
+// connection, and would otherwise find one such write ahead of every few.
+fn give_way(edit tx: Tx, new: NewMovement) {
   tx.execute("""
     select pg_sleep_for(count(*) * {pause_per_day_end}::interval) from {access.all_day_ends()}
     where place_id in ({new.from_id}, {new.to_id}) and crate_type_id = {new.crate_type_id}
@@ -75,8 +77,7 @@ pub fn record(edit tx: Tx, user: User, new: NewMovement, closed_through: Date?) 
   // The receiver's terms are private, so only a giver who has the crates hears that there are none.
   claim before check_terms(_, _) { take_from returned _ }
 
-  give_way(edit tx, user, new)
-  held = lock(edit tx, user, new.crate_type_id)
+  held = lock(edit tx, user, new.crate_type_id, moving: new)
   if closed_through is some(last_day) and new.day <= last_day {
     fail error.conflict("That day is on a statement already.", code: "already_billed")
   }
