@@ -1,10 +1,7 @@
 # Notes
 
 ## Open questions for the owner
-- Is it right that a recovered crate whose fee was waived is credited only its deposit? The ticket
-  on waivers says that a line's other amounts are worked out as before, which would credit the fee
-  too. A customer who lost three crates, was let off 1,200 and then found them would be paid 1,200
-  that they never paid. That breaks rule 12, so the rule was kept, and only these credits differ.
+None.
 
 ## What must always hold
 1. No crate appears or vanishes. For each type, the depot, the trucks, the customers and the
@@ -62,9 +59,9 @@
   settlement that would break this gets 409 `more_than_lost`, ahead of `not_enough_crates`.
 - Recovered crates arrive anew, with that day's terms and a new deposit, but no free days. Each earns,
   on its day, a credit of the fee and deposit of the earliest lost crate of that type not yet
-  credited, among those that the customer has forfeited by that day's end. If there's none, it earns
-  no credit, even from a later loss. If that crate's fee is waived, before the recovery or after it,
-  the credit is only its deposit.
+  credited, waived or not, among those that the customer has forfeited by that day's end. If there's
+  none, it earns no credit, even from a later loss. If that crate's fee is waived, before the recovery
+  or after it, the credit is only its deposit.
 - A count of a customer's crates says what was there when its day ended. Its `recorded` is their
   balance then, by the recorded counts. That follows the books while it's open, and then stays as it
   was just before the office accepted or rejected it. Counts are listed in the order they were sent,
@@ -134,5 +131,5 @@
   a customer's drafts and `/stays`. Their own may therefore wait, or time out after 30 s. The office's
   aren't held back like that.
 - Anyone's backdated movement gives way if others are writing about its type. It pauses for about half
-  as long as it will take, which is half a second for 27 years of daily entries, and then joins them.
+  as long as it will take, which is half a second for 27 years of daily entries, and then waits its turn.
 - `ADMIN_TOKEN` can only be revoked by changing that setting.

@@ -22,6 +22,8 @@ The first start on a database that has no `day_end` table yet reads every moveme
 6 seconds for a million and holds up writes. With that many, stop the older build first.
 A build from before loss fees and recoveries can't bill them, so stop those before you use either.
 One from before waivers ignores them, and gets 500 if it accepts a count that should wait for a dispute.
+One from before stale counts gets 500 if it accepts one, or one whose recount was accepted, and lets a
+driver hold up the other copies' writes.
 
     api() { curl -s "127.0.0.1:8080$1" -H "Authorization: Bearer $ADMIN_TOKEN" \
       ${2:+-H} ${2:+content-type:application/json} ${2:+-d} ${2:+"$2"}; echo; }
@@ -59,11 +61,11 @@ and `next`. Send an `Idempotency-Key` header to make a write safe to retry.
 | `POST /customers/:id/transfers` | Crates, `to_customer_id` | Customer |
 | `POST /customers/:id/recoveries` | Crates that the customer lost, and that have turned up | Drivers |
 | `POST /customers/:id/counts` | Crates that were there when the day ended, which may be 0 | Drivers, customer |
-| `GET /counts` | `?status=open&customer_id=`. Each has the books' balance as `recorded` | Its customer, its driver |
-| `POST /counts/:id/acceptance`, `/counts/:id/rejection` | Nothing. Accepting records the difference as a loss or a recovery, unless that day's balance is in dispute | |
+| `GET /counts` | `?status=open&customer_id=&contradicted=true`. Each has the books' balance as `recorded`, and `contradicted` | Its customer, its driver |
+| `POST /counts/:id/acceptance`, `/counts/:id/rejection` | No body, or `{}`. Accepting records the difference as a loss or a recovery (see Counts) | |
 | `GET /movements`, `/movements/:id` | `?place_id=&crate_type_id=` | Its customers, its driver |
 | `GET`, `POST /movements/:id/corrections` | `quantity`, optional `note` | They read |
-| `POST /movements/:id/waiver` | Nothing. Waives the fee of a loss at a customer, for good | |
+| `POST /movements/:id/waiver` | No body, or `{}`. Waives the whole fee of a loss at a customer, for good | |
 | `POST /customers/:id/disputes` | `movement_id`, `quantity`, optional `note` | Customer |
 | `GET /disputes` | `?status=open&customer_id=` | Customer, who also sees the other party's to a transfer, without notes |
 | `POST /disputes/:id/settlement` | `quantity`, optional `note` | |
@@ -86,6 +88,29 @@ A statement's line adds `loss_fees_cents` to its total, and subtracts `waived_ce
 that are already out. Sending their old terms again with a fee does, and also bills their past losses.
 If a crate whose fee was waived turns up, it's credited only its deposit.
 
+## Counts
+
+**A count describes the end of its day.** Movements have a day and no time, so the service can't tell
+whether a count was taken before or after that day's drops, collections and transfers. It takes all
+that were recorded before the count was sent as having come before it. So count after the day's last
+movement, and send the count once that's recorded.
+
+| If accepting gets | It's because | The office |
+|-|-|-|
+| `later_count` | A count of a later day has been accepted, or one sent later for the same day | Rejects it |
+| `open_dispute` | That day's balance is in dispute | Settles the dispute, and accepts it again |
+| `stale_count` | A drop, collection or transfer has been recorded for its day since it was sent | Rejects it, and has a new count sent for what was there when the day ended |
+| `stale_count` | It would record a loss and a later day has one, or the same for a recovery | Rejects it if the later entry has dealt with those crates. To book them on the count's day instead, corrects that entry to 0 and accepts the count again |
+
+A refused count stays open. One that agrees with the books is never stale.
+
+A late entry, a correction or a settlement is still taken after a count was accepted, and can take the
+same crates off twice. The customer's latest accepted count of that type then shows `contradicted`, for
+as long as the books for its day differ from it. **Nothing is put right by itself, so look at
+`GET /counts?contradicted=true` before issuing statements.** If the new entry explains the count's loss
+or recovery, correct that movement, which `movement_id` names. If the entry is wrong, correct it. Or
+accept a new count, which books the difference on its own day and leaves the earlier charges as they are.
+
 ## How large it can get
 
 These times are from a machine with four cores.
@@ -96,11 +121,18 @@ These times are from a machine with four cores.
 - A write takes longer the further back it's dated, and the more open disputes the customer has:
   0.3 s with 40,000 of them. Accepting a count also looks through everyone's open disputes, and with
   that many it takes 1 s for a customer with 1.3 million movements.
+- A load that's dated back over 9,800 days of entries takes 1 s. While one driver floods one, two or six
+  copies with those, 30 others' drops take about 1 s, and 1.5 s at worst. While a customer with 333,000
+  movements floods them with drafts, drops take 0.02 s, and about 1 s at worst. slow/floods.py checks both.
+- The list of contradicted counts takes 0.1 s for 4,000 customers with 1.2 million accepted counts, as
+  slow/many_counts.py checks.
 - A waiver takes 10 ms however old its loss is, and doesn't take turns with other writes.
 - A recovery, or a correction that returns lost crates, adds up that place's losses and recoveries,
-  which takes 80 ms for 324,000. slow/many_losses.py checks that, and the gate doesn't run it:
-  `DATA=$(mktemp -d) PORT=8090 PROGRAM=tmp/main kit/bin/with-database slow/many_losses.py`.
+  which takes 80 ms for 324,000. slow/many_losses.py checks that.
 - A customer's list of disputes looks for their transfers, which takes 80 ms among 324,000 movements.
+
+The gate doesn't run the scripts in slow/. Run one like this:
+`DATA=$(mktemp -d) PORT=8090 PROGRAM=tmp/main kit/bin/with-database slow/floods.py`.
 
 ## How sure it is
 
@@ -160,6 +192,8 @@ that the giver's crates are checked before the receiver's terms. The checks them
 - A count begins open, and can't be amended or deleted. It's closed once, by an office account, and is
   only accepted if the books for its day then equal it. It books no difference while there's an open
   dispute over a movement of its type, to or from its customer, on or before its day.
+- A count isn't accepted after a later one, and books no difference once it's stale. Like the rule about
+  disputes, these only see what has been committed, so races rely on the server's lock.
 - A waiver is by an office account, for a loss at a customer. A loss has at most one, which can't be
   changed or deleted.
 
@@ -175,9 +209,14 @@ that the giver's crates are checked before the receiver's terms. The checks them
 - That recoveries stay within the customer's own losses, by that model.
 - What a count shows as `recorded`, which movement or refusal accepting it gives, and that an open or
   rejected one changes no stock and no bill, by that model.
+- Which counts are contradicted, by that model after every step.
+- That honest counts never bill more crates than really went missing, over drawn days of movements,
+  write-offs and acceptances that are each recorded as they happen.
+- That a waiver, an acceptance or a rejection changes nothing unless its body is empty or `{}`.
 - That a waiver moves no crates, and that a history marks just the losses that were waived, by that
   model.
-- That a count which is accepted while a dispute is being opened either comes first or is refused.
+- That a count which is accepted while a dispute is being opened either comes first or is refused. So
+  does one that's accepted while a drop is being recorded for its day.
 - That a transfer which is sent while its giver's statement is being issued is on it or is refused.
 - The lots behind the collection list. Writes work them out without the proved matching, so generated
   histories compare the two.
@@ -190,3 +229,6 @@ that the giver's crates are checked before the receiver's terms. The checks them
 - Races and retries, in simulation and with two real servers.
 - That one customer or driver can't take all of a server's connections to the database. Three of them
   together can, and so can the office.
+- That a write waits for just one of any driver's or customer's, on two real servers, and that a
+  customer's requests read their history one at a time. Several senders each add one to the wait, and
+  the office isn't limited.
