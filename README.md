@@ -192,8 +192,7 @@ that the giver's crates are checked before the receiver's terms. The checks them
 - A count begins open, and can't be amended or deleted. It's closed once, by an office account, and is
   only accepted if the books for its day then equal it. It books no difference while there's an open
   dispute over a movement of its type, to or from its customer, on or before its day.
-- A count isn't accepted after a later one, and books no difference once it's stale. Like the rule about
-  disputes, these only see what has been committed, so races rely on the server's lock.
+- A count isn't accepted after a later one, and books no difference once it's stale.
 - A waiver is by an office account, for a loss at a customer. A loss has at most one, which can't be
   changed or deleted.
 

@@ -497,8 +497,6 @@ pub Migrations is db.Schema {
         alter table crate_count enable trigger user
         """,
     ),
-
-    // This can't see a handover that's still being recorded, so `counts.lock_open` waits.
     db_rules.on_update(
       "count_has_seen_its_days_handovers",
       "crate_count",
