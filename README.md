@@ -122,7 +122,7 @@ These times are from a machine with four cores.
   0.3 s with 40,000 of them. Accepting a count also looks through everyone's open disputes, and with
   that many it takes 1 s for a customer with 1.3 million movements.
 - A load that's dated back over 9,800 days of entries takes 1 s. While one driver floods one, two or six
-  copies with those, 30 others' drops take about 1 s, and 1.5 s at worst. While a customer with 333,000
+  copies with those, 30 others' drops take under 1 s, and 1.7 s at worst. While a customer with 333,000
   movements floods them with drafts, drops take 0.02 s, and about 1 s at worst. slow/floods.py checks both.
 - The list of contradicted counts takes 0.1 s for 4,000 customers with 1.2 million accepted counts, as
   slow/many_counts.py checks.
