@@ -14,7 +14,7 @@ import ./model { Crate, Move, Offer, Place }
 import ./scenes {
   Round, Shop, accept, add_crate_type, add_driver, add_named, add_shop, admin_token, amounts,
   conflict, correct, count, crates, office, reject, set_terms, settle, start_round,
-  start_round_with_fees, waive, whereabouts, with_field,
+  start_round_with_fees, start_with_ten, waive, whereabouts, with_field,
 }
 
 with scenarios
@@ -899,17 +899,10 @@ test "terms and statements from before fees, waivers and credits show none, and 
 
 // ## Recoveries
 
-// Drops ten at Ann's on 1 January, and accepts a count of seven for the 20th. Returns the loss's
-// id.
-fn Round.lose_three_of_ten(self) -> Int {
-  _ = @drop(@ann, 10, "2026-01-01")
-  accept(@count_at(@ann, 7, "2026-01-20")).int_at("movement_id")
-}
-
 test "crates that turn up can be collected, up to the customer's own losses" {
   with_server(() => {
-    round = start_round_with_fees()
-    (ann, loss) = (round.ann, round.lose_three_of_ten())
+    round = start_with_ten()
+    (ann, loss) = (round.ann, round.lose_three(is_by_count: true))
     expect ann.bill("2026-01-31").int_at("total_cents") == 6240
     expect conflict(round.recover(ann, 1, "2026-01-19")) == "more_than_lost"
     for (shop, quantity) in [(ann, 4), (round.bo, 1), (add_shop("cy"), 1)] {
@@ -932,8 +925,8 @@ test "crates that turn up can be collected, up to the customer's own losses" {
 
 test "recoveries can't exceed losses on any day since, even if today they don't" {
   with_server(() => {
-    round = start_round_with_fees()
-    (ann, loss) = (round.ann, round.lose_three_of_ten())
+    round = start_with_ten()
+    (ann, loss) = (round.ann, round.lose_three(is_by_count: true))
     _ = office().post("/depot/losses", crates(50, "2026-01-01"))
     recovery = round.recover(ann, 2, "2026-01-25").int_at("id")
     _ = ann.write_off(5, "2026-01-26")
@@ -949,9 +942,9 @@ test "recoveries can't exceed losses on any day since, even if today they don't"
 
 test "recovered crates are their day's oldest, and have no free days" {
   with_server(() => {
-    round = start_round_with_fees()
+    round = start_with_ten()
     ann = round.ann
-    _ = round.lose_three_of_ten()
+    _ = round.lose_three(is_by_count: true)
     _ = round.collect(ann, 7, "2026-01-21")
     _ = round.drop(ann, 5, "2027-03-01")
     recovery = round.recover(ann, 2, "2027-03-01").int_at("id")
@@ -988,9 +981,9 @@ test "recovered crates earn back what the earliest lost ones cost" {
 
 test "the disputed part of a loss brings no fee, and no credit if it's recovered" {
   with_server(() => {
-    round = start_round_with_fees()
+    round = start_with_ten()
     ann = round.ann
-    id = ann.dispute(round.lose_three_of_ten(), 1).int_at("id")
+    id = ann.dispute(round.lose_three(is_by_count: true), 1).int_at("id")
     fields = ["disputed", "rent_cents", "forfeited_cents", "loss_fees_cents", "total_cents"]
     expect amounts(ann.preview("2026-01-31"), fields) == [2, 2040, 300, 400, 5440]
 
@@ -1015,9 +1008,8 @@ fn count_ids(client: TestClient, query: Str = "") -> List<Int> {
 
 test "an open count follows the books, and changes no stock and no bill" {
   with_server(() => {
-    round = start_round_with_fees()
+    round = start_with_ten()
     ann = round.ann
-    _ = round.drop(ann, 10, "2026-01-01")
     draft = ann.preview("2026-01-31")
     sent = round.count_at(ann, 7, "2026-01-20")
     expect sent.status() == 201 and sent.text_at("status") == "open"
@@ -1084,9 +1076,8 @@ fn booked(accepted: Reply) -> Text {
 
 test "only the office closes a count, once, and accepting it bills the missing crates" {
   with_server(() => {
-    round = start_round_with_fees()
+    round = start_with_ten()
     ann = round.ann
-    _ = round.drop(ann, 10, "2026-01-01")
     sent = round.count_at(ann, 7, "2026-01-20")
     for action in ["acceptance", "rejection"] {
       expect office().post("/counts/9/{action}", "").status() == 404
@@ -1114,9 +1105,8 @@ test "only the office closes a count, once, and accepting it bills the missing c
 
 test "a count is accepted against the books as they stand, unless a later day's was" {
   with_server(() => {
-    round = start_round_with_fees()
+    round = start_with_ten()
     ann = round.ann
-    _ = round.drop(ann, 10, "2026-01-01")
     sent = ann.count_own(7, "2026-01-20")
     _ = round.collect(ann, 3, "2026-01-15")
     expect ann.client.get("/counts").int_at("items.0.recorded") == 7
@@ -1138,8 +1128,8 @@ test "a count is accepted against the books as they stand, unless a later day's 
 
 test "a surplus is a recovery, and its count stays open if that's refused" {
   with_server(() => {
-    round = start_round_with_fees()
-    _ = round.lose_three_of_ten()
+    round = start_with_ten()
+    _ = round.lose_three(is_by_count: true)
     expect conflict(accept(round.count_at(round.ann, 11, "2026-01-25"))) == "more_than_lost"
     expect booked(accept(round.count_at(round.ann, 9, "2026-01-25")))
       == "recovery of 2 on 2026-01-25"
@@ -1149,8 +1139,8 @@ test "a surplus is a recovery, and its count stays open if that's refused" {
 
 test "crates that were found at the depot refund nothing, and can't be recovered too" {
   with_server(() => {
-    round = start_round_with_fees()
-    _ = round.lose_three_of_ten()
+    round = start_with_ten()
+    _ = round.lose_three(is_by_count: true)
     expect office().post("/depot/finds", crates(3, "2026-01-22")).status() == 201
     expect conflict(accept(round.count_at(round.ann, 9, "2026-01-25"))) == "not_enough_crates"
     expect count_ids(office(), "?status=open") == [2]
@@ -1196,9 +1186,8 @@ test "a count waits until the dispute over an earlier drop is settled" {
 
 test "a disputed transfer holds up both customers' counts from its day on, unless they agree" {
   with_server(() => {
-    round = start_round_with_fees()
+    round = start_with_ten()
     (ann, bo) = (round.ann, round.bo)
-    _ = round.drop(ann, 10, "2026-01-01")
     _ = bo.dispute(ann.pass_to(bo, 4, "2026-01-20").int_at("id"), 2)
     for quantity in [5, 7] {
       expect conflict(accept(round.count_at(ann, quantity, "2026-01-20"))) == "open_dispute"
@@ -1226,8 +1215,7 @@ test "a count hears of a later count before an open dispute, even one that a cor
 
 test "when clerks close counts at once, each closes once and the shortfall is booked once" {
   with_server(() => {
-    round = start_round_with_fees()
-    _ = round.drop(round.ann, 10, "2026-01-01")
+    round = start_with_ten()
     sent = [0, 1].map(_ => round.count_at(round.ann, 7, "2026-01-20"))
     statuses = simulate(only: [], () => tasks.map_index(4, i => match i {
       0 | 1 => accept(sent[0]).status()
@@ -1242,13 +1230,6 @@ test "when clerks close counts at once, each closes once and the shortfall is bo
 }
 
 // ## Counts that the books have overtaken
-
-// Drops ten at Ann's on 1 January.
-fn start_with_ten() -> Round {
-  round = start_round_with_fees()
-  expect round.drop(round.ann, 10, "2026-01-01").status() == 201
-  round
-}
 
 fn Shop.january_total(self) -> Int { @preview("2026-01-31").int_at("total_cents") }
 
@@ -1473,16 +1454,10 @@ test "honest counts never bill more crates than went missing, whenever they're a
 
 // ## Waivers
 
-// Drops ten at Ann's on 1 January, and writes three off on the 20th. Returns the loss's id.
-fn Round.write_off_three_of_ten(self) -> Int {
-  _ = @drop(@ann, 10, "2026-01-01")
-  @ann.write_off(3, "2026-01-20").int_at("id")
-}
-
 test "a waiver shows on its own movement, stays through a correction and moves no crates" {
   with_server(() => {
-    round = start_round_with_fees()
-    (ann, loss) = (round.ann, round.write_off_three_of_ten())
+    round = start_with_ten()
+    (ann, loss) = (round.ann, round.lose_three())
     expect ann.write_off(1, "2026-01-20").json_at("fee_waived") == "false"
     before = ann.client.get("/movements/{loss}")
     expect before.json_at("fee_waived") == "false"
@@ -1500,8 +1475,8 @@ test "a waiver shows on its own movement, stays through a correction and moves n
 
 test "only the office waives a fee, and only that of a loss at a customer" {
   with_server(() => {
-    round = start_round_with_fees()
-    (ann, loss) = (round.ann, round.write_off_three_of_ten())
+    round = start_with_ten()
+    (ann, loss) = (round.ann, round.lose_three())
     for client in [ann.client, round.bo.client, round.driver] {
       expect client.post("/movements/{loss}/waiver", "").status() == 403
     }
@@ -1526,8 +1501,8 @@ test "only the office waives a fee, and only that of a loss at a customer" {
 
 test "when clerks waive a fee at once, it's waived once" {
   with_server(() => {
-    round = start_round_with_fees()
-    loss = round.write_off_three_of_ten()
+    round = start_with_ten()
+    loss = round.lose_three()
     replies = simulate(only: [], () => tasks.map_index(3, _ => waive(loss)))
     refused = replies.filter(reply => reply.status() != 200)
     expect refused.map(reply => conflict(reply)) == ["already_waived", "already_waived"]
@@ -1539,8 +1514,8 @@ const fee_fields: [Str] = ["loss_fees_cents", "waived_cents", "total_cents"]
 
 test "a waived fee stays on the statement, and comes off its total on the day of the loss" {
   with_server(() => {
-    round = start_round_with_fees()
-    (ann, loss) = (round.ann, round.write_off_three_of_ten())
+    round = start_with_ten()
+    (ann, loss) = (round.ann, round.lose_three())
     expect amounts(ann.preview("2026-01-31"), fee_fields) == [1200, 0, 6240]
     expect waive(loss).status() == 200
     draft = ann.preview("2026-01-31")
@@ -1554,8 +1529,8 @@ test "a waived fee stays on the statement, and comes off its total on the day of
 
 test "a fee that's waived after it was billed is the next statement's correction, once" {
   with_server(() => {
-    round = start_round_with_fees()
-    (ann, loss) = (round.ann, round.lose_three_of_ten())
+    round = start_with_ten()
+    (ann, loss) = (round.ann, round.lose_three(is_by_count: true))
     january = ann.bill("2026-01-31")
     expect amounts(january, fee_fields) == [1200, 0, 6240] and waive(loss).status() == 200
     expect ann.client.get("/customers/{ann.id}/statements/1").body == january.body
@@ -1583,8 +1558,8 @@ test "a waiver is of its own loss's crates, each at the terms it arrived under" 
 
 test "a waiver follows its fee through a dispute, a settlement and a correction" {
   with_server(() => {
-    round = start_round_with_fees()
-    (ann, loss) = (round.ann, round.write_off_three_of_ten())
+    round = start_with_ten()
+    (ann, loss) = (round.ann, round.lose_three())
     _ = waive(loss)
     id = ann.dispute(loss, 1).int_at("id")
     draft = ann.preview("2026-01-31")
@@ -1598,10 +1573,10 @@ test "a waiver follows its fee through a dispute, a settlement and a correction"
 
 test "a fee of 0 may be waived, and stays waived when the terms get one" {
   with_server(() => {
-    round = start_round_with_fees()
+    round = start_with_ten()
     ann = round.ann
     set_terms(ann, "2026-01-01")
-    expect waive(round.write_off_three_of_ten()).status() == 200
+    expect waive(round.lose_three()).status() == 200
     expect amounts(ann.preview("2026-01-31"), fee_fields) == [0, 0, 5040]
     set_terms(ann, "2026-01-01", loss_fee: 400)
     expect amounts(ann.preview("2026-01-31"), fee_fields) == [1200, 1200, 5040]
@@ -1610,8 +1585,8 @@ test "a fee of 0 may be waived, and stays waived when the terms get one" {
 
 test "a recovered crate whose fee was waived earns back only its deposit" {
   with_server(() => {
-    round = start_round_with_fees()
-    (ann, loss) = (round.ann, round.write_off_three_of_ten())
+    round = start_with_ten()
+    (ann, loss) = (round.ann, round.lose_three())
     _ = waive(loss)
     _ = round.recover(ann, 3, "2026-01-25")
     _ = round.collect(ann, 10, "2026-01-25")
@@ -1625,8 +1600,8 @@ test "a recovered crate whose fee was waived earns back only its deposit" {
 
 test "a fee that was credited on a recovery isn't given back again by a waiver" {
   with_server(() => {
-    round = start_round_with_fees()
-    (ann, loss) = (round.ann, round.write_off_three_of_ten())
+    round = start_with_ten()
+    (ann, loss) = (round.ann, round.lose_three())
     _ = round.recover(ann, 2, "2026-01-25")
     expect ann.bill("2026-01-31").int_at("lines.0.recovered_cents") == 2 * (400 + 300)
     _ = waive(loss)
@@ -1638,8 +1613,8 @@ test "a fee that was credited on a recovery isn't given back again by a waiver" 
 
 test "a waiver, an acceptance or a rejection that names a quantity or a note is refused" {
   with_server(() => {
-    round = start_round_with_fees()
-    (ann, loss) = (round.ann, round.write_off_three_of_ten())
+    round = start_with_ten()
+    (ann, loss) = (round.ann, round.lose_three())
     expect office().post("/movements/{loss}/waiver", count(1)).status() == 400
     expect office().get("/movements/{loss}").json_at("fee_waived") == "false"
     expect ann.january_total() == 6240
@@ -1661,8 +1636,8 @@ fn counts_and_movements() -> List<Text> {
 
 test "a write that takes nothing is refused with any body that says something, and only then" {
   with_server(() => {
-    round = start_round_with_fees()
-    loss = round.write_off_three_of_ten()
+    round = start_with_ten()
+    loss = round.lose_three()
     _ = round.count_at(round.ann, 2, "2026-01-25")
     path = each("/movements/{loss}/waiver", "/counts/1/acceptance", "/counts/1/rejection")
     body_type: scenarios.BodyType = each(:json, :form, :text)
@@ -1997,8 +1972,8 @@ fn insert_waiver(edit tx: db.Tx, movement_id: Int, account_id: Int) {
 
 test "the database only lets the office waive a customer's loss, once and for good" {
   with_server(() => {
-    round = start_round_with_fees()
-    loss = round.write_off_three_of_ten()
+    round = start_with_ten()
+    loss = round.lose_three()
     collection = round.collect(round.ann, 1, "2026-01-21").int_at("id")
     at_depot = office().post("/depot/losses", crates(1, "2026-01-21")).int_at("id")
     (admin, driver) = (1, 2)

@@ -79,26 +79,40 @@ pub data Round { van: Int, driver: TestClient, ann: Shop, bo: Shop }
 
 // Buys 1,000 trays and loads 500 on a van. Both customers get 7 free days, then pay 10 cents a day,
 // and leave a deposit of 300 cents.
-pub fn start_round(value_cents: Int = 500) -> Round {
+pub fn start_round(
+  value_cents: Int = 500,
+  stocked_on: Str = "2026-12-01",
+  terms_from: Str = "2027-01-01",
+  loss_fee: Int? = none,
+) -> Round {
   _ = add_crate_type("Tray", value_cents)
   (van, driver) = (add_named("/trucks", "Van"), add_driver("dan"))
   (ann, bo) = (add_shop("ann"), add_shop("bo"))
-  set_terms(ann)
-  set_terms(bo)
-  expect office().post("/depot/purchases", crates(1000, "2026-12-01")).status() == 201
-  expect driver.post("/trucks/{van}/loads", crates(500, "2026-12-01")).status() == 201
+  for shop in [ann, bo] { set_terms(shop, terms_from, loss_fee: loss_fee) }
+  expect office().post("/depot/purchases", crates(1000, stocked_on)).status() == 201
+  expect driver.post("/trucks/{van}/loads", crates(500, stocked_on)).status() == 201
   Round { van, driver, ann, bo }
 }
 
-// The same from the start of 2026, with trays that are worth 700 cents and a loss fee of 400.
 pub fn start_round_with_fees() -> Round {
-  _ = add_crate_type("Tray", 700)
-  (van, driver) = (add_named("/trucks", "Van"), add_driver("dan"))
-  (ann, bo) = (add_shop("ann"), add_shop("bo"))
-  for shop in [ann, bo] { set_terms(shop, "2026-01-01", loss_fee: 400) }
-  expect office().post("/depot/purchases", crates(1000, "2026-01-01")).status() == 201
-  expect driver.post("/trucks/{van}/loads", crates(500, "2026-01-01")).status() == 201
-  Round { van, driver, ann, bo }
+  start_round(value_cents: 700, stocked_on: "2026-01-01", terms_from: "2026-01-01", loss_fee: 400)
+}
+
+// The same, and drops ten at Ann's on 1 January.
+pub fn start_with_ten() -> Round {
+  round = start_round_with_fees()
+  expect round.drop(round.ann, 10, "2026-01-01").status() == 201
+  round
+}
+
+// The office writes three of those ten off on the 20th, or accepts a count of seven for that day.
+// Returns the loss's id.
+pub fn Round.lose_three(self, is_by_count: Bool = false) -> Int {
+  if is_by_count {
+    return accept(@count_at(@ann, 7, "2026-01-20")).int_at("movement_id")
+  }
+
+  @ann.write_off(3, "2026-01-20").int_at("id")
 }
 
 pub fn with_field(body: Str, name: Str, value: Int) -> Text {
