@@ -1,6 +1,5 @@
 // These tests run the real server beside an empty database, on a simulated network and clock.
 import json
-import keys { FakeKeys }
 import random
 import sql
 import tasks
@@ -12,64 +11,12 @@ import server/test_db
 import server/two_worlds
 import ./model { Crate, Move, Offer, Place }
 import ./scenes {
-  Round, Shop, accept, add_crate_type, add_driver, add_named, add_shop, admin_token, amounts,
-  conflict, correct, count, crates, office, reject, set_terms, settle, start_round,
-  start_round_with_fees, start_with_ten, waive, whereabouts, with_field,
+  Round, Shop, accept, add_crate_type, add_driver, add_named, add_shop, amounts, conflict, correct,
+  count, crates, office, reject, set_terms, settle, start_round, start_round_with_fees,
+  start_with_ten, waive, whereabouts, with_field, trips, count_ids, contradicted, booked,
 }
 
-with scenarios
-
-// The test database accepts any client, so its password is empty.
-with Keys, KeyChecks =
-  FakeKeys.with_keys([("DATABASE_URL", "".bytes), ("ADMIN_TOKEN", admin_token.bytes)])
-
-fn with_server(scene: fn()) { test_db.run(main, database.Migrations.steps, scene) }
-
-test "the office adds crate types, each under its own name" {
-  with_server(() => {
-    pallet = `{"name":"Pallet","value_cents":1500}`
-    expect anonymous().post("/crate-types", pallet).status() == 401
-    expect office().post("/crate-types", pallet).status() == 201
-    expect office().post("/crate-types", pallet).status() == 409
-    expect office().post("/crate-types", `{"name":"Tray","value_cents":-1}`).status() == 400
-    expect office().get("/crate-types").json_at("items")
-      == `[{"id":1,"name":"Pallet","value_cents":1500}]`
-  })
-}
-
-test "drivers see the trucks and the customers, and only the office adds them" {
-  with_server(() => {
-    (driver, ann) = (add_driver("dan"), add_shop("ann"))
-    _ = add_named("/trucks", "Van")
-    expect driver.get("/trucks").json_at("items") == `[{"id":4,"name":"Van"}]`
-    expect driver.get("/customers").json_at("items") == `[{"id":3,"name":"ann"}]`
-    expect ann.client.get("/customers").status() == 403
-    expect driver.post("/trucks", `{"name":"Lorry"}`).status() == 403
-    expect office().post("/trucks", `{"name":"Van"}`).status() == 409
-  })
-}
-
-test "a customer's account belongs to a customer, and no other does" {
-  with_server(() => {
-    expect office().post("/accounts", `{"name":"x","role":"customer"}`).status() == 400
-    tied_driver = `{"name":"x","role":"driver","customer_id":3}`
-    expect office().post("/accounts", tied_driver).status() == 400
-    at_depot = `{"name":"x","role":"customer","customer_id":1}`
-    expect office().post("/accounts", at_depot).status() == 404
-    expect office().get("/accounts").int_at("items.size") == 1
-  })
-}
-
-test "only the office hands out tokens, and one ends when it's replaced or revoked" {
-  with_server(() => {
-    (dan, eve) = (add_driver("dan"), add_driver("eve"))
-    expect dan.post("/accounts/3/token", "").status() == 403
-    expect office().post("/accounts/2/token", "").status() == 201
-    expect dan.get("/trucks").status() == 401 and eve.get("/trucks").status() == 200
-    expect office().delete("/accounts/3/token").status() == 204
-    expect eve.get("/trucks").status() == 401
-  })
-}
+with main
 
 test "crates are bought, loaded, lost and found, and always add up" {
   with_server(() => {
@@ -488,14 +435,6 @@ test "a dispute over days that were billed is credited on the next statement" {
   })
 }
 
-// Each customer on the collection list, with the value of their overdue crates.
-fn trips() -> List<(Text, Int)> {
-  list = office().get("/collection-list")
-  List.filled_by(list.int_at("items.size"), i => {
-    (list.text_at("items.{i}.name"), list.int_at("items.{i}.value_cents"))
-  })
-}
-
 test "the collection list ranks customers by the value of their overdue crates" {
   with_server(() => {
     round = start_round()
@@ -710,12 +649,6 @@ test "the collection list has a transfer's crates while the same day's drop is s
 }
 
 // ## How much may be claimed
-
-// Drops fifty at Ann's, who passes one to Bo. Returns that transfer's id.
-fn Round.pass_one_of_fifty(self) -> Int {
-  _ = @drop(@ann, 50, "2027-01-01")
-  @ann.pass_to(@bo, 1, "2027-01-02").int_at("id")
-}
 
 test "the receiver of a transfer may only claim fewer than are recorded" {
   with_server(() => {
@@ -1001,11 +934,6 @@ test "the disputed part of a loss brings no fee, and no credit if it's recovered
 
 // ## Counts
 
-fn count_ids(client: TestClient, query: Str = "") -> List<Int> {
-  list = client.get("/counts{query}")
-  List.filled_by(list.int_at("items.size"), i => list.int_at("items.{i}.id"))
-}
-
 test "an open count follows the books, and changes no stock and no bill" {
   with_server(() => {
     round = start_with_ten()
@@ -1066,12 +994,6 @@ test "the office sees all counts, a customer those of their crates, and a driver
     expect count_ids(office(), "?after={office().get("/counts?limit=2").text_at("next")}")
       == [by_bo]
   })
-}
-
-// The kind, quantity and day of the movement that an accepted count names.
-fn booked(accepted: Reply) -> Text {
-  movement = office().get("/movements/{accepted.int_at("movement_id")}")
-  "{movement.text_at("kind")} of {movement.int_at("quantity")} on {movement.text_at("day")}"
 }
 
 test "only the office closes a count, once, and accepting it bills the missing crates" {
@@ -1231,8 +1153,6 @@ test "when clerks close counts at once, each closes once and the shortfall is bo
 
 // ## Counts that the books have overtaken
 
-fn Shop.january_total(self) -> Int { @preview("2026-01-31").int_at("total_cents") }
-
 test "a count doesn't write off a drop that came after it, and a new count can be sent" {
   with_server(() => {
     round = start_with_ten()
@@ -1330,9 +1250,6 @@ test "a recount that's accepted after the mistaken count undoes it" {
     expect contradicted() == []
   })
 }
-
-// The ids of the counts that the office finds as contradicted.
-fn contradicted() -> List<Int> { count_ids(office(), "?contradicted=true") }
 
 test "a late collection contradicts an accepted count, until the office corrects its loss" {
   with_server(() => {

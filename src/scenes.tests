@@ -1,8 +1,7 @@
-// The steps that the server's tests share.
+// The steps that the tests in scenes/ share.
 import json
 import server/scenarios { Reply, TestClient, as_user }
-
-pub const admin_token: Str = "the admin's token for tests"
+import ./main { admin_token }
 
 fn with_token(name: Str, token: Str) -> TestClient {
   as_user(name).with_header("authorization", "Bearer {token}")
@@ -115,6 +114,12 @@ pub fn Round.lose_three(self, is_by_count: Bool = false) -> Int {
   @ann.write_off(3, "2026-01-20").int_at("id")
 }
 
+// Drops fifty at Ann's, who passes one to Bo. Returns that transfer's id.
+pub fn Round.pass_one_of_fifty(self) -> Int {
+  _ = @drop(@ann, 50, "2027-01-01")
+  @ann.pass_to(@bo, 1, "2027-01-02").int_at("id")
+}
+
 pub fn with_field(body: Str, name: Str, value: Int) -> Text {
   "\{\"{name}\":{value},{body.trim_prefix("\{")}"
 }
@@ -154,6 +159,8 @@ pub fn Shop.bill(self, through: Str) -> Reply {
 pub fn Shop.preview(self, through: Str) -> Reply {
   @client.get("/customers/{@id}/next-statement?through={through}")
 }
+
+pub fn Shop.january_total(self) -> Int { @preview("2026-01-31").int_at("total_cents") }
 
 // These fields of a statement's first line.
 pub fn amounts(statement: Reply, fields: [Str]) -> List<Int> {
@@ -201,3 +208,25 @@ pub fn Shop.count_own(self, quantity: Int, day: Str) -> Reply {
 pub fn accept(sent: Reply) -> Reply { office().post("/counts/{sent.int_at("id")}/acceptance", "") }
 
 pub fn reject(sent: Reply) -> Reply { office().post("/counts/{sent.int_at("id")}/rejection", "") }
+
+pub fn count_ids(client: TestClient, query: Str = "") -> List<Int> {
+  list = client.get("/counts{query}")
+  List.filled_by(list.int_at("items.size"), i => list.int_at("items.{i}.id"))
+}
+
+// The ids of the counts that the office finds as contradicted.
+pub fn contradicted() -> List<Int> { count_ids(office(), "?contradicted=true") }
+
+// The kind, quantity and day of the movement that an accepted count names.
+pub fn booked(accepted: Reply) -> Text {
+  movement = office().get("/movements/{accepted.int_at("movement_id")}")
+  "{movement.text_at("kind")} of {movement.int_at("quantity")} on {movement.text_at("day")}"
+}
+
+// Each customer on the collection list, with the value of their overdue crates.
+pub fn trips() -> List<(Text, Int)> {
+  list = office().get("/collection-list")
+  List.filled_by(list.int_at("items.size"), i => {
+    (list.text_at("items.{i}.name"), list.int_at("items.{i}.value_cents"))
+  })
+}
