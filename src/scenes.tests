@@ -37,6 +37,13 @@ pub fn add_crate_type(name: Str, value_cents: Int = 500) -> Int {
   office().post("/crate-types", body).int_at("id")
 }
 
+// The 1st of March, counted from February.
+pub const today = 29
+
+pub fn date(day: Int) -> Text {
+  if day == today { "2027-03-01" } else { "2027-02-{day.zero_pad(2)}" }
+}
+
 // A movement's body, for the first crate type unless another is named. A scene's today is
 // 2027-03-01.
 pub fn crates(quantity: Int, day: Str, crate_type_id: Int = 1) -> Text {
