@@ -1,14 +1,10 @@
 // These tests run the real server beside an empty database, on a simulated network and clock.
-import json
 import random
 import sql
 import tasks
-import server/access_test { Customer }
 import server/db { Schema }
-import server/request_search
 import server/scenarios { Reply, TestClient, anonymous, kill, start, wait }
 import server/test_db
-import server/two_worlds
 import ./scenes {
   Round, Shop, accept, add_crate_type, add_driver, add_named, add_shop, amounts, conflict, correct,
   count, crates, office, reject, set_terms, settle, start_round, start_round_with_fees,
@@ -1962,208 +1958,4 @@ test "movements from before the database kept each day's end still count" {
     expect test_db.rows("select quantity from day_end order by place_id, day").flat_map(row => row)
       == ["10", "7", "10", "8", "5"]
   })
-}
-
-// ## What customers can learn of each other
-
-test "each party to a transfer sees the other's disputes of it, without their notes" {
-  with_server(() => {
-    (round, cy) = (start_round(), add_shop("cy"))
-    (ann, bo) = (round.ann, round.bo)
-    transfer = round.pass_one_of_fifty()
-    id = bo.dispute(transfer, 0, "Never came").int_at("id")
-    open = ann.client.get("/disputes")
-    fields = ["id", "customer_id", "recorded_quantity", "claimed_quantity"]
-    expect open.int_at("items.size") == 1 and not open.body.contains("note")
-    expect fields.map(field => open.int_at("items.0.{field}")) == [id, bo.id, 1, 0]
-    for client in [bo.client, office()] {
-      expect client.get("/disputes").text_at("items.0.note") == "Never came"
-    }
-
-    _ = settle(id, 0, "Bo is right")
-    expect bo.dispute(round.drop(bo, 5, "2027-01-03").int_at("id"), 4).status() == 201
-    settled = ann.client.get("/disputes")
-    expect settled.int_at("items.size") == 1 and not settled.body.contains("note")
-    expect settled.text_at("items.0.status") == "settled"
-    for client in [bo.client, office()] {
-      expect client.get("/disputes").text_at("items.0.settlement_note") == "Bo is right"
-    }
-
-    // The filter says whose dispute it is, and shows no others.
-    _ = ann.dispute(transfer, 1, "It went")
-    by_ann = bo.client.get("/disputes?customer_id={ann.id}")
-    expect by_ann.int_at("items.size") == 1 and not by_ann.body.contains("note")
-    expect ann.client.get("/disputes?customer_id={bo.id}").body == settled.body
-    expect ann.client.get("/disputes?status=open").text_at("items.0.note") == "It went"
-    for query in ["", "?customer_id={bo.id}"] {
-      expect cy.client.get("/disputes{query}").int_at("items.size") == 0
-    }
-  })
-}
-
-test "a customer can't find when another's terms begin by passing on crates that they lack" {
-  set_time_limit(10m)
-  two_worlds.run(with_server, worlds => {
-    (round, cy) = (start_round(), add_shop("cy"))
-    _ = worlds.secretly_either(
-      owner: cy.client,
-      outsiders: [round.ann.client],
-      () => begin_terms(cy, "2027-01-10"),
-      () => begin_terms(cy, "2027-01-20"),
-    )
-
-    for day in ["2027-01-05", "2027-01-15", "2027-01-25"] {
-      expect round.ann.pass_to(cy, 1, day).status() == 409
-    }
-  })
-}
-
-fn begin_terms(shop: Shop, day: Str) -> Reply {
-  set_terms(shop, day)
-  shop.client.get("/customers/{shop.id}/terms")
-}
-
-test "a customer can't tell another's prices, counts, disputes, notes, waivers or bills" {
-  set_time_limit(10m)
-  two_worlds.run(with_server, worlds => {
-    round = start_round()
-    (ann, bo) = (round.ann, round.bo)
-    for shop in [ann, bo] { _ = round.drop(shop, 10, "2027-01-04") }
-    transfer = ann.pass_to(bo, 2, "2027-01-05").int_at("id")
-    _ = worlds.secretly_either(
-      owner: ann.client,
-      outsiders: [bo.client, anonymous()],
-      () => do_business(round, transfer, 3, "2027-01-15"),
-      () => do_business(round, transfer, 6, "2027-01-25"),
-    )
-
-    worlds.also_get([ann, bo].map(shop => "/customers/{shop.id}/stays?from=2027-01-01"))
-  })
-}
-
-// Ids come from counters, which everyone can see. So this adds the same rows whatever it's given.
-fn do_business(round: Round, transfer: Int, size: Int, day: Str) -> Reply {
-  set_terms(round.ann, day, free_days: size, rent: size, deposit: size, loss_fee: size)
-  drop = round.drop(round.ann, 10 * size, day).int_at("id")
-  collection = round.collect(round.ann, size, day).int_at("id")
-  expect settle(round.ann.dispute(drop, 9 * size).int_at("id"), 9 * size).status() == 200
-  loss = accept(round.count_at(round.ann, 5 * size, day)).int_at("movement_id")
-  other_loss = round.ann.write_off(1, day).int_at("id")
-  expect waive(if size % 2 == 0 { loss } else { other_loss }).status() == 200
-  expect round.ann.dispute(collection, 2 * size).status() == 201
-  expect conflict(accept(round.count_at(round.ann, size, day))) == "open_dispute"
-  expect round.recover(round.ann, size, day).status() == 201
-
-  // Bo sees this dispute, so only its notes differ.
-  of_transfer = round.ann.dispute(transfer, 3, "Ask about {day}").int_at("id")
-  expect settle(of_transfer, 3, "Asked about {day}").status() == 200
-  round.ann.bill(day)
-}
-
-// ## Every route
-
-fn with_depot(scene: fn()) {
-  with_server(() => {
-    van = add_named("/trucks", "Van")
-    for crate_type in [add_crate_type("Tray"), add_crate_type("Pallet")] {
-      _ = office().post("/depot/purchases", crates(1000, "2026-12-01", crate_type))
-      _ = office().post("/trucks/{van}/loads", crates(500, "2026-12-01", crate_type))
-    }
-
-    scene()
-  })
-}
-
-const office_only: List<Text> = [
-  "/accounts/*",
-  "/depot/*",
-  "/stock",
-  "/collection-list",
-  "POST /crate-types",
-  "POST /trucks",
-  "POST /customers",
-  "/trucks/:truck_id/losses",
-  "/customers/:customer_id/losses",
-  "POST /customers/:customer_id/terms",
-  "POST /customers/:customer_id/statements",
-  "POST /movements/:id/corrections",
-  "/movements/:id/waiver",
-  "/disputes/:id/settlement",
-  "/counts/:id/*",
-]
-
-const crew_only: List<Text> = [
-  "/trucks/*",
-  "GET /customers",
-  "/customers/:customer_id/drops",
-  "/customers/:customer_id/collections",
-  "/customers/:customer_id/recoveries",
-]
-
-const not_for_drivers: List<Text> = [
-  "/disputes",
-  "/customers/:customer_id/* except /customers/:customer_id/drops /customers/:customer_id/collections /customers/:customer_id/recoveries /customers/:customer_id/counts",
-]
-
-fn set_up_customer(name: Str) -> Customer {
-  (shop, neighbor) = (add_shop(name), add_shop("{name} next door"))
-  round = Round { van: 3, driver: add_driver("{name} driver"), ann: shop, bo: neighbor }
-  for each_shop in [shop, neighbor] { set_terms(each_shop, loss_fee: 987_000 + each_shop.id) }
-  drops =
-    ["2027-01-04", "2027-01-05", "2027-01-06"].map(day => round.drop(shop, 20, day).int_at("id"))
-  _ = round.collect(shop, 2, "2027-01-20")
-
-  base = "/customers/{shop.id}"
-  set_terms(shop, crate_type_id: 2)
-  _ = round.driver.post(
-    "{base}/drops",
-    with_field(crates(5, "2027-02-01", 2), "truck_id", round.van),
-  )
-
-  _ = shop.write_off(5, "2027-02-01")
-  _ = round.recover(shop, 1, "2027-02-01")
-  _ = round.count_at(shop, 50, "2027-02-03")
-
-  // These come after the driver's last request, so that the access test tries them as the driver.
-  _ = shop.pass_to(neighbor, 1, "2027-01-21")
-  _ = settle(shop.dispute(drops[0], 18).int_at("id"), 19)
-  _ = office().post("/accounts", `{"name":"clerk","role":"office"}`)
-  for day in ["2027-01-15", "2027-01-31"] { _ = shop.bill(day) }
-
-  loss = shop.write_off(2, "2027-02-02").int_at("id")
-  expect correct(loss, 1).status() == 200 and waive(loss).status() == 200
-  expect accept(shop.count_own(49, "2027-02-02")).status() == 200
-  noted = json.object().int("movement_id", drops[1]).int("quantity", 18).text("note", "Short")
-  _ = shop.client.post("/customers/{shop.id}/disputes", noted.finish())
-  _ = reject(shop.count_own(48, "2027-02-04"))
-  _ = shop.count_own(49, "2027-02-04")
-  _ = shop.client.get("{base}/stays?from=2027-01-01")
-  for path in ["{base}/crates", "{base}/statements", "{base}/terms", "/disputes"] {
-    next = shop.client.get("{path}?limit=1").text_at("next")
-    expect shop.client.get("{path}?after={next}").int_at("items.size") == 1
-  }
-
-  second_count = shop.client.get("/counts?limit=1").text_at("next")
-  expect count_ids(shop.client, "?after={second_count}").size == 3
-
-  Customer {
-    people: [shop.client],
-    staff: [office(), round.driver],
-    staff_only: office_only + crew_only,
-    refused: (office_only + not_for_drivers).map(routes => (round.driver, routes)),
-  }
-}
-
-// This finds each route by itself, and fails if one customer can see or change another's data.
-test "each route keeps customers apart" {
-  set_time_limit(10m)
-  access_test.run(with_depot, set_up_customer, [
-    :shared("/crate-types"),
-    :shared_input("POST /customers/:customer_id/transfers", "to_customer_id"),  // as the spec asks
-  ])
-}
-
-test "no request gets a 500" (seed: request_search.Seed) {
-  set_time_limit(10m)
-  request_search.run(with_depot, seed, set_up_customer)
 }

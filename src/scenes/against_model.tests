@@ -1,8 +1,8 @@
 // Drawn histories, on which the server has to agree with the model.
 import random
 import /src/books { Books }
-import /src/model { Crate, Move, Place }
 import /src/main { with_server }
+import /src/model { Crate, Move, Place }
 import /src/scenes { add_crate_type, add_named, correct, start_round }
 
 with main
