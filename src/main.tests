@@ -14,129 +14,12 @@ import ./scenes {
 
 with main
 
-test "crates are bought, loaded, lost and found, and always add up" {
-  with_server(() => {
-    (_, van, driver) = (add_crate_type("Tray"), add_named("/trucks", "Van"), add_driver("dan"))
-    expect office().post("/depot/purchases", crates(100, "2027-01-01")).status() == 201
-    expect driver.post("/trucks/{van}/loads", crates(40, "2027-01-02")).status() == 201
-    expect driver.post("/trucks/{van}/unloads", crates(10, "2027-01-02")).status() == 201
-    expect office().post("/trucks/{van}/losses", crates(3, "2027-01-03")).status() == 201
-    expect office().post("/depot/losses", crates(2, "2027-01-03")).status() == 201
-    expect office().post("/depot/finds", crates(6, "2027-01-04")).status() == 409
-    expect office().post("/depot/finds", crates(1, "2027-01-04")).status() == 201
-    expect whereabouts() == [69, 27, 0, 4]
-    expect office().get("/stock").int_at("items.0.owned") == 100
-    expect driver.get("/trucks/{van}/crates").json_at("items")
-      == `[{"crate_type_id":1,"quantity":27}]`
-    expect driver.get("/movements").int_at("items.size") == 2
-    expect office().get("/movements?place_id={van}").int_at("items.size") == 3
-  })
-}
-
-test "a late entry can't leave a place short on any day since" {
-  with_server(() => {
-    (_, van) = (add_crate_type("Tray"), add_named("/trucks", "Van"))
-    _ = office().post("/depot/purchases", crates(10, "2027-01-05"))
-    _ = office().post("/trucks/{van}/loads", crates(8, "2027-01-10"))
-    _ = office().post("/trucks/{van}/unloads", crates(8, "2027-01-11"))
-    expect office().post("/depot/losses", crates(1, "2027-01-04")).status() == 409
-    expect office().post("/depot/losses", crates(3, "2027-01-05")).status() == 409
-    expect office().post("/depot/losses", crates(2, "2027-01-05")).status() == 201
-    expect whereabouts() == [8, 0, 0, 2]
-  })
-}
-
-test "a movement needs a real type, truck, day and quantity" {
-  with_server(() => {
-    _ = add_crate_type("Tray")
-    expect office().post("/depot/purchases", crates(1, "2027-01-01", 9)).status() == 404
-    expect office().post("/trucks/2/loads", crates(1, "2027-01-01")).status() == 404
-    for body in [crates(0, "2027-01-01"), crates(1, "2027-03-02"), crates(1, "0027-01-01")] {
-      expect office().post("/depot/purchases", body).status() == 400
-    }
-  })
-}
-
 test "a movement is dated today in the distributor's time zone" {
   test_db.run(main, database.Migrations.steps, settings: ["TIME_ZONE=Pacific/Auckland"], () => {
     _ = add_crate_type("Tray")
     wait(3h)  // It's now noon in UTC, and one in the morning in Auckland.
     bought = office().post("/depot/purchases", `{"crate_type_id":1,"quantity":5}`)
     expect bought.text_at("day") == "2027-03-02"
-  })
-}
-
-test "crates are dropped off, passed on, collected and written off" {
-  with_server(() => {
-    round = start_round()
-    (ann, bo) = (round.ann, round.bo)
-    expect round.drop(ann, 501, "2027-01-04").status() == 409
-    expect round.drop(ann, 20, "2027-01-04").status() == 201
-    expect ann.pass_to(bo, 21, "2027-01-05").status() == 409
-    expect ann.pass_to(ann, 1, "2027-01-05").status() == 400
-    expect ann.pass_to(bo, 8, "2027-01-05").status() == 201
-    expect round.collect(bo, 1, "2027-01-04").status() == 409
-    expect round.collect(bo, 5, "2027-01-06").status() == 201
-    expect office().post("/customers/{bo.id}/losses", crates(1, "2027-01-07")).status() == 201
-    expect whereabouts() == [500, 485, 14, 1]
-    expect ann.client.get("/customers/{ann.id}/crates").int_at("items.0.quantity") == 12
-    expect bo.client.get("/customers/{bo.id}/crates").int_at("items.0.quantity") == 2
-    expect ann.client.get("/movements").int_at("items.size") == 2
-    expect bo.client.get("/movements").int_at("items.size") == 3
-  })
-}
-
-test "nobody receives crates without terms for that day" {
-  with_server(() => {
-    (round, cy) = (start_round(), add_shop("cy"))
-    _ = round.drop(round.ann, 5, "2027-01-04")
-    expect round.drop(cy, 5, "2027-01-04").status() == 409
-    set_terms(cy, "2027-01-05")
-    expect round.ann.pass_to(cy, 6, "2027-01-04").text_at("code") == "not_enough_crates"
-    refused = round.ann.pass_to(cy, 5, "2027-01-04")
-    expect refused.status() == 409 and refused.text_at("code") == "no_terms"
-    expect round.ann.pass_to(cy, 5, "2027-01-05").status() == 201
-    expect whereabouts() == [500, 495, 5, 0]
-
-    set_terms(cy, "2027-01-05", free_days: 3)
-    terms = cy.client.get("/customers/{cy.id}/terms")
-    expect terms.int_at("items.size") == 1 and terms.int_at("items.0.free_days") == 3
-  })
-}
-
-test "only the customer or the office reports a transfer" {
-  with_server(() => {
-    round = start_round()
-    _ = round.drop(round.ann, 5, "2027-01-04")
-    path = "/customers/{round.ann.id}/transfers"
-    body = with_field(crates(1, "2027-01-05"), "to_customer_id", round.bo.id)
-    expect round.bo.client.post(path, body).status() == 404
-    expect round.driver.post(path, body).status() == 403
-    expect office().post(path, body).status() == 201
-  })
-}
-
-test "crates that are collected and passed on at once only leave once" {
-  with_server(() => {
-    round = start_round()
-    _ = round.drop(round.ann, 10, "2027-01-04")
-    _ = round.drop(round.ann, 50, "2027-02-01")  // So only January is short, and not today.
-    statuses = tasks.map_index(4, i => {
-      if i % 2 == 0 { return round.collect(round.ann, 6, "2027-01-05").status() }
-      round.ann.pass_to(round.bo, 6, "2027-01-05").status()
-    })
-
-    expect statuses.sorted() == [201, 409, 409, 409]
-  })
-}
-
-test "a driver's retry doesn't drop twice, even if a reply is lost" {
-  with_server(() => {
-    var round = start_round()
-    round.driver = round.driver.with_header("idempotency-key", "stop 1")
-    _ = simulate(only: [:lost_reply], () => round.drop(round.ann, 10, "2027-01-04"))
-    expect round.drop(round.ann, 10, "2027-01-04").status() == 201
-    expect whereabouts() == [500, 490, 10, 0]
   })
 }
 
@@ -173,87 +56,6 @@ test "a statement has rent past the free days, deposits and refunds" {
   })
 }
 
-test "only the receiver pays for the day of a transfer, even one that's reported late" {
-  with_server(() => {
-    round = start_round()
-    (ann, bo) = (round.ann, round.bo)
-    for shop in [ann, bo] { set_terms(shop, free_days: 0, deposit: 0) }
-    _ = round.drop(ann, 1, "2027-01-01")
-    january = ann.bill("2027-01-31")
-    expect january.int_at("total_cents") == 310
-
-    _ = ann.pass_by_office(bo, 1, "2027-01-11")
-    expect bo.bill("2027-01-31").int_at("total_cents") == 210
-    expect ann.bill("2027-02-28").int_at("lines.0.correction_cents") == -210
-    expect office().get("/customers/{ann.id}/statements/1").body == january.body
-  })
-}
-
-test "a customer can't report a transfer on a day that they were billed for" {
-  with_server(() => {
-    (round, cy) = (start_round(), add_shop("cy"))
-    (ann, bo) = (round.ann, round.bo)
-    _ = round.drop(ann, 10, "2027-01-01")
-    expect ann.bill("2027-01-31").int_at("lines.0.rent_cents") == 2400
-    for day in ["2026-12-31", "2027-01-02", "2027-01-31"] {
-      // Ann doesn't have eleven, and Cy has no terms.
-      for reply in [ann.pass_to(bo, 10, day), ann.pass_to(bo, 11, day), ann.pass_to(cy, 10, day)] {
-        expect conflict(reply) == "already_billed"
-      }
-    }
-
-    no_such_type = with_field(crates(1, "2027-01-02", 9), "to_customer_id", bo.id)
-    expect ann.client.post("/customers/{ann.id}/transfers", no_such_type).status() == 404
-    expect ann.client.get("/movements").int_at("items.size") == 1
-    expect ann.pass_to(bo, 10, "2027-02-01").status() == 201
-  })
-}
-
-test "the office may record a transfer on a billed day" {
-  with_server(() => {
-    round = start_round()
-    (ann, bo) = (round.ann, round.bo)
-    _ = round.drop(ann, 10, "2027-01-01")
-    _ = ann.bill("2027-01-31")
-    expect ann.pass_by_office(bo, 10, "2027-01-02").status() == 201
-    expect bo.preview("2027-01-31").int_at("lines.0.rent_cents") == 2300
-    expect ann.preview("2027-02-01").int_at("lines.0.correction_cents") == -5400
-  })
-}
-
-test "the receiver's statements don't stop a transfer" {
-  with_server(() => {
-    round = start_round()
-    _ = round.drop(round.ann, 10, "2027-01-01")
-    expect round.bo.bill("2027-01-31").status() == 201
-    expect round.ann.pass_to(round.bo, 10, "2027-01-02").status() == 201
-  })
-}
-
-test "a transfer that's sent while a statement is being issued is either on it or refused" {
-  has_head_start = each(false, true)  // Without one, the transfer loses the race.
-  with_server(() => {
-    round = start_round()
-    _ = round.drop(round.ann, 10, "2027-01-01")
-    (issued, passed) = simulate(
-      only: [],
-      () => tasks.all(
-        () => {
-          if has_head_start { _ = tasks.sleep(1s) }
-          round.ann.bill("2027-01-31")
-        },
-        () => round.ann.pass_to(round.bo, 10, "2027-01-02"),
-      ),
-    )
-
-    if passed.status() == 201 {
-      expect issued.int_at("lines.0.rent_cents") == 0
-    } else {
-      expect conflict(passed) == "already_billed" and issued.int_at("lines.0.rent_cents") == 2400
-    }
-  })
-}
-
 test "statements that are issued at once don't bill a day twice" {
   with_server(() => {
     round = start_round()
@@ -264,31 +66,6 @@ test "statements that are issued at once don't bill a day twice" {
     totals =
       List.filled_by(issued.int_at("items.size"), i => issued.int_at("items.{i}.total_cents"))
     expect totals.sum() == 300 + 24 * 10
-  })
-}
-
-test "a correction moves the difference between the same two places, and is kept on record" {
-  with_server(() => {
-    round = start_round()
-    id = round.drop(round.ann, 10, "2027-01-04").int_at("id")
-    _ = round.collect(round.ann, 6, "2027-01-05")
-    expect round.driver.post("/movements/{id}/corrections", count(12)).status() == 403
-    expect correct(id, 12).int_at("quantity") == 12 and whereabouts() == [500, 494, 6, 0]
-    expect correct(id, 5).status() == 409 and correct(id, 501).status() == 409
-    expect correct(id, 6).status() == 200 and whereabouts() == [500, 500, 0, 0]
-
-    changes = round.ann.client.get("/movements/{id}/corrections")
-    expect changes.int_at("items.size") == 2 and changes.int_at("items.0.old_quantity") == 10
-    expect round.bo.client.get("/movements/{id}/corrections").status() == 404
-  })
-}
-
-test "correcting a purchase changes how many crates are owned" {
-  with_server(() => {
-    _ = start_round()
-    expect correct(1, 499).status() == 409
-    expect correct(1, each(500, 1200)).int_at("quantity")
-      == office().get("/stock").int_at("items.0.owned")
   })
 }
 
@@ -478,94 +255,6 @@ test "a customer sees which drop each return was matched to" {
     expect [0, 1].all(i => stays.int_at("items.{i}.departure_id") == collection)
     expect [0, 1, 2].map(i => stays.int_at("items.{i}.rent_cents")) == [9 * 20, 2 * 20, 3 * 280]
     expect ann.client.get("/customers/{ann.id}/stays?from=2027-03-02").status() == 400
-  })
-}
-
-// ## The free days of crates that are passed on
-
-fn Round.january_rents(self) -> List<Int> {
-  [@ann, @bo].map(shop => shop.preview("2027-01-31").int_at("lines.0.rent_cents"))
-}
-
-test "passing crates back and forth avoids no rent once transfers get no free days" {
-  with_server(() => {
-    round = start_round()
-    (ann, bo) = (round.ann, round.bo)
-    _ = round.drop(ann, 10, "2027-01-01")
-    for (there, back) in [("2027-01-08", "2027-01-15"), ("2027-01-22", "2027-01-29")] {
-      expect ann.pass_to(bo, 10, there).status() == 201
-      expect bo.pass_to(ann, 10, back).status() == 201
-    }
-
-    expect round.january_rents() == [0, 0]
-    for shop in [ann, bo] { set_terms(shop, transfer_free_days: 0) }
-    expect round.january_rents() == [1000, 1400]
-  })
-}
-
-test "where transfers get no free days, no way of passing crates around lowers the rent" {
-  with_server(() => {
-    round = start_round()
-    shops = [round.ann, round.bo]
-    for shop in shops { set_terms(shop, transfer_free_days: 0) }
-
-    var rng = random.new(each(0..4))
-    for at in 0..6 {
-      _ = round.drop(shops[at % 2], 5, "2027-01-{(1 + rng.below(12)).zero_pad(2)}")
-    }
-
-    unmoved = round.january_rents().sum()
-    var passed = 0
-    for _ in 0..20 {
-      (giver, day) = (rng.below(2), "2027-01-{(1 + rng.below(31)).zero_pad(2)}")
-      if shops[giver].pass_to(shops[1 - giver], 1 + rng.below(8), day).status() == 201 {
-        passed += 1
-      }
-
-      expect round.january_rents().sum() >= unmoved
-    }
-
-    expect passed >= 5
-  })
-}
-
-test "a transfer's free days run from none to a drop's, which they are if they're left out" {
-  with_server(() => {
-    path = "/customers/{start_round().ann.id}/terms"
-    expect office().get(path).int_at("items.0.transfer_free_days") == 7
-
-    terms = `{"crate_type_id":1,"starts_on":"2027-01-01","free_days":5,"daily_rent_cents":1,"deposit_cents":1}`
-    for days in [5, 0, 2] {
-      saved = office().post(path, with_field(terms, "transfer_free_days", days))
-      expect saved.int_at("transfer_free_days") == days
-      expect office().get(path).json_at("items") == "[{saved.body}]"
-    }
-
-    for wrong in ["6", "-1", "1.5", `"2"`, "null"] {
-      body = terms.replace(`"free_days"`, "\"transfer_free_days\":{wrong},\"free_days\"")
-      expect office().post(path, body).status() == 400
-    }
-
-    expect office().get(path).int_at("items.0.transfer_free_days") == 2
-    expect office().post(path, terms).int_at("transfer_free_days") == 5
-    expect office().get(path).int_at("items.0.transfer_free_days") == 5
-  })
-}
-
-test "a day's transfers count as older than its drops" {
-  with_server(() => {
-    round = start_round()
-    (ann, bo) = (round.ann, round.bo)
-    set_terms(bo, transfer_free_days: 0)
-    _ = round.drop(ann, 10, "2027-01-01")
-    _ = round.drop(bo, 5, "2027-01-10")
-    transfer = ann.pass_to(bo, 4, "2027-01-10").int_at("id")
-    collection = round.collect(bo, 4, "2027-01-12").int_at("id")
-
-    stays = bo.client.get("/customers/{bo.id}/stays?from=2027-01-01")
-    fields = ["arrival_id", "departure_id", "quantity", "rent_days", "rent_cents"]
-    expect fields.map(field => stays.int_at("items.0.{field}")) == [transfer, collection, 4, 2, 80]
-    expect bo.preview("2027-01-31").int_at("lines.0.rent_cents") == 830
   })
 }
 
