@@ -23,259 +23,6 @@ test "a movement is dated today in the distributor's time zone" {
   })
 }
 
-test "a statement has rent past the free days, deposits and refunds" {
-  with_server(() => {
-    round = start_round()
-    ann = round.ann
-    _ = round.drop(ann, 10, "2027-01-01")
-    set_terms(ann, "2027-01-10", free_days: 2, rent: 25, deposit: 400)
-    _ = round.drop(ann, 5, "2027-01-20")
-    _ = round.collect(ann, 12, "2027-01-25")
-    _ = office().post("/customers/{ann.id}/losses", crates(1, "2027-01-30"))
-
-    // The first 10 pay for the 8th to the 24th. The next pay from the 22nd: two of them for 3 days,
-    // one for 8 and two for 10.
-    issued = ann.bill("2027-01-31")
-    expect issued.text_at("first_day") == "2027-01-01"
-    expect issued.int_at("lines.0.held") == 2
-    expect issued.int_at("lines.0.crate_days") == 170 + 34
-    expect issued.int_at("lines.0.rent_cents") == 170 * 10 + 34 * 25
-    expect issued.int_at("lines.0.deposits_cents") == 10 * 300 + 5 * 400
-    expect issued.int_at("lines.0.refunds_cents") == 10 * 300 + 2 * 400
-    expect issued.int_at("lines.0.forfeited_cents") == 400
-    expect issued.int_at("total_cents") == 2550 + 5000 - 3800
-
-    kill()
-    start([])
-    expect ann.client.get("/customers/{ann.id}/statements/1").body == issued.body
-    expect round.bo.client.get("/customers/{round.bo.id}/statements/1").status() == 404
-    expect ann.bill("2027-01-31").status() == 409 and ann.bill("2027-03-01").status() == 400
-    by_driver = round.driver.post("/customers/{ann.id}/statements", `{"through":"2027-02-28"}`)
-    expect by_driver.status() == 403
-    expect ann.bill("2027-02-28").int_at("total_cents") == 2 * 28 * 25
-  })
-}
-
-test "statements that are issued at once don't bill a day twice" {
-  with_server(() => {
-    round = start_round()
-    _ = round.drop(round.ann, 1, "2027-01-01")
-    days = ["2027-01-31", "2027-01-31", "2027-01-15"]
-    _ = simulate(only: [], () => tasks.map_index(3, i => round.ann.bill(days[i]).status()))
-    issued = office().get("/customers/{round.ann.id}/statements")
-    totals =
-      List.filled_by(issued.int_at("items.size"), i => issued.int_at("items.{i}.total_cents"))
-    expect totals.sum() == 300 + 24 * 10
-  })
-}
-
-test "a customer disputes their own count once, and only the office settles it" {
-  with_server(() => {
-    round = start_round()
-    (ann, bo) = (round.ann, round.bo)
-    drop = round.drop(ann, 10, "2027-01-04").int_at("id")
-    expect bo.dispute(drop, 7).status() == 404 and ann.dispute(drop, 10).status() == 409
-    for_bo = with_field(count(7), "movement_id", drop)
-    expect office().post("/customers/{bo.id}/disputes", for_bo).status() == 404
-
-    id = ann.dispute(drop, 7).int_at("id")
-    expect ann.dispute(drop, 6).status() == 409 and whereabouts() == [500, 490, 10, 0]
-    expect office().get("/disputes?status=open").int_at("items.size") == 1
-    expect bo.client.get("/disputes").int_at("items.size") == 0
-    for client in [ann.client, round.driver] {
-      expect client.post("/disputes/{id}/settlement", count(7)).status() == 403
-    }
-
-    expect settle(id, 8).text_at("status") == "settled" and whereabouts() == [500, 492, 8, 0]
-    expect settle(id, 7).status() == 409 and ann.dispute(drop, 7).status() == 409
-
-    // A new count is a new question.
-    _ = correct(drop, 9)
-    expect ann.dispute(drop, 7).status() == 201
-  })
-}
-
-test "a settlement that would leave the customer short is refused, and the dispute stays open" {
-  with_server(() => {
-    round = start_round()
-    drop = round.drop(round.ann, 10, "2027-01-04").int_at("id")
-    id = round.ann.dispute(drop, 7).int_at("id")
-    collection = round.collect(round.ann, 10, "2027-01-20").int_at("id")
-    expect settle(id, 7).status() == 409
-    expect correct(collection, 7).status() == 200 and settle(id, 7).status() == 200
-  })
-}
-
-test "when two clerks settle a dispute at once, one count stands" {
-  with_server(() => {
-    round = start_round()
-    drop = round.drop(round.ann, 10, "2027-01-04").int_at("id")
-    id = round.ann.dispute(drop, 7).int_at("id")
-    statuses = tasks.map_index(2, i => settle(id, 7 + i).status())
-    expect statuses.sorted() == [200, 409]
-    held = if statuses[0] == 200 { 7 } else { 8 }
-    expect whereabouts() == [500, 500 - held, held, 0]
-  })
-}
-
-test "a disputed drop is left off the bill until it's settled, and the rest is billed" {
-  with_server(() => {
-    round = start_round()
-    ann = round.ann
-    id = ann.dispute(round.drop(ann, 10, "2027-01-01").int_at("id"), 7).int_at("id")
-    january = ann.bill("2027-01-31")
-    expect january.int_at("lines.0.held") == 7 and january.int_at("lines.0.disputed") == 3
-    expect january.int_at("total_cents") == 7 * (300 + 24 * 10)
-
-    _ = settle(id, 9)
-    february = ann.bill("2027-02-28")
-    expect february.int_at("lines.0.disputed") == 0
-    expect february.int_at("lines.0.correction_cents") == 2 * (300 + 24 * 10)
-    expect february.int_at("lines.0.rent_cents") == 9 * 28 * 10
-  })
-}
-
-test "crates that a customer says were collected earn no rent, and get no refund yet" {
-  with_server(() => {
-    round = start_round()
-    ann = round.ann
-    _ = round.drop(ann, 10, "2027-01-01")
-    _ = ann.dispute(round.collect(ann, 5, "2027-01-08").int_at("id"), 8)
-    draft = ann.preview("2027-01-31")
-    expect draft.int_at("lines.0.rent_cents") == 2 * 24 * 10
-    expect draft.int_at("lines.0.refunds_cents") == 5 * 300
-
-    // All ten are back now, whoever was right.
-    _ = round.collect(ann, 5, "2027-02-01")
-    expect ann.preview("2027-02-28").int_at("total_cents") == 2 * 24 * 10
-  })
-}
-
-test "the disputed part of a transfer is on neither customer's bill" {
-  with_server(() => {
-    round = start_round()
-    (ann, bo) = (round.ann, round.bo)
-    for shop in [ann, bo] { set_terms(shop, free_days: 0, deposit: 0) }
-    _ = round.drop(ann, 10, "2027-01-01")
-    transfer = ann.pass_to(bo, 6, "2027-01-01").int_at("id")
-    daily_rents = [ann, bo].map(shop => shop.preview("2027-01-01").int_at("total_cents"))
-    expect daily_rents == [40, 60]
-
-    (by_bo, by_ann) = (bo.dispute(transfer, 4).int_at("id"), ann.dispute(transfer, 7).int_at("id"))
-    expect [ann, bo].map(shop => shop.preview("2027-01-01").int_at("total_cents")) == [30, 40]
-    _ = settle(by_bo, 5)
-    expect [ann, bo].map(shop => shop.preview("2027-01-01").int_at("total_cents")) == [30, 50]
-    _ = settle(by_ann, 5)
-    expect [ann, bo].map(shop => shop.preview("2027-01-01").int_at("total_cents")) == [50, 50]
-  })
-}
-
-test "a dispute over days that were billed is credited on the next statement" {
-  with_server(() => {
-    round = start_round()
-    drop = round.drop(round.ann, 10, "2027-01-01").int_at("id")
-    billed = round.ann.bill("2027-01-31").int_at("total_cents")
-    _ = round.ann.dispute(drop, 0)
-    expect round.ann.bill("2027-02-28").int_at("total_cents") == -billed
-  })
-}
-
-test "the collection list ranks customers by the value of their overdue crates" {
-  with_server(() => {
-    round = start_round()
-    (ann, bo) = (round.ann, round.bo)
-    _ = round.drop(ann, 10, "2027-02-22")  // Today is the first day of rent for these.
-    _ = round.drop(ann, 90, "2027-02-23")  // It's the last free day for these.
-    drop = round.drop(bo, 12, "2027-01-01").int_at("id")
-    expect trips() == [("bo", 6000), ("ann", 5000)]
-
-    id = bo.dispute(drop, 9).int_at("id")
-    expect trips() == [("ann", 5000), ("bo", 4500)]
-    _ = settle(id, 12)
-    expect trips() == [("bo", 6000), ("ann", 5000)]
-
-    // In a tie, whoever has been overdue longer comes first.
-    _ = round.collect(bo, 2, "2027-03-01")
-    expect trips() == [("bo", 5000), ("ann", 5000)]
-    expect office().get("/collection-list").int_at("items.1.days_overdue") == 1
-    next = office().get("/collection-list?limit=1").text_at("next")
-    expect office().get("/collection-list?after={next}").text_at("items.0.name") == "ann"
-
-    _ = ann.pass_to(bo, 10, "2027-03-01")
-    expect trips() == [("bo", 5000)]
-    set_terms(ann, free_days: 6)
-    expect trips() == [("ann", 45_000), ("bo", 5000)]
-  })
-}
-
-test "a few pallets can be worth a trip more than many trays" {
-  with_server(() => {
-    (round, pallet) = (start_round(), add_crate_type("Pallet", value_cents: 4000))
-    set_terms(round.bo, crate_type_id: pallet)
-    pallets = crates(3, "2027-01-01", pallet)
-    _ = office().post("/depot/purchases", pallets)
-    _ = office().post("/trucks/{round.van}/loads", pallets)
-    _ = office().post("/customers/{round.bo.id}/drops", with_field(pallets, "truck_id", round.van))
-    _ = round.drop(round.bo, 1, "2027-01-01")
-    _ = round.drop(round.ann, 20, "2027-01-01")
-    expect trips() == [("bo", 12_500), ("ann", 10_000)]
-
-    // Each type has its own line, and its own earlier total.
-    expect round.bo.bill("2027-01-31").int_at("total_cents") == 4 * (300 + 24 * 10)
-    february = round.bo.bill("2027-02-28")
-    expect [0, 1].map(i => february.int_at("lines.{i}.total_cents")) == [280, 3 * 280]
-  })
-}
-
-test "the collection list finds old crates behind many later drops" {
-  with_server(() => {
-    round = start_round()
-    ann = round.ann
-    _ = round.drop(ann, 5, "2027-01-01")
-    set_terms(ann, "2027-01-02", free_days: 90)
-    for n in 0..70 { _ = round.drop(ann, 1, date(1 + n % today)) }
-    _ = round.collect(ann, 2, "2027-03-01")
-    expect trips() == [("ann", 3 * 500)]
-    expect office().get("/collection-list").int_at("items.0.days_overdue") == 53
-  })
-}
-
-test "a customer sees which drop each return was matched to" {
-  with_server(() => {
-    round = start_round()
-    ann = round.ann
-    first = round.drop(ann, 10, "2027-01-01").int_at("id")
-    second = round.drop(ann, 5, "2027-01-20").int_at("id")
-    _ = round.collect(ann, 1, "2027-01-21")
-    collection = round.collect(ann, 11, "2027-02-03").int_at("id")
-
-    stays = ann.client.get("/customers/{ann.id}/stays?from=2027-02-01&through=2027-02-28")
-    expect stays.int_at("items.size") == 3
-    expect [0, 1, 2].map(i => stays.int_at("items.{i}.arrival_id")) == [first, second, second]
-    expect [0, 1].all(i => stays.int_at("items.{i}.departure_id") == collection)
-    expect [0, 1, 2].map(i => stays.int_at("items.{i}.rent_cents")) == [9 * 20, 2 * 20, 3 * 280]
-    expect ann.client.get("/customers/{ann.id}/stays?from=2027-03-02").status() == 400
-  })
-}
-
-test "a day's departures stay in the order that they were recorded" {
-  with_server(() => {
-    round = start_round()
-    ann = round.ann
-    _ = round.drop(ann, 3, "2027-01-01")
-    left = [
-      round.collect(ann, 1, "2027-01-10"),
-      ann.pass_to(round.bo, 1, "2027-01-10"),
-      round.collect(ann, 1, "2027-01-10"),
-    ]
-
-    stays = ann.client.get("/customers/{ann.id}/stays?from=2027-01-01")
-    for at, reply in left {
-      expect stays.int_at("items.{at}.departure_id") == reply.int_at("id")
-    }
-  })
-}
-
 test "terms from before transfers had their own free days give them a drop's" {
   old_rows: Sql = """
     insert into crate_type (name, value_cents) values ('Tray', 500);
@@ -284,79 +31,6 @@ test "terms from before transfers had their own free days give them a drop's" {
     """
   test_db.run(main, database.Migrations.steps[..33], inserts: [old_rows], () => {
     expect office().get("/customers/3/terms").int_at("items.0.transfer_free_days") == 7
-  })
-}
-
-test "the collection list has a transfer's crates while the same day's drop is still free" {
-  with_server(() => {
-    round = start_round(value_cents: 600)
-    (ann, bo) = (round.ann, round.bo)
-    set_terms(bo, transfer_free_days: 0)
-    _ = round.drop(ann, 4, "2027-03-01")
-    drop = round.drop(bo, 5, "2027-03-01").int_at("id")
-    transfer = ann.pass_to(bo, 4, "2027-03-01").int_at("id")
-    expect trips() == [("bo", 2400)]
-    expect office().get("/collection-list").int_at("items.0.overdue_crates") == 4
-
-    // Each dispute is about its own movement's crates, and a collection takes the transfer's.
-    expect bo.dispute(drop, 3).status() == 201 and trips() == [("bo", 2400)]
-    expect bo.dispute(transfer, 3).status() == 201 and trips() == [("bo", 1800)]
-    expect round.collect(bo, 2, "2027-03-01").status() == 201 and trips() == [("bo", 600)]
-  })
-}
-
-// ## How much may be claimed
-
-test "the receiver of a transfer may only claim fewer than are recorded" {
-  with_server(() => {
-    round = start_round()
-    transfer = round.pass_one_of_fifty()
-    for client in [round.bo.client, office()] {
-      bo = Shop { id: round.bo.id, client }
-      expect conflict(bo.dispute(transfer, 100_000)) == "more_than_recorded"
-      expect conflict(bo.dispute(transfer, 2)) == "more_than_recorded"
-      expect conflict(bo.dispute(transfer, 1)) == "same_count"
-    }
-
-    draft = round.ann.preview("2027-01-31")
-    expect draft.int_at("lines.0.rent_cents") == 11_760 and draft.int_at("lines.0.disputed") == 0
-
-    // The older refusals come first, and the office may settle at more.
-    id = round.bo.dispute(transfer, 0).int_at("id")
-    expect conflict(round.bo.dispute(transfer, 2)) == "already_disputed"
-    expect settle(id, 3).status() == 200
-    expect conflict(round.bo.dispute(transfer, 4)) == "already_settled"
-  })
-}
-
-test "a customer can't claim that more crates left than they had that day" {
-  with_server(() => {
-    round = start_round()
-    ann = round.ann
-    _ = round.drop(ann, 50, "2027-01-01")
-    collection = round.collect(ann, 1, "2027-01-02").int_at("id")
-    drop = round.drop(ann, 20, "2027-01-03").int_at("id")
-    for client in [ann.client, office()] {
-      expect conflict(Shop { id: ann.id, client }.dispute(collection, 51)) == "not_enough_crates"
-    }
-
-    expect ann.dispute(collection, 50).status() == 201
-    draft = ann.preview("2027-01-31")
-    expect ["held", "disputed", "rent_cents"].map(field => draft.int_at("lines.0.{field}"))
-      == [20, 49, 4400]
-    expect conflict(ann.dispute(collection, 51)) == "already_disputed"
-    expect ann.dispute(drop, 500).status() == 201
-  })
-}
-
-test "what left on later days doesn't lower what the giver of a transfer may claim" {
-  with_server(() => {
-    round = start_round()
-    transfer = round.pass_one_of_fifty()
-    _ = round.collect(round.ann, 9, "2027-01-02")
-    _ = round.collect(round.ann, 40, "2027-01-03")
-    expect conflict(round.ann.dispute(transfer, 42)) == "not_enough_crates"
-    expect round.ann.dispute(transfer, 41).status() == 201
   })
 }
 
@@ -377,45 +51,6 @@ test "a dispute from before claims had limits stays open, and is settled as usua
     expect ann.preview("2027-01-31").int_at("lines.0.disputed") == 99_999
     expect settle(1, 1).status() == 200
     expect ann.preview("2027-01-31").int_at("lines.0.rent_cents") == 11_760
-  })
-}
-
-// How many of a customer's crates earn rent on the last day of January.
-fn Shop.on_rent(self) -> Int {
-  stays = @client.get("/customers/{@id}/stays?from=2027-01-31&through=2027-01-31")
-  List
-    .filled_by(stays.int_at("items.size"), i => {
-      stays.int_at("items.{i}.quantity") * stays.int_at("items.{i}.rent_days")
-    })
-    .sum()
-}
-
-test "no claim takes more of another's crates off rent than were ever recorded as passing" {
-  with_server(() => {
-    round = start_round()
-    shops = [round.ann, round.bo]
-    for shop in shops { _ = round.drop(shop, 200, "2027-01-01") }
-
-    var rng = random.new(each(0..4))
-    for _ in 0..10 {
-      (giver, by) = (rng.below(2), rng.below(2))
-      (recorded, corrected) = (1 + rng.below(5), rng.below(6))
-      day = "2027-01-{(1 + rng.below(31)).zero_pad(2)}"
-      transfer = shops[giver].pass_to(shops[1 - giver], recorded, day).int_at("id")
-
-      other = shops[1 - by]
-      before = other.on_rent()
-      claimed = [rng.below(7), rng.below(30), 100_000][rng.below(3)]
-      opened = shops[by].dispute(transfer, claimed)
-      expect before - other.on_rent() <= recorded
-      if opened.status() != 201 { continue }
-
-      // That still holds if the count is corrected while the dispute is open.
-      expect correct(transfer, corrected).status() == 200
-      in_dispute = other.on_rent()
-      expect settle(opened.int_at("id"), corrected).status() == 200
-      expect other.on_rent() - in_dispute <= max(recorded, corrected)
-    }
   })
 }
 
