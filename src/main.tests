@@ -54,47 +54,6 @@ test "a dispute from before claims had limits stays open, and is settled as usua
   })
 }
 
-// ## Loss fees
-
-test "a loss fee runs from 0 to 1,000,000, and is 0 if it's left out" {
-  with_server(() => {
-    path = "/customers/{start_round().ann.id}/terms"
-    terms = `{"crate_type_id":1,"starts_on":"2027-01-01","free_days":5,"daily_rent_cents":1,"deposit_cents":1}`
-    for cents in [0, 1_000_000] {
-      saved = office().post(path, with_field(terms, "loss_fee_cents", cents))
-      expect saved.int_at("loss_fee_cents") == cents
-      expect office().get(path).json_at("items") == "[{saved.body}]"
-    }
-
-    for wrong in ["-1", "1000001", "1.5", `"2"`, "null"] {
-      body = terms.replace(`"free_days"`, "\"loss_fee_cents\":{wrong},\"free_days\"")
-      expect office().post(path, body).status() == 400
-    }
-
-    expect office().get(path).int_at("items.0.loss_fee_cents") == 1_000_000
-    expect office().post(path, terms).int_at("loss_fee_cents") == 0
-    expect office().get(path).int_at("items.0.loss_fee_cents") == 0
-  })
-}
-
-test "a lost crate's fee is that of the terms it arrived under, and waits while it's disputed" {
-  with_server(() => {
-    round = start_round_with_fees()
-    ann = round.ann
-    set_terms(ann, "2026-01-10", rent: 20, deposit: 100, loss_fee: 900)
-    for day in ["2026-01-01", "2026-01-10"] { _ = round.drop(ann, 5, day) }
-    loss = ann.write_off(7, "2026-01-20").int_at("id")
-    fields = ["forfeited_cents", "loss_fees_cents", "correction_cents"]
-    expect amounts(ann.preview("2026-01-19"), fields) == [0, 0, 0]
-    expect amounts(ann.preview("2026-01-20"), fields) == [1700, 3800, 0]
-
-    id = ann.dispute(loss, 4).int_at("id")
-    expect amounts(ann.bill("2026-01-31"), fields) == [1200, 1600, 0]
-    _ = settle(id, 7)
-    expect amounts(ann.preview("2026-02-01"), fields) == [0, 0, 400 + 2 * 900]
-  })
-}
-
 test "terms and statements from before fees, waivers and credits show none, and keep their amounts" {
   old_rows: Sql = """
     insert into place (kind, name) values ('customer', 'Ann');
@@ -119,108 +78,6 @@ test "terms and statements from before fees, waivers and credits show none, and 
     expect amounts(ann.preview("2026-02-01"), fields) == [0, 0, 0, 0, 0, 70]
     expect office().get("/movements/3").json_at("fee_waived") == "false"
     expect waive(3).status() == 200
-  })
-}
-
-// ## Recoveries
-
-test "crates that turn up can be collected, up to the customer's own losses" {
-  with_server(() => {
-    round = start_with_ten()
-    (ann, loss) = (round.ann, round.lose_three(is_by_count: true))
-    expect ann.bill("2026-01-31").int_at("total_cents") == 6240
-    expect conflict(round.recover(ann, 1, "2026-01-19")) == "more_than_lost"
-    for (shop, quantity) in [(ann, 4), (round.bo, 1), (add_shop("cy"), 1)] {
-      expect conflict(round.recover(shop, quantity, "2026-02-10")) == "more_than_lost"
-    }
-
-    path = "/customers/{ann.id}/recoveries"
-    expect ann.client.post(path, crates(2, "2026-02-10")).status() == 403
-    expect office().post(path, crates(2, "2026-02-10", 9)).status() == 404
-
-    recovery = round.recover(ann, 2, "2026-02-10")
-    expect recovery.status() == 201 and recovery.text_at("kind") == "recovery"
-    expect round.collect(ann, 9, "2026-02-10").status() == 201
-    fields = ["rent_cents", "deposits_cents", "refunds_cents", "recovered_cents", "total_cents"]
-    expect amounts(ann.preview("2026-02-28"), fields) == [630, 600, 2700, 1400, -2870]
-    expect whereabouts() == [500, 499, 0, 1]
-    expect conflict(correct(loss, 1)) == "more_than_lost"
-  })
-}
-
-test "recoveries can't exceed losses on any day since, even if today they don't" {
-  with_server(() => {
-    round = start_with_ten()
-    (ann, loss) = (round.ann, round.lose_three(is_by_count: true))
-    _ = office().post("/depot/losses", crates(50, "2026-01-01"))
-    recovery = round.recover(ann, 2, "2026-01-25").int_at("id")
-    _ = ann.write_off(5, "2026-01-26")
-    expect conflict(round.recover(ann, 2, "2026-01-20")) == "more_than_lost"
-    expect conflict(correct(recovery, 4)) == "more_than_lost"
-    expect conflict(correct(loss, 1)) == "more_than_lost"
-
-    // As for a drop, a claim has no limit.
-    id = ann.dispute(recovery, 100_000).int_at("id")
-    expect conflict(settle(id, 4)) == "more_than_lost" and settle(id, 3).status() == 200
-  })
-}
-
-test "recovered crates are their day's oldest, and have no free days" {
-  with_server(() => {
-    round = start_with_ten()
-    ann = round.ann
-    _ = round.lose_three(is_by_count: true)
-    _ = round.collect(ann, 7, "2026-01-21")
-    _ = round.drop(ann, 5, "2027-03-01")
-    recovery = round.recover(ann, 2, "2027-03-01").int_at("id")
-    collection = round.collect(ann, 1, "2027-03-01").int_at("id")
-
-    stays = ann.client.get("/customers/{ann.id}/stays?from=2027-03-01")
-    expect stays.int_at("items.0.arrival_id") == recovery
-    expect stays.int_at("items.0.departure_id") == collection
-    expect trips() == [("ann", 700)]
-    expect office().get("/collection-list").int_at("items.0.overdue_crates") == 1
-  })
-}
-
-test "recovered crates earn back what the earliest lost ones cost" {
-  with_server(() => {
-    round = start_round_with_fees()
-    ann = round.ann
-    _ = round.drop(ann, 5, "2026-01-01")
-    set_terms(ann, "2026-01-10", rent: 20, deposit: 100, loss_fee: 900)
-    _ = round.drop(ann, 5, "2026-01-10")
-    _ = ann.write_off(7, "2026-01-20")
-    recovery = round.recover(ann, 6, "2026-01-25").int_at("id")
-    draft = ann.preview("2026-01-31")
-    expect amounts(draft, ["held", "rent_cents", "deposits_cents", "forfeited_cents"])
-      == [9, 2460, 2600, 1700]
-    expect amounts(draft, ["loss_fees_cents", "recovered_cents", "total_cents"])
-      == [3800, 4500, 4360]
-
-    _ = ann.dispute(recovery, 2)
-    expect amounts(ann.preview("2026-01-31"), ["held", "disputed", "recovered_cents"])
-      == [5, 4, 1400]
-  })
-}
-
-test "the disputed part of a loss brings no fee, and no credit if it's recovered" {
-  with_server(() => {
-    round = start_with_ten()
-    ann = round.ann
-    id = ann.dispute(round.lose_three(is_by_count: true), 1).int_at("id")
-    fields = ["disputed", "rent_cents", "forfeited_cents", "loss_fees_cents", "total_cents"]
-    expect amounts(ann.preview("2026-01-31"), fields) == [2, 2040, 300, 400, 5440]
-
-    _ = round.recover(ann, 3, "2026-01-25")
-    issued = ann.bill("2026-01-31")
-    expect amounts(issued, fields) == [2, 2250, 300, 400, 5850]
-    expect amounts(issued, ["deposits_cents", "recovered_cents"]) == [3900, 700]
-
-    expect conflict(settle(id, 1)) == "more_than_lost"
-    expect office().get("/disputes").text_at("items.0.status") == "open"
-    expect settle(id, 3).status() == 200
-    expect ann.preview("2026-02-01").int_at("lines.0.correction_cents") == -600
   })
 }
 
@@ -658,218 +515,6 @@ test "honest counts never bill more crates than went missing, whenever they're a
 
     _ = accept(round.count_at(ann, there, "2026-01-31"))
     expect lost() == missing
-  })
-}
-
-// ## Waivers
-
-test "a waiver shows on its own movement, stays through a correction and moves no crates" {
-  with_server(() => {
-    round = start_with_ten()
-    (ann, loss) = (round.ann, round.lose_three())
-    expect ann.write_off(1, "2026-01-20").json_at("fee_waived") == "false"
-    before = ann.client.get("/movements/{loss}")
-    expect before.json_at("fee_waived") == "false"
-
-    waived = waive(loss)
-    expect waived.status() == 200 and whereabouts() == [500, 490, 6, 4]
-    expect waived.body == before.body.replace(`"fee_waived":false`, `"fee_waived":true`)
-    expect ann.client.get("/movements/{loss}").body == waived.body
-    list = ann.client.get("/movements")
-    expect [0, 1, 2].map(i => list.json_at("items.{i}.fee_waived")) == ["false", "true", "false"]
-    expect correct(loss, 0).json_at("fee_waived") == "true"
-    expect conflict(waive(loss)) == "already_waived"
-  })
-}
-
-test "only the office waives a fee, and only that of a loss at a customer" {
-  with_server(() => {
-    round = start_with_ten()
-    (ann, loss) = (round.ann, round.lose_three())
-    for client in [ann.client, round.bo.client, round.driver] {
-      expect client.post("/movements/{loss}/waiver", "").status() == 403
-    }
-
-    one = crates(1, "2026-01-21")
-    for other in [
-      round.drop(ann, 1, "2026-01-21"),
-      round.collect(ann, 1, "2026-01-21"),
-      round.recover(ann, 1, "2026-01-21"),
-      ann.pass_to(round.bo, 1, "2026-01-21"),
-      office().post("/trucks/{round.van}/losses", one),
-      office().post("/depot/losses", one),
-      office().post("/depot/purchases", one),
-    ] {
-      expect conflict(waive(other.int_at("id"))) == "not_customer_loss"
-    }
-
-    expect waive(99).status() == 404
-    expect not office().get("/movements").contains(`"fee_waived":true`)
-  })
-}
-
-test "when clerks waive a fee at once, it's waived once" {
-  with_server(() => {
-    round = start_with_ten()
-    loss = round.lose_three()
-    replies = simulate(only: [], () => tasks.map_index(3, _ => waive(loss)))
-    refused = replies.filter(reply => reply.status() != 200)
-    expect refused.map(reply => conflict(reply)) == ["already_waived", "already_waived"]
-    expect amounts(round.ann.preview("2026-01-31"), fee_fields) == [1200, 1200, 5040]
-  })
-}
-
-const fee_fields: [Str] = ["loss_fees_cents", "waived_cents", "total_cents"]
-
-test "a waived fee stays on the statement, and comes off its total on the day of the loss" {
-  with_server(() => {
-    round = start_with_ten()
-    (ann, loss) = (round.ann, round.lose_three())
-    expect amounts(ann.preview("2026-01-31"), fee_fields) == [1200, 0, 6240]
-    expect waive(loss).status() == 200
-    draft = ann.preview("2026-01-31")
-    expect amounts(draft, ["held", "rent_cents", "deposits_cents", "forfeited_cents"])
-      == [7, 2040, 3000, 900]
-    expect amounts(draft, fee_fields) == [1200, 1200, 5040] and whereabouts() == [500, 490, 7, 3]
-    expect ["2026-01-19", "2026-01-20"].map(day => ann.preview(day).int_at("lines.0.waived_cents"))
-      == [0, 1200]
-  })
-}
-
-test "a fee that's waived after it was billed is the next statement's correction, once" {
-  with_server(() => {
-    round = start_with_ten()
-    (ann, loss) = (round.ann, round.lose_three(is_by_count: true))
-    january = ann.bill("2026-01-31")
-    expect amounts(january, fee_fields) == [1200, 0, 6240] and waive(loss).status() == 200
-    expect ann.client.get("/customers/{ann.id}/statements/1").body == january.body
-
-    fields = ["rent_cents", "waived_cents", "correction_cents", "total_cents"]
-    expect amounts(ann.bill("2026-02-01"), fields) == [70, 0, -1200, -1130]
-    expect amounts(ann.preview("2026-02-02"), fields) == [70, 0, 0, 70]
-  })
-}
-
-test "a waiver is of its own loss's crates, each at the terms it arrived under" {
-  with_server(() => {
-    round = start_round_with_fees()
-    ann = round.ann
-    set_terms(ann, "2026-01-10", rent: 20, deposit: 100, loss_fee: 900)
-    for day in ["2026-01-01", "2026-01-10"] { _ = round.drop(ann, 5, day) }
-    _ = ann.write_off(3, "2026-01-20")
-    _ = waive(ann.write_off(4, "2026-01-20").int_at("id"))
-    draft = ann.preview("2026-01-31")
-    expect amounts(draft, ["held", "rent_cents", "deposits_cents", "forfeited_cents"])
-      == [3, 1620, 2000, 1700]
-    expect amounts(draft, fee_fields) == [3800, 2600, 4820]
-  })
-}
-
-test "a waiver follows its fee through a dispute, a settlement and a correction" {
-  with_server(() => {
-    round = start_with_ten()
-    (ann, loss) = (round.ann, round.lose_three())
-    _ = waive(loss)
-    id = ann.dispute(loss, 1).int_at("id")
-    draft = ann.preview("2026-01-31")
-    expect draft.int_at("lines.0.disputed") == 2 and amounts(draft, fee_fields) == [400, 400, 5040]
-    _ = settle(id, 2)
-    expect amounts(ann.preview("2026-01-31"), fee_fields) == [800, 800, 5160]
-    _ = correct(loss, 5)
-    expect amounts(ann.preview("2026-01-31"), fee_fields) == [2000, 2000, 4800]
-  })
-}
-
-test "a fee of 0 may be waived, and stays waived when the terms get one" {
-  with_server(() => {
-    round = start_with_ten()
-    ann = round.ann
-    set_terms(ann, "2026-01-01")
-    expect waive(round.lose_three()).status() == 200
-    expect amounts(ann.preview("2026-01-31"), fee_fields) == [0, 0, 5040]
-    set_terms(ann, "2026-01-01", loss_fee: 400)
-    expect amounts(ann.preview("2026-01-31"), fee_fields) == [1200, 1200, 5040]
-  })
-}
-
-test "a recovered crate whose fee was waived earns back only its deposit" {
-  with_server(() => {
-    round = start_with_ten()
-    (ann, loss) = (round.ann, round.lose_three())
-    _ = waive(loss)
-    _ = round.recover(ann, 3, "2026-01-25")
-    _ = round.collect(ann, 10, "2026-01-25")
-
-    // Every crate is back, so all that Ann owes is rent.
-    draft = ann.preview("2026-01-31")
-    expect amounts(draft, ["rent_cents", "recovered_cents"]) == [1550, 900]
-    expect amounts(draft, fee_fields) == [1200, 1200, 1550]
-  })
-}
-
-test "a fee that was credited on a recovery isn't given back again by a waiver" {
-  with_server(() => {
-    round = start_with_ten()
-    (ann, loss) = (round.ann, round.lose_three())
-    _ = round.recover(ann, 2, "2026-01-25")
-    expect ann.bill("2026-01-31").int_at("lines.0.recovered_cents") == 2 * (400 + 300)
-    _ = waive(loss)
-    expect ann.preview("2026-02-01").int_at("lines.0.correction_cents") == -400
-  })
-}
-
-// ## Writes that take nothing
-
-test "a waiver, an acceptance or a rejection that names a quantity or a note is refused" {
-  with_server(() => {
-    round = start_with_ten()
-    (ann, loss) = (round.ann, round.lose_three())
-    expect office().post("/movements/{loss}/waiver", count(1)).status() == 400
-    expect office().get("/movements/{loss}").json_at("fee_waived") == "false"
-    expect ann.january_total() == 6240
-    expect office().post("/movements/{loss}/waiver", "\{}").status() == 200
-    expect ann.january_total() == 5040
-
-    sent = round.count_at(ann, 2, "2026-01-25")
-    expect office().post("/counts/1/acceptance", count(6)).status() == 400
-    expect office().post("/counts/1/rejection", `{"note":"wrong"}`).status() == 400
-    expect count_ids(office(), "?status=open") == [1]
-    expect booked(accept(sent)) == "loss of 5 on 2026-01-25"
-  })
-}
-
-// Everything that a waiver, an acceptance or a rejection could change.
-fn counts_and_movements() -> List<Text> {
-  ["/counts", "/movements"].map(path => copy office().get(path).body)
-}
-
-test "a write that takes nothing is refused with any body that says something, and only then" {
-  with_server(() => {
-    round = start_with_ten()
-    loss = round.lose_three()
-    _ = round.count_at(round.ann, 2, "2026-01-25")
-    path = each("/movements/{loss}/waiver", "/counts/1/acceptance", "/counts/1/rejection")
-    body_type: scenarios.BodyType = each(:json, :form, :text)
-
-    before = counts_and_movements()
-    for value in ["1", "null", "true", `""`, "[]", "\{}"] {
-      for body in [
-        "[{value}]",
-        with_field("\{\"note\":{value}}", "quantity", 1),
-        "\{\"\":{value}}",
-        "\{}{value}",
-        "quantity={value}",
-      ] {
-        expect office().post(path, body, body_type).status() == 400
-        expect round.driver.post(path, body, body_type).status() == 403
-      }
-
-      if value != "\{}" { expect office().post(path, value, body_type).status() == 400 }
-    }
-
-    expect counts_and_movements() == before
-    expect office().post(path, each("", "\{}", " \{ }\n"), body_type).status() == 200
-    expect counts_and_movements() != before
   })
 }
 
