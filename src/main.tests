@@ -1,15 +1,9 @@
-// These tests run the real server beside an empty database, on a simulated network and clock.
+// How the server starts: on its settings, and on a database that an older build left.
 import sql
-import tasks
 import server/db { Schema }
-import server/scenarios { Reply, TestClient, anonymous, kill, start, wait }
+import server/scenarios { wait }
 import server/test_db
-import ./scenes {
-  Round, Shop, accept, add_crate_type, add_driver, add_named, add_shop, amounts, conflict, correct,
-  count, crates, office, reject, set_terms, settle, start_round, start_round_with_fees,
-  start_with_ten, waive, whereabouts, with_field, date, today, trips, count_ids, contradicted,
-  booked,
-}
+import ./scenes { Shop, add_crate_type, amounts, booked, conflict, crates, office, settle, waive }
 
 with main
 
@@ -22,13 +16,27 @@ test "a movement is dated today in the distributor's time zone" {
   })
 }
 
+// ## Upgrades
+
+// How many of the migrations an older build had. New ones only go at the end, so these stay true.
+table OldBuild              | migrations: Int {
+  first_release             | 19  // through create_lot
+  before_transfer_free_days | 33  // through line_comes_with_its_statement
+  before_stale_counts       | 52  // through add_waived_to_line
+}
+
+// Starts the server on a database in which that build left these rows.
+fn upgrade_from(build: OldBuild, old_rows: Sql, scene: fn()) {
+  test_db.run(main, database.Migrations.steps[..build.migrations], inserts: [old_rows], scene)
+}
+
 test "terms from before transfers had their own free days give them a drop's" {
   old_rows: Sql = """
     insert into crate_type (name, value_cents) values ('Tray', 500);
     insert into place (kind, name) values ('customer', 'Cafe');
     insert into terms values (3, 1, '2027-01-01', 7, 10, 300)
     """
-  test_db.run(main, database.Migrations.steps[..33], inserts: [old_rows], () => {
+  upgrade_from(:before_transfer_free_days, old_rows, () => {
     expect office().get("/customers/3/terms").int_at("items.0.transfer_free_days") == 7
   })
 }
@@ -45,7 +53,7 @@ test "a dispute from before claims had limits stays open, and is settled as usua
     insert into dispute (movement_id, customer_id, recorded_quantity, claimed_quantity, note)
     values (3, 4, 1, 100000, '')
     """
-  test_db.run(main, database.Migrations.steps[..19], inserts: [old_rows], () => {
+  upgrade_from(:first_release, old_rows, () => {
     ann = Shop { id: 3, client: office() }
     expect ann.preview("2027-01-31").int_at("lines.0.disputed") == 99_999
     expect settle(1, 1).status() == 200
@@ -66,7 +74,7 @@ test "terms and statements from before fees, waivers and credits show none, and 
     values (3, '2026-01-01', '2026-01-31', 5040);
     insert into statement_line values (1, 1, 7, 204, 2040, 3000, 0, 900, 0, 5040)
     """
-  test_db.run(main, database.Migrations.steps[..19], inserts: [old_rows], () => {
+  upgrade_from(:first_release, old_rows, () => {
     ann = Shop { id: 3, client: office() }
     expect office().get("/customers/3/terms").int_at("items.0.loss_fee_cents") == 0
     fields = [
@@ -94,7 +102,7 @@ test "a count that was open before the upgrade is stale if its day's drop was re
     values (3, 1, '2027-01-20', 7, 1, now() - interval '1 minute'),
       (3, 1, '2027-01-20', 27, 1, now() + interval '1 minute')
     """
-  test_db.run(main, database.Migrations.steps[..52], inserts: [old_rows], () => {
+  upgrade_from(:before_stale_counts, old_rows, () => {
     expect conflict(office().post("/counts/1/acceptance", "")) == "stale_count"
     expect booked(office().post("/counts/2/acceptance", "")) == "loss of 3 on 2027-01-20"
   })
@@ -108,8 +116,7 @@ test "movements from before the database kept each day's end still count" {
     values ('loss', 1, '2027-01-10', 1, 2, 8, 1), ('purchase', 1, '2027-01-10', null, 1, 5, 1),
       ('purchase', 1, '2027-01-05', null, 1, 10, 1)
     """
-  first_release = database.Migrations.steps[..19]
-  test_db.run(main, first_release, inserts: [old_rows], () => {
+  upgrade_from(:first_release, old_rows, () => {
     expect office().post("/depot/finds", crates(3, "2027-01-11")).status() == 201
     expect test_db.rows("select quantity from day_end order by place_id, day").flat_map(row => row)
       == ["10", "7", "10", "8", "5"]
