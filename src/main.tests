@@ -1,7 +1,7 @@
 // How the server starts: on its settings, and on a database that an older build left.
 import sql
 import server/db { Schema }
-import server/scenarios { wait }
+import server/scenarios { run_command, wait }
 import server/test_db
 import ./scenes { Shop, add_crate_type, amounts, booked, conflict, crates, office, settle, waive }
 
@@ -14,6 +14,17 @@ test "a movement is dated today in the distributor's time zone" {
     bought = office().post("/depot/purchases", `{"crate_type_id":1,"quantity":5}`)
     expect bought.text_at("day") == "2027-03-02"
   })
+}
+
+test "the server doesn't start with a short token or an unknown time zone, and says which" {
+  (token, zone, named) =
+    each(("short", "UTC", "ADMIN_TOKEN"), (admin_token, "Mars/Olympus", "TIME_ZONE"))
+  with Keys, KeyChecks = keys_with(token) {
+    test_db.run(main, [], autostart: false, settings: ["TIME_ZONE={zone}"], () => {
+      ended = run_command("")
+      expect ended.exit_code == 2 and ended.stderr.contains(named)
+    })
+  }
 }
 
 // ## Upgrades

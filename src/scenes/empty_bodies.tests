@@ -1,7 +1,9 @@
 // Writes that take nothing.
 import server/scenarios
 import /src/main { with_server }
-import /src/scenes { accept, booked, count, count_ids, office, start_with_ten, with_field }
+import /src/scenes {
+  accept, booked, conflict, count, count_ids, office, start_with_ten, waive, with_field,
+}
 
 with main
 
@@ -55,5 +57,22 @@ test "a write that takes nothing is refused with any body that says something, a
     expect counts_and_movements() == before
     expect office().post(path, each("", "\{}", " \{ }\n"), body_type).status() == 200
     expect counts_and_movements() != before
+  })
+}
+
+test "a body is refused before a write hears that it was done already, or has nothing to act on" {
+  with_server(() => {
+    round = start_with_ten()
+    expect accept(round.count_at(round.ann, 10, "2026-01-20")).status() == 200
+    loss = round.ann.write_off(1, "2026-01-25").int_at("id")
+    expect waive(loss).status() == 200
+
+    done = ["/counts/1/acceptance", "/counts/1/rejection", "/movements/{loss}/waiver"]
+    missing = ["/counts/99/acceptance", "/movements/99/waiver"]
+    for path in done { expect office().post(path, count(1)).status() == 400 }
+    for path in missing { expect office().post(path, count(1)).status() == 400 }
+    expect done.map(path => conflict(office().post(path, "\{}")))
+      == ["already_closed", "already_closed", "already_waived"]
+    for path in missing { expect office().post(path, "\{}").status() == 404 }
   })
 }

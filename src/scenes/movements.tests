@@ -2,8 +2,8 @@
 import tasks
 import /src/main { with_server }
 import /src/scenes {
-  add_crate_type, add_driver, add_named, add_shop, correct, count, crates, office, set_terms,
-  start_round, whereabouts,
+  add_crate_type, add_driver, add_named, add_shop, conflict, correct, count, crates, office,
+  set_terms, start_round, start_with_ten, whereabouts,
 }
 
 with main
@@ -110,6 +110,18 @@ test "a driver's retry doesn't drop twice, even if a reply is lost" {
     _ = simulate(only: [:lost_reply], () => round.drop(round.ann, 10, "2027-01-04"))
     expect round.drop(round.ann, 10, "2027-01-04").status() == 201
     expect whereabouts() == [500, 490, 10, 0]
+  })
+}
+
+test "a repeated key gets the first reply, and is refused for another drop" {
+  with_server(() => {
+    var round = start_with_ten()
+    round.driver = round.driver.with_header("idempotency-key", "stop 1")
+    (first, again) =
+      (round.drop(round.ann, 2, "2026-01-20"), round.drop(round.ann, 2, "2026-01-20"))
+    expect first.status() == 201 and again.status() == 201 and again.body == first.body
+    expect conflict(round.drop(round.ann, 3, "2026-01-20")) == "key_reused"
+    expect round.ann.preview("2026-01-31").int_at("lines.0.held") == 12
   })
 }
 

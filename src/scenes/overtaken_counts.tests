@@ -45,6 +45,17 @@ test "a late entry for an earlier day doesn't make a count stale" {
   })
 }
 
+test "correcting a drop of its own day doesn't make a count stale" {
+  with_server(() => {
+    round = start_with_ten()
+    drop = round.drop(round.ann, 5, "2026-01-20").int_at("id")
+    sent = round.count_at(round.ann, 12, "2026-01-20")
+    expect correct(drop, 4).status() == 200
+    accepted = accept(sent)
+    expect accepted.int_at("recorded") == 14 and booked(accepted) == "loss of 2 on 2026-01-20"
+  })
+}
+
 test "a count hears of a dispute before it's stale, and is stale before its movement is refused" {
   with_server(() => {
     round = start_with_ten()

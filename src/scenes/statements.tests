@@ -2,7 +2,7 @@
 import tasks
 import server/scenarios { kill, start }
 import /src/main { with_server }
-import /src/scenes { crates, office, set_terms, start_round }
+import /src/scenes { amounts, crates, office, set_terms, start_round, start_with_ten }
 
 with main
 
@@ -85,5 +85,36 @@ test "a day's departures stay in the order that they were recorded" {
     for at, reply in left {
       expect stays.int_at("items.{at}.departure_id") == reply.int_at("id")
     }
+  })
+}
+
+test "a day's recovery, transfer and drop leave in that order, each with its own free days" {
+  with_server(() => {
+    round = start_with_ten()
+    (ann, bo) = (round.ann, round.bo)
+    set_terms(ann, "2026-01-01", transfer_free_days: 2, loss_fee: 400)
+    _ = round.drop(bo, 4, "2026-01-01")
+    _ = ann.write_off(3, "2026-01-05")
+    _ = round.collect(ann, 7, "2026-01-05")
+    drop = round.drop(ann, 5, "2026-01-20").int_at("id")
+    transfer = bo.pass_to(ann, 4, "2026-01-20").int_at("id")
+    recovery = round.recover(ann, 3, "2026-01-20").int_at("id")
+    _ = round.collect(ann, 5, "2026-01-25")
+
+    stays = ann.client.get("/customers/{ann.id}/stays?from=2026-01-20&through=2026-01-31")
+    expect List.filled_by(stays.int_at("items.size"), i => {
+      ["quantity", "arrival_id", "rent_cents"].map(field => stays.int_at("items.{i}.{field}"))
+    }) == [[3, recovery, 150], [2, transfer, 60], [2, transfer, 200], [5, drop, 250]]
+
+    draft = ann.preview("2026-01-31")
+    expect amounts(draft, ["held", "rent_cents", "deposits_cents", "refunds_cents"])
+      == [7, 660, 6600, 3600]
+    expect amounts(draft, ["loss_fees_cents", "recovered_cents", "total_cents"])
+      == [1200, 2100, 2760]
+
+    // The transfer's have been overdue from 22 January through today.
+    trip = office().get("/collection-list")
+    fields = ["customer_id", "overdue_crates", "days_overdue"]
+    expect fields.map(field => trip.int_at("items.0.{field}")) == [ann.id, 7, 404]
   })
 }

@@ -162,3 +162,19 @@ test "a fee that was credited on a recovery isn't given back again by a waiver" 
     expect ann.preview("2026-02-01").int_at("lines.0.correction_cents") == -400
   })
 }
+
+test "a waived loss, a collection and another loss on one day are each billed in their own way" {
+  with_server(() => {
+    round = start_with_ten()
+    ann = round.ann
+    _ = waive(ann.write_off(2, "2026-01-20").int_at("id"))
+    _ = round.collect(ann, 1, "2026-01-20")
+    _ = ann.write_off(2, "2026-01-20")
+    _ = round.recover(ann, 3, "2026-01-25")
+    draft = ann.preview("2026-01-31")
+    expect amounts(draft, ["held", "rent_cents", "deposits_cents"]) == [8, 2010, 3900]
+    expect amounts(draft, ["refunds_cents", "forfeited_cents", "recovered_cents"])
+      == [300, 1200, 1300]
+    expect amounts(draft, fee_fields) == [1600, 800, 5110]
+  })
+}
