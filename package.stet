@@ -10,10 +10,11 @@ limits src/main.stet
   only src/ledger may use src/access.ledger_crate_types, src/access.ledger_stock, src/access.ledger_movements
   only src/history may use src/access.all_movements, src/access.all_disputes
   only src/history, src/ledger may use src/access.all_terms
-  only src/ledger, src/lots may use src/access.all_day_ends
-  only src/lots may use src/access.all_lots
+  only src/lots may use src/access.all_day_ends, src/access.all_lots
+  only src/locks may use src/access.lock_customer_row, src/access.lock_crate_type_row
+  only src/locks may use src/access.for_customer, src/access.day_end_keys
 
-  // A whole history can be too long to read while other writes wait for the ledger's lock.
+  // A whole history can be too long to read while other writes wait for a crate type's lock.
   only src/statements, src/stays may use src/history.through
 
   nobody may use db.unchecked

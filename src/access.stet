@@ -78,58 +78,17 @@ fn reach_customer(edit tx: Tx, user: User, id: Int) -> Int {
   error.found(tx.one<Int>("select id from {Places.rows()} where id = {id} and kind = 'customer'"))
 }
 
-// Waits until the commit of whichever transaction last asked for this name, on any copy of the
-// server. Unlike a row's lock, this goes strictly in the order of asking, and holds up no update.
-pub fn wait_in_line(edit tx: Tx, name: Str) {
-  _ = tx.one<Int>(
-    "select 1 from pg_advisory_xact_lock(hashtextextended(current_schema() || {name}, 0))"
-  )
+// The office may act for any customer. This doesn't look whether there is one with that id.
+pub fn for_customer(office: Office, id: Int) -> ForCustomer {
+  ForCustomer { user: as_user(office), id }
 }
 
-// The same if nobody else is in that line. Otherwise it returns false at once.
-pub fn try_line(edit tx: Tx, name: Str) -> Bool {
-  row.required(
-    tx.one<Bool>(
-      "select pg_try_advisory_xact_lock(hashtextextended(current_schema() || {name}, 0))"
-    )
-  )
-}
+pub fn ForCustomer.is_office(self) -> Bool { @user.role == :office }
 
-// A driver's writes, or a customer's from all their accounts, go one at a time. So however many
-// they send, only one is ever ahead of someone else's. This comes before any other lock.
-pub fn wait_for_own_writes(edit tx: Tx, user: User) {
-  if user.customer_id is some(id) {
-    wait_in_line(edit tx, "customer {id}")
-  } else if user.role == :driver {
-    wait_in_line(edit tx, "driver {account_id(user.by)}")
-  }
-}
-
-// Reading a whole history keeps a core and the database busy, so a customer does one at a time.
-pub fn wait_for_own_histories(edit tx: Tx, customer: ForCustomer) {
-  if customer.user.role == :customer { wait_in_line(edit tx, "history {customer.id}") }
-}
-
-// A customer's statements and their own transfers take turns. A statement can take seconds, so this
-// lock comes before the ledger's, which everyone waits for.
-fn take_turn(edit tx: Tx, customer_id: Int) -> Int {
-  error.found(tx.one<Int>("""
-    select id from {Places.rows()} where id = {customer_id} and kind = 'customer' for no key update
-    """))
-}
-
-// Waits for any other transaction that has locked this customer.
-pub fn lock_customer(office: Office, edit tx: Tx, customer_id: Int) -> ForCustomer {
-  ForCustomer { user: as_user(office), id: take_turn(edit tx, customer_id) }
-}
-
-// The last of the days on which this caller may not date a transfer, if there are any. It stays so
-// until the commit. A customer's billed days are closed to them, and none are to the office.
-pub fn lock_closed_days(giver: ForCustomer, edit tx: Tx) -> Date? {
-  if giver.user.role == :office { return none }
-  wait_for_own_writes(edit tx, giver.user)
-  _ = take_turn(edit tx, giver.id)
-  tx.one<Date>("select last_day from {statements_of(giver)} order by first_day desc limit 1")
+// Names a driver, or a customer with all their accounts. It's none for the office.
+pub fn User.sender(self) -> Text? {
+  if @customer_id is some(id) { return "customer {id}" }
+  if @role == :driver { "driver {account_id(@by)}" } else { none }
 }
 
 pub fn as_user(office: Office) -> User {
@@ -447,3 +406,24 @@ pub fn all_terms() -> sql.Rows<AgreedTerms> { AgreedTerms.rows().read_only() }
 pub fn all_disputes() -> sql.Rows<Disputes> { Disputes.rows().read_only() }
 
 pub fn all_lots() -> sql.Writable<Lots, sql.Everyone> { Lots.rows() }
+
+// ## Rows for locks.stet
+// Only writable rows can be locked, and that module gets none. These two return the id that they
+// locked, or none if there's no such row.
+
+pub fn lock_customer_row(edit tx: Tx, id: Int) -> Int? {
+  tx.one<Int>(
+    "select id from {Places.rows()} where id = {id} and kind = 'customer' for no key update"
+  )
+}
+
+pub fn lock_crate_type_row(edit tx: Tx, id: Int) -> Int? {
+  tx.one<Int>("select id from {CrateTypes.rows()} where id = {id} for no key update")
+}
+
+pub data DayEndKey is Row { place_id: Int, crate_type_id: Int, day: Date }
+
+// This leaves out the quantities.
+pub fn day_end_keys() -> sql.Rows<DayEndKey> {
+  "select place_id, crate_type_id, day from {DayEnds.rows()}"
+}

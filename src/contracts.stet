@@ -7,7 +7,7 @@ import server/db { Page, Tx }
 import server/http
 import server/verbs { Verbs }
 import ./access { ForCustomer, Office }
-import ./ledger
+import ./locks
 import ./lots
 import ./places
 import ./units { Cents, Day, FreeDays, Paging }
@@ -46,7 +46,7 @@ fn set_terms(office: Office, edit tx: Tx, customer_id: Int, new: AgreedTerms) ->
   }
 
   places.check_exists(edit tx, :customer, customer_id)
-  held = ledger.lock(edit tx, access.as_user(office), new.crate_type_id)
+  held = locks.lock_type(edit tx, access.as_user(office), new.crate_type_id)
   tx.execute("""
     insert into {access.terms_for(office)}
       (customer_id, crate_type_id, starts_on, free_days, transfer_free_days, daily_rent_cents,

@@ -13,6 +13,7 @@ import ./access { AtCustomer, Counts, Movements, Office, User }
 import ./calendar
 import ./crate_types
 import ./ledger { Movement, NewMovement }
+import ./locks
 import ./places { lost_id }
 import ./units { Count, Day, Paging }
 
@@ -115,10 +116,10 @@ fn reject(office: Office, edit tx: Tx, id: Int, body: http.Body) -> CrateCount {
   close(office, edit tx, count, :rejected, none)
 }
 
-// Takes the ledger's lock, so that until the commit nobody else closes the count, changes the books
+// Locks the crate type, so that until the commit nobody else closes the count, changes the books
 // or disputes them.
 fn lock_open(office: Office, edit tx: Tx, id: Int) -> CrateCount {
-  _ = ledger.lock(edit tx, access.as_user(office), find(office, edit tx, id).crate_type_id)
+  _ = locks.lock_type(edit tx, access.as_user(office), find(office, edit tx, id).crate_type_id)
   count = find(office, edit tx, id)
   if count.status != :open {
     fail error.conflict("That count is closed already.", code: "already_closed")

@@ -320,7 +320,7 @@ pub Migrations is db.Schema {
       "exists (select 1 from statement where id = new.statement_id and issued_at = now())",
     ),
 
-    // This can't see a statement that's still being issued, so `access.lock_closed_days` waits.
+    // This can't see a statement that's still being issued, so `locks.lock_closed_days` waits.
     db_rules.on_insert(
       "billed_days_are_closed",
       "movement",
@@ -469,7 +469,7 @@ pub Migrations is db.Schema {
 
     // A handover is a drop, a collection or a transfer. Each count notes how many its customer had
     // on its day when it was sent, and as none is ever deleted, any more are new. Times can't tell
-    // that, since a movement's is from before it waited for the ledger's lock. But they're all that
+    // that, since a movement's is from before it waited for its crate type. But they're all that
     // there is for the counts that were open already.
     db.step(
       "add_handovers_seen",

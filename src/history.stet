@@ -5,6 +5,7 @@ import server/db { Tx }
 import server/http
 import ./access { ForCustomer, Movements }
 import ./ledger { Kind }
+import ./locks
 import ./matching { Event, Terms, Way }
 import ./undisputed { Entry }
 import ./units { Cents, Count, FreeDays }
@@ -58,7 +59,7 @@ fn Moved.entry(self) -> Entry {
 pub fn route_limits() -> http.Options { http.Options { cpu: 10s, memory: 1 << 30 } }
 
 pub fn through(edit tx: Tx, customer: ForCustomer, last_day: Date) -> List<History> {
-  access.wait_for_own_histories(edit tx, customer)
+  locks.wait_for_own_histories(edit tx, customer)
   rows = load(edit tx, customer.id, access.all_movements().where("day <= {last_day}"))
   rows.chunks_by(moved => moved.crate_type_id).map(chunk => History {
     crate_type_id: chunk[0].crate_type_id,

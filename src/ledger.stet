@@ -8,6 +8,7 @@ import server/db { Tx }
 import server/row
 import server/row_ids { Id }
 import ./access { Movements, Office, User }
+import ./locks { TypeLock }
 import ./lots
 import ./places { lost_id }
 import ./units { Count }
@@ -37,47 +38,12 @@ pub data Movement is Json, Row {
   fee_waived: Bool,
 }
 
-// Shows that this transaction has locked a crate type. All writes about one type take turns, so
-// what's read after the lock is still true at the commit.
-pub check TypeLock { pub readonly crate_type_id: Int }
-
-// `moving` is the movement that's about to be recorded, if there is one.
-pub fn lock(edit tx: Tx, user: User, crate_type_id: Int, moving: NewMovement? = none) -> TypeLock {
-  access.wait_for_own_writes(edit tx, user)
-
-  // A row's lock alone can go to a newcomer, ahead of those who were waiting.
-  line = "crate type {crate_type_id}"
-  if not access.try_line(edit tx, line) {
-    if moving is some(new) { give_way(edit tx, new) }
-    access.wait_in_line(edit tx, line)
-  }
-
-  locked = tx.one<Int>("""
-    select id from {access.ledger_crate_types()} where id = {crate_type_id} for no key update
-    """)
-    else fail error.not_found("There's no such crate type.")
-  TypeLock { crate_type_id: locked }
-}
-
-// A movement takes about twice this long for each later day's end that it changes.
-const pause_per_day_end = 25us
-
-// A backdated movement pauses before it joins others in line. More of them may be waiting for a
-// connection, and would otherwise find one such write ahead of every few.
-fn give_way(edit tx: Tx, new: NewMovement) {
-  tx.execute("""
-    select pg_sleep_for(count(*) * {pause_per_day_end}::interval) from {access.all_day_ends()}
-    where place_id in ({new.from_id}, {new.to_id}) and crate_type_id = {new.crate_type_id}
-      and day > {new.day}
-    """)
-}
-
-// `closed_through` comes from `access.lock_closed_days`.
+// `closed_through` comes from `locks.lock_closed_days`.
 pub fn record(edit tx: Tx, user: User, new: NewMovement, closed_through: Date?) -> Movement {
   // The receiver's terms are private, so only a giver who has the crates hears that there are none.
   claim before check_terms(_, _) { take_from returned _ }
 
-  held = lock(edit tx, user, new.crate_type_id, moving: new)
+  held = locks.lock_type(edit tx, user, new.crate_type_id, moving: new)
   if closed_through is some(last_day) and new.day <= last_day {
     fail error.conflict("That day is on a statement already.", code: "already_billed")
   }
@@ -119,7 +85,7 @@ pub fn find(edit tx: Tx, user: User, id: Int) -> Movement {
 pub check LockedMovement { pub readonly held: TypeLock, pub readonly movement: Movement }
 
 pub fn lock_movement(edit tx: Tx, user: User, id: Int) -> LockedMovement {
-  held = lock(edit tx, user, find(edit tx, user, id).crate_type_id)
+  held = locks.lock_type(edit tx, user, find(edit tx, user, id).crate_type_id)
   LockedMovement { held, movement: find(edit tx, user, id) }
 }
 

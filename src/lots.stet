@@ -9,7 +9,8 @@ import time { Date }
 import server/db { Tx }
 import ./access
 import ./history { Intake }
-import ./ledger { Movement, TypeLock }
+import ./ledger { Movement }
+import ./locks { TypeLock }
 import ./undisputed { Entry }
 
 data Lot is Row { rent_starts_on: Date, quantity: Int }

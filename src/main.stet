@@ -59,7 +59,7 @@ fn main() {
   // Check the settings first, since a migration can't be undone.
   http_config.validate(host)
 
-  // Most writes meet at the depot's or a truck's count, so they queue for a lock (`ledger.lock`),
+  // Most writes meet at the depot's or a truck's count, so they queue for a lock (locks.stet),
   // where serializable transactions would keep conflicting.
   var opened = db.open_from_settings(db.all_read_committed())
   opened.migrate<database.Migrations>()

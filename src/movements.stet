@@ -10,6 +10,7 @@ import server/verbs { Verbs }
 import ./access { Crew, ForCustomer, Office, User, as_user, crew_as_user }
 import ./calendar
 import ./ledger { Kind, Movement, NewMovement }
+import ./locks
 import ./places { depot_id, lost_id }
 import ./units { Count, Day, Note, Paging, Quantity }
 
@@ -110,7 +111,7 @@ fn transfer(giver: ForCustomer, edit tx: Tx, new: Transfer) -> Created<Movement>
   }
 
   places.check_exists(edit tx, :customer, new.to_customer_id)
-  closed = access.lock_closed_days(giver, edit tx)
+  closed = locks.lock_closed_days(giver, edit tx)
   record(edit tx, giver.user, :transfer, giver.id, new.to_customer_id, new.crates.value, closed)
 }
 
@@ -165,8 +166,8 @@ fn list_corrections(user: User, edit tx: Tx, id: Int, paging: Paging) -> Page<Co
   tx.page<Correction>(rows, "id", paging.page())
 }
 
-// This moves no crates, so it doesn't wait for the ledger's lock. If requests race, the table's key
-// lets one through.
+// This moves no crates, so it doesn't wait for the crate type's lock. If requests race, the table's
+// key lets one through.
 fn waive(office: Office, edit tx: Tx, id: Int, body: http.Body) -> Movement {
   units.check_empty(body)
   movement = ledger.find(edit tx, as_user(office), id)

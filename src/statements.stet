@@ -13,6 +13,7 @@ import ./access { ForCustomer, Office, Statements }
 import ./billing { Charges, Period }
 import ./calendar
 import ./history { History }
+import ./locks
 import ./undisputed
 import ./units { Day, Paging }
 import ./matching
@@ -106,7 +107,7 @@ fn issue(office: Office, edit tx: Tx, customer_id: Int, wanted: Issue) -> Create
     fail error.bad_request("A statement only covers days that have ended.", code: "day_not_over")
   }
 
-  customer = access.lock_customer(office, edit tx, customer_id)
+  customer = locks.lock_customer(office, edit tx, customer_id)
   new = draft(edit tx, customer, wanted.through)
   heading = row.required(tx.execute_one<Heading>("""
     insert into {access.statements_for(office)} (customer_id, first_day, last_day, total_cents)
