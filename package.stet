@@ -13,6 +13,7 @@ limits src/main.stet
   only src/lots may use src/access.all_day_ends, src/access.all_lots
   only src/locks may use src/access.lock_customer_row, src/access.lock_crate_type_row
   only src/locks may use src/access.for_customer, src/access.day_end_keys
+  only src/counts may use src/access.day_ends_for_counts, src/access.holdings, src/access.accepted_counts
 
   // A whole history can be too long to read while other writes wait for a crate type's lock.
   only src/statements, src/stays may use src/history.through

@@ -13,7 +13,6 @@ import server/row
 import server/row_ids
 import server/tables
 import server/verbs
-import ./counts { CrateCount }
 import ./disputes { Dispute }
 import ./ledger { Movement }
 
@@ -318,44 +317,15 @@ pub fn counts_at(customer: AtCustomer) -> sql.Writable<Counts, sql.Everyone> {
     .restrict_to("customer_id = {customer.id} and counted_by = {account_id(customer.user.by)}")
 }
 
-// A customer sees those of their crates, and a driver sees those that they sent. Each is compared
-// with the books as it's read, so no change to them can be missed.
-pub fn counts_seen_by(user: User) -> sql.Rows<CrateCount> {
-  seen = match user.role {
+// A customer sees those of their crates, and a driver sees those that they sent.
+pub fn counts_seen_by(user: User) -> sql.Rows<Counts> {
+  rows = match user.role {
     :office => Counts.rows()
     :driver => Counts.rows().where("counted_by = {account_id(user.by)}")
     :customer => Counts.rows().where("customer_id = {user.customer_id}")
   }
 
-  """
-    select crate_count.*, coalesce(recorded_at_closing, balance) as recorded,
-      status = 'accepted' and not exists (
-        select 1 from {Counts.rows()} later
-        where later.customer_id = crate_count.customer_id
-          and later.crate_type_id = crate_count.crate_type_id and later.status = 'accepted'
-          and (later.day, later.id) > (crate_count.day, crate_count.id))
-      and quantity <> balance as contradicted
-    from {seen}, lateral (
-      select coalesce((
-        select day_end.quantity from {DayEnds.rows()}
-        where place_id = crate_count.customer_id
-          and day_end.crate_type_id = crate_count.crate_type_id and day_end.day <= crate_count.day
-        order by day_end.day desc limit 1), 0) as balance) books
-    """
-}
-
-// This starts from each customer's latest accepted count of a type, so that it needn't go through
-// years of older ones. A customer with no row in `stock` has never had crates to disagree about.
-pub fn only_contradicted(counts: sql.Rows<CrateCount>) -> sql.Rows<CrateCount> {
-  counts.where("""
-    contradicted and id = any(array(
-      select (
-        select latest.id from {Counts.rows()} latest
-        where latest.customer_id = stock.place_id and latest.crate_type_id = stock.crate_type_id
-          and latest.status = 'accepted'
-        order by latest.day desc, latest.id desc limit 1)
-      from {Stock.rows()}))
-    """)
+  rows.read_only()
 }
 
 pub type Lots {}
@@ -406,6 +376,26 @@ pub fn all_terms() -> sql.Rows<AgreedTerms> { AgreedTerms.rows().read_only() }
 pub fn all_disputes() -> sql.Rows<Disputes> { Disputes.rows().read_only() }
 
 pub fn all_lots() -> sql.Writable<Lots, sql.Everyone> { Lots.rows() }
+
+// ## Rows for counts.stet
+// Whoever sees a count sees how it compares with the books and with other counts.
+
+// A driver may count at any customer, and so learns their balance.
+pub fn day_ends_for_counts(user: User) -> sql.Rows<DayEnds> {
+  rows = DayEnds.rows().read_only()
+  if user.role == :customer { rows.where("place_id = {user.customer_id}") } else { rows }
+}
+
+// A place and a crate type.
+pub data Holding is Row { place_id: Int, crate_type_id: Int }
+pub data AcceptedCount is Row { id: Int, customer_id: Int, crate_type_id: Int, day: Date }
+
+// These two have everyone's rows, and leave out the quantities.
+pub fn holdings() -> sql.Rows<Holding> { "select place_id, crate_type_id from {Stock.rows()}" }
+
+pub fn accepted_counts() -> sql.Rows<AcceptedCount> {
+  "select id, customer_id, crate_type_id, day from {Counts.rows()} where status = 'accepted'"
+}
 
 // ## Rows for locks.stet
 // Only writable rows can be locked, and that module gets none. These two return the id that they

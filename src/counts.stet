@@ -9,7 +9,7 @@ import server/http { Created }
 import server/row
 import server/row_ids { Id }
 import server/verbs { Verbs }
-import ./access { AtCustomer, Counts, Movements, Office, User }
+import ./access { AcceptedCount, AtCustomer, Counts, Holding, Movements, Office, User }
 import ./calendar
 import ./crate_types
 import ./ledger { Movement, NewMovement }
@@ -46,6 +46,44 @@ pub data CrateCount is Json, Row {
   closed_at: Moment?,
 }
 
+// The latest accepted count of each of these, where there is one. That's the one of the latest day,
+// and of those, the last to be sent.
+fn latest_accepted(holdings: sql.Rows<Holding>) -> sql.Rows<AcceptedCount> {
+  """
+    select latest.id, held.place_id as customer_id, held.crate_type_id, latest.day
+    from {holdings} held, lateral (
+      select id, day from {access.accepted_counts()} accepted
+      where accepted.customer_id = held.place_id and accepted.crate_type_id = held.crate_type_id
+      order by day desc, id desc limit 1) latest
+    """
+}
+
+// The counts that can be contradicted. A customer with no row in `stock` has never had crates to
+// disagree about.
+fn standing() -> sql.Rows<AcceptedCount> { latest_accepted(access.holdings()) }
+
+// Each count is compared with the books as it's read, so no change to them can be missed.
+fn seen_by(user: User) -> sql.Rows<CrateCount> {
+  """
+    select crate_count.*, coalesce(recorded_at_closing, balance) as recorded,
+      status = 'accepted' and quantity <> balance and id in (
+        select latest.id from {standing()} latest
+        where latest.customer_id = crate_count.customer_id
+          and latest.crate_type_id = crate_count.crate_type_id) as contradicted
+    from {access.counts_seen_by(user)}, lateral (
+      select coalesce((
+        select day_end.quantity from {access.day_ends_for_counts(user)}
+        where place_id = crate_count.customer_id
+          and day_end.crate_type_id = crate_count.crate_type_id and day_end.day <= crate_count.day
+        order by day_end.day desc limit 1), 0) as balance) books
+    """
+}
+
+// This starts from the latest counts, so that it needn't go through years of older ones.
+fn only_contradicted(counts: sql.Rows<CrateCount>) -> sql.Rows<CrateCount> {
+  counts.where("contradicted and id = any(array(select latest.id from {standing()} latest))")
+}
+
 data NewCount is Json { crate_type_id: Int, quantity: Count, day: Day? }
 
 fn add_count(customer: AtCustomer, edit tx: Tx, new: NewCount) -> Created<CrateCount> {
@@ -57,17 +95,17 @@ fn add_count(customer: AtCustomer, edit tx: Tx, new: NewCount) -> Created<CrateC
       {access.account_id(customer.user.by)})
     returning id
     """))
-  Created(row.required(tx.find<CrateCount>(access.counts_seen_by(customer.user), id)))
+  Created(row.required(tx.find<CrateCount>(seen_by(customer.user), id)))
 }
 
 data Filter is http.Query { status: Status?, customer_id: Int?, contradicted: Bool? }
 
 fn list_counts(user: User, edit tx: Tx, filter: Filter, paging: Paging) -> Page<CrateCount> {
-  var rows = access.counts_seen_by(user)
+  var rows = seen_by(user)
   if filter.status is some(status) { rows = rows.where("status = {status}") }
   if filter.customer_id is some(id) { rows = rows.where("customer_id = {id}") }
   if filter.contradicted is some(wanted) {
-    rows = if wanted { access.only_contradicted(rows) } else { rows.where("not contradicted") }
+    rows = if wanted { only_contradicted(rows) } else { rows.where("not contradicted") }
   }
 
   tx.page<CrateCount>(rows, "id", paging.page())
@@ -76,13 +114,7 @@ fn list_counts(user: User, edit tx: Tx, filter: Filter, paging: Paging) -> Page<
 fn accept(office: Office, edit tx: Tx, id: Int, body: http.Body) -> CrateCount {
   units.check_empty(body)
   count = lock_open(office, edit tx, id)
-  later = tx.one<Date>("""
-    select day from {access.counts_for(office)}
-    where customer_id = {count.customer_id} and crate_type_id = {count.crate_type_id}
-      and (day, id) > ({count.day}, {count.id}) and status = 'accepted'
-    order by day limit 1
-    """)
-  if later is not none {
+  if has_later_accepted(edit tx, count) {
     fail error.conflict("A later count has been accepted.", code: "later_count")
   }
 
@@ -129,7 +161,14 @@ fn lock_open(office: Office, edit tx: Tx, id: Int) -> CrateCount {
 }
 
 fn find(office: Office, edit tx: Tx, id: Int) -> CrateCount {
-  error.found(tx.find<CrateCount>(access.counts_seen_by(access.as_user(office)), id))
+  error.found(tx.find<CrateCount>(seen_by(access.as_user(office)), id))
+}
+
+fn has_later_accepted(edit tx: Tx, count: CrateCount) -> Bool {
+  own: sql.Rows<Holding> =
+    "select {count.customer_id}::bigint as place_id, {count.crate_type_id}::bigint as crate_type_id"
+  tx.one<AcceptedCount>("select * from {latest_accepted(own)}") is some(latest)
+    and (latest.day, latest.id) > (count.day, count.id.value)
 }
 
 // Those of the count's type, to or from its customer.
