@@ -85,7 +85,7 @@ fn deposit_charged(stay: Stay, period: Period) -> Int {
 
 // A refund is of the deposit that was paid on those crates, whatever the terms are by then.
 fn deposit_refunded(stay: Stay, period: Period) -> Int {
-  if stay.departure is some(left) and not left.is_lost and period.has(left.day) {
+  if stay.departure is some(left) and left.exit is :returned and period.has(left.day) {
     deposit(stay)
   } else {
     0
@@ -93,7 +93,7 @@ fn deposit_refunded(stay: Stay, period: Period) -> Int {
 }
 
 fn deposit_forfeited(stay: Stay, period: Period) -> Int {
-  if stay.departure is some(left) and left.is_lost and period.has(left.day) {
+  if stay.departure is some(left) and left.exit is :lost(_) and period.has(left.day) {
     deposit(stay)
   } else {
     0
@@ -104,7 +104,7 @@ fn fees_charged(stays: [Stay], period: Period) -> Int {
   claim result == loss_fees(stays, period.first, period.last)
 
   stays.sum(stay => {
-    is_lost = stay.departure is some(left) and left.is_lost and period.has(left.day)
+    is_lost = stay.departure is some(left) and left.exit is :lost(_) and period.has(left.day)
     if is_lost { stay.quantity * stay.arrival.terms.loss_fee_cents } else { 0 }
   })
 }
@@ -114,7 +114,7 @@ fn fees_waived(stays: [Stay], period: Period) -> Int {
 
   stays.sum(stay => {
     is_waived =
-      stay.departure is some(left) and left.is_lost and left.is_waived and period.has(left.day)
+      stay.departure is some(left) and left.exit is :lost(is_waived: true) and period.has(left.day)
     if is_waived { stay.quantity * stay.arrival.terms.loss_fee_cents } else { 0 }
   })
 }
@@ -142,7 +142,7 @@ spec fn rent_owed(stay: Stay, day: Int) -> Int {
 spec fn deposit_owed(stay: Stay, day: Int) -> Int {
   amount = stay.quantity * stay.arrival.terms.deposit_cents
   is_charged = 0 <= stay.arrival.day <= day
-  is_refunded = stay.departure is some(left) and not left.is_lost and 0 <= left.day <= day
+  is_refunded = stay.departure is some(left) and left.exit is :returned and 0 <= left.day <= day
   (if is_charged { amount } else { 0 }) - (if is_refunded { amount } else { 0 })
 }
 
@@ -169,7 +169,7 @@ pub spec fn deposits_in(stays: [Stay], period: Period) -> Int {
 pub spec fn deposits_out(stays: [Stay], period: Period, is_lost: Bool) -> Int {
   stays.sum(stay => {
     if stay.departure is some(left)
-        and left.is_lost == is_lost
+        and (left.exit is :lost(_)) == is_lost
         and period.first <= left.day <= period.last {
       stay.quantity * stay.arrival.terms.deposit_cents
     } else {
@@ -181,7 +181,7 @@ pub spec fn deposits_out(stays: [Stay], period: Period, is_lost: Bool) -> Int {
 // The fees on the crates that were lost from the first day through the last.
 pub spec fn loss_fees(stays: [Stay], first: Int, last: Int) -> Int {
   stays.sum(stay => {
-    if stay.departure is some(left) and left.is_lost and first <= left.day <= last {
+    if stay.departure is some(left) and left.exit is :lost(_) and first <= left.day <= last {
       stay.quantity * stay.arrival.terms.loss_fee_cents
     } else {
       0
@@ -193,8 +193,7 @@ pub spec fn loss_fees(stays: [Stay], first: Int, last: Int) -> Int {
 pub spec fn waived_fees(stays: [Stay], first: Int, last: Int) -> Int {
   stays.sum(stay => {
     if stay.departure is some(left)
-        and left.is_lost
-        and left.is_waived
+        and left.exit is :lost(is_waived: true)
         and first <= left.day <= last {
       stay.quantity * stay.arrival.terms.loss_fee_cents
     } else {

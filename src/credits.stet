@@ -1,6 +1,6 @@
 // Works out what a customer gets back for lost crates that have turned up, from their stays of one
 // crate type. Those are in the order that the crates came, which is also the order that they left.
-import ./matching { Arrival, Stay, is_first_in_first_out, repeated }
+import ./matching { Arrival, Exit, Stay, is_first_in_first_out, repeated }
 import ./units { Cents }
 
 // ## The rule, crate by crate
@@ -10,11 +10,11 @@ pub data LostCrate { day: Int, fee_cents: Cents, deposit_cents: Cents }
 
 pub spec fn lost_crates(stays: [Stay]) -> [LostCrate] {
   stays.flat_map(stay => {
-    if stay.departure is some(left) and left.is_lost {
+    if stay.departure is some(left) and left.exit is :lost(is_waived) {
       terms = stay.arrival.terms
       crate = LostCrate {
         day: left.day,
-        fee_cents: if left.is_waived { 0 } else { terms.loss_fee_cents },
+        fee_cents: if is_waived { 0 } else { terms.loss_fee_cents },
         deposit_cents: terms.deposit_cents,
       }
 
@@ -86,7 +86,7 @@ fn count_credited(stays: [Stay], last_day: Int) -> Int {
         and count <= lost
         and lost == lost_crates(stays[..ended]).size
 
-      if left.is_lost { lost += stays[ended].quantity }
+      if left.exit is :lost(_) { lost += stays[ended].quantity }
       ended += 1
     }
 
@@ -114,10 +114,10 @@ fn cost_of_earliest(stays: [Stay], crates: Int) -> Int {
     invariant to_go == max(crates - lost_crates(stays[..at]).size, 0)
     invariant cents == cost(lost_crates(stays[..at])[..crates - to_go])
 
-    if stay.departure is some(left) and left.is_lost {
+    if stay.departure is some(left) and left.exit is :lost(is_waived) {
       taken = min(to_go, stay.quantity)
       proof cost_with(stays[..at], stay, crates - to_go, taken)
-      fee_cents = if left.is_waived { 0 } else { stay.arrival.terms.loss_fee_cents }
+      fee_cents = if is_waived { 0 } else { stay.arrival.terms.loss_fee_cents }
       cents += taken * (fee_cents + stay.arrival.terms.deposit_cents)
       to_go -= taken
     }
@@ -171,12 +171,15 @@ proof fn credits_together(
 }
 
 proof fn cost_with(earlier: [Stay], stay: Stay, done: Int, taken: Int) {
-  require stay.departure is some(left) and left.is_lost, 0 <= taken <= stay.quantity
+  require stay.departure is some(left) and left.exit is :lost(_), 0 <= taken <= stay.quantity
   require 0 <= done <= lost_crates(earlier).size, taken == 0 or done == lost_crates(earlier).size
   claim cost(lost_crates(earlier + [stay])[..done + taken])
     == cost(lost_crates(earlier)[..done]) + taken * (
-      (if stay.departure?.is_waived == true { 0 } else { stay.arrival.terms.loss_fee_cents })
-        + stay.arrival.terms.deposit_cents
+      (if stay.departure?.exit == Exit.lost(is_waived: true) {
+        0
+      } else {
+        stay.arrival.terms.loss_fee_cents
+      }) + stay.arrival.terms.deposit_cents
     )
 
   prove lost_crates(earlier + [stay])[..done + taken]

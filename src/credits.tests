@@ -20,7 +20,7 @@ fn recover(day: DayNumber, quantity: Count) -> Event {
 }
 
 fn lose(day: DayNumber, quantity: Count) -> Event {
-  Event { movement_id: day, day, way: :lost(is_waived: false), quantity }
+  Event { movement_id: day, day, way: :left(:lost(is_waived: false)), quantity }
 }
 
 // The credits on each of the days from 1 to 5.
@@ -32,13 +32,13 @@ fn by_day(events: [Event]) -> List<Int> {
 expect by_day([]) == [0, 0, 0, 0, 0]
 
 test "the earliest lost crates are credited first, and a returned one never is" {
-  returned = Event { ..lose(2, 1), way: :returned }
+  returned = Event { ..lose(2, 1), way: :left(:returned) }
   lost = [arrive(1, 3, 10), arrive(1, 2, 100), returned, lose(2, 4)]
   expect by_day(lost[..] + [recover(3, 1), recover(4, 2)]) == [0, 0, 11, 11 + 101, 0]
 }
 
 test "a crate whose fee was waived keeps its turn, and earns only its deposit" {
-  waived = Event { ..lose(2, 2), way: :lost(is_waived: true) }
+  waived = Event { ..lose(2, 2), way: :left(:lost(is_waived: true)) }
   expect by_day([arrive(1, 3, 10), waived, lose(2, 1), recover(3, 1), recover(4, 2)])
     == [0, 0, 1, 1 + 11, 0]
 }

@@ -59,12 +59,7 @@ spec fn released(stays: [Stay], departure: Departure) -> Int {
 
 spec fn sent_off(events: [Event], departure: Departure) -> Int {
   events.sum(event => {
-    is_same_way = match event.way {
-      :arrived(_) => false
-      :returned => not departure.is_lost and not departure.is_waived
-      :lost(is_waived) => departure.is_lost and departure.is_waived == is_waived
-    }
-
+    is_same_way = event.way == :left(departure.exit)
     if is_same_way and event.movement_id == departure.movement_id and event.day == departure.day {
       event.quantity
     } else {

@@ -46,7 +46,7 @@ fn Moved.way(self) -> Way {
     return :arrived(@terms() else panic("the database requires an arrival's terms"))
   }
 
-  if @kind == :loss { :lost(is_waived: @fee_waived) } else { :returned }
+  :left(if @kind == :loss { :lost(is_waived: @fee_waived) } else { :returned })
 }
 
 fn Moved.entry(self) -> Entry {

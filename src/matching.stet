@@ -12,12 +12,14 @@ pub data Terms {
   earns_credit: Bool = false,  // Only a recovery does.
 }
 
-// Crates that are passed on count as returned by the giver, and as arrived for the receiver.
-pub type Way = arrived(Terms) | returned | lost(is_waived: Bool)
+// How crates leave. Those that are passed on count as returned by the giver, and as arrived for the
+// receiver.
+pub type Exit = returned | lost(is_waived: Bool)
+pub type Way = arrived(Terms) | left(Exit)
 pub data Event { movement_id: Int, day: DayNumber, way: Way, quantity: Count }
 
 pub data Arrival { movement_id: Int, day: DayNumber, terms: Terms }
-pub data Departure { movement_id: Int, day: DayNumber, is_lost: Bool, is_waived: Bool }
+pub data Departure { movement_id: Int, day: DayNumber, exit: Exit }
 
 // Crates that came together, and either left together or are still there.
 pub data Stay { quantity: Count, arrival: Arrival, departure: Departure? }
@@ -79,16 +81,9 @@ pub spec fn departures(events: [Event]) -> [Departure] {
 }
 
 spec fn departures_by(event: Event, there: Int) -> [Departure] {
-  Event { movement_id, day, way, quantity } = event
-  if way is :arrived(_) { return [] }
-  left = Departure {
-    movement_id,
-    day,
-    is_lost: way is :lost(_),
-    is_waived: way is :lost(is_waived: true),
-  }
-
-  repeated(left, min(quantity, there))
+  :left(exit) = event.way else return []
+  departure = Departure { movement_id: event.movement_id, day: event.day, exit }
+  repeated(departure, min(event.quantity, there))
 }
 
 pub spec fn arrivals_in(stays: [Stay]) -> [Arrival] {
@@ -193,18 +188,13 @@ fn apply(edit ended: List<Stay>, edit present: Deque<Stay>, event: Event) {
 
   Event { movement_id, day: today, way, quantity } = event
   if quantity == 0 { return }
-  if way is :arrived(terms) {
-    arrival = Arrival { movement_id, day: today, terms }
-    present.push_back(Stay { quantity, arrival, departure: none })
-  } else {
-    departure = Departure {
-      movement_id,
-      day: today,
-      is_lost: way is :lost(_),
-      is_waived: way is :lost(is_waived: true),
+  match way {
+    :arrived(terms) => {
+      arrival = Arrival { movement_id, day: today, terms }
+      present.push_back(Stay { quantity, arrival, departure: none })
     }
-
-    end_oldest(edit ended, edit present, quantity, departure)
+    :left(exit) =>
+      end_oldest(edit ended, edit present, quantity, Departure { movement_id, day: today, exit })
   }
 }
 

@@ -5,7 +5,7 @@ fn arrive(day: DayNumber, quantity: Count) -> Event {
 }
 
 fn leave(day: DayNumber, quantity: Count) -> Event {
-  Event { movement_id: day, day, way: :returned, quantity }
+  Event { movement_id: day, day, way: :left(:returned), quantity }
 }
 
 // Each stay's quantity, first day and day of leaving.
@@ -30,13 +30,14 @@ test "a drop that was corrected to zero leaves no stay" {
 
 test "crates that come and go on one day keep their own terms and their own way of leaving" {
   dearer = Terms { ..terms, deposit_cents: 400 }
+  lost = Exit.lost(is_waived: false)
   stays = match_returns([
     arrive(1, 2),
     Event { ..arrive(5, 3), way: :arrived(dearer) },
-    Event { ..leave(5, 3), way: :lost(is_waived: false) },
+    Event { ..leave(5, 3), way: :left(lost) },
     leave(5, 2),
   ])
 
-  expect stays.map(stay => (stay.quantity, stay.arrival.terms, stay.departure?.is_lost))
-    == [(2, terms, some(true)), (1, dearer, some(true)), (2, dearer, some(false))]
+  expect stays.map(stay => (stay.quantity, stay.arrival.terms, stay.departure?.exit))
+    == [(2, terms, some(lost)), (1, dearer, some(lost)), (2, dearer, some(Exit.returned))]
 }

@@ -51,7 +51,7 @@ pub spec fn least_kept(entries: [Entry]) -> [Event] {
     ..entry.recorded,
     quantity: match entry.recorded.way {
       :arrived(_) => entry.fewest()
-      :returned | :lost(_) => entry.most()
+      :left(_) => entry.most()
     },
   })
 }
