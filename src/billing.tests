@@ -6,7 +6,7 @@ const terms = Terms { free_days: 7, daily_rent_cents: 10, deposit_cents: 300, lo
 fn stay_until(day: DayNumber?, exit: Exit = :returned) -> Stay {
   Stay {
     quantity: 2,
-    arrival: Arrival { movement_id: 1, day: 101, terms },
+    arrival: Arrival { movement_id: 1, day: 101, terms, origin: :delivered },
     departure: day.map(left => Departure { movement_id: 2, day: left, exit }),
   }
 }

@@ -28,7 +28,7 @@ pub spec fn lost_crates(stays: [Stay]) -> [LostCrate] {
 // How each crate that was recovered through `last_day` came.
 pub spec fn recovered_crates(stays: [Stay], last_day: Int) -> [Arrival] {
   stays.flat_map(stay => {
-    if stay.arrival.terms.earns_credit and stay.arrival.day <= last_day {
+    if stay.arrival.origin == :recovered and stay.arrival.day <= last_day {
       repeated(stay.arrival, stay.quantity)
     } else {
       []
@@ -78,7 +78,7 @@ fn count_credited(stays: [Stay], last_day: Int) -> Int {
     invariant if at < stays.size { are_over(stays[..ended], stays[at].arrival.day) }
     invariant count == credited(lost_crates(stays), recovered_crates(stays[..at], last_day))
 
-    if not stay.arrival.terms.earns_credit or stay.arrival.day > last_day { continue }
+    if stay.arrival.origin != :recovered or stay.arrival.day > last_day { continue }
     while ended < stays.size
         and stays[ended].departure is some(left)
         and left.day <= stay.arrival.day {

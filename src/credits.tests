@@ -1,23 +1,14 @@
 import time { DayNumber }
-import ./matching { Event, Terms }
+import ./matching { Event, Origin, Terms }
 import ./units { Count }
 
 // Each crate has a deposit of one cent.
-fn arrive(day: DayNumber, quantity: Count, fee: Cents, earns_credit: Bool = false) -> Event {
-  terms = Terms {
-    free_days: 0,
-    daily_rent_cents: 0,
-    deposit_cents: 1,
-    loss_fee_cents: fee,
-    earns_credit,
-  }
-
-  Event { movement_id: day, day, way: :arrived(terms), quantity }
+fn arrive(day: DayNumber, quantity: Count, fee: Cents, origin: Origin = :delivered) -> Event {
+  terms = Terms { free_days: 0, daily_rent_cents: 0, deposit_cents: 1, loss_fee_cents: fee }
+  Event { movement_id: day, day, way: :arrived(terms, origin), quantity }
 }
 
-fn recover(day: DayNumber, quantity: Count) -> Event {
-  arrive(day, quantity, 1000, earns_credit: true)
-}
+fn recover(day: DayNumber, quantity: Count) -> Event { arrive(day, quantity, 1000, :recovered) }
 
 fn lose(day: DayNumber, quantity: Count) -> Event {
   Event { movement_id: day, day, way: :left(:lost(is_waived: false)), quantity }

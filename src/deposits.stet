@@ -10,7 +10,8 @@ import ./undisputed { Entry, Stays, agreed }
 pub proof fn charged_on_what_surely_came(stays: Stays, entries: [Entry], period: Period) {
   require stays.are_for(entries)
   claim deposits_in(stays.for_deposits, period) == entries.sum(entry => {
-    if entry.recorded.way is :arrived(terms) and period.first <= entry.recorded.day <= period.last {
+    if entry.recorded.way is :arrived(terms, _)
+        and period.first <= entry.recorded.day <= period.last {
       entry.fewest() * terms.deposit_cents
     } else {
       0
@@ -32,7 +33,7 @@ proof fn deposits_by_stay(stays: [Stay], period: Period) {
 proof fn deposits_by_event(events: [Event], period: Period) {
   claim arrivals(events).sum(arrival => due(arrival, period))
     == events.sum(
-      event => if event.way is :arrived(terms) and period.first <= event.day <= period.last {
+      event => if event.way is :arrived(terms, _) and period.first <= event.day <= period.last {
         event.quantity * terms.deposit_cents
       } else {
         0
@@ -69,7 +70,7 @@ spec fn sent_off(events: [Event], departure: Departure) -> Int {
 }
 
 spec fn net(events: [Event]) -> Int {
-  events.sum(event => if event.way is :arrived(_) { event.quantity } else { -event.quantity })
+  events.sum(event => if event.way is :arrived(_, _) { event.quantity } else { -event.quantity })
 }
 
 spec fn never_runs_out(events: [Event]) -> Bool {

@@ -40,7 +40,7 @@ spec fn queue(events: [Event], day: Int) -> [Arrival] {
   last = events.last() else return []
   before = queue(events[..events.size - 1], day)
   if last.day > day { return before }
-  if last.way is :arrived(_) {
+  if last.way is :arrived(_, _) {
     before + arrivals_by(last)
   } else {
     without_oldest(before, last.quantity)
@@ -124,7 +124,7 @@ proof fn fewer_earn_less(fewer: [Event], more: [Event], day: Int, taken: Int) {
   require every i in 0..more.size {
     fewer[i].day == more[i].day
       and fewer[i].way == more[i].way
-      and if more[i].way is :arrived(_) {
+      and if more[i].way is :arrived(_, _) {
         fewer[i].quantity <= more[i].quantity
       } else {
         fewer[i].quantity >= more[i].quantity
@@ -140,9 +140,9 @@ proof fn fewer_earn_less(fewer: [Event], more: [Event], day: Int, taken: Int) {
     (small, large) = (queue(fewer[..at], day), queue(more[..at], day))
     if more[at].day > day {
       fewer_earn_less(fewer[..at], more[..at], day, taken)
-    } else if more[at].way is :arrived(terms) {
+    } else if more[at].way is :arrived(terms, origin) {
       fewer_earn_less(fewer[..at], more[..at], day, taken)
-      each_price = price(Arrival { movement_id: 0, day: more[at].day, terms }, day)
+      each_price = price(Arrival { movement_id: 0, day: more[at].day, terms, origin }, day)
       earned_with(small, arrivals_by(fewer[at]), each_price, taken, day)
       earned_with(large, arrivals_by(more[at]), each_price, taken, day)
     } else {

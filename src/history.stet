@@ -37,13 +37,13 @@ fn Moved.terms(self) -> Terms? {
     daily_rent_cents: try @daily_rent_cents,
     deposit_cents: try @deposit_cents,
     loss_fee_cents: try @loss_fee_cents,
-    earns_credit: @kind == :recovery,
   }
 }
 
 fn Moved.way(self) -> Way {
   if @is_arrival {
-    return :arrived(@terms() else panic("the database requires an arrival's terms"))
+    terms = @terms() else panic("the database requires an arrival's terms")
+    return :arrived(terms, if @kind == :recovery { :recovered } else { :delivered })
   }
 
   :left(if @kind == :loss { :lost(is_waived: @fee_waived) } else { :returned })

@@ -88,7 +88,7 @@ fn undisputed_count(ends: [DayEnd], disputed: [Entry]) -> Int {
 fn newest(intakes: [Intake], disputed: [Entry], crates: Int) -> List<Lot>? {
   var doubts = Map<(Int, Int), Int>()  // by the intake's day and free days
   for entry in disputed {
-    :arrived(terms) = entry.recorded.way else continue
+    :arrived(terms, _) = entry.recorded.way else continue
     doubts.get_or_insert((entry.recorded.day, terms.free_days), 0) += off_rent(entry)
   }
 

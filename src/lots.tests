@@ -14,24 +14,24 @@ data Ledger { entries: List<Entry> = [], ends: List<DayEnd> = [], intakes: List<
 // its transfers may get fewer free days, and its recoveries get none.
 fn ledger_of(steps: [Step], days_fewer: Few) -> Ledger {
   var books = Ledger {}, balance = 0
-  in_order = steps.sorted_by(step => (step.day, step.way is not :arrived(_), Int(step.source)))
+  in_order = steps.sorted_by(step => (step.day, step.way is not :arrived(_, _), Int(step.source)))
   for same_day in in_order.chunks_by(step => step.day) {
     (first, day) = (same_day[0], same_day[0].day + 1)
     date = Date.from_day_number(day)
     var came = Map<FreeDays, Int>()
     for step in same_day {
-      is_arrival = step.way is :arrived(_)
+      is_arrival = step.way is :arrived(_, _)
       quantity = if is_arrival { step.quantity } else { min(step.quantity, balance) }
       balance += if is_arrival { quantity } else { -quantity }
       var way = step.way
-      if is_arrival and first.way is :arrived(terms) {
+      if is_arrival and first.way is :arrived(terms, origin) {
         free_days: FreeDays = match step.source {
           :recovery => 0
           :transfer => max(terms.free_days - days_fewer, 0)
           :drop => terms.free_days
         }
 
-        way = :arrived(Terms { ..terms, free_days })
+        way = :arrived(Terms { ..terms, free_days }, origin)
         came.get_or_insert(free_days, 0) += quantity
       }
 
@@ -77,7 +77,7 @@ test "a day has at most one lot, and another for recoveries or for transfers wit
   days_fewer: Few,
 ) {
   books = ledger_of(steps, days_fewer)
-  recoveries = steps.filter(step => step.way is :arrived(_) and step.source == :recovery)
+  recoveries = steps.filter(step => step.way is :arrived(_, _) and step.source == :recovery)
   recovery_days = Set.of(recoveries.map(step => step.day)).size
   expect books.lots() is some(lots)
     and lots.size <= recovery_days + books.ends.size * if days_fewer == 0 { 1 } else { 2 }

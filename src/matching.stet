@@ -9,16 +9,15 @@ pub data Terms {
   daily_rent_cents: Cents,
   deposit_cents: Cents,
   loss_fee_cents: Cents,
-  earns_credit: Bool = false,  // Only a recovery does.
 }
 
-// How crates leave. Those that are passed on count as returned by the giver, and as arrived for the
-// receiver.
+// Crates that are passed on count as returned by the giver, and as delivered to the receiver.
+pub type Origin = delivered | recovered
 pub type Exit = returned | lost(is_waived: Bool)
-pub type Way = arrived(Terms) | left(Exit)
+pub type Way = arrived(Terms, Origin) | left(Exit)
 pub data Event { movement_id: Int, day: DayNumber, way: Way, quantity: Count }
 
-pub data Arrival { movement_id: Int, day: DayNumber, terms: Terms }
+pub data Arrival { movement_id: Int, day: DayNumber, terms: Terms, origin: Origin }
 pub data Departure { movement_id: Int, day: DayNumber, exit: Exit }
 
 // Crates that came together, and either left together or are still there.
@@ -52,7 +51,11 @@ pub spec fn on_hand(events: [Event], day: Int) -> Int {
 
 spec fn count_after(event: Event, day: Int, before: Int) -> Int {
   if event.day > day { return before }
-  if event.way is :arrived(_) { before + event.quantity } else { max(before - event.quantity, 0) }
+  if event.way is :arrived(_, _) {
+    before + event.quantity
+  } else {
+    max(before - event.quantity, 0)
+  }
 }
 
 pub spec fn repeated<T: Exact>(item: T, times: Int) -> [T] {
@@ -69,8 +72,9 @@ pub spec fn arrivals(events: [Event]) -> [Arrival] {
 }
 
 pub spec fn arrivals_by(event: Event) -> [Arrival] {
-  :arrived(terms) = event.way else return []
-  repeated(Arrival { movement_id: event.movement_id, day: event.day, terms }, event.quantity)
+  :arrived(terms, origin) = event.way else return []
+  arrival = Arrival { movement_id: event.movement_id, day: event.day, terms, origin }
+  repeated(arrival, event.quantity)
 }
 
 // How the crates left, in the same form. Only a crate that's there can leave.
@@ -189,8 +193,8 @@ fn apply(edit ended: List<Stay>, edit present: Deque<Stay>, event: Event) {
   Event { movement_id, day: today, way, quantity } = event
   if quantity == 0 { return }
   match way {
-    :arrived(terms) => {
-      arrival = Arrival { movement_id, day: today, terms }
+    :arrived(terms, origin) => {
+      arrival = Arrival { movement_id, day: today, terms, origin }
       present.push_back(Stay { quantity, arrival, departure: none })
     }
     :left(exit) =>

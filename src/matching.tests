@@ -1,7 +1,7 @@
 const terms = Terms { free_days: 7, daily_rent_cents: 10, deposit_cents: 300, loss_fee_cents: 400 }
 
 fn arrive(day: DayNumber, quantity: Count) -> Event {
-  Event { movement_id: day, day, way: :arrived(terms), quantity }
+  Event { movement_id: day, day, way: :arrived(terms, :delivered), quantity }
 }
 
 fn leave(day: DayNumber, quantity: Count) -> Event {
@@ -33,7 +33,7 @@ test "crates that come and go on one day keep their own terms and their own way 
   lost = Exit.lost(is_waived: false)
   stays = match_returns([
     arrive(1, 2),
-    Event { ..arrive(5, 3), way: :arrived(dearer) },
+    Event { ..arrive(5, 3), way: :arrived(dearer, :delivered) },
     Event { ..leave(5, 3), way: :left(lost) },
     leave(5, 2),
   ])

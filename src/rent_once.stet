@@ -70,7 +70,7 @@ spec fn change_by(entry: Entry) -> Change {
   event = entry.recorded
   Change {
     day: event.day,
-    gain: if event.way is :arrived(_) { event.quantity } else { -event.quantity },
+    gain: if event.way is :arrived(_, _) { event.quantity } else { -event.quantity },
   }
 }
 

@@ -31,7 +31,7 @@ pub fn Entry.disputed(self) -> Count { @most() - @fewest() }
 
 // Rent is only due on crates that are there whoever is right.
 pub fn Entry.for_rent(self) -> Event {
-  Event { ..@recorded, quantity: if @recorded.way is :arrived(_) { @fewest() } else { @most() } }
+  Event { ..@recorded, quantity: if @recorded.way is :arrived(_, _) { @fewest() } else { @most() } }
 }
 
 // A deposit is only charged or refunded on crates that moved whoever is right.
@@ -50,7 +50,7 @@ pub spec fn least_kept(entries: [Entry]) -> [Event] {
   entries.map(entry => Event {
     ..entry.recorded,
     quantity: match entry.recorded.way {
-      :arrived(_) => entry.fewest()
+      :arrived(_, _) => entry.fewest()
       :left(_) => entry.most()
     },
   })
@@ -69,7 +69,7 @@ pub spec fn Stays.are_within(self, entries: [Entry]) -> Bool {
 
 // Movements go in order of day, and each day's arrivals come before its departures.
 fn Entry.rank(self) -> Int {
-  2 * @recorded.day + if @recorded.way is :arrived(_) { 0 } else { 1 }
+  2 * @recorded.day + if @recorded.way is :arrived(_, _) { 0 } else { 1 }
 }
 
 pub fn is_in_order(entries: [Entry]) -> Bool {
@@ -157,7 +157,7 @@ pub proof fn claim_takes_no_more_than_passed(
   require before[at].recorded.quantity <= highest
 
   // A giver may claim any count. The database checks a receiver's, as `receiver_claims_no_more`.
-  require before[at].recorded.way is :arrived(_) or claimed <= highest
+  require before[at].recorded.way is :arrived(_, _) or claimed <= highest
   claim undisputed_on(after, day) >= undisputed_on(before, day) - highest
 }
 
@@ -167,7 +167,7 @@ pub spec fn recorded_balance(entries: [Entry], day: Int) -> Int {
     event = entry.recorded
     if event.day > day {
       0
-    } else if event.way is :arrived(_) {
+    } else if event.way is :arrived(_, _) {
       event.quantity
     } else {
       -event.quantity
@@ -205,7 +205,7 @@ proof fn is_not_short_after(entries: [Entry], done: Int, day: Int) {
     is_not_short_after(entries, done - 1, day)
 
     // After a departure, the rest of its day can only take crates away.
-    if not last.way is :arrived(_) and last.day <= day {
+    if not last.way is :arrived(_, _) and last.day <= day {
       prove every i in 0..done { entries[i].rank() <= entries[done - 1].rank() }
       prove every i in done..entries.size { entries[i].rank() >= entries[done - 1].rank() }
       prove recorded_balance(entries[..done], day) == recorded_balance(entries[..done], last.day)
