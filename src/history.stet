@@ -10,9 +10,32 @@ import ./matching { Event, Terms, Way }
 import ./undisputed { Entry }
 import ./units { Cents, Count, FreeDays }
 
-// One crate type's movements to and from a customer. They're in order of day. Each day has the
-// recoveries, the transfers that arrived, the drops and then the departures, each as they were
-// recorded.
+// ## The rules for arrivals
+// Bills get these through `load`, and the collection list through `last_intakes`.
+
+// Ends a query on `terms`, so that it finds those in force for the row `movement`.
+const in_force: Sql = """
+  terms.customer_id = movement.to_id and terms.crate_type_id = movement.crate_type_id
+    and terms.starts_on <= movement.day
+  order by terms.starts_on desc limit 1
+  """
+
+// The free days that those terms give each kind of arrival.
+const free_days_by_kind: Sql = """
+  case kind
+    when 'recovery' then 0
+    when 'transfer' then coalesce(transfer_free_days, free_days)
+    else free_days end
+  """
+
+// The order of a day's arrivals, oldest first. The newer must never have fewer free days, since
+// `last_intakes` puts those with the same number together.
+const rank_by_kind: Sql = "case kind when 'recovery' then 1 when 'transfer' then 2 else 3 end"
+
+// ## Reading movements
+
+// One crate type's movements to and from a customer. They're in order of day. Each day has its
+// arrivals by rank and then its departures, and otherwise they're as they were recorded.
 pub data History { crate_type_id: Int, entries: List<Entry> }
 
 // The terms are null unless the crates arrived. `free_days` are those for this kind of arrival.
@@ -80,29 +103,25 @@ pub fn in_dispute(edit tx: Tx, customer_id: Int, crate_type_id: Int) -> List<Ent
 // free days. So a day has at most one for each kind of arrival.
 pub data Intake is Row { day: Date, quantity: Int, free_days: FreeDays }
 
-// Those of the last `most` days on which crates arrived, newest first. A day's drops are newer than
-// its transfers, and those than its recoveries. The newer never have fewer free days.
+// Those of the last `most` days on which crates arrived, newest first.
 pub fn last_intakes(edit tx: Tx, customer_id: Int, crate_type_id: Int, most: Int) -> List<Intake> {
   tx.all<Intake>("""
-    select day, sum(part.quantity)::bigint as quantity, part.free_days
+    select day, sum(quantity)::bigint as quantity, {free_days_by_kind} as free_days
     from (
-      select day, sum(quantity) filter (where kind = 'drop') as dropped,
+      select {customer_id}::bigint as to_id, {crate_type_id}::bigint as crate_type_id, day,
+        sum(quantity) filter (where kind = 'drop') as dropped,
         sum(quantity) filter (where kind = 'transfer') as passed_on,
         sum(quantity) filter (where kind = 'recovery') as recovered
       from {access.all_movements()}
       where to_id = {customer_id} and crate_type_id = {crate_type_id}
-      group by day order by day desc limit {most}) came,
+      group by day order by day desc limit {most}) movement,
     lateral (
-      select free_days, coalesce(transfer_free_days, free_days) as transfer_free_days
-      from {access.all_terms()}
-      where customer_id = {customer_id} and crate_type_id = {crate_type_id}
-        and starts_on <= came.day
-      order by starts_on desc limit 1) agreed,
+      select free_days, transfer_free_days from {access.all_terms()} where {in_force}) agreed,
     lateral (
-      values (came.dropped, agreed.free_days), (came.passed_on, agreed.transfer_free_days),
-        (came.recovered, 0)) part (quantity, free_days)
-    where part.quantity is not null
-    group by day, part.free_days order by day desc, part.free_days desc
+      values ('drop', movement.dropped), ('transfer', movement.passed_on),
+        ('recovery', movement.recovered)) part (kind, quantity)
+    where quantity is not null
+    group by day, {free_days_by_kind} order by day desc, max({rank_by_kind}) desc
     """)
 }
 
@@ -114,20 +133,13 @@ fn load(edit tx: Tx, customer_id: Int, movements: sql.Rows<Movements>) -> List<M
         select claimed_quantity from {access.all_disputes()}
         where movement_id = movement.id and status = 'open') as claimed,
       to_id = {customer_id} as is_arrival, fee_waived, daily_rent_cents, deposit_cents,
-      loss_fee_cents,
-      case kind
-        when 'recovery' then 0
-        when 'transfer' then coalesce(transfer_free_days, free_days)
-        else free_days end as free_days
+      loss_fee_cents, {free_days_by_kind} as free_days
     from {access.with_waivers(movements)}
     left join lateral (
       select free_days, transfer_free_days, daily_rent_cents, deposit_cents, loss_fee_cents
-      from {access.all_terms()}
-      where customer_id = movement.to_id and movement.to_id = {customer_id}
-        and terms.crate_type_id = movement.crate_type_id and starts_on <= movement.day
-      order by starts_on desc limit 1) agreed on true
+      from {access.all_terms()} where movement.to_id = {customer_id} and {in_force}) agreed on true
     where from_id = {customer_id} or to_id = {customer_id}
-    order by movement.crate_type_id, day, is_arrival desc, kind = 'recovery' desc,
-      (to_id = {customer_id} and kind = 'transfer') desc, movement.id
+    order by movement.crate_type_id, day,
+      case when to_id = {customer_id} then {rank_by_kind} end nulls last, movement.id
     """)
 }
