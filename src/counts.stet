@@ -10,12 +10,13 @@ import server/row
 import server/row_ids { Id }
 import server/verbs { Verbs }
 import ./access { AcceptedCount, AtCustomer, Counts, Holding, Movements, Office, User }
+import ./bodies
 import ./calendar
 import ./crate_types
 import ./ledger { Movement, NewMovement }
 import ./locks
 import ./places { lost_id }
-import ./units { Count, Day, Paging }
+import ./units { Day, Paging, Quantity }
 
 pub fn add_routes(edit router: http.Router<Text>) {
   router.change("POST /customers/:customer_id/counts", add_count)
@@ -35,7 +36,7 @@ pub data CrateCount is Json, Row {
   customer_id: Int,
   crate_type_id: Int,
   day: Date,
-  quantity: Count,
+  quantity: Quantity,
   recorded: Int,
   contradicted: Bool,
   status: Status,
@@ -84,7 +85,7 @@ fn only_contradicted(counts: sql.Rows<CrateCount>) -> sql.Rows<CrateCount> {
   counts.where("contradicted and id = any(array(select latest.id from {standing()} latest))")
 }
 
-data NewCount is Json { crate_type_id: Int, quantity: Count, day: Day? }
+data NewCount is Json { crate_type_id: Int, quantity: Quantity, day: Day? }
 
 fn add_count(customer: AtCustomer, edit tx: Tx, new: NewCount) -> Created<CrateCount> {
   day = calendar.day_or_today(new.day)
@@ -112,7 +113,7 @@ fn list_counts(user: User, edit tx: Tx, filter: Filter, paging: Paging) -> Page<
 }
 
 fn accept(office: Office, edit tx: Tx, id: Int, body: http.Body) -> CrateCount {
-  units.check_empty(body)
+  bodies.check_empty(body)
   count = lock_open(office, edit tx, id)
   if has_later_accepted(edit tx, count) {
     fail error.conflict("A later count has been accepted.", code: "later_count")
@@ -143,7 +144,7 @@ fn accept(office: Office, edit tx: Tx, id: Int, body: http.Body) -> CrateCount {
 }
 
 fn reject(office: Office, edit tx: Tx, id: Int, body: http.Body) -> CrateCount {
-  units.check_empty(body)
+  bodies.check_empty(body)
   count = lock_open(office, edit tx, id)
   close(office, edit tx, count, :rejected, none)
 }
@@ -218,7 +219,7 @@ fn has_later_booking(office: Office, edit tx: Tx, count: CrateCount) -> Bool {
 }
 
 fn record_difference(office: Office, edit tx: Tx, count: CrateCount) -> Movement {
-  quantity = Count.of((count.quantity - count.recorded).abs())
+  quantity = Quantity.of((count.quantity - count.recorded).abs())
     else fail error.bad_request("The difference is more than one movement may have.")
 
   is_short = count.quantity < count.recorded

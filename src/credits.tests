@@ -1,16 +1,16 @@
 import time { DayNumber }
 import ./matching { Event, Origin, Terms }
-import ./units { Count }
+import ./units { Quantity }
 
 // Each crate has a deposit of one cent.
-fn arrive(day: DayNumber, quantity: Count, fee: Cents, origin: Origin = :delivered) -> Event {
+fn arrive(day: DayNumber, quantity: Quantity, fee: Cents, origin: Origin = :delivered) -> Event {
   terms = Terms { free_days: 0, daily_rent_cents: 0, deposit_cents: 1, loss_fee_cents: fee }
   Event { movement_id: day, day, way: :arrived(terms, origin), quantity }
 }
 
-fn recover(day: DayNumber, quantity: Count) -> Event { arrive(day, quantity, 1000, :recovered) }
+fn recover(day: DayNumber, quantity: Quantity) -> Event { arrive(day, quantity, 1000, :recovered) }
 
-fn lose(day: DayNumber, quantity: Count) -> Event {
+fn lose(day: DayNumber, quantity: Quantity) -> Event {
   Event { movement_id: day, day, way: :left(:lost(is_waived: false)), quantity }
 }
 

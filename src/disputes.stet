@@ -11,7 +11,7 @@ import server/verbs { Verbs }
 import ./access { Disputes, ForCustomer, Office, User }
 import ./ledger { Movement }
 import ./lots
-import ./units { Count, Note, Paging }
+import ./units { Note, Paging, Quantity }
 
 pub fn add_routes(edit router: http.Router<Text>) {
   router.change("POST /customers/:customer_id/disputes", open_dispute)
@@ -39,7 +39,7 @@ pub data Dispute is Json, Row {
   settled_at: Moment?,
 }
 
-data NewDispute is Json { movement_id: Int, quantity: Count, note: Note = "" }
+data NewDispute is Json { movement_id: Int, quantity: Quantity, note: Note = "" }
 
 fn open_dispute(customer: ForCustomer, edit tx: Tx, new: NewDispute) -> Created<Dispute> {
   locked = ledger.lock_movement(edit tx, customer.user, new.movement_id)
@@ -76,7 +76,7 @@ fn open_dispute(customer: ForCustomer, edit tx: Tx, new: NewDispute) -> Created<
 // A higher count takes the extra crates off the giver's rent. So another customer may not claim
 // one, and the giver can't claim more than they had. A drop comes from a truck and a recovery from
 // the losses, which pay no rent.
-fn check_higher_count(edit tx: Tx, customer: ForCustomer, movement: Movement, claimed: Count) {
+fn check_higher_count(edit tx: Tx, customer: ForCustomer, movement: Movement, claimed: Quantity) {
   if movement.from_id == customer.id {
     kept = row.required(tx.one<Int>("""
       select quantity from {access.day_ends_of(customer)}
@@ -102,7 +102,7 @@ fn list_disputes(user: User, edit tx: Tx, filter: Filter, paging: Paging) -> Pag
   tx.page<Dispute>(rows, "id", paging.page())
 }
 
-data Settlement is Json { quantity: Count, note: Note = "" }
+data Settlement is Json { quantity: Quantity, note: Note = "" }
 
 // The settled count may be either side's, or any other. If the other party to a transfer has a
 // dispute too, that stays open.

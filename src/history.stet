@@ -8,7 +8,7 @@ import ./ledger { Kind }
 import ./locks
 import ./matching { Event, Terms, Way }
 import ./undisputed { Entry }
-import ./units { Cents, Count, FreeDays }
+import ./units { Cents, FreeDays, Quantity }
 
 // ## The rules for arrivals
 // Bills get these through `load`, and the collection list through `last_intakes`.
@@ -44,8 +44,8 @@ data Moved is Row {
   kind: Kind,
   crate_type_id: Int,
   day: Date,
-  quantity: Count,
-  claimed: List<Count>,
+  quantity: Quantity,
+  claimed: List<Quantity>,
   is_arrival: Bool,
   fee_waived: Bool,
   free_days: FreeDays?,

@@ -11,7 +11,7 @@ import ./access { Movements, Office, User }
 import ./locks { TypeLock }
 import ./lots
 import ./places { lost_id }
-import ./units { Count }
+import ./units { Quantity }
 
 pub type Kind = purchase | load | unload | drop | collection | transfer | loss | find | recovery
 pub Kind is Json, Row
@@ -22,7 +22,7 @@ pub data NewMovement is Row {
   day: Date,
   from_id: Int?,
   to_id: Int,
-  quantity: Count,
+  quantity: Quantity,
 }
 
 pub data Movement is Json, Row {
@@ -32,7 +32,7 @@ pub data Movement is Json, Row {
   day: Date,
   from_id: Int?,
   to_id: Int,
-  quantity: Count,
+  quantity: Quantity,
   recorded_by: Int,
   recorded_at: Moment,
   fee_waived: Bool,
@@ -94,23 +94,25 @@ pub fn correct(
   edit tx: Tx,
   office: Office,
   take locked: LockedMovement,
-  quantity: Count,
+  quantity: Quantity,
   note: Str,
 ) -> Movement {
   LockedMovement { held, movement } = take locked
-  if quantity != movement.quantity { recount(edit tx, office, held, movement, quantity, note) }
+  if quantity != movement.quantity {
+    change_quantity(edit tx, office, held, movement, quantity, note)
+  }
 
   // Even if the count stands, a dispute over it may just have been settled.
   lots.refresh_ends(edit tx, held, movement)
   Movement { ..movement, quantity }
 }
 
-fn recount(
+fn change_quantity(
   edit tx: Tx,
   office: Office,
   held: TypeLock,
   movement: Movement,
-  quantity: Count,
+  quantity: Quantity,
   note: Str,
 ) {
   (giver, receiver) = if quantity > movement.quantity {

@@ -1,7 +1,7 @@
 // Matches one customer's returns of one crate type to their oldest drops. Crates have no serial
 // numbers, so this is what decides how long each one stayed.
 import time { DayNumber }
-import ./units { Cents, Count, FreeDays }
+import ./units { Cents, FreeDays, Quantity }
 
 // What the contract gives one kind of arrival.
 pub data Terms {
@@ -15,13 +15,13 @@ pub data Terms {
 pub type Origin = delivered | recovered
 pub type Exit = returned | lost(is_waived: Bool)
 pub type Way = arrived(Terms, Origin) | left(Exit)
-pub data Event { movement_id: Int, day: DayNumber, way: Way, quantity: Count }
+pub data Event { movement_id: Int, day: DayNumber, way: Way, quantity: Quantity }
 
 pub data Arrival { movement_id: Int, day: DayNumber, terms: Terms, origin: Origin }
 pub data Departure { movement_id: Int, day: DayNumber, exit: Exit }
 
 // Crates that came together, and either left together or are still there.
-pub data Stay { quantity: Count, arrival: Arrival, departure: Departure? }
+pub data Stay { quantity: Quantity, arrival: Arrival, departure: Departure? }
 
 // A day belongs to whoever has the crate when that day ends.
 pub spec fn Stay.covers(self, day: Int) -> Bool {
@@ -218,7 +218,7 @@ spec fn has_sent_off(
 fn end_oldest(
   edit ended: List<Stay>,
   edit present: Deque<Stay>,
-  quantity: Count,
+  quantity: Quantity,
   departure: Departure,
 ) {
   proved require is_matched_to(ended, present.items(), departure.day)
@@ -264,9 +264,9 @@ fn end_oldest(
 fn end_first(
   edit ended: List<Stay>,
   edit present: Deque<Stay>,
-  most: Count,
+  most: Quantity,
   departure: Departure,
-) -> Count {
+) -> Quantity {
   proved require present.size > 0, is_matched_to(ended, present.items(), departure.day)
   claim result <= most, is_matched_to(ended, present.items(), departure.day)
   claim every day: Int {

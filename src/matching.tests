@@ -1,10 +1,10 @@
 const terms = Terms { free_days: 7, daily_rent_cents: 10, deposit_cents: 300, loss_fee_cents: 400 }
 
-fn arrive(day: DayNumber, quantity: Count) -> Event {
+fn arrive(day: DayNumber, quantity: Quantity) -> Event {
   Event { movement_id: day, day, way: :arrived(terms, :delivered), quantity }
 }
 
-fn leave(day: DayNumber, quantity: Count) -> Event {
+fn leave(day: DayNumber, quantity: Quantity) -> Event {
   Event { movement_id: day, day, way: :left(:returned), quantity }
 }
 

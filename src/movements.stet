@@ -8,16 +8,17 @@ import server/db { Page, Tx }
 import server/http { Created }
 import server/verbs { Verbs }
 import ./access { Crew, ForCustomer, Office, User, as_user, crew_as_user }
+import ./bodies
 import ./calendar
 import ./ledger { Kind, Movement, NewMovement }
 import ./locks
 import ./places { depot_id, lost_id }
-import ./units { Count, Day, Note, Paging, Quantity }
+import ./units { Day, Note, Paging, PositiveQuantity, Quantity }
 
 pub fn add_routes(edit router: http.Router<Text>) {
   router.change("POST /depot/purchases", purchase)
   router.change("POST /depot/losses", lose_at_depot)
-  router.change("POST /depot/finds", find)
+  router.change("POST /depot/finds", record_find)
   router.change("POST /trucks/:truck_id/loads", load)
   router.change("POST /trucks/:truck_id/unloads", unload)
   router.change("POST /trucks/:truck_id/losses", lose_from_truck)
@@ -33,7 +34,7 @@ pub fn add_routes(edit router: http.Router<Text>) {
   router.change("POST /movements/:id/waiver", waive)
 }
 
-data Crates is Json { crate_type_id: Int, quantity: Quantity, day: Day? }
+data Crates is Json { crate_type_id: Int, quantity: PositiveQuantity, day: Day? }
 
 fn record(
   edit tx: Tx,
@@ -65,7 +66,7 @@ fn lose_at_depot(office: Office, edit tx: Tx, crates: Crates) -> Created<Movemen
 }
 
 // Crates that were written off have turned up.
-fn find(office: Office, edit tx: Tx, crates: Crates) -> Created<Movement> {
+fn record_find(office: Office, edit tx: Tx, crates: Crates) -> Created<Movement> {
   record(edit tx, as_user(office), :find, lost_id, depot_id, crates)
 }
 
@@ -143,7 +144,7 @@ fn list_movements(user: User, edit tx: Tx, filter: Filter, paging: Paging) -> Pa
 
 fn show_movement(user: User, edit tx: Tx, id: Int) -> Movement { ledger.find(edit tx, user, id) }
 
-data NewCorrection is Json { quantity: Count, note: Note = "" }
+data NewCorrection is Json { quantity: Quantity, note: Note = "" }
 
 // A movement is never deleted. One that didn't happen is corrected to zero.
 fn correct(office: Office, edit tx: Tx, id: Int, new: NewCorrection) -> Movement {
@@ -169,7 +170,7 @@ fn list_corrections(user: User, edit tx: Tx, id: Int, paging: Paging) -> Page<Co
 // This moves no crates, so it doesn't wait for the crate type's lock. If requests race, the table's
 // key lets one through.
 fn waive(office: Office, edit tx: Tx, id: Int, body: http.Body) -> Movement {
-  units.check_empty(body)
+  bodies.check_empty(body)
   movement = ledger.find(edit tx, as_user(office), id)
   customer_id = tx.one<Int>(
     "select id from {access.place_kinds()} where id = {movement.from_id} and kind = 'customer'"

@@ -180,16 +180,16 @@ pub fn conflict(reply: Reply) -> Text {
   reply.text_at("code")
 }
 
-pub fn count(quantity: Int) -> Text { json.object().int("quantity", quantity).finish() }
+pub fn quantity_body(quantity: Int) -> Text { json.object().int("quantity", quantity).finish() }
 
 pub fn correct(movement_id: Int, quantity: Int) -> Reply {
-  office().post("/movements/{movement_id}/corrections", count(quantity))
+  office().post("/movements/{movement_id}/corrections", quantity_body(quantity))
 }
 
 pub fn waive(movement_id: Int) -> Reply { office().post("/movements/{movement_id}/waiver", "") }
 
 fn noted(quantity: Int, note: Str) -> Text {
-  if note.is_empty() { return count(quantity) }
+  if note.is_empty() { return quantity_body(quantity) }
   json.object().int("quantity", quantity).text("note", note).finish()
 }
 

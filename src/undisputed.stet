@@ -1,18 +1,18 @@
 // Leaves disputed crates out of a customer's movements, so that they're billed for just the part
 // that nobody questions.
 import ./matching { Event, Stay, on_hand }
-import ./units { Count }
+import ./units { Quantity }
 
 // A movement with its recorded count, and the counts that open disputes give for it. A transfer can
 // have one from each of its customers, and both apply to both.
-pub data Entry { recorded: Event, claimed: List<Count> }
+pub data Entry { recorded: Event, claimed: List<Quantity> }
 
 spec fn is_someones_count(entry: Entry, quantity: Int) -> Bool {
   quantity == entry.recorded.quantity or any claimed in entry.claimed { claimed == quantity }
 }
 
 // Everyone agrees that at least this many moved.
-pub fn Entry.fewest(self) -> Count {
+pub fn Entry.fewest(self) -> Quantity {
   claim is_someones_count(self, result)
   claim result <= @recorded.quantity, every claimed in @claimed { result <= claimed }
 
@@ -20,14 +20,14 @@ pub fn Entry.fewest(self) -> Count {
 }
 
 // Everyone agrees that no more than this many moved.
-pub fn Entry.most(self) -> Count {
+pub fn Entry.most(self) -> Quantity {
   claim is_someones_count(self, result)
   claim result >= @recorded.quantity, every claimed in @claimed { result >= claimed }
 
   max(@recorded.quantity, @claimed.max() else @recorded.quantity)
 }
 
-pub fn Entry.disputed(self) -> Count { @most() - @fewest() }
+pub fn Entry.disputed(self) -> Quantity { @most() - @fewest() }
 
 // Rent is only due on crates that are there whoever is right.
 pub fn Entry.for_rent(self) -> Event {
@@ -135,7 +135,7 @@ pub proof fn only_disputed_crates_are_left_out(entries: [Entry], settled: [Event
 }
 
 // Says that `after` is `before` with one more claim about the movement at `at`.
-pub spec fn adds_claim(before: [Entry], after: [Entry], at: Int, claimed: Count) -> Bool {
+pub spec fn adds_claim(before: [Entry], after: [Entry], at: Int, claimed: Quantity) -> Bool {
   after.size == before.size and every i in 0..before.size {
     after[i].recorded == before[i].recorded
       and after[i].claimed
@@ -149,7 +149,7 @@ pub proof fn claim_takes_no_more_than_passed(
   before: [Entry],
   after: [Entry],
   at: Int,
-  claimed: Count,
+  claimed: Quantity,
   highest: Int,
   day: Int,
 ) {

@@ -4,7 +4,7 @@ import ./matching { Exit, Terms, Way }
 const terms = Terms { free_days: 7, daily_rent_cents: 10, deposit_cents: 300, loss_fee_cents: 400 }
 const lost = Exit.lost(is_waived: false)
 
-fn entry(day: DayNumber, way: Way, quantity: Count, claimed: List<Count> = []) -> Entry {
+fn entry(day: DayNumber, way: Way, quantity: Quantity, claimed: List<Quantity> = []) -> Entry {
   Entry { recorded: Event { movement_id: day, day, way, quantity }, claimed }
 }
 

@@ -3,7 +3,8 @@ import random
 import tasks
 import /src/main { with_server }
 import /src/scenes {
-  Shop, conflict, correct, count, office, set_terms, settle, start_round, whereabouts, with_field,
+  Shop, conflict, correct, office, quantity_body, set_terms, settle, start_round, whereabouts,
+  with_field,
 }
 
 with main
@@ -14,7 +15,7 @@ test "a customer disputes their own count once, and only the office settles it" 
     (ann, bo) = (round.ann, round.bo)
     drop = round.drop(ann, 10, "2027-01-04").int_at("id")
     expect bo.dispute(drop, 7).status() == 404 and ann.dispute(drop, 10).status() == 409
-    for_bo = with_field(count(7), "movement_id", drop)
+    for_bo = with_field(quantity_body(7), "movement_id", drop)
     expect office().post("/customers/{bo.id}/disputes", for_bo).status() == 404
 
     id = ann.dispute(drop, 7).int_at("id")
@@ -22,7 +23,7 @@ test "a customer disputes their own count once, and only the office settles it" 
     expect office().get("/disputes?status=open").int_at("items.size") == 1
     expect bo.client.get("/disputes").int_at("items.size") == 0
     for client in [ann.client, round.driver] {
-      expect client.post("/disputes/{id}/settlement", count(7)).status() == 403
+      expect client.post("/disputes/{id}/settlement", quantity_body(7)).status() == 403
     }
 
     expect settle(id, 8).text_at("status") == "settled" and whereabouts() == [500, 492, 8, 0]

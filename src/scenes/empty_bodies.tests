@@ -2,7 +2,7 @@
 import server/scenarios
 import /src/main { with_server }
 import /src/scenes {
-  accept, booked, conflict, count, count_ids, office, start_with_ten, waive, with_field,
+  accept, booked, conflict, count_ids, office, quantity_body, start_with_ten, waive, with_field,
 }
 
 with main
@@ -11,14 +11,14 @@ test "a waiver, an acceptance or a rejection that names a quantity or a note is 
   with_server(() => {
     round = start_with_ten()
     (ann, loss) = (round.ann, round.lose_three())
-    expect office().post("/movements/{loss}/waiver", count(1)).status() == 400
+    expect office().post("/movements/{loss}/waiver", quantity_body(1)).status() == 400
     expect office().get("/movements/{loss}").json_at("fee_waived") == "false"
     expect ann.january_total() == 6240
     expect office().post("/movements/{loss}/waiver", "\{}").status() == 200
     expect ann.january_total() == 5040
 
     sent = round.count_at(ann, 2, "2026-01-25")
-    expect office().post("/counts/1/acceptance", count(6)).status() == 400
+    expect office().post("/counts/1/acceptance", quantity_body(6)).status() == 400
     expect office().post("/counts/1/rejection", `{"note":"wrong"}`).status() == 400
     expect count_ids(office(), "?status=open") == [1]
     expect booked(accept(sent)) == "loss of 5 on 2026-01-25"
@@ -69,8 +69,8 @@ test "a body is refused before a write hears that it was done already, or has no
 
     done = ["/counts/1/acceptance", "/counts/1/rejection", "/movements/{loss}/waiver"]
     missing = ["/counts/99/acceptance", "/movements/99/waiver"]
-    for path in done { expect office().post(path, count(1)).status() == 400 }
-    for path in missing { expect office().post(path, count(1)).status() == 400 }
+    for path in done { expect office().post(path, quantity_body(1)).status() == 400 }
+    for path in missing { expect office().post(path, quantity_body(1)).status() == 400 }
     expect done.map(path => conflict(office().post(path, "\{}")))
       == ["already_closed", "already_closed", "already_waived"]
     for path in missing { expect office().post(path, "\{}").status() == 404 }

@@ -2,7 +2,7 @@
 import tasks
 import /src/main { with_server }
 import /src/scenes {
-  add_crate_type, add_driver, add_named, add_shop, conflict, correct, count, crates, office,
+  add_crate_type, add_driver, add_named, add_shop, conflict, correct, crates, office, quantity_body,
   set_terms, start_round, start_with_ten, whereabouts,
 }
 
@@ -130,7 +130,7 @@ test "a correction moves the difference between the same two places, and is kept
     round = start_round()
     id = round.drop(round.ann, 10, "2027-01-04").int_at("id")
     _ = round.collect(round.ann, 6, "2027-01-05")
-    expect round.driver.post("/movements/{id}/corrections", count(12)).status() == 403
+    expect round.driver.post("/movements/{id}/corrections", quantity_body(12)).status() == 403
     expect correct(id, 12).int_at("quantity") == 12 and whereabouts() == [500, 494, 6, 0]
     expect correct(id, 5).status() == 409 and correct(id, 501).status() == 409
     expect correct(id, 6).status() == 200 and whereabouts() == [500, 500, 0, 0]

@@ -1,7 +1,7 @@
 // Crate types, trucks, customers and accounts.
 import server/scenarios { anonymous }
 import /src/main { with_server }
-import /src/scenes { add_driver, add_named, add_shop, count, office, with_token }
+import /src/scenes { add_driver, add_named, add_shop, office, quantity_body, with_token }
 
 with main
 
@@ -54,10 +54,10 @@ test "only the office hands out tokens, and one ends when it's replaced or revok
 test "the routes for tokens ignore their body, and can't revoke ADMIN_TOKEN" {
   with_server(() => {
     id = office().post("/accounts", `{"name":"dan","role":"driver"}`).int_at("id")
-    issued = office().post("/accounts/{id}/token", count(1))
+    issued = office().post("/accounts/{id}/token", quantity_body(1))
     dan = with_token("dan", issued.text_at("token"))
     expect issued.status() == 201 and dan.get("/trucks").status() == 200
-    expect office().call("DELETE", "/accounts/{id}/token", count(1)).status() == 204
+    expect office().call("DELETE", "/accounts/{id}/token", quantity_body(1)).status() == 204
     expect dan.get("/trucks").status() == 401
 
     expect office().delete("/accounts/1/token").status() == 204
