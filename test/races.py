@@ -1,11 +1,12 @@
 #!/usr/bin/env python3
 """Drivers, customers and clerks race each other through two servers, and then one of them sends too
 much at once."""
-import contextlib, json, os, random, subprocess, time
+import json, random
 from concurrent.futures import ThreadPoolExecutor
 from servers import (
     PORTS, TODAY, TOKEN, add_customer, add_token, call, days_ago, must, sql, stock_van, two_servers,
 )
+from stalls import stalled_at
 
 
 def may(path, body):
@@ -66,31 +67,11 @@ def race(van):
         assert sum(each["total_cents"] for each in statements) == sum(balances)
 
 
-@contextlib.contextmanager
-def locked(tables):
-    """Until this ends, any request that needs these tables is stuck in the database."""
-    with subprocess.Popen(["psql", os.environ["DATABASE_URL"], "-qAt"], text=True,
-                          stdin=subprocess.PIPE, stdout=subprocess.PIPE) as psql:
-        print(f"begin; lock {tables}; select 1;", file=psql.stdin, flush=True)
-        assert psql.stdout.readline() == "1\n"
-        yield
-
-
-def wait_until_stuck_or_done(sent):
-    stuck = """select count(*) from pg_stat_activity
-               where datname = current_database() and wait_event_type = 'Lock'"""
-    deadline = time.monotonic() + 5
-    while int(sql(stuck)) + sum(c.done() for c in sent) < len(sent) and time.monotonic() < deadline:
-        time.sleep(0.01)
-
-
 def flood(tokens, path, body=None, size=20):
     """Sends one server slow requests, by default more than it has connections to the database, and
     checks that it still serves someone else. Returns the statuses."""
-    with ThreadPoolExecutor(size) as pool, locked("place, movement, dispute"):
-        sent = [pool.submit(call, path, body, PORTS[0], tokens[n % len(tokens)])
-                for n in range(size)]
-        wait_until_stuck_or_done(sent)
+    with stalled_at("place, movement, dispute") as stall:
+        sent = stall.send_all((path, body, PORTS[0], tokens[n % len(tokens)]) for n in range(size))
         other = {"name": f"Crate {random.random()}", "value_cents": 1}
         assert call("/crate-types", other, PORTS[0], timeout=10)[0] == 201
     return [each.result()[0] for each in sent]
@@ -152,12 +133,10 @@ def nobody_fills_the_queue(van):
         (millers, f"{base}/transfers", [one | {"to_customer_id": farm}] * 12),
         (millers, f"{base}/disputes", [{"movement_id": drop, "quantity": 9} for drop in drops]),
     ]:
-        with ThreadPoolExecutor(13) as pool, locked("movement, dispute in share mode"):
-            sent = [pool.submit(call, path, body, PORTS[n % 2], tokens[n % len(tokens)])
-                    for n, body in enumerate(bodies)]
-            wait_until_stuck_or_done(sent)
-            sent.append(pool.submit(call, f"/customers/{farm}/drops", visit, PORTS[0], other))
-            wait_until_stuck_or_done(sent)
+        with stalled_at("movement, dispute in share mode") as stall:
+            sent = stall.send_all((path, body, PORTS[n % 2], tokens[n % len(tokens)])
+                                  for n, body in enumerate(bodies))
+            sent.append(stall.send((f"/customers/{farm}/drops", visit, PORTS[0], other)))
 
         assert [each.result()[0] for each in sent] == [201] * 13, path
         *floods, last = [json.loads(each.result()[1])["id"] for each in sent]
@@ -172,12 +151,12 @@ def nobody_reads_many_histories(van):
     deli, diner = (add_customer(name, drum, 1, 1) for name in ["Deli", "Diner"])
     tokens, other = [add_token("customer", deli) for _ in range(3)], add_token("customer", diner)
     routes = ["next-statement", "stays?from=2000-01-01"]
-    with ThreadPoolExecutor(14) as pool, locked("movement"):
-        sent = [pool.submit(call, f"/customers/{deli}/{route}", None, port, token)
+    requests = [(f"/customers/{deli}/{route}", None, port, token)
                 for route in routes for port in PORTS for token in tokens]
-        sent += [pool.submit(call, f"/customers/{customer}/{routes[0]}", None, PORTS[0], token)
+    requests += [(f"/customers/{customer}/{routes[0]}", None, PORTS[0], token)
                  for customer, token in [(deli, TOKEN), (diner, other)]]
-        wait_until_stuck_or_done(sent)
+    with stalled_at("movement") as stall:
+        sent = stall.send_all(requests)
         reading = sql("""select count(*) from pg_locks join pg_database on oid = database
                          where datname = current_database() and relation = 'movement'::regclass
                            and not granted""")
@@ -199,11 +178,10 @@ def transfers_race_statements(van):
             "bill": (f"{base}/statements", {"through": days_ago(1)}, PORTS[0]),
             "pass": (f"{base}/transfers", ten | {"to_customer_id": receiver}, PORTS[1], token),
         }
-        is_bill_first, sent = table.startswith("statement"), {}
-        with ThreadPoolExecutor(2) as pool, locked(f"{table} in share mode"):
-            for name in ["bill", "pass"] if is_bill_first else ["pass", "bill"]:
-                sent[name] = pool.submit(call, *requests[name])
-                wait_until_stuck_or_done(sent.values())
+        is_bill_first = table.startswith("statement")
+        order = ["bill", "pass"] if is_bill_first else ["pass", "bill"]
+        with stalled_at(f"{table} in share mode") as stall:
+            sent = stall.send_in_turn(requests, order)
 
             # A transfer that waits for a statement doesn't hold up others' crates.
             if is_bill_first:
@@ -231,11 +209,8 @@ def acceptances_race_the_books(van):
             "reject": (f"/counts/{count}/rejection", {}, PORTS[1]),
             "collect": (f"{base}/collections", crates | {"quantity": 2, "truck_id": van}, PORTS[1]),
         }
-        sent = {}
-        with ThreadPoolExecutor(4) as pool, locked("movement in share mode"):
-            for name in order:
-                sent[name] = pool.submit(call, *requests[name])
-                wait_until_stuck_or_done(sent.values())
+        with stalled_at("movement in share mode") as stall:
+            sent = stall.send_in_turn(requests, order)
 
         assert sent.pop("collect").result()[0] == 201
         statuses = sorted(each.result()[0] for each in sent.values())
@@ -256,15 +231,14 @@ def counts_race_their_days_drop(van):
         base = f"/customers/{add_customer(' '.join(order), tote, 1, 0)}"
         must(f"{base}/drops", crates | {"quantity": 10, "truck_id": van})
         drop, sent = crates | {"quantity": 20, "truck_id": van}, {}
-        with ThreadPoolExecutor(2) as pool, locked("lot in share mode"):
+        with stalled_at("lot in share mode") as stall:
             for name in order:
                 if name == "count":
                     count = must(f"{base}/counts", crates | {"quantity": 7})["id"]
                 elif name == "drop":
-                    sent[name] = pool.submit(call, f"{base}/drops", drop, PORTS[0])
+                    sent[name] = stall.send((f"{base}/drops", drop, PORTS[0]))
                 else:
-                    sent[name] = pool.submit(call, f"/counts/{count}/acceptance", {}, PORTS[1])
-                wait_until_stuck_or_done(sent.values())
+                    sent[name] = stall.send((f"/counts/{count}/acceptance", {}, PORTS[1]))
 
         assert sent["drop"].result()[0] == 201
         code = json.loads(sent["accept"].result()[1]).get("code")
@@ -284,11 +258,8 @@ def acceptances_race_disputes(van):
             "accept": (f"/counts/{count}/acceptance", {}, PORTS[0]),
             "dispute": (f"{base}/disputes", {"movement_id": drop, "quantity": 7}, PORTS[1]),
         }
-        sent = {}
-        with ThreadPoolExecutor(2) as pool, locked(f"{table} in share mode"):
-            for name in order:
-                sent[name] = pool.submit(call, *requests[name])
-                wait_until_stuck_or_done(sent.values())
+        with stalled_at(f"{table} in share mode") as stall:
+            sent = stall.send_in_turn(requests, order)
 
         assert sent["dispute"].result()[0] == 201
         code = json.loads(sent["accept"].result()[1]).get("code")
@@ -302,9 +273,8 @@ def waivers_race(van):
     crates = {"crate_type_id": cage, "quantity": 3, "day": days_ago(1)}
     must(f"{base}/drops", crates | {"truck_id": van})
     loss = must(f"{base}/losses", crates)["id"]
-    with ThreadPoolExecutor(4) as pool, locked("waiver in share mode"):
-        sent = [pool.submit(call, f"/movements/{loss}/waiver", {}, port) for port in PORTS * 2]
-        wait_until_stuck_or_done(sent)
+    with stalled_at("waiver in share mode") as stall:
+        sent = stall.send_all((f"/movements/{loss}/waiver", {}, port) for port in PORTS * 2)
 
     codes = sorted(json.loads(each.result()[1]).get("code", "waived") for each in sent)
     assert codes == ["already_waived"] * 3 + ["waived"], codes
