@@ -4,7 +4,7 @@ drop crates today. This takes too long for the gate, whose other work would upse
 import itertools, os, statistics, sys, threading, time
 from concurrent.futures import ThreadPoolExecutor
 sys.path.insert(0, os.path.join(os.path.dirname(__file__), "..", "test"))
-from servers import PORTS, add_customer, add_token, call, days_ago, must, servers_on, sql
+from servers import PORTS, add_customer, add_token, call, days_ago, must, servers_on, sql, timed
 
 DAYS, TRIPS, DRIVERS, SECONDS = 9_800, 17, 30, 40
 ALL_PORTS = [PORTS[0] + n for n in range(6)]
@@ -39,12 +39,6 @@ def long_drafts(old, truck):
     return f"/customers/{market}/next-statement", None, add_token("customer", market)
 
 
-def timed(port, path, body, token):
-    began = time.monotonic()
-    status, _ = call(path, body, port, token)
-    return status, time.monotonic() - began
-
-
 def others_keep_going(set_up, ports):
     name = f"{set_up.__name__} on {len(ports)}"
     first, second = (must("/trucks", {"name": f"Truck {n} for {name}"})["id"] for n in [1, 2])
@@ -53,21 +47,22 @@ def others_keep_going(set_up, ports):
     old = {"crate_type_id": tray, "quantity": 1, "day": days_ago(DAYS)}
     must("/depot/purchases", old | {"quantity": 100_000})
     must(f"/trucks/{second}/loads", old | {"quantity": 10_000})
-    slow = set_up(old, first)
+    path, body, flooder = set_up(old, first)
     sql("analyze movement, day_end")
 
     drop = (f"/customers/{shop}/drops", {"crate_type_id": tray, "quantity": 1, "truck_id": second})
     drivers = [add_token("driver") for _ in range(DRIVERS)]
-    alone = statistics.median(timed(ports[0], *slow)[1] for _ in range(5))
+    alone = statistics.median(timed(call, path, body, ports[0], flooder)[1] for _ in range(5))
     over, floods, drops = threading.Event(), [], []
 
     def keep_flooding(port):
         while not over.is_set():
-            floods.append(timed(port, *slow)[0])
+            floods.append(call(path, body, port, flooder)[0])
 
     def keep_dropping(port, token):
         while not over.wait(5):
-            drops.append(timed(port, *drop, token))
+            (status, _), seconds = timed(call, *drop, port, token)
+            drops.append((status, seconds))
 
     with ThreadPoolExecutor(6 * len(ports) + DRIVERS) as pool:
         running = [pool.submit(keep_flooding, port) for port in ports * 6]

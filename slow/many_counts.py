@@ -1,23 +1,16 @@
 #!/usr/bin/env python3
 """4,000 customers have six years of weekly counts, all accepted, and then the books move under two of
 them. This takes too long for the gate."""
-import os, sys, time
+import os, sys
 sys.path.insert(0, os.path.join(os.path.dirname(__file__), "..", "test"))
-from servers import add_customer, days_ago, must, sql, stock_van, two_servers
+from servers import add_customer, days_ago, must, sql, stock_van, two_servers, within
 
 CUSTOMERS, WEEKS = 4_000, 312
 
 
 def listed(query):
     """Asks often enough for the database to settle on a plan."""
-    worst = 0
-    for _ in range(16):
-        began = time.monotonic()
-        items = must(f"/counts?{query}")["items"]
-        worst = max(worst, time.monotonic() - began)
-    print(f"{worst:6.3f} s  /counts?{query}")
-    assert worst < 1, (query, worst)
-    return items
+    return within(1, f"/counts?{query}", times=16)["items"]
 
 
 with two_servers():

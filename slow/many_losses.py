@@ -1,21 +1,11 @@
 #!/usr/bin/env python3
 """One customer loses and recovers the largest amounts, 324,000 times in all, and sends as many
 counts. Then the fees are all waived. This takes too long for the gate."""
-import os, sys, time
+import os, sys
 sys.path.insert(0, os.path.join(os.path.dirname(__file__), "..", "test"))
-from servers import add_customer, call, days_ago, must, sql, stock_van, two_servers
+from servers import add_customer, call, days_ago, must, sql, stock_van, two_servers, within
 
 MOST, PRICE, DAYS, TRIPS = 100_000, 1_000_000, 9_000, 18
-
-
-def within(seconds, path, body=None):
-    began = time.monotonic()
-    reply = must(path, body)
-    took = time.monotonic() - began
-    print(f"{took:6.3f} s  {path}")
-    assert took < seconds, (path, took)
-    return reply
-
 
 with two_servers():
     van = must("/trucks", {"name": "Van"})["id"]
@@ -41,9 +31,8 @@ with two_servers():
     within(10, f"{base}/stays?from=2000-01-01")
 
     # The first count is short of the books, and has every later day's losses ahead of it.
-    began = time.monotonic()
-    status, refusal = call("/counts/1/acceptance", {})
-    assert status == 409 and b"stale_count" in refusal and time.monotonic() - began < 1, refusal
+    status, refusal = within(1, "/counts/1/acceptance", {}, call)
+    assert status == 409 and b"stale_count" in refusal, refusal
 
     count = within(1, f"{base}/counts", most | {"quantity": 0})["id"]
     loss = within(1, f"/counts/{count}/acceptance", {})["movement_id"]

@@ -1,7 +1,7 @@
 #!/usr/bin/env python3
 """One customer gets a very long history of the largest amounts, and another keeps many drops."""
-import json, math, time
-from servers import TODAY, add_customer, call, days_ago, must, sql, stock_van, two_servers
+import json, math
+from servers import TODAY, add_customer, call, days_ago, must, sql, stock_van, timed, two_servers
 
 MOST, PRICE, DAYS, TRIPS = 100_000, 1_000_000, 9_000, 18
 
@@ -45,9 +45,8 @@ def time_writes(van, pallet, customer, neighbor, is_in_dispute=False):
     best = {}
 
     def write(kind, path, body, send=must):
-        began = time.monotonic()
-        reply = send(path, body)
-        best[kind] = min(best.get(kind, math.inf), time.monotonic() - began)
+        reply, seconds = timed(send, path, body)
+        best[kind] = min(best.get(kind, math.inf), seconds)
         return reply
 
     base, one = f"/customers/{customer}", {"crate_type_id": pallet, "quantity": 1}

@@ -29,6 +29,22 @@ def must(path, body=None):
     return json.loads(reply)
 
 
+def timed(send, *request):
+    """Sends a request by `call` or `must`. Returns what that does, and how many seconds it took."""
+    began = time.monotonic()
+    reply = send(*request)
+    return reply, time.monotonic() - began
+
+
+def within(seconds, path, body=None, send=must, times=1):
+    """Checks and prints how long the slowest of these requests takes. Returns the last reply."""
+    tries = [timed(send, path, body) for _ in range(times)]
+    worst = max(took for _, took in tries)
+    print(f"{worst:6.3f} s  {path}")
+    assert worst < seconds, (path, worst)
+    return tries[-1][0]
+
+
 def sql(statement):
     command = ["psql", os.environ["DATABASE_URL"], "-qAt", "-v", "ON_ERROR_STOP=1", "-c", statement]
     return subprocess.check_output(command, text=True).strip()
