@@ -1,51 +1,112 @@
 # Crates Out With Customers
 
-An HTTP service on Postgres that tracks interchangeable returnable crates. It matches returns to the
-oldest drops, charges rent after each contract's free days, refunds deposits, and leaves disputed
-crates off the bill until the office settles them. It takes counts of customers' crates, bills the
-missing ones unless the office waives their fee, and credits those that turn up. NOTES.md has the
-finer rules.
+This is an HTTP service for a distributor who delivers in returnable crates that have no serial
+numbers. Drivers record how many they drop off and collect. The service matches each return to the
+oldest drop, and bills the customer for deposits, for rent after their free days, and for lost crates.
+A customer can pass crates to another, or dispute a quantity, which then stays off the bill until the
+office settles it. The office issues the statements, and sees which customers are most worth a
+collection trip.
 
-## Running it
+## From a drop to a statement
 
-`stet build` writes tmp/main. It needs Postgres 14 or later, and creates its own tables. Any number
-of copies can share a database.
+You need `stet`, Postgres 14 or later, `curl` and `openssl`. Run all of this in one shell, from the
+project's folder. It starts the server in the background on a new database, and stops it at the end.
 
-    export ADMIN_TOKEN=$(openssl rand -hex 16)
-    DATABASE_URL=postgres://… tmp/main     # or, on a development database:
-    kit/bin/with-database tmp/main
+```sh
+stet build
+export ADMIN_TOKEN=$(openssl rand -hex 16)    # This signs in as the office.
+DATABASE_URL= DATA=$(mktemp -d) kit/bin/with-database tmp/main >tmp/server.log 2>&1 &
+curl -s -o /dev/null --retry 60 --retry-delay 1 --retry-connrefused 127.0.0.1:8080/healthz
+post() { curl -s -w '\n' "127.0.0.1:8080$1" -H "Authorization: Bearer $ADMIN_TOKEN" \
+  -H 'Content-Type: application/json' -d "$2"; }
 
-It listens on `HOST` and `PORT` (127.0.0.1:8080), and answers to the names in `HOSTS`. Days begin
-and end in `TIME_ZONE`, such as Europe/Berlin (UTC by default). `ADMIN_TOKEN` signs in as the office.
+post /crate-types '{"name":"Bread tray","value_cents":600}'
+post /trucks '{"name":"Van"}'        # Its id is 3, since the depot is 1 and the losses are 2.
+post /customers '{"name":"Cafe"}'    # Its id is 4.
+post /customers/4/terms '{"crate_type_id":1,"starts_on":"2026-01-01","free_days":7,"daily_rent_cents":10,"deposit_cents":300}'
+post /depot/purchases '{"crate_type_id":1,"quantity":100,"day":"2026-01-01"}'
+post /trucks/3/loads '{"crate_type_id":1,"quantity":40,"day":"2026-01-01"}'
 
-The first start on a database that has no `day_end` table yet reads every movement, which takes about
-6 seconds for a million and holds up writes. With that many, stop the older build first.
-A build from before loss fees and recoveries can't bill them, so stop those before you use either.
-One from before waivers ignores them, and gets 500 if it accepts a count that should wait for a dispute.
-One from before stale counts gets 500 if it accepts one, or one whose recount was accepted, and lets a
-driver hold up the other copies' writes.
+post /customers/4/drops '{"truck_id":3,"crate_type_id":1,"quantity":10,"day":"2026-01-01"}'
+post /customers/4/collections '{"truck_id":3,"crate_type_id":1,"quantity":4,"day":"2026-01-15"}'
+post /customers/4/statements '{"through":"2026-01-31"}'
+kill $!
+```
 
-    api() { curl -s "127.0.0.1:8080$1" -H "Authorization: Bearer $ADMIN_TOKEN" \
-      ${2:+-H} ${2:+content-type:application/json} ${2:+-d} ${2:+"$2"}; echo; }
-    api /crate-types '{"name":"Bread tray","value_cents":600}'
-    api /trucks '{"name":"Van"}'          # id 3, since the depot is place 1 and the losses are 2
-    api /customers '{"name":"Cafe"}'      # id 4
-    api /customers/4/terms '{"crate_type_id":1,"starts_on":"2026-01-01","free_days":7,"daily_rent_cents":10,"deposit_cents":300}'
-    api /depot/purchases '{"crate_type_id":1,"quantity":100,"day":"2026-01-01"}'
-    api /trucks/3/loads '{"crate_type_id":1,"quantity":40,"day":"2026-01-01"}'
-    api /customers/4/drops '{"truck_id":3,"crate_type_id":1,"quantity":10,"day":"2026-01-01"}'
-    api /customers/4/disputes '{"movement_id":3,"quantity":7}'
-    api /customers/4/statements '{"through":"2026-01-31"}'   # 7 crates: 1680 rent, 2100 deposits
-    api /disputes/1/settlement '{"quantity":9}'
-    api /customers/4/next-statement                          # has a correction of 1080
-    api /collection-list
+The last reply is the cafe's statement, whose `total_cents` is 3520. Rent begins on 8 January, so the
+four collected trays pay for 7 days and the other six for 24, which comes to 1720. The ten deposits
+add 3000, and the four refunds take off 1200.
+
+## What is proved, and what is only tested
+
+**The arithmetic of a bill is proved.** The proofs start from one customer's history of one crate type,
+which is their movements in order, each with its terms, free days, open disputes and any waiver.
+- The oldest crates leave first. Each keeps the day and terms that it arrived with, and only counts as
+  lost or waived if the movement that took it was.
+- An undisputed crate earns rent on exactly the days after its free days and before the day it leaves.
+- A loss fee is charged on exactly the crates whose deposits are forfeited. A statement's line waives
+  exactly the fees of the waived losses in its days, and never more than the fees that it charges.
+- An undisputed recovered crate is credited for the earliest forfeited one that hasn't been credited
+  yet, if there is one by that day's end. It gets that one's deposit, and its fee unless that was
+  waived. Through any day, these credits come to no more than the forfeited deposits and unwaived fees.
+- Each amount on a statement's line is what these crates give for its days. With what was billed
+  before, its total comes to all that's owed through its last day.
+- No crate earns rent from two customers on one day, whatever is in dispute. This assumes that no
+  customer ends a day short, which the database checks.
+
+**What an open dispute does to a bill is proved too.**
+- No day's rent is more than it will be after a settlement anywhere between the parties' quantities.
+  The total can still be higher, since a dispute can change which crates are refunded or charged a fee.
+- The crates counted as held fall short of the settled number by no more than are in dispute. The other
+  party's claim about a transfer lowers them by no more than the most that was ever recorded for it.
+  This assumes that a receiver claims no more than is recorded, which the database checks.
+- Deposits are charged on exactly the lowest quantity given for an arrival. They're refunded or
+  forfeited on the lowest given for a departure, or on fewer if by those numbers more left than came.
+
+It's also proved that a giver's crates are checked before the receiver's terms, so that passing on
+crates that you don't have tells you nothing of those terms. The checks themselves are only tested.
+
+The proofs are about the books as they stand, so an issued statement can be out of date until the next
+one corrects it. They don't cover a request that fails, as one does if an amount is too large for 64
+bits or a history is read out of order.
+
+**The database checks these on every write,** whichever route or program makes it.
+- Each type's stock adds up to the crates owned, each place's is what its movements add up to, and no
+  place ends a day with fewer than zero. This relies on the table `day_end`, which only its trigger
+  may write to.
+- A movement is never deleted, and only its quantity changes. Each arrival at a customer has terms.
+- A statement begins on the day after the last one, adds up to its lines and never changes. Only the
+  office records a transfer on a day that the giver was billed for.
+- Only a party to a movement disputes it. Only the office settles a dispute, closes a count or waives a
+  customer's loss, and it does each once.
+- A count is only accepted if the books then equal it and no later one was accepted. It books no
+  difference while it's stale, or while its day's balance is in dispute.
+
+**Everything else is only tested.**
+- Reading a history from the database is tested against a slow model that follows each crate. So are
+  each arrival's terms, free days and order, a statement's days and earlier total, the stock, `/stays`,
+  the collection list, the limits on claims and recoveries, and what counts and waivers do.
+- Generated histories check that the collection list agrees with the proved matching, that honest
+  counts never bill more crates than went missing, and that swapping crates lowers no rent where
+  transfers get no free days.
+- Each route is tried as each kind of caller. Other tests check that a customer's replies don't depend
+  on another's prices, counts, disputes, notes, waivers or bills, except that both parties see a
+  dispute over a transfer. Timing isn't tested. Ids show how many records there are, and a transfer
+  shows whether an id is a customer's.
+- Races and retries are tested in simulation, and races and floods on two real servers.
+
+`stet prove --thorough` and `stet test --thorough --scripts` run all of this. The scripts in slow/ take
+longer, and run like this: `DATA=$(mktemp -d) PORT=8090 PROGRAM=tmp/main kit/bin/with-database slow/floods.py`.
 
 ## Routes
 
 Bodies are JSON, and money is in cents. *Crates* means `crate_type_id`, `quantity` and an optional
 `day`, which defaults to today. The office may call every route, and the last column says who else
 may. A customer only reaches their own records. Lists take `limit` and `after`, and return `items`
-and `next`. Send an `Idempotency-Key` header to make a write safe to retry.
+and `next`. NOTES.md has the finer rules.
+
+Send an `Idempotency-Key` header to make a write safe to retry. **A key lasts only a day, so a retry
+that comes later is recorded again.**
 
 | Route | Takes | Also for |
 |-|-|-|
@@ -86,7 +147,6 @@ unless you set it. Two customers can avoid rent by swapping crates before those 
 A statement's line adds `loss_fees_cents` to its total, and subtracts `waived_cents` and
 `recovered_cents`. A crate's fee is that of the terms it arrived under, so new terms put none on crates
 that are already out. Sending their old terms again with a fee does, and also bills their past losses.
-If a crate whose fee was waived turns up, it's credited only its deposit.
 
 ## Counts
 
@@ -111,123 +171,41 @@ as long as the books for its day differ from it. **Nothing is put right by itsel
 or recovery, correct that movement, which `movement_id` names. If the entry is wrong, correct it. Or
 accept a new count, which books the difference on its own day and leaves the earlier charges as they are.
 
-## How large it can get
+## Running and upgrading
+
+`stet build` writes tmp/main, which creates and migrates its own tables in `DATABASE_URL`. Any number of
+copies can share a database. It listens on `HOST` and `PORT` (127.0.0.1:8080), and answers to the names
+in `HOSTS`. Days begin and end in `TIME_ZONE`, such as Europe/Berlin, which is UTC by default.
+`ADMIN_TOKEN` needs at least 16 bytes, and can only be revoked by changing it.
+
+The first start on a database that has no `day_end` table yet reads every movement, which takes about
+6 seconds for a million and holds up writes. With that many, stop the older build first. Stop these
+older builds too:
+- One from before loss fees and recoveries can't bill them.
+- One from before waivers ignores them, and gets 500 if it accepts a count that should wait for a dispute.
+- One from before stale counts gets 500 if it accepts one, or one whose recount was accepted. It also
+  lets a driver hold up the other copies' writes.
+
+## Limits
+
+A movement or a count has at most 100,000 crates, and is dated from 2000 through today. A price or a
+fee is at most 1,000,000 cents, and terms give at most 3,650 free days.
+
+A driver, or a customer with all their accounts, may have six requests open on each copy, and any more
+get 429. Three of them together can take all of a copy's connections to the database, and each adds one
+write to the others' wait. The office isn't limited.
 
 These times are from a machine with four cores.
 - A statement, a draft and `/stays` read all of the customer's movements. That takes about 2 s for
   324,000, and 7 s and 600 MB for 1.3 million. At 2.6 million a statement can't be issued.
 - Writes about one crate type take turns. One takes 5 to 60 ms, even for a customer with 324,000
-  movements, or with crates from 15,000 drops.
-- A write takes longer the further back it's dated, and the more open disputes the customer has:
-  0.3 s with 40,000 of them. Accepting a count also looks through everyone's open disputes, and with
-  that many it takes 1 s for a customer with 1.3 million movements.
-- A load that's dated back over 9,800 days of entries takes 1 s. While one driver floods one, two or six
-  copies with those, 30 others' drops take under 1 s, and 1.7 s at worst. While a customer with 333,000
-  movements floods them with drafts, drops take 0.02 s, and about 1 s at worst. slow/floods.py checks both.
-- The list of contradicted counts takes 0.1 s for 4,000 customers with 1.2 million accepted counts, as
-  slow/many_counts.py checks.
-- A waiver takes 10 ms however old its loss is, and doesn't take turns with other writes.
-- A recovery, or a correction that returns lost crates, adds up that place's losses and recoveries,
-  which takes 80 ms for 324,000. slow/many_losses.py checks that.
-- A customer's list of disputes looks for their transfers, which takes 80 ms among 324,000 movements.
-
-The gate doesn't run the scripts in slow/. Run one like this:
-`DATA=$(mktemp -d) PORT=8090 PROGRAM=tmp/main kit/bin/with-database slow/floods.py`.
-
-## How sure it is
-
-The proofs start from a customer's history: their movements in order, each with its terms, free days,
-open disputes and any waiver. Reading that from the database is only tested. So is reading what was
-billed before, choosing a statement's days, and saving or sending the answer.
-
-**Proved,** for any history of one customer and one crate type:
-- The oldest crates leave first. Each keeps the day and terms that it arrived with, and only counts as
-  lost or waived if the movement that took it was.
-- An undisputed crate earns rent on exactly the days after its free days and before the day it leaves.
-- A loss fee is charged on exactly the crates whose deposits are forfeited. A statement's line waives
-  exactly the fees of the waived losses in its days, and never more than the fees that it charges.
-- An undisputed recovered crate is credited for the earliest forfeited one that hasn't been credited
-  yet: its deposit, and its fee unless that was waived. If there's none by that day's end, it gets nothing.
-- Through any day, these credits come to no more than the forfeited deposits and unwaived fees.
-- Each amount on a statement's line is what these crates give for its days, at their own terms. With
-  what was billed before, its total comes to all that's owed through its last day.
-
-**Proved,** for the same histories, while disputes are open:
-- No day's rent is more than it will be once they're settled, anywhere between the parties' counts.
-  This is only about rent. A dispute can change which crates count as having left, and so the price
-  of a refund or a loss fee. **The total can be higher while a dispute is open than after it.**
-- The crates counted as held fall short of the settled number by no more than are in dispute.
-- The other party's claim about a transfer lowers the crates counted as held by no more than the highest
-  count recorded for it. This assumes that a receiver claims no more than is recorded, which the
-  database checks when a dispute is opened.
-- An arrival is charged deposits on exactly the lowest count given for it. A departure refunds or
-  forfeits them on its lowest count too. It may be fewer if, by the lowest counts, more crates have at
-  some point left than came.
-
-**Proved, for all customers at once:** no crate earns rent from two customers on one day, whatever is in
-dispute. That is, the crates that earn rent and those at the depot, on trucks or lost are together no
-more than had been bought. This assumes that no customer ends a day short, which the database checks.
-
-All of these are about the books as they stand. After a late entry, a dispute, a correction, a waiver
-or a change of terms, a statement that was already issued stands until the next one corrects it.
-And they're about requests that succeed: one fails if an amount is too large for 64 bits, or if a
-history is read out of order.
-
-A customer can't learn whether another has terms by passing on crates that they don't have. It's proved
-that the giver's crates are checked before the receiver's terms. The checks themselves are only tested.
-
-**Checked by the database on every write,** whichever route or program makes it:
-- Each type's counts add up to the crates owned, each place's count is what its movements add up to,
-  and no place ends any day with fewer than zero. That relies on a trigger, which keeps each day's
-  closing count in the table `day_end`. Nothing else may write to that table.
-- A movement is never deleted, and its kind, type, day and places never change.
-- Each drop, transfer and recovery has terms, which can't be deleted or given another start.
-- A statement begins on the day after the customer's last, and its total is that of its lines. It and
-  its lines can't be edited or deleted, and no line can be added later.
-- Only the office records a transfer on a day that the giver's issued statements cover.
-- `transfer_free_days` is from 0 to the same terms' `free_days`.
-- A dispute begins open, for a party to the movement, and its count can't be amended. It's settled
-  once, by an office account, at the count that the movement then has. A transfer's receiver can't
-  open one for more than is recorded.
-- A count begins open, and can't be amended or deleted. It's closed once, by an office account, and is
-  only accepted if the books for its day then equal it. It books no difference while there's an open
-  dispute over a movement of its type, to or from its customer, on or before its day.
-- A count isn't accepted after a later one, and books no difference once it's stale.
-- A waiver is by an office account, for a loss at a customer. A loss has at most one, which can't be
-  changed or deleted.
-
-**Only tested:**
-- The SQL, including reading a history, finding the terms in force for an arrival, and reading the
-  earlier total; saving and showing a statement; `/stays`; and the collection list. A model that
-  follows each crate is compared with every amount on every statement, and with every place's counts,
-  over two crate types, two trucks and changing terms.
-- Which free days an arrival gets, and the order of a day's recoveries, transfers and drops, and that
-  only a recovery earns a credit, by that model.
-  Drawn transfers test that with `transfer_free_days` 0, passing crates around lowers no rent.
-- The limit on a claim about crates that left, and which disputes a customer sees, by that model.
-- That recoveries stay within the customer's own losses, by that model.
-- What a count shows as `recorded`, which movement or refusal accepting it gives, and that an open or
-  rejected one changes no stock and no bill, by that model.
-- Which counts are contradicted, by that model after every step.
-- That honest counts never bill more crates than really went missing, over drawn days of movements,
-  write-offs and acceptances that are each recorded as they happen.
-- That a waiver, an acceptance or a rejection changes nothing unless its body is empty or `{}`.
-- That a waiver moves no crates, and that a history marks just the losses that were waived, by that
-  model.
-- That a count which is accepted while a dispute is being opened either comes first or is refused. So
-  does one that's accepted while a drop is being recorded for its day.
-- That a transfer which is sent while its giver's statement is being issued is on it or is refused.
-- The lots behind the collection list. Writes work them out without the proved matching, so generated
-  histories compare the two.
-- Who may do what, by trying each route as each kind of caller.
-- That replies to a customer don't depend on another's prices, counts, disputes, notes, waivers or bills,
-  or on when their terms begin if the caller has no crates to pass on. The exception is a dispute over a
-  transfer between the two, which both see, though not each other's notes. Timing isn't tested. Ids
-  come from counters, so they show how many records there are, and a transfer shows whether an id is a
-  customer's. NOTES.md says what a customer who has crates can learn.
-- Races and retries, in simulation and with two real servers.
-- That one customer or driver can't take all of a server's connections to the database. Three of them
-  together can, and so can the office.
-- That a write waits for just one of any driver's or customer's, on two real servers, and that a
-  customer's requests read their history one at a time. Several senders each add one to the wait, and
-  the office isn't limited.
+  movements, or with crates from 15,000 drops. A waiver takes 10 ms, and needs no turn.
+- A write takes longer the further back it's dated, which is 1 s over 9,800 days of entries. It takes
+  0.3 s for a customer with 40,000 open disputes. With that many, accepting a count takes 1 s for a
+  customer with 1.3 million movements.
+- While one driver floods up to six copies with such backdated loads, 30 others' drops take under 1 s,
+  and 1.7 s at worst. While a customer with 333,000 movements floods them with drafts, drops take
+  0.02 s, and about 1 s at worst.
+- The list of contradicted counts takes 0.1 s for 4,000 customers with 1.2 million accepted counts.
+- A recovery, a correction that returns lost crates, and a customer's list of disputes each take 80 ms
+  among 324,000 movements.
