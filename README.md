@@ -192,8 +192,8 @@ A movement or a count has at most 100,000 crates, and is dated from 2000 through
 fee is at most 1,000,000 cents, and terms give at most 3,650 free days.
 
 A driver, or a customer with all their accounts, may have six requests open on each copy, and any more
-get 429. Three of them together can take all of a copy's connections to the database, and each adds one
-write to the others' wait. The office isn't limited.
+get 429 and change nothing. Three of them together can take all of a copy's connections to the
+database, and each adds one write to the others' wait. The office isn't limited.
 
 These times are from a machine with four cores.
 - A statement, a draft and `/stays` read all of the customer's movements. That takes about 2 s for
