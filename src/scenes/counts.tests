@@ -122,6 +122,15 @@ test "a count is accepted against the books as they stand, unless a later day's 
   })
 }
 
+test "a later count stops an earlier one, even for a customer who has never had crates" {
+  with_server(() => {
+    bo = start_round_with_fees().bo
+    earlier = bo.count_own(0, "2026-01-19")
+    expect accept(bo.count_own(0, "2026-01-20")).json_at("contradicted") == "false"
+    expect conflict(accept(earlier)) == "later_count"
+  })
+}
+
 test "a surplus is a recovery, and its count stays open if that's refused" {
   with_server(() => {
     round = start_with_ten()
